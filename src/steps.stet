@@ -1,0 +1,150 @@
+// The steps that a couple has to complete, and whether each one stands on a given day.
+import ./calendar { Day, End, Period, end_of_calendar }
+
+// A translation is one kind of certification.
+pub type Kind = document | certification | notice
+
+// One of the office's requirements, for one partner or for the couple.
+pub data Step {
+  name: Text,
+  partner: Text? = none,
+  kind: Kind,
+  valid_for: Period? = none,
+  wait: Period? = none,
+  bases: List<Base> = [],
+  paper: Paper? = none,  // What's on file for it.
+}
+
+// Tells a paper from every other in the couple's history.
+pub type Serial = Size
+
+pub data Paper {
+  serial: Serial,
+  issued: Day,
+  expires: Day? = none,          // The last valid day, if one is printed on it.
+  changed_detail: Text? = none,  // A detail that it shows, and that has changed since.
+}
+
+// A step that another depends on. `made_on` is the copy that the dependent paper was made on, and
+// is none if there was no copy at the time.
+pub data Base { step: Size, made_on: Serial? = none }
+
+pub type Steps = List<Step> where bases_come_first(it)
+
+pub fn bases_come_first(steps: [Step]) -> Bool {
+  claim result == every at, step in steps {
+    every base in step.bases { base.step < at }
+  }
+
+  for at, step in steps {
+    if step.bases.any(base => base.step >= at) { return false }
+  }
+
+  true
+}
+
+// Why a step doesn't stand. The last three hold the position of the base that's at fault.
+pub type Fault =
+  | missing
+  | expired
+  | detail_changed(Text)
+  | base_replaced(Size)
+  | too_early(Size)
+  | base_fallen(Size)
+
+// Returns the first day on which the paper is out of date.
+pub fn Step.lapses(self, paper: Paper) -> End {
+  claim every day: Day { (day < result) == @is_in_date(paper, day) }
+
+  by_period = if @valid_for is some(period) { period.end(paper.issued) } else { end_of_calendar }
+  if paper.expires is some(last) { min(by_period, last + 1) } else { by_period }
+}
+
+pub spec fn Step.is_in_date(self, paper: Paper, day: Day) -> Bool {
+  (if @valid_for is some(period) { day < period.exact_end(paper.issued) } else { true })
+    and (if paper.expires is some(last) { day <= last } else { true })
+}
+
+// Returns the first day on which a paper that's issued on `issued` has no more waiting to do.
+pub fn Step.ready(self, issued: Day) -> End {
+  claim result == @exact_ready(issued)
+
+  if @wait is some(period) { period.end(issued) } else { issued }
+}
+
+pub spec fn Step.exact_ready(self, issued: Day) -> Int {
+  if @wait is some(period) { period.exact_end(issued) } else { issued }
+}
+
+// Returns the first day on which this step can be done, if its base's paper is issued on `issued`.
+// A paper can be certified at once, but a notice has to let its waiting period run.
+pub fn Step.opens(self, base: Step, issued: Day) -> End {
+  claim result == @exact_opens(base, issued)
+
+  if @kind is :notice { base.ready(issued) } else { issued }
+}
+
+pub spec fn Step.exact_opens(self, base: Step, issued: Day) -> Int {
+  if @kind is :notice { base.exact_ready(issued) } else { issued }
+}
+
+// True if the step's paper is on file, is in date, shows no old detail, and was made in due time on
+// the very copies that are on file now. Whether those still stand is another matter.
+pub spec fn is_sound(steps: [Step], step: Step, day: Day) -> Bool {
+  step.paper is some(paper)
+    and step.is_in_date(paper, day)
+    and paper.changed_detail is none
+    and every base in step.bases { is_made_on(steps, step, paper, base) }
+}
+
+pub spec fn is_made_on(steps: [Step], step: Step, paper: Paper, base: Base) -> Bool {
+  steps.get(base.step) is some(other)
+    and other.paper is some(current)
+    and base.made_on == some(current.serial)
+    and step.exact_opens(other, current.issued) <= paper.issued
+}
+
+// True if `faults` has a fault for just those steps that are unsound or depend on one with a fault.
+pub spec fn are_faults(steps: [Step], day: Day, faults: [Fault?]) -> Bool {
+  faults.size <= steps.size and every at, fault in faults {
+    (fault is none)
+      == (is_sound(steps, steps[at], day)
+        and every base in steps[at].bases { base.step < at and faults[base.step] is none })
+  }
+}
+
+// Returns each step's fault on `day`, or none for a step that stands. One that's only waiting
+// stands.
+pub fn faults_on(steps: Steps, day: Day) -> List<Fault?> {
+  claim result.size == steps.size and are_faults(steps, day, result)
+
+  var faults = List<Fault?>()
+  for at, step in steps {
+    invariant faults.size == at and are_faults(steps, day, faults)
+
+    faults.push(fault_of(steps, step, day, faults))
+  }
+
+  faults
+}
+
+fn fault_of(steps: [Step], step: Step, day: Day, earlier: [Fault?]) -> Fault? {
+  proved require earlier.size <= steps.size, every base in step.bases { base.step < earlier.size }
+
+  claim (result is none)
+    == (is_sound(steps, step, day) and every base in step.bases { earlier[base.step] is none })
+
+  paper = step.paper else return :missing
+  if paper.changed_detail is some(detail) { return :detail_changed(detail) }
+  if day >= step.lapses(paper) { return :expired }
+
+  for base in step.bases {
+    other = steps[base.step]
+    (some(made_on), some(current)) = (base.made_on, other.paper) else return :too_early(base.step)
+    if made_on != current.serial { return :base_replaced(base.step) }
+    if paper.issued < step.opens(other, current.issued) { return :too_early(base.step) }
+    if earlier[base.step] is not none { return :base_fallen(base.step) }
+  }
+
+  none
+}
