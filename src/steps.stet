@@ -117,10 +117,13 @@ pub spec fn are_faults(steps: [Step], day: Day, faults: [Fault?]) -> Bool {
 // stands.
 pub fn faults_on(steps: Steps, day: Day) -> List<Fault?> {
   claim result.size == steps.size and are_faults(steps, day, result)
+  claim result.all(fault => fault is none) == every step in steps { is_sound(steps, step, day) }
 
   var faults = List<Fault?>()
   for at, step in steps {
     invariant faults.size == at and are_faults(steps, day, faults)
+    invariant faults.all(fault => fault is none)
+      == every done in steps[..at] { is_sound(steps, done, day) }
 
     faults.push(fault_of(steps, step, day, faults))
   }

@@ -1,29 +1,4 @@
-import ./helpers { day, period }
-
-// A birth certificate, its translation, and a notice that relies on the translation.
-fn chain() -> List<Step> {
-  [
-    Step {
-      name: "birth certificate",
-      kind: :document,
-      valid_for: period("6 months"),
-      paper: Paper { serial: 0, issued: day("2027-01-10") },
-    },
-    Step {
-      name: "translation",
-      kind: :certification,
-      bases: [Base { step: 0, made_on: 0 }],
-      paper: Paper { serial: 1, issued: day("2027-01-20") },
-    },
-    Step {
-      name: "notice",
-      kind: :notice,
-      wait: period("28 days"),
-      bases: [Base { step: 1, made_on: 1 }],
-      paper: Paper { serial: 2, issued: day("2027-03-01") },
-    },
-  ]
-}
+import ./helpers { chain, day, period }
 
 test "a paper stands through its last day, and then takes down what depends on it" {
   expect faults_on(chain(), day("2027-07-09")) == [none, none, none]

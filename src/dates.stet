@@ -1,0 +1,60 @@
+// The dates on which a couple's papers allow a ceremony.
+import time { Date }
+import ./calendar { Day, End, end_of_calendar }
+import ./steps { Step, Steps, faults_on, is_sound }
+
+// Every date from `first` through `last`, which is none if nothing ever expires.
+pub data Dates { first: Date, last: Date? }
+
+pub fn Dates.has(self, date: Date) -> Bool {
+  claim result == @has_day(time.epoch_day(date))
+
+  day = date.day_number()
+  @first.day_number() <= day and (if @last is some(last) { day <= last.day_number() } else { true })
+}
+
+pub spec fn Dates.has_day(self, day: Int) -> Bool {
+  time.epoch_day(@first) <= day
+    and (if @last is some(last) { day <= time.epoch_day(last) } else { true })
+}
+
+// True if every step's paper is valid on `day`, and every waiting period is complete.
+pub spec fn is_in_order(steps: [Step], day: Day) -> Bool {
+  every step in steps { is_sound(steps, step, day) and has_waited(step, day) }
+}
+
+pub spec fn has_waited(step: Step, day: Day) -> Bool {
+  step.paper is some(paper) and step.exact_ready(paper.issued) <= day
+}
+
+// Returns the dates from today on that need nothing redone, or none if there are no such dates.
+pub fn open_dates(steps: Steps, today: Day) -> Dates? {
+  claim every day: Day {
+    (result is some(dates) and dates.has_day(day)) == (today <= day and is_in_order(steps, day))
+  }
+
+  if not faults_on(steps, today).all(fault => fault is none) { return none }
+
+  var first: End = today, end: End = end_of_calendar
+  for at, step in steps {
+    invariant every day: Day {
+      (first <= day < end)
+        == (today <= day
+          and every done in steps[..at] { is_sound(steps, done, day) and has_waited(done, day) })
+    }
+
+    paper = step.paper else panic("a step that stands has a paper")
+    first = max(first, step.ready(paper.issued))
+    end = min(end, step.lapses(paper))
+  }
+
+  if first >= end { return none }
+  Dates { first: Date.from_day_number(first), last: last_date_before(end) }
+}
+
+// Returns the last date of a span that stops at `end`, or none if it runs to the calendar's end.
+pub fn last_date_before(end: End) -> Date? {
+  require end > calendar.first_day
+
+  if end == end_of_calendar { none } else { Date.from_day_number(end - 1) }
+}
