@@ -1,0 +1,51 @@
+const passport = `{"type": "document", "name": "passport"}`
+
+fn office_of(requirements: [Str]) -> Office {
+  Office(json.decode_strict<Policy>("\{\"requirements\": [{requirements.join(", ")}]}"))
+}
+
+fn refusal(requirements: [Str]) -> Text {
+  _ = office_of(requirements) catch e { return "{e}" }
+  "accepted"
+}
+
+test "a rule knows what it depends on, and a certification is joint if its paper is" {
+  office = office_of([
+    passport,
+    `{"type": "document", "name": "contract", "joint": true}`,
+    `{"type": "certification", "name": "seal", "of": "contract"}`,
+    `{"type": "notice", "name": "banns", "relies_on": ["seal", "passport", "seal"]}`,
+  ])
+  expect office.rules.map(rule => rule.is_joint) == [false, true, true, false]
+  expect office.rules[2].bases == [1] and office.rules[3].bases == [0, 1, 2]
+  expect office.find("banns") == 3 and office.find("visa") is none
+}
+
+test "requirements that don't fit together are refused" {
+  expect refusal([passport, passport]) == `requirement "passport": it's listed twice`
+  expect refusal([`{"type": "certification", "name": "seal", "of": "passport"}`, passport])
+    == `requirement "seal": it depends on "passport", which has to be listed before it`
+  expect refusal([`{"type": "notice", "name": "banns", "relies_on": ["banns"]}`])
+    == `requirement "banns": it depends on "banns", which has to be listed before it`
+  expect refusal([
+    `{"type": "notice", "name": "banns"}`,
+    `{"type": "certification", "name": "seal", "of": "banns"}`,
+  ]) == `requirement "seal": a notice can't be certified`
+}
+
+table Misfit          | requirement: Str                                         | message: Str {
+  no_paper            | `{"type": "certification", "name": "a"}`                 | "needs `of`"
+  certifying_document | `{"type": "document", "name": "a", "of": "passport"}`    | "needs `of`"
+  language            | `{"type": "document", "name": "a", "unless_in": ["en"]}` | "only a certification"
+  joint               | `{"type": "certification", "name": "a", "of": "passport", "joint": true}` | "is joint if"
+  relying             | `{"type": "document", "name": "a", "relies_on": ["passport"]}` | "only a notice"
+  expiry              | `{"type": "notice", "name": "a", "has_expiry": true}`    | "and not `has_expiry`"
+  blank               | `{"type": "document", "name": " "}`                      | "can't be blank"
+  period              | `{"type": "document", "name": "a", "valid_for": "6"}`    | "must be a period"
+  misspelled          | `{"type": "document", "name": "a", "validfor": "6 days"}` | "validfor"
+}
+
+test "a field that would be ignored or misread is refused" {
+  misfit = each(Misfit.all)
+  expect refusal([passport, misfit.requirement]).contains(misfit.message)
+}
