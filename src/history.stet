@@ -1,0 +1,85 @@
+// A couple, and what has happened in their case.
+import json { Json }
+import time { Date }
+import ./office { Name }
+import ./steps { Kind }
+
+// The history may be in any order, but events of the same day count in the order they're listed.
+pub data Couple { partners: [Partner; 2], history: List<Event> }
+  where partners[0].id != partners[1].id, "the partners need different ids"
+
+pub Couple is Json
+
+pub data Partner { id: Name }
+
+pub type Event = filed(Filing) | certified(Certifying) | notice_given(Notice)
+
+pub Event is Json { tag = :member("type") }
+
+// A copy of a document is handed in, and replaces any earlier one.
+pub data Filing {
+  date: Date,
+  document: Name,
+  partner: Name? = none,  // It's none for a joint document.
+  id: Name,               // Tells this copy from every other paper of the couple's.
+  issued: Date,
+  expires: Date? = none,
+  language: Name? = none,
+}
+
+// A certification or a translation is handed in. It names the copy that it's of, since that copy
+// may have been replaced while it was being made.
+pub data Certifying {
+  date: Date,
+  certification: Name,
+  of: Name,
+  id: Name? = none,  // It only needs one to be certified in its turn.
+  issued: Date,
+  expires: Date? = none,
+}
+
+pub data Notice { date: Date, notice: Name, partner: Name? = none }
+
+pub fn Event.date(self) -> Date {
+  match self {
+    :filed(filing) => filing.date
+    :certified(certifying) => certifying.date
+    :notice_given(notice) => notice.date
+  }
+}
+
+// An event that can't be right. `position` is where it's listed, from 0.
+pub data EventError { position: Size, problem: EventProblem }
+
+pub type EventProblem =
+  | after_today
+  | not_listed(Kind, Text)
+  | unknown_partner(Text)
+  | needs_partner(Text)
+  | is_joint(Text)
+  | id_reused(Text)
+  | unknown_paper(Text)
+  | wrong_paper(Text)
+  | issued_after_filing
+  | expires_before_issue
+  | needs_expiry(Text)
+
+pub EventError is Shown {
+  fn text(self) -> Text {
+    problem = match @problem {
+      :after_today => "it's dated after today"
+      :not_listed(kind, name) => "the office has no {kind.name} called \"{name}\""
+      :unknown_partner(id) => "\"{id}\" isn't one of the partners"
+      :needs_partner(name) => "\"{name}\" needs a partner"
+      :is_joint(name) => "\"{name}\" is joint, so it has no partner"
+      :id_reused(id) => "the id \"{id}\" is already in use"
+      :unknown_paper(id) => "no paper \"{id}\" had been filed by then"
+      :wrong_paper(id) => "\"{id}\" isn't the sort of paper that this certifies"
+      :issued_after_filing => "the paper was issued after it was filed"
+      :expires_before_issue => "the paper expires before it was issued"
+      :needs_expiry(name) => "\"{name}\" needs an expiry date"
+    }
+
+    "history[{@position}]: {problem}"
+  }
+}

@@ -1,0 +1,139 @@
+import json
+import ./helpers { date }
+import ./office { Policy }
+import ./steps { Fault, faults_on }
+
+const policy = """
+  \{"requirements": [
+    \{"type": "document", "name": "passport", "has_expiry": true},
+    \{"type": "document", "name": "birth"},
+    \{"type": "certification", "name": "translation", "of": "birth", "unless_in": ["en"]},
+    \{"type": "certification", "name": "seal", "of": "translation"},
+    \{"type": "notice", "name": "notice", "relies_on": ["translation"]},
+    \{"type": "notice", "name": "licence", "joint": true, "relies_on": ["notice"]}
+  ]}
+  """
+
+fn birth(on: Str, id: Str, language: Str = "fr", partner: Str = "ana") -> Event {
+  :filed(Filing { date: date(on), document: "birth", partner, id, issued: date(on), language })
+}
+
+fn certified(on: Str, certification: Str, of: Str, id: Name? = none) -> Event {
+  :certified(Certifying { date: date(on), certification, of, id, issued: date(on) })
+}
+
+fn notice(on: Str, name: Str = "notice", partner: Name? = "ana") -> Event {
+  :notice_given(Notice { date: date(on), notice: name, partner })
+}
+
+fn steps_after(events: [Event]) -> Steps {
+  partners = [history.Partner { id: "ana" }, history.Partner { id: "ben" }]
+  office = Office(json.decode_strict<Policy>(policy))
+  replay(office, Couple { partners, history: events }, date("2027-06-01"))
+}
+
+// Describes Ana's step with this name, or the couple's.
+fn status(name: Str, events: [Event]) -> Text {
+  steps = steps_after(events)
+  at = steps.find_where(step => step.name == name and step.partner != "ben")
+    else return "not needed"
+  match faults_on(steps, date("2027-06-01").day_number())[at] {
+    none => "stands"
+    some(:base_replaced(base)) => "{steps[base].name} replaced"
+    some(:base_fallen(base)) => "{steps[base].name} fallen"
+    some(:too_early(base)) => "before {steps[base].name}"
+    some(fault) => "{fault}"
+  }
+}
+
+fn translated() -> List<Event> {
+  [birth("2027-01-01", "B1"), certified("2027-01-02", "translation", "B1", id: "T1")]
+}
+
+test "replacing a document voids its certifications, and theirs" {
+  var events = translated() + [certified("2027-01-03", "seal", "T1")]
+  expect status("translation", events) == "stands" and status("seal", events) == "stands"
+
+  events.push(birth("2027-01-03", "B2"))
+  expect status("translation", events) == "birth replaced"
+  expect status("seal", events) == "translation fallen"
+
+  events.push(certified("2027-01-04", "translation", "B2"))
+  expect status("translation", events) == "stands"
+  expect status("seal", events) == "translation replaced"
+}
+
+test "a late certification of the old copy neither counts nor pushes out a good one" {
+  replaced: List<Event> = [birth("2027-01-01", "B1"), birth("2027-01-02", "B2")]
+  late = certified("2027-01-09", "translation", "B1")
+  expect status("translation", replaced + [late]) == "birth replaced"
+  expect status("translation", replaced + [certified("2027-01-03", "translation", "B2"), late])
+    == "stands"
+}
+
+test "a copy in the office's language needs no translation, and so no seal on one" {
+  name = each("translation", "seal")
+  expect status(name, [birth("2027-01-01", "B1", "en")]) == "not needed"
+  expect status(name, [birth("2027-01-01", "B1", "fr")]) == "missing"
+  expect status(name, []) == "missing"
+}
+
+test "a notice rests on the copies that were on file when it was given" {
+  given = translated() + [notice("2027-01-02")]
+  expect status("notice", given) == "stands"
+  expect status("notice", given + [birth("2027-02-01", "B2", "en")]) == "birth replaced"
+  expect status("notice", given + [birth("2027-02-01", "B2", partner: "ben")]) == "stands"
+  expect status("notice", [notice("2027-01-02")] + translated()) == "before translation"
+}
+
+test "a joint step rests on both partners' papers" {
+  ana = translated() + [notice("2027-01-03")]
+  ben = [birth("2027-01-01", "B2", "en", "ben"), notice("2027-01-03", partner: "ben")]
+  licence = notice("2027-01-04", "licence", none)
+  expect status("licence", ana + [licence]) == "before notice"
+  expect status("licence", [licence] + ana + ben) == "stands"
+}
+
+fn refusal(events: [Event]) -> Text {
+  _ = steps_after(events) catch e { return "{e}" }
+  "accepted"
+}
+
+fn passport(issued: Str, expires: Date?) -> Event {
+  on = date("2027-01-05")
+  :filed(Filing {
+    date: on,
+    document: "passport",
+    partner: "ana",
+    id: "P",
+    issued: date(issued),
+    expires,
+  })
+}
+
+test "an event that can't be right is refused, by its place in the list" {
+  first = birth("2027-01-01", "B1")
+  expect refusal([notice("2027-06-02"), first]) == "history[0]: it's dated after today"
+  expect refusal([notice("2027-06-01"), first]) == "accepted"
+  expect refusal([first, first]) == `history[1]: the id "B1" is already in use`
+  expect refusal([notice("2027-01-01", "birth")])
+    == `history[0]: the office has no notice called "birth"`
+  expect refusal([notice("2027-01-01", partner: "cy")])
+    == `history[0]: "cy" isn't one of the partners`
+  expect refusal([notice("2027-01-01", partner: none)]) == `history[0]: "notice" needs a partner`
+  expect refusal([notice("2027-01-01", "licence")])
+    == `history[0]: "licence" is joint, so it has no partner`
+  expect refusal([first, certified("2026-12-31", "translation", "B1")])
+    == `history[1]: no paper "B1" had been filed by then`
+  expect refusal([first, certified("2027-01-02", "seal", "B1")])
+    == `history[1]: "B1" isn't the sort of paper that this certifies`
+}
+
+test "a paper's dates have to make sense" {
+  expect refusal([passport("2027-01-05", date("2027-01-05"))]) == "accepted"
+  expect refusal([passport("2027-01-06", date("2030-01-01"))])
+    == "history[0]: the paper was issued after it was filed"
+  expect refusal([passport("2027-01-05", date("2027-01-04"))])
+    == "history[0]: the paper expires before it was issued"
+  expect refusal([passport("2027-01-05", none)]) == `history[0]: "passport" needs an expiry date`
+}
