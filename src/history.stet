@@ -10,9 +10,12 @@ pub data Couple { partners: [Partner; 2], history: List<Event> }
 
 pub Couple is Json
 
-pub data Partner { id: Name }
+pub data Partner {
+  id: Name,
+  details: Map<Text, Text> = Map(),  // As they were before the first event.
+}
 
-pub type Event = filed(Filing) | certified(Certifying) | notice_given(Notice)
+pub type Event = filed(Filing) | certified(Certifying) | notice_given(Notice) | changed(Change)
 
 pub Event is Json { tag = :member("type") }
 
@@ -40,18 +43,25 @@ pub data Certifying {
 
 pub data Notice { date: Date, notice: Name, partner: Name? = none }
 
+// With no partner, the detail changes for both, as a venue would.
+pub data Change { date: Date, partner: Name? = none, detail: Name, to: Text }
+
 pub fn Event.date(self) -> Date {
   match self {
     :filed(filing) => filing.date
     :certified(certifying) => certifying.date
     :notice_given(notice) => notice.date
+    :changed(change) => change.date
   }
 }
 
-// An event that can't be right. `position` is where it's listed, from 0.
-pub data EventError { position: Size, problem: EventProblem }
+// Something in a couple's case that can't be right.
+pub data CaseError { place: Place, problem: CaseProblem }
 
-pub type EventProblem =
+// Where it's listed, counting from 0.
+pub type Place = partners(Size) | history(Size)
+
+pub type CaseProblem =
   | after_today
   | not_listed(Kind, Text)
   | unknown_partner(Text)
@@ -63,8 +73,10 @@ pub type EventProblem =
   | issued_after_filing
   | expires_before_issue
   | needs_expiry(Text)
+  | missing_detail(Text)
+  | unknown_value(Text, Text)
 
-pub EventError is Shown {
+pub CaseError is Shown {
   fn text(self) -> Text {
     problem = match @problem {
       :after_today => "it's dated after today"
@@ -78,8 +90,13 @@ pub EventError is Shown {
       :issued_after_filing => "the paper was issued after it was filed"
       :expires_before_issue => "the paper expires before it was issued"
       :needs_expiry(name) => "\"{name}\" needs an expiry date"
+      :missing_detail(name) => "the partner has no detail called \"{name}\""
+      :unknown_value(name, value) => "\"{value}\" isn't a possible value of \"{name}\""
     }
 
-    "history[{@position}]: {problem}"
+    match @place {
+      :partners(position) => "partners[{position}]: {problem}"
+      :history(position) => "history[{position}]: {problem}"
+    }
   }
 }

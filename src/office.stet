@@ -6,7 +6,11 @@ import ./steps { Kind }
 pub type Name = Text where not it.is_blank(), "can't be blank"
 
 // The requirements as the office writes them. Each comes after those that it depends on.
-pub data Policy { requirements: List<Requirement> }
+pub data Policy {
+  // What it asks of each partner, and the possible answers. An empty list allows any.
+  details: Map<Text, List<Text>> = Map(),
+  requirements: List<Requirement>,
+}
 
 pub Policy is Json
 
@@ -17,7 +21,10 @@ pub data Requirement {
   valid_for: Period? = none,
   has_expiry: Bool = false,  // It bears an expiry date, which a filing has to give.
   wait: Period? = none,
-  of: Name? = none,            // What a certification certifies.
+  shows: List<Name> = [],  // A change to one of these details voids it.
+  when: Map<Text, List<Text>> = Map(),  // It's only for a partner who matches all of these,
+  unless: Map<Text, List<Text>> = Map(),  // and none of these.
+  of: Name? = none,  // What a certification certifies.
   unless_in: List<Name> = [],  // A certification isn't needed for a copy in these languages.
   relies_on: List<Name> = [],  // What has to be in order when a notice is given.
 }
@@ -33,14 +40,33 @@ pub Requirement is Json {
   is_joint as "joint"
 }
 
+pub fn Requirement.applies_to(self, details: Map<Text, Text>) -> Bool {
+  @when.all((name, values) => is_one_of(details, name, values))
+    and not @unless.any((name, values) => is_one_of(details, name, values))
+}
+
+fn is_one_of(details: Map<Text, Text>, name: Str, values: [Text]) -> Bool {
+  details.get(name) is some(value) and values.has(value)
+}
+
 // A requirement with its names looked up. `bases` are the positions of earlier rules.
 pub data Rule { requirement: Requirement, is_joint: Bool, bases: List<Size> }
 
-pub type Office { pub readonly rules: List<Rule>, positions: Map<Text, Size> }
+pub type Office {
+  pub readonly details: Map<Text, List<Text>>,
+  pub readonly rules: List<Rule>,
+  positions: Map<Text, Size>,
+}
 
 pub data PolicyError { requirement: Text, problem: PolicyProblem }
 
-pub type PolicyProblem = listed_twice | unknown_base(Text) | certifies_a_notice
+pub type PolicyProblem =
+  | listed_twice
+  | unknown_base(Text)
+  | certifies_a_notice
+  | unknown_detail(Text)
+  | unknown_value(Text, Text)
+  | needs_values(Text)
 
 pub PolicyError is Shown {
   fn text(self) -> Text {
@@ -48,6 +74,9 @@ pub PolicyError is Shown {
       :listed_twice => "it's listed twice"
       :unknown_base(name) => "it depends on \"{name}\", which has to be listed before it"
       :certifies_a_notice => "a notice can't be certified"
+      :unknown_detail(name) => "\"{name}\" isn't one of the office's details"
+      :unknown_value(name, value) => "\"{value}\" isn't a possible value of \"{name}\""
+      :needs_values(name) => "`when` needs the possible values of \"{name}\" to be listed"
     }
 
     "requirement \"{@requirement}\": {problem}"
@@ -55,7 +84,7 @@ pub PolicyError is Shown {
 }
 
 pub fn Office.new(policy: Policy) -> Office {
-  var office = Office { rules: [], positions: Map() }
+  var office = Office { details: policy.details, rules: [], positions: Map() }
   for requirement in policy.requirements {
     office.add(requirement) catch problem {
       fail PolicyError { requirement: requirement.name, problem }
@@ -68,8 +97,14 @@ pub fn Office.new(policy: Policy) -> Office {
 // Returns the position of the rule with this name.
 pub fn Office.find(self, name: Str) -> Size? { try @positions.get(name) }
 
+pub fn Office.allows(self, detail: Str, value: Str) -> Bool {
+  values = @details.get(detail) else return true
+  values.is_empty() or values.any(allowed => allowed == value)
+}
+
 fn Office.add(edit self, requirement: Requirement) {
   if @positions.has(requirement.name) { fail PolicyProblem.listed_twice }
+  @check_details(requirement)
 
   var rule = Rule { requirement, is_joint: requirement.is_joint, bases: @relied_on(requirement) }
   if requirement.of is some(name) {
@@ -81,6 +116,24 @@ fn Office.add(edit self, requirement: Requirement) {
 
   @positions[requirement.name] = @rules.size
   @rules.push(rule)
+}
+
+fn Office.check_details(self, requirement: Requirement) {
+  for name in requirement.shows { @check_values(name, []) }
+  for name, values in requirement.unless { @check_values(name, values) }
+  for name, values in requirement.when {
+    @check_values(name, values)
+
+    // If any answer would do, a partner who's "Divorced" would slip past a rule for "divorced".
+    if values.is_empty() or @details[name].is_empty() { fail PolicyProblem.needs_values(name) }
+  }
+}
+
+fn Office.check_values(self, detail: Str, values: [Text]) {
+  if not @details.has(detail) { fail PolicyProblem.unknown_detail(detail) }
+  for value in values {
+    if not @allows(detail, value) { fail PolicyProblem.unknown_value(detail, value) }
+  }
 }
 
 // To rely on a certification is to rely on its paper too. Otherwise a notice would outlive the

@@ -1,7 +1,8 @@
 const passport = `{"type": "document", "name": "passport"}`
 
 fn office_of(requirements: [Str]) -> Office {
-  Office(json.decode_strict<Policy>("\{\"requirements\": [{requirements.join(", ")}]}"))
+  details = `"details": {"name": [], "status": ["single", "divorced"]}`
+  Office(json.decode_strict<Policy>("\{{details}, \"requirements\": [{requirements.join(", ")}]}"))
 }
 
 fn refusal(requirements: [Str]) -> Text {
@@ -48,4 +49,16 @@ table Misfit          | requirement: Str                                        
 test "a field that would be ignored or misread is refused" {
   misfit = each(Misfit.all)
   expect refusal([passport, misfit.requirement]).contains(misfit.message)
+}
+
+test "a requirement can only name the office's details and their values" {
+  expect refusal([`{"type": "document", "name": "a", "shows": ["nmae"]}`])
+    == `requirement "a": "nmae" isn't one of the office's details`
+  expect refusal([`{"type": "document", "name": "a", "unless": {"status": ["Single"]}}`])
+    == `requirement "a": "Single" isn't a possible value of "status"`
+  expect refusal([`{"type": "document", "name": "a", "when": {"name": ["Ana"]}}`])
+    .contains("needs the possible values")
+  expect refusal([`{"type": "document", "name": "a", "when": {"status": []}}`])
+    .contains("needs the possible values")
+  expect refusal([`{"type": "document", "name": "a", "unless": {"name": ["Ana"]}}`]) == "accepted"
 }

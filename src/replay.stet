@@ -1,6 +1,7 @@
 // Replays a couple's history, to find the steps that they need and what's on file for each.
 import time { Date }
-import ./history { Certifying, Couple, Event, EventError, EventProblem, Filing, Notice }
+import ./calendar { Day }
+import ./history { CaseError, CaseProblem, Certifying, Change, Couple, Event, Filing, Notice }
 import ./office { Name, Office }
 import ./steps { Base, Kind, Paper, Serial, Step, Steps }
 
@@ -9,9 +10,13 @@ data Slot { rule: Size, partner: Size? }
 
 data Entry { paper: Paper, language: Text? = none, made_on: Map<Slot, Serial> = Map() }
 
+// A partner's details as they are now, and the latest change to each.
+data Person { details: Map<Text, Text>, changes: Map<Text, (Serial, Day)> = Map() }
+
 type CaseFile {
   office: read Office,
   couple: read Couple,
+  people: List<Person> = [],
   entries: Map<Slot, Entry> = Map(),
   papers: Map<Text, (Slot, Serial)> = Map(),  // Each paper that has an id, even if it's replaced.
 }
@@ -20,15 +25,35 @@ type CaseFile {
 // slip, and neither counting it nor leaving it out would be safe.
 pub fn replay(office: Office, couple: Couple, today: Date) -> Steps {
   var file = CaseFile { office, couple }
+  for position, partner in couple.partners {
+    file.add_person(partner.details) catch problem {
+      fail CaseError { place: :partners(position), problem }
+    }
+  }
+
   var positions = List.filled_by(couple.history.size, position => position)
   positions.sort_by_int(position => couple.history[position].date().day_number())
   for serial, position in positions {
     event = couple.history[position]
-    if event.date() > today { fail EventError { position, problem: :after_today } }
-    file.apply(event, serial) catch problem { fail EventError { position, problem } }
+    if event.date() > today {
+      fail CaseError { place: :history(position), problem: :after_today }
+    }
+
+    file.apply(event, serial) catch problem {
+      fail CaseError { place: :history(position), problem }
+    }
   }
 
   file.steps()
+}
+
+fn CaseFile.add_person(edit self, details: Map<Text, Text>) {
+  for name, _ in @office.details {
+    value = details.get(name) else fail CaseProblem.missing_detail(name)
+    if not @office.allows(name, value) { fail CaseProblem.unknown_value(name, value) }
+  }
+
+  @people.push(Person { details })
 }
 
 fn CaseFile.apply(edit self, event: Event, serial: Serial) {
@@ -36,6 +61,7 @@ fn CaseFile.apply(edit self, event: Event, serial: Serial) {
     :filed(filing) => @file_document(filing, serial)
     :certified(certifying) => @file_certification(certifying, serial)
     :notice_given(notice) => @file_notice(notice, serial)
+    :changed(change) => @change_detail(change, serial)
   }
 }
 
@@ -49,8 +75,8 @@ fn CaseFile.file_document(edit self, filing: Filing, serial: Serial) {
 fn CaseFile.file_certification(edit self, certifying: Certifying, serial: Serial) {
   rule = @rule_of(:certification, certifying.certification)
   (base, base_serial) =
-    @papers.get(certifying.of) else fail EventProblem.unknown_paper(certifying.of)
-  if not @office.rules[rule].bases.has(base.rule) { fail EventProblem.wrong_paper(certifying.of) }
+    @papers.get(certifying.of) else fail CaseProblem.unknown_paper(certifying.of)
+  if not @office.rules[rule].bases.has(base.rule) { fail CaseProblem.wrong_paper(certifying.of) }
 
   slot = Slot { rule, partner: base.partner }
   paper = @paper_of(slot, serial, certifying.date, certifying.issued, certifying.expires)
@@ -72,8 +98,27 @@ fn CaseFile.file_notice(edit self, notice: Notice, serial: Serial) {
   @entries[slot] = entry
 }
 
+fn CaseFile.change_detail(edit self, change: Change, serial: Serial) {
+  partner: Size? = if change.partner is some(id) { @partner_of(id) } else { none }
+  if not @office.allows(change.detail, change.to) {
+    fail CaseProblem.unknown_value(change.detail, change.to)
+  }
+
+  for holder in holders(partner) {
+    edit person = @people[holder]
+    before = person.details.get(change.detail) else fail CaseProblem.missing_detail(change.detail)
+    if before == change.to { continue }
+    person.details[change.detail] = change.to
+    person.changes[change.detail] = (serial, change.date.day_number())
+  }
+}
+
+fn holders(partner: Size?) -> List<Size> {
+  if partner is some(one) { [one] } else { [0, 1] }
+}
+
 fn CaseFile.register(edit self, id: Str, slot: Slot, serial: Serial) {
-  if @papers.has(id) { fail EventProblem.id_reused(id) }
+  if @papers.has(id) { fail CaseProblem.id_reused(id) }
   @papers[id] = (slot, serial)
 }
 
@@ -82,12 +127,11 @@ fn CaseFile.rule_of(self, kind: Kind, name: Str) -> Size {
     return rule
   }
 
-  fail EventProblem.not_listed(kind, name)
+  fail CaseProblem.not_listed(kind, name)
 }
 
 fn CaseFile.partner_of(self, id: Str) -> Size {
-  @couple.partners.find_where(partner => partner.id == id)
-    else fail EventProblem.unknown_partner(id)
+  @couple.partners.find_where(partner => partner.id == id) else fail CaseProblem.unknown_partner(id)
 }
 
 fn CaseFile.slot_of(self, rule: Size, partner: Name?) -> Slot {
@@ -95,8 +139,8 @@ fn CaseFile.slot_of(self, rule: Size, partner: Name?) -> Slot {
   match (partner, @office.rules[rule].is_joint) {
     (none, true) => Slot { rule, partner: none }
     (some(id), false) => Slot { rule, partner: @partner_of(id) }
-    (none, false) => fail EventProblem.needs_partner(name)
-    (some(_), true) => fail EventProblem.is_joint(name)
+    (none, false) => fail CaseProblem.needs_partner(name)
+    (some(_), true) => fail CaseProblem.is_joint(name)
   }
 }
 
@@ -109,9 +153,9 @@ fn CaseFile.paper_of(
   expires: Date?,
 ) -> Paper {
   requirement = @office.rules[slot.rule].requirement
-  if issued > filed { fail EventProblem.issued_after_filing }
-  if expires is some(last) and last < issued { fail EventProblem.expires_before_issue }
-  if expires is none and requirement.has_expiry { fail EventProblem.needs_expiry(requirement.name) }
+  if issued > filed { fail CaseProblem.issued_after_filing }
+  if expires is some(last) and last < issued { fail CaseProblem.expires_before_issue }
+  if expires is none and requirement.has_expiry { fail CaseProblem.needs_expiry(requirement.name) }
 
   Paper { serial, issued: issued.day_number(), expires: expires.map(last => last.day_number()) }
 }
@@ -147,6 +191,10 @@ fn CaseFile.steps(self) -> Steps {
 // that's known to be in one of the office's languages.
 fn CaseFile.is_needed(self, slot: Slot, needed: Map<Slot, Size>) -> Bool {
   requirement = @office.rules[slot.rule].requirement
+  if not holders(slot.partner).any(holder => requirement.applies_to(@people[holder].details)) {
+    return false
+  }
+
   if requirement.kind is not :certification { return true }
 
   base = @bases_of(slot)[0]
@@ -164,7 +212,9 @@ fn CaseFile.step_of(self, slot: Slot, positions: Map<Slot, Size>) -> Step {
     kind: requirement.kind,
     valid_for: requirement.valid_for,
     wait: requirement.wait,
-    paper: @entries.get(slot)?.paper,
+    paper: @entries.get(slot).map(entry => {
+      Paper { ..entry.paper, changed_detail: @changed_detail(slot, entry.paper) }
+    }),
   }
 
   for base in @bases_of(slot) {
@@ -173,6 +223,18 @@ fn CaseFile.step_of(self, slot: Slot, positions: Map<Slot, Size>) -> Step {
   }
 
   step
+}
+
+// A paper that was issued before a change shows the old detail, however late it was filed.
+fn CaseFile.changed_detail(self, slot: Slot, paper: Paper) -> Text? {
+  for name in @office.rules[slot.rule].requirement.shows {
+    for holder in holders(slot.partner) {
+      (serial, day) = @people[holder].changes.get(name) else continue
+      if paper.serial < serial or paper.issued < day { return name }
+    }
+  }
+
+  none
 }
 
 fn CaseFile.made_on(self, slot: Slot, base: Slot) -> Serial? {

@@ -1,12 +1,17 @@
 import json
 import ./helpers { date }
+import ./history { Partner }
 import ./office { Policy }
 import ./steps { Fault, faults_on }
 
 const policy = """
-  \{"requirements": [
+  \{"details": \{"name": [], "venue": [], "status": ["single", "divorced"]}, "requirements": [
     \{"type": "document", "name": "passport", "has_expiry": true},
-    \{"type": "document", "name": "birth"},
+    \{"type": "document", "name": "birth", "shows": ["name"]},
+    \{"type": "document", "name": "decree", "when": \{"status": ["divorced"]}},
+    \{"type": "certification", "name": "stamp", "of": "decree"},
+    \{"type": "document", "name": "permit", "joint": true, "shows": ["venue"],
+      "unless": \{"venue": ["hall"]}},
     \{"type": "certification", "name": "translation", "of": "birth", "unless_in": ["en"]},
     \{"type": "certification", "name": "seal", "of": "translation"},
     \{"type": "notice", "name": "notice", "relies_on": ["translation"]},
@@ -26,8 +31,16 @@ fn notice(on: Str, name: Str = "notice", partner: Name? = "ana") -> Event {
   :notice_given(Notice { date: date(on), notice: name, partner })
 }
 
+fn changed(on: Str, detail: Str, to: Str, partner: Name? = "ana") -> Event {
+  :changed(Change { date: date(on), partner, detail, to })
+}
+
+fn partner(id: Str) -> Partner {
+  Partner { id, details: Map.of_pairs([("name", "{id}"), ("venue", "hall"), ("status", "single")]) }
+}
+
 fn steps_after(events: [Event]) -> Steps {
-  partners = [history.Partner { id: "ana" }, history.Partner { id: "ben" }]
+  partners = [partner("ana"), partner("ben")]
   office = Office(json.decode_strict<Policy>(policy))
   replay(office, Couple { partners, history: events }, date("2027-06-01"))
 }
@@ -136,4 +149,57 @@ test "a paper's dates have to make sense" {
   expect refusal([passport("2027-01-05", date("2027-01-04"))])
     == "history[0]: the paper expires before it was issued"
   expect refusal([passport("2027-01-05", none)]) == `history[0]: "passport" needs an expiry date`
+}
+
+test "a changed detail voids the papers that show it, and what depends on them" {
+  renamed = changed("2027-02-01", "name", "Ana Roy")
+  expect status("birth", translated() + [renamed]) == `detail_changed("name")`
+  expect status("translation", translated() + [renamed]) == "birth fallen"
+  expect status("birth", translated() + [renamed, changed("2027-02-02", "name", "ana")]) != "stands"
+  expect status("birth", translated() + [changed("2027-02-01", "name", "ana")]) == "stands"
+  expect status("birth", translated() + [changed("2027-02-01", "name", "Bo", "ben")]) == "stands"
+  expect status("birth", translated() + [changed("2027-02-01", "venue", "barn")]) == "stands"
+}
+
+test "a paper shows the details of the day it was issued" {
+  renamed = changed("2027-02-01", "name", "Ana Roy")
+  expect status("birth", [renamed, birth("2027-02-01", "B1")]) == "stands"
+  expect status("birth", [birth("2027-02-01", "B1"), renamed]) == `detail_changed("name")`
+
+  old_copy = Filing {
+    date: date("2027-03-01"),
+    document: "birth",
+    partner: "ana",
+    id: "B1",
+    issued: date("2027-01-31"),
+  }
+
+  expect status("birth", [renamed, :filed(old_copy)]) == `detail_changed("name")`
+}
+
+test "what's needed follows the latest details" {
+  expect status(each("decree", "stamp", "permit"), []) == "not needed"
+  expect status(each("decree", "stamp"), [changed("2027-02-01", "status", "divorced")]) == "missing"
+  expect status("permit", [changed("2027-02-01", "venue", "barn", each(some("ben"), none))])
+    == "missing"
+}
+
+test "a detail that's missing or misspelled is refused" {
+  expect refusal([changed("2027-02-01", "nmae", "Bo")])
+    == `history[0]: the partner has no detail called "nmae"`
+  expect refusal([changed("2027-02-01", "status", "Divorced")])
+    == `history[0]: "Divorced" isn't a possible value of "status"`
+
+  office = Office(json.decode_strict<Policy>(policy))
+  var couple = Couple { partners: [partner("ana"), Partner { id: "ben" }], history: [] }
+  expect replay(office, couple, date("2027-06-01")) fails CaseError {
+    place: :partners(1),
+    problem: :missing_detail("name"),
+  }
+
+  couple.partners[0].details["status"] = "Divorced"
+  expect replay(office, couple, date("2027-06-01")) fails CaseError {
+    place: :partners(0),
+    problem: :unknown_value("status", "Divorced"),
+  }
 }
