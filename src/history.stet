@@ -15,7 +15,13 @@ pub data Partner {
   details: Map<Text, Text> = Map(),  // As they were before the first event.
 }
 
-pub type Event = filed(Filing) | certified(Certifying) | notice_given(Notice) | changed(Change)
+pub type Event =
+  | filed(Filing)
+  | certified(Certifying)
+  | notice_given(Notice)
+  | changed(Change)
+  | objected(Objection)
+  | decided(Decision)
 
 pub Event is Json { tag = :member("type") }
 
@@ -46,12 +52,25 @@ pub data Notice { date: Date, notice: Name, partner: Name? = none }
 // With no partner, the detail changes for both, as a venue would.
 pub data Change { date: Date, partner: Name? = none, detail: Name, to: Text }
 
+pub data Objection { date: Date, id: Name, grounds: Text? = none }
+
+// A later decision on the same objection, as on appeal, takes this one's place.
+pub data Decision { date: Date, objection: Name, outcome: Outcome }
+
+pub table Outcome | lifts: Bool {
+  dismissed       | true
+  withdrawn       | true
+  upheld          | false
+}
+
 pub fn Event.date(self) -> Date {
   match self {
     :filed(filing) => filing.date
     :certified(certifying) => certifying.date
     :notice_given(notice) => notice.date
     :changed(change) => change.date
+    :objected(objection) => objection.date
+    :decided(decision) => decision.date
   }
 }
 
@@ -69,6 +88,7 @@ pub type CaseProblem =
   | is_joint(Text)
   | id_reused(Text)
   | unknown_paper(Text)
+  | unknown_objection(Text)
   | wrong_paper(Text)
   | issued_after_filing
   | expires_before_issue
@@ -86,6 +106,7 @@ pub CaseError is Shown {
       :is_joint(name) => "\"{name}\" is joint, so it has no partner"
       :id_reused(id) => "the id \"{id}\" is already in use"
       :unknown_paper(id) => "no paper \"{id}\" had been filed by then"
+      :unknown_objection(id) => "no objection \"{id}\" had been made by then"
       :wrong_paper(id) => "\"{id}\" isn't the sort of paper that this certifies"
       :issued_after_filing => "the paper was issued after it was filed"
       :expires_before_issue => "the paper expires before it was issued"

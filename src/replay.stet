@@ -8,7 +8,7 @@ import ./steps { Base, Kind, Paper, Serial, Step, Steps }
 // Where a paper goes: the position of its rule, and of its partner unless it's joint.
 data Slot { rule: Size, partner: Size? }
 
-data Entry { paper: Paper, language: Text? = none, made_on: Map<Slot, Serial> = Map() }
+data Entry { paper: Paper, language: Name? = none, made_on: Map<Slot, Serial> = Map() }
 
 // A partner's details as they are now, and the latest change to each.
 data Person { details: Map<Text, Text>, changes: Map<Text, (Serial, Day)> = Map() }
@@ -19,6 +19,7 @@ type CaseFile {
   people: List<Person> = [],
   entries: Map<Slot, Entry> = Map(),
   papers: Map<Text, (Slot, Serial)> = Map(),  // Each paper that has an id, even if it's replaced.
+  objections: Set<Text> = Set(),
 }
 
 // Returns the steps in the office's order. An event after today is refused, since it's probably a
@@ -62,6 +63,13 @@ fn CaseFile.apply(edit self, event: Event, serial: Serial) {
     :certified(certifying) => @file_certification(certifying, serial)
     :notice_given(notice) => @file_notice(notice, serial)
     :changed(change) => @change_detail(change, serial)
+    :objected(objection) => {
+      if @objections.has(objection.id) { fail CaseProblem.id_reused(objection.id) }
+      @objections.add(objection.id)
+    }
+    :decided(decision) => if not @objections.has(decision.objection) {
+      fail CaseProblem.unknown_objection(decision.objection)
+    }
   }
 }
 

@@ -1,5 +1,5 @@
 import json
-import ./helpers { date }
+import ./helpers { date, decided, objected }
 import ./history { Partner }
 import ./office { Policy }
 import ./steps { Fault, faults_on }
@@ -202,4 +202,14 @@ test "a detail that's missing or misspelled is refused" {
     place: :partners(0),
     problem: :unknown_value("status", "Divorced"),
   }
+}
+
+test "a decision needs an objection, and an old one can't be passed off as deciding a new one" {
+  expect refusal([objected("2027-02-02", "O1"), decided("2027-02-01", "O1", :dismissed)])
+    == `history[1]: no objection "O1" had been made by then`
+  expect refusal([
+    objected("2027-02-01", "O1"),
+    decided("2027-02-02", "O1", :dismissed),
+    objected("2027-02-03", "O1"),
+  ]) == `history[2]: the id "O1" is already in use`
 }
