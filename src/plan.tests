@@ -1,0 +1,68 @@
+import time { Date }
+import ./helpers { chain, day, period }
+
+// Describes the ceremony, and each step that's to be redone.
+fn planned(steps: Steps, today: Str, wanted: Str) -> List<Text> {
+  plan = first_plan(steps, day(today), day(wanted)) else return []
+  var lines: List<Text> = ["{Date.from_day_number(plan.ceremony)}"]
+  for at, step in steps {
+    if plan.faults[at] is none { continue }
+    lines.push(
+      "{step.name} {Date.from_day_number(plan.earliest[at])} {Date.from_day_number(plan.latest[at])}"
+    )
+  }
+
+  lines
+}
+
+test "a date that's open needs nothing redone" {
+  expect planned(chain(), "2027-03-01", "2027-07-09") == ["2027-07-09"]
+}
+
+test "a date that's before the end of a wait gives way to the first that isn't" {
+  expect planned(chain(), "2027-03-01", "2027-03-28") == ["2027-03-29"]
+}
+
+test "a postponement past an expiry redoes that paper, and what depends on it, in time to wait" {
+  expect planned(chain(), "2027-03-01", "2027-07-10") == [
+    "2027-07-10",
+    "birth certificate 2027-03-01 2027-06-12",
+    "translation 2027-03-01 2027-06-12",
+    "notice 2027-03-01 2027-06-12",
+  ]
+}
+
+test "a paper isn't to be got so early that it expires again" {
+  expect planned(chain(), "2027-03-01", "2028-06-30") == [
+    "2028-06-30",
+    "birth certificate 2028-01-01 2028-06-02",
+    "translation 2028-01-01 2028-06-02",
+    "notice 2028-01-01 2028-06-02",
+  ]
+}
+
+test "what would expire during a new wait is redone too" {
+  var steps = chain()
+  steps[2].paper = none
+  expect planned(steps, "2027-06-11", "2027-06-11")
+    == ["2027-07-09", "notice 2027-06-11 2027-06-11"]
+  expect planned(steps, "2027-06-12", "2027-06-12").size == 4
+}
+
+test "waits that follow each other add up" {
+  var steps = chain()
+  steps[0].wait = period("10 days")
+  steps[0].paper = none
+  steps[2].bases.push(steps[1].bases[0])
+  expect planned(steps, "2027-03-01", "2027-04-10") == [
+    "2027-04-10",
+    "birth certificate 2027-03-01 2027-03-03",
+    "translation 2027-03-01 2027-03-13",
+    "notice 2027-03-11 2027-03-13",
+  ]
+}
+
+test "there's no plan if the calendar runs out first" {
+  expect planned(chain(), "9999-12-03", "9999-12-03")[0] == "9999-12-31"
+  expect planned(chain(), "9999-12-04", "9999-12-04") == []
+}
