@@ -38,6 +38,15 @@ pub Period is FromText {
   }
 }
 
+// Bounds on the period's length in days, wherever in the calendar it starts.
+pub fn Period.fewest_days(self) -> Int { @days_with(year: 365, month: 28) }
+pub fn Period.most_days(self) -> Int { @days_with(year: 366, month: 31) }
+
+fn Period.days_with(self, year: Count, month: Count) -> Int {
+  months = @count * @unit.months
+  @count * @unit.days + months / 12 * year + months % 12 * month
+}
+
 // Months end on the same day of the month, or on the last day of a month that's too short for that.
 pub spec fn Period.exact_end(self, start: Day) -> Int {
   claim start < result <= end_of_calendar

@@ -41,3 +41,11 @@ test "other text isn't a period" {
   expect Period.read(each("", "28", "days", "0 days", "-1 days", "1.5 years", "2 moons")) is none
   expect Period.read("99999999999999999999 days") is none
 }
+
+test "a period's length is within its bounds, wherever it starts" {
+  length =
+    period(each("9 days", "2 weeks", "1 month", "2 months", "13 months", "1 year", "4 years"))
+  for start in day("2027-01-01")..day("2031-01-01") {
+    expect length.fewest_days() <= length.end(start) - start <= length.most_days()
+  }
+}

@@ -67,6 +67,7 @@ pub type PolicyProblem =
   | unknown_detail(Text)
   | unknown_value(Text, Text)
   | needs_values(Text)
+  | expires_while_waiting(Int)
 
 pub PolicyError is Shown {
   fn text(self) -> Text {
@@ -77,6 +78,7 @@ pub PolicyError is Shown {
       :unknown_detail(name) => "\"{name}\" isn't one of the office's details"
       :unknown_value(name, value) => "\"{value}\" isn't a possible value of \"{name}\""
       :needs_values(name) => "`when` needs the possible values of \"{name}\" to be listed"
+      :expires_while_waiting(days) => "it always expires in the {days} days of waiting that follow"
     }
 
     "requirement \"{@requirement}\": {problem}"
@@ -91,6 +93,7 @@ pub fn Office.new(policy: Policy) -> Office {
     }
   }
 
+  office.check_waits()
   office
 }
 
@@ -116,6 +119,29 @@ fn Office.add(edit self, requirement: Requirement) {
 
   @positions[requirement.name] = @rules.size
   @rules.push(rule)
+}
+
+// Refuses a paper that can't outlast its own wait and those of the notices that rely on it, since
+// nobody who needs them could ever marry.
+fn Office.check_waits(self) {
+  var waiting = @rules.map(rule => rule.fewest_days_waiting())
+  for at, rule in reverse @rules {
+    if rule.requirement.valid_for is some(period) and period.most_days() <= waiting[at] {
+      fail PolicyError {
+        requirement: rule.requirement.name,
+        problem: :expires_while_waiting(waiting[at]),
+      }
+    }
+
+    for base in rule.bases {
+      before = if rule.requirement.kind is :notice { @rules[base].fewest_days_waiting() } else { 0 }
+      waiting[base] = max(waiting[base], before + waiting[at])
+    }
+  }
+}
+
+fn Rule.fewest_days_waiting(self) -> Int {
+  if @requirement.wait is some(period) { period.fewest_days() } else { 0 }
 }
 
 fn Office.check_details(self, requirement: Requirement) {

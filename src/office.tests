@@ -62,3 +62,12 @@ test "a requirement can only name the office's details and their values" {
     .contains("needs the possible values")
   expect refusal([`{"type": "document", "name": "a", "unless": {"name": ["Ana"]}}`]) == "accepted"
 }
+
+test "a paper has to be able to outlast the waits that follow it" {
+  medical = `{"type": "document", "name": "medical", "valid_for": "30 days", "wait": "3 days"}`
+  banns = `{"type": "notice", "name": "banns", "wait": "3 weeks", "relies_on": ["medical"]}`
+  licence = `{"type": "notice", "name": "licence", "wait": "5 days", "relies_on": ["banns"]}`
+  expect refusal([medical, banns, licence]) == "accepted"
+  expect refusal([medical, banns, licence.replace("5 days", "6 days")])
+    == `requirement "medical": it always expires in the 30 days of waiting that follow`
+}
