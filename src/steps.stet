@@ -46,7 +46,7 @@ pub fn bases_come_first(steps: [Step]) -> Bool {
 // Why a step doesn't stand. The last three hold the position of the base that's at fault.
 pub type Fault =
   | missing
-  | expired
+  | expired(Day)  // The first day on which it's out of date.
   | detail_changed(Text)
   | base_replaced(Size)
   | too_early(Size)
@@ -139,7 +139,8 @@ fn fault_of(steps: [Step], step: Step, day: Day, earlier: [Fault?]) -> Fault? {
 
   paper = step.paper else return :missing
   if paper.changed_detail is some(detail) { return :detail_changed(detail) }
-  if day >= step.lapses(paper) { return :expired }
+  lapse = step.lapses(paper)
+  if day >= lapse { return :expired(lapse) }
 
   for base in step.bases {
     other = steps[base.step]

@@ -2,17 +2,18 @@ import ./helpers { chain, day, period }
 
 test "a paper stands through its last day, and then takes down what depends on it" {
   expect faults_on(chain(), day("2027-07-09")) == [none, none, none]
-  expect faults_on(chain(), day("2027-07-10")) == [:expired, :base_fallen(0), :base_fallen(1)]
+  expect faults_on(chain(), day("2027-07-10"))
+    == [:expired(day("2027-07-10")), :base_fallen(0), :base_fallen(1)]
 }
 
 test "the earlier of the printed expiry and the office's period counts" {
   var steps = chain()
   steps[0].paper = Paper { serial: 0, issued: day("2027-01-10"), expires: day("2027-04-30") }
   expect faults_on(steps, day("2027-04-30"))[0] is none
-  expect faults_on(steps, day("2027-05-01"))[0] == :expired
+  expect faults_on(steps, day("2027-05-01"))[0] == :expired(day("2027-05-01"))
 
   steps[0].paper = Paper { serial: 0, issued: day("2027-01-10"), expires: day("2030-01-01") }
-  expect faults_on(steps, day("2027-07-10"))[0] == :expired
+  expect faults_on(steps, day("2027-07-10"))[0] == :expired(day("2027-07-10"))
 }
 
 test "a new copy voids the certification of the old one" {

@@ -1,0 +1,69 @@
+import ./helpers { date, decided, objected }
+import ./history { Change }
+import ./office { Policy }
+
+const office_json: [u8] = embed "../examples/office.json"
+const couple_json: [u8] = embed "../examples/couple.json"
+
+// Assesses the example couple on 9 January 2027, after some more events.
+fn assessed(wanted: Date? = none, more: [Event] = []) -> Assessment {
+  var couple = json.decode_strict<Couple>(couple_json)
+  couple.history.extend(more)
+  assess(Office(json.decode_strict<Policy>(office_json)), couple, date("2027-01-09"), wanted)
+}
+
+fn anas(name: Str) -> StepName { StepName { name, partner: "ana" } }
+
+test "a couple whose papers are in order get their dates, and nothing to redo" {
+  assessment = assessed()
+  expect assessment.verdict == :clear and assessment.to_do == []
+  expect assessment.dates == Dates { first: date("2027-02-02"), last: date("2027-04-14") }
+  expect assessment.steps.has(Standing {
+    step: anas("notice of marriage"),
+    waits_until: date("2027-02-02"),
+    valid_through: date("2028-01-04"),
+  })
+}
+
+test "the verdict is about the wanted date" {
+  expect assessed(date("2027-01-08")) fails PastDate { .. }
+  expect assessed(date(each("2027-01-09", "2027-02-01"))).verdict == :too_soon
+  expect assessed(date("2027-02-01")).planned == date("2027-02-02")
+  expect assessed(date(each("2027-02-02", "2027-04-14"))).verdict == :clear
+  expect assessed(date("2027-04-15")).verdict == :work_needed
+}
+
+test "a postponement lists what to redo, in order" {
+  to_do = assessed(date("2027-05-15")).to_do
+  expect to_do.map(task => task.step) == [
+    anas("birth certificate"),
+    anas("apostille"),
+    anas("translation"),
+    anas("notice of marriage"),
+  ]
+  expect to_do[0].problem == :expired(date("2027-04-15"))
+  expect to_do[3] == Task {
+    step: anas("notice of marriage"),
+    kind: :notice,
+    problem: :depends_on(anas("birth certificate")),
+    from: date("2027-01-09"),
+    by: date("2027-04-17"),
+    after: [anas("birth certificate"), anas("apostille")],
+  }
+}
+
+test "a new venue means new notices, and a later first date" {
+  assessment =
+    assessed(more: [:changed(Change { date: date("2027-01-09"), detail: "venue", to: "Barn" })])
+  expect assessment.verdict == :work_needed and assessment.dates is none
+  expect assessment.planned == date("2027-02-06")
+  expect assessment.to_do.map(task => task.problem)
+    == [:detail_changed("venue"), :detail_changed("venue")]
+}
+
+test "an unresolved objection blocks every date" {
+  event = each(objected("2027-01-09", "O2"), decided("2027-01-09", "O1", :upheld))
+  assessment = assessed(each(none, some(date("2027-03-01"))), [event])
+  expect assessment.verdict == :blocked and assessment.dates is none
+  expect assessment.objections.size == 1
+}
