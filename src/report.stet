@@ -1,0 +1,94 @@
+// Puts an assessment into words.
+import printf
+import unicode
+import ./clearance { Assessment, Problem, Standing, StepName, Task }
+import ./dates { Dates }
+import ./objections { OpenObjection }
+
+pub fn report(assessment: Assessment) -> Text {
+  var lines: List<Text> = [headline(assessment), "Possible dates: {dates_text(assessment.dates)}"]
+  if not assessment.objections.is_empty() {
+    lines += ["", "Objections:"]
+    for objection in assessment.objections { lines.push("  {objection_text(objection)}") }
+  }
+
+  if not assessment.steps.is_empty() {
+    lines += ["", "Steps on {assessment.today}:"]
+    rows = assessment.steps.map(standing => standing_row(standing))
+    for row in unicode.format_table(rows, []).lines() { lines.push("  {row}") }
+  }
+
+  if assessment.planned is some(planned) and not assessment.to_do.is_empty() {
+    lines += ["", "To do for a ceremony on {planned}, in this order:"]
+    for at, task in assessment.to_do {
+      lines.push("  {at + 1}. {task_text(task)}")
+      lines.push("     Why: {problem_text(task.problem)}")
+      if not task.after.is_empty() { lines.push("     After: {after_text(task)}") }
+    }
+  }
+
+  // Names and grounds are other people's text, and mustn't be able to forge a line.
+  lines.map(line => printf.replace_control_chars(line) + "\n").join("")
+}
+
+fn headline(assessment: Assessment) -> Text {
+  on = if assessment.wanted is some(wanted) { " on {wanted}" } else { "" }
+  match (assessment.verdict, assessment.planned) {
+    (:clear, _) => "Clear to marry{on}."
+    (:blocked, _) => "Not clear to marry{on}: an objection is unresolved."
+    (:work_needed, _) =>
+      "Not clear to marry{on}: {assessment.to_do.size.with_noun("step", "steps")} to do."
+    (:too_soon, some(planned)) =>
+      "Not clear to marry{on}: the waiting can't be over before {planned}."
+    (:too_soon, none) => "Not clear to marry{on}: the waiting can't be over on any later date."
+  }
+}
+
+fn dates_text(dates: Dates?) -> Text {
+  open = dates else return "none"
+  if open.last is some(last) { "{open.first} through {last}" } else { "from {open.first} on" }
+}
+
+fn objection_text(objection: OpenObjection) -> Text {
+  state = if objection.is_upheld { "upheld" } else { "not decided" }
+  grounds = if objection.grounds is some(text) { ": {text}" } else { "" }
+  "{objection.id} of {objection.date}, {state}{grounds}"
+}
+
+fn standing_row(standing: Standing) -> List<Text> {
+  if standing.problem is some(problem) { return [name_text(standing.step), problem_text(problem)] }
+
+  state = if standing.waits_until is some(ready) { "waiting until {ready}" } else { "stands" }
+  limit = if standing.valid_through is some(last) { ", valid through {last}" } else { "" }
+  [name_text(standing.step), state + limit]
+}
+
+fn task_text(task: Task) -> Text {
+  verb = match task.kind {
+    :document | :certification => "Get and file"
+    :notice => "Give"
+  }
+
+  days = if task.from == task.by { "on {task.from}" } else { "between {task.from} and {task.by}" }
+  "{verb} {name_text(task.step)} {days}"
+}
+
+fn after_text(task: Task) -> Text {
+  names = task.after.map(base => name_text(base)).join(", ")
+  if task.kind is :notice { "{names}, and any waiting that starts there" } else { names }
+}
+
+fn problem_text(problem: Problem) -> Text {
+  match problem {
+    :missing => "not on file"
+    :expired(date) => "out of date from {date}"
+    :detail_changed(detail) => "shows the old {detail}"
+    :replaced(base) => "made on an old copy of {name_text(base)}"
+    :done_before(base) => "done before {name_text(base)} was ready"
+    :depends_on(base) => "falls with {name_text(base)}"
+  }
+}
+
+fn name_text(step: StepName) -> Text {
+  if step.partner is some(partner) { "{step.name} ({partner})" } else { step.name }
+}
