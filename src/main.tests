@@ -141,3 +141,14 @@ test "damaged input is refused or assessed, and never panics" (
   assessment = assess(office, couple, Date { year: 2027, month: 1, day: 9 }) catch _ { return }
   expect report(assessment).contains("lear to marry")
 }
+
+test "a wait that no date leaves time for is reported, and not planned" with scenarios {
+  office = `{"requirements": [{"type": "notice", "name": "banns", "valid_for": "1 month", "wait": "1 month"}]}`
+  couple = `{"partners": [{"id": "ana"}, {"id": "ben"}], "history": []}`
+  with_tool(() => {
+    scenarios.write_file("tight", office)
+    result = run_command("tight - --today 9990-01-01", input: couple)
+    expect result.exit_code == 1 and not result.stdout.contains("To do")
+    expect result.stdout.lines()[0] == "Not clear to marry: no date leaves time for the waiting."
+  })
+}

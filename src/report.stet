@@ -40,7 +40,7 @@ fn headline(assessment: Assessment) -> Text {
       "Not clear to marry{on}: {assessment.to_do.size.with_noun("step", "steps")} to do."
     (:too_soon, some(planned)) =>
       "Not clear to marry{on}: the waiting can't be over before {planned}."
-    (:too_soon, none) => "Not clear to marry{on}: the waiting can't be over on any later date."
+    (:too_soon, none) => "Not clear to marry{on}: no date leaves time for the waiting."
   }
 }
 
