@@ -20,3 +20,25 @@ SPEC.md is a brief, so these were decided here. Each is for the owner to confirm
 5. A step falls with any paper that it depends on, and with any detail that it shows.
 6. If we do what the list says, in its order and on its dates, we can marry on the planned day.
 7. We're never told to redo something that would still stand on that day.
+
+## Other rules
+- Events of the same day count in the order they're listed. A notice that's listed before a paper
+  that it relies on doesn't count, even if they have the same date.
+- A history with an event after today is refused, and so is a wanted date before today.
+- The copy that's filed last is the one that counts, even if it was issued before the one it replaces.
+- A certification of a replaced copy that comes late doesn't push out one that's on file.
+- A certification that was issued before its copy was doesn't count.
+- A paper that was issued before a detail changed is void, however late it's filed. One that's
+  issued on the day of the change counts if it's filed after the change.
+- Changing a detail back doesn't revive a paper. Setting it to the value that it has changes nothing.
+- What's required follows the latest details. A joint requirement applies if it applies to either
+  partner, and a certification only if its paper is required.
+- A translation is listed as missing until a copy is on file with a language that needs none.
+- Names, values and languages are compared exactly.
+- A period of months ends on the same day of the month, or on the last day of a shorter month.
+- An objection doesn't pause a waiting period or extend a paper. The list to redo is still given, for
+  use once the objection is lifted.
+- The list assumes that a paper can be had on any day, that a new copy is in the old one's language,
+  and that no expiry date printed on it comes before the ceremony. The office is open every day.
+- An office is refused if one of its papers plainly can't outlast the waits that follow it. Where
+  that turns on the lengths of months, it's accepted, and the couple may be told that no date will do.
