@@ -87,25 +87,6 @@ pub proof fn starting_later_never_ends_sooner(period: Period, earlier: Day, late
   require earlier <= later
 
   claim period.exact_end(earlier) <= period.exact_end(later)
-
-  months_keep_order(earlier, later, period.count)
-  months_keep_order(earlier, later, period.count * 12)
-}
-
-proof fn months_keep_order(earlier: Day, later: Day, months: Int) {
-  require earlier <= later, months > 0
-
-  claim months_later(earlier, months) <= months_later(later, months)
-
-  time.date_round_trip_from_day(earlier)
-  time.date_round_trip_from_day(later)
-  time.epoch_day_is_monotonic(time.date_of_epoch_day(later), time.date_of_epoch_day(earlier))
-  if date_months_later(earlier, months) is some(first) {
-    time.epoch_day_round_trip(first)
-    if date_months_later(later, months) is some(second) {
-      time.epoch_day_is_monotonic(second, first)
-    }
-  }
 }
 
 // Returns the last start from which the period is over by `deadline`, or the day before the

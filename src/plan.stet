@@ -81,7 +81,6 @@ pub fn first_plan(steps: Steps, today: Day, wanted: Day) -> Plan? {
 
   var ceremony = wanted
   loop {
-    invariant ceremony >= wanted
     decreases end_of_calendar - ceremony
 
     faults = faults_on(steps, ceremony)

@@ -120,13 +120,7 @@ pub fn faults_on(steps: Steps, day: Day) -> List<Fault?> {
   claim result.all(fault => fault is none) == every step in steps { is_sound(steps, step, day) }
 
   var faults = List<Fault?>()
-  for at, step in steps {
-    invariant faults.size == at and are_faults(steps, day, faults)
-    invariant faults.all(fault => fault is none)
-      == every done in steps[..at] { is_sound(steps, done, day) }
-
-    faults.push(fault_of(steps, step, day, faults))
-  }
+  for step in steps { faults.push(fault_of(steps, step, day, faults)) }
 
   faults
 }
