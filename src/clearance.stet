@@ -78,6 +78,7 @@ spec fn Assessment.is_right(
   (every day: Day {
     (@dates is some(open) and open.has_day(day)) == may_marry(steps, couple, today, day)
   })
+    and (if @dates is some(open) { open.has_day(time.epoch_day(open.first)) } else { true })
     and (@verdict is :blocked) == is_blocked(couple.history)
     and (@verdict is :clear)
       == if wanted is some(date) {

@@ -33,6 +33,8 @@ pub fn open_dates(steps: Steps, today: Day) -> Dates? {
     (result is some(dates) and dates.has_day(day)) == (today <= day and is_in_order(steps, day))
   }
 
+  claim if result is some(dates) { dates.has_day(time.epoch_day(dates.first)) }
+
   if not faults_on(steps, today).all(fault => fault is none) { return none }
 
   var first: End = today, end: End = end_of_calendar
