@@ -1,86 +1,20 @@
-// Compares the library with a slow model of one office, whose periods are generated. The model goes
+// Compares the library with a slow model, on generated offices and histories. The model goes
 // through the days one by one, and calls nothing of the library's.
 import time { Date }
 import ./calendar { Period }
 import ./clearance { Assessment, StepName, assess }
 import ./history { Certifying, Change, Couple, Decision, Event, Filing, Notice, Objection, Partner }
 import ./office { Name, Office, Policy, Requirement }
+import ./sample_offices { Pick, Terms }
 
 type Who = ana | ben
-type Sort = birth | translation | seal | decree | notice | licence
-data Need { sort: Sort, who: Who? }
+data Need { rule: Size, who: Who? }
 
-type Validity = forever | ten_days | forty_five_days | four_months
-type Wait = no_wait | two_days | one_week | one_month
+fn Need.holders(self) -> List<Who> { Who.all.filter(who => who == (@who else who)) }
+fn Need.partner(self) -> Name? { @who.map(who => Name(who.name)) }
 
-data Terms {
-  birth: Validity,
-  translation: Validity,
-  notice: Validity,
-  licence: Validity,
-  decree_wait: Wait,
-  notice_wait: Wait,
-  licence_wait: Wait,
-}
-
-fn Terms.validity(self, sort: Sort) -> Period? {
-  validity: Validity = match sort {
-    :birth => @birth
-    :translation => @translation
-    :notice => @notice
-    :licence => @licence
-    :seal | :decree => :forever
-  }
-
-  match validity {
-    :forever => none
-    :ten_days => Period { count: 10, unit: :day }
-    :forty_five_days => Period { count: 45, unit: :day }
-    :four_months => Period { count: 4, unit: :month }
-  }
-}
-
-fn Terms.wait(self, sort: Sort) -> Period? {
-  wait: Wait = match sort {
-    :decree => @decree_wait
-    :notice => @notice_wait
-    :licence => @licence_wait
-    :birth | :translation | :seal => :no_wait
-  }
-
-  match wait {
-    :no_wait => none
-    :two_days => Period { count: 2, unit: :day }
-    :one_week => Period { count: 7, unit: :day }
-    :one_month => Period { count: 1, unit: :month }
-  }
-}
-
-fn Terms.policy(self) -> Policy {
-  divorced: List<Text> = ["divorced"]
-  var requirements: List<Requirement> = [
-    Requirement { kind: :document, name: "birth", shows: ["name"] },
-    Requirement { kind: :certification, name: "translation", of: "birth", unless_in: ["en"] },
-    Requirement { kind: :certification, name: "seal", of: "translation" },
-    Requirement { kind: :document, name: "decree", when: Map.of_pairs([("status", divorced)]) },
-    Requirement { kind: :notice, name: "notice", relies_on: ["translation", "decree"] },
-    Requirement {
-      kind: :notice,
-      name: "licence",
-      is_joint: true,
-      shows: ["name"],
-      relies_on: ["notice"],
-    },
-  ]
-  for at, sort in Sort.all {
-    requirements[at].valid_for = @validity(sort)
-    requirements[at].wait = @wait(sort)
-  }
-
-  var details = Map<Text, List<Text>>()
-  details["name"] = []
-  details["status"] = ["single", "divorced"]
-  Policy { details, requirements }
+fn picked<T: Copy>(items: [T], pick: Pick) -> T? {
+  if items.is_empty() { none } else { items[pick % items.size] }
 }
 
 fn is_over(period: Period, start: Date, day: Date) -> Bool {
@@ -105,60 +39,105 @@ data Sheet {
 
 // The model, which also writes down each event for the library to replay.
 data World {
-  terms: Terms,
+  policy: Policy,
+  bases: Map<Need, List<Need>> = Map(),  // It has every need that any couple could have.
   today: Date = Date { year: 2027, month: 1, day: 20 },
   sheets: List<Sheet> = [],
   on_file: Map<Need, Size> = Map(),
-  divorced: Set<Who> = Set(),
-  renamed: Map<Who, Date> = Map(),
+  details: Map<(Who, Text), Text> = Map(),
+  changed: Map<(Who, Text), Date> = Map(),
   blocking: List<Bool> = [],
   history: List<Event> = [],
 }
 
-fn needs_of(sort: Sort) -> List<Need> {
-  if sort is :licence { [Need { sort, who: none }] } else { Who.all.map(who => Need { sort, who }) }
-}
+const first_details: Map<Text, Text> = Map.of_pairs([("name", "given"), ("status", "single")])
 
-fn bases(need: Need) -> List<Need> {
-  sorts: List<Sort> = match need.sort {
-    :birth | :decree => []
-    :translation => [:birth]
-    :seal => [:translation]
-    :notice => [:birth, :translation, :decree]
-    :licence => return needs_of(:notice)
+fn World.new(policy: Policy) -> World {
+  var world = World { policy }
+  for who in Who.all {
+    for detail, value in first_details { world.details[(who, detail)] = value }
   }
 
-  sorts.map(sort => Need { sort, who: need.who })
+  for rule, requirement in policy.requirements {
+    lineage = world.lineage(requirement.name)
+    names = if requirement.of is some(of) {
+      List.filled(1, copy of)
+    } else {
+      requirement.relies_on.flat_map(name => world.lineage(name))
+    }
+
+    is_joint = policy.requirements.any(other => other.is_joint and lineage.has(other.name))
+    owners: List<Who?> = if is_joint { [none] } else { [:ana, :ben] }
+    for who in owners {
+      need = Need { rule, who }
+      bases = world.bases.keys().filter(base => {
+        names.has(world.requirement(base).name)
+          and base.holders().any(one => need.holders().has(one))
+      })
+
+      world.bases[need] = bases
+    }
+  }
+
+  world
 }
 
-fn World.sheet(self, need: Need) -> Sheet? { @sheets[try @on_file.get(need)] }
+// Returns the name, then what that certifies, and so on down to a document.
+fn World.lineage(self, name: Name) -> List<Name> {
+  names: List<Name> = [name]
+  of = @policy.requirements.first_where(requirement => requirement.name == name)?.of
+  if of is some(base) { names + @lineage(base) } else { names }
+}
+
+fn World.requirement(self, need: Need) -> read Requirement { @policy.requirements[need.rule] }
+fn World.sheet(self, need: Need) -> read Sheet? { @sheets[try @on_file.get(need)] }
+
+fn World.name(self, need: Need) -> StepName {
+  StepName { name: @requirement(need).name, partner: need.who.map(who => "{who.name}") }
+}
 
 fn World.is_needed(self, need: Need) -> Bool {
-  match need.sort {
-    :translation | :seal => @sheet(Need { ..need, sort: :birth })?.is_english != true
-    :decree => need.who is some(who) and @divorced.has(who)
-    :birth | :notice | :licence => true
-  }
+  requirement = @requirement(need)
+  applies = need.holders().any(who => {
+    requirement.when.all((detail, values) => values.has(@details[(who, detail)]))
+      and requirement.unless.all((detail, values) => not values.has(@details[(who, detail)]))
+  })
+
+  if requirement.kind is not :certification { return applies }
+  base = @bases[need][0]
+  is_exempt = requirement.unless_in.has("en") and @sheet(base)?.is_english == true
+  applies and @is_needed(base) and not is_exempt
 }
 
-fn World.needs(self) -> List<Need> {
-  Sort.all.flat_map(sort => needs_of(sort)).filter(need => @is_needed(need))
+fn World.needs(self) -> List<Need> { @bases.keys().filter(need => @is_needed(need)) }
+
+fn World.needed_bases(self, need: Need) -> List<Need> {
+  @bases[need].filter(base => @is_needed(base))
 }
 
 fn World.has_waited(self, need: Need, day: Date) -> Bool {
   sheet = @sheet(need) else return false
-  if @terms.wait(need.sort) is some(wait) { is_over(wait, sheet.issued, day) } else { true }
+  if @requirement(need).wait is some(wait) { is_over(wait, sheet.issued, day) } else { true }
+}
+
+fn World.has_run_out(self, need: Need, issued: Date, day: Date) -> Bool {
+  @requirement(need).valid_for is some(period) and is_over(period, issued, day)
+}
+
+// True if the base's paper had been issued by `day`, and for a notice, was done waiting.
+fn World.is_turn(self, need: Need, base: Need, day: Date) -> Bool {
+  @sheet(base) is some(sheet)
+    and sheet.issued <= day
+    and (@requirement(need).kind is not :notice or @has_waited(base, day))
 }
 
 fn World.stands(self, need: Need, day: Date) -> Bool {
   sheet = @sheet(need) else return false
   if sheet.is_outdated or day > (sheet.expires else day) { return false }
-  if @terms.validity(need.sort) is some(period) and is_over(period, sheet.issued, day) {
-    return false
-  }
+  if @has_run_out(need, sheet.issued, day) { return false }
 
-  bases(need).filter(base => @is_needed(base)).all(base => {
-    @stands(base, day) and sheet.made_on.has(@on_file[base]) and @has_waited(base, sheet.issued)
+  @needed_bases(need).all(base => {
+    @stands(base, day) and sheet.made_on.has(@on_file[base]) and @is_turn(need, base, sheet.issued)
   })
 }
 
@@ -170,56 +149,59 @@ fn World.may_marry(self, day: Date) -> Bool {
   day >= @today and not @blocking.has(true) and @is_in_order(day)
 }
 
-fn World.keep(edit self, sheet: Sheet) {
-  @on_file[sheet.need] = @sheets.size
+// Hands in a paper of any kind. A certification may be of any copy that was ever filed.
+fn World.hand_in(edit self, take sheet: Sheet) {
+  need = sheet.need
+  requirement = copy @requirement(need)
+  if requirement.has_expiry and sheet.expires is none { sheet.expires = later(@today, 3650) }
+  sheet.is_outdated = need.holders().any(who => {
+    requirement.shows.any(detail => @changed.get((who, detail)) is some(day) and sheet.issued < day)
+  })
+
+  @history.push(match requirement.kind {
+    :document => :filed(Filing {
+      date: @today,
+      document: requirement.name,
+      partner: need.partner(),
+      id: "{@sheets.size}",
+      issued: sheet.issued,
+      expires: sheet.expires,
+      language: if sheet.is_english { "en" } else { "pt" },
+    })
+    :certification => :certified(Certifying {
+      date: @today,
+      certification: requirement.name,
+      of: "{sheet.made_on[0]}",
+      id: "{@sheets.size}",
+      issued: sheet.issued,
+      expires: sheet.expires,
+    })
+    :notice =>
+      :notice_given(Notice { date: @today, notice: requirement.name, partner: need.partner() })
+  })
+
+  is_late = requirement.kind is :certification and @on_file[@bases[need][0]] != sheet.made_on[0]
+  if not (is_late and @on_file.has(need)) { @on_file[need] = @sheets.size }
   @sheets.push(sheet)
-}
-
-fn World.file(edit self, take sheet: Sheet) {
-  @history.push(:filed(Filing {
-    date: @today,
-    document: sheet.need.sort.name,
-    partner: sheet.need.who.map(who => Name(who.name)),
-    id: "{@sheets.size}",
-    issued: sheet.issued,
-    expires: sheet.expires,
-    language: if sheet.is_english { "en" } else { "pt" },
-  }))
-
-  if sheet.need.sort is :birth and sheet.need.who is some(who) and @renamed.get(who) is some(day) {
-    sheet.is_outdated = sheet.issued < day
-  }
-
-  @keep(sheet)
-}
-
-// Certifies any birth certificate or translation that was ever filed.
-fn World.certify(edit self, of: Size) {
-  base = @sheets[of].need
-  need = Need { ..base, sort: if base.sort is :birth { :translation } else { :seal } }
-  @history.push(:certified(Certifying {
-    date: @today,
-    certification: need.sort.name,
-    of: "{of}",
-    id: "{@sheets.size}",
-    issued: @today,
-  }))
-
-  sheet = Sheet { need, issued: @today, made_on: [of] }
-  if @on_file[base] == of or not @on_file.has(need) { @keep(sheet) } else { @sheets.push(sheet) }
 }
 
 // Does a step today, on the papers that are on file. A new copy is in the old one's language.
 fn World.complete(edit self, need: Need) {
-  made_on = bases(need).filter_map(base => @on_file.get(base).map(at => at))
-  match need.sort {
-    :birth | :decree =>
-      @file(Sheet { need, issued: @today, is_english: @sheet(need)?.is_english else false })
-    :translation | :seal => for of in made_on { @certify(of) }
-    :notice | :licence => {
-      partner = need.who.map(who => Name(who.name))
-      @history.push(:notice_given(Notice { date: @today, notice: need.sort.name, partner }))
-      @keep(Sheet { need, issued: @today, made_on })
+  made_on = @bases[need].filter_map(base => @on_file.get(base).map(at => at))
+  if @requirement(need).kind is :certification and made_on.is_empty() { return }
+  is_english = @sheet(need)?.is_english else false
+  @hand_in(Sheet { need, issued: @today, is_english, made_on })
+}
+
+fn World.change(edit self, who: Who, detail: Name, to: Text) {
+  @history.push(:changed(Change { date: @today, partner: who.name, detail, to }))
+  if @details[(who, detail)] == to { return }
+
+  @details[(who, detail)] = to
+  @changed[(who, detail)] = @today
+  for edit sheet in @sheets {
+    if sheet.need.holders().has(who) and @policy.requirements[sheet.need.rule].shows.has(detail) {
+      sheet.is_outdated = true
     }
   }
 }
@@ -228,17 +210,18 @@ fn World.complete(edit self, need: Need) {
 // stand then. Returns the steps in the order they were done.
 fn World.prepare(edit self, ceremony: Date) -> List<(Need, Date)> {
   var done = List<(Need, Date)>()
+  var missing = @needs().filter(need => not @stands(need, ceremony))
   for day in @today.through(ceremony) {
-    missing = @needs().filter(need => not @stands(need, ceremony))
-    for need in missing {
-      if bases(need).any(base => @is_needed(base) and not @stands(base, ceremony)) { continue }
-      var trial = copy self
-      trial.today = day
-      trial.complete(need)
-      if trial.stands(need, ceremony) {
-        self = trial
-        done.push((need, day))
+    for need in copy missing {
+      if @has_run_out(need, day, ceremony) { continue }
+      if @needed_bases(need).any(base => missing.has(base) or not @is_turn(need, base, day)) {
+        continue
       }
+
+      @today = day
+      @complete(need)
+      done.push((need, day))
+      missing.retain(other => other != need)
     }
   }
 
@@ -250,9 +233,9 @@ type Days = Int where 0 <= it <= 70
 type Action =
   | pass(Days)
   | prepare(Days)
-  | complete(Sort, Who)
-  | file_birth(who: Who, is_english: Bool, age: Days, life: Days?)
-  | certify_any(u8)
+  | complete(Pick)
+  | file_any(pick: Pick, is_english: Bool, age: Days, life: Days?)
+  | certify_any(Pick)
   | rename(Who)
   | divorce(Who)
   | object
@@ -262,45 +245,19 @@ fn World.act(edit self, action: Action) {
   match action {
     :pass(days) => @today = later(@today, days)
     :prepare(days) => _ = @prepare(later(@today, days))
-    :complete(sort, who) => @complete(Need { sort, who: if sort is :licence { none } else { who } })
-    :file_birth(who, is_english, age, life) => {
+    :complete(pick) => if picked(@bases.keys(), pick) is some(need) { @complete(need) }
+    :file_any(pick, is_english, age, life) => {
+      documents = @bases.keys().filter(need => @requirement(need).kind is :document)
+      need = picked(documents, pick) else return
       issued = later(@today, -age)
-      @file(Sheet {
-        need: Need { sort: :birth, who },
-        issued,
-        is_english,
-        expires: life.map(days => later(issued, days)),
-      })
+      @hand_in(Sheet { need, issued, is_english, expires: life.map(days => later(issued, days)) })
     }
-    :certify_any(pick) => if not @sheets.is_empty() {
-      of = Int(pick) % @sheets.size
-      if @sheets[of].need.sort is :birth | :translation { @certify(of) }
+    :certify_any(pick) => {
+      (need, of) = picked(@certifiable(), pick) else return
+      @hand_in(Sheet { need, issued: @today, made_on: [of] })
     }
-    :rename(who) => {
-      @history.push(:changed(Change {
-        date: @today,
-        partner: who.name,
-        detail: "name",
-        to: "{@history.size}",
-      }))
-
-      @renamed[who] = @today
-      for edit sheet in @sheets {
-        if sheet.need.sort is :licence or sheet.need == Need { sort: :birth, who } {
-          sheet.is_outdated = true
-        }
-      }
-    }
-    :divorce(who) => {
-      @history.push(:changed(Change {
-        date: @today,
-        partner: who.name,
-        detail: "status",
-        to: "divorced",
-      }))
-
-      @divorced.add(who)
-    }
+    :rename(who) => @change(who, "name", "{@history.size}")
+    :divorce(who) => @change(who, "status", "divorced")
     :object => {
       @history.push(:objected(Objection { date: @today, id: "{@blocking.size}" }))
       @blocking.push(true)
@@ -313,11 +270,25 @@ fn World.act(edit self, action: Action) {
   }
 }
 
+// Returns each certification that could be made, with the sheet that it would be of.
+fn World.certifiable(self) -> List<(Need, Size)> {
+  var all = List<(Need, Size)>()
+  for of, sheet in @sheets {
+    for need, bases in @bases {
+      if @requirement(need).kind is :certification and bases.has(sheet.need) {
+        all.push((need, of))
+      }
+    }
+  }
+
+  all
+}
+
 type Actions = List<Action> where it.size <= 12
 
 // Many histories begin with everything in order, since few would get there by chance.
 fn world_after(terms: Terms, starts_ready: Bool, actions: Actions) -> World {
-  var world = World { terms }
+  var world = World(terms.policy())
   if starts_ready { world.act(:prepare(35)) }
   for action in actions { world.act(action) }
   world
@@ -325,23 +296,18 @@ fn world_after(terms: Terms, starts_ready: Bool, actions: Actions) -> World {
 
 // Returns none if the office is refused, for a paper that can't outlast its waits.
 fn World.assessed(self, wanted: Date?) -> Assessment? {
-  office = Office(@terms.policy()) catch office.PolicyError {
-    problem: :expires_while_waiting(_),
-    ..,
-  } {
+  office = Office(@policy) catch office.PolicyError { problem: :expires_while_waiting(_), .. } {
     return none
   }
 
-  details: Map<Text, Text> = Map.of_pairs([("name", "given"), ("status", "single")])
-  partners = [Partner { id: "ana", details }, Partner { id: "ben", details }]
+  partners = [
+    Partner { id: "ana", details: first_details },
+    Partner { id: "ben", details: first_details },
+  ]
 
   // The days are listed backwards, to show that only the order within a day matters.
   events = @history.sorted_by(event => -event.date().day_number())
   assess(office, Couple { partners, history: events }, @today, wanted)
-}
-
-fn Need.name(self) -> StepName {
-  StepName { name: @sort.name, partner: @who.map(who => "{who.name}") }
 }
 
 test "the steps and the dates are the model's" (
@@ -352,7 +318,7 @@ test "the steps and the dates are the model's" (
   world = world_after(terms, starts_ready, actions)
   assessment = world.assessed(none) else return
   expect assessment.steps.map(standing => (standing.step, standing.problem is none))
-    == world.needs().map(need => (need.name(), world.stands(need, world.today)))
+    == world.needs().map(need => (world.name(need), world.stands(need, world.today)))
   for day in later(world.today, -1).through(later(world.today, 125)) {
     expect (assessment.dates is some(dates) and dates.has(day)) == world.may_marry(day)
   }
@@ -373,7 +339,7 @@ test "the list has just what has to be redone, for the first date that can be re
   done = prepared.prepare(planned)
   expect prepared.is_in_order(planned)
   expect assessment.to_do.map(task => (task.step, task.from))
-    == done.map(((need, day)) => (need.name(), day))
+    == done.map(((need, day)) => (world.name(need), day))
 
   for sooner in [
     wanted,
@@ -410,7 +376,7 @@ test "a couple who follow the list, on its first days or its last, are clear on 
   planned = assessment.planned else panic("these offices' waits can all be met")
   for task in assessment.to_do.sorted_by(task => if is_last_minute { task.by } else { task.from }) {
     world.today = if is_last_minute { task.by } else { task.from }
-    need = world.needs().first_where(need => need.name() == task.step)
+    need = world.needs().first_where(need => world.name(need) == task.step)
       else panic("a task is for a needed step")
     world.complete(need)
   }

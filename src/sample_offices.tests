@@ -1,0 +1,138 @@
+// The offices that the model is tried on.
+import ./calendar { Period }
+import ./office { Policy, Requirement }
+
+// Chooses an item of a list, counting round and round.
+pub type Pick = Int where 0 <= it < 60
+
+pub type Validity = forever | ten_days | forty_five_days | four_months
+pub type Wait = no_wait | two_days | one_week | one_month
+pub type Condition = always | when_divorced | unless_divorced | when_divorced_and_renamed
+
+pub type Form =
+  | document(is_joint: Bool, has_expiry: Bool)
+  | certification(of: Pick, is_translation: Bool, has_expiry: Bool)
+  | notice(is_joint: Bool, relies_on: [Bool; 5])
+
+pub data Draft {
+  form: Form,
+  validity: Validity,
+  wait: Wait,
+  condition: Condition,
+  shows_name: Bool,
+  shows_status: Bool,
+}
+
+// Few drawn offices have a long chain, so one that does is written out, and only its periods drawn.
+pub type Terms =
+  | chain(validities: [Validity; 4], waits: [Wait; 3])
+  | drawn(drafts: [Draft; 6], count: Pick)
+
+pub fn Terms.policy(self) -> Policy {
+  var details = Map<Text, List<Text>>()
+  details["name"] = []
+  details["status"] = ["single", "divorced"]
+  requirements = match self {
+    :chain(validities, waits) => chain(validities, waits)
+    :drawn(drafts, count) => drawn(drafts[count % drafts.size..])
+  }
+
+  Policy { details, requirements }
+}
+
+fn Validity.period(self) -> Period? {
+  match self {
+    :forever => none
+    :ten_days => Period { count: 10, unit: :day }
+    :forty_five_days => Period { count: 45, unit: :day }
+    :four_months => Period { count: 4, unit: :month }
+  }
+}
+
+fn Wait.period(self) -> Period? {
+  match self {
+    :no_wait => none
+    :two_days => Period { count: 2, unit: :day }
+    :one_week => Period { count: 7, unit: :day }
+    :one_month => Period { count: 1, unit: :month }
+  }
+}
+
+fn matching(detail: Text, value: Text) -> Map<Text, List<Text>> {
+  Map.of_pairs([(detail, List.filled(1, value))])
+}
+
+fn chain(validities: [Validity; 4], waits: [Wait; 3]) -> List<Requirement> {
+  var requirements: List<Requirement> = [
+    Requirement { kind: :document, name: "birth", shows: ["name"] },
+    Requirement { kind: :certification, name: "translation", of: "birth", unless_in: ["en"] },
+    Requirement { kind: :certification, name: "seal", of: "translation" },
+    Requirement { kind: :document, name: "decree", when: matching("status", "divorced") },
+    Requirement { kind: :notice, name: "notice", relies_on: ["translation", "decree"] },
+    Requirement {
+      kind: :notice,
+      name: "licence",
+      is_joint: true,
+      shows: ["name"],
+      relies_on: ["notice"],
+    },
+  ]
+  for at, rule in [0, 1, 4, 5] { requirements[rule].valid_for = validities[at].period() }
+  for at, rule in [3, 4, 5] { requirements[rule].wait = waits[at].period() }
+  requirements
+}
+
+fn drawn(drafts: [Draft]) -> List<Requirement> {
+  var requirements = List<Requirement>()
+  for draft in drafts {
+    var requirement = draft.form.after(requirements)
+    requirement.valid_for = draft.validity.period()
+    if draft.shows_name { requirement.shows.push("name") }
+    if draft.shows_status { requirement.shows.push("status") }
+
+    // Four waits of a month may leave no date at all, and the model can't search the calendar.
+    months = requirements.count(other => other.wait?.unit == :month)
+    if months < 3 or draft.wait is not :one_month { requirement.wait = draft.wait.period() }
+
+    match draft.condition {
+      :always => {}
+      :when_divorced => requirement.when = matching("status", "divorced")
+      :unless_divorced => requirement.unless = matching("status", "divorced")
+      :when_divorced_and_renamed => {
+        requirement.when = matching("status", "divorced")
+        requirement.unless = matching("name", "given")
+      }
+    }
+
+    requirements.push(requirement)
+  }
+
+  requirements
+}
+
+// A certification with nothing to certify becomes a document.
+fn Form.after(self, earlier: [Requirement]) -> Requirement {
+  name = "r{earlier.size}"
+  match self {
+    :document(is_joint, has_expiry) => Requirement { kind: :document, name, is_joint, has_expiry }
+    :certification(of, is_translation, has_expiry) => {
+      papers = earlier.filter(other => other.kind is not :notice)
+      if papers.is_empty() { return Requirement { kind: :document, name, has_expiry } }
+      Requirement {
+        kind: :certification,
+        name,
+        of: papers[of % papers.size].name,
+        unless_in: if is_translation { ["en"] } else { [] },
+        has_expiry,
+      }
+    }
+    :notice(is_joint, relies_on) => {
+      var notice = Requirement { kind: :notice, name, is_joint }
+      for at, other in earlier {
+        if relies_on[at] { notice.relies_on.push(other.name) }
+      }
+
+      notice
+    }
+  }
+}
