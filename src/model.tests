@@ -193,15 +193,18 @@ fn World.complete(edit self, need: Need) {
   @hand_in(Sheet { need, issued: @today, is_english, made_on })
 }
 
-fn World.change(edit self, who: Who, detail: Name, to: Text) {
-  @history.push(:changed(Change { date: @today, partner: who.name, detail, to }))
-  if @details[(who, detail)] == to { return }
-
-  @details[(who, detail)] = to
-  @changed[(who, detail)] = @today
-  for edit sheet in @sheets {
-    if sheet.need.holders().has(who) and @policy.requirements[sheet.need.rule].shows.has(detail) {
-      sheet.is_outdated = true
+// With nobody named, the detail changes for both.
+fn World.change(edit self, named: Who?, detail: Name, to: Text) {
+  partner = named.map(who => Name(who.name))
+  @history.push(:changed(Change { date: @today, partner, detail, to }))
+  for who in Who.all {
+    if who != (named else who) or @details[(who, detail)] == to { continue }
+    @details[(who, detail)] = to
+    @changed[(who, detail)] = @today
+    for edit sheet in @sheets {
+      if sheet.need.holders().has(who) and @policy.requirements[sheet.need.rule].shows.has(detail) {
+        sheet.is_outdated = true
+      }
     }
   }
 }
@@ -235,9 +238,9 @@ type Action =
   | prepare(Days)
   | complete(Pick)
   | file_any(pick: Pick, is_english: Bool, age: Days, life: Days?)
-  | certify_any(Pick)
-  | rename(Who)
-  | divorce(Who)
+  | certify_any(pick: Pick, age: Days, life: Days?)
+  | rename(who: Who?, is_back: Bool)
+  | set_status(who: Who?, is_divorced: Bool)
   | object
   | decide(u8, history.Outcome)
 
@@ -252,12 +255,19 @@ fn World.act(edit self, action: Action) {
       issued = later(@today, -age)
       @hand_in(Sheet { need, issued, is_english, expires: life.map(days => later(issued, days)) })
     }
-    :certify_any(pick) => {
+    :certify_any(pick, age, life) => {
       (need, of) = picked(@certifiable(), pick) else return
-      @hand_in(Sheet { need, issued: @today, made_on: [of] })
+      issued = later(@today, -age)
+      @hand_in(Sheet {
+        need,
+        issued,
+        made_on: [of],
+        expires: life.map(days => later(issued, days)),
+      })
     }
-    :rename(who) => @change(who, "name", "{@history.size}")
-    :divorce(who) => @change(who, "status", "divorced")
+    :rename(who, is_back) => @change(who, "name", if is_back { "given" } else { "{@history.size}" })
+    :set_status(who, is_divorced) =>
+      @change(who, "status", if is_divorced { "divorced" } else { "single" })
     :object => {
       @history.push(:objected(Objection { date: @today, id: "{@blocking.size}" }))
       @blocking.push(true)
