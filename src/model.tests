@@ -96,6 +96,10 @@ fn World.name(self, need: Need) -> StepName {
   StepName { name: @requirement(need).name, partner: need.who.map(who => "{who.name}") }
 }
 
+fn World.need_named(self, name: StepName) -> Need {
+  @needs().first_where(need => @name(need) == name) else panic("only needed steps are listed")
+}
+
 fn World.is_needed(self, need: Need) -> Bool {
   requirement = @requirement(need)
   applies = need.holders().any(who => {
@@ -131,10 +135,14 @@ fn World.is_turn(self, need: Need, base: Need, day: Date) -> Bool {
     and (@requirement(need).kind is not :notice or @has_waited(base, day))
 }
 
+fn World.is_in_date(self, need: Need, day: Date) -> Bool {
+  sheet = @sheet(need) else return false
+  day <= (sheet.expires else day) and not @has_run_out(need, sheet.issued, day)
+}
+
 fn World.stands(self, need: Need, day: Date) -> Bool {
   sheet = @sheet(need) else return false
-  if sheet.is_outdated or day > (sheet.expires else day) { return false }
-  if @has_run_out(need, sheet.issued, day) { return false }
+  if sheet.is_outdated or not @is_in_date(need, day) { return false }
 
   @needed_bases(need).all(base => {
     @stands(base, day) and sheet.made_on.has(@on_file[base]) and @is_turn(need, base, sheet.issued)
@@ -210,12 +218,13 @@ fn World.change(edit self, named: Who?, detail: Name, to: Text) {
 }
 
 // Goes through the days up to the ceremony, and does each step on the first day from which it would
-// stand then. Returns the steps in the order they were done.
-fn World.prepare(edit self, ceremony: Date) -> List<(Need, Date)> {
+// stand then. Returns the steps in the order they were done. `put_off` holds one back until a day.
+fn World.prepare(edit self, ceremony: Date, put_off: (Need, Date)? = none) -> List<(Need, Date)> {
   var done = List<(Need, Date)>()
   var missing = @needs().filter(need => not @stands(need, ceremony))
   for day in @today.through(ceremony) {
     for need in copy missing {
+      if put_off is some((late, until)) and need == late and day < until { continue }
       if @has_run_out(need, day, ceremony) { continue }
       if @needed_bases(need).any(base => missing.has(base) or not @is_turn(need, base, day)) {
         continue
@@ -229,6 +238,12 @@ fn World.prepare(edit self, ceremony: Date) -> List<(Need, Date)> {
   }
 
   done
+}
+
+fn World.can_be_ready(self, ceremony: Date, put_off: (Need, Date)? = none) -> Bool {
+  var trial = copy self
+  _ = trial.prepare(ceremony, put_off)
+  trial.is_in_order(ceremony)
 }
 
 type Days = Int where 0 <= it <= 70
@@ -334,6 +349,27 @@ test "the steps and the dates are the model's" (
   }
 }
 
+test "a step that stands says when its wait is over, and its last valid day" (
+  terms: Terms,
+  starts_ready: Bool,
+  actions: Actions,
+) {
+  world = world_after(terms, starts_ready, actions)
+  assessment = world.assessed(none) else return
+  for standing in assessment.steps {
+    need = world.need_named(standing.step)
+    if standing.problem is not none {
+      expect standing.waits_until is none and standing.valid_through is none
+      continue
+    }
+
+    for day in world.today.through(later(world.today, 125)) {
+      expect world.has_waited(need, day) == (day >= (standing.waits_until else day))
+      expect world.is_in_date(need, day) == (day <= (standing.valid_through else day))
+    }
+  }
+}
+
 test "the list has just what has to be redone, for the first date that can be reached" (
   terms: Terms,
   starts_ready: Bool,
@@ -356,10 +392,7 @@ test "the list has just what has to be redone, for the first date that can be re
     later(wanted, time.days_between(wanted, planned) / 2),
     later(planned, -1),
   ] {
-    if not wanted <= sooner < planned { continue }
-    var hurried = copy world
-    _ = hurried.prepare(sooner)
-    expect not hurried.is_in_order(sooner)
+    if wanted <= sooner < planned { expect not world.can_be_ready(sooner) }
   }
 
   expect assessment.verdict
@@ -374,6 +407,26 @@ test "the list has just what has to be redone, for the first date that can be re
     }
 }
 
+test "a task can be put off until its last day and no longer, and comes after what's redone for it" (
+  terms: Terms,
+  starts_ready: Bool,
+  actions: Actions,
+  ahead: Days,
+) {
+  world = world_after(terms, starts_ready, actions)
+  assessment = world.assessed(later(world.today, ahead * 2)) else return
+  planned = assessment.planned else panic("these offices' waits can all be met")
+  for task in assessment.to_do {
+    need = world.need_named(task.step)
+    expect world.can_be_ready(planned, (need, task.by))
+    expect not world.can_be_ready(planned, (need, later(task.by, 1)))
+
+    redone = world.needed_bases(need).filter(base => not world.stands(base, planned))
+    expect task.after == redone.map(base => world.name(base))
+    expect task.kind == world.requirement(need).kind
+  }
+}
+
 test "a couple who follow the list, on its first days or its last, are clear on the planned date" (
   terms: Terms,
   starts_ready: Bool,
@@ -386,9 +439,7 @@ test "a couple who follow the list, on its first days or its last, are clear on 
   planned = assessment.planned else panic("these offices' waits can all be met")
   for task in assessment.to_do.sorted_by(task => if is_last_minute { task.by } else { task.from }) {
     world.today = if is_last_minute { task.by } else { task.from }
-    need = world.needs().first_where(need => world.name(need) == task.step)
-      else panic("a task is for a needed step")
-    world.complete(need)
+    world.complete(world.need_named(task.step))
   }
 
   expect world.is_in_order(planned)
