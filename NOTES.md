@@ -10,6 +10,9 @@ SPEC.md is a brief, so these were decided here. Each is for the owner to confirm
   `relies_on`. Then the notice has to be given again, and its wait starts over.
 - **Is an upheld objection "resolved"?** Not for clearance. It blocks until it's dismissed on
   appeal or withdrawn.
+- **Should a task's dates be safe by themselves?** They aren't. They're the widest that can work, so
+  a notice also has to wait for the tasks that it's after (rule 6). Dates that were safe in any
+  combination would have to give the earlier task a deadline that's sooner than its real one.
 
 ## Rules that must always hold
 1. We're never offered a date on which a required paper is missing or out of date, or a waiting
@@ -18,7 +21,9 @@ SPEC.md is a brief, so these were decided here. Each is for the owner to confirm
 3. A certification of an old copy never counts for the copy that replaced it.
 4. No date is offered while an objection is unresolved.
 5. A step falls with any paper that it depends on, and with any detail that it shows.
-6. If we do what the list says, in its order and on its dates, we can marry on the planned day.
+6. If we do what the list says, we can marry on the planned day. It says to do each task within its
+   dates and after the tasks that it names, and to give a notice only once their waits are over.
+   Whichever of those days we pick for one task, there's a day left for each of the others.
 7. We're never told to redo something that would still stand on that day.
 
 ## Other rules

@@ -23,10 +23,18 @@ The first run finds the couple clear to marry. The second asks about a later dat
          After: birth certificate (ana)
     ...
 
-A new paper has to be both issued and filed between its two days. The list is for the first date
-that can be reached, from `--on` or from today. `--json` prints the same as JSON, and `-` reads the
-couple from standard input. The exit code is 0 if they're clear to marry (on the `--on` date, if
-there is one), 1 if they aren't, and 2 for bad input.
+The list is for the first date that can be reached, from `--on` or from today. To follow it:
+- Do each task between its two days. A new paper has to be both issued and filed between them.
+- Do it after the tasks under `After` (`after` in JSON). The same day will do.
+- **Give a notice only once the waiting periods of those tasks are over.** Its first day supposes
+  that they're done on theirs. If a decree with a wait of 14 days is issued on 10 February, a notice
+  that relies on it doesn't count before the 24th, even though its dates may begin in January.
+
+Whichever of those days is picked for one task, there's a day left for each of the others. Running
+the command again after each task brings the dates up to date.
+
+`--json` prints the same as JSON, and `-` reads the couple from standard input. The exit code is 0 if
+they're clear to marry (on the `--on` date, if there is one), 1 if they aren't, and 2 for bad input.
 
 ## The library
 

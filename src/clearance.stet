@@ -40,7 +40,9 @@ pub data Standing {
   valid_through: Date? = none,
 }
 
-// A step to do, or to do again, on a day from `from` through `by`, and after those in `after`.
+// A step to do, or to do again, on a day from `from` through `by`, and after those in `after`. A
+// notice also has to let their waiting periods run, so it may not be possible as soon as `from`
+// if they're done late. If they're done by their own last days, it's always possible on `by`.
 pub data Task {
   step: StepName,
   kind: Kind,

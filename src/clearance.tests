@@ -1,6 +1,6 @@
-import ./helpers { date, decided, objected }
-import ./history { Change }
-import ./office { Policy }
+import ./helpers { date, decided, objected, period }
+import ./history { Change, Filing, Notice, Partner }
+import ./office { Policy, Requirement }
 
 const office_json: [u8] = embed "../examples/office.json"
 const couple_json: [u8] = embed "../examples/couple.json"
@@ -66,4 +66,40 @@ test "an unresolved objection blocks every date" {
   assessment = assessed(each(none, some(date("2027-03-01"))), [event])
   expect assessment.verdict == :blocked and assessment.dates is none
   expect assessment.objections.size == 1
+}
+
+// Assesses a wedding on 1 April, at an office whose notice relies on a decree that has a wait.
+fn assessed_with_decree(today: Str, history: [Event]) -> Assessment {
+  requirements = [
+    Requirement { kind: :document, name: "decree", is_joint: true, wait: period("14 days") },
+    Requirement {
+      kind: :notice,
+      name: "notice",
+      is_joint: true,
+      wait: period("28 days"),
+      relies_on: ["decree"],
+    },
+  ]
+  couple = Couple { partners: [Partner { id: "ana" }, Partner { id: "ben" }], history }
+  assess(Office(Policy { requirements }), couple, date(today), date("2027-04-01"))
+}
+
+test "a notice that's within its dates still has to let the wait of what it's after run" {
+  decree = StepName { name: "decree", partner: none }
+  expect assessed_with_decree("2027-01-09", []).to_do.map(task => (task.from, task.by, task.after))
+    == [
+      (date("2027-01-09"), date("2027-02-18"), []),
+      (date("2027-01-23"), date("2027-03-04"), [decree]),
+    ]
+
+  issued = date("2027-02-10")
+  filed: Event = :filed(Filing { date: issued, document: "decree", id: "D", issued })
+  expect assessed_with_decree("2027-02-10", [filed]).to_do[0].from == date("2027-02-24")
+
+  (on, counts) =
+    each(("2027-02-11", false), ("2027-02-23", false), ("2027-02-24", true), ("2027-03-04", true))
+  assessment =
+    assessed_with_decree(on, [filed, :notice_given(Notice { date: date(on), notice: "notice" })])
+  expect assessment.verdict == if counts { :clear } else { :work_needed }
+  expect assessment.steps[1].problem == if counts { none } else { some(:done_before(decree)) }
 }

@@ -2,7 +2,7 @@
 // through the days one by one, and calls nothing of the library's.
 import time { Date }
 import ./calendar { Period }
-import ./clearance { Assessment, StepName, assess }
+import ./clearance { Assessment, StepName, Task, assess }
 import ./history { Certifying, Change, Couple, Decision, Event, Filing, Notice, Objection, Partner }
 import ./office { Name, Office, Policy, Requirement }
 import ./sample_offices { Pick, Terms }
@@ -427,18 +427,51 @@ test "a task can be put off until its last day and no longer, and comes after wh
   }
 }
 
-test "a couple who follow the list, on its first days or its last, are clear on the planned date" (
+type Pace = first_days | last_days | mixed([Days; 12])
+
+// Chooses the day of the task at this position, from `first` through `last`.
+fn Pace.day(self, at: Size, first: Date, last: Date) -> Date {
+  match self {
+    :first_days => first
+    :last_days => last
+    :mixed(parts) => later(first, time.days_between(first, last) * parts[at] / 70)
+  }
+}
+
+// Returns the first day that the list allows for a task, given the days of the tasks before it.
+fn World.first_day_for(self, task: Task, days: Map<StepName, Date>) -> Date {
+  var day = task.from
+  for name in task.after {
+    done = days.get(name) else panic("a task is listed after those that it waits for")
+    day = max(day, done)
+    if task.kind is :notice and @requirement(@need_named(name)).wait is some(wait) {
+      while not is_over(wait, done, day) { day = later(day, 1) }
+    }
+  }
+
+  day
+}
+
+test "a couple who follow the list, on any days that it allows, are clear on the planned date" (
   terms: Terms,
   starts_ready: Bool,
   actions: Actions,
   ahead: Days,
-  is_last_minute: Bool,
+  pace: Pace,
 ) {
   var world = world_after(terms, starts_ready, actions)
   assessment = world.assessed(later(world.today, ahead * 2)) else return
   planned = assessment.planned else panic("these offices' waits can all be met")
-  for task in assessment.to_do.sorted_by(task => if is_last_minute { task.by } else { task.from }) {
-    world.today = if is_last_minute { task.by } else { task.from }
+
+  var days = Map<StepName, Date>()
+  for at, task in assessment.to_do {
+    first = world.first_day_for(task, days)
+    expect first <= task.by
+    days[task.step] = pace.day(at, first, task.by)
+  }
+
+  for task in assessment.to_do.sorted_by(task => days[task.step]) {
+    world.today = days[task.step]
     world.complete(world.need_named(task.step))
   }
 
