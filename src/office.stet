@@ -55,7 +55,42 @@ pub data Rule { requirement: Requirement, is_joint: Bool, bases: List<Size> }
 pub type Office {
   pub readonly details: Map<Text, List<Text>>,
   pub readonly rules: List<Rule>,
-  positions: Map<Text, Size>,
+  pub readonly positions: Map<Text, Size>,
+}
+  claim every name, at in @positions { at < @rules.size and @rules[at].requirement.name == name }
+  claim every at, rule in @rules { @positions.get(rule.requirement.name) == at }
+  claim every at in 0..@rules.size { is_looked_up(@rules, at, @rules[at]) }
+
+// True if the rule's bases come before `at`, and are just those that its requirement names.
+pub spec fn is_looked_up(rules: [Rule], at: Size, rule: Rule) -> Bool {
+  at <= rules.size and (every base in rule.bases { base < at }) and match rule.requirement.kind {
+    :document => rule.is_joint == rule.requirement.is_joint and rule.bases.size == 0
+    :certification => rule.bases.size == 1
+      and rule.requirement.of == rules[rule.bases[0]].requirement.name
+      and rule.is_joint == rules[rule.bases[0]].is_joint
+    :notice => rule.is_joint == rule.requirement.is_joint
+      and are_relied_on(rules, rule.requirement.relies_on, rule.bases)
+  }
+}
+
+// True if `bases` are the rules with these names, the papers that those certify, and so on.
+pub spec fn are_relied_on(rules: [Rule], names: [Name], bases: [Size]) -> Bool {
+  (every base in bases { base < rules.size })
+    and (every name in names {
+      any base in bases { rules[base].requirement.name == name }
+    })
+    and (every base in bases { rules[base].has_paper_in(bases) })
+    and every base in bases {
+      names.has(rules[base].requirement.name) or any other in bases { rules[other].certifies(base) }
+    }
+}
+
+pub spec fn Rule.has_paper_in(self, rules: [Size]) -> Bool {
+  @requirement.kind is not :certification or @bases.size == 1 and rules.has(@bases[0])
+}
+
+pub spec fn Rule.certifies(self, base: Size) -> Bool {
+  @requirement.kind is :certification and @bases.has(base)
 }
 
 pub data PolicyError { requirement: Text, problem: PolicyProblem }
@@ -86,8 +121,15 @@ pub PolicyError is Shown {
 }
 
 pub fn Office.new(policy: Policy) -> Office {
+  // No requirement is dropped or altered.
+  claim if succeeds {
+    identical(result.rules.map(rule => rule.requirement), policy.requirements)
+  }
+
   var office = Office { details: policy.details, rules: [], positions: Map() }
-  for requirement in policy.requirements {
+  for at, requirement in policy.requirements {
+    invariant identical(office.rules.map(rule => rule.requirement), policy.requirements[..at])
+
     office.add(requirement) catch problem {
       fail PolicyError { requirement: requirement.name, problem }
     }
@@ -106,6 +148,13 @@ pub fn Office.allows(self, detail: Str, value: Str) -> Bool {
 }
 
 fn Office.add(edit self, requirement: Requirement) {
+  claim if succeeds {
+    identical(
+      @rules.map(rule => rule.requirement),
+      (old @rules).map(rule => rule.requirement) + [requirement],
+    )
+  }
+
   if @positions.has(requirement.name) { fail PolicyProblem.listed_twice }
   @check_details(requirement)
 
@@ -117,8 +166,20 @@ fn Office.add(edit self, requirement: Requirement) {
     rule.bases.push(base)
   }
 
+  prove is_looked_up(@rules, @rules.size, rule)
+  prove every at in 0..@rules.size { is_looked_up(@rules + [rule], at, @rules[at]) } by {
+    stays_looked_up(@rules, rule, at, @rules[at])
+  }
+
+  proof stays_looked_up(@rules, rule, @rules.size, rule)
   @positions[requirement.name] = @rules.size
   @rules.push(rule)
+}
+
+proof fn stays_looked_up(rules: [Rule], added: Rule, at: Size, rule: Rule) {
+  require is_looked_up(rules, at, rule)
+
+  claim is_looked_up(rules + [added], at, rule)
 }
 
 // Refuses a paper that can't outlast its own wait and those of the notices that rely on it, since
@@ -165,17 +226,43 @@ fn Office.check_values(self, detail: Str, values: [Text]) {
 // To rely on a certification is to rely on its paper too. Otherwise a notice would outlive the
 // paper's replacement by a copy that needs no certifying.
 fn Office.relied_on(self, notice: Requirement) -> List<Size> {
+  claim if succeeds { are_relied_on(@rules, notice.relies_on, result) }
+
+  claim if succeeds and notice.relies_on.is_empty() { result.is_empty() }
+
   var bases = Set<Size>()
-  for name in notice.relies_on {
-    var base = @find_base(name)
-    bases.add(base)
-    while @rules[base].requirement.kind is :certification {
-      base = @rules[base].bases[0]
-      bases.add(base)
-    }
+  for at, name in notice.relies_on {
+    invariant are_relied_on(@rules, notice.relies_on[..at], bases.keys())
+
+    bases.extend(@lineage(@find_base(name)))
   }
 
   bases.keys().sorted()
+}
+
+// Returns the rule, then what it certifies, and so on down to a rule that isn't a certification.
+fn Office.lineage(self, rule: Size) -> List<Size> {
+  proved require rule < @rules.size
+
+  claim result.has(rule)
+  claim every base in result { base < @rules.size and @rules[base].has_paper_in(result) }
+  claim every base in result {
+    base == rule or any other in result { @rules[other].certifies(base) }
+  }
+
+  var line: List<Size> = [rule], last = rule
+  while @rules[last].requirement.kind is :certification {
+    invariant line.has(rule) and line.has(last) and every base in line { base < @rules.size }
+    invariant every base in line { base == last or @rules[base].has_paper_in(line) }
+    invariant every base in line {
+      base == rule or any other in line { @rules[other].certifies(base) }
+    }
+
+    last = @rules[last].bases[0]
+    line.push(last)
+  }
+
+  line
 }
 
 fn Office.find_base(self, name: Str) -> Size {
