@@ -1,12 +1,10 @@
 // Replays a couple's history, to find the steps that they need and what's on file for each.
 import time { Date }
 import ./calendar { Day }
+import ./facts { Facts, Holder, Slot, is_dated }
 import ./history { CaseError, CaseProblem, Certifying, Change, Couple, Event, Filing, Notice }
 import ./office { Name, Office }
 import ./steps { Base, Kind, Paper, Serial, Step, Steps }
-
-// Where a paper goes: the position of its rule, and of its partner unless it's joint.
-data Slot { rule: Size, partner: Size? }
 
 data Entry { paper: Paper, language: Name? = none, made_on: Map<Slot, Serial> = Map() }
 
@@ -14,28 +12,70 @@ data Entry { paper: Paper, language: Name? = none, made_on: Map<Slot, Serial> = 
 data Person { details: Map<Text, Text>, changes: Map<Text, (Serial, Day)> = Map() }
 
 type CaseFile {
-  office: read Office,
-  couple: read Couple,
+  facts: Facts,
   people: List<Person> = [],
   entries: Map<Slot, Entry> = Map(),
   papers: Map<Text, (Slot, Serial)> = Map(),  // Each paper that has an id, even if it's replaced.
   objections: Set<Text> = Set(),
 }
 
+// True if the file has what the first `count` events say.
+spec fn CaseFile.is_after(self, count: Size) -> Bool {
+  are_papers(@facts, count, @papers) and are_entries(@facts, count, @entries)
+}
+
+spec fn are_papers(facts: Facts, count: Size, papers: Map<Text, (Slot, Serial)>) -> Bool {
+  every id: Text {
+    if papers.get(id) is some((slot, serial)) {
+      facts.paper_named(id, count) == serial and facts.slot_of(serial) == slot
+    } else {
+      facts.paper_named(id, count) is none
+    }
+  }
+}
+
+spec fn are_entries(facts: Facts, count: Size, entries: Map<Slot, Entry>) -> Bool {
+  every slot: Slot {
+    if entries.get(slot) is some(entry) {
+      facts.on_file(slot, count) == entry.paper.serial and is_entry(facts, slot, entry)
+    } else {
+      facts.on_file(slot, count) is none
+    }
+  }
+}
+
+spec fn is_entry(facts: Facts, slot: Slot, entry: Entry) -> Bool {
+  facts.has_dates(entry.paper)
+    and entry.language == facts.language(entry.paper.serial)
+    and every base: Slot {
+      if facts.depends_on(slot, base) {
+        entry.made_on.get(base) == facts.made_on(entry.paper.serial, base)
+      }
+    }
+}
+
 // Returns the steps in the office's order. An event after today is refused, since it's probably a
 // slip, and neither counting it nor leaving it out would be safe.
 pub fn replay(office: Office, couple: Couple, today: Date) -> Steps {
-  var file = CaseFile { office, couple }
-  for position, partner in couple.partners {
+  case_file(Facts(office, couple), today).steps()
+}
+
+fn case_file(take facts: Facts, today: Date) -> CaseFile {
+  claim if succeeds {
+    identical(result.facts, facts) and result.is_after(facts.order.size)
+  }
+
+  var file = CaseFile { facts }
+  for position, partner in facts.couple.partners {
     file.add_person(partner.details) catch problem {
       fail CaseError { place: :partners(position), problem }
     }
   }
 
-  var positions = List.filled_by(couple.history.size, position => position)
-  positions.sort_by_int(position => couple.history[position].date().day_number())
-  for serial, position in positions {
-    event = couple.history[position]
+  for serial, position in facts.order {
+    invariant identical(file.facts, facts) and file.is_after(serial)
+
+    event = facts.couple.history[position]
     if event.date() > today {
       fail CaseError { place: :history(position), problem: :after_today }
     }
@@ -45,19 +85,23 @@ pub fn replay(office: Office, couple: Couple, today: Date) -> Steps {
     }
   }
 
-  file.steps()
+  file
 }
 
 fn CaseFile.add_person(edit self, details: Map<Text, Text>) {
-  for name, _ in @office.details {
+  for name, _ in @facts.office.details {
     value = details.get(name) else fail CaseProblem.missing_detail(name)
-    if not @office.allows(name, value) { fail CaseProblem.unknown_value(name, value) }
+    if not @facts.office.allows(name, value) { fail CaseProblem.unknown_value(name, value) }
   }
 
   @people.push(Person { details })
 }
 
 fn CaseFile.apply(edit self, event: Event, serial: Serial) {
+  proved require @facts.event(serial) == event, @is_after(serial)
+
+  claim if succeeds { @is_after(serial + 1) }
+
   match event {
     :filed(filing) => @file_document(filing, serial)
     :certified(certifying) => @file_certification(certifying, serial)
@@ -74,6 +118,10 @@ fn CaseFile.apply(edit self, event: Event, serial: Serial) {
 }
 
 fn CaseFile.file_document(edit self, filing: Filing, serial: Serial) {
+  proved require @facts.event(serial) == some(:filed(filing)), @is_after(serial)
+
+  claim if succeeds { @is_after(serial + 1) }
+
   slot = @slot_of(@rule_of(:document, filing.document), filing.partner)
   paper = @paper_of(slot, serial, filing.date, filing.issued, filing.expires)
   @register(filing.id, slot, serial)
@@ -81,10 +129,16 @@ fn CaseFile.file_document(edit self, filing: Filing, serial: Serial) {
 }
 
 fn CaseFile.file_certification(edit self, certifying: Certifying, serial: Serial) {
+  proved require @facts.event(serial) == some(:certified(certifying)), @is_after(serial)
+
+  claim if succeeds { @is_after(serial + 1) }
+
   rule = @rule_of(:certification, certifying.certification)
   (base, base_serial) =
     @papers.get(certifying.of) else fail CaseProblem.unknown_paper(certifying.of)
-  if not @office.rules[rule].bases.has(base.rule) { fail CaseProblem.wrong_paper(certifying.of) }
+  if not @facts.office.rules[rule].bases.has(base.rule) {
+    fail CaseProblem.wrong_paper(certifying.of)
+  }
 
   slot = Slot { rule, partner: base.partner }
   paper = @paper_of(slot, serial, certifying.date, certifying.issued, certifying.expires)
@@ -97,18 +151,18 @@ fn CaseFile.file_certification(edit self, certifying: Certifying, serial: Serial
 }
 
 fn CaseFile.file_notice(edit self, notice: Notice, serial: Serial) {
-  slot = @slot_of(@rule_of(:notice, notice.notice), notice.partner)
-  var entry = Entry { paper: Paper { serial, issued: notice.date.day_number() } }
-  for base in @bases_of(slot) {
-    if @serial_in(base) is some(base_serial) { entry.made_on[base] = base_serial }
-  }
+  proved require @facts.event(serial) == some(:notice_given(notice)), @is_after(serial)
 
-  @entries[slot] = entry
+  claim if succeeds { @is_after(serial + 1) }
+
+  slot = @slot_of(@rule_of(:notice, notice.notice), notice.partner)
+  paper = Paper { serial, issued: notice.date.day_number() }
+  @entries[slot] = Entry { paper, made_on: @serials_in(@bases_of(slot)) }
 }
 
 fn CaseFile.change_detail(edit self, change: Change, serial: Serial) {
-  partner: Size? = if change.partner is some(id) { @partner_of(id) } else { none }
-  if not @office.allows(change.detail, change.to) {
+  partner: Holder? = if change.partner is some(id) { @partner_of(id) } else { none }
+  if not @facts.office.allows(change.detail, change.to) {
     fail CaseProblem.unknown_value(change.detail, change.to)
   }
 
@@ -121,7 +175,7 @@ fn CaseFile.change_detail(edit self, change: Change, serial: Serial) {
   }
 }
 
-fn holders(partner: Size?) -> List<Size> {
+fn holders(partner: Holder?) -> List<Holder> {
   if partner is some(one) { [one] } else { [0, 1] }
 }
 
@@ -131,20 +185,21 @@ fn CaseFile.register(edit self, id: Str, slot: Slot, serial: Serial) {
 }
 
 fn CaseFile.rule_of(self, kind: Kind, name: Str) -> Size {
-  if @office.find(name) is some(rule) and @office.rules[rule].requirement.kind == kind {
+  if @facts.office.find(name) is some(rule) and @facts.office.rules[rule].requirement.kind == kind {
     return rule
   }
 
   fail CaseProblem.not_listed(kind, name)
 }
 
-fn CaseFile.partner_of(self, id: Str) -> Size {
-  @couple.partners.find_where(partner => partner.id == id) else fail CaseProblem.unknown_partner(id)
+fn CaseFile.partner_of(self, id: Str) -> Holder {
+  @facts.couple.partners.find_where(partner => partner.id == id)
+    else fail CaseProblem.unknown_partner(id)
 }
 
 fn CaseFile.slot_of(self, rule: Size, partner: Name?) -> Slot {
-  name = @office.rules[rule].requirement.name
-  match (partner, @office.rules[rule].is_joint) {
+  name = @facts.office.rules[rule].requirement.name
+  match (partner, @facts.office.rules[rule].is_joint) {
     (none, true) => Slot { rule, partner: none }
     (some(id), false) => Slot { rule, partner: @partner_of(id) }
     (none, false) => fail CaseProblem.needs_partner(name)
@@ -160,7 +215,13 @@ fn CaseFile.paper_of(
   issued: Date,
   expires: Date?,
 ) -> Paper {
-  requirement = @office.rules[slot.rule].requirement
+  claim if succeeds {
+    result.serial == serial
+      and is_dated(result, issued, expires)
+      and result.issued <= time.epoch_day(filed)
+  }
+
+  requirement = @facts.office.rules[slot.rule].requirement
   if issued > filed { fail CaseProblem.issued_after_filing }
   if expires is some(last) and last < issued { fail CaseProblem.expires_before_issue }
   if expires is none and requirement.has_expiry { fail CaseProblem.needs_expiry(requirement.name) }
@@ -170,21 +231,49 @@ fn CaseFile.paper_of(
 
 fn CaseFile.serial_in(self, slot: Slot) -> Serial? { @entries.get(slot)?.paper.serial }
 
+fn CaseFile.serials_in(self, slots: [Slot]) -> Map<Slot, Serial> {
+  claim every slot in slots { result.get(slot) == @entries.get(slot)?.paper.serial }
+
+  var serials = Map<Slot, Serial>()
+  for at, slot in slots {
+    invariant every done in slots[..at] { serials.get(done) == @entries.get(done)?.paper.serial }
+    invariant every other, _ in serials { @entries.has(other) }
+
+    if @serial_in(slot) is some(serial) { serials[slot] = serial }
+  }
+
+  serials
+}
+
 fn CaseFile.slots_of(self, rule: Size) -> List<Slot> {
-  if @office.rules[rule].is_joint { return [Slot { rule, partner: none }] }
+  claim every slot: Slot {
+    result.has(slot) == (slot.rule == rule and @facts.has_slot(slot))
+  }
+
+  if @facts.office.rules[rule].is_joint { return [Slot { rule, partner: none }] }
   [Slot { rule, partner: 0 }, Slot { rule, partner: 1 }]
 }
 
-// A joint step depends on both partners' papers. A partner's depends on theirs and on joint ones.
 fn CaseFile.bases_of(self, slot: Slot) -> List<Slot> {
-  @office.rules[slot.rule].bases
-    .flat_map(rule => @slots_of(rule))
-    .filter(base => slot.partner is none or base.partner is none or base.partner == slot.partner)
+  claim every base: Slot { result.has(base) == @facts.depends_on(slot, base) }
+
+  var bases = List<Slot>()
+  rules = @facts.office.rules[slot.rule].bases
+  for at, rule in rules {
+    invariant every base: Slot {
+      bases.has(base) == (rules[..at].has(base.rule) and @facts.depends_on(slot, base))
+    }
+
+    bases += @slots_of(rule)
+      .filter(base => slot.partner is none or base.partner is none or base.partner == slot.partner)
+  }
+
+  bases
 }
 
 fn CaseFile.steps(self) -> Steps {
   var steps = List<Step>(), positions = Map<Slot, Size>()
-  for rule in 0..@office.rules.size {
+  for rule in 0..@facts.office.rules.size {
     for slot in @slots_of(rule) {
       if not @is_needed(slot, positions) { continue }
       positions[slot] = steps.size
@@ -198,7 +287,7 @@ fn CaseFile.steps(self) -> Steps {
 // `needed` has the earlier slots that are needed. A translation is needed until a copy is on file
 // that's known to be in one of the office's languages.
 fn CaseFile.is_needed(self, slot: Slot, needed: Map<Slot, Size>) -> Bool {
-  requirement = @office.rules[slot.rule].requirement
+  requirement = @facts.office.rules[slot.rule].requirement
   if not holders(slot.partner).any(holder => requirement.applies_to(@people[holder].details)) {
     return false
   }
@@ -213,10 +302,10 @@ fn CaseFile.is_needed(self, slot: Slot, needed: Map<Slot, Size>) -> Bool {
 }
 
 fn CaseFile.step_of(self, slot: Slot, positions: Map<Slot, Size>) -> Step {
-  requirement = @office.rules[slot.rule].requirement
+  requirement = @facts.office.rules[slot.rule].requirement
   var step = Step {
     name: requirement.name,
-    partner: slot.partner.map(partner => @couple.partners[partner].id),
+    partner: slot.partner.map(partner => @facts.couple.partners[partner].id),
     kind: requirement.kind,
     valid_for: requirement.valid_for,
     wait: requirement.wait,
@@ -235,7 +324,7 @@ fn CaseFile.step_of(self, slot: Slot, positions: Map<Slot, Size>) -> Step {
 
 // A paper that was issued before a change shows the old detail, however late it was filed.
 fn CaseFile.changed_detail(self, slot: Slot, paper: Paper) -> Text? {
-  for name in @office.rules[slot.rule].requirement.shows {
+  for name in @facts.office.rules[slot.rule].requirement.shows {
     for holder in holders(slot.partner) {
       (serial, day) = @people[holder].changes.get(name) else continue
       if paper.serial < serial or paper.issued < day { return name }

@@ -1,0 +1,164 @@
+// What a couple's history says. The replay is proved against these definitions, which read the
+// events themselves and keep no state.
+import time { Date }
+import ./history { Couple, Event }
+import ./office { Name, Office }
+import ./steps { Paper, Serial }
+
+// The position of one of the two partners.
+pub type Holder = Int where 0 <= it <= 1
+
+// Where a paper goes: the position of its rule, and of its partner unless it's joint.
+pub data Slot { rule: Size, partner: Holder? }
+
+// An event's serial is its place in `order`, and a paper has that of the event that handed it in.
+pub type Facts {
+  pub readonly office: read Office,
+  pub readonly couple: read Couple,
+  pub readonly order: List<Size>,  // The positions in the history, in the order that they count.
+}
+  claim is_chronological(@couple.history, @order)
+
+// True if `order` has each position once, by date, and within a day as they're listed.
+pub spec fn is_chronological(history: [Event], order: [Size]) -> Bool {
+  order.size == history.size
+    and (every position in order { position < history.size })
+    and (every position in 0..history.size { order.has(position) })
+    and every later in 0..order.size {
+      every earlier in 0..later { comes_before(history, order[earlier], order[later]) }
+    }
+}
+
+pub spec fn comes_before(history: [Event], a: Size, b: Size) -> Bool {
+  history.get(a) is some(first)
+    and history.get(b) is some(second)
+    and (day_of(first) < day_of(second) or day_of(first) == day_of(second) and a < b)
+}
+
+pub spec fn day_of(event: Event) -> Int {
+  time.epoch_day(match event {
+    :filed(filing) => filing.date
+    :certified(certifying) => certifying.date
+    :notice_given(notice) => notice.date
+    :changed(change) => change.date
+    :objected(objection) => objection.date
+    :decided(decision) => decision.date
+  })
+}
+
+pub fn Facts.new(office: Office, couple: Couple) -> Facts {
+  claim identical(result.office, office) and identical(result.couple, couple)
+
+  var order: List<Size> = List.filled_by(couple.history.size, position => position)
+  order.sort_by_int(position => couple.history[position].date().day_number())
+  Facts { office, couple, order }
+}
+
+pub spec fn Facts.event(self, serial: Serial) -> Event? {
+  try @couple.history.get(try @order.get(serial))
+}
+
+// Returns the slot of the requirement with this name, for this partner or for the couple.
+pub spec fn Facts.slot_named(self, name: Text, partner: Text?) -> Slot? {
+  rule = try @office.positions.get(name)
+  id = partner else return Slot { rule, partner: none }
+  if id == @couple.partners[0].id { return Slot { rule, partner: 0 } }
+  if id == @couple.partners[1].id { Slot { rule, partner: 1 } } else { none }
+}
+
+// True if the office has this slot, whether or not the couple needs it.
+pub spec fn Facts.has_slot(self, slot: Slot) -> Bool {
+  @office.rules.get(slot.rule) is some(rule) and rule.is_joint == (slot.partner is none)
+}
+
+// A joint step depends on both partners' papers. A partner's depends on theirs and on joint ones.
+pub spec fn Facts.depends_on(self, slot: Slot, base: Slot) -> Bool {
+  @office.rules.get(slot.rule) is some(rule)
+    and rule.bases.has(base.rule)
+    and @has_slot(base)
+    and (slot.partner is none or base.partner is none or base.partner == slot.partner)
+}
+
+pub spec fn Facts.has_id(self, serial: Serial, id: Text) -> Bool {
+  match @event(serial) {
+    some(:filed(filing)) => filing.id == id
+    some(:certified(certifying)) => certifying.id is some(own) and own == id
+    else => false
+  }
+}
+
+// Returns the paper that has this id, among the first `count` events.
+pub spec fn Facts.paper_named(self, id: Text, count: Size) -> Serial? {
+  claim if result is some(serial) { serial < count and @has_id(serial, id) }
+
+  if count == 0 { return none }
+  if @has_id(count - 1, id) { count - 1 } else { @paper_named(id, count - 1) }
+}
+
+// Returns the copy that this event certifies, or none if it isn't a certification.
+pub spec fn Facts.certified_copy(self, serial: Serial) -> Serial? {
+  some(:certified(certifying)) = @event(serial) else return none
+  @paper_named(certifying.of, serial)
+}
+
+// Returns the slot that this event hands in a paper for. A certification is its copy's owner's.
+pub spec fn Facts.slot_of(self, serial: Serial) -> Slot? {
+  decreases serial
+
+  match try @event(serial) {
+    :filed(filing) => @slot_named(filing.document, filing.partner)
+    :notice_given(notice) => @slot_named(notice.notice, notice.partner)
+    :certified(certifying) => {
+      base = try @slot_of(try @certified_copy(serial))
+      Slot { rule: try @office.positions.get(certifying.certification), partner: base.partner }
+    }
+    :changed(_) | :objected(_) | :decided(_) => none
+  }
+}
+
+// Returns the paper that's in the slot after `count` events. It's the last that was handed in, but
+// a certification of a copy that had already been replaced pushes out nothing.
+pub spec fn Facts.on_file(self, slot: Slot, count: Size) -> Serial? {
+  decreases count
+  claim if result is some(serial) { serial < count and @slot_of(serial) == slot }
+
+  if count == 0 { return none }
+  last = count - 1
+  before = @on_file(slot, last)
+  if @slot_of(last) != slot { return before }
+
+  is_late =
+    @certified_copy(last) is some(of) and @slot_of(of) is some(base) and @on_file(base, last) != of
+  if is_late and before is not none { before } else { last }
+}
+
+// Returns the copy in `base` that this paper was made on. A certification names its copy, and a
+// notice rests on whatever was on file when it was given.
+pub spec fn Facts.made_on(self, serial: Serial, base: Slot) -> Serial? {
+  if @event(serial) is some(:notice_given(_)) { return @on_file(base, serial) }
+  of = try @certified_copy(serial)
+  if @slot_of(of) == base { of } else { none }
+}
+
+// True if the paper has the dates that its event gives it.
+pub spec fn Facts.has_dates(self, paper: Paper) -> Bool {
+  @event(paper.serial) is some(event) and paper.issued <= day_of(event) and match event {
+    :filed(filing) => is_dated(paper, filing.issued, filing.expires)
+    :certified(certifying) => is_dated(paper, certifying.issued, certifying.expires)
+    :notice_given(notice) => is_dated(paper, notice.date, none)
+    :changed(_) | :objected(_) | :decided(_) => false
+  }
+}
+
+pub spec fn is_dated(paper: Paper, issued: Date, expires: Date?) -> Bool {
+  paper.issued == time.epoch_day(issued)
+    and if expires is some(last) {
+      paper.expires is some(day) and day == time.epoch_day(last)
+    } else {
+      paper.expires is none
+    }
+}
+
+pub spec fn Facts.language(self, serial: Serial) -> Name? {
+  if @event(serial) is some(:filed(filing)) { filing.language } else { none }
+}
