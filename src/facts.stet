@@ -162,3 +162,41 @@ pub spec fn is_dated(paper: Paper, issued: Date, expires: Date?) -> Bool {
 pub spec fn Facts.language(self, serial: Serial) -> Name? {
   if @event(serial) is some(:filed(filing)) { filing.language } else { none }
 }
+
+// Returns the value that this event gives to the partner's detail, if it gives one.
+pub spec fn Facts.new_value(self, holder: Holder, name: Text, serial: Serial) -> Text? {
+  some(:changed(change)) = @event(serial) else return none
+  is_theirs = change.partner is none or change.partner == @couple.partners[holder].id
+  if is_theirs and change.detail == name { change.to } else { none }
+}
+
+// Returns the partner's detail after `count` events.
+pub spec fn Facts.detail(self, holder: Holder, name: Text, count: Size) -> Text? {
+  if count == 0 { return try @couple.partners[holder].details.get(name) }
+  @new_value(holder, name, count - 1) else @detail(holder, name, count - 1)
+}
+
+// Setting a detail to the value that it has isn't a change.
+pub spec fn Facts.is_change(self, holder: Holder, name: Text, serial: Serial) -> Bool {
+  @new_value(holder, name, serial) is some(value) and @detail(holder, name, serial) != value
+}
+
+pub spec fn Slot.belongs_to(self, holder: Holder) -> Bool { @partner is none or @partner == holder }
+
+// True if the detail changed after the paper was filed, or on a later day than it was issued.
+pub spec fn Facts.has_changed(self, holder: Holder, name: Text, paper: Paper) -> Bool {
+  any serial in 0..@order.size {
+    @is_change(holder, name, serial)
+      and @event(serial) is some(event)
+      and (paper.serial < serial or paper.issued < day_of(event))
+  }
+}
+
+// True if the paper shows a detail that has changed since, for anyone whose paper it is.
+pub spec fn Facts.is_outdated(self, slot: Slot, paper: Paper) -> Bool {
+  @office.rules.get(slot.rule) is some(rule) and any name in rule.requirement.shows {
+    any holder in 0..2 {
+      slot.belongs_to(holder) and @has_changed(holder, name, paper)
+    }
+  }
+}

@@ -1,7 +1,7 @@
 // Replays a couple's history, to find the steps that they need and what's on file for each.
 import time { Date }
 import ./calendar { Day }
-import ./facts { Facts, Holder, Slot, is_dated }
+import ./facts { Facts, Holder, Slot, day_of, is_dated }
 import ./history { CaseError, CaseProblem, Certifying, Change, Couple, Event, Filing, Notice }
 import ./office { Name, Office }
 import ./steps { Base, Kind, Paper, Serial, Step, Steps }
@@ -21,7 +21,37 @@ type CaseFile {
 
 // True if the file has what the first `count` events say.
 spec fn CaseFile.is_after(self, count: Size) -> Bool {
-  are_papers(@facts, count, @papers) and are_entries(@facts, count, @entries)
+  are_people(@facts, count, @people)
+    and are_papers(@facts, count, @papers)
+    and are_entries(@facts, count, @entries)
+}
+
+spec fn are_people(facts: Facts, count: Size, people: [Person]) -> Bool {
+  people.size == 2 and every holder in 0..2 { is_person(facts, count, holder, people[holder]) }
+}
+
+spec fn is_person(facts: Facts, count: Size, holder: Holder, person: Person) -> Bool {
+  every name: Text {
+    person.details.get(name) == facts.detail(holder, name, count)
+      and if person.changes.get(name) is some((serial, day)) {
+        last_change(facts, holder, name, count) == serial
+          and facts.event(serial) is some(event)
+          and day == day_of(event)
+      } else {
+        last_change(facts, holder, name, count) is none
+      }
+  }
+}
+
+spec fn last_change(facts: Facts, holder: Holder, name: Text, count: Size) -> Serial? {
+  claim if result is some(last) { last < count and facts.is_change(holder, name, last) }
+  claim every serial in 0..count {
+    if facts.is_change(holder, name, serial) { result is some(last) and serial <= last }
+  }
+
+  if count == 0 { return none }
+  if facts.is_change(holder, name, count - 1) { return count - 1 }
+  last_change(facts, holder, name, count - 1)
 }
 
 spec fn are_papers(facts: Facts, count: Size, papers: Map<Text, (Slot, Serial)>) -> Bool {
@@ -67,6 +97,10 @@ fn case_file(take facts: Facts, today: Date) -> CaseFile {
 
   var file = CaseFile { facts }
   for position, partner in facts.couple.partners {
+    invariant identical(file.facts, facts) and file.papers.is_empty() and file.entries.is_empty()
+    invariant file.people.size == position
+    invariant every holder in 0..position { is_person(facts, 0, holder, file.people[holder]) }
+
     file.add_person(partner.details) catch problem {
       fail CaseError { place: :partners(position), problem }
     }
@@ -161,18 +195,30 @@ fn CaseFile.file_notice(edit self, notice: Notice, serial: Serial) {
 }
 
 fn CaseFile.change_detail(edit self, change: Change, serial: Serial) {
+  proved require @facts.event(serial) == some(:changed(change)), @is_after(serial)
+
+  claim if succeeds { @is_after(serial + 1) }
+
   partner: Holder? = if change.partner is some(id) { @partner_of(id) } else { none }
   if not @facts.office.allows(change.detail, change.to) {
     fail CaseProblem.unknown_value(change.detail, change.to)
   }
 
-  for holder in holders(partner) {
-    edit person = @people[holder]
-    before = person.details.get(change.detail) else fail CaseProblem.missing_detail(change.detail)
-    if before == change.to { continue }
-    person.details[change.detail] = change.to
-    person.changes[change.detail] = (serial, change.date.day_number())
+  for holder in 0..2 {
+    invariant @people.size == 2
+    invariant every other in 0..2 {
+      is_person(@facts, if other < holder { serial + 1 } else { serial }, other, @people[other])
+    }
+
+    if holder == (partner else holder) { @people[holder].change(change, serial) }
   }
+}
+
+fn Person.change(edit self, change: Change, serial: Serial) {
+  before = @details.get(change.detail) else fail CaseProblem.missing_detail(change.detail)
+  if before == change.to { return }
+  @details[change.detail] = change.to
+  @changes[change.detail] = (serial, change.date.day_number())
 }
 
 fn holders(partner: Holder?) -> List<Holder> {
@@ -272,6 +318,8 @@ fn CaseFile.bases_of(self, slot: Slot) -> List<Slot> {
 }
 
 fn CaseFile.steps(self) -> Steps {
+  proved require @is_after(@facts.order.size)
+
   var steps = List<Step>(), positions = Map<Slot, Size>()
   for rule in 0..@facts.office.rules.size {
     for slot in @slots_of(rule) {
@@ -302,6 +350,8 @@ fn CaseFile.is_needed(self, slot: Slot, needed: Map<Slot, Size>) -> Bool {
 }
 
 fn CaseFile.step_of(self, slot: Slot, positions: Map<Slot, Size>) -> Step {
+  proved require @is_after(@facts.order.size)
+
   requirement = @facts.office.rules[slot.rule].requirement
   var step = Step {
     name: requirement.name,
@@ -324,14 +374,25 @@ fn CaseFile.step_of(self, slot: Slot, positions: Map<Slot, Size>) -> Step {
 
 // A paper that was issued before a change shows the old detail, however late it was filed.
 fn CaseFile.changed_detail(self, slot: Slot, paper: Paper) -> Text? {
+  proved require are_people(@facts, @facts.order.size, @people)
+
+  claim (result is not none) == @facts.is_outdated(slot, paper)
+
   for name in @facts.office.rules[slot.rule].requirement.shows {
-    for holder in holders(slot.partner) {
-      (serial, day) = @people[holder].changes.get(name) else continue
-      if paper.serial < serial or paper.issued < day { return name }
-    }
+    if holders(slot.partner).any(holder => @has_changed(holder, name, paper)) { return name }
   }
 
   none
+}
+
+// The latest change is the only one to look at, since it's the last both by serial and by day.
+fn CaseFile.has_changed(self, holder: Holder, name: Text, paper: Paper) -> Bool {
+  proved require are_people(@facts, @facts.order.size, @people)
+
+  claim result == @facts.has_changed(holder, name, paper)
+
+  (serial, day) = @people[holder].changes.get(name) else return false
+  paper.serial < serial or paper.issued < day
 }
 
 fn CaseFile.made_on(self, slot: Slot, base: Slot) -> Serial? {
