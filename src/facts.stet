@@ -2,8 +2,8 @@
 // events themselves and keep no state.
 import time { Date }
 import ./history { Couple, Event }
-import ./office { Name, Office }
-import ./steps { Paper, Serial }
+import ./office { Name, Office, Requirement }
+import ./steps { Base, Paper, Serial, Step, are_distinct }
 
 // The position of one of the two partners.
 pub type Holder = Int where 0 <= it <= 1
@@ -199,4 +199,94 @@ pub spec fn Facts.is_outdated(self, slot: Slot, paper: Paper) -> Bool {
       slot.belongs_to(holder) and @has_changed(holder, name, paper)
     }
   }
+}
+
+pub spec fn Facts.is_one_of(self, holder: Holder, name: Text, values: [Text]) -> Bool {
+  @detail(holder, name, @order.size) is some(value) and values.has(value)
+}
+
+// True if the requirement is for this partner, by their latest details.
+pub spec fn Facts.applies(self, requirement: Requirement, holder: Holder) -> Bool {
+  (every name, values in requirement.when { @is_one_of(holder, name, values) })
+    and every name, values in requirement.unless { not @is_one_of(holder, name, values) }
+}
+
+// True if the copy that's on file is known to be in one of these languages.
+pub spec fn Facts.is_in(self, slot: Slot, languages: [Name]) -> Bool {
+  @on_file(slot, @order.size) is some(serial)
+    and @language(serial) is some(language)
+    and languages.has(language)
+}
+
+// True if the couple needs a paper in this slot. A certification is only needed if its paper is.
+pub spec fn Facts.is_required(self, slot: Slot) -> Bool {
+  decreases slot.rule
+  claim if result { @has_slot(slot) }
+
+  if not @has_slot(slot) { return false }
+  rule = @office.rules[slot.rule]
+  applies = any holder in 0..2 {
+    slot.belongs_to(holder) and @applies(rule.requirement, holder)
+  }
+
+  if rule.requirement.kind is not :certification { return applies }
+
+  base = Slot { ..slot, rule: rule.bases[0] }
+  applies and @is_required(base) and not @is_in(base, rule.requirement.unless_in)
+}
+
+pub spec fn Facts.slot_for(self, step: Step) -> Slot? { @slot_named(step.name, step.partner) }
+
+// True if there's one step for each required slot and no other, and each is as the history says.
+pub spec fn Facts.are_steps(self, steps: [Step]) -> Bool {
+  (every slot: Slot {
+    if @is_required(slot) {
+      any step in steps { @slot_for(step) == slot }
+    }
+  })
+    and (every step in steps {
+      @slot_for(step) is some(slot)
+        and @is_required(slot)
+        and @is_step(slot, step)
+        and @are_bases(steps, slot, step.bases)
+    })
+    and are_distinct(steps)
+}
+
+// True if the step has its requirement's terms, and the paper that's on file.
+pub spec fn Facts.is_step(self, slot: Slot, step: Step) -> Bool {
+  @office.rules.get(slot.rule) is some(rule)
+    and step.kind == rule.requirement.kind
+    and step.valid_for == rule.requirement.valid_for
+    and step.wait == rule.requirement.wait
+    and if step.paper is some(paper) {
+      @on_file(slot, @order.size) == paper.serial
+        and @has_dates(paper)
+        and (paper.changed_detail is not none) == @is_outdated(slot, paper)
+    } else {
+      @on_file(slot, @order.size) is none
+    }
+}
+
+// True if `bases` are just those of the steps that the slot depends on.
+pub spec fn Facts.are_bases(self, steps: [Step], slot: Slot, bases: [Base]) -> Bool {
+  (every at, step in steps {
+    if @slot_for(step) is some(other) and @depends_on(slot, other) {
+      any base in bases { base.step == at }
+    }
+  })
+    and every base in bases {
+      base.step < steps.size
+        and @slot_for(steps[base.step]) is some(other)
+        and @is_base(slot, other, base)
+    }
+}
+
+pub spec fn Facts.is_base(self, slot: Slot, other: Slot, base: Base) -> Bool {
+  @depends_on(slot, other)
+    and if @on_file(slot, @order.size) is some(serial) {
+      base.made_on == @made_on(serial, other)
+    } else {
+      base.made_on is none
+    }
 }

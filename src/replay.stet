@@ -3,8 +3,8 @@ import time { Date }
 import ./calendar { Day }
 import ./facts { Facts, Holder, Slot, day_of, is_dated }
 import ./history { CaseError, CaseProblem, Certifying, Change, Couple, Event, Filing, Notice }
-import ./office { Name, Office }
-import ./steps { Base, Kind, Paper, Serial, Step, Steps }
+import ./office { Name, Office, Requirement }
+import ./steps { Base, Kind, Paper, Serial, Step, Steps, are_issued_by }
 
 data Entry { paper: Paper, language: Name? = none, made_on: Map<Slot, Serial> = Map() }
 
@@ -87,12 +87,21 @@ spec fn is_entry(facts: Facts, slot: Slot, entry: Entry) -> Bool {
 // Returns the steps in the office's order. An event after today is refused, since it's probably a
 // slip, and neither counting it nor leaving it out would be safe.
 pub fn replay(office: Office, couple: Couple, today: Date) -> Steps {
+  claim if succeeds { Facts(office, couple).are_steps(result) }
+  claim if succeeds { are_issued_by(result, time.epoch_day(today)) }
+
   case_file(Facts(office, couple), today).steps()
 }
 
 fn case_file(take facts: Facts, today: Date) -> CaseFile {
   claim if succeeds {
     identical(result.facts, facts) and result.is_after(facts.order.size)
+  }
+
+  claim if succeeds {
+    every serial in 0..facts.order.size {
+      facts.event(serial) is some(event) and day_of(event) <= time.epoch_day(today)
+    }
   }
 
   var file = CaseFile { facts }
@@ -108,6 +117,9 @@ fn case_file(take facts: Facts, today: Date) -> CaseFile {
 
   for serial, position in facts.order {
     invariant identical(file.facts, facts) and file.is_after(serial)
+    invariant every done in 0..serial {
+      facts.event(done) is some(event) and day_of(event) <= time.epoch_day(today)
+    }
 
     event = facts.couple.history[position]
     if event.date() > today {
@@ -320,56 +332,162 @@ fn CaseFile.bases_of(self, slot: Slot) -> List<Slot> {
 fn CaseFile.steps(self) -> Steps {
   proved require @is_after(@facts.order.size)
 
-  var steps = List<Step>(), positions = Map<Slot, Size>()
+  claim @facts.are_steps(result)
+
+  slots = @needed_slots()
+  positions = positions_of(slots)
+  var steps = List<Step>()
+  for at, slot in slots {
+    invariant steps.size == at
+    invariant every done, step in steps {
+      @facts.slot_for(step) == slots[done]
+        and @facts.is_step(slots[done], step)
+        and are_placed(@facts, slots, slots[done], step.bases)
+    }
+
+    steps.push(@step_of(slot, @placed_bases(slot, positions, proof_only(slots))))
+  }
+
+  prove every at, step in steps { @facts.are_bases(steps, slots[at], step.bases) }
+  steps
+}
+
+// Returns them in the office's order.
+fn CaseFile.needed_slots(self) -> List<Slot> {
+  proved require @is_after(@facts.order.size)
+
+  claim every slot: Slot { result.has(slot) == @facts.is_required(slot) }
+  claim result.all_distinct(slot => slot)
+
+  var needed = Set<Slot>()
   for rule in 0..@facts.office.rules.size {
-    for slot in @slots_of(rule) {
-      if not @is_needed(slot, positions) { continue }
-      positions[slot] = steps.size
-      steps.push(@step_of(slot, positions))
+    invariant every slot: Slot {
+      needed.has(slot) == (slot.rule < rule and @facts.is_required(slot))
+    }
+
+    slots = @slots_of(rule)
+    for at, slot in slots {
+      invariant every other: Slot {
+        needed.has(other)
+          == ((other.rule < rule or slots[..at].has(other)) and @facts.is_required(other))
+      }
+
+      if @is_needed(slot, needed) { needed.add(slot) }
     }
   }
 
-  steps
+  needed.keys()
+}
+
+fn positions_of(slots: [Slot]) -> Map<Slot, Size> {
+  proved require slots.all_distinct(slot => slot)
+
+  claim are_positions(slots, result)
+
+  var positions = Map<Slot, Size>()
+  for at, slot in slots {
+    invariant are_positions(slots[..at], positions)
+
+    positions[slot] = at
+  }
+
+  positions
+}
+
+spec fn are_positions(slots: [Slot], positions: Map<Slot, Size>) -> Bool {
+  (every at, slot in slots { positions.get(slot) == at })
+    and every slot, at in positions { at < slots.size and slots[at] == slot }
 }
 
 // `needed` has the earlier slots that are needed. A translation is needed until a copy is on file
 // that's known to be in one of the office's languages.
-fn CaseFile.is_needed(self, slot: Slot, needed: Map<Slot, Size>) -> Bool {
-  requirement = @facts.office.rules[slot.rule].requirement
-  if not holders(slot.partner).any(holder => requirement.applies_to(@people[holder].details)) {
-    return false
+fn CaseFile.is_needed(self, slot: Slot, needed: Set<Slot>) -> Bool {
+  proved require @is_after(@facts.order.size), @facts.has_slot(slot)
+  proved require every other: Slot {
+    if other.rule < slot.rule { needed.has(other) == @facts.is_required(other) }
   }
 
-  if requirement.kind is not :certification { return true }
+  claim result == @facts.is_required(slot)
 
-  base = @bases_of(slot)[0]
+  rule = @facts.office.rules[slot.rule]
+  if not holders(slot.partner).any(holder => @applies(rule.requirement, holder)) { return false }
+  if rule.requirement.kind is not :certification { return true }
+
+  base = Slot { ..slot, rule: rule.bases[0] }
   is_exempt = @entries.get(base) is some(entry)
     and entry.language is some(language)
-    and requirement.unless_in.has(language)
+    and rule.requirement.unless_in.has(language)
   needed.has(base) and not is_exempt
 }
 
-fn CaseFile.step_of(self, slot: Slot, positions: Map<Slot, Size>) -> Step {
-  proved require @is_after(@facts.order.size)
+fn CaseFile.applies(self, requirement: Requirement, holder: Holder) -> Bool {
+  proved require are_people(@facts, @facts.order.size, @people)
+
+  claim result == @facts.applies(requirement, holder)
+
+  requirement.applies_to(@people[holder].details)
+}
+
+fn CaseFile.step_of(self, slot: Slot, take bases: List<Base>) -> Step {
+  proved require @is_after(@facts.order.size), @facts.has_slot(slot)
+
+  claim @facts.slot_for(result) == slot and @facts.is_step(slot, result)
+  claim identical(result.bases, bases)
 
   requirement = @facts.office.rules[slot.rule].requirement
-  var step = Step {
+  Step {
     name: requirement.name,
     partner: slot.partner.map(partner => @facts.couple.partners[partner].id),
     kind: requirement.kind,
     valid_for: requirement.valid_for,
     wait: requirement.wait,
+    bases,
     paper: @entries.get(slot).map(entry => {
       Paper { ..entry.paper, changed_detail: @changed_detail(slot, entry.paper) }
     }),
   }
+}
 
-  for base in @bases_of(slot) {
-    position = positions.get(base) else continue  // This couple doesn't need it.
-    step.bases.push(Base { step: position, made_on: @made_on(slot, base) })
+fn CaseFile.placed_bases(
+  self,
+  slot: Slot,
+  positions: Map<Slot, Size>,
+  slots: ProofOnly<List<Slot>>,
+) -> List<Base> {
+  proved require @is_after(@facts.order.size), are_positions(slots, positions)
+
+  claim are_placed(@facts, slots, slot, result)
+
+  var bases = List<Base>()
+  others = @bases_of(slot)
+  for at, other in others {
+    invariant every done in others[..at] {
+      if positions.get(done) is some(position) {
+        any base in bases { base.step == position }
+      }
+    }
+
+    invariant every base in bases {
+      base.step < slots.size and @facts.is_base(slot, slots[base.step], base)
+    }
+
+    position = positions.get(other) else continue  // This couple doesn't need it.
+    bases.push(Base { step: position, made_on: @made_on(slot, other) })
   }
 
-  step
+  bases
+}
+
+// It's `Facts.are_bases`, for steps that haven't all been made yet.
+spec fn are_placed(facts: Facts, slots: [Slot], slot: Slot, bases: [Base]) -> Bool {
+  (every at, other in slots {
+    if facts.depends_on(slot, other) {
+      any base in bases { base.step == at }
+    }
+  })
+    and every base in bases {
+      base.step < slots.size and facts.is_base(slot, slots[base.step], base)
+    }
 }
 
 // A paper that was issued before a change shows the old detail, however late it was filed.

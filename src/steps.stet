@@ -43,6 +43,21 @@ pub fn bases_come_first(steps: [Step]) -> Bool {
   true
 }
 
+// True if a step's name and partner tell it from every other.
+pub spec fn are_distinct(steps: [Step]) -> Bool {
+  every at, step in steps {
+    every other in 0..at {
+      steps[other].name != step.name or steps[other].partner != step.partner
+    }
+  }
+}
+
+pub spec fn are_issued_by(steps: [Step], today: Int) -> Bool {
+  every step in steps {
+    if step.paper is some(paper) { paper.issued <= today }
+  }
+}
+
 // Why a step doesn't stand. The last three hold the position of the base that's at fault.
 pub type Fault =
   | missing
