@@ -8,7 +8,7 @@ import ./objections { OpenObjection, is_blocked, open_objections }
 import ./office { Office }
 import ./plan { Plan, first_plan }
 import ./replay { replay }
-import ./steps { Fault, Kind, Step, Steps, faults_on }
+import ./steps { Fault, Kind, Step, Steps, are_issued_by, faults_on }
 
 pub data Assessment {
   today: Date,
@@ -116,6 +116,8 @@ pub fn assess(office: Office, couple: Couple, today: Date, wanted: Date? = none)
 }
 
 fn judge(steps: Steps, couple: Couple, today: Date, wanted: Date?) -> Assessment {
+  proved require are_issued_by(steps, time.epoch_day(today))
+
   claim result.is_right(steps, couple, today, wanted)
 
   objections = open_objections(couple.history)

@@ -1,6 +1,9 @@
 // What has to be redone for a ceremony on a given day, and when.
+part proofs/plan
+
 import ./calendar { Day, End, end_of_calendar, starting_later_never_ends_sooner }
-import ./steps { Fault, Step, Steps, are_faults, faults_on }
+import ./steps { Fault, Step, Steps, are_faults, are_issued_by, faults_on }
+import ./ways { Way, fallen_step_is_redone }
 
 // It has one item for each step in each list.
 pub data Plan {
@@ -73,21 +76,67 @@ pub proof fn any_day_will_do(plan: Plan, steps: [Step], today: Day, at: Size, da
   }
 }
 
+// True if no way of getting ready beats the plan. None is for a sooner day from `wanted` on, and
+// one for the same day redoes all that the plan does, within the plan's days.
+pub spec fn Plan.is_best(self, steps: [Step], today: Day, wanted: Day) -> Bool {
+  every way: Way {
+    if way.works(steps, today) and wanted <= way.ceremony {
+      @ceremony < way.ceremony or @ceremony == way.ceremony and @covers(steps, way)
+    }
+  }
+}
+
+pub spec fn Plan.covers(self, steps: [Step], way: Way) -> Bool {
+  are_no_later(@earliest, way.days())
+    and are_no_later(way.days(), @latest)
+    and every at, fault in @faults { fault is none or not way.keeps(steps, at) }
+}
+
+// `days` may stop short of the last step.
+pub spec fn are_no_later(days: [Day], others: [Day]) -> Bool {
+  days.size <= others.size and every at, day in days { day <= others[at] }
+}
+
+pub spec fn is_hopeless(steps: [Step], today: Day, wanted: Day) -> Bool {
+  every way: Way { not way.works(steps, today) or way.ceremony < wanted }
+}
+
 // Returns the plan for the first day, from `wanted` on, that leaves time for all that it needs, or
 // none if the calendar has no such day.
 pub fn first_plan(steps: Steps, today: Day, wanted: Day) -> Plan? {
+  proved require are_issued_by(steps, today)
+
   claim if result is some(plan) { plan.ceremony >= wanted and plan.works(steps, today) }
+  claim if result is some(plan) {
+    plan.is_best(steps, today, wanted)
+  } else {
+    is_hopeless(steps, today, wanted)
+  }
+
   claim terminates
 
   var ceremony = wanted
   loop {
     decreases end_of_calendar - ceremony
 
+    invariant every way: Way {
+      if way.works(steps, today) and wanted <= way.ceremony { ceremony <= way.ceremony }
+    }
+
     faults = faults_on(steps, ceremony)
     earliest = try earliest_days(steps, faults, today, ceremony)
-    ready = try Day.of(all_ready(steps, earliest, ceremony))
+    soonest = all_ready(steps, earliest, ceremony)
+    prove every way: Way {
+      if way.works(steps, today) and ceremony <= way.ceremony { soonest <= way.ceremony }
+    } by {
+      waits_end_no_sooner(steps, earliest, today, way)
+    }
+
+    ready = try Day.of(soonest)
     if ready == ceremony {
-      return Plan { ceremony, faults, latest: latest_days(steps, earliest, ceremony), earliest }
+      plan = Plan { ceremony, faults, latest: latest_days(steps, earliest, ceremony), earliest }
+      proof every_way_is_covered(plan, steps, today)
+      return plan
     }
 
     // A later ceremony needs as much redone, and no sooner, so none of the days between would do.
@@ -99,6 +148,13 @@ pub fn first_plan(steps: Steps, today: Day, wanted: Day) -> Plan? {
 // Returns none if a step would have to wait beyond the calendar.
 fn earliest_days(steps: Steps, faults: [Fault?], today: Day, ceremony: Day) -> List<Day>? {
   proved require faults.size == steps.size, are_faults(steps, ceremony, faults)
+  proved require are_issued_by(steps, today)
+
+  claim if result is some(days) {
+    are_soonest(steps, days, today, ceremony)
+  } else {
+    is_hopeless(steps, today, ceremony)
+  }
 
   claim if result is some(days) {
     days.size == steps.size
@@ -111,20 +167,56 @@ fn earliest_days(steps: Steps, faults: [Fault?], today: Day, ceremony: Day) -> L
     invariant days.size == at and are_in_turn(steps, days)
     invariant are_in_reach(steps, faults, days, today, ceremony)
 
-    if faults[at] is none and step.paper is some(paper) {
-      days.push(paper.issued)
+    invariant are_soonest(steps, days, today, ceremony)
+
+    day: End = if faults[at] is none and step.paper is some(paper) {
+      paper.issued
     } else {
-      days.push(try Day.of(earliest_redo(steps, step, days, today, ceremony)))
+      earliest_redo(steps, step, days, today, ceremony)
     }
+
+    prove every way: Way {
+      if way.works(steps, today) and ceremony <= way.ceremony { day <= way.days()[at] }
+    } by {
+      next_step_is_no_sooner(steps, faults, days, today, ceremony, way)
+    }
+
+    days.push(try Day.of(day))
   }
 
   days
+}
+
+// True if no way to marry, from `ceremony` on, does any of the first steps before these days.
+spec fn are_soonest(steps: [Step], days: [Day], today: Day, ceremony: Day) -> Bool {
+  every way: Way {
+    if way.works(steps, today) and ceremony <= way.ceremony { are_no_later(days, way.days()) }
+  }
+}
+
+// True if the step could be redone on `day`, when those before it are done on `days`.
+spec fn can_redo(
+  steps: [Step],
+  step: Step,
+  days: [Day],
+  today: Day,
+  ceremony: Day,
+  day: Day,
+) -> Bool {
+  today <= day and lasts(step, day, ceremony) and every base in step.bases {
+    base.step < days.size <= steps.size
+      and step.exact_opens(steps[base.step], days[base.step]) <= day
+  }
 }
 
 fn earliest_redo(steps: [Step], step: Step, days: [Day], today: Day, ceremony: Day) -> End {
   proved require days.size <= steps.size, every base in step.bases { base.step < days.size }
 
   claim result >= today
+  claim every day: Day {
+    if can_redo(steps, step, days, today, ceremony, day) { result <= day }
+  }
+
   claim if result < end_of_calendar { lasts(step, result, ceremony) }
   claim every base in step.bases {
     step.exact_opens(steps[base.step], days[base.step]) <= result
@@ -145,6 +237,7 @@ fn all_ready(steps: [Step], days: [Day], ceremony: Day) -> End {
 
   claim result >= ceremony
   claim every at, step in steps { step.exact_ready(days[at]) <= result }
+  claim result == ceremony or any at, step in steps { step.exact_ready(days[at]) == result }
 
   var ready: End = ceremony
   for at, step in steps { ready = max(ready, step.ready(days[at])) }
@@ -157,13 +250,16 @@ fn latest_days(steps: Steps, earliest: [Day], ceremony: Day) -> List<Day> {
 
   claim is_schedule(steps, result, ceremony)
   claim every at in 0..steps.size { earliest[at] <= result[at] }
+  claim are_latest(steps, result, ceremony)
 
   var days = steps.map(step => last_issue(step, ceremony))
   for at, step in reverse steps {
     invariant are_between(steps, earliest, days, ceremony) and are_settled(steps, days, at)
+    invariant are_latest(steps, days, ceremony)
 
     for index, base in step.bases {
       invariant are_between(steps, earliest, days, ceremony) and are_settled(steps, days, at + 1)
+      invariant are_latest(steps, days, ceremony)
       invariant every done in step.bases[..index] {
         step.exact_opens(steps[done.step], days[done.step]) <= days[at]
       }
@@ -174,6 +270,13 @@ fn latest_days(steps: Steps, earliest: [Day], ceremony: Day) -> List<Day> {
   }
 
   days
+}
+
+// True if no schedule does any step after its day in `days`.
+spec fn are_latest(steps: [Step], days: [Day], ceremony: Day) -> Bool {
+  every other: List<Day> {
+    if is_schedule(steps, other, ceremony) { are_no_later(other, days) }
+  }
 }
 
 spec fn are_between(steps: [Step], earliest: [Day], days: [Day], ceremony: Day) -> Bool {

@@ -1,0 +1,69 @@
+// The lemmas that show that no way of getting ready beats a plan.
+part of plan
+
+proof fn later_issue_is_ready_no_sooner(step: Step, earlier: Day, later: Day) {
+  require earlier <= later
+
+  claim step.exact_ready(earlier) <= step.exact_ready(later)
+
+  if step.wait is some(period) { starting_later_never_ends_sooner(period, earlier, later) }
+}
+
+proof fn way_is_a_schedule(steps: Steps, today: Day, way: Way) {
+  require way.works(steps, today)
+
+  claim is_schedule(steps, way.days(), way.ceremony)
+}
+
+proof fn waits_end_no_sooner(steps: Steps, days: [Day], today: Day, way: Way) {
+  require way.works(steps, today), days.size == steps.size, are_no_later(days, way.days())
+
+  claim every at, step in steps { step.exact_ready(days[at]) <= way.ceremony } by {
+    way_is_a_schedule(steps, today, way)
+    later_issue_is_ready_no_sooner(step, days[at], way.days()[at])
+  }
+}
+
+// The step is the one after those that `days` has.
+proof fn next_step_is_no_sooner(
+  steps: Steps,
+  faults: [Fault?],
+  days: [Day],
+  today: Day,
+  ceremony: Day,
+  way: Way,
+) {
+  require days.size < steps.size, faults.size == steps.size, are_faults(steps, ceremony, faults)
+  require are_issued_by(steps, today)
+  require way.works(steps, today), ceremony <= way.ceremony, are_no_later(days, way.days())
+
+  spec at = days.size
+  claim if faults[at] is none {
+    steps[at].paper is some(paper) and paper.issued <= way.days()[at]
+  } else {
+    can_redo(steps, steps[at], days, today, ceremony, way.days()[at])
+  }
+
+  way_is_a_schedule(steps, today, way)
+  fallen_step_is_redone(steps, faults, today, ceremony, way, at)
+  prove every base in steps[at].bases {
+    steps[at].exact_opens(steps[base.step], days[base.step]) <= way.days()[at]
+  } by {
+    later_issue_is_ready_no_sooner(steps[base.step], days[base.step], way.days()[base.step])
+  }
+}
+
+proof fn every_way_is_covered(plan: Plan, steps: Steps, today: Day) {
+  require plan.faults.size == steps.size, are_faults(steps, plan.ceremony, plan.faults)
+  require are_soonest(steps, plan.earliest, today, plan.ceremony)
+  require are_latest(steps, plan.latest, plan.ceremony)
+
+  claim every way: Way {
+    if way.works(steps, today) and way.ceremony == plan.ceremony { plan.covers(steps, way) }
+  } by {
+    way_is_a_schedule(steps, today, way)
+    prove every at, fault in plan.faults { fault is none or not way.keeps(steps, at) } by {
+      fallen_step_is_redone(steps, plan.faults, today, plan.ceremony, way, at)
+    }
+  }
+}

@@ -1,0 +1,73 @@
+// Every way in which a couple could get ready for a ceremony, whether or not a plan suggests it.
+// Plans are proved against this, and none of it runs.
+import ./calendar { Day, first_day }
+import ./dates { is_in_order }
+import ./steps { Fault, Serial, Step, Steps, are_faults }
+
+// How a couple's steps might be on the day of a ceremony.
+pub spec data Way { steps: List<Step>, ceremony: Day }
+
+// True if the couple can get there from `steps`, and would then have everything in order.
+pub spec fn Way.works(self, steps: [Step], today: Day) -> Bool {
+  @steps.size == steps.size
+    and (every at, step in steps {
+      @keeps(steps, at) or is_redone(steps, step, @steps[at], today)
+    })
+    and is_in_order(@steps, @ceremony)
+}
+
+pub spec fn Way.keeps(self, steps: [Step], at: Size) -> Bool {
+  at < steps.size and at < @steps.size and identical(@steps[at], steps[at])
+}
+
+// Returns the day on which each step's paper is issued.
+pub spec fn Way.days(self) -> [Day] { @steps.map(step => day_issued(step)) }
+
+pub spec fn day_issued(step: Step) -> Day {
+  if step.paper is some(paper) { paper.issued } else { first_day }
+}
+
+// True if `later` is the step with a new paper, which none of today's papers was made on.
+pub spec fn is_redone(steps: [Step], step: Step, later: Step, today: Day) -> Bool {
+  has_same_terms(step, later)
+    and later.paper is some(paper)
+    and today <= paper.issued
+    and is_unused(steps, paper.serial)
+}
+
+pub spec fn is_unused(steps: [Step], serial: Serial) -> Bool {
+  every step in steps {
+    every base in step.bases { base.made_on != serial }
+  }
+}
+
+pub spec fn has_same_terms(step: Step, later: Step) -> Bool {
+  later.kind == step.kind
+    and later.valid_for == step.valid_for
+    and later.wait == step.wait
+    and later.bases.size == step.bases.size
+    and every at, base in step.bases { later.bases[at].step == base.step }
+}
+
+// There's no way to marry on `day`, or later, that keeps a step which has fallen by then.
+pub proof fn fallen_step_is_redone(
+  steps: Steps,
+  faults: [Fault?],
+  today: Day,
+  day: Day,
+  way: Way,
+  at: Size,
+) {
+  require at < steps.size, faults.size == steps.size, are_faults(steps, day, faults)
+  require way.works(steps, today), day <= way.ceremony
+  decreases at
+
+  claim if way.keeps(steps, at) { faults[at] is none }
+
+  if way.keeps(steps, at) {
+    prove every base in steps[at].bases { way.keeps(steps, base.step) }
+    prove every base in steps[at].bases { faults[base.step] is none } by {
+      fallen_step_is_redone(steps, faults, today, day, way, base.step)
+    }
+  }
+}
