@@ -1,4 +1,6 @@
 // The library's main call, which says when a couple may marry and what they have to redo.
+part promises, proofs/clearance
+
 import json { Json }
 import time { Date }
 import ./calendar { Day, end_of_calendar }
@@ -6,9 +8,12 @@ import ./dates { Dates, is_in_order, last_date_before, open_dates }
 import ./history { Couple, Event }
 import ./objections { OpenObjection, is_blocked, open_objections }
 import ./office { Office }
-import ./plan { Plan, first_plan }
+import ./plan { Plan, first_plan, is_schedule }
 import ./replay { replay }
-import ./steps { Fault, Kind, Step, Steps, are_issued_by, faults_on }
+import ./steps {
+  Base, Fault, Kind, Paper, Step, Steps, are_distinct, are_faults, are_issued_by,
+  faultless_step_stands, faults_on, stands,
+}
 
 pub data Assessment {
   today: Date,
@@ -90,6 +95,18 @@ spec fn Assessment.is_right(
       }
 }
 
+spec fn Assessment.has_right_lists(self, steps: [Step], today: Date, wanted: Date?) -> Bool {
+  @steps.size == steps.size
+    and are_standings(@steps, steps, time.epoch_day(today))
+    and if @planned is some(planned) {
+      time.epoch_day(planned) >= time.epoch_day(wanted else today)
+        and has_just_the_fallen(@to_do, steps, time.epoch_day(planned))
+        and is_in_turn(@to_do)
+    } else {
+      @to_do.size == 0
+    }
+}
+
 spec fn is_never_lifted(history: [Event], id: Text) -> Bool {
   every event in history {
     if event is :decided(decision) and decision.objection == id { decision.outcome is :upheld }
@@ -100,6 +117,7 @@ spec fn is_never_lifted(history: [Event], id: Text) -> Bool {
 pub fn assess(office: Office, couple: Couple, today: Date, wanted: Date? = none) -> Assessment {
   claim if succeeds {
     result.is_right(replay(office, couple, today), couple, today, wanted)
+      and result.has_right_lists(replay(office, couple, today), today, wanted)
   }
 
   // An objection that nobody has dismissed or withdrawn is never overlooked.
@@ -116,9 +134,10 @@ pub fn assess(office: Office, couple: Couple, today: Date, wanted: Date? = none)
 }
 
 fn judge(steps: Steps, couple: Couple, today: Date, wanted: Date?) -> Assessment {
-  proved require are_issued_by(steps, time.epoch_day(today))
+  proved require are_distinct(steps), are_issued_by(steps, time.epoch_day(today))
 
   claim result.is_right(steps, couple, today, wanted)
+  claim result.has_right_lists(steps, today, wanted)
 
   objections = open_objections(couple.history)
   dates = if objections.is_empty() { open_dates(steps, today.day_number()) } else { none }
@@ -148,8 +167,14 @@ fn judge(steps: Steps, couple: Couple, today: Date, wanted: Date?) -> Assessment
 }
 
 fn standings(steps: Steps, today: Day) -> List<Standing> {
+  claim result.size == steps.size and are_standings(result, steps, today)
+
   var all = List<Standing>()
-  for at, fault in faults_on(steps, today) {
+  faults = faults_on(steps, today)
+  for at, fault in faults {
+    invariant all.size == at and are_standings(all, steps, today)
+
+    proof faultless_step_stands(steps, faults, today, at)
     step = steps[at]
     var standing = Standing { step: name_of(step) }
     if fault is some(found) {
@@ -166,25 +191,63 @@ fn standings(steps: Steps, today: Day) -> List<Standing> {
   all
 }
 
+fn tasks(steps: Steps, plan: Plan) -> List<Task> {
+  proved require are_distinct(steps),
+    plan.faults.size == steps.size,
+    are_faults(steps, plan.ceremony, plan.faults)
+  proved require is_schedule(steps, plan.earliest, plan.ceremony), plan.latest.size == steps.size
+
+  claim is_list_of(result, steps, plan) and is_in_turn(result)
+  claim has_just_the_fallen(result, steps, plan.ceremony)
+
+  order = redo_order(plan)
+  all = order.map(at => task_of(steps, plan, at))
+  prove every index, task in all { is_task(task, steps, plan, order[index]) }
+  proof tasks_are_in_turn(all, steps, plan, order)
+  proof list_has_just_the_fallen(all, steps, plan)
+  all
+}
+
 // The tasks are in the order in which they can be started. A step can't be started before its
 // bases, which come first among the steps, so a stable sort keeps it after them.
-fn tasks(steps: Steps, plan: Plan) -> List<Task> {
-  var all = List<Task>()
-  for at, step in steps {
-    fault = plan.faults[at] else continue
-    redone_bases = step.bases.filter(base => plan.faults[base.step] is not none)
-    all.push(Task {
-      step: name_of(step),
-      kind: step.kind,
-      problem: problem_of(steps, fault),
-      from: Date.from_day_number(plan.earliest[at]),
-      by: Date.from_day_number(plan.latest[at]),
-      after: redone_bases.map(base => name_of(steps[base.step])),
-    })
+fn redo_order(plan: Plan) -> List<Size> {
+  proved require plan.earliest.size == plan.faults.size
+
+  claim is_redo_order(result, plan)
+
+  var order = List<Size>()
+  for at, fault in plan.faults {
+    invariant every done in order { done < at and plan.faults[done] is not none }
+    invariant every done in 0..at { plan.faults[done] is none or order.has(done) }
+    invariant every later in 0..order.size {
+      every earlier in 0..later { order[earlier] < order[later] }
+    }
+
+    if fault is not none { order.push(at) }
   }
 
-  all.sort_by(task => task.from)
-  all
+  order.sort_by_int(at => plan.earliest[at])
+  order
+}
+
+fn task_of(steps: Steps, plan: Plan, at: Size) -> Task {
+  proved require plan.faults.size == steps.size,
+    plan.earliest.size == steps.size,
+    plan.latest.size == steps.size
+
+  claim is_task(result, steps, plan, at)
+
+  step = steps[at]
+  fault = plan.faults[at] else panic("only a step with a fault is redone")
+  redone_bases = step.bases.filter(base => plan.faults[base.step] is not none)
+  Task {
+    step: name_of(step),
+    kind: step.kind,
+    problem: problem_of(steps, fault),
+    from: Date.from_day_number(plan.earliest[at]),
+    by: Date.from_day_number(plan.latest[at]),
+    after: redone_bases.map(base => name_of(steps[base.step])),
+  }
 }
 
 fn name_of(step: Step) -> StepName { StepName { name: step.name, partner: step.partner } }

@@ -128,6 +128,28 @@ pub spec fn are_faults(steps: [Step], day: Day, faults: [Fault?]) -> Bool {
   }
 }
 
+// True if the step is sound, and so is all that it depends on.
+pub spec fn stands(steps: [Step], at: Size, day: Day) -> Bool {
+  decreases at
+
+  at < steps.size
+    and is_sound(steps, steps[at], day)
+    and every base in steps[at].bases { base.step < at and stands(steps, base.step, day) }
+}
+
+pub proof fn faultless_step_stands(steps: Steps, faults: [Fault?], day: Day, at: Size) {
+  require at < faults.size, are_faults(steps, day, faults)
+  decreases at
+
+  claim (faults[at] is none) == stands(steps, at, day)
+
+  prove every base in steps[at].bases {
+    (faults[base.step] is none) == stands(steps, base.step, day)
+  } by {
+    faultless_step_stands(steps, faults, day, base.step)
+  }
+}
+
 // Returns each step's fault on `day`, or none for a step that stands. One that's only waiting
 // stands.
 pub fn faults_on(steps: Steps, day: Day) -> List<Fault?> {

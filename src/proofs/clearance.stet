@@ -1,0 +1,89 @@
+// The lemmas that carry what's proved of a plan over to the list that's made from it.
+part of clearance
+
+// True if the task says what the plan does of this step.
+spec fn is_task(task: Task, steps: [Step], plan: Plan, at: Size) -> Bool {
+  at < steps.size
+    and plan.faults.size == steps.size
+    and plan.earliest.size == steps.size
+    and plan.latest.size == steps.size
+    and plan.faults[at] is not none
+    and task.step.is_of(steps[at])
+    and task.kind == steps[at].kind
+    and time.epoch_day(task.from) == plan.earliest[at]
+    and time.epoch_day(task.by) == plan.latest[at]
+    and are_redone_bases(task.after, steps, plan, steps[at].bases)
+}
+
+spec fn are_redone_bases(names: [StepName], steps: [Step], plan: Plan, bases: [Base]) -> Bool {
+  plan.faults.size == steps.size
+    and (every base in bases {
+      base.step < steps.size
+        and if plan.faults[base.step] is not none {
+          any name in names { name.is_of(steps[base.step]) }
+        }
+    })
+    and every name in names {
+      any base in bases {
+        plan.faults[base.step] is not none and name.is_of(steps[base.step])
+      }
+    }
+}
+
+spec fn is_list_of(to_do: [Task], steps: [Step], plan: Plan) -> Bool {
+  (every task in to_do {
+    any at in 0..steps.size { is_task(task, steps, plan, at) }
+  })
+    and every at, fault in plan.faults {
+      if fault is not none {
+        any task in to_do { is_task(task, steps, plan, at) }
+      }
+    }
+}
+
+// True if `order` has the steps that are to be redone, by their first days and then as they come.
+spec fn is_redo_order(order: [Size], plan: Plan) -> Bool {
+  plan.earliest.size == plan.faults.size
+    and (every at in order { at < plan.faults.size and plan.faults[at] is not none })
+    and (every at, fault in plan.faults { fault is none or order.has(at) })
+    and every later in 0..order.size {
+      every earlier in 0..later { starts_before(plan, order[earlier], order[later]) }
+    }
+}
+
+spec fn starts_before(plan: Plan, a: Size, b: Size) -> Bool {
+  a < plan.earliest.size
+    and b < plan.earliest.size
+    and (plan.earliest[a] < plan.earliest[b] or plan.earliest[a] == plan.earliest[b] and a < b)
+}
+
+proof fn tasks_are_in_turn(to_do: [Task], steps: Steps, plan: Plan, order: [Size]) {
+  require are_distinct(steps), is_schedule(steps, plan.earliest, plan.ceremony)
+  require is_redo_order(order, plan), to_do.size == order.size
+  require every index, task in to_do { is_task(task, steps, plan, order[index]) }
+
+  claim is_in_turn(to_do)
+
+  prove every index, at in order {
+    every base in steps[at].bases {
+      if plan.faults[base.step] is not none {
+        any before in 0..index { order[before] == base.step }
+      }
+    }
+  } by {
+    prove starts_before(plan, base.step, at)
+  }
+}
+
+proof fn list_has_just_the_fallen(to_do: [Task], steps: Steps, plan: Plan) {
+  require are_distinct(steps), is_list_of(to_do, steps, plan)
+  require plan.faults.size == steps.size, are_faults(steps, plan.ceremony, plan.faults)
+
+  claim has_just_the_fallen(to_do, steps, plan.ceremony)
+
+  prove every at in 0..steps.size {
+    (plan.faults[at] is none) == stands(steps, at, plan.ceremony)
+  } by {
+    faultless_step_stands(steps, plan.faults, plan.ceremony, at)
+  }
+}
