@@ -4,16 +4,17 @@ part promises, proofs/clearance
 import json { Json }
 import time { Date }
 import ./calendar { Day, end_of_calendar }
-import ./dates { Dates, is_in_order, last_date_before, open_dates }
+import ./dates { Dates, has_waited, is_in_order, last_date_before, open_dates }
 import ./history { Couple, Event }
 import ./objections { OpenObjection, is_blocked, open_objections }
 import ./office { Office }
-import ./plan { Plan, first_plan, is_schedule }
+import ./plan { Plan, any_day_will_do, first_plan, is_hopeless, is_schedule }
 import ./replay { replay }
 import ./steps {
   Base, Fault, Kind, Paper, Step, Steps, are_distinct, are_faults, are_issued_by,
-  faultless_step_stands, faults_on, stands,
+  faultless_step_stands, faults_on, is_made_on, is_sound, stands,
 }
+import ./ways { Way, has_same_terms }
 
 pub data Assessment {
   today: Date,
@@ -95,16 +96,29 @@ spec fn Assessment.is_right(
       }
 }
 
-spec fn Assessment.has_right_lists(self, steps: [Step], today: Date, wanted: Date?) -> Bool {
+spec fn Assessment.has_right_lists(self, steps: [Step], today: Day, wanted: Day) -> Bool {
   @steps.size == steps.size
-    and are_standings(@steps, steps, time.epoch_day(today))
+    and are_standings(@steps, steps, today)
     and if @planned is some(planned) {
-      time.epoch_day(planned) >= time.epoch_day(wanted else today)
-        and has_just_the_fallen(@to_do, steps, time.epoch_day(planned))
-        and is_in_turn(@to_do)
+      is_right_list(@to_do, steps, today, wanted, planned.day_number())
     } else {
-      @to_do.size == 0
+      @to_do.size == 0 and is_hopeless(steps, today, wanted)
     }
+}
+
+spec fn is_right_list(
+  to_do: [Task],
+  steps: [Step],
+  today: Day,
+  wanted: Day,
+  ceremony: Day,
+) -> Bool {
+  wanted <= ceremony
+    and has_just_the_fallen(to_do, steps, ceremony)
+    and is_in_turn(to_do)
+    and can_be_followed(to_do, steps, today)
+    and is_enough(to_do, steps, ceremony)
+    and is_needed(to_do, steps, today, wanted, ceremony)
 }
 
 spec fn is_never_lifted(history: [Event], id: Text) -> Bool {
@@ -117,7 +131,11 @@ spec fn is_never_lifted(history: [Event], id: Text) -> Bool {
 pub fn assess(office: Office, couple: Couple, today: Date, wanted: Date? = none) -> Assessment {
   claim if succeeds {
     result.is_right(replay(office, couple, today), couple, today, wanted)
-      and result.has_right_lists(replay(office, couple, today), today, wanted)
+      and result.has_right_lists(
+        replay(office, couple, today),
+        today.day_number(),
+        (wanted else today).day_number(),
+      )
   }
 
   // An objection that nobody has dismissed or withdrawn is never overlooked.
@@ -137,7 +155,7 @@ fn judge(steps: Steps, couple: Couple, today: Date, wanted: Date?) -> Assessment
   proved require are_distinct(steps), are_issued_by(steps, time.epoch_day(today))
 
   claim result.is_right(steps, couple, today, wanted)
-  claim result.has_right_lists(steps, today, wanted)
+  claim result.has_right_lists(steps, today.day_number(), (wanted else today).day_number())
 
   objections = open_objections(couple.history)
   dates = if objections.is_empty() { open_dates(steps, today.day_number()) } else { none }
@@ -154,6 +172,11 @@ fn judge(steps: Steps, couple: Couple, today: Date, wanted: Date?) -> Assessment
     :too_soon
   }
 
+  to_do: List<Task> = if plan is some(found) { tasks(steps, found) } else { [] }
+  if plan is some(found) {
+    proof list_is_right(to_do, steps, found, today.day_number(), (wanted else today).day_number())
+  }
+
   Assessment {
     today,
     wanted,
@@ -162,7 +185,7 @@ fn judge(steps: Steps, couple: Couple, today: Date, wanted: Date?) -> Assessment
     objections,
     steps: standings(steps, today.day_number()),
     planned,
-    to_do: if plan is some(found) { tasks(steps, found) } else { [] },
+    to_do,
   }
 }
 
@@ -198,13 +221,11 @@ fn tasks(steps: Steps, plan: Plan) -> List<Task> {
   proved require is_schedule(steps, plan.earliest, plan.ceremony), plan.latest.size == steps.size
 
   claim is_list_of(result, steps, plan) and is_in_turn(result)
-  claim has_just_the_fallen(result, steps, plan.ceremony)
 
   order = redo_order(plan)
   all = order.map(at => task_of(steps, plan, at))
   prove every index, task in all { is_task(task, steps, plan, order[index]) }
   proof tasks_are_in_turn(all, steps, plan, order)
-  proof list_has_just_the_fallen(all, steps, plan)
   all
 }
 

@@ -52,3 +52,86 @@ spec fn is_in_turn(to_do: [Task]) -> Bool {
       }
   }
 }
+
+// True if the couple do what the list says, and leave their other steps alone.
+spec fn follows(way: Way, to_do: [Task], steps: [Step]) -> Bool {
+  way.steps.size == steps.size and every at, step in steps {
+    if any task in to_do { task.step.is_of(step) } {
+      every task in to_do {
+        if task.step.is_of(step) { is_done(task, way, steps, at) }
+      }
+    } else {
+      way.keeps(steps, at)
+    }
+  }
+}
+
+// True if the step gets a new paper within the task's dates, made on the copies that are then on
+// file, and after the tasks in `after`. For a notice, that's after their waits too. The paper has
+// the current details, and no printed expiry before the ceremony.
+spec fn is_done(task: Task, way: Way, steps: [Step], at: Size) -> Bool {
+  steps.get(at) is some(step)
+    and way.steps.get(at) is some(later)
+    and has_same_terms(step, later)
+    and later.paper is some(paper)
+    and time.epoch_day(task.from) <= paper.issued <= time.epoch_day(task.by)
+    and paper.changed_detail is none
+    and way.ceremony <= (paper.expires else way.ceremony)
+    and every base in later.bases {
+      if steps.get(base.step) is some(other) and way.steps.get(base.step)?.paper is some(current) {
+        base.made_on == current.serial
+          and if any name in task.after { name.is_of(other) } {
+            step.exact_opens(other, current.issued) <= paper.issued
+          }
+      }
+    }
+}
+
+// True if following the list puts everything in order for the ceremony (rule 6).
+spec fn is_enough(to_do: [Task], steps: [Step], ceremony: Day) -> Bool {
+  every way: Way {
+    if way.ceremony == ceremony and follows(way, to_do, steps) { is_in_order(way.steps, ceremony) }
+  }
+}
+
+// True if each task has days from today on, and no choice of a day leaves another task without one.
+spec fn can_be_followed(to_do: [Task], steps: [Step], today: Day) -> Bool {
+  every task in to_do {
+    today <= time.epoch_day(task.from) <= time.epoch_day(task.by) and every before in to_do {
+      if task.after.has(before.step) { leaves_room(steps, before, task) }
+    }
+  }
+}
+
+// True if `task` can follow `before`, both on their first days and on their last.
+spec fn leaves_room(steps: [Step], before: Task, task: Task) -> Bool {
+  every step in steps {
+    every base in steps {
+      if task.step.is_of(step) and before.step.is_of(base) {
+        step.exact_opens(base, before.from.day_number()) <= time.epoch_day(task.from)
+          and step.exact_opens(base, before.by.day_number()) <= time.epoch_day(task.by)
+      }
+    }
+  }
+}
+
+// True if there's no way to marry sooner, from `wanted` on, and any way to marry on that day does
+// every task, within its dates. So no date is later, and no deadline earlier, than it has to be.
+spec fn is_needed(to_do: [Task], steps: [Step], today: Day, wanted: Day, ceremony: Day) -> Bool {
+  every way: Way {
+    if way.works(steps, today) and wanted <= way.ceremony {
+      ceremony < way.ceremony or ceremony == way.ceremony and does_every_task(way, to_do, steps)
+    }
+  }
+}
+
+spec fn does_every_task(way: Way, to_do: [Task], steps: [Step]) -> Bool {
+  way.steps.size == steps.size and every task in to_do {
+    every at, step in steps {
+      if task.step.is_of(step) {
+        not way.keeps(steps, at)
+          and time.epoch_day(task.from) <= way.days()[at] <= time.epoch_day(task.by)
+      }
+    }
+  }
+}

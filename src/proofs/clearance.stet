@@ -87,3 +87,104 @@ proof fn list_has_just_the_fallen(to_do: [Task], steps: Steps, plan: Plan) {
     faultless_step_stands(steps, plan.faults, plan.ceremony, at)
   }
 }
+
+spec fn is_list_for(to_do: [Task], steps: [Step], plan: Plan, today: Day) -> Bool {
+  are_distinct(steps) and plan.works(steps, today) and is_list_of(to_do, steps, plan)
+}
+
+proof fn named_task_is_the_steps(to_do: [Task], steps: Steps, plan: Plan) {
+  require are_distinct(steps), is_list_of(to_do, steps, plan)
+
+  claim every task in to_do {
+    every at, step in steps {
+      if task.step.is_of(step) { is_task(task, steps, plan, at) }
+    }
+  }
+}
+
+proof fn list_is_enough(to_do: [Task], steps: Steps, plan: Plan, today: Day) {
+  require is_list_for(to_do, steps, plan, today)
+
+  claim is_enough(to_do, steps, plan.ceremony)
+
+  prove every way: Way {
+    if way.ceremony == plan.ceremony and follows(way, to_do, steps) {
+      is_in_order(way.steps, plan.ceremony)
+    }
+  } by {
+    following_follows_the_plan(to_do, steps, plan, today, way)
+    prove every at, step in way.steps {
+      is_sound(way.steps, step, plan.ceremony) and has_waited(step, plan.ceremony)
+    } by {
+      followed_step_is_in_order(steps, plan, today, way, at)
+    }
+  }
+}
+
+spec fn follows_plan(way: Way, steps: [Step], plan: Plan) -> Bool {
+  way.steps.size == steps.size and every at, fault in plan.faults {
+    if fault is none {
+      way.keeps(steps, at)
+    } else {
+      any task: Task {
+        is_task(task, steps, plan, at) and is_done(task, way, steps, at)
+      }
+    }
+  }
+}
+
+proof fn following_follows_the_plan(to_do: [Task], steps: Steps, plan: Plan, today: Day, way: Way) {
+  require is_list_for(to_do, steps, plan, today), follows(way, to_do, steps)
+
+  claim follows_plan(way, steps, plan)
+
+  named_task_is_the_steps(to_do, steps, plan)
+}
+
+proof fn followed_step_is_in_order(steps: Steps, plan: Plan, today: Day, way: Way, at: Size) {
+  require plan.works(steps, today),
+    way.ceremony == plan.ceremony,
+    follows_plan(way, steps, plan),
+    at < steps.size
+
+  claim is_sound(way.steps, way.steps[at], plan.ceremony)
+    and has_waited(way.steps[at], plan.ceremony)
+
+  if plan.faults[at] is none {
+    prove every base in steps[at].bases { way.keeps(steps, base.step) }
+  } else {
+    any_day_will_do(plan, steps, today, at, way.days()[at])
+    prove every base in way.steps[at].bases {
+      way.steps[base.step].paper is some(paper)
+        and is_made_on(way.steps, way.steps[at], way.steps[at].paper else paper, base)
+    }
+  }
+}
+
+proof fn list_can_be_followed(to_do: [Task], steps: Steps, plan: Plan, today: Day) {
+  require is_list_for(to_do, steps, plan, today)
+
+  claim can_be_followed(to_do, steps, today)
+
+  named_task_is_the_steps(to_do, steps, plan)
+}
+
+proof fn list_is_needed(to_do: [Task], steps: Steps, plan: Plan, today: Day, wanted: Day) {
+  require is_list_for(to_do, steps, plan, today), plan.is_best(steps, today, wanted)
+
+  claim is_needed(to_do, steps, today, wanted, plan.ceremony)
+
+  named_task_is_the_steps(to_do, steps, plan)
+}
+
+proof fn list_is_right(to_do: [Task], steps: Steps, plan: Plan, today: Day, wanted: Day) {
+  require is_list_for(to_do, steps, plan, today), is_in_turn(to_do)
+  require wanted <= plan.ceremony, plan.is_best(steps, today, wanted)
+
+  claim is_right_list(to_do, steps, today, wanted, plan.ceremony)
+
+  list_has_just_the_fallen(to_do, steps, plan)
+  list_can_be_followed(to_do, steps, plan, today)
+  list_is_enough(to_do, steps, plan, today)
+  list_is_needed(to_do, steps, plan, today, wanted)
+}
