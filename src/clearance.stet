@@ -5,6 +5,8 @@ import json { Json }
 import time { Date }
 import ./calendar { Day, end_of_calendar }
 import ./dates { Dates, has_waited, is_in_order, last_date_before, open_dates }
+import ./facts { Facts }
+import ./harms { days_in_order_are_harmless, is_harmless }
 import ./history { Couple, Event }
 import ./objections { OpenObjection, is_blocked, open_objections }
 import ./office { Office }
@@ -129,6 +131,11 @@ spec fn is_never_lifted(history: [Event], id: Text) -> Bool {
 
 // Fails with a CaseError if the couple's case can't be right.
 pub fn assess(office: Office, couple: Couple, today: Date, wanted: Date? = none) -> Assessment {
+  // The steps are what the history says, and the assessment is right for those steps.
+  claim if succeeds {
+    Facts(office, couple).are_steps(replay(office, couple, today))
+  }
+
   claim if succeeds {
     result.is_right(replay(office, couple, today), couple, today, wanted)
       and result.has_right_lists(
@@ -136,6 +143,12 @@ pub fn assess(office: Office, couple: Couple, today: Date, wanted: Date? = none)
         today.day_number(),
         (wanted else today).day_number(),
       )
+  }
+
+  claim every day: Day {
+    if succeeds and result.dates is some(open) and open.has_day(day) {
+      is_harmless(Facts(office, couple), day)
+    }
   }
 
   // An objection that nobody has dismissed or withdrawn is never overlooked.
@@ -148,7 +161,9 @@ pub fn assess(office: Office, couple: Couple, today: Date, wanted: Date? = none)
   }
 
   if wanted is some(date) and date < today { fail PastDate { wanted: date } }
-  judge(replay(office, couple, today), couple, today, wanted)
+  steps = replay(office, couple, today)
+  proof days_in_order_are_harmless(Facts(office, couple), steps)
+  judge(steps, couple, today, wanted)
 }
 
 fn judge(steps: Steps, couple: Couple, today: Date, wanted: Date?) -> Assessment {

@@ -159,6 +159,17 @@ pub spec fn is_dated(paper: Paper, issued: Date, expires: Date?) -> Bool {
     }
 }
 
+// True if the paper is of the kind that the slot is for, and has an expiry date if it needs one.
+pub spec fn Facts.fits(self, slot: Slot, paper: Paper) -> Bool {
+  @office.rules.get(slot.rule) is some(rule)
+    and (paper.expires is not none or not rule.requirement.has_expiry)
+    and match rule.requirement.kind {
+      :document => @event(paper.serial) is some(:filed(_))
+      :certification => @event(paper.serial) is some(:certified(_))
+      :notice => @event(paper.serial) is some(:notice_given(_))
+    }
+}
+
 pub spec fn Facts.language(self, serial: Serial) -> Name? {
   if @event(serial) is some(:filed(filing)) { filing.language } else { none }
 }
@@ -262,6 +273,7 @@ pub spec fn Facts.is_step(self, slot: Slot, step: Step) -> Bool {
     and if step.paper is some(paper) {
       @on_file(slot, @order.size) == paper.serial
         and @has_dates(paper)
+        and @fits(slot, paper)
         and (paper.changed_detail is not none) == @is_outdated(slot, paper)
     } else {
       @on_file(slot, @order.size) is none

@@ -76,6 +76,7 @@ spec fn are_entries(facts: Facts, count: Size, entries: Map<Slot, Entry>) -> Boo
 
 spec fn is_entry(facts: Facts, slot: Slot, entry: Entry) -> Bool {
   facts.has_dates(entry.paper)
+    and facts.fits(slot, entry.paper)
     and entry.language == facts.language(entry.paper.serial)
     and every base: Slot {
       if facts.depends_on(slot, base) {
@@ -277,6 +278,7 @@ fn CaseFile.paper_of(
     result.serial == serial
       and is_dated(result, issued, expires)
       and result.issued <= time.epoch_day(filed)
+      and (expires is not none or not @facts.office.rules[slot.rule].requirement.has_expiry)
   }
 
   requirement = @facts.office.rules[slot.rule].requirement
