@@ -16,7 +16,7 @@ import ./steps {
   Base, Fault, Kind, Paper, Step, Steps, are_distinct, are_faults, are_issued_by,
   faultless_step_stands, faults_on, is_made_on, is_sound, stands,
 }
-import ./ways { Way, has_same_terms }
+import ./ways { Way, fallen_step_is_redone, has_same_terms }
 
 pub data Assessment {
   today: Date,
@@ -101,11 +101,23 @@ spec fn Assessment.is_right(
 spec fn Assessment.has_right_lists(self, steps: [Step], today: Day, wanted: Day) -> Bool {
   @steps.size == steps.size
     and are_standings(@steps, steps, today)
-    and if @planned is some(planned) {
-      is_right_list(@to_do, steps, today, wanted, planned.day_number())
-    } else {
-      @to_do.size == 0 and is_hopeless(steps, today, wanted)
-    }
+    and is_right_plan(@planned, @to_do, steps, today, wanted)
+}
+
+spec fn is_right_plan(
+  planned: Date?,
+  to_do: [Task],
+  steps: [Step],
+  today: Day,
+  wanted: Day,
+) -> Bool {
+  opaque
+
+  if planned is some(date) {
+    is_right_list(to_do, steps, today, wanted, date.day_number())
+  } else {
+    to_do.size == 0 and is_hopeless(steps, today, wanted)
+  }
 }
 
 spec fn is_right_list(
@@ -121,6 +133,18 @@ spec fn is_right_list(
     and can_be_followed(to_do, steps, today)
     and is_enough(to_do, steps, ceremony)
     and is_needed(to_do, steps, today, wanted, ceremony)
+}
+
+// True if a couple who are neither blocked nor clear are told to work just when that would do, and
+// a couple who are clear have nothing to do.
+spec fn Assessment.has_right_advice(self, wanted: Date?) -> Bool {
+  is_reachable = @planned is some(planned) and planned == (wanted else planned)
+  match @verdict {
+    :blocked => true
+    :clear => is_reachable and @to_do.size == 0
+    :work_needed => is_reachable and @to_do.size > 0
+    :too_soon => not is_reachable
+  }
 }
 
 spec fn is_never_lifted(history: [Event], id: Text) -> Bool {
@@ -145,6 +169,7 @@ pub fn assess(office: Office, couple: Couple, today: Date, wanted: Date? = none)
       )
   }
 
+  claim if succeeds { result.has_right_advice(wanted) }
   claim every day: Day {
     if succeeds and result.dates is some(open) and open.has_day(day) {
       is_harmless(Facts(office, couple), day)
@@ -168,14 +193,15 @@ pub fn assess(office: Office, couple: Couple, today: Date, wanted: Date? = none)
 
 fn judge(steps: Steps, couple: Couple, today: Date, wanted: Date?) -> Assessment {
   proved require are_distinct(steps), are_issued_by(steps, time.epoch_day(today))
+  proved require today.day_number() <= (wanted else today).day_number()
 
   claim result.is_right(steps, couple, today, wanted)
   claim result.has_right_lists(steps, today.day_number(), (wanted else today).day_number())
+  claim result.has_right_advice(wanted)
 
   objections = open_objections(couple.history)
   dates = if objections.is_empty() { open_dates(steps, today.day_number()) } else { none }
-  plan = first_plan(steps, today.day_number(), (wanted else today).day_number())
-  planned = plan.map(found => Date.from_day_number(found.ceremony))
+  (planned, to_do) = plan_for(steps, today.day_number(), (wanted else today).day_number())
 
   verdict: Verdict = if not objections.is_empty() {
     :blocked
@@ -185,11 +211,6 @@ fn judge(steps: Steps, couple: Couple, today: Date, wanted: Date?) -> Assessment
     :work_needed
   } else {
     :too_soon
-  }
-
-  to_do: List<Task> = if plan is some(found) { tasks(steps, found) } else { [] }
-  if plan is some(found) {
-    proof list_is_right(to_do, steps, found, today.day_number(), (wanted else today).day_number())
   }
 
   Assessment {
@@ -202,6 +223,37 @@ fn judge(steps: Steps, couple: Couple, today: Date, wanted: Date?) -> Assessment
     planned,
     to_do,
   }
+}
+
+// Returns the planned date and its list.
+fn plan_for(steps: Steps, today: Day, wanted: Day) -> (Date?, List<Task>) {
+  proved require are_distinct(steps), are_issued_by(steps, today)
+
+  claim is_right_plan(result.0, result.1, steps, today, wanted)
+  claim if result.0 is some(date) {
+    wanted <= date.day_number() and (result.1.size > 0 or is_in_order(steps, date.day_number()))
+  }
+
+  claim every day: Day {
+    if wanted <= day and is_in_order(steps, day) {
+      result.0 is some(date) and date.day_number() <= day and result.1.size == 0
+    }
+  }
+
+  found = first_plan(steps, today, wanted)
+  prove every day: Day {
+    if wanted <= day and is_in_order(steps, day) {
+      found is some(plan) and plan.ceremony <= day and every fault in plan.faults { fault is none }
+    }
+  } by {
+    nothing_to_do_in_order(steps, today, wanted, day, found)
+  }
+
+  plan = found else return (none, [])
+  to_do = tasks(steps, plan)
+  proof list_is_right(to_do, steps, plan, today, wanted)
+  proof faultless_plan_is_in_order(steps, plan, today)
+  (Date.from_day_number(plan.ceremony), to_do)
 }
 
 fn standings(steps: Steps, today: Day) -> List<Standing> {

@@ -6,6 +6,8 @@ spec fn StepName.is_of(self, step: Step) -> Bool { @name == step.name and @partn
 // True if each step is listed, with a problem just if it doesn't stand, and otherwise its own
 // dates.
 spec fn are_standings(all: [Standing], steps: [Step], today: Day) -> Bool {
+  opaque
+
   all.size <= steps.size and every at, standing in all {
     standing.step.is_of(steps[at])
       and (standing.problem is none) == stands(steps, at, today)

@@ -188,3 +188,31 @@ proof fn list_is_right(to_do: [Task], steps: Steps, plan: Plan, today: Day, want
   list_is_enough(to_do, steps, plan, today)
   list_is_needed(to_do, steps, plan, today, wanted)
 }
+
+// Doing nothing is one way to marry on a day that's already in order, so no plan asks for more.
+proof fn nothing_to_do_in_order(steps: Steps, today: Day, wanted: Day, day: Day, plan: Plan?) {
+  require wanted <= day, is_in_order(steps, day)
+  require if plan is some(found) {
+    found.works(steps, today) and found.is_best(steps, today, wanted)
+  } else {
+    is_hopeless(steps, today, wanted)
+  }
+
+  claim plan is some(found)
+    and found.ceremony <= day
+    and every fault in found.faults { fault is none }
+
+  way = Way { steps, ceremony: day }
+  prove way.works(steps, today)
+  if plan is some(found) {
+    prove every at, fault in found.faults { fault is none } by {
+      fallen_step_is_redone(steps, found.faults, today, found.ceremony, way, at)
+    }
+  }
+}
+
+proof fn faultless_plan_is_in_order(steps: Steps, plan: Plan, today: Day) {
+  require plan.works(steps, today)
+
+  claim if every fault in plan.faults { fault is none } { is_in_order(steps, plan.ceremony) }
+}
