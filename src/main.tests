@@ -96,6 +96,38 @@ test "an objection is shown, and its grounds can't forge a line" with scenarios 
   })
 }
 
+test "every kind of problem is put into words" with scenarios {
+  events = [
+    `{"type": "changed", "date": "2027-01-09", "partner": "ben", "detail": "name", "to": "Ben Reis"}`,
+    `{"type": "filed", "date": "2027-01-09", "partner": "ana", "document": "birth certificate", "id": "B3", "issued": "2027-01-08"}`,
+    `{"type": "certified", "date": "2027-01-09", "certification": "translation", "of": "B3", "issued": "2027-01-07"}`,
+    `{"type": "objected", "date": "2027-01-09", "id": "O2"}`,
+    `{"type": "decided", "date": "2027-01-09", "objection": "O2", "outcome": "upheld"}`,
+  ]
+  couple = couple_json.utf8_lossy().replace(`"history": [`, "\"history\": [{events.join(", ")},")
+  with_tool(() => {
+    result = run_command("office - --today 2027-01-09", input: couple)
+    expect result.exit_code == 1
+    expect result.stdout.lines()[..15] == [
+      "Not clear to marry: an objection is unresolved.",
+      "Possible dates: none",
+      "",
+      "Objections:",
+      "  O2 of 2027-01-09, upheld",
+      "",
+      "Steps on 2027-01-09:",
+      "  passport (ana)            stands, valid through 2031-05-09",
+      "  passport (ben)            shows the old name",
+      "  birth certificate (ana)   stands, valid through 2027-07-07",
+      "  birth certificate (ben)   stands, valid through 2027-06-19",
+      "  apostille (ana)           made on an old copy of birth certificate (ana)",
+      "  translation (ana)         done before birth certificate (ana) was ready",
+      "  notice of marriage (ana)  made on an old copy of birth certificate (ana)",
+      "  notice of marriage (ben)  shows the old name",
+    ]
+  })
+}
+
 test "the assessment can be had as JSON" with scenarios {
   expected = `{"today":"2027-01-09","verdict":"work_needed","objections":[],`
     + `"steps":[{"step":{"name":"banns"},"problem":"missing"}],"planned":"2027-01-30",`
@@ -115,6 +147,11 @@ test "bad input gets a message and no verdict" with scenarios {
   with_tool(() => {
     expect run_command("office couple") == refused("--today is needed (see --help)")
     expect run_command("x couple --today 2027-01-09") == refused(`"x": no such file or folder`)
+    expect run_command("office x --today 2027-01-09") == refused(`"x": no such file or folder`)
+    expect run_command(
+      "office - --today 2027-01-09",
+      input: `{"partners": [{"id": "ana"}, {"id": "ben"}], "history": []}`,
+    ) == refused(`-: partners[0]: the partner has no detail called "name"`)
     expect run_command("office couple --today 2027-01-07")
       == refused("couple: history[9]: it's dated after today")
     expect run_command("couple couple --today 2027-01-09")

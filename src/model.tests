@@ -2,7 +2,7 @@
 // through the days one by one, and calls nothing of the library's.
 import time { Date }
 import ./calendar { Period }
-import ./clearance { Assessment, StepName, Task, assess }
+import ./clearance { Assessment, Problem, StepName, Task, assess }
 import ./history { Certifying, Change, Couple, Decision, Event, Filing, Notice, Objection, Partner }
 import ./office { Name, Office, Policy, Requirement }
 import ./sample_offices { Pick, Terms }
@@ -34,7 +34,7 @@ data Sheet {
   expires: Date? = none,
   is_english: Bool = false,
   made_on: List<Size> = [],
-  is_outdated: Bool = false,
+  old_details: List<Text> = [],  // What it shows that has changed since.
 }
 
 // The model, which also writes down each event for the library to replay.
@@ -142,11 +142,35 @@ fn World.is_in_date(self, need: Need, day: Date) -> Bool {
 
 fn World.stands(self, need: Need, day: Date) -> Bool {
   sheet = @sheet(need) else return false
-  if sheet.is_outdated or not @is_in_date(need, day) { return false }
+  if not sheet.old_details.is_empty() or not @is_in_date(need, day) { return false }
 
   @needed_bases(need).all(base => {
     @stands(base, day) and sheet.made_on.has(@on_file[base]) and @is_turn(need, base, sheet.issued)
   })
+}
+
+// True if this is so of the step on `day`. A step may have several problems.
+fn World.has_problem(self, need: Need, problem: Problem, day: Date) -> Bool {
+  sheet = @sheet(need) else return problem is :missing
+  match problem {
+    :missing => false
+    :expired(from) =>
+      from <= day and @is_in_date(need, later(from, -1)) and not @is_in_date(need, from)
+    :detail_changed(detail) => sheet.old_details.has(detail)
+    :replaced(name) => @base_named(need, name) is some(base)
+      and sheet.made_on.any(at => @sheets[at].need == base and @on_file[base] != at)
+    :done_before(name) => @base_named(need, name) is some(base)
+      and if sheet.made_on.first_where(at => @sheets[at].need == base) is some(at) {
+        @on_file[base] == at and not @is_turn(need, base, sheet.issued)
+      } else {
+        true
+      }
+    :depends_on(name) => @base_named(need, name) is some(base) and not @stands(base, day)
+  }
+}
+
+fn World.base_named(self, need: Need, name: StepName) -> Need? {
+  try @needed_bases(need).first_where(base => @name(base) == name)
 }
 
 fn World.is_in_order(self, day: Date) -> Bool {
@@ -162,9 +186,11 @@ fn World.hand_in(edit self, take sheet: Sheet) {
   need = sheet.need
   requirement = copy @requirement(need)
   if requirement.has_expiry and sheet.expires is none { sheet.expires = later(@today, 3650) }
-  sheet.is_outdated = need.holders().any(who => {
-    requirement.shows.any(detail => @changed.get((who, detail)) is some(day) and sheet.issued < day)
-  })
+  for detail in requirement.shows {
+    if need.holders().any(who => @changed.get((who, detail)) is some(day) and sheet.issued < day) {
+      sheet.old_details.push(detail)
+    }
+  }
 
   @history.push(match requirement.kind {
     :document => :filed(Filing {
@@ -211,7 +237,7 @@ fn World.change(edit self, named: Who?, detail: Name, to: Text) {
     @changed[(who, detail)] = @today
     for edit sheet in @sheets {
       if sheet.need.holders().has(who) and @policy.requirements[sheet.need.rule].shows.has(detail) {
-        sheet.is_outdated = true
+        sheet.old_details.push(detail)
       }
     }
   }
@@ -368,6 +394,42 @@ test "a step that stands says when its wait is over, and its last valid day" (
       expect world.is_in_date(need, day) == (day <= (standing.valid_through else day))
     }
   }
+}
+
+test "each reason that's given is true" (
+  terms: Terms,
+  starts_ready: Bool,
+  actions: Actions,
+  ahead: Days,
+) {
+  world = world_after(terms, starts_ready, actions)
+  assessment = world.assessed(later(world.today, ahead * 2)) else return
+  for standing in assessment.steps {
+    problem = standing.problem else continue
+    expect world.has_problem(world.need_named(standing.step), problem, world.today)
+  }
+
+  planned = assessment.planned else panic("these offices' waits can all be met")
+  for task in assessment.to_do {
+    expect world.has_problem(world.need_named(task.step), task.problem, planned)
+  }
+}
+
+// The other tests pass over an office that's refused, so this one keeps refusals honest.
+test "an office is only refused if a couple who need all its papers could never marry" (
+  terms: Terms,
+  ahead: Days,
+) {
+  var policy = terms.policy()
+  if World(policy).assessed(none) is not none { return }
+
+  for edit requirement in policy.requirements {
+    requirement.when.clear()
+    requirement.unless.clear()
+  }
+
+  world = World(policy)
+  expect not world.can_be_ready(later(world.today, ahead * 6))
 }
 
 test "the list has just what has to be redone, for the first date that can be reached" (
