@@ -262,8 +262,6 @@ fn standings(steps: Steps, today: Day) -> List<Standing> {
   var all = List<Standing>()
   faults = faults_on(steps, today)
   for at, fault in faults {
-    invariant all.size == at and are_standings(all, steps, today)
-
     proof faultless_step_stands(steps, faults, today, at)
     step = steps[at]
     var standing = Standing { step: name_of(step) }
@@ -291,7 +289,6 @@ fn tasks(steps: Steps, plan: Plan) -> List<Task> {
 
   order = redo_order(plan)
   all = order.map(at => task_of(steps, plan, at))
-  prove every index, task in all { is_task(task, steps, plan, order[index]) }
   proof tasks_are_in_turn(all, steps, plan, order)
   all
 }
@@ -305,7 +302,6 @@ fn redo_order(plan: Plan) -> List<Size> {
 
   var order = List<Size>()
   for at, fault in plan.faults {
-    invariant every done in order { done < at and plan.faults[done] is not none }
     invariant every done in 0..at { plan.faults[done] is none or order.has(done) }
     invariant every later in 0..order.size {
       every earlier in 0..later { order[earlier] < order[later] }

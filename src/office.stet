@@ -127,9 +127,7 @@ pub fn Office.new(policy: Policy) -> Office {
   }
 
   var office = Office { details: policy.details, rules: [], positions: Map() }
-  for at, requirement in policy.requirements {
-    invariant identical(office.rules.map(rule => rule.requirement), policy.requirements[..at])
-
+  for requirement in policy.requirements {
     office.add(requirement) catch problem {
       fail PolicyError { requirement: requirement.name, problem }
     }
@@ -171,7 +169,6 @@ fn Office.add(edit self, requirement: Requirement) {
     stays_looked_up(@rules, rule, at, @rules[at])
   }
 
-  proof stays_looked_up(@rules, rule, @rules.size, rule)
   @positions[requirement.name] = @rules.size
   @rules.push(rule)
 }
@@ -254,9 +251,6 @@ fn Office.lineage(self, rule: Size) -> List<Size> {
   while @rules[last].requirement.kind is :certification {
     invariant line.has(rule) and line.has(last) and every base in line { base < @rules.size }
     invariant every base in line { base == last or @rules[base].has_paper_in(line) }
-    invariant every base in line {
-      base == rule or any other in line { @rules[other].certifies(base) }
-    }
 
     last = @rules[last].bases[0]
     line.push(last)

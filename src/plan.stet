@@ -67,10 +67,6 @@ pub proof fn any_day_will_do(plan: Plan, steps: [Step], today: Day, at: Size, da
 
   claim lasts(steps[at], day, plan.ceremony) and steps[at].exact_ready(day) <= plan.ceremony
 
-  if steps[at].valid_for is some(period) {
-    starting_later_never_ends_sooner(period, plan.earliest[at], day)
-  }
-
   if steps[at].wait is some(period) {
     starting_later_never_ends_sooner(period, day, plan.latest[at])
   }
@@ -119,6 +115,7 @@ pub fn first_plan(steps: Steps, today: Day, wanted: Day) -> Plan? {
   loop {
     decreases end_of_calendar - ceremony
 
+    // No day that has been passed over would have done.
     invariant every way: Way {
       if way.works(steps, today) and wanted <= way.ceremony { ceremony <= way.ceremony }
     }

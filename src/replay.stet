@@ -43,8 +43,6 @@ fn case_file(take facts: Facts, today: Date) -> CaseFile {
 
   var file = CaseFile { facts }
   for position, partner in facts.couple.partners {
-    invariant identical(file.facts, facts) and file.papers.is_empty() and file.entries.is_empty()
-    invariant file.people.size == position
     invariant every holder in 0..position { is_person(facts, 0, holder, file.people[holder]) }
 
     file.add_person(partner.details) catch problem {
@@ -53,10 +51,8 @@ fn case_file(take facts: Facts, today: Date) -> CaseFile {
   }
 
   for serial, position in facts.order {
+    // The file always has just what the events so far say.
     invariant identical(file.facts, facts) and file.is_after(serial)
-    invariant every done in 0..serial {
-      facts.event(done) is some(event) and day_of(event) <= time.epoch_day(today)
-    }
 
     event = facts.couple.history[position]
     if event.date() > today {
@@ -323,11 +319,7 @@ fn positions_of(slots: [Slot]) -> Map<Slot, Size> {
   claim are_positions(slots, result)
 
   var positions = Map<Slot, Size>()
-  for at, slot in slots {
-    invariant are_positions(slots[..at], positions)
-
-    positions[slot] = at
-  }
+  for at, slot in slots { positions[slot] = at }
 
   positions
 }

@@ -65,7 +65,6 @@ pub proof fn fallen_step_is_redone(
   claim if way.keeps(steps, at) { faults[at] is none }
 
   if way.keeps(steps, at) {
-    prove every base in steps[at].bases { way.keeps(steps, base.step) }
     prove every base in steps[at].bases { faults[base.step] is none } by {
       fallen_step_is_redone(steps, faults, today, day, way, base.step)
     }

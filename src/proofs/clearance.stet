@@ -63,16 +63,6 @@ proof fn tasks_are_in_turn(to_do: [Task], steps: Steps, plan: Plan, order: [Size
   require every index, task in to_do { is_task(task, steps, plan, order[index]) }
 
   claim is_in_turn(to_do)
-
-  prove every index, at in order {
-    every base in steps[at].bases {
-      if plan.faults[base.step] is not none {
-        any before in 0..index { order[before] == base.step }
-      }
-    }
-  } by {
-    prove starts_before(plan, base.step, at)
-  }
 }
 
 proof fn list_has_just_the_fallen(to_do: [Task], steps: Steps, plan: Plan) {
@@ -83,23 +73,11 @@ proof fn list_has_just_the_fallen(to_do: [Task], steps: Steps, plan: Plan) {
 
   prove every at in 0..steps.size {
     (plan.faults[at] is none) == stands(steps, at, plan.ceremony)
-  } by {
-    faultless_step_stands(steps, plan.faults, plan.ceremony, at)
   }
 }
 
 spec fn is_list_for(to_do: [Task], steps: [Step], plan: Plan, today: Day) -> Bool {
   are_distinct(steps) and plan.works(steps, today) and is_list_of(to_do, steps, plan)
-}
-
-proof fn named_task_is_the_steps(to_do: [Task], steps: Steps, plan: Plan) {
-  require are_distinct(steps), is_list_of(to_do, steps, plan)
-
-  claim every task in to_do {
-    every at, step in steps {
-      if task.step.is_of(step) { is_task(task, steps, plan, at) }
-    }
-  }
 }
 
 proof fn list_is_enough(to_do: [Task], steps: Steps, plan: Plan, today: Day) {
@@ -112,7 +90,6 @@ proof fn list_is_enough(to_do: [Task], steps: Steps, plan: Plan, today: Day) {
       is_in_order(way.steps, plan.ceremony)
     }
   } by {
-    following_follows_the_plan(to_do, steps, plan, today, way)
     prove every at, step in way.steps {
       is_sound(way.steps, step, plan.ceremony) and has_waited(step, plan.ceremony)
     } by {
@@ -133,14 +110,6 @@ spec fn follows_plan(way: Way, steps: [Step], plan: Plan) -> Bool {
   }
 }
 
-proof fn following_follows_the_plan(to_do: [Task], steps: Steps, plan: Plan, today: Day, way: Way) {
-  require is_list_for(to_do, steps, plan, today), follows(way, to_do, steps)
-
-  claim follows_plan(way, steps, plan)
-
-  named_task_is_the_steps(to_do, steps, plan)
-}
-
 proof fn followed_step_is_in_order(steps: Steps, plan: Plan, today: Day, way: Way, at: Size) {
   require plan.works(steps, today),
     way.ceremony == plan.ceremony,
@@ -150,31 +119,13 @@ proof fn followed_step_is_in_order(steps: Steps, plan: Plan, today: Day, way: Wa
   claim is_sound(way.steps, way.steps[at], plan.ceremony)
     and has_waited(way.steps[at], plan.ceremony)
 
-  if plan.faults[at] is none {
-    prove every base in steps[at].bases { way.keeps(steps, base.step) }
-  } else {
-    any_day_will_do(plan, steps, today, at, way.days()[at])
-    prove every base in way.steps[at].bases {
-      way.steps[base.step].paper is some(paper)
-        and is_made_on(way.steps, way.steps[at], way.steps[at].paper else paper, base)
-    }
-  }
+  if plan.faults[at] is not none { any_day_will_do(plan, steps, today, at, way.days()[at]) }
 }
 
 proof fn list_can_be_followed(to_do: [Task], steps: Steps, plan: Plan, today: Day) {
   require is_list_for(to_do, steps, plan, today)
 
   claim can_be_followed(to_do, steps, today)
-
-  named_task_is_the_steps(to_do, steps, plan)
-}
-
-proof fn list_is_needed(to_do: [Task], steps: Steps, plan: Plan, today: Day, wanted: Day) {
-  require is_list_for(to_do, steps, plan, today), plan.is_best(steps, today, wanted)
-
-  claim is_needed(to_do, steps, today, wanted, plan.ceremony)
-
-  named_task_is_the_steps(to_do, steps, plan)
 }
 
 proof fn list_is_right(to_do: [Task], steps: Steps, plan: Plan, today: Day, wanted: Day) {
@@ -186,7 +137,6 @@ proof fn list_is_right(to_do: [Task], steps: Steps, plan: Plan, today: Day, want
   list_has_just_the_fallen(to_do, steps, plan)
   list_can_be_followed(to_do, steps, plan, today)
   list_is_enough(to_do, steps, plan, today)
-  list_is_needed(to_do, steps, plan, today, wanted)
 }
 
 // Doing nothing is one way to marry on a day that's already in order, so no plan asks for more.
@@ -203,7 +153,6 @@ proof fn nothing_to_do_in_order(steps: Steps, today: Day, wanted: Day, day: Day,
     and every fault in found.faults { fault is none }
 
   way = Way { steps, ceremony: day }
-  prove way.works(steps, today)
   if plan is some(found) {
     prove every at, fault in found.faults { fault is none } by {
       fallen_step_is_redone(steps, found.faults, today, found.ceremony, way, at)

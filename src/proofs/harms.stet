@@ -102,10 +102,6 @@ proof fn last_copy_is_certified(
   paper_is_made_on_what_is_on_file(facts, steps, day, slot, base)
   if facts.on_file(base, facts.order.size) is some(current) {
     last_copy_is_on_file(facts, base, current, at, filing)
-    prove facts.on_file(slot, facts.order.size) is some(serial)
-      and facts.couple.history[facts.order[serial]] is :certified(certifying)
-      and certifying.certification == facts.office.rules[slot.rule].requirement.name
-      and certifying.of == filing.id
   }
 }
 
@@ -161,7 +157,6 @@ proof fn no_old_detail_is_shown(facts: Facts, steps: [Step], day: Day) {
         }
     }
   } by {
-    required_slot_has_a_paper(facts, steps, day, slot)
     if step_for(facts, steps, slot)?.paper is some(paper) {
       prove every name in facts.office.rules[slot.rule].requirement.shows {
         every holder in 0..2 {

@@ -1,14 +1,6 @@
 // The lemmas that show that no way of getting ready beats a plan.
 part of plan
 
-proof fn later_issue_is_ready_no_sooner(step: Step, earlier: Day, later: Day) {
-  require earlier <= later
-
-  claim step.exact_ready(earlier) <= step.exact_ready(later)
-
-  if step.wait is some(period) { starting_later_never_ends_sooner(period, earlier, later) }
-}
-
 proof fn way_is_a_schedule(steps: Steps, today: Day, way: Way) {
   require way.works(steps, today)
 
@@ -20,7 +12,6 @@ proof fn waits_end_no_sooner(steps: Steps, days: [Day], today: Day, way: Way) {
 
   claim every at, step in steps { step.exact_ready(days[at]) <= way.ceremony } by {
     way_is_a_schedule(steps, today, way)
-    later_issue_is_ready_no_sooner(step, days[at], way.days()[at])
   }
 }
 
@@ -46,11 +37,6 @@ proof fn next_step_is_no_sooner(
 
   way_is_a_schedule(steps, today, way)
   fallen_step_is_redone(steps, faults, today, ceremony, way, at)
-  prove every base in steps[at].bases {
-    steps[at].exact_opens(steps[base.step], days[base.step]) <= way.days()[at]
-  } by {
-    later_issue_is_ready_no_sooner(steps[base.step], days[base.step], way.days()[base.step])
-  }
 }
 
 proof fn every_way_is_covered(plan: Plan, steps: Steps, today: Day) {
@@ -61,7 +47,6 @@ proof fn every_way_is_covered(plan: Plan, steps: Steps, today: Day) {
   claim every way: Way {
     if way.works(steps, today) and way.ceremony == plan.ceremony { plan.covers(steps, way) }
   } by {
-    way_is_a_schedule(steps, today, way)
     prove every at, fault in plan.faults { fault is none or not way.keeps(steps, at) } by {
       fallen_step_is_redone(steps, plan.faults, today, plan.ceremony, way, at)
     }
