@@ -6,7 +6,9 @@ import time { Date }
 import ./calendar { Day, end_of_calendar }
 import ./dates { Dates, has_waited, is_in_order, last_date_before, open_dates }
 import ./facts { Facts }
-import ./harms { days_in_order_are_harmless, is_harmless }
+import ./harms {
+  days_in_order_are_harmless, has_unanswered_objection, is_harmless, unanswered_objection_blocks,
+}
 import ./history { Couple, Event }
 import ./objections { OpenObjection, is_blocked, open_objections }
 import ./office { Office }
@@ -185,9 +187,15 @@ pub fn assess(office: Office, couple: Couple, today: Date, wanted: Date? = none)
     }
   }
 
+  // Nor is one that comes after a decision with its id.
+  claim if succeeds and has_unanswered_objection(couple.history) {
+    result.dates is none and result.verdict is :blocked
+  }
+
   if wanted is some(date) and date < today { fail PastDate { wanted: date } }
   steps = replay(office, couple, today)
   proof days_in_order_are_harmless(Facts(office, couple), steps)
+  proof unanswered_objection_blocks(Facts(office, couple))
   judge(steps, couple, today, wanted)
 }
 

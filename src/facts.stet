@@ -302,3 +302,22 @@ pub spec fn Facts.is_base(self, slot: Slot, other: Slot, base: Base) -> Bool {
       base.made_on is none
     }
 }
+
+// True if one of the first `count` events is an objection with this id.
+pub spec fn Facts.is_raised(self, id: Text, count: Size) -> Bool {
+  any serial in 0..count {
+    @event(serial) is some(:objected(objection)) and objection.id == id
+  }
+}
+
+// True if, among the first `count` events, no objection has an earlier one's id, and no decision
+// comes before its objection.
+pub spec fn Facts.has_objections_in_turn(self, count: Size) -> Bool {
+  every serial in 0..count {
+    match @event(serial) {
+      some(:objected(objection)) => not @is_raised(objection.id, serial)
+      some(:decided(decision)) => @is_raised(decision.objection, serial)
+      else => true
+    }
+  }
+}

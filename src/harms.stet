@@ -7,6 +7,7 @@ import ./calendar { Day }
 import ./dates { has_waited, is_in_order }
 import ./facts { Facts, Holder, Slot, comes_before, day_of }
 import ./history { Event, Filing }
+import ./objections { is_blocked }
 import ./office { Requirement }
 import ./steps { Paper, Serial, Step, is_sound }
 
@@ -123,6 +124,43 @@ pub spec fn is_after_issue(facts: Facts, serial: Serial, paper: Serial) -> Bool 
     some(:filed(filing)) => day_of(event) > time.epoch_day(filing.issued)
     some(:certified(certifying)) => day_of(event) > time.epoch_day(certifying.issued)
     else => false
+  }
+}
+
+// Rule 4. True if some objection hasn't been dismissed or withdrawn since it was made. A decision
+// from before then doesn't count, whatever id it has.
+pub spec fn has_unanswered_objection(history: [Event]) -> Bool {
+  any at, event in history {
+    event is :objected(objection) and is_unanswered(history, at, objection.id)
+  }
+}
+
+pub spec fn is_unanswered(history: [Event], at: Size, id: Text) -> Bool {
+  every other, event in history {
+    if event is :decided(decision)
+        and decision.objection == id
+        and comes_before(history, at, other) {
+      decision.outcome is :upheld
+    }
+  }
+}
+
+pub proof fn unanswered_objection_blocks(facts: Facts) {
+  require facts.has_objections_in_turn(facts.order.size)
+
+  spec history = facts.couple.history
+  claim if has_unanswered_objection(history) { is_blocked(history) }
+
+  prove every at, event in history {
+    every other, later in history {
+      if event is :objected(objection)
+          and later is :decided(decision)
+          and decision.objection == objection.id {
+        comes_before(history, at, other)
+      }
+    }
+  } by {
+    decision_follows_its_objection(facts, at, other)
   }
 }
 

@@ -25,6 +25,10 @@ type CaseFile {
 // slip, and neither counting it nor leaving it out would be safe.
 pub fn replay(office: Office, couple: Couple, today: Date) -> Steps {
   claim if succeeds { Facts(office, couple).are_steps(result) }
+  claim if succeeds {
+    Facts(office, couple).has_objections_in_turn(couple.history.size)
+  }
+
   claim if succeeds { are_issued_by(result, time.epoch_day(today)) }
 
   case_file(Facts(office, couple), today).steps()
@@ -35,6 +39,7 @@ fn case_file(take facts: Facts, today: Date) -> CaseFile {
     identical(result.facts, facts) and result.is_after(facts.order.size)
   }
 
+  claim if succeeds { facts.has_objections_in_turn(facts.order.size) }
   claim if succeeds {
     every serial in 0..facts.order.size {
       facts.event(serial) is some(event) and day_of(event) <= time.epoch_day(today)
@@ -53,6 +58,7 @@ fn case_file(take facts: Facts, today: Date) -> CaseFile {
   for serial, position in facts.order {
     // The file always has just what the events so far say.
     invariant identical(file.facts, facts) and file.is_after(serial)
+    invariant are_objections(facts, serial, file.objections)
 
     event = facts.couple.history[position]
     if event.date() > today {
@@ -78,7 +84,9 @@ fn CaseFile.add_person(edit self, details: Map<Text, Text>) {
 
 fn CaseFile.apply(edit self, event: Event, serial: Serial) {
   proved require @facts.event(serial) == event, @is_after(serial)
+  proved require are_objections(@facts, serial, @objections)
 
+  claim if succeeds { are_objections(@facts, serial + 1, @objections) }
   claim if succeeds { @is_after(serial + 1) }
 
   match event {

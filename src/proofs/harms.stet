@@ -191,3 +191,18 @@ proof fn detail_stays(facts: Facts, holder: Holder, name: Text, from: Size, coun
 
   if from < count { detail_stays(facts, holder, name, from, count - 1) }
 }
+
+proof fn decision_follows_its_objection(facts: Facts, at: Size, other: Size) {
+  require facts.has_objections_in_turn(facts.order.size)
+
+  spec history = facts.couple.history
+  claim if history.get(at) is some(:objected(objection))
+      and history.get(other) is some(:decided(decision))
+      and decision.objection == objection.id {
+    comes_before(history, at, other)
+  }
+
+  if facts.order.find(at) is some(raised) and facts.order.find(other) is some(decided) {
+    prove facts.event(raised) == history[at] and facts.event(decided) == history[other]
+  }
+}

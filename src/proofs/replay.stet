@@ -83,3 +83,8 @@ spec fn are_placed(facts: Facts, slots: [Slot], slot: Slot, bases: [Base]) -> Bo
       base.step < slots.size and facts.is_base(slot, slots[base.step], base)
     }
 }
+
+spec fn are_objections(facts: Facts, count: Size, ids: Set<Text>) -> Bool {
+  facts.has_objections_in_turn(count)
+    and every id: Text { ids.has(id) == facts.is_raised(id, count) }
+}
