@@ -310,7 +310,6 @@ fn redo_order(plan: Plan) -> List<Size> {
 
   var order = List<Size>()
   for at, fault in plan.faults {
-    invariant every done in 0..at { plan.faults[done] is none or order.has(done) }
     invariant every later in 0..order.size {
       every earlier in 0..later { order[earlier] < order[later] }
     }

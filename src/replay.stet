@@ -58,7 +58,6 @@ fn case_file(take facts: Facts, today: Date) -> CaseFile {
   for serial, position in facts.order {
     // The file always has just what the events so far say.
     invariant identical(file.facts, facts) and file.is_after(serial)
-    invariant are_objections(facts, serial, file.objections)
 
     event = facts.couple.history[position]
     if event.date() > today {

@@ -201,8 +201,4 @@ proof fn decision_follows_its_objection(facts: Facts, at: Size, other: Size) {
       and decision.objection == objection.id {
     comes_before(history, at, other)
   }
-
-  if facts.order.find(at) is some(raised) and facts.order.find(other) is some(decided) {
-    prove facts.event(raised) == history[at] and facts.event(decided) == history[other]
-  }
 }

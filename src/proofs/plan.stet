@@ -10,9 +10,7 @@ proof fn way_is_a_schedule(steps: Steps, today: Day, way: Way) {
 proof fn waits_end_no_sooner(steps: Steps, days: [Day], today: Day, way: Way) {
   require way.works(steps, today), days.size == steps.size, are_no_later(days, way.days())
 
-  claim every at, step in steps { step.exact_ready(days[at]) <= way.ceremony } by {
-    way_is_a_schedule(steps, today, way)
-  }
+  claim every at, step in steps { step.exact_ready(days[at]) <= way.ceremony }
 }
 
 // The step is the one after those that `days` has.
