@@ -25,7 +25,7 @@ The first run finds the couple clear to marry. The second asks about a later dat
 
 The list is for the first date that can be reached, from `--on` or from today. To follow it:
 - Do each task between its two days. A new paper has to be both issued and filed between them.
-- Do it after the tasks under `After` (`after` in JSON). The same day will do.
+- Do it after the tasks under `After` (`after` in JSON). The same day will do, in that order.
 - **Give a notice only once the waiting periods of those tasks are over.** Its first day supposes
   that they're done on theirs. If a decree with a wait of 14 days is issued on 10 February, a notice
   that relies on it doesn't count before the 24th, even though its dates may begin in January.
@@ -93,22 +93,59 @@ See [examples/couple.json](examples/couple.json). It has two `partners`, each wi
 
 ## What's proved, and what's only tested
 
-Proved of every assessment, straight from the history:
-- No date is offered, and the verdict is `blocked`, while any objection is undecided or was last upheld.
+These are proved of every assessment that `assess` returns, for any office and any history. The
+numbers are those of the rules in NOTES.md.
 
-The replay finds the steps that a couple needs, the copy that's on file for each, the copies that it
-was made on, and whether a detail that it shows has changed. **The replay is only tested.** Given
-what it finds, these are proved:
+**The steps**
+- An office has every requirement of its policy, and each depends on just what it names, with the
+  papers behind any certification that a notice names.
+- A couple has one step for each paper that's required by their latest details and copies, and no
+  other (1). Each has the paper that the history leaves on file, with its dates and the copies that
+  it was made on (3), and is void just if a detail that it shows has changed since (5).
+- A step is shown as standing just if its paper is on file, in date, up with the details and made in
+  turn on the current copies, and all that it depends on stands (5). Its own last valid day and the
+  end of its wait are right, where they fall within the calendar.
+
+**The dates**
+- The verdict is `blocked` just while an objection is undecided or was last upheld, and then no date
+  is offered (4). A decision from before an objection was made never lifts it.
 - With no such objection, a date is offered if and only if it's today or later, and on that day every
-  paper is on file, in date, up with the details, made on the current copies and done waiting. So a
-  certification of a replaced copy never counts. A wanted date is `clear` just when it's offered.
-- A step falls if and only if its own paper fails those tests, waiting aside, or a step that it
-  depends on falls. A plan redoes just the steps that have fallen by its ceremony.
-- Whichever of its days a step is redone on, it's valid for the office's period and done waiting at
-  the ceremony. Doing every step on its first day, or every one on its last, keeps them in turn.
+  step stands and is done waiting (1, 2). A wanted date is `clear` just when it's offered.
+- Said again of the events themselves: if a date is offered, the history has a filing or a notice
+  that's good on that day for every document and notice that applies (1), and for each required
+  certification of a document, one that names the copy that was filed last (3). No detail that a
+  required paper shows has changed since it was filed, or after the day of its issue (5).
 
-Only tested, on examples and against a day-by-day model of generated histories: the replay; that a
-plan is found, and for the first date that can be reached; turning the steps and the plan into the
-assessment's lists, and their order; and that following the list gets the couple cleared. The reason
-that's given for each fault, the refusal of bad input, the report and the exit codes are tested on
-examples.
+**The list**
+- The planned date is the first, from the wanted date or today on, for which there's any way to get
+  the steps in order. There's none only if there's no such way before the year 10000.
+- The list has one task for each step that doesn't stand on that date, and no other (7). Every way to
+  marry on that date does each task within its dates, so no deadline is sooner than it has to be.
+- Following the list as it's described above, on any of the days that it allows, leaves every step
+  standing and done waiting on that date (6). Each task has days from today on, comes after those
+  that it names, and can follow them on its first day and on its last.
+- A couple who are `clear` have nothing to do, and `work_needed` means that there's a list and that
+  it's for the wanted date, if there is one.
+
+**Where the proofs stop**
+- They hold the code to the definitions in their `spec fn`s, chiefly in src/facts.stet,
+  src/steps.stet, src/ways.stet, src/promises.stet and src/harms.stet. That those say what an office
+  means is for a reader to judge.
+- They say nothing of a call that's refused or panics. That a good office and a good history are
+  accepted is only tested.
+- The list's proofs are about steps. They suppose that the same steps stay required, and that a new
+  paper has the current details and no printed expiry before the ceremony. That recording those papers
+  as events and assessing again gives `clear` is only tested.
+- They begin at a `Policy` and a `Couple`, and end at an `Assessment`.
+
+**Only tested**
+- Against a day-by-day model, on generated offices of up to six requirements and generated histories:
+  that good input is accepted; that a couple who follow the list are then `clear`; that the reason
+  for each problem is true; that `after` names nothing needless; and that an office that's refused
+  for its waits couldn't be met. The model also checks the steps, the dates and the list, without
+  using the proofs' definitions.
+- On examples: reading JSON, the refusal of other bad input (such as a paper's id that's used twice),
+  which objections are listed, the report and the exit codes.
+
+**Checked at run time:** the rules on a requirement's fields and the partners' ids, that each step
+comes after those that it depends on, and any index or sum that the compiler couldn't prove safe.
