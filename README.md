@@ -101,7 +101,7 @@ numbers are those of the rules in NOTES.md.
   papers behind any certification that a notice names.
 - A couple has one step for each paper that's required by their latest details and copies, and no
   other (1). Each has the paper that the history leaves on file, with its dates and the copies that
-  it was made on (3), and is void just if a detail that it shows has changed since (5).
+  it was made on (3). It's behind on the details just if one that it shows has since changed (5).
 - A step is shown as standing just if its paper is on file, in date, up with the details and made in
   turn on the current copies, and all that it depends on stands (5). Its own last valid day and the
   end of its wait are right, where they fall within the calendar.
