@@ -103,3 +103,18 @@ test "a notice that's within its dates still has to let the wait of what it's af
   expect assessment.verdict == if counts { :clear } else { :work_needed }
   expect assessment.steps[1].problem == if counts { none } else { some(:done_before(decree)) }
 }
+
+test "an apostille that's in the office's language needs no translation" {
+  policy = `{"requirements": [{"type": "document", "name": "deed", "joint": true}, `
+    + `{"type": "certification", "name": "apostille", "of": "deed"}, `
+    + `{"type": "certification", "name": "translation", "of": "apostille", "unless_in": ["en"]}]}`
+  (language, verdict) = each(("en", Verdict.clear), ("pt", Verdict.work_needed))
+  couple = `{"partners": [{"id": "ana"}, {"id": "ben"}], "history": [`
+    + `{"type": "filed", "date": "2027-01-04", "document": "deed", "id": "D", `
+    + `"issued": "2027-01-01", "language": "en"}, `
+    + `{"type": "certified", "date": "2027-01-04", "certification": "apostille", "of": "D", `
+    + "\"issued\": \"2027-01-02\", \"language\": \"{language}\"}]}"
+
+  office = Office(json.decode_strict<Policy>(policy))
+  expect assess(office, json.decode_strict<Couple>(couple), date("2027-01-09")).verdict == verdict
+}
