@@ -171,7 +171,11 @@ pub spec fn Facts.fits(self, slot: Slot, paper: Paper) -> Bool {
 }
 
 pub spec fn Facts.language(self, serial: Serial) -> Name? {
-  if @event(serial) is some(:filed(filing)) { filing.language } else { none }
+  match try @event(serial) {
+    :filed(filing) => filing.language
+    :certified(certifying) => certifying.language
+    :notice_given(_) | :changed(_) | :objected(_) | :decided(_) => none
+  }
 }
 
 // Returns the value that this event gives to the partner's detail, if it gives one.

@@ -45,6 +45,7 @@ pub data Certifying {
   id: Name? = none,  // It only needs one to be certified in its turn.
   issued: Date,
   expires: Date? = none,
+  language: Name? = none,
 }
 
 pub data Notice { date: Date, notice: Name, partner: Name? = none }

@@ -192,6 +192,7 @@ fn World.hand_in(edit self, take sheet: Sheet) {
     }
   }
 
+  language: Name = if sheet.is_english { "en" } else { "pt" }
   @history.push(match requirement.kind {
     :document => :filed(Filing {
       date: @today,
@@ -200,7 +201,7 @@ fn World.hand_in(edit self, take sheet: Sheet) {
       id: "{@sheets.size}",
       issued: sheet.issued,
       expires: sheet.expires,
-      language: if sheet.is_english { "en" } else { "pt" },
+      language,
     })
     :certification => :certified(Certifying {
       date: @today,
@@ -209,6 +210,7 @@ fn World.hand_in(edit self, take sheet: Sheet) {
       id: "{@sheets.size}",
       issued: sheet.issued,
       expires: sheet.expires,
+      language,
     })
     :notice =>
       :notice_given(Notice { date: @today, notice: requirement.name, partner: need.partner() })
@@ -279,7 +281,7 @@ type Action =
   | prepare(Days)
   | complete(Pick)
   | file_any(pick: Pick, is_english: Bool, age: Days, life: Days?)
-  | certify_any(pick: Pick, age: Days, life: Days?)
+  | certify_any(pick: Pick, is_english: Bool, age: Days, life: Days?)
   | rename(who: Who?, is_back: Bool)
   | set_status(who: Who?, is_divorced: Bool)
   | object
@@ -296,12 +298,13 @@ fn World.act(edit self, action: Action) {
       issued = later(@today, -age)
       @hand_in(Sheet { need, issued, is_english, expires: life.map(days => later(issued, days)) })
     }
-    :certify_any(pick, age, life) => {
+    :certify_any(pick, is_english, age, life) => {
       (need, of) = picked(@certifiable(), pick) else return
       issued = later(@today, -age)
       @hand_in(Sheet {
         need,
         issued,
+        is_english,
         made_on: [of],
         expires: life.map(days => later(issued, days)),
       })

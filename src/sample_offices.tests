@@ -66,7 +66,7 @@ fn chain(validities: [Validity; 4], waits: [Wait; 3]) -> List<Requirement> {
   var requirements: List<Requirement> = [
     Requirement { kind: :document, name: "birth", shows: ["name"] },
     Requirement { kind: :certification, name: "translation", of: "birth", unless_in: ["en"] },
-    Requirement { kind: :certification, name: "seal", of: "translation" },
+    Requirement { kind: :certification, name: "seal", of: "translation", unless_in: ["en"] },
     Requirement { kind: :document, name: "decree", when: matching("status", "divorced") },
     Requirement { kind: :notice, name: "notice", relies_on: ["translation", "decree"] },
     Requirement {
