@@ -72,7 +72,7 @@ those that it depends on.
 | `shows` | The details whose change voids it. |
 | `when`, `unless` | It's needed if every detail in `when` has a listed value, and none in `unless` does. |
 | `of` | The document or certification that a certification is of. |
-| `unless_in` | The languages in which a copy doesn't need this certification. |
+| `unless_in` | The languages in which the paper that it's `of` doesn't need this certification. |
 | `relies_on` | What has to be on file, valid and done waiting when a notice is given. The notice falls if one of them does, or is replaced. Naming a certification names its paper too. |
 
 ## The couple's file
@@ -83,7 +83,7 @@ See [examples/couple.json](examples/couple.json). It has two `partners`, each wi
 | `type` | Fields | Optional fields |
 |-|-|-|
 | `filed` | `document`, `partner` unless it's joint, `id` for this copy, `issued` | `expires` (its last valid day), `language` |
-| `certified` | `certification`, `of` (the `id` of the copy), `issued` | `expires`, `id` |
+| `certified` | `certification`, `of` (the `id` of the copy), `issued` | `expires`, `id`, `language` |
 | `notice_given` | `notice`, `partner` unless it's joint | |
 | `changed` | `detail`, `to` | `partner`, without which it changes for both |
 | `objected` | `id` | `grounds` |

@@ -132,7 +132,11 @@ fn CaseFile.file_certification(edit self, certifying: Certifying, serial: Serial
 
   // One that comes late, for a copy that's been replaced, mustn't push out a good one.
   if @serial_in(base) == some(base_serial) or not @entries.has(slot) {
-    @entries[slot] = Entry { paper, made_on: Map.of_pairs([(base, base_serial)]) }
+    @entries[slot] = Entry {
+      paper,
+      language: certifying.language,
+      made_on: Map.of_pairs([(base, base_serial)]),
+    }
   }
 }
 
