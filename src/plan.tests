@@ -1,5 +1,6 @@
 import time { Date }
 import ./helpers { chain, day, period }
+import ./steps { Base }
 
 // Describes the ceremony, and each step that's to be redone.
 fn planned(steps: Steps, today: Str, wanted: Str) -> List<Text> {
@@ -65,4 +66,40 @@ test "waits that follow each other add up" {
 test "there's no plan if the calendar runs out first" {
   expect planned(chain(), "9999-12-03", "9999-12-03")[0] == "9999-12-31"
   expect planned(chain(), "9999-12-04", "9999-12-04") == []
+}
+
+// A paper, and a notice that relies on it. `at` is where the paper comes among the steps.
+fn paper_and_notice(valid_for: Str, wait: Str, at: Size = 0) -> List<Step> {
+  [
+    Step { name: "paper {at}", kind: :document, valid_for: period(valid_for) },
+    Step { name: "notice {at}", kind: :notice, wait: period(wait), bases: [Base { step: at }] },
+  ]
+}
+
+// Adds a real office's worth of other papers. With those, a search of the whole calendar runs into
+// the limit on a test's work.
+fn planned_among_others(steps: [Step]) -> List<Text> {
+  others = List.filled(12, Step { name: "other", kind: :document, valid_for: period("6 months") })
+  planned(steps + others, "2027-01-09", "2027-01-09")
+}
+
+test "waits that no date leaves time for are soon given up on, whatever their units" {
+  (valid_for, wait) = each(
+    ("30 days", "30 days"),
+    ("3 months", "3 months"),
+    ("1 year", "12 months"),
+    ("180 days", "6 months"),
+    ("3 months", "92 days"),
+  )
+  expect planned_among_others(paper_and_notice(valid_for, wait)) == []
+}
+
+test "so are two waits that can each be met, but never in the same month" {
+  spanning_february = paper_and_notice("29 days", "1 month")
+  spanning_long_months = paper_and_notice("2 months", "61 days", at: 2)
+  expect planned_among_others(spanning_february + spanning_long_months) == []
+}
+
+test "a wait that can only be met around a year such as 2100 is still planned for" {
+  expect planned_among_others(paper_and_notice("1461 days", "4 years"))[0] == "2100-02-28"
 }
