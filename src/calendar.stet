@@ -1,4 +1,6 @@
 // Days, and the periods for which a paper is valid or a couple has to wait.
+part proofs/calendar
+
 import time { Date }
 
 // The rules count in day numbers. Dates are for what comes in and goes out.
@@ -7,6 +9,9 @@ pub type Day = time.DayNumber
 pub const first_day = -719_528  // 0000-01-01
 pub const last_day = 2_932_896  // 9999-12-31
 pub const end_of_calendar = last_day + 1
+
+// The lengths of the months repeat after this many days, which is 400 years.
+pub const cycle = 146_097
 
 // The first day after a period. If the period outlasts the calendar, it's `end_of_calendar`, which
 // is later than every Day.

@@ -1,9 +1,11 @@
 // What has to be redone for a ceremony on a given day, and when.
 part proofs/plan
 
-import ./calendar { Day, End, end_of_calendar, starting_later_never_ends_sooner }
-import ./steps { Fault, Step, Steps, are_faults, are_issued_by, faults_on }
-import ./ways { Way, fallen_step_is_redone }
+import ./calendar {
+  Day, End, cycle, end_of_calendar, first_day, periods_repeat, starting_later_never_ends_sooner,
+}
+import ./steps { Base, Fault, Paper, Step, Steps, are_faults, are_issued_by, faults_on }
+import ./ways { Way, fallen_step_is_redone, has_same_terms }
 
 // It has one item for each step in each list.
 pub data Plan {
@@ -105,6 +107,39 @@ pub fn first_plan(steps: Steps, today: Day, wanted: Day) -> Plan? {
   claim if result is some(plan) { plan.ceremony >= wanted and plan.works(steps, today) }
   claim if result is some(plan) {
     plan.is_best(steps, today, wanted)
+  } else {
+    is_hopeless(steps, today, wanted)
+  }
+
+  claim terminates
+
+  // Steps that can be done for some date can be done afresh for the same date 400 years later. So a
+  // search of the calendar's last 400 years shows whether it's worth searching the rest.
+  blank = without_papers(steps)
+  if search(blank, first_day, end_of_calendar - cycle) is none {
+    proof hopeless_in_last_cycle(steps, blank, today, wanted)
+    return none
+  }
+
+  search(steps, today, wanted)
+}
+
+fn without_papers(steps: Steps) -> Steps {
+  claim are_blank(result, steps)
+
+  steps.map(step => Step {
+    ..step,
+    paper: none,
+    bases: step.bases.map(base => Base { step: base.step }),
+  })
+}
+
+// It may go on to the end of the calendar, a day at a time.
+fn search(steps: Steps, today: Day, wanted: Day) -> Plan? {
+  proved require are_issued_by(steps, today)
+
+  claim if result is some(plan) {
+    plan.ceremony >= wanted and plan.works(steps, today) and plan.is_best(steps, today, wanted)
   } else {
     is_hopeless(steps, today, wanted)
   }
