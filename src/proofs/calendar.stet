@@ -22,20 +22,12 @@ proof fn months_repeat(start: Day, months: Size) {
     == min(months_later(start, months) + cycle, end_of_calendar)
 
   from = time.date_of_epoch_day(start)
-  time.date_round_trip_from_day(start)
-  prove from.year < 9600
   moved = Date { ..from, year: from.year + 400 }
   prove time.epoch_day(moved) == start + cycle by { dates_repeat(from, moved) }
   time.epoch_day_round_trip(moved)
   prove time.date_of_epoch_day(start + cycle) == moved
   if date_months_later(start, months) is some(date) {
-    if date_months_later(start + cycle, months) is some(next) {
-      prove next.year == date.year + 400 and next.month == date.month and next.day == date.day
-      dates_repeat(date, next)
-    } else {
-      prove date.year >= 9600
-      prove time.epoch_day(date) + cycle >= end_of_calendar
-    }
+    if date_months_later(start + cycle, months) is some(next) { dates_repeat(date, next) }
   }
 }
 
