@@ -71,3 +71,11 @@ test "a paper has to be able to outlast the waits that follow it" {
   expect refusal([medical, banns, licence.replace("5 days", "6 days")])
     == `requirement "medical": it always expires in the 30 days of waiting that follow`
 }
+
+test "an office isn't refused for a wait that spares those who need the paper" {
+  expect refusal([
+    `{"type": "document", "name": "affidavit", "valid_for": "30 days", "when": {"status": ["single"]}}`,
+    `{"type": "notice", "name": "notice", "wait": "1 week", "relies_on": ["affidavit"]}`,
+    `{"type": "notice", "name": "inquiry", "wait": "6 weeks", "when": {"status": ["divorced"]}, "relies_on": ["notice"]}`,
+  ]) == "accepted"
+}
