@@ -435,6 +435,25 @@ test "an office is only refused if a couple who need all its papers could never 
   expect not world.can_be_ready(later(world.today, ahead * 6))
 }
 
+// Few drawn offices are refused, so each paper in turn is made to last just ten days.
+test "an office is only refused for a paper if no couple who need that paper could marry" (
+  terms: Terms,
+  actions: Actions,
+  ahead: Days,
+) {
+  for short in 0..terms.policy().requirements.size {
+    var policy = terms.policy()
+    policy.requirements[short].valid_for = Period { count: 10, unit: :day }
+    _ = Office(policy) catch refusal {
+      var world = World(policy)
+      for action in actions { world.act(action) }
+      if world.needs().any(need => world.requirement(need).name == refusal.requirement) {
+        expect not world.can_be_ready(later(world.today, ahead * 6))
+      }
+    }
+  }
+}
+
 test "the list has just what has to be redone, for the first date that can be reached" (
   terms: Terms,
   starts_ready: Bool,
