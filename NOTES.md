@@ -45,7 +45,8 @@ SPEC.md is a brief, so these were decided here. Each is for the owner to confirm
   use once the objection is lifted.
 - The list assumes that a paper can be had on any day, that a new copy is in the old one's language,
   and that no expiry date printed on it comes before the ceremony. The office is open every day.
-- An office is refused if one of its papers plainly can't outlast the waits that follow it, even if
-  `when` and `unless` spare some couples those waits. Where that turns on the lengths of months, it's
-  accepted, and the couple may be told that no date will do.
+- An office is refused if one of its papers plainly can't outlast the waits that always follow it.
+  It may be accepted where the periods are close and in months, as when a paper lasts 3 months and its
+  notice waits 3, and it's accepted where a later wait has a `when`, `unless` or `unless_in`. A couple
+  whom that affects are told that no date leaves time for the waiting.
 - A step whose wait would end after the year 9999 is shown as standing, though no date is offered.

@@ -118,3 +118,16 @@ test "an apostille that's in the office's language needs no translation" {
   office = Office(json.decode_strict<Policy>(policy))
   expect assess(office, json.decode_strict<Couple>(couple), date("2027-01-09")).verdict == verdict
 }
+
+test "a wait that only some couples have can't keep the others from a date" {
+  policy = `{"details": {"lives": ["here", "abroad"]}, "requirements": [`
+    + `{"type": "document", "name": "medical", "valid_for": "30 days"}, `
+    + `{"type": "notice", "name": "banns", "wait": "6 weeks", "when": {"lives": ["abroad"]}, `
+    + `"relies_on": ["medical"]}]}`
+  (lives, verdict) = each(("here", Verdict.work_needed), ("abroad", Verdict.too_soon))
+  details: Map<Text, Text> = Map.of_pairs([("lives", lives)])
+  partners = [Partner { id: "ana", details }, Partner { id: "ben", details }]
+
+  office = Office(json.decode_strict<Policy>(policy))
+  expect assess(office, Couple { partners, history: [] }, date("2027-01-09")).verdict == verdict
+}

@@ -364,6 +364,18 @@ fn World.assessed(self, wanted: Date?) -> Assessment? {
   assess(office, Couple { partners, history: events }, @today, wanted)
 }
 
+// If there's no planned date, the model mustn't be able to get ready either, even given half a
+// year, which is longer than all the waits of any of these offices.
+fn World.planned(self, assessment: Assessment) -> Date? {
+  if assessment.planned is none {
+    expect not @can_be_ready(later(assessment.wanted else @today, 183))
+    expect assessment.to_do == []
+    expect assessment.verdict == if @blocking.has(true) { :blocked } else { :too_soon }
+  }
+
+  assessment.planned
+}
+
 test "the steps and the dates are the model's" (
   terms: Terms,
   starts_ready: Bool,
@@ -412,7 +424,7 @@ test "each reason that's given is true" (
     expect world.has_problem(world.need_named(standing.step), problem, world.today)
   }
 
-  planned = assessment.planned else panic("these offices' waits can all be met")
+  planned = world.planned(assessment) else return
   for task in assessment.to_do {
     expect world.has_problem(world.need_named(task.step), task.problem, planned)
   }
@@ -463,7 +475,7 @@ test "the list has just what has to be redone, for the first date that can be re
   world = world_after(terms, starts_ready, actions)
   wanted = later(world.today, ahead * 2)
   assessment = world.assessed(wanted) else return
-  planned = assessment.planned else panic("these offices' waits can all be met")
+  planned = world.planned(assessment) else return
 
   var prepared = copy world
   done = prepared.prepare(planned)
@@ -499,7 +511,7 @@ test "a task can be put off until its last day and no longer, and comes after wh
 ) {
   world = world_after(terms, starts_ready, actions)
   assessment = world.assessed(later(world.today, ahead * 2)) else return
-  planned = assessment.planned else panic("these offices' waits can all be met")
+  planned = world.planned(assessment) else return
   for task in assessment.to_do {
     need = world.need_named(task.step)
     expect world.can_be_ready(planned, (need, task.by))
@@ -545,7 +557,7 @@ test "a couple who follow the list, on any days that it allows, are clear on the
 ) {
   var world = world_after(terms, starts_ready, actions)
   assessment = world.assessed(later(world.today, ahead * 2)) else return
-  planned = assessment.planned else panic("these offices' waits can all be met")
+  planned = world.planned(assessment) else return
 
   var days = Map<StepName, Date>()
   for at, task in assessment.to_do {

@@ -45,6 +45,10 @@ pub fn Requirement.applies_to(self, details: Map<Text, Text>) -> Bool {
     and not @unless.any((name, values) => is_one_of(details, name, values))
 }
 
+fn Requirement.has_exemptions(self) -> Bool {
+  not (@when.is_empty() and @unless.is_empty() and @unless_in.is_empty())
+}
+
 fn is_one_of(details: Map<Text, Text>, name: Str, values: [Text]) -> Bool {
   details.get(name) is some(value) and values.has(value)
 }
@@ -179,8 +183,8 @@ proof fn stays_looked_up(rules: [Rule], added: Rule, at: Size, rule: Rule) {
   claim is_looked_up(rules + [added], at, rule)
 }
 
-// Refuses a paper that can't outlast its own wait and those of the notices that rely on it, since
-// nobody who needs them could ever marry.
+// Refuses a paper that can't outlast its own wait and those that always follow it, since nobody who
+// needs it could ever marry.
 fn Office.check_waits(self) {
   var waiting = @rules.map(rule => rule.fewest_days_waiting())
   for at, rule in reverse @rules {
@@ -191,6 +195,7 @@ fn Office.check_waits(self) {
       }
     }
 
+    if rule.requirement.has_exemptions() { continue }
     for base in rule.bases {
       before = if rule.requirement.kind is :notice { @rules[base].fewest_days_waiting() } else { 0 }
       waiting[base] = max(waiting[base], before + waiting[at])
