@@ -1,0 +1,30 @@
+#!/bin/sh
+# Adds the library to a new project, as a user would, and runs README.md's example there.
+set -eu
+
+project=$(cd "$(dirname "$0")/.." && pwd)
+stet new . tool empty > /dev/null
+rm -f src/*.tests
+stet add "$project" office/clear_to_marry
+cp "$project/examples/office.json" "$project/examples/couple.json" src/
+
+sed -n '/^```stet$/,/^```$/p' "$project/README.md" | grep -v '^```' > src/main.stet
+cat >> src/main.stet <<'END'
+
+const office_json: Str = embed "office.json"
+const couple_json: Str = embed "couple.json"
+
+fn main() {
+  today = Date { year: 2027, month: 1, day: 9 }
+  print_postponement(office_json, couple_json, today, Date { year: 2027, month: 5, day: 15 })
+}
+END
+
+stet run src/main.stet > out
+diff - out <<'END'
+work_needed
+birth certificate: 2027-01-09 to 2027-04-17
+apostille: 2027-01-09 to 2027-04-17
+translation: 2027-01-09 to 2027-05-15
+notice of marriage: 2027-01-09 to 2027-04-17
+END
