@@ -38,15 +38,15 @@ they're clear to marry (on the `--on` date, if there is one), 1 if they aren't, 
 
 ## The library
 
-`assess` in src/clearance.stet is the one call to make, and it uses no files and no clock. A
-`Policy` and a `Couple` are plain records, which can be built in code or read from JSON.
+Add it to a project with `stet add DIR office/clear_to_marry`, where DIR is this folder.
+[clear_to_marry.stet](clear_to_marry.stet) lists what it exports. `assess` is the one call to make,
+and it uses no files and no clock. A `Policy` and a `Couple` are plain records, which can be built in
+code or read from JSON.
 
 ```stet
 import json
 import time { Date }
-import ./clearance { assess }
-import ./history { Couple }
-import ./office { Office, Policy }
+import office/clear_to_marry { Couple, Office, Policy, assess }
 
 pub fn print_postponement(policy: Str, couple: Str, today: Date, wanted: Date) {
   office = Office(json.decode_strict<Policy>(policy))

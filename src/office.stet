@@ -124,7 +124,7 @@ pub PolicyError is Shown {
   }
 }
 
-pub fn Office.new(policy: Policy) -> Office {
+pub fn Office.new(policy: Policy) -> Office fails PolicyError {
   // No requirement is dropped or altered.
   claim if succeeds {
     identical(result.rules.map(rule => rule.requirement), policy.requirements)
