@@ -159,16 +159,11 @@ spec fn is_never_lifted(history: [Event], id: Text) -> Bool {
 pub fn assess(office: Office, couple: Couple, today: Date, wanted: Date? = none) -> Assessment {
   // The steps are what the history says, and the assessment is right for those steps.
   claim if succeeds {
-    Facts(office, couple).are_steps(replay(office, couple, today))
-  }
-
-  claim if succeeds {
-    result.is_right(replay(office, couple, today), couple, today, wanted)
-      and result.has_right_lists(
-        replay(office, couple, today),
-        today.day_number(),
-        (wanted else today).day_number(),
-      )
+    any steps: List<Step> {
+      Facts(office, couple).are_steps(steps)
+        and result.is_right(steps, couple, today, wanted)
+        and result.has_right_lists(steps, today.day_number(), (wanted else today).day_number())
+    }
   }
 
   claim if succeeds { result.has_right_advice(wanted) }
