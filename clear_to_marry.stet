@@ -10,17 +10,15 @@ import ./src/objections
 import ./src/office
 import ./src/steps
 
-pub type End = calendar.End
-
-pub type Count = calendar.Count
-
 // What an office requires.
 pub type Policy = office.Policy
 pub type Requirement = office.Requirement
 pub type Kind = steps.Kind
 pub type Name = office.Name
 pub type Period = calendar.Period
+pub type Count = calendar.Count
 pub type Unit = calendar.Unit
+pub type End = calendar.End
 pub type Office = office.Office
 pub type Rule = office.Rule
 pub type PolicyError = office.PolicyError
