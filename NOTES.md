@@ -13,6 +13,13 @@ SPEC.md is a brief, so these were decided here. Each is for the owner to confirm
 - **Should a task's dates be safe by themselves?** They aren't. They're the widest that can work, so
   a notice also has to wait for the tasks that it's after (rule 6). Dates that were safe in any
   combination would have to give the earlier task a deadline that's sooner than its real one.
+- **Should the list allow for a paper that's held but not filed?** It doesn't. A couple with an old,
+  unfiled decree that has a wait of 300 days are told that the waiting can't be over for 300 days,
+  though filing it would clear them at once. The report could warn of that, or a history could record
+  such papers.
+- **Does giving a notice again cancel the first?** It does, even if the first is still valid and done
+  waiting, so the couple lose their dates until the new wait is over. The other choice is to let
+  either notice count.
 
 ## Rules that must always hold
 1. We're never offered a date on which a required paper is missing or out of date, or a waiting
@@ -40,7 +47,8 @@ SPEC.md is a brief, so these were decided here. Each is for the owner to confirm
   partner, and a certification only if its paper is required.
 - A translation is listed as missing until a copy is on file with a language that needs none.
 - Names, values and languages are compared exactly.
-- A period of months ends on the same day of the month, or on the last day of a shorter month.
+- A period of months is over on the same day of the month, or on the last day of a shorter month. So a
+  paper that's issued on 31 January 2027 and valid for 1 month is good through 27 February.
 - An objection doesn't pause a waiting period or extend a paper. The list to redo is still given, for
   use once the objection is lifted.
 - The list assumes that a paper can be had on any day, that a new copy is in the old one's language,

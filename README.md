@@ -33,6 +33,9 @@ The list is for the first date that can be reached, from `--on` or from today. T
 Whichever of those days is picked for one task, there's a day left for each of the others. Running
 the command again after each task brings the dates up to date.
 
+The list, and a verdict that the waiting can't be over in time, suppose that each paper to be filed is
+newly issued. So file what the couple already hold first. An old decree may have done its waiting.
+
 `--json` prints the same as JSON, and `-` reads the couple from standard input. The exit code is 0 if
 they're clear to marry (on the `--on` date, if there is one), 1 if they aren't, and 2 for bad input.
 
@@ -73,7 +76,7 @@ those that it depends on.
 | `when`, `unless` | It's needed if every detail in `when` has a listed value, and none in `unless` does. |
 | `of` | The document or certification that a certification is of. |
 | `unless_in` | The languages in which the paper that it's `of` doesn't need this certification. |
-| `relies_on` | What has to be on file, valid and done waiting when a notice is given. The notice falls if one of them does, or is replaced. Naming a certification names its paper too. |
+| `relies_on` | What has to be on file, valid and done waiting when a notice is given. The notice falls if one of them does, or is replaced. One that the couple doesn't need is passed over. Naming a certification names its paper too. |
 
 ## The couple's file
 
@@ -117,10 +120,12 @@ numbers are those of the rules in NOTES.md.
   required paper shows has changed since it was filed, or after the day of its issue (5).
 
 **The list**
-- The planned date is the first, from the wanted date or today on, for which there's any way to get
-  the steps in order. There's none only if there's no such way before the year 10000.
-- The list has one task for each step that doesn't stand on that date, and no other (7). Every way to
-  marry on that date does each task within its dates, so no deadline is sooner than it has to be.
+- The planned date is the first, from the wanted date or today on, for which the steps can be put in
+  order with papers that are on file or are issued from today on. There's none only if that can't be
+  done before the year 10000.
+- The list has one task for each step that doesn't stand on that date, and no other (7). Every such
+  way to marry on that date has each task's paper issued within its dates, so no deadline for issuing
+  one is sooner than it has to be.
 - Following the list as it's described above, on any of the days that it allows, leaves every step
   standing and done waiting on that date (6). Each task has days from today on, comes after those
   that it names, and can follow them on its first day and on its last.
@@ -136,16 +141,20 @@ numbers are those of the rules in NOTES.md.
 - The list's proofs are about steps. They suppose that the same steps stay required, and that a new
   paper has the current details and no printed expiry before the ceremony. That recording those papers
   as events and assessing again gives `clear` is only tested.
+- A couple may be able to marry sooner than planned, with a paper that they hold but haven't filed, or
+  a copy in a language that needs no translation. A paper can also be filed after its task's last day,
+  if it was issued by then and nothing has to follow it.
 - They begin at a `Policy` and a `Couple`, and end at an `Assessment`.
 
 **Only tested**
 - Against a day-by-day model, on generated offices of up to six requirements and generated histories:
   that good input is accepted; that a couple who follow the list are then `clear`; that the reason
-  for each problem is true; that `after` names nothing needless; and that an office that's refused
-  for its waits couldn't be met. The model also checks the steps, the dates and the list, without
-  using the proofs' definitions.
+  for each problem is true; that `after` names nothing needless; and that if an office is refused
+  for a paper's waits, no couple who need that paper could marry. The model also checks the steps, the
+  dates and the list, without using the proofs' definitions.
 - On examples: reading JSON, the refusal of other bad input (such as a paper's id that's used twice),
-  which objections are listed, the report and the exit codes.
+  which objections are listed, the report, the exit codes, that another project can use the library,
+  and that it takes only seconds to find that no date will do.
 
 **Checked at run time:** the rules on a requirement's fields and the partners' ids, that each step
 comes after those that it depends on, and any index or sum that the compiler couldn't prove safe.
