@@ -1,25 +1,7 @@
 # Notes
 
 ## Open questions
-SPEC.md is a brief, so these were decided here. Each is for the owner to confirm.
-
-- **Does a period count its first day?** It does. A paper issued on 1 March and valid for 28 days
-  is good through 28 March, and a 28-day wait from 1 March is complete on 29 March. An office that
-  counts "28 clear days" writes 29.
-- **Does renewing a paper cancel a notice?** Only if the office lists that paper in the notice's
-  `relies_on`. Then the notice has to be given again, and its wait starts over.
-- **Is an upheld objection "resolved"?** Not for clearance. It blocks until it's dismissed on
-  appeal or withdrawn.
-- **Should a task's dates be safe by themselves?** They aren't. They're the widest that can work, so
-  a notice also has to wait for the tasks that it's after (rule 6). Dates that were safe in any
-  combination would have to give the earlier task a deadline that's sooner than its real one.
-- **Should the list allow for a paper that's held but not filed?** It doesn't. A couple with an old,
-  unfiled decree that has a wait of 300 days are told that the waiting can't be over for 300 days,
-  though filing it would clear them at once. The report could warn of that, or a history could record
-  such papers.
-- **Does giving a notice again cancel the first?** It does, even if the first is still valid and done
-  waiting, so the couple lose their dates until the new wait is over. The other choice is to let
-  either notice count.
+There are none.
 
 ## Rules that must always hold
 1. We're never offered a date on which a required paper is missing or out of date, or a waiting
@@ -34,6 +16,16 @@ SPEC.md is a brief, so these were decided here. Each is for the owner to confirm
 7. We're never told to redo something that would still stand on that day.
 
 ## Other rules
+- A period counts its first day. A paper issued on 1 March and valid for 28 days is good through
+  28 March, and a 28-day wait from 1 March is complete on 29 March. An office that counts "28 clear
+  days" writes 29.
+- Renewing a paper cancels a notice only if the office lists that paper in the notice's `relies_on`.
+- A notice that's given again replaces the first, even one that's valid and done waiting, and its
+  wait starts over.
+- An upheld objection keeps blocking, until it's dismissed on appeal or withdrawn.
+- A task's dates are the widest that can work, so a notice also waits for the tasks that it's after
+  (rule 6).
+- A history records only what has been filed, and not what a couple hold at home.
 - Events of the same day count in the order they're listed. A notice that's listed before a paper
   that it relies on doesn't count, even if they have the same date.
 - A history with an event after today is refused, and so is a wanted date before today.
@@ -57,4 +49,4 @@ SPEC.md is a brief, so these were decided here. Each is for the owner to confirm
   It may be accepted where the periods are close and in months, as when a paper lasts 3 months and its
   notice waits 3, and it's accepted where a later wait has a `when`, `unless` or `unless_in`. A couple
   whom that affects are told that no date leaves time for the waiting.
-- A step whose wait would end after the year 9999 is shown as standing, though no date is offered.
+- A step whose wait ends after the year 9999 may still show as standing, though no date is offered.

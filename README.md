@@ -92,7 +92,7 @@ See [examples/couple.json](examples/couple.json). It has two `partners`, each wi
 | `objected` | `id` | `grounds` |
 | `decided` | `objection` (its `id`), `outcome` (`dismissed`, `withdrawn` or `upheld`) | |
 
-[NOTES.md](NOTES.md) has the finer rules, and the questions that the spec left open.
+[NOTES.md](NOTES.md) has the finer rules.
 
 ## What's proved, and what's only tested
 

@@ -189,3 +189,60 @@ test "a wait that no date leaves time for is reported, and not planned" with sce
     expect result.stdout.lines()[0] == "Not clear to marry: no date leaves time for the waiting."
   })
 }
+
+const decree_office = `{"details": {"status": ["single", "divorced"]}, "requirements": [`
+  + `{"type": "document", "name": "passport"}, `
+  + `{"type": "document", "name": "decree", "when": {"status": ["divorced"]}, "wait": "300 days"}, `
+  + `{"type": "notice", "name": "notice", "wait": "28 days", "valid_for": "1 year", `
+  + `"relies_on": ["passport", "decree"]}]}`
+
+const anas_passport = `{"type": "filed", "date": "2027-01-04", "partner": "ana", "document": "passport", "id": "P1", "issued": "2021-05-10"}`
+
+const bens_passport = `{"type": "filed", "date": "2027-01-04", "partner": "ben", "document": "passport", "id": "P2", "issued": "2019-08-01"}`
+
+fn bens_decree(filed: Str, issued: Str) -> Text {
+  `{"type": "filed", "partner": "ben", "document": "decree", "id": "D1", `
+    + "\"date\": \"{filed}\", \"issued\": \"{issued}\"}"
+}
+
+fn notice_given(partner: Str, on: Str) -> Text {
+  `{"type": "notice_given", "notice": "notice", `
+    + "\"partner\": \"{partner}\", \"date\": \"{on}\"}"
+}
+
+// Runs the command for Ana, who is single, and Ben, who is divorced.
+fn run_at(office: Str, events: [Text], options: Str) -> CommandResult {
+  partners = `"partners": [{"id": "ana", "details": {"status": "single"}}, `
+    + `{"id": "ben", "details": {"status": "divorced"}}]`
+  scenarios.write_file("policy", office)
+  run_command("policy - {options}", input: "\{{partners}, \"history\": [{events.join(", ")}]}")
+}
+
+fn not_clear(output: Str) -> CommandResult { CommandResult { exit_code: 1, stdout: output + "\n" } }
+
+test "a notice that's given again replaces the first, and its wait starts over" with scenarios {
+  events: List<Text> = [
+    anas_passport,
+    bens_passport,
+    bens_decree("2027-01-04", issued: "2019-06-03"),
+    notice_given("ana", "2027-01-05"),
+    notice_given("ben", "2027-01-05"),
+    notice_given("ana", "2027-03-01"),
+  ]
+  expected = """
+    Not clear to marry on 2027-03-06: the waiting can't be over before 2027-03-29.
+    Possible dates: 2027-03-29 through 2028-01-04
+
+    Steps on 2027-03-01:
+      passport (ana)  stands
+      passport (ben)  stands
+      decree (ben)    stands
+      notice (ana)    waiting until 2027-03-29, valid through 2028-02-29
+      notice (ben)    stands, valid through 2028-01-04
+    """
+
+  with_tool(() => {
+    expect run_at(decree_office, events, "--today 2027-03-01 --on 2027-03-06")
+      == not_clear(expected)
+  })
+}
