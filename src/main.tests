@@ -53,7 +53,8 @@ test "a postponement is reported in full" with scenarios {
          After: birth certificate (ana)
       4. Give notice of marriage (ana) between 2027-01-09 and 2027-04-17
          Why: falls with birth certificate (ana)
-         After: birth certificate (ana), apostille (ana), and any waiting that starts there
+         After: birth certificate (ana), apostille (ana)
+         Wait: 28 days from the day it's given
     """
 
   with_tool(() => {
@@ -76,7 +77,10 @@ test "only a couple who are clear get the exit code 0" with scenarios {
     unread = run_banns("")
     expect unread.exit_code == 1
     expect unread.stdout.starts_with("Not clear to marry: 1 step to do.\nPossible dates: none\n")
-    expect unread.stdout.ends_with("  1. Give banns on 2027-01-09\n     Why: not on file\n")
+    expect unread.stdout.ends_with(
+      "  1. Give banns on 2027-01-09\n     Why: not on file\n"
+        + "     Wait: 3 weeks from the day it's given\n"
+    )
   })
 }
 
@@ -244,5 +248,186 @@ test "a notice that's given again replaces the first, and its wait starts over" 
   with_tool(() => {
     expect run_at(decree_office, events, "--today 2027-03-01 --on 2027-03-06")
       == not_clear(expected)
+  })
+}
+
+test "a date that's put off for a paper's wait is said to suppose a new paper" with scenarios {
+  events: List<Text> = [anas_passport, bens_passport]
+  expected = """
+    Not clear to marry on 2027-03-06: with newly issued papers, the waiting can't be over before 2027-12-03.
+    Possible dates: none
+
+    Steps on 2027-01-09:
+      passport (ana)  stands
+      passport (ben)  stands
+      decree (ben)    not on file
+      notice (ana)    not on file
+      notice (ben)    not on file
+
+    To do for a ceremony on 2027-12-03, in this order:
+      1. Get and file decree (ben) on 2027-01-09
+         Why: not on file
+         Wait: 300 days from its issue. One issued earlier may have done its waiting, so file that first.
+      2. Give notice (ana) between 2027-01-09 and 2027-11-05
+         Why: not on file
+         Wait: 28 days from the day it's given
+      3. Give notice (ben) on 2027-11-05
+         Why: not on file
+         After: decree (ben) plus 300 days
+         Wait: 28 days from the day it's given
+    """
+
+  with_tool(() => {
+    expect run_at(decree_office, events, "--today 2027-01-09 --on 2027-03-06")
+      == not_clear(expected)
+  })
+}
+
+test "filing an old paper that has done its waiting keeps the date" with scenarios {
+  events: List<Text> = [
+    anas_passport,
+    bens_passport,
+    bens_decree("2027-01-09", issued: "2019-06-03"),
+  ]
+  expected = """
+    Not clear to marry on 2027-03-06: 2 steps to do.
+    Possible dates: none
+
+    Steps on 2027-01-09:
+      passport (ana)  stands
+      passport (ben)  stands
+      decree (ben)    stands
+      notice (ana)    not on file
+      notice (ben)    not on file
+
+    To do for a ceremony on 2027-03-06, in this order:
+      1. Give notice (ana) between 2027-01-09 and 2027-02-06
+         Why: not on file
+         Wait: 28 days from the day it's given
+      2. Give notice (ben) between 2027-01-09 and 2027-02-06
+         Why: not on file
+         Wait: 28 days from the day it's given
+    """
+
+  with_tool(() => {
+    expect run_at(decree_office, events, "--today 2027-01-09 --on 2027-03-06")
+      == not_clear(expected)
+  })
+}
+
+test "nothing is supposed of a notice's wait, or of the wait of a paper that's on file"
+    with scenarios {
+  events: List<Text> = [anas_passport, bens_decree("2027-01-04", issued: "2026-05-01")]
+  expected = """
+    Not clear to marry on 2027-03-06: the waiting can't be over before 2027-03-25.
+    Possible dates: none
+
+    Steps on 2027-01-09:
+      passport (ana)  stands
+      passport (ben)  not on file
+      decree (ben)    waiting until 2027-02-25
+      notice (ana)    not on file
+      notice (ben)    not on file
+
+    To do for a ceremony on 2027-03-25, in this order:
+      1. Get and file passport (ben) between 2027-01-09 and 2027-02-25
+         Why: not on file
+      2. Give notice (ana) between 2027-01-09 and 2027-02-25
+         Why: not on file
+         Wait: 28 days from the day it's given
+      3. Give notice (ben) on 2027-02-25
+         Why: not on file
+         After: passport (ben)
+         Wait: 28 days from the day it's given
+    """
+
+  with_tool(() => {
+    expect run_at(decree_office, events, "--today 2027-01-09 --on 2027-03-06")
+      == not_clear(expected)
+  })
+}
+
+const seal_office = `{"details": {}, "requirements": [`
+  + `{"type": "document", "name": "affidavit", "joint": true, "wait": "2 weeks"}, `
+  + `{"type": "certification", "name": "seal", "of": "affidavit", "wait": "1 day"}, `
+  + `{"type": "notice", "name": "banns", "joint": true, "wait": "1 month", "relies_on": ["seal"]}, `
+  + `{"type": "notice", "name": "declaration", "joint": true, "relies_on": ["banns"]}]}`
+
+test "each wait is shown in the office's unit, and only a notice waits for what it's after"
+    with scenarios {
+  expected = """
+    Not clear to marry on 2027-04-10: 4 steps to do.
+    Possible dates: none
+
+    Steps on 2027-01-09:
+      affidavit    not on file
+      seal         not on file
+      banns        not on file
+      declaration  not on file
+
+    To do for a ceremony on 2027-04-10, in this order:
+      1. Get and file affidavit between 2027-01-09 and 2027-02-24
+         Why: not on file
+         Wait: 2 weeks from its issue. One issued earlier may have done its waiting, so file that first.
+      2. Get and file seal between 2027-01-09 and 2027-03-09
+         Why: not on file
+         After: affidavit
+         Wait: 1 day from its issue. One issued earlier may have done its waiting, so file that first.
+      3. Give banns between 2027-01-23 and 2027-03-10
+         Why: not on file
+         After: affidavit plus 2 weeks, seal plus 1 day
+         Wait: 1 month from the day it's given
+      4. Give declaration between 2027-02-23 and 2027-04-10
+         Why: not on file
+         After: banns plus 1 month
+    """
+
+  with_tool(() => {
+    expect run_at(seal_office, [], "--today 2027-01-09 --on 2027-04-10") == not_clear(expected)
+  })
+}
+
+test "a certification's wait supposes a new paper too" with scenarios {
+  events: List<Text> = [
+    `{"type": "filed", "date": "2027-01-04", "document": "affidavit", "id": "A1", "issued": "2026-11-02"}`,
+  ]
+  expected = """
+    Not clear to marry on 2027-02-01: with newly issued papers, the waiting can't be over before 2027-02-10.
+    Possible dates: none
+
+    Steps on 2027-01-09:
+      affidavit    stands
+      seal         not on file
+      banns        not on file
+      declaration  not on file
+
+    To do for a ceremony on 2027-02-10, in this order:
+      1. Get and file seal on 2027-01-09
+         Why: not on file
+         Wait: 1 day from its issue. One issued earlier may have done its waiting, so file that first.
+      2. Give banns on 2027-01-10
+         Why: not on file
+         After: seal plus 1 day
+         Wait: 1 month from the day it's given
+      3. Give declaration on 2027-02-10
+         Why: not on file
+         After: banns plus 1 month
+    """
+
+  with_tool(() => {
+    expect run_at(seal_office, events, "--today 2027-01-09 --on 2027-02-01") == not_clear(expected)
+  })
+}
+
+test "the list under an objection shows the same waits, and the headline is the objection's"
+    with scenarios {
+  objection = `{"type": "objected", "date": "2027-01-04", "id": "O1"}`
+  options = "--today 2027-01-09 --on 2027-02-01"
+  with_tool(() => {
+    blocked = run_at(seal_office, [objection], options).stdout
+    expect blocked.lines()[0] == "Not clear to marry on 2027-02-01: an objection is unresolved."
+    expect blocked.contains("After: affidavit plus 2 weeks, seal plus 1 day\n")
+    expect blocked.cut_text("To do").1
+      == run_at(seal_office, [], options).stdout.cut_text("To do").1
   })
 }
