@@ -3,8 +3,10 @@
 import time { Date }
 import ./calendar { Period }
 import ./clearance { Assessment, Problem, StepName, Task, assess }
+import ./helpers { date, period }
 import ./history { Certifying, Change, Couple, Decision, Event, Filing, Notice, Objection, Partner }
 import ./office { Name, Office, Policy, Requirement }
+import ./report { report }
 import ./sample_offices { Pick, Terms }
 
 type Who = ana | ben
@@ -221,12 +223,13 @@ fn World.hand_in(edit self, take sheet: Sheet) {
   @sheets.push(sheet)
 }
 
-// Does a step today, on the papers that are on file. A new copy is in the old one's language.
-fn World.complete(edit self, need: Need) {
+// Does a step today, on the papers that are on file, with a paper that's `age` days old. A new copy
+// is in the old one's language.
+fn World.complete(edit self, need: Need, age: Days = 0) {
   made_on = @bases[need].filter_map(base => @on_file.get(base).map(at => at))
   if @requirement(need).kind is :certification and made_on.is_empty() { return }
   is_english = @sheet(need)?.is_english else false
-  @hand_in(Sheet { need, issued: @today, is_english, made_on })
+  @hand_in(Sheet { need, issued: later(@today, -age), is_english, made_on })
 }
 
 // With nobody named, the detail changes for both.
@@ -534,18 +537,77 @@ fn Pace.day(self, at: Size, first: Date, last: Date) -> Date {
   }
 }
 
-// Returns the first day that the list allows for a task, given the days of the tasks before it.
-fn World.first_day_for(self, task: Task, days: Map<StepName, Date>) -> Date {
-  var day = task.from
-  for name in task.after {
-    done = days.get(name) else panic("a task is listed after those that it waits for")
-    day = max(day, done)
-    if task.kind is :notice and @requirement(@need_named(name)).wait is some(wait) {
-      while not is_over(wait, done, day) { day = later(day, 1) }
+// A task as the couple read it in the report.
+data Printed {
+  need: Need,
+  from: Date,
+  by: Date,
+  after: List<(Need, Period?)> = [],  // Each comes with the wait to leave after it.
+  wait: Period? = none,
+  mentions_earlier_issue: Bool = false,
+}
+
+fn World.need_printed_as(self, text: Str) -> Need {
+  name = match text.cut_text(" (") {
+    (step, some(partner)) => StepName { name: step, partner: partner.trim_suffix(")") }
+    (step, none) => StepName { name: step, partner: none }
+  }
+
+  @needs().first_where(need => @name(need) == name) else panic("\"{text}\" isn't a step")
+}
+
+// Reads a line such as "Give banns on 2027-01-09", from after its number.
+fn World.printed_task(self, line: Str) -> Printed {
+  task = line.trim_prefix("Get and file ").trim_prefix("Give ").replace(" between ", " on ")
+  (name, some(days)) = task.cut_text(" on ") else panic("a task has its days")
+  (from, by) = days.cut_text(" and ")
+  Printed { need: @need_printed_as(name), from: date(from), by: date(by else from) }
+}
+
+fn World.printed_list(self, assessment: Assessment) -> List<Printed> {
+  var tasks = List<Printed>()
+  for line in report(assessment).lines() {
+    if line.strip_prefix("  {tasks.size + 1}. ") is some(task) {
+      tasks.push(@printed_task(task))
+    } else if line.strip_prefix("     After: ") is some(after) {
+      for item in after.split_text(", ") {
+        (name, wait) = item.cut_text(" plus ")
+        tasks[tasks.size - 1].after.push((@need_printed_as(name), wait.map(text => period(text))))
+      }
+    } else if line.strip_prefix("     Wait: ") is some(wait) {
+      edit task = tasks[tasks.size - 1]
+      task.wait = period(wait.cut_text(" from ").0)
+      task.mentions_earlier_issue = wait.contains("One issued earlier")
     }
   }
 
+  tasks
+}
+
+fn day_after(wait: Period?, start: Date) -> Date {
+  var day = start
+  while wait is some(length) and not is_over(length, start, day) { day = later(day, 1) }
   day
+}
+
+// Does the tasks, going by nothing but what's printed of them.
+fn World.follow(edit self, tasks: [Printed], pace: Pace) {
+  var days = Map<Need, Date>()
+  for at, task in tasks {
+    var first = task.from
+    for (base, wait) in task.after {
+      done = days.get(base) else panic("a task is listed after those that it waits for")
+      first = max(first, day_after(wait, done))
+    }
+
+    expect first <= task.by
+    days[task.need] = pace.day(at, first, task.by)
+  }
+
+  for task in tasks.sorted_by(task => days[task.need]) {
+    @today = days[task.need]
+    @complete(task.need)
+  }
 }
 
 test "a couple who follow the list, on any days that it allows, are clear on the planned date" (
@@ -559,19 +621,61 @@ test "a couple who follow the list, on any days that it allows, are clear on the
   assessment = world.assessed(later(world.today, ahead * 2)) else return
   planned = world.planned(assessment) else return
 
-  var days = Map<StepName, Date>()
-  for at, task in assessment.to_do {
-    first = world.first_day_for(task, days)
-    expect first <= task.by
-    days[task.step] = pace.day(at, first, task.by)
-  }
-
-  for task in assessment.to_do.sorted_by(task => days[task.step]) {
-    world.today = days[task.step]
-    world.complete(world.need_named(task.step))
-  }
-
+  world.follow(world.printed_list(assessment), pace)
   expect world.is_in_order(planned)
   expect world.assessed(planned)?.verdict
     == if world.blocking.has(true) { :blocked } else { :clear }
+}
+
+test "each wait that the list shows is just as long as the couple have to leave" (
+  terms: Terms,
+  starts_ready: Bool,
+  actions: Actions,
+  ahead: Days,
+) {
+  var world = world_after(terms, starts_ready, actions)
+  assessment = world.assessed(later(world.today, ahead * 2)) else return
+  tasks = world.printed_list(assessment)
+
+  start = world.today
+  for task in tasks { world.complete(task.need) }
+  for task in tasks {
+    ready = day_after(task.wait, start)
+    expect world.has_waited(task.need, ready)
+    expect ready == start or not world.has_waited(task.need, later(ready, -1))
+    for (base, wait) in task.after {
+      turn = day_after(wait, start)
+      expect world.is_turn(task.need, base, turn)
+      expect not world.is_turn(task.need, base, later(turn, -1))
+    }
+  }
+}
+
+test "no paper that a couple hold for a task can beat the plan, unless the report says so" (
+  terms: Terms,
+  starts_ready: Bool,
+  actions: Actions,
+  ahead: Days,
+) {
+  var world = world_after(terms, starts_ready, actions)
+  assessment = world.assessed(later(world.today, ahead / 2)) else return
+  planned = world.planned(assessment) else return
+  headline = report(assessment).lines()[0]
+
+  var supposes_a_wait = false
+  for task in world.printed_list(assessment) {
+    requirement = copy world.requirement(task.need)
+    if requirement.kind is :notice { continue }
+    expect task.mentions_earlier_issue == (requirement.wait is not none)
+    supposes_a_wait = supposes_a_wait or task.mentions_earlier_issue
+
+    // They turn out to have had one at home for five weeks, which is longer than any wait.
+    world.complete(task.need, age: 35)
+  }
+
+  is_qualified = headline.contains("with newly issued papers")
+  expect is_qualified == (assessment.verdict is :too_soon and supposes_a_wait)
+  if assessment.verdict is :too_soon and not is_qualified {
+    expect not world.can_be_ready(later(planned, -1))
+  }
 }
