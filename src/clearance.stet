@@ -3,7 +3,7 @@ part promises, proofs/clearance
 
 import json { Json }
 import time { Date }
-import ./calendar { Day, end_of_calendar }
+import ./calendar { Day, Period, end_of_calendar }
 import ./dates { Dates, has_waited, is_in_order, last_date_before, open_dates }
 import ./facts { Facts }
 import ./harms {
@@ -60,6 +60,7 @@ pub data Task {
   from: Date,
   by: Date,
   after: List<StepName>,
+  wait: Period? = none,  // From the day on which its paper is issued, or its notice is given.
 }
 
 pub type Problem =
@@ -333,6 +334,7 @@ fn task_of(steps: Steps, plan: Plan, at: Size) -> Task {
     from: Date.from_day_number(plan.earliest[at]),
     by: Date.from_day_number(plan.latest[at]),
     after: redone_bases.map(base => name_of(steps[base.step])),
+    wait: step.wait,
   }
 }
 

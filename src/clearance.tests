@@ -49,6 +49,7 @@ test "a postponement lists what to redo, in order" {
     from: date("2027-01-09"),
     by: date("2027-04-17"),
     after: [anas("birth certificate"), anas("apostille")],
+    wait: period("28 days"),
   }
 }
 

@@ -136,7 +136,7 @@ test "the assessment can be had as JSON" with scenarios {
   expected = `{"today":"2027-01-09","verdict":"work_needed","objections":[],`
     + `"steps":[{"step":{"name":"banns"},"problem":"missing"}],"planned":"2027-01-30",`
     + `"to_do":[{"step":{"name":"banns"},"kind":"notice","problem":"missing",`
-    + `"from":"2027-01-09","by":"2027-01-09","after":[]}]}`
+    + `"from":"2027-01-09","by":"2027-01-09","after":[],"wait":"3 weeks"}]}`
   with_tool(() => {
     expect run_banns("", "--json")
       == CommandResult { exit_code: 1, stdout: json.pretty(expected) + "\n" }
@@ -429,5 +429,29 @@ test "the list under an objection shows the same waits, and the headline is the 
     expect blocked.contains("After: affidavit plus 2 weeks, seal plus 1 day\n")
     expect blocked.cut_text("To do").1
       == run_at(seal_office, [], options).stdout.cut_text("To do").1
+  })
+}
+
+test "in JSON, a task has its wait last, and only if it has one" with scenarios {
+  expected =
+    `{"today":"2027-01-09","wanted":"2027-03-06","verdict":"too_soon","objections":[],"steps":[`
+      + `{"step":{"name":"passport","partner":"ana"}},`
+      + `{"step":{"name":"passport","partner":"ben"},"problem":"missing"},`
+      + `{"step":{"name":"decree","partner":"ben"},"problem":"missing"},`
+      + `{"step":{"name":"notice","partner":"ana"},"problem":"missing"},`
+      + `{"step":{"name":"notice","partner":"ben"},"problem":"missing"}],`
+      + `"planned":"2027-12-03","to_do":[`
+      + `{"step":{"name":"passport","partner":"ben"},"kind":"document","problem":"missing",`
+      + `"from":"2027-01-09","by":"2027-11-05","after":[]},`
+      + `{"step":{"name":"decree","partner":"ben"},"kind":"document","problem":"missing",`
+      + `"from":"2027-01-09","by":"2027-01-09","after":[],"wait":"300 days"},`
+      + `{"step":{"name":"notice","partner":"ana"},"kind":"notice","problem":"missing",`
+      + `"from":"2027-01-09","by":"2027-11-05","after":[],"wait":"28 days"},`
+      + `{"step":{"name":"notice","partner":"ben"},"kind":"notice","problem":"missing",`
+      + `"from":"2027-11-05","by":"2027-11-05",`
+      + `"after":[{"name":"passport","partner":"ben"},{"name":"decree","partner":"ben"}],"wait":"28 days"}]}`
+  with_tool(() => {
+    expect run_at(decree_office, [anas_passport], "--today 2027-01-09 --on 2027-03-06 --json")
+      == not_clear(json.pretty(expected))
   })
 }

@@ -523,6 +523,7 @@ test "a task can be put off until its last day and no longer, and comes after wh
     redone = world.needed_bases(need).filter(base => not world.stands(base, planned))
     expect task.after == redone.map(base => world.name(base))
     expect task.kind == world.requirement(need).kind
+    expect task.wait == world.requirement(need).wait
   }
 }
 

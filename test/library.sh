@@ -27,4 +27,5 @@ birth certificate: 2027-01-09 to 2027-04-17
 apostille: 2027-01-09 to 2027-04-17
 translation: 2027-01-09 to 2027-05-15
 notice of marriage: 2027-01-09 to 2027-04-17
+  then wait 28 days
 END
