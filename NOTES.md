@@ -10,10 +10,12 @@ There are none.
 3. A certification of an old copy never counts for the copy that replaced it.
 4. No date is offered while an objection is unresolved.
 5. A step falls with any paper that it depends on, and with any detail that it shows.
-6. If we do what the list says, we can marry on the planned day. It says to do each task within its
-   dates and after the tasks that it names, and to give a notice only once their waits are over.
+6. Going by what the list shows alone, we can marry on the planned day. It says to do each task within
+   its dates and after the tasks that it names, and to give a notice only once their waits are over.
    Whichever of those days we pick for one task, there's a day left for each of the others.
 7. We're never told to redo something that would still stand on that day.
+8. The list shows every wait that we must leave between its tasks, and none that we needn't.
+9. Whenever the list supposes the wait of a paper that we've yet to file, the report tells us so.
 
 ## Other rules
 - A period counts its first day. A paper issued on 1 March and valid for 28 days is good through
@@ -41,8 +43,12 @@ There are none.
 - Names, values and languages are compared exactly.
 - A period of months is over on the same day of the month, or on the last day of a shorter month. So a
   paper that's issued on 31 January 2027 and valid for 1 month is good through 27 February.
-- An objection doesn't pause a waiting period or extend a paper. The list to redo is still given, for
-  use once the objection is lifted.
+- An objection doesn't pause a waiting period or extend a paper. The list to redo is still given, with
+  its waits, for use once the objection is lifted.
+- A headline that the waiting can't be over before some date says "with newly issued papers" just if
+  the list has a document or a certification with a wait, even if that wait isn't the one that sets
+  the date. A notice's wait doesn't count, and nor does that of a paper that isn't on the list.
+- A wait is shown in the unit that the office gave, as in `1 day`, `2 weeks` or `1 month`.
 - The list assumes that a paper can be had on any day, that a new copy is in the old one's language,
   and that no expiry date printed on it comes before the ceremony. The office is open every day.
 - An office is refused if one of its papers plainly can't outlast the waits that always follow it.

@@ -22,19 +22,34 @@ The first run finds the couple clear to marry. The second asks about a later dat
          Why: falls with birth certificate (ana)
          After: birth certificate (ana)
     ...
+      4. Give notice of marriage (ana) between 2027-01-09 and 2027-04-17
+         Why: falls with birth certificate (ana)
+         After: birth certificate (ana), apostille (ana)
+         Wait: 28 days from the day it's given
 
 The list is for the first date that can be reached, from `--on` or from today. To follow it:
 - Do each task between its two days. A new paper has to be both issued and filed between them.
 - Do it after the tasks under `After` (`after` in JSON). The same day will do, in that order.
-- **Give a notice only once the waiting periods of those tasks are over.** Its first day supposes
-  that they're done on theirs. If a decree with a wait of 14 days is issued on 10 February, a notice
-  that relies on it doesn't count before the 24th, even though its dates may begin in January.
+- **Give a notice only once the waits in its `After` line are over.** Its first day supposes that
+  those tasks are done on theirs. With `After: decree plus 14 days` and a decree that's issued on 10
+  February, the notice doesn't count before the 24th, even though its dates may begin in January.
+  A certification needn't wait for its paper.
+
+A task that has a wait of its own ends with a `Wait` line (`wait` in JSON), and its dates leave time
+for that. In JSON, `after` has only names, so a notice waits for the `wait` of each task that it names.
 
 Whichever of those days is picked for one task, there's a day left for each of the others. Running
 the command again after each task brings the dates up to date.
 
-The list, and a verdict that the waiting can't be over in time, suppose that each paper to be filed is
-newly issued. So file what the couple already hold first. An old decree may have done its waiting.
+**The input can't tell what a couple hold at home.** So the list, and a verdict that the waiting can't
+be over in time, suppose that each paper to be filed is newly issued. Where such a paper has a wait,
+its `Wait` line says so, and so does that verdict's headline:
+
+    Not clear to marry on 2027-03-06: with newly issued papers, the waiting can't be over before 2027-12-03.
+
+One that was issued earlier may have done its waiting. File it first, and then run the command again,
+since it may also run out sooner or show an old detail. A paper that isn't on the list waits from the
+issue of the copy on file, and the report doesn't say that an older copy might do better.
 
 `--json` prints the same as JSON, and `-` reads the couple from standard input. The exit code is 0 if
 they're clear to marry (on the `--on` date, if there is one), 1 if they aren't, and 2 for bad input.

@@ -1,9 +1,11 @@
 // Puts an assessment into words.
 import printf
 import unicode
+import ./calendar { Period }
 import ./clearance { Assessment, Problem, Standing, StepName, Task }
 import ./dates { Dates }
 import ./objections { OpenObjection }
+import ./steps { Kind }
 
 pub fn report(assessment: Assessment) -> Text {
   var lines: List<Text> = [headline(assessment), "Possible dates: {dates_text(assessment.dates)}"]
@@ -20,10 +22,15 @@ pub fn report(assessment: Assessment) -> Text {
 
   if assessment.planned is some(planned) and not assessment.to_do.is_empty() {
     lines += ["", "To do for a ceremony on {planned}, in this order:"]
+    var waits = Map<StepName, Period>()  // Of the tasks so far, which include all in `after`.
     for at, task in assessment.to_do {
       lines.push("  {at + 1}. {task_text(task)}")
       lines.push("     Why: {problem_text(task.problem)}")
-      if not task.after.is_empty() { lines.push("     After: {after_text(task)}") }
+      if not task.after.is_empty() { lines.push("     After: {after_text(task, waits)}") }
+      if task.wait is some(wait) {
+        lines.push("     Wait: {wait_text(task.kind, wait)}")
+        waits[task.step] = wait
+      }
     }
   }
 
@@ -38,10 +45,17 @@ fn headline(assessment: Assessment) -> Text {
     (:blocked, _) => "Not clear to marry{on}: an objection is unresolved."
     (:work_needed, _) =>
       "Not clear to marry{on}: {assessment.to_do.size.with_noun("step", "steps")} to do."
-    (:too_soon, some(planned)) =>
-      "Not clear to marry{on}: the waiting can't be over before {planned}."
+    (:too_soon, some(planned)) => {
+      caveat = if supposes_a_wait(assessment.to_do) { "with newly issued papers, " } else { "" }
+      "Not clear to marry{on}: {caveat}the waiting can't be over before {planned}."
+    }
     (:too_soon, none) => "Not clear to marry{on}: no date leaves time for the waiting."
   }
+}
+
+// True if the list has a wait that may be over already, for a paper that the couple hold at home.
+fn supposes_a_wait(to_do: [Task]) -> Bool {
+  to_do.any(task => task.kind is not :notice and task.wait is not none)
 }
 
 fn dates_text(dates: Dates?) -> Text {
@@ -73,9 +87,22 @@ fn task_text(task: Task) -> Text {
   "{verb} {name_text(task.step)} {days}"
 }
 
-fn after_text(task: Task) -> Text {
-  names = task.after.map(base => name_text(base)).join(", ")
-  if task.kind is :notice { "{names}, and any waiting that starts there" } else { names }
+// A paper can be certified at once, so only a notice has to let these waits run.
+fn after_text(task: Task, waits: Map<StepName, Period>) -> Text {
+  items = task.after.map(base => {
+    name = name_text(base)
+    if task.kind is :notice and waits.get(base) is some(wait) { "{name} plus {wait}" } else { name }
+  })
+
+  items.join(", ")
+}
+
+fn wait_text(kind: Kind, wait: Period) -> Text {
+  match kind {
+    :document | :certification =>
+      "{wait} from its issue. One issued earlier may have done its waiting, so file that first."
+    :notice => "{wait} from the day it's given"
+  }
 }
 
 fn problem_text(problem: Problem) -> Text {
