@@ -136,6 +136,7 @@ spec fn is_right_list(
     and can_be_followed(to_do, steps, today)
     and is_enough(to_do, steps, ceremony)
     and is_needed(to_do, steps, today, wanted, ceremony)
+    and has_no_needless_wait(to_do, steps, today, ceremony)
 }
 
 // True if a couple who are neither blocked nor clear are told to work just when that would do, and

@@ -32,10 +32,13 @@ spec fn Standing.has_dates(self, step: Step, paper: Paper, today: Day) -> Bool {
     }
 }
 
-// True if the list has a task for just those steps that don't stand at the ceremony (rule 7).
+// True if the list has a task for just those steps that don't stand at the ceremony (rule 7), and
+// each shows its step's kind and wait (rule 8).
 spec fn has_just_the_fallen(to_do: [Task], steps: [Step], ceremony: Day) -> Bool {
   (every task in to_do {
-    any step in steps { task.step.is_of(step) and task.kind == step.kind }
+    any step in steps {
+      task.step.is_of(step) and task.kind == step.kind and task.wait == step.wait
+    }
   })
     and every at, step in steps {
       (any task in to_do { task.step.is_of(step) }) == not stands(steps, at, ceremony)
@@ -136,4 +139,34 @@ spec fn does_every_task(way: Way, to_do: [Task], steps: [Step]) -> Bool {
       }
     }
   }
+}
+
+// True if there's no way to marry on that day that cuts short a wait which the list shows (rule 8).
+spec fn has_no_needless_wait(to_do: [Task], steps: [Step], today: Day, ceremony: Day) -> Bool {
+  every way: Way {
+    if way.works(steps, today) and way.ceremony == ceremony { leaves_every_wait(way, to_do, steps) }
+  }
+}
+
+// True if each task's wait is over by the ceremony, and each task comes after those that it names.
+// For a notice, that's after the waits that they show.
+spec fn leaves_every_wait(way: Way, to_do: [Task], steps: [Step]) -> Bool {
+  way.steps.size == steps.size and every task in to_do {
+    every at, step in steps {
+      if task.step.is_of(step) {
+        task.wait_ends(way.days()[at]) <= way.ceremony and every before in to_do {
+          every base_at, base in steps {
+            if task.after.has(before.step) and before.step.is_of(base) {
+              done = way.days()[base_at]
+              (if task.kind is :notice { before.wait_ends(done) } else { done }) <= way.days()[at]
+            }
+          }
+        }
+      }
+    }
+  }
+}
+
+spec fn Task.wait_ends(self, done: Day) -> Int {
+  if @wait is some(period) { period.exact_end(done) } else { done }
 }

@@ -10,6 +10,7 @@ spec fn is_task(task: Task, steps: [Step], plan: Plan, at: Size) -> Bool {
     and plan.faults[at] is not none
     and task.step.is_of(steps[at])
     and task.kind == steps[at].kind
+    and task.wait == steps[at].wait
     and time.epoch_day(task.from) == plan.earliest[at]
     and time.epoch_day(task.by) == plan.latest[at]
     and are_redone_bases(task.after, steps, plan, steps[at].bases)
@@ -128,6 +129,12 @@ proof fn list_can_be_followed(to_do: [Task], steps: Steps, plan: Plan, today: Da
   claim can_be_followed(to_do, steps, today)
 }
 
+proof fn list_has_no_needless_wait(to_do: [Task], steps: Steps, plan: Plan, today: Day) {
+  require is_list_for(to_do, steps, plan, today)
+
+  claim has_no_needless_wait(to_do, steps, today, plan.ceremony)
+}
+
 proof fn list_is_right(to_do: [Task], steps: Steps, plan: Plan, today: Day, wanted: Day) {
   require is_list_for(to_do, steps, plan, today), is_in_turn(to_do)
   require wanted <= plan.ceremony, plan.is_best(steps, today, wanted)
@@ -137,6 +144,7 @@ proof fn list_is_right(to_do: [Task], steps: Steps, plan: Plan, today: Day, want
   list_has_just_the_fallen(to_do, steps, plan)
   list_can_be_followed(to_do, steps, plan, today)
   list_is_enough(to_do, steps, plan, today)
+  list_has_no_needless_wait(to_do, steps, plan, today)
 }
 
 // Doing nothing is one way to marry on a day that's already in order, so no plan asks for more.
