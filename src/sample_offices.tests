@@ -25,7 +25,7 @@ pub data Draft {
 
 // Few drawn offices have a long chain, so one that does is written out, and only its periods drawn.
 pub type Terms =
-  | chain(validities: [Validity; 4], waits: [Wait; 3])
+  | chain(validities: [Validity; 4], waits: [Wait; 4])
   | drawn(drafts: [Draft; 6], count: Pick)
 
 pub fn Terms.policy(self) -> Policy {
@@ -62,7 +62,7 @@ fn matching(detail: Text, value: Text) -> Map<Text, List<Text>> {
   Map.of_pairs([(detail, List.filled(1, value))])
 }
 
-fn chain(validities: [Validity; 4], waits: [Wait; 3]) -> List<Requirement> {
+fn chain(validities: [Validity; 4], waits: [Wait; 4]) -> List<Requirement> {
   var requirements: List<Requirement> = [
     Requirement { kind: :document, name: "birth", shows: ["name"] },
     Requirement { kind: :certification, name: "translation", of: "birth", unless_in: ["en"] },
@@ -78,7 +78,7 @@ fn chain(validities: [Validity; 4], waits: [Wait; 3]) -> List<Requirement> {
     },
   ]
   for at, rule in [0, 1, 4, 5] { requirements[rule].valid_for = validities[at].period() }
-  for at, rule in [3, 4, 5] { requirements[rule].wait = waits[at].period() }
+  for at, rule in [1, 3, 4, 5] { requirements[rule].wait = waits[at].period() }
   requirements
 }
 
