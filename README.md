@@ -147,6 +147,9 @@ numbers are those of the rules in NOTES.md.
 - Following the list as it's described above, on any of the days that it allows, leaves every step
   standing and done waiting on that date (6). Each task has days from today on, comes after those
   that it names, and can follow them on its first day and on its last.
+- Each task has just the `wait` that the office gave for it, so the list has every wait that following
+  it calls for. None is needless (8): in every such way to marry on that date, each task's wait is
+  over by then, and each task comes after those that it names, and a notice after their waits too.
 - A couple who are `clear` have nothing to do, and `work_needed` means that there's a list and that
   it's for the wanted date, if there is one.
 
@@ -162,16 +165,19 @@ numbers are those of the rules in NOTES.md.
 - A couple may be able to marry sooner than planned, with a paper that they hold but haven't filed, or
   a copy in a language that needs no translation. A paper can also be filed after its task's last day,
   if it was issued by then and nothing has to follow it.
-- They begin at a `Policy` and a `Couple`, and end at an `Assessment`.
+- They begin at a `Policy` and a `Couple`, and end at an `Assessment`. That the report prints the
+  list's waits, and says when it supposes a new paper (9), is only tested.
 
 **Only tested**
 - Against a day-by-day model, on generated offices of up to six requirements and generated histories:
-  that good input is accepted; that a couple who follow the list are then `clear`; that the reason
-  for each problem is true; that `after` names nothing needless; and that if an office is refused
-  for a paper's waits, no couple who need that paper could marry. The model also checks the steps, the
-  dates and the list, without using the proofs' definitions.
+  that good input is accepted; that a couple who go by the printed list alone are then `clear`; that
+  each printed wait is just as long as it has to be; that the report says when it supposes the wait of
+  a paper on the list; that the reason for each problem is true; that `after` names only what a task
+  depends on; and that if an office is refused for a paper's waits, no couple who need that paper could
+  marry. The model also checks the steps, the dates and the list, without using the proofs'
+  definitions.
 - On examples: reading JSON, the refusal of other bad input (such as a paper's id that's used twice),
-  which objections are listed, the report, the exit codes, that another project can use the library,
+  which objections are listed, the report's wording, the exit codes, that another project can use the library,
   and that it takes only seconds to find that no date will do.
 
 **Checked at run time:** the rules on a requirement's fields and the partners' ids, that each step
