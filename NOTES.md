@@ -6,16 +6,22 @@ There are none.
 ## Rules that must always hold
 1. We're never offered a date on which a required paper is missing or out of date, or a waiting
    period is still running.
-2. We're offered every date, from today on, that nothing stands in the way of.
+2. We're offered every ceremony day, from today on, that nothing stands in the way of. A day without
+   ceremonies is never offered or planned.
 3. A certification of an old copy never counts for the copy that replaced it.
 4. No date is offered while an objection is unresolved.
 5. A step falls with any paper that it depends on, and with any detail that it shows.
-6. Going by what the list shows alone, we can marry on the planned day. It says to do each task within
-   its dates and after the tasks that it names, and to give a notice only once their waits are over.
-   Whichever of those days we pick for one task, there's a day left for each of the others.
+6. Going by what the list shows alone, even on its last days, we can marry on the planned day, if
+   papers take as long as the office says. It says to apply for each paper in time, to do each task
+   within its dates and after the tasks that it names, and to give a notice only once their waits are
+   over. Whichever open day we pick for one task, there's one left for each of the others.
 7. We're never told to redo something that would still stand on that day.
 8. The list shows every wait that we must leave between its tasks, and none that we needn't.
 9. Whenever the list supposes the wait of a paper that we've yet to file, the report tells us so.
+10. No sooner day would do than the planned one, and no deadline could be later. A task's first and
+    last days are open days.
+11. The office's days, and how long papers take, never change whether a step stands, or whether an
+    office is refused for its waits.
 
 ## Other rules
 - A period counts its first day. A paper issued on 1 March and valid for 28 days is good through
@@ -45,14 +51,24 @@ There are none.
   paper that's issued on 31 January 2027 and valid for 1 month is good through 27 February.
 - An objection doesn't pause a waiting period or extend a paper. The list to redo is still given, with
   its waits, for use once the objection is lifted.
-- A headline that the waiting can't be over before some date says "with newly issued papers" just if
-  the list has a document or a certification with a wait, even if that wait isn't the one that sets
-  the date. A notice's wait doesn't count, and nor does that of a paper that isn't on the list.
-- A wait is shown in the unit that the office gave, as in `1 day`, `2 weeks` or `1 month`.
-- The list assumes that a paper can be had on any day, that a new copy is in the old one's language,
-  and that no expiry date printed on it comes before the ceremony. The office is open every day.
+- A headline that gives the next date that can be reached says "with newly issued papers" just if the
+  list has a document or a certification with a wait or with `takes`, even if that isn't what sets
+  the date. A notice's wait doesn't count, and nor does a paper that isn't on the list.
+- A wait or a `takes` is shown in the unit that the office gave, as in `1 day`, `2 weeks` or `1 month`.
+- The list assumes that a paper without `takes` can be had at once, that a new copy is in the old
+  one's language, and that no expiry date printed on it comes before the ceremony.
+- Waits, validity and `takes` run on through closed days, and an event that's dated on one counts. So
+  papers on file may allow a date that no list could have led to.
+- A paper can be applied for on any day from today, open or not. A certification can be applied for
+  on the day that its paper's task is done, or today if its paper has no task.
+- A task may be done on the day of the ceremony, if the office is open then.
+- A wanted date without ceremonies gets `no_ceremony` unless an objection blocks, even if no other
+  date can be reached.
+- `except` leaves out a closed date that's outside the possible dates, or on a weekday without
+  ceremonies.
 - An office is refused if one of its papers plainly can't outlast the waits that always follow it.
   It may be accepted where the periods are close and in months, as when a paper lasts 3 months and its
   notice waits 3, and it's accepted where a later wait has a `when`, `unless` or `unless_in`. A couple
-  whom that affects are told that no date leaves time for the waiting.
+  whom that affects are told that no date leaves time for the waiting. So are a couple for whom the
+  office's days, or the time that papers take, leave no date.
 - A step whose wait ends after the year 9999 may still show as standing, though no date is offered.
