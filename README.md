@@ -41,11 +41,11 @@ for that. In JSON, `after` has only names, so a notice waits for the `wait` of e
 Whichever of those days is picked for one task, there's a day left for each of the others. Running
 the command again after each task brings the dates up to date.
 
-**The input can't tell what a couple hold at home.** So the list, and a verdict that the waiting can't
-be over in time, suppose that each paper to be filed is newly issued. Where such a paper has a wait,
+**The input can't tell what a couple hold at home.** So the list, and a verdict that the wanted date
+is too soon, suppose that each paper to be filed is newly issued. Where such a paper has a wait,
 its `Wait` line says so, and so does that verdict's headline:
 
-    Not clear to marry on 2027-03-06: with newly issued papers, the waiting can't be over before 2027-12-03.
+    Not clear to marry on 2027-03-06: with newly issued papers, the next date that can be reached is 2027-12-03.
 
 One that was issued earlier may have done its waiting. File it first, and then run the command again,
 since it may also run out sooner or show an old detail. A paper that isn't on the list waits from the

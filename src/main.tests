@@ -72,7 +72,7 @@ test "only a couple who are clear get the exit code 0" with scenarios {
     early = run_banns(banns_read, "--on 2027-01-23")
     expect early.exit_code == 1
     expect early.stdout.lines()[0]
-      == "Not clear to marry on 2027-01-23: the waiting can't be over before 2027-01-24."
+      == "Not clear to marry on 2027-01-23: the next date that can be reached is 2027-01-24."
 
     unread = run_banns("")
     expect unread.exit_code == 1
@@ -234,7 +234,7 @@ test "a notice that's given again replaces the first, and its wait starts over" 
     notice_given("ana", "2027-03-01"),
   ]
   expected = """
-    Not clear to marry on 2027-03-06: the waiting can't be over before 2027-03-29.
+    Not clear to marry on 2027-03-06: the next date that can be reached is 2027-03-29.
     Possible dates: 2027-03-29 through 2028-01-04
 
     Steps on 2027-03-01:
@@ -254,7 +254,7 @@ test "a notice that's given again replaces the first, and its wait starts over" 
 test "a date that's put off for a paper's wait is said to suppose a new paper" with scenarios {
   events: List<Text> = [anas_passport, bens_passport]
   expected = """
-    Not clear to marry on 2027-03-06: with newly issued papers, the waiting can't be over before 2027-12-03.
+    Not clear to marry on 2027-03-06: with newly issued papers, the next date that can be reached is 2027-12-03.
     Possible dates: none
 
     Steps on 2027-01-09:
@@ -319,7 +319,7 @@ test "nothing is supposed of a notice's wait, or of the wait of a paper that's o
     with scenarios {
   events: List<Text> = [anas_passport, bens_decree("2027-01-04", issued: "2026-05-01")]
   expected = """
-    Not clear to marry on 2027-03-06: the waiting can't be over before 2027-03-25.
+    Not clear to marry on 2027-03-06: the next date that can be reached is 2027-03-25.
     Possible dates: none
 
     Steps on 2027-01-09:
@@ -392,7 +392,7 @@ test "a certification's wait supposes a new paper too" with scenarios {
     `{"type": "filed", "date": "2027-01-04", "document": "affidavit", "id": "A1", "issued": "2026-11-02"}`,
   ]
   expected = """
-    Not clear to marry on 2027-02-01: with newly issued papers, the waiting can't be over before 2027-02-10.
+    Not clear to marry on 2027-02-01: with newly issued papers, the next date that can be reached is 2027-02-10.
     Possible dates: none
 
     Steps on 2027-01-09:

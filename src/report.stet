@@ -47,7 +47,7 @@ fn headline(assessment: Assessment) -> Text {
       "Not clear to marry{on}: {assessment.to_do.size.with_noun("step", "steps")} to do."
     (:too_soon, some(planned)) => {
       caveat = if supposes_a_wait(assessment.to_do) { "with newly issued papers, " } else { "" }
-      "Not clear to marry{on}: {caveat}the waiting can't be over before {planned}."
+      "Not clear to marry{on}: {caveat}the next date that can be reached is {planned}."
     }
     (:too_soon, none) => "Not clear to marry{on}: no date leaves time for the waiting."
   }
