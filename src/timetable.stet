@@ -1,0 +1,50 @@
+// The days on which an office is open, and those on which it marries.
+import json { Json }
+import time { Date }
+import ./calendar { Day, End, end_of_calendar, first_day }
+
+pub table Weekday | short_name: Str {
+  monday          | "Mon"
+  tuesday         | "Tue"
+  wednesday       | "Wed"
+  thursday        | "Thu"
+  friday          | "Fri"
+  saturday        | "Sat"
+  sunday          | "Sun"
+}
+
+pub Weekday is Json {
+  fn written_as(self) -> Text { @short_name }
+}
+
+pub fn weekday_of(day: Day) -> Weekday {
+  Weekday.all[(day + 3).floor_mod(7)]  // Day 0 was a Thursday.
+}
+
+// Every day that falls on one of the weekdays, and isn't closed.
+pub data Days { weekdays: List<Weekday> = Weekday.all, closed: Set<Day> = Set() }
+
+// The weekdays are kept in order from Monday, and without repeats.
+pub fn Days.new(weekdays: [Weekday], closed: [Date]) -> Days {
+  Days {
+    weekdays: Weekday.all.filter(weekday => weekdays.has(weekday)),
+    closed: Set.of(closed.map(date => date.day_number())),
+  }
+}
+
+pub fn Days.has(self, day: Day) -> Bool { @weekdays.has(weekday_of(day)) and not @closed.has(day) }
+
+// Returns the first of these days from `start` on, or the end of the calendar if there's none.
+pub fn Days.first_from(self, start: End) -> End {
+  var day = start
+  while day < end_of_calendar and not @has(day) { day += 1 }
+  day
+}
+
+// Returns the last of these days through `deadline`, or the day before the calendar if there's
+// none.
+pub fn Days.last_through(self, deadline: Day) -> Int {
+  var day: Int = deadline
+  while day >= first_day and not @has(day) { day -= 1 }
+  day
+}
