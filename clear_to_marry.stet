@@ -9,6 +9,7 @@ import ./src/history
 import ./src/objections
 import ./src/office
 import ./src/steps
+import ./src/timetable
 
 // What an office requires.
 pub type Policy = office.Policy
@@ -19,8 +20,12 @@ pub type Period = calendar.Period
 pub type Count = calendar.Count
 pub type Unit = calendar.Unit
 pub type End = calendar.End
+pub type Weekday = timetable.Weekday
+pub type Weekdays = timetable.Weekdays
 pub type Office = office.Office
 pub type Rule = office.Rule
+pub type Timetable = timetable.Timetable
+pub type Days = timetable.Days
 pub type PolicyError = office.PolicyError
 pub type PolicyProblem = office.PolicyProblem
 

@@ -18,6 +18,7 @@ import ./steps {
   Base, Fault, Kind, Paper, Step, Steps, are_distinct, are_faults, are_issued_by,
   faultless_step_stands, faults_on, is_made_on, is_sound, stands,
 }
+import ./timetable { Timetable }
 import ./ways { Way, fallen_step_is_redone, has_same_terms }
 
 pub data Assessment {
@@ -37,6 +38,7 @@ pub Assessment is Json
 pub type Verdict =
   | clear
   | blocked      // An objection is unresolved.
+  | no_ceremony  // The office doesn't marry on the wanted date.
   | work_needed  // They may once `to_do` is done.
   | too_soon     // There isn't time for the waiting periods.
 
@@ -144,7 +146,7 @@ spec fn is_right_list(
 spec fn Assessment.has_right_advice(self, wanted: Date?) -> Bool {
   is_reachable = @planned is some(planned) and planned == (wanted else planned)
   match @verdict {
-    :blocked => true
+    :blocked | :no_ceremony => true
     :clear => is_reachable and @to_do.size == 0
     :work_needed => is_reachable and @to_do.size > 0
     :too_soon => not is_reachable
@@ -193,10 +195,16 @@ pub fn assess(office: Office, couple: Couple, today: Date, wanted: Date? = none)
   steps = replay(office, couple, today)
   proof days_in_order_are_harmless(Facts(office, couple), steps)
   proof unanswered_objection_blocks(Facts(office, couple))
-  judge(steps, couple, today, wanted)
+  judge(steps, office.timetable, couple, today, wanted)
 }
 
-fn judge(steps: Steps, couple: Couple, today: Date, wanted: Date?) -> Assessment {
+fn judge(
+  steps: Steps,
+  timetable: Timetable,
+  couple: Couple,
+  today: Date,
+  wanted: Date?,
+) -> Assessment {
   proved require are_distinct(steps), are_issued_by(steps, time.epoch_day(today))
   proved require today.day_number() <= (wanted else today).day_number()
 
@@ -205,11 +213,19 @@ fn judge(steps: Steps, couple: Couple, today: Date, wanted: Date?) -> Assessment
   claim result.has_right_advice(wanted)
 
   objections = open_objections(couple.history)
-  dates = if objections.is_empty() { open_dates(steps, today.day_number()) } else { none }
-  (planned, to_do) = plan_for(steps, today.day_number(), (wanted else today).day_number())
+  dates = if objections.is_empty() {
+    open_dates(steps, timetable.ceremonies, today.day_number())
+  } else {
+    none
+  }
+
+  (planned, to_do) =
+    plan_for(steps, timetable, today.day_number(), (wanted else today).day_number())
 
   verdict: Verdict = if not objections.is_empty() {
     :blocked
+  } else if wanted is some(date) and not timetable.ceremonies.has(date.day_number()) {
+    :no_ceremony
   } else if dates is some(open) and open.has(wanted else open.first) {
     :clear
   } else if planned is some(date) and date == (wanted else date) {
@@ -231,7 +247,7 @@ fn judge(steps: Steps, couple: Couple, today: Date, wanted: Date?) -> Assessment
 }
 
 // Returns the planned date and its list.
-fn plan_for(steps: Steps, today: Day, wanted: Day) -> (Date?, List<Task>) {
+fn plan_for(steps: Steps, timetable: Timetable, today: Day, wanted: Day) -> (Date?, List<Task>) {
   proved require are_distinct(steps), are_issued_by(steps, today)
 
   claim is_right_plan(result.0, result.1, steps, today, wanted)
@@ -245,7 +261,7 @@ fn plan_for(steps: Steps, today: Day, wanted: Day) -> (Date?, List<Task>) {
     }
   }
 
-  found = first_plan(steps, today, wanted)
+  found = first_plan(steps, timetable, today, wanted)
   prove every day: Day {
     if wanted <= day and is_in_order(steps, day) {
       found is some(plan) and plan.ceremony <= day and every fault in plan.faults { fault is none }

@@ -2,15 +2,24 @@
 import time { Date }
 import ./calendar { Day, End, end_of_calendar }
 import ./steps { Step, Steps, faults_on, is_sound }
+import ./timetable { Days, Weekday, weekday_of }
 
-// Every date from `first` through `last`, which is none if nothing ever expires.
-pub data Dates { first: Date, last: Date? }
+// Every date from `first` through `last` that falls on one of `weekdays`, and isn't in `except`.
+pub data Dates {
+  first: Date,
+  last: Date?,                      // It's none if nothing ever expires.
+  weekdays: List<Weekday>? = none,  // From Monday, or none for all seven.
+  except: List<Date>? = none,       // In order, or none if there are no such dates.
+}
 
 pub fn Dates.has(self, date: Date) -> Bool {
   claim result == @has_day(time.epoch_day(date))
 
   day = date.day_number()
-  @first.day_number() <= day and (if @last is some(last) { day <= last.day_number() } else { true })
+  @first.day_number() <= day
+    and (if @last is some(last) { day <= last.day_number() } else { true })
+    and (if @weekdays is some(weekdays) { weekdays.has(weekday_of(day)) } else { true })
+    and not (@except is some(closed) and closed.has(date))
 }
 
 pub spec fn Dates.has_day(self, day: Int) -> Bool {
@@ -27,8 +36,8 @@ pub spec fn has_waited(step: Step, day: Day) -> Bool {
   step.paper is some(paper) and step.exact_ready(paper.issued) <= day
 }
 
-// Returns the dates from today on that need nothing redone, or none if there are no such dates.
-pub fn open_dates(steps: Steps, today: Day) -> Dates? {
+// Returns the ceremony days from today on that need nothing redone, or none if there are none.
+pub fn open_dates(steps: Steps, ceremonies: Days, today: Day) -> Dates? {
   claim every day: Day {
     (result is some(dates) and dates.has_day(day)) == (today <= day and is_in_order(steps, day))
   }
@@ -50,8 +59,22 @@ pub fn open_dates(steps: Steps, today: Day) -> Dates? {
     end = min(end, step.lapses(paper))
   }
 
+  dates_within(ceremonies, first, end)
+}
+
+// Returns the ceremony days from `start` on that are before `end`.
+fn dates_within(ceremonies: Days, start: End, end: End) -> Dates? {
+  first = ceremonies.first_from(start)
   if first >= end { return none }
-  Dates { first: Date.from_day_number(first), last: last_date_before(end) }
+
+  stop: End = if end == end_of_calendar { end } else { ceremonies.last_through(end - 1) + 1 }
+  closed = ceremonies.closed_within(first, stop)
+  Dates {
+    first: Date.from_day_number(first),
+    last: last_date_before(stop),
+    weekdays: if ceremonies.has_every_weekday() { none } else { ceremonies.weekdays },
+    except: if closed.is_empty() { none } else { closed.map(day => Date.from_day_number(day)) },
+  }
 }
 
 // Returns the last date of a span that stops at `end`, or none if it runs to the calendar's end.

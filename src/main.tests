@@ -455,3 +455,32 @@ test "in JSON, a task has its wait last, and only if it has one" with scenarios 
       == not_clear(json.pretty(expected))
   })
 }
+
+fn banns_with(fields: Str) -> Text { "{banns.trim_suffix("}")}, {fields}}" }
+
+test "the possible dates give the weekdays unless they're all seven, and then any closed dates"
+    with scenarios {
+  closed = `"closed": ["2027-12-25", "2027-01-24", "2027-03-26"]`
+  (fields, dates) = each(
+    (`"ceremonies": ["Sun", "Sat", "Fri", "Thu", "Wed", "Tue", "Mon"]`, "2027-01-24 on"),
+    (`"ceremonies": ["Sat", "Mon", "Sat", "Mon", "Sat", "Mon", "Sat"]`, "2027-01-25 on (Mon, Sat)"),
+    (closed, "2027-01-25 on, except 2027-03-26, 2027-12-25"),
+    (`"ceremonies": ["Sat"], ` + closed, "2027-01-30 on (Sat), except 2027-12-25"),
+  )
+  with_tool(() => {
+    result = run_at(banns_with(fields), [banns_read], "--today 2027-01-09")
+    expect result.exit_code == 0
+    expect result.stdout.lines()[..2] == ["Clear to marry.", "Possible dates: from {dates}"]
+  })
+}
+
+test "a date without ceremonies is said to be one, even if no other can be reached" with scenarios {
+  on = each("2027-01-10", "2027-03-27", "9999-12-31")
+  office = banns_with(`"ceremonies": ["Sat"], "closed": ["2027-03-27"]`)
+  with_tool(() => {
+    result = run_at(office, [banns_read], "--today 2027-01-09 --on {on}")
+    expect result.exit_code == 1
+    expect result.stdout.lines()[0]
+      == "Not clear to marry on {on}: no ceremonies are held that day."
+  })
+}

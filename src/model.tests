@@ -2,12 +2,13 @@
 // through the days one by one, and calls nothing of the library's.
 import time { Date }
 import ./calendar { Period }
-import ./clearance { Assessment, Problem, StepName, Task, assess }
+import ./clearance { Assessment, Problem, StepName, Task, Verdict, assess }
 import ./helpers { date, period }
 import ./history { Certifying, Change, Couple, Decision, Event, Filing, Notice, Objection, Partner }
 import ./office { Name, Office, Policy, Requirement }
 import ./report { report }
-import ./sample_offices { Pick, Terms }
+import ./sample_offices { Habits, Pick, Terms }
+import ./timetable { Weekday }
 
 type Who = ana | ben
 data Need { rule: Size, who: Who? }
@@ -179,8 +180,14 @@ fn World.is_in_order(self, day: Date) -> Bool {
   @needs().all(need => @stands(need, day) and @has_waited(need, day))
 }
 
+fn World.falls_on(self, weekdays: [Weekday], day: Date) -> Bool {
+  weekdays.any(weekday => Int(weekday) + 1 == day.weekday()) and not @policy.closed.has(day)
+}
+
+fn World.marries_on(self, day: Date) -> Bool { @falls_on(@policy.ceremonies, day) }
+
 fn World.may_marry(self, day: Date) -> Bool {
-  day >= @today and not @blocking.has(true) and @is_in_order(day)
+  day >= @today and @marries_on(day) and not @blocking.has(true) and @is_in_order(day)
 }
 
 // Hands in a paper of any kind. A certification may be of any copy that was ever filed.
@@ -272,6 +279,7 @@ fn World.prepare(edit self, ceremony: Date, put_off: (Need, Date)? = none) -> Li
 }
 
 fn World.can_be_ready(self, ceremony: Date, put_off: (Need, Date)? = none) -> Bool {
+  if not @marries_on(ceremony) { return false }
   var trial = copy self
   _ = trial.prepare(ceremony, put_off)
   trial.is_in_order(ceremony)
@@ -343,11 +351,13 @@ fn World.certifiable(self) -> List<(Need, Size)> {
 
 type Actions = List<Action> where it.size <= 12
 
-// Many histories begin with everything in order, since few would get there by chance.
-fn world_after(terms: Terms, starts_ready: Bool, actions: Actions) -> World {
+// Many histories begin with everything in order, since few would get there by chance. The habits
+// come last, so the history may have done what no list could ask for.
+fn world_after(terms: Terms, habits: Habits?, starts_ready: Bool, actions: Actions) -> World {
   var world = World(terms.policy())
   if starts_ready { world.act(:prepare(35)) }
   for action in actions { world.act(action) }
+  if habits is some(kept) { kept.apply(edit world.policy, world.today) }
   world
 }
 
@@ -367,13 +377,22 @@ fn World.assessed(self, wanted: Date?) -> Assessment? {
   assess(office, Couple { partners, history: events }, @today, wanted)
 }
 
-// If there's no planned date, the model mustn't be able to get ready either, even given half a
-// year, which is longer than all the waits of any of these offices.
+// Returns the verdict that no paper could change, if there is one.
+fn World.obstacle(self, wanted: Date?) -> Verdict? {
+  if @blocking.has(true) { return :blocked }
+  if wanted is some(day) and not @marries_on(day) { :no_ceremony } else { none }
+}
+
+// If there's no planned date, the model mustn't be able to get ready either, on any day of the week
+// that's half a year on, which is longer than all the waits of any of these offices.
 fn World.planned(self, assessment: Assessment) -> Date? {
   if assessment.planned is none {
-    expect not @can_be_ready(later(assessment.wanted else @today, 183))
+    for days in 183..190 {
+      expect not @can_be_ready(later(assessment.wanted else @today, days))
+    }
+
     expect assessment.to_do == []
-    expect assessment.verdict == if @blocking.has(true) { :blocked } else { :too_soon }
+    expect assessment.verdict == (@obstacle(assessment.wanted) else :too_soon)
   }
 
   assessment.planned
@@ -381,24 +400,40 @@ fn World.planned(self, assessment: Assessment) -> Date? {
 
 test "the steps and the dates are the model's" (
   terms: Terms,
+  habits: Habits?,
   starts_ready: Bool,
   actions: Actions,
 ) {
-  world = world_after(terms, starts_ready, actions)
+  world = world_after(terms, habits, starts_ready, actions)
   assessment = world.assessed(none) else return
   expect assessment.steps.map(standing => (standing.step, standing.problem is none))
     == world.needs().map(need => (world.name(need), world.stands(need, world.today)))
   for day in later(world.today, -1).through(later(world.today, 125)) {
     expect (assessment.dates is some(dates) and dates.has(day)) == world.may_marry(day)
   }
+
+  dates = assessment.dates else return
+  expect world.may_marry(dates.first) and world.may_marry(dates.last else dates.first)
+
+  weekdays = Weekday.all.filter(weekday => world.policy.ceremonies.has(weekday))
+  expect dates.weekdays == if weekdays.size == 7 { none } else { some(weekdays) }
+
+  var closed = world.policy.closed.filter(day => {
+    dates.first <= day <= (dates.last else day) and weekdays.has(Weekday.all[day.weekday() - 1])
+  })
+
+  closed.sort()
+  closed.dedup()
+  expect dates.except == if closed.is_empty() { none } else { some(closed) }
 }
 
 test "a step that stands says when its wait is over, and its last valid day" (
   terms: Terms,
+  habits: Habits?,
   starts_ready: Bool,
   actions: Actions,
 ) {
-  world = world_after(terms, starts_ready, actions)
+  world = world_after(terms, habits, starts_ready, actions)
   assessment = world.assessed(none) else return
   for standing in assessment.steps {
     need = world.need_named(standing.step)
@@ -416,11 +451,12 @@ test "a step that stands says when its wait is over, and its last valid day" (
 
 test "each reason that's given is true" (
   terms: Terms,
+  habits: Habits?,
   starts_ready: Bool,
   actions: Actions,
   ahead: Days,
 ) {
-  world = world_after(terms, starts_ready, actions)
+  world = world_after(terms, habits, starts_ready, actions)
   assessment = world.assessed(later(world.today, ahead * 2)) else return
   for standing in assessment.steps {
     problem = standing.problem else continue
@@ -471,32 +507,30 @@ test "an office is only refused for a paper if no couple who need that paper cou
 
 test "the list has just what has to be redone, for the first date that can be reached" (
   terms: Terms,
+  habits: Habits?,
   starts_ready: Bool,
   actions: Actions,
   ahead: Days,
 ) {
-  world = world_after(terms, starts_ready, actions)
+  world = world_after(terms, habits, starts_ready, actions)
   wanted = later(world.today, ahead * 2)
   assessment = world.assessed(wanted) else return
   planned = world.planned(assessment) else return
 
   var prepared = copy world
   done = prepared.prepare(planned)
-  expect prepared.is_in_order(planned)
+  expect prepared.is_in_order(planned) and world.marries_on(planned)
   expect assessment.to_do.map(task => (task.step, task.from))
     == done.map(((need, day)) => (world.name(need), day))
 
-  for sooner in [
-    wanted,
-    later(wanted, time.days_between(wanted, planned) / 2),
-    later(planned, -1),
-  ] {
+  halfway = later(wanted, time.days_between(wanted, planned) / 2)
+  for sooner in later(planned, -7).through(planned) + [wanted, halfway] {
     if wanted <= sooner < planned { expect not world.can_be_ready(sooner) }
   }
 
   expect assessment.verdict
-    == if world.blocking.has(true) {
-      :blocked
+    == if world.obstacle(wanted) is some(verdict) {
+      verdict
     } else if world.may_marry(wanted) {
       :clear
     } else if planned == wanted {
@@ -508,11 +542,12 @@ test "the list has just what has to be redone, for the first date that can be re
 
 test "a task can be put off until its last day and no longer, and comes after what's redone for it" (
   terms: Terms,
+  habits: Habits?,
   starts_ready: Bool,
   actions: Actions,
   ahead: Days,
 ) {
-  world = world_after(terms, starts_ready, actions)
+  world = world_after(terms, habits, starts_ready, actions)
   assessment = world.assessed(later(world.today, ahead * 2)) else return
   planned = world.planned(assessment) else return
   for task in assessment.to_do {
@@ -613,12 +648,13 @@ fn World.follow(edit self, tasks: [Printed], pace: Pace) {
 
 test "a couple who follow the list, on any days that it allows, are clear on the planned date" (
   terms: Terms,
+  habits: Habits?,
   starts_ready: Bool,
   actions: Actions,
   ahead: Days,
   pace: Pace,
 ) {
-  var world = world_after(terms, starts_ready, actions)
+  var world = world_after(terms, habits, starts_ready, actions)
   assessment = world.assessed(later(world.today, ahead * 2)) else return
   planned = world.planned(assessment) else return
 
@@ -630,11 +666,12 @@ test "a couple who follow the list, on any days that it allows, are clear on the
 
 test "each wait that the list shows is just as long as the couple have to leave" (
   terms: Terms,
+  habits: Habits?,
   starts_ready: Bool,
   actions: Actions,
   ahead: Days,
 ) {
-  var world = world_after(terms, starts_ready, actions)
+  var world = world_after(terms, habits, starts_ready, actions)
   assessment = world.assessed(later(world.today, ahead * 2)) else return
   tasks = world.printed_list(assessment)
 
@@ -654,11 +691,12 @@ test "each wait that the list shows is just as long as the couple have to leave"
 
 test "no paper that a couple hold for a task can beat the plan, unless the report says so" (
   terms: Terms,
+  habits: Habits?,
   starts_ready: Bool,
   actions: Actions,
   ahead: Days,
 ) {
-  var world = world_after(terms, starts_ready, actions)
+  var world = world_after(terms, habits, starts_ready, actions)
   assessment = world.assessed(later(world.today, ahead / 2)) else return
   planned = world.planned(assessment) else return
   headline = report(assessment).lines()[0]

@@ -1,7 +1,9 @@
 // What a marriage office requires, checked once so that it can judge any number of couples.
 import json { Json }
+import time { Date }
 import ./calendar { Period }
 import ./steps { Kind }
+import ./timetable { Days, Timetable, Weekday, Weekdays }
 
 pub type Name = Text where not it.is_blank(), "can't be blank"
 
@@ -10,6 +12,8 @@ pub data Policy {
   // What it asks of each partner, and the possible answers. An empty list allows any.
   details: Map<Text, List<Text>> = Map(),
   requirements: List<Requirement>,
+  ceremonies: Weekdays = Weekday.all,  // When it marries.
+  closed: List<Date> = [],             // It does nothing on these dates.
 }
 
 pub Policy is Json
@@ -60,6 +64,7 @@ pub type Office {
   pub readonly details: Map<Text, List<Text>>,
   pub readonly rules: List<Rule>,
   pub readonly positions: Map<Text, Size>,
+  pub readonly timetable: Timetable,
 }
   claim every name, at in @positions { at < @rules.size and @rules[at].requirement.name == name }
   claim every at, rule in @rules { @positions.get(rule.requirement.name) == at }
@@ -130,7 +135,8 @@ pub fn Office.new(policy: Policy) -> Office fails PolicyError {
     identical(result.rules.map(rule => rule.requirement), policy.requirements)
   }
 
-  var office = Office { details: policy.details, rules: [], positions: Map() }
+  timetable = Timetable { ceremonies: Days(policy.ceremonies, policy.closed) }
+  var office = Office { details: policy.details, rules: [], positions: Map(), timetable }
   for requirement in policy.requirements {
     office.add(requirement) catch problem {
       fail PolicyError { requirement: requirement.name, problem }

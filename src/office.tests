@@ -51,6 +51,20 @@ test "a field that would be ignored or misread is refused" {
   expect refusal([passport, misfit.requirement]).contains(misfit.message)
 }
 
+fn refusal_of_field(field: Str) -> Text {
+  _ = json.decode_strict<Policy>("\{\"requirements\": [], {field}}") catch e { return "{e}" }
+  "accepted"
+}
+
+test "an office's days have to be weekdays and dates, and a refusal names the field" {
+  field = "ceremonies"
+  expect refusal_of_field("\"{field}\": []") == "\"{field}\": needs at least one weekday"
+  unknown = each("Sat ", "sat", "Saturday", "saturday", "")
+  expect refusal_of_field("\"{field}\": [\"Fri\", \"{unknown}\"]").starts_with("\"{field}[1]\": ")
+  expect refusal_of_field(`"closed": ["2027-02-30"]`).starts_with(`"closed[0]": must be a date`)
+  expect refusal_of_field(`"closed": []`) == "accepted"
+}
+
 test "a requirement can only name the office's details and their values" {
   expect refusal([`{"type": "document", "name": "a", "shows": ["nmae"]}`])
     == `requirement "a": "nmae" isn't one of the office's details`

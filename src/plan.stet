@@ -5,6 +5,7 @@ import ./calendar {
   Day, End, cycle, end_of_calendar, first_day, periods_repeat, starting_later_never_ends_sooner,
 }
 import ./steps { Base, Fault, Paper, Step, Steps, are_faults, are_issued_by, faults_on }
+import ./timetable { Timetable }
 import ./ways { Way, fallen_step_is_redone, has_same_terms }
 
 // It has one item for each step in each list.
@@ -99,9 +100,9 @@ pub spec fn is_hopeless(steps: [Step], today: Day, wanted: Day) -> Bool {
   every way: Way { not way.works(steps, today) or way.ceremony < wanted }
 }
 
-// Returns the plan for the first day, from `wanted` on, that leaves time for all that it needs, or
-// none if the calendar has no such day.
-pub fn first_plan(steps: Steps, today: Day, wanted: Day) -> Plan? {
+// Returns the plan for the first ceremony day, from `wanted` on, that leaves time for all that it
+// needs, or none if the calendar has no such day.
+pub fn first_plan(steps: Steps, timetable: Timetable, today: Day, wanted: Day) -> Plan? {
   proved require are_issued_by(steps, today)
 
   claim if result is some(plan) { plan.ceremony >= wanted and plan.works(steps, today) }
@@ -116,12 +117,12 @@ pub fn first_plan(steps: Steps, today: Day, wanted: Day) -> Plan? {
   // Steps that can be done for some date can be done afresh for the same date 400 years later. So a
   // search of the calendar's last 400 years shows whether it's worth searching the rest.
   blank = without_papers(steps)
-  if search(blank, first_day, end_of_calendar - cycle) is none {
+  if search(blank, timetable.never_closed(), first_day, end_of_calendar - cycle) is none {
     proof hopeless_in_last_cycle(steps, blank, today, wanted)
     return none
   }
 
-  search(steps, today, wanted)
+  search(steps, timetable, today, wanted)
 }
 
 fn without_papers(steps: Steps) -> Steps {
@@ -135,7 +136,7 @@ fn without_papers(steps: Steps) -> Steps {
 }
 
 // It may go on to the end of the calendar, a day at a time.
-fn search(steps: Steps, today: Day, wanted: Day) -> Plan? {
+fn search(steps: Steps, timetable: Timetable, today: Day, wanted: Day) -> Plan? {
   proved require are_issued_by(steps, today)
 
   claim if result is some(plan) {
@@ -146,7 +147,7 @@ fn search(steps: Steps, today: Day, wanted: Day) -> Plan? {
 
   claim terminates
 
-  var ceremony = wanted
+  var ceremony = try Day.of(timetable.ceremonies.first_from(wanted))
   loop {
     decreases end_of_calendar - ceremony
 
@@ -164,7 +165,7 @@ fn search(steps: Steps, today: Day, wanted: Day) -> Plan? {
       waits_end_no_sooner(steps, earliest, today, way)
     }
 
-    ready = try Day.of(soonest)
+    ready = try Day.of(timetable.ceremonies.first_from(soonest))
     if ready == ceremony {
       plan = Plan { ceremony, faults, latest: latest_days(steps, earliest, ceremony), earliest }
       proof every_way_is_covered(plan, steps, today)

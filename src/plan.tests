@@ -3,8 +3,13 @@ import ./helpers { chain, day, period }
 import ./steps { Base }
 
 // Describes the ceremony, and each step that's to be redone.
-fn planned(steps: Steps, today: Str, wanted: Str) -> List<Text> {
-  plan = first_plan(steps, day(today), day(wanted)) else return []
+fn planned(
+  steps: Steps,
+  today: Str,
+  wanted: Str,
+  timetable: Timetable = Timetable {},
+) -> List<Text> {
+  plan = first_plan(steps, timetable, day(today), day(wanted)) else return []
   var lines: List<Text> = ["{Date.from_day_number(plan.ceremony)}"]
   for at, step in steps {
     if plan.faults[at] is none { continue }

@@ -43,6 +43,7 @@ fn headline(assessment: Assessment) -> Text {
   match (assessment.verdict, assessment.planned) {
     (:clear, _) => "Clear to marry{on}."
     (:blocked, _) => "Not clear to marry{on}: an objection is unresolved."
+    (:no_ceremony, _) => "Not clear to marry{on}: no ceremonies are held that day."
     (:work_needed, _) =>
       "Not clear to marry{on}: {assessment.to_do.size.with_noun("step", "steps")} to do."
     (:too_soon, some(planned)) => {
@@ -60,7 +61,18 @@ fn supposes_a_wait(to_do: [Task]) -> Bool {
 
 fn dates_text(dates: Dates?) -> Text {
   open = dates else return "none"
-  if open.last is some(last) { "{open.first} through {last}" } else { "from {open.first} on" }
+  var text = if open.last is some(last) {
+    "{open.first} through {last}"
+  } else {
+    "from {open.first} on"
+  }
+
+  if open.weekdays is some(weekdays) {
+    text += " ({weekdays.map(weekday => weekday.short_name).join(", ")})"
+  }
+
+  if open.except is some(closed) { text += ", except {closed.map(date => "{date}").join(", ")}" }
+  text
 }
 
 fn objection_text(objection: OpenObjection) -> Text {

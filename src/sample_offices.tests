@@ -1,6 +1,8 @@
 // The offices that the model is tried on.
+import time { Date }
 import ./calendar { Period }
 import ./office { Policy, Requirement }
+import ./timetable { Weekday, Weekdays }
 
 // Chooses an item of a list, counting round and round.
 pub type Pick = Int where 0 <= it < 60
@@ -38,6 +40,33 @@ pub fn Terms.policy(self) -> Policy {
   }
 
   Policy { details, requirements }
+}
+
+// An office's weekdays.
+pub type Week = every_day | only(Weekday) | several(Weekday, others: [Bool; 7])
+
+// Some days in a row on which an office is shut, which start so many days from today.
+pub data Closure { start: Pick, length: Pick }
+
+// The days that an office keeps.
+pub data Habits { ceremonies: Week, closures: [Closure; 4] }
+
+pub fn Habits.apply(self, edit policy: Policy, today: Date) {
+  policy.ceremonies = @ceremonies.weekdays()
+  for at, closure in @closures {
+    for day in 0..closure.length % 12 {
+      date = today.plus_days(closure.start * (at + 1) + day) else panic("the tests stay in range")
+      policy.closed.push(date)
+    }
+  }
+}
+
+fn Week.weekdays(self) -> Weekdays {
+  match self {
+    :every_day => Weekday.all
+    :only(weekday) => [weekday]
+    :several(weekday, others) => Weekday.all.filter(other => others[Int(other)]) + [weekday]
+  }
 }
 
 fn Validity.period(self) -> Period? {

@@ -17,8 +17,16 @@ pub Weekday is Json {
   fn written_as(self) -> Text { @short_name }
 }
 
+pub type Weekdays = List<Weekday> where not it.is_empty(), "needs at least one weekday"
+
 pub fn weekday_of(day: Day) -> Weekday {
   Weekday.all[(day + 3).floor_mod(7)]  // Day 0 was a Thursday.
+}
+
+pub data Timetable { ceremonies: Days = Days {} }
+
+pub fn Timetable.never_closed(self) -> Timetable {
+  Timetable { ceremonies: Days { weekdays: @ceremonies.weekdays } }
 }
 
 // Every day that falls on one of the weekdays, and isn't closed.
@@ -33,6 +41,13 @@ pub fn Days.new(weekdays: [Weekday], closed: [Date]) -> Days {
 }
 
 pub fn Days.has(self, day: Day) -> Bool { @weekdays.has(weekday_of(day)) and not @closed.has(day) }
+
+pub fn Days.has_every_weekday(self) -> Bool { Weekday.all.all(weekday => @weekdays.has(weekday)) }
+
+// Returns the closed days from `start` on, and before `end`, that fall on one of the weekdays.
+pub fn Days.closed_within(self, start: End, end: End) -> List<Day> {
+  @closed.keys().filter(day => start <= day < end and @weekdays.has(weekday_of(day))).sorted()
+}
 
 // Returns the first of these days from `start` on, or the end of the calendar if there's none.
 pub fn Days.first_from(self, start: End) -> End {
