@@ -114,29 +114,43 @@ pub fn first_plan(steps: Steps, timetable: Timetable, today: Day, wanted: Day) -
 
   claim terminates
 
-  // Steps that can be done for some date can be done afresh for the same date 400 years later. So a
-  // search of the calendar's last 400 years shows whether it's worth searching the rest.
-  blank = without_papers(steps)
-  if search(blank, timetable.never_closed(), first_day, end_of_calendar - cycle) is none {
-    proof hopeless_in_last_cycle(steps, blank, today, wanted)
-    return none
+  // Steps that have fallen stay fallen. If they can never be redone in time, only a sooner day is
+  // worth looking for. That one may need a paper on file, which couldn't be had in the same way
+  // now.
+  horizon = last_lapse(steps, wanted)
+  is_open_ended = can_ever_redo(steps, faults_on(steps, horizon), timetable, today)
+  search(steps, timetable, today, wanted, if is_open_ended { end_of_calendar } else { horizon })
+}
+
+// Returns the last day on which a paper on file runs out, in the 400 years from `wanted`, or
+// `wanted` if there's none. Any day would lead to the same plan, and this one leads to it soon.
+fn last_lapse(steps: [Step], wanted: Day) -> Day {
+  var last = wanted
+  for step in steps {
+    paper = step.paper else continue
+    lapse = Day.of(step.lapses(paper)) else continue
+    if last < lapse < wanted + cycle { last = lapse }
   }
 
-  search(steps, timetable, today, wanted)
+  last
 }
 
-fn without_papers(steps: Steps) -> Steps {
-  claim are_blank(result, steps)
-
-  steps.map(step => Step {
-    ..step,
-    paper: none,
-    bases: step.bases.map(base => Base { step: base.step }),
-  })
+// False if the steps that have a fault can't be redone for any date. If they can for one, they can
+// for the same date 400 years later, which has the same weekday, unless a closed date is in the
+// way. So it's enough to search the calendar's last 400 years, with nothing closed.
+fn can_ever_redo(steps: Steps, faults: [Fault?], timetable: Timetable, today: Day) -> Bool {
+  weekly = timetable.never_closed()
+  var ceremony: Day = end_of_calendar - cycle
+  loop {
+    earliest = earliest_days(steps, faults, today, ceremony) else return false
+    ready = next_ceremony(steps, weekly, earliest, ceremony) else return false
+    if ready == ceremony { return true }
+    ceremony = ready
+  }
 }
 
-// It may go on to the end of the calendar, a day at a time.
-fn search(steps: Steps, timetable: Timetable, today: Day, wanted: Day) -> Plan? {
+// Looks for a ceremony before `end`. It may go all the way there, a day at a time.
+fn search(steps: Steps, timetable: Timetable, today: Day, wanted: Day, end: End) -> Plan? {
   proved require are_issued_by(steps, today)
 
   claim if result is some(plan) {
@@ -147,8 +161,8 @@ fn search(steps: Steps, timetable: Timetable, today: Day, wanted: Day) -> Plan? 
 
   claim terminates
 
-  var ceremony = try Day.of(timetable.ceremonies.first_from(wanted))
-  loop {
+  var ceremony = wanted
+  while ceremony < end {
     decreases end_of_calendar - ceremony
 
     // No day that has been passed over would have done.
@@ -158,14 +172,7 @@ fn search(steps: Steps, timetable: Timetable, today: Day, wanted: Day) -> Plan? 
 
     faults = faults_on(steps, ceremony)
     earliest = try earliest_days(steps, faults, today, ceremony)
-    soonest = all_ready(steps, earliest, ceremony)
-    prove every way: Way {
-      if way.works(steps, today) and ceremony <= way.ceremony { soonest <= way.ceremony }
-    } by {
-      waits_end_no_sooner(steps, earliest, today, way)
-    }
-
-    ready = try Day.of(timetable.ceremonies.first_from(soonest))
+    ready = try next_ceremony(steps, timetable, earliest, ceremony)
     if ready == ceremony {
       plan = Plan { ceremony, faults, latest: latest_days(steps, earliest, ceremony), earliest }
       proof every_way_is_covered(plan, steps, today)
@@ -176,6 +183,8 @@ fn search(steps: Steps, timetable: Timetable, today: Day, wanted: Day) -> Plan? 
     // But more may have expired by then.
     ceremony = ready
   }
+
+  none
 }
 
 // Returns none if a step would have to wait beyond the calendar.
@@ -262,6 +271,11 @@ fn earliest_redo(steps: [Step], step: Step, days: [Day], today: Day, ceremony: D
   }
 
   day
+}
+
+// Returns the first ceremony day, from `start` on, by which every wait is complete.
+fn next_ceremony(steps: [Step], timetable: Timetable, days: [Day], start: Day) -> Day? {
+  Day.of(timetable.ceremonies.first_from(all_ready(steps, days, start)))
 }
 
 // Returns the first day, from `ceremony` on, by which every wait is complete.

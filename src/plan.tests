@@ -108,3 +108,15 @@ test "so are two waits that can each be met, but never in the same month" {
 test "a wait that can only be met around a year such as 2100 is still planned for" {
   expect planned_among_others(paper_and_notice("1461 days", "4 years"))[0] == "2100-02-28"
 }
+
+test "a paper on file is no reason to search for longer than it lasts" {
+  var steps = paper_and_notice("3 months", "3 months")
+  steps[0].paper = Paper { serial: 0, issued: day("2027-01-04") }
+  steps.push(Step {
+    name: "passport",
+    kind: :document,
+    paper: Paper { serial: 1, issued: day("2027-01-04"), expires: day("9000-01-01") },
+  })
+
+  expect planned_among_others(steps) == []
+}
