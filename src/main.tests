@@ -484,3 +484,25 @@ test "a date without ceremonies is said to be one, even if no other can be reach
       == "Not clear to marry on {on}: no ceremonies are held that day."
   })
 }
+
+const weekday_office = `"open": ["Mon", "Tue", "Wed", "Thu", "Fri"], "ceremonies": ["Sat"]`
+
+test "an office isn't refused for its days, even if they leave no date" with scenarios {
+  office = "\{{weekday_office}, "
+    + `"requirements": [`
+    + `{"type": "document", "name": "certificate", "joint": true, "valid_for": "29 days"}, `
+    + `{"type": "notice", "name": "notice", "joint": true, "wait": "28 days", `
+    + `"relies_on": ["certificate"]}]}`
+  expected = """
+    Not clear to marry: no date leaves time for the waiting.
+    Possible dates: none
+
+    Steps on 2027-01-09:
+      certificate  not on file
+      notice       not on file
+    """
+
+  with_tool(() => {
+    expect run_at(office, [], "--today 2027-01-09") == not_clear(expected)
+  })
+}

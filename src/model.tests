@@ -184,6 +184,7 @@ fn World.falls_on(self, weekdays: [Weekday], day: Date) -> Bool {
   weekdays.any(weekday => Int(weekday) + 1 == day.weekday()) and not @policy.closed.has(day)
 }
 
+fn World.is_open(self, day: Date) -> Bool { @falls_on(@policy.open, day) }
 fn World.marries_on(self, day: Date) -> Bool { @falls_on(@policy.ceremonies, day) }
 
 fn World.may_marry(self, day: Date) -> Bool {
@@ -255,12 +256,14 @@ fn World.change(edit self, named: Who?, detail: Name, to: Text) {
   }
 }
 
-// Goes through the days up to the ceremony, and does each step on the first day from which it would
-// stand then. Returns the steps in the order they were done. `put_off` holds one back until a day.
+// Goes through the days up to the ceremony, and does each step on the first open day from which it
+// would stand then. Returns the steps in the order they were done. `put_off` holds one back until a
+// day.
 fn World.prepare(edit self, ceremony: Date, put_off: (Need, Date)? = none) -> List<(Need, Date)> {
   var done = List<(Need, Date)>()
   var missing = @needs().filter(need => not @stands(need, ceremony))
   for day in @today.through(ceremony) {
+    if not @is_open(day) { continue }
     for need in copy missing {
       if put_off is some((late, until)) and need == late and day < until { continue }
       if @has_run_out(need, day, ceremony) { continue }
@@ -552,6 +555,7 @@ test "a task can be put off until its last day and no longer, and comes after wh
   planned = world.planned(assessment) else return
   for task in assessment.to_do {
     need = world.need_named(task.step)
+    expect world.is_open(task.from) and world.is_open(task.by)
     expect world.can_be_ready(planned, (need, task.by))
     expect not world.can_be_ready(planned, (need, later(task.by, 1)))
 
@@ -564,12 +568,12 @@ test "a task can be put off until its last day and no longer, and comes after wh
 
 type Pace = first_days | last_days | mixed([Days; 12])
 
-// Chooses the day of the task at this position, from `first` through `last`.
-fn Pace.day(self, at: Size, first: Date, last: Date) -> Date {
+// Chooses one of the days for the task at this position.
+fn Pace.day(self, at: Size, days: [Date]) -> Date {
   match self {
-    :first_days => first
-    :last_days => last
-    :mixed(parts) => later(first, time.days_between(first, last) * parts[at] / 70)
+    :first_days => days[0]
+    :last_days => days[days.size - 1]
+    :mixed(parts) => days[(days.size - 1) * parts[at] / 70]
   }
 }
 
@@ -626,7 +630,7 @@ fn day_after(wait: Period?, start: Date) -> Date {
   day
 }
 
-// Does the tasks, going by nothing but what's printed of them.
+// Does the tasks, going by nothing but what's printed of them and whether the office is open.
 fn World.follow(edit self, tasks: [Printed], pace: Pace) {
   var days = Map<Need, Date>()
   for at, task in tasks {
@@ -637,7 +641,7 @@ fn World.follow(edit self, tasks: [Printed], pace: Pace) {
     }
 
     expect first <= task.by
-    days[task.need] = pace.day(at, first, task.by)
+    days[task.need] = pace.day(at, first.through(task.by).filter(day => @is_open(day)))
   }
 
   for task in tasks.sorted_by(task => days[task.need]) {

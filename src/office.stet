@@ -12,7 +12,8 @@ pub data Policy {
   // What it asks of each partner, and the possible answers. An empty list allows any.
   details: Map<Text, List<Text>> = Map(),
   requirements: List<Requirement>,
-  ceremonies: Weekdays = Weekday.all,  // When it marries.
+  open: Weekdays = Weekday.all,        // When papers are filed and notices given.
+  ceremonies: Weekdays = Weekday.all,  // When it marries, whether or not it's open.
   closed: List<Date> = [],             // It does nothing on these dates.
 }
 
@@ -135,7 +136,11 @@ pub fn Office.new(policy: Policy) -> Office fails PolicyError {
     identical(result.rules.map(rule => rule.requirement), policy.requirements)
   }
 
-  timetable = Timetable { ceremonies: Days(policy.ceremonies, policy.closed) }
+  timetable = Timetable {
+    open: Days(policy.open, policy.closed),
+    ceremonies: Days(policy.ceremonies, policy.closed),
+  }
+
   var office = Office { details: policy.details, rules: [], positions: Map(), timetable }
   for requirement in policy.requirements {
     office.add(requirement) catch problem {

@@ -57,7 +57,7 @@ fn refusal_of_field(field: Str) -> Text {
 }
 
 test "an office's days have to be weekdays and dates, and a refusal names the field" {
-  field = "ceremonies"
+  field = each("open", "ceremonies")
   expect refusal_of_field("\"{field}\": []") == "\"{field}\": needs at least one weekday"
   unknown = each("Sat ", "sat", "Saturday", "saturday", "")
   expect refusal_of_field("\"{field}\": [\"Fri\", \"{unknown}\"]").starts_with("\"{field}[1]\": ")

@@ -5,7 +5,7 @@ import ./calendar {
   Day, End, cycle, end_of_calendar, first_day, periods_repeat, starting_later_never_ends_sooner,
 }
 import ./steps { Base, Fault, Paper, Step, Steps, are_faults, are_issued_by, faults_on }
-import ./timetable { Timetable }
+import ./timetable { Days, Timetable }
 import ./ways { Way, fallen_step_is_redone, has_same_terms }
 
 // It has one item for each step in each list.
@@ -142,7 +142,7 @@ fn can_ever_redo(steps: Steps, faults: [Fault?], timetable: Timetable, today: Da
   weekly = timetable.never_closed()
   var ceremony: Day = end_of_calendar - cycle
   loop {
-    earliest = earliest_days(steps, faults, today, ceremony) else return false
+    earliest = earliest_days(steps, faults, weekly, today, ceremony) else return false
     ready = next_ceremony(steps, weekly, earliest, ceremony) else return false
     if ready == ceremony { return true }
     ceremony = ready
@@ -171,10 +171,11 @@ fn search(steps: Steps, timetable: Timetable, today: Day, wanted: Day, end: End)
     }
 
     faults = faults_on(steps, ceremony)
-    earliest = try earliest_days(steps, faults, today, ceremony)
+    earliest = try earliest_days(steps, faults, timetable, today, ceremony)
     ready = try next_ceremony(steps, timetable, earliest, ceremony)
     if ready == ceremony {
-      plan = Plan { ceremony, faults, latest: latest_days(steps, earliest, ceremony), earliest }
+      latest = latest_days(steps, faults, timetable.open, earliest, ceremony)
+      plan = Plan { ceremony, faults, earliest, latest }
       proof every_way_is_covered(plan, steps, today)
       return plan
     }
@@ -188,7 +189,13 @@ fn search(steps: Steps, timetable: Timetable, today: Day, wanted: Day, end: End)
 }
 
 // Returns none if a step would have to wait beyond the calendar.
-fn earliest_days(steps: Steps, faults: [Fault?], today: Day, ceremony: Day) -> List<Day>? {
+fn earliest_days(
+  steps: Steps,
+  faults: [Fault?],
+  timetable: Timetable,
+  today: Day,
+  ceremony: Day,
+) -> List<Day>? {
   proved require faults.size == steps.size, are_faults(steps, ceremony, faults)
   proved require are_issued_by(steps, today)
 
@@ -214,7 +221,7 @@ fn earliest_days(steps: Steps, faults: [Fault?], today: Day, ceremony: Day) -> L
     day: End = if faults[at] is none and step.paper is some(paper) {
       paper.issued
     } else {
-      earliest_redo(steps, step, days, today, ceremony)
+      timetable.open.first_from(earliest_redo(steps, step, days, today, ceremony))
     }
 
     prove every way: Way {
@@ -292,7 +299,13 @@ fn all_ready(steps: [Step], days: [Day], ceremony: Day) -> End {
 }
 
 // Works back from the ceremony, so each step's last day is settled before its bases' are.
-fn latest_days(steps: Steps, earliest: [Day], ceremony: Day) -> List<Day> {
+fn latest_days(
+  steps: Steps,
+  faults: [Fault?],
+  open: Days,
+  earliest: [Day],
+  ceremony: Day,
+) -> List<Day> {
   proved require is_schedule(steps, earliest, ceremony)
 
   claim is_schedule(steps, result, ceremony)
@@ -304,6 +317,10 @@ fn latest_days(steps: Steps, earliest: [Day], ceremony: Day) -> List<Day> {
     invariant are_between(steps, earliest, days, ceremony) and are_settled(steps, days, at)
     invariant are_latest(steps, days, ceremony)
 
+    // A step that stands was done when it was, whether or not the office was open.
+    if faults[at] is none { continue }
+
+    days[at] = open.last_through(days[at])
     for index, base in step.bases {
       invariant are_between(steps, earliest, days, ceremony) and are_settled(steps, days, at + 1)
       invariant are_latest(steps, days, ceremony)

@@ -1,6 +1,7 @@
 import time { Date }
-import ./helpers { chain, day, period }
+import ./helpers { chain, date, day, period }
 import ./steps { Base }
+import ./timetable { Weekday }
 
 // Describes the ceremony, and each step that's to be redone.
 fn planned(
@@ -83,9 +84,9 @@ fn paper_and_notice(valid_for: Str, wait: Str, at: Size = 0) -> List<Step> {
 
 // Adds a real office's worth of other papers. With those, a search of the whole calendar runs into
 // the limit on a test's work.
-fn planned_among_others(steps: [Step]) -> List<Text> {
+fn planned_among_others(steps: [Step], timetable: Timetable = Timetable {}) -> List<Text> {
   others = List.filled(12, Step { name: "other", kind: :document, valid_for: period("6 months") })
-  planned(steps + others, "2027-01-09", "2027-01-09")
+  planned(steps + others, "2027-01-09", "2027-01-09", timetable)
 }
 
 test "waits that no date leaves time for are soon given up on, whatever their units" {
@@ -119,4 +120,41 @@ test "a paper on file is no reason to search for longer than it lasts" {
   })
 
   expect planned_among_others(steps) == []
+}
+
+// It's open from Monday to Friday, and marries on Saturdays.
+fn weekday_office(closed: [Date] = []) -> Timetable {
+  Timetable { open: Days(Weekday.all[..5], closed), ceremonies: Days([:saturday], closed) }
+}
+
+test "each task's first and last days are open days, all the way back through the chain" {
+  var steps = chain()
+  steps[1].wait = period("2 days")
+  closed = [date("2027-03-01"), date("2027-06-11"), date("2027-06-08")]
+  expect planned(steps, "2027-03-01", "2027-07-10", weekday_office(closed)) == [
+    "2027-07-10",
+    "birth certificate 2027-03-02 2027-06-07",
+    "translation 2027-03-02 2027-06-07",
+    "notice 2027-03-04 2027-06-10",
+  ]
+}
+
+test "an office whose days leave no time for the waiting is soon given up on" {
+  expect planned_among_others(paper_and_notice("29 days", "28 days"), weekday_office()) == []
+}
+
+test "what was done on a day when the office was shut counts, though it can't be done again" {
+  var steps = paper_and_notice("29 days", "28 days")
+  steps[0].paper = Paper { serial: 0, issued: day("2027-01-09") }
+  steps[1].paper = Paper { serial: 1, issued: day("2027-01-09") }
+  steps[1].bases[0].made_on = 0
+  steps.push(Step { name: "fee", kind: :document })
+  expect planned(steps, "2027-01-09", "2027-01-09", weekday_office())
+    == ["2027-02-06", "fee 2027-01-11 2027-02-05"]
+  expect planned(steps, "2027-01-09", "2027-02-07", weekday_office()) == []
+}
+
+test "an office that's closed for the calendar's last 400 years still marries before then" {
+  closed = date("9600-01-01").through(date("9999-12-31"))
+  expect planned(chain(), "2027-03-01", "2027-07-10", weekday_office(closed))[0] == "2027-07-10"
 }

@@ -49,9 +49,10 @@ pub type Week = every_day | only(Weekday) | several(Weekday, others: [Bool; 7])
 pub data Closure { start: Pick, length: Pick }
 
 // The days that an office keeps.
-pub data Habits { ceremonies: Week, closures: [Closure; 4] }
+pub data Habits { open: Week, ceremonies: Week, closures: [Closure; 4] }
 
 pub fn Habits.apply(self, edit policy: Policy, today: Date) {
+  policy.open = @open.weekdays()
   policy.ceremonies = @ceremonies.weekdays()
   for at, closure in @closures {
     for day in 0..closure.length % 12 {

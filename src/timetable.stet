@@ -23,10 +23,13 @@ pub fn weekday_of(day: Day) -> Weekday {
   Weekday.all[(day + 3).floor_mod(7)]  // Day 0 was a Thursday.
 }
 
-pub data Timetable { ceremonies: Days = Days {} }
+pub data Timetable { open: Days = Days {}, ceremonies: Days = Days {} }
 
 pub fn Timetable.never_closed(self) -> Timetable {
-  Timetable { ceremonies: Days { weekdays: @ceremonies.weekdays } }
+  Timetable {
+    open: Days { weekdays: @open.weekdays },
+    ceremonies: Days { weekdays: @ceremonies.weekdays },
+  }
 }
 
 // Every day that falls on one of the weekdays, and isn't closed.
