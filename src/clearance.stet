@@ -40,7 +40,7 @@ pub type Verdict =
   | blocked      // An objection is unresolved.
   | no_ceremony  // The office doesn't marry on the wanted date.
   | work_needed  // They may once `to_do` is done.
-  | too_soon     // There isn't time for the waiting periods.
+  | too_soon     // There isn't time to get the papers and do the waiting.
 
 pub data StepName { name: Text, partner: Text? }
 
@@ -54,7 +54,8 @@ pub data Standing {
 
 // A step to do, or to do again, on a day from `from` through `by`, and after those in `after`. A
 // notice also has to let their waiting periods run, so it may not be possible as soon as `from`
-// if they're done late. If they're done by their own last days, it's always possible on `by`.
+// if they're done late. Nor may a certification that takes time, which can't be applied for until
+// they're done. If they're done by their own last days, it's always possible on `by`.
 pub data Task {
   step: StepName,
   kind: Kind,
@@ -62,6 +63,9 @@ pub data Task {
   from: Date,
   by: Date,
   after: List<StepName>,
+  takes: Period? = none,  // From applying for its paper to having it.
+  // If it has `takes`, the last day to apply that brings the paper by `by`.
+  apply_by: Date? = none,
   wait: Period? = none,  // From the day on which its paper is issued, or its notice is given.
 }
 
@@ -351,6 +355,8 @@ fn task_of(steps: Steps, plan: Plan, at: Size) -> Task {
     from: Date.from_day_number(plan.earliest[at]),
     by: Date.from_day_number(plan.latest[at]),
     after: redone_bases.map(base => name_of(steps[base.step])),
+    takes: step.takes,
+    apply_by: step.takes.map(period => Date.from_day_number(period.last_start(plan.latest[at]))),
     wait: step.wait,
   }
 }

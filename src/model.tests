@@ -256,20 +256,27 @@ fn World.change(edit self, named: Who?, detail: Name, to: Text) {
   }
 }
 
-// Goes through the days up to the ceremony, and does each step on the first open day from which it
-// would stand then. Returns the steps in the order they were done. `put_off` holds one back until a
-// day.
-fn World.prepare(edit self, ceremony: Date, put_off: (Need, Date)? = none) -> List<(Need, Date)> {
+// Holds back the doing of a step, or the application for its paper, until a day.
+type Delay = doing(Need, Date) | applying(Need, Date)
+
+// Goes through the days up to the ceremony. It applies for each paper as soon as it may, and does
+// each step on the first open day from which it would stand then. Returns the steps in the order
+// they were done.
+fn World.prepare(edit self, ceremony: Date, put_off: Delay? = none) -> List<(Need, Date)> {
   var done = List<(Need, Date)>()
+  var applied = Map<Need, Date>()
   var missing = @needs().filter(need => not @stands(need, ceremony))
   for day in @today.through(ceremony) {
-    if not @is_open(day) { continue }
     for need in copy missing {
-      if put_off is some((late, until)) and need == late and day < until { continue }
-      if @has_run_out(need, day, ceremony) { continue }
+      if put_off is some(:applying(late, until)) and need == late and day < until { continue }
       if @needed_bases(need).any(base => missing.has(base) or not @is_turn(need, base, day)) {
         continue
       }
+
+      since = applied.get_or_insert(need, day)
+      if @requirement(need).takes is some(takes) and not is_over(takes, since, day) { continue }
+      if put_off is some(:doing(late, until)) and need == late and day < until { continue }
+      if not @is_open(day) or @has_run_out(need, day, ceremony) { continue }
 
       @today = day
       @complete(need)
@@ -281,7 +288,7 @@ fn World.prepare(edit self, ceremony: Date, put_off: (Need, Date)? = none) -> Li
   done
 }
 
-fn World.can_be_ready(self, ceremony: Date, put_off: (Need, Date)? = none) -> Bool {
+fn World.can_be_ready(self, ceremony: Date, put_off: Delay? = none) -> Bool {
   if not @marries_on(ceremony) { return false }
   var trial = copy self
   _ = trial.prepare(ceremony, put_off)
@@ -386,12 +393,14 @@ fn World.obstacle(self, wanted: Date?) -> Verdict? {
   if wanted is some(day) and not @marries_on(day) { :no_ceremony } else { none }
 }
 
-// If there's no planned date, the model mustn't be able to get ready either, on any day of the week
-// that's half a year on, which is longer than all the waits of any of these offices.
+// If there's no planned date, the model mustn't be able to get ready either, on any day of the
+// week. Half a year is longer than all the waits of these offices, and a year allows for their
+// papers too.
 fn World.planned(self, assessment: Assessment) -> Date? {
   if assessment.planned is none {
-    for days in 183..190 {
-      expect not @can_be_ready(later(assessment.wanted else @today, days))
+    for days in [183, 365] {
+      start = later(assessment.wanted else @today, days)
+      for day in start.through(later(start, 6)) { expect not @can_be_ready(day) }
     }
 
     expect assessment.to_do == []
@@ -489,6 +498,16 @@ test "an office is only refused if a couple who need all its papers could never 
   expect not world.can_be_ready(later(world.today, ahead * 6))
 }
 
+test "an office's days, and how long its papers take, never change whether it's refused" (
+  terms: Terms,
+  habits: Habits,
+) {
+  var world = World(terms.policy())
+  is_refused = world.assessed(none) is none
+  habits.apply(edit world.policy, world.today)
+  expect (world.assessed(none) is none) == is_refused
+}
+
 // Few drawn offices are refused, so each paper in turn is made to last just ten days.
 test "an office is only refused for a paper if no couple who need that paper could marry" (
   terms: Terms,
@@ -556,8 +575,15 @@ test "a task can be put off until its last day and no longer, and comes after wh
   for task in assessment.to_do {
     need = world.need_named(task.step)
     expect world.is_open(task.from) and world.is_open(task.by)
-    expect world.can_be_ready(planned, (need, task.by))
-    expect not world.can_be_ready(planned, (need, later(task.by, 1)))
+    expect world.can_be_ready(planned, :doing(need, task.by))
+    expect not world.can_be_ready(planned, :doing(need, later(task.by, 1)))
+
+    expect task.takes == world.requirement(need).takes
+    expect (task.apply_by is none) == (task.takes is none)
+    if task.apply_by is some(last) {
+      expect last >= world.today and world.can_be_ready(planned, :applying(need, last))
+      expect not world.can_be_ready(planned, :applying(need, later(last, 1)))
+    }
 
     redone = world.needed_bases(need).filter(base => not world.stands(base, planned))
     expect task.after == redone.map(base => world.name(base))
@@ -582,7 +608,8 @@ data Printed {
   need: Need,
   from: Date,
   by: Date,
-  after: List<(Need, Period?)> = [],  // Each comes with the wait to leave after it.
+  after: List<(Need, Period?)> = [],    // Each comes with the wait to leave after it.
+  application: (Date, Period)? = none,  // Its last day, and how long the paper then takes.
   wait: Period? = none,
   mentions_earlier_issue: Bool = false,
 }
@@ -614,6 +641,9 @@ fn World.printed_list(self, assessment: Assessment) -> List<Printed> {
         (name, wait) = item.cut_text(" plus ")
         tasks[tasks.size - 1].after.push((@need_printed_as(name), wait.map(text => period(text))))
       }
+    } else if line.strip_prefix("     Apply: by ") is some(application) {
+      (last, some(takes)) = application.cut_text(", as it takes ") else panic("it gives a reason")
+      tasks[tasks.size - 1].application = (date(last), period(takes))
     } else if line.strip_prefix("     Wait: ") is some(wait) {
       edit task = tasks[tasks.size - 1]
       task.wait = period(wait.cut_text(" from ").0)
@@ -634,12 +664,22 @@ fn day_after(wait: Period?, start: Date) -> Date {
 fn World.follow(edit self, tasks: [Printed], pace: Pace) {
   var days = Map<Need, Date>()
   for at, task in tasks {
-    var first = task.from
+    var first = @today
     for (base, wait) in task.after {
       done = days.get(base) else panic("a task is listed after those that it waits for")
       first = max(first, day_after(wait, done))
     }
 
+    if task.application is some((last, takes)) {
+      expect first <= last
+      applied = pace.day(at, first.through(last))
+      first = day_after(takes, applied)
+      expect first == day_after(@requirement(task.need).takes, applied)
+    } else {
+      expect @requirement(task.need).takes is none
+    }
+
+    first = max(first, task.from)
     expect first <= task.by
     days[task.need] = pace.day(at, first.through(task.by).filter(day => @is_open(day)))
   }
@@ -705,19 +745,19 @@ test "no paper that a couple hold for a task can beat the plan, unless the repor
   planned = world.planned(assessment) else return
   headline = report(assessment).lines()[0]
 
-  var supposes_a_wait = false
+  var supposes_new_papers = false
   for task in world.printed_list(assessment) {
     requirement = copy world.requirement(task.need)
     if requirement.kind is :notice { continue }
     expect task.mentions_earlier_issue == (requirement.wait is not none)
-    supposes_a_wait = supposes_a_wait or task.mentions_earlier_issue
+    if task.mentions_earlier_issue or requirement.takes is not none { supposes_new_papers = true }
 
     // They turn out to have had one at home for five weeks, which is longer than any wait.
     world.complete(task.need, age: 35)
   }
 
   is_qualified = headline.contains("with newly issued papers")
-  expect is_qualified == (assessment.verdict is :too_soon and supposes_a_wait)
+  expect is_qualified == (assessment.verdict is :too_soon and supposes_new_papers)
   if assessment.verdict is :too_soon and not is_qualified {
     expect not world.can_be_ready(later(planned, -1))
   }

@@ -25,6 +25,7 @@ pub data Requirement {
   is_joint: Bool = false,  // The couple needs one between them, and not one each.
   valid_for: Period? = none,
   has_expiry: Bool = false,  // It bears an expiry date, which a filing has to give.
+  takes: Period? = none,     // From applying for it to having it.
   wait: Period? = none,
   shows: List<Name> = [],  // A change to one of these details voids it.
   when: Map<Text, List<Text>> = Map(),  // It's only for a partner who matches all of these,
@@ -38,7 +39,8 @@ pub data Requirement {
     kind is :certification or unless_in.is_empty(), "only a certification has `unless_in`",
     kind is not :certification or not is_joint, "a certification is joint if its paper is",
     kind is :notice or relies_on.is_empty(), "only a notice has `relies_on`",
-    kind is not :notice or not has_expiry, "a notice has `valid_for`, and not `has_expiry`"
+    kind is not :notice or not has_expiry, "a notice has `valid_for`, and not `has_expiry`",
+    kind is not :notice or takes is none, "only a document or a certification has `takes`"
 
 pub Requirement is Json {
   kind as "type"

@@ -41,6 +41,7 @@ table Misfit          | requirement: Str                                        
   joint               | `{"type": "certification", "name": "a", "of": "passport", "joint": true}` | "is joint if"
   relying             | `{"type": "document", "name": "a", "relies_on": ["passport"]}` | "only a notice"
   expiry              | `{"type": "notice", "name": "a", "has_expiry": true}`    | "and not `has_expiry`"
+  slow_notice         | `{"type": "notice", "name": "a", "takes": "1 week"}`     | "has `takes`"
   blank               | `{"type": "document", "name": " "}`                      | "can't be blank"
   period              | `{"type": "document", "name": "a", "valid_for": "6"}`    | "must be a period"
   misspelled          | `{"type": "document", "name": "a", "validfor": "6 days"}` | "validfor"

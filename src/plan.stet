@@ -271,10 +271,10 @@ fn earliest_redo(steps: [Step], step: Step, days: [Day], today: Day, ceremony: D
     step.exact_opens(steps[base.step], days[base.step]) <= result
   }
 
-  var day: End = today
+  var day = step.arrives(today)
   if step.valid_for is some(period) { day = max(day, period.last_start(ceremony) + 1) }
   for base in step.bases {
-    day = max(day, step.opens(steps[base.step], days[base.step]))
+    day = max(day, step.reopens(steps[base.step], days[base.step]))
   }
 
   day
@@ -328,7 +328,12 @@ fn latest_days(
         step.exact_opens(steps[done.step], days[done.step]) <= days[at]
       }
 
-      limit = if step.kind is :notice { last_issue(steps[base.step], days[at]) } else { days[at] }
+      limit = if step.kind is :notice {
+        last_issue(steps[base.step], days[at])
+      } else {
+        last_application(step, days[at])
+      }
+
       days[base.step] = min(days[base.step], limit)
     }
   }
@@ -363,4 +368,9 @@ fn last_issue(step: Step, deadline: Day) -> Day {
   claim every day: Day { (step.exact_ready(day) <= deadline) == (day <= result) }
 
   if step.wait is some(period) { period.last_start(deadline) } else { deadline }
+}
+
+// Returns the last day on which the step's paper can be applied for, and be had by `deadline`.
+fn last_application(step: Step, deadline: Day) -> Day {
+  if step.takes is some(period) { period.last_start(deadline) } else { deadline }
 }

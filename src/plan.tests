@@ -158,3 +158,40 @@ test "an office that's closed for the calendar's last 400 years still marries be
   closed = date("9600-01-01").through(date("9999-12-31"))
   expect planned(chain(), "2027-03-01", "2027-07-10", weekday_office(closed))[0] == "2027-07-10"
 }
+
+test "a certification is applied for once its paper is had, so the times that they take add up" {
+  var steps = chain()
+  steps[0].takes = period("2 weeks")
+  steps[1].takes = period("1 month")
+  expect planned(steps, "2027-03-01", "2027-07-10") == [
+    "2027-07-10",
+    "birth certificate 2027-03-15 2027-05-12",
+    "translation 2027-04-15 2027-06-12",
+    "notice 2027-04-15 2027-06-12",
+  ]
+  expect planned(steps, "2027-06-01", "2027-07-10")[0] == "2027-08-12"
+}
+
+test "a certification of a paper that stands can't be applied for before today" {
+  var steps = chain()
+  steps[1].takes = period("5 days")
+  steps[1].paper = none
+  expect planned(steps, "2027-03-01", "2027-03-01")[..2]
+    == ["2027-04-03", "translation 2027-03-06 2027-03-06"]
+}
+
+test "a certification that came sooner than the office says still counts" {
+  var steps = chain()
+  steps[1].takes = period(each("11 days", "1 year", "9000 years"))
+  expect planned(steps, "2027-03-01", "2027-03-01") == ["2027-03-29"]
+}
+
+test "there's no plan if a paper can't be had in time, or runs out while it's being certified" {
+  var steps = chain()
+  steps[each(0, 1)].takes = period("9000 years")
+  expect planned(steps, "2027-03-01", "2027-07-10") == []
+
+  steps = chain()
+  steps[1].takes = period("6 months")
+  expect planned(steps, "2027-03-01", "2027-07-10") == []
+}

@@ -376,6 +376,7 @@ fn CaseFile.step_of(self, slot: Slot, take bases: List<Base>) -> Step {
     partner: slot.partner.map(partner => @facts.couple.partners[partner].id),
     kind: requirement.kind,
     valid_for: requirement.valid_for,
+    takes: requirement.takes,
     wait: requirement.wait,
     bases,
     paper: @entries.get(slot).map(entry => {

@@ -27,6 +27,10 @@ pub fn report(assessment: Assessment) -> Text {
       lines.push("  {at + 1}. {task_text(task)}")
       lines.push("     Why: {problem_text(task.problem)}")
       if not task.after.is_empty() { lines.push("     After: {after_text(task, waits)}") }
+      if (task.apply_by, task.takes) is (some(last), some(takes)) {
+        lines.push("     Apply: by {last}, as it takes {takes}")
+      }
+
       if task.wait is some(wait) {
         lines.push("     Wait: {wait_text(task.kind, wait)}")
         waits[task.step] = wait
@@ -47,16 +51,16 @@ fn headline(assessment: Assessment) -> Text {
     (:work_needed, _) =>
       "Not clear to marry{on}: {assessment.to_do.size.with_noun("step", "steps")} to do."
     (:too_soon, some(planned)) => {
-      caveat = if supposes_a_wait(assessment.to_do) { "with newly issued papers, " } else { "" }
+      caveat = if supposes_new_papers(assessment.to_do) { "with newly issued papers, " } else { "" }
       "Not clear to marry{on}: {caveat}the next date that can be reached is {planned}."
     }
     (:too_soon, none) => "Not clear to marry{on}: no date leaves time for the waiting."
   }
 }
 
-// True if the list has a wait that may be over already, for a paper that the couple hold at home.
-fn supposes_a_wait(to_do: [Task]) -> Bool {
-  to_do.any(task => task.kind is not :notice and task.wait is not none)
+// True if the list allows time that a paper which the couple hold at home might save.
+fn supposes_new_papers(to_do: [Task]) -> Bool {
+  to_do.any(task => task.takes is not none or task.kind is not :notice and task.wait is not none)
 }
 
 fn dates_text(dates: Dates?) -> Text {
@@ -99,7 +103,7 @@ fn task_text(task: Task) -> Text {
   "{verb} {name_text(task.step)} {days}"
 }
 
-// A paper can be certified at once, so only a notice has to let these waits run.
+// A certification needn't wait for its paper, so only a notice has to let these waits run.
 fn after_text(task: Task, waits: Map<StepName, Period>) -> Text {
   items = task.after.map(base => {
     name = name_text(base)

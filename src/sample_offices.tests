@@ -48,8 +48,8 @@ pub type Week = every_day | only(Weekday) | several(Weekday, others: [Bool; 7])
 // Some days in a row on which an office is shut, which start so many days from today.
 pub data Closure { start: Pick, length: Pick }
 
-// The days that an office keeps.
-pub data Habits { open: Week, ceremonies: Week, closures: [Closure; 4] }
+// The days that an office keeps, and how long its papers take.
+pub data Habits { open: Week, ceremonies: Week, closures: [Closure; 4], takes: [Wait; 6] }
 
 pub fn Habits.apply(self, edit policy: Policy, today: Date) {
   policy.open = @open.weekdays()
@@ -59,6 +59,10 @@ pub fn Habits.apply(self, edit policy: Policy, today: Date) {
       date = today.plus_days(closure.start * (at + 1) + day) else panic("the tests stay in range")
       policy.closed.push(date)
     }
+  }
+
+  for at, edit requirement in policy.requirements {
+    if requirement.kind is not :notice { requirement.takes = @takes[at].period() }
   }
 }
 

@@ -10,6 +10,7 @@ pub data Step {
   partner: Text? = none,
   kind: Kind,
   valid_for: Period? = none,
+  takes: Period? = none,
   wait: Period? = none,
   bases: List<Base> = [],
   paper: Paper? = none,  // What's on file for it.
@@ -101,6 +102,17 @@ pub fn Step.opens(self, base: Step, issued: Day) -> End {
 
 pub spec fn Step.exact_opens(self, base: Step, issued: Day) -> Int {
   if @kind is :notice { base.exact_ready(issued) } else { issued }
+}
+
+// Returns the first day on which a new paper can be had, if it's applied for on `applied`.
+pub fn Step.arrives(self, applied: Day) -> End {
+  if @takes is some(period) { period.end(applied) } else { applied }
+}
+
+// Returns the first day on which this step can be redone, if its base is done on `done`. Unlike
+// `opens`, it allows for the time that a certification takes, so it's only for planning.
+pub fn Step.reopens(self, base: Step, done: Day) -> End {
+  if @kind is :notice { base.ready(done) } else { @arrives(done) }
 }
 
 // True if the step's paper is on file, is in date, shows no old detail, and was made in due time on
