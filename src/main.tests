@@ -2,6 +2,7 @@
 import server/scenarios { CommandResult, run_command }
 
 const office_json: [u8] = embed "../examples/office.json"
+const weekday_office_json: [u8] = embed "../examples/weekday_office.json"
 const couple_json: [u8] = embed "../examples/couple.json"
 
 const banns =
@@ -10,8 +11,9 @@ const banns =
 const banns_read = `{"type": "notice_given", "date": "2027-01-03", "notice": "banns"}`
 
 fn with_tool(scene: fn()) {
-  files: [(Str, [u8]); 3] = [
+  files: [(Str, [u8]); 4] = [
     ("office", office_json),
+    ("weekday_office", weekday_office_json),
     ("couple", couple_json),
     ("banns", banns.bytes),
   ]
@@ -169,10 +171,14 @@ test "bad input gets a message and no verdict" with scenarios {
 // Changes one byte of the example, or cuts it there.
 test "damaged input is refused or assessed, and never panics" (
   in_office: Bool,
+  has_calendar: Bool,
   position: u16,
   new_byte: u8?,
 ) {
-  var inputs = [copy office_json, copy couple_json]
+  var inputs = [
+    copy (if has_calendar { weekday_office_json } else { office_json }),
+    copy couple_json,
+  ]
   edit input = inputs[if in_office { 0 } else { 1 }]
   index = Int(position) % input.size
   if new_byte is some(byte) { input[index] = byte } else { input.truncate(index) }
@@ -485,10 +491,10 @@ test "a date without ceremonies is said to be one, even if no other can be reach
   })
 }
 
-const weekday_office = `"open": ["Mon", "Tue", "Wed", "Thu", "Fri"], "ceremonies": ["Sat"]`
+const saturday_weddings = `"open": ["Mon", "Tue", "Wed", "Thu", "Fri"], "ceremonies": ["Sat"]`
 
 test "an office isn't refused for its days, even if they leave no date" with scenarios {
-  office = "\{{weekday_office}, "
+  office = "\{{saturday_weddings}, "
     + `"requirements": [`
     + `{"type": "document", "name": "certificate", "joint": true, "valid_for": "29 days"}, `
     + `{"type": "notice", "name": "notice", "joint": true, "wait": "28 days", `
@@ -504,5 +510,230 @@ test "an office isn't refused for its days, even if they leave no date" with sce
 
   with_tool(() => {
     expect run_at(office, [], "--today 2027-01-09") == not_clear(expected)
+  })
+}
+
+test "deadlines move back through the whole chain, and onto open days" with scenarios {
+  expected = """
+    Not clear to marry on 2027-05-15: 4 steps to do.
+    Possible dates: 2027-02-05 through 2027-04-10 (Fri, Sat), except 2027-03-26
+
+    Steps on 2027-01-09:
+      passport (ana)            stands, valid through 2031-05-09
+      passport (ben)            stands, valid through 2029-07-31
+      birth certificate (ana)   stands, valid through 2027-04-14
+      birth certificate (ben)   stands, valid through 2027-06-19
+      apostille (ana)           stands
+      translation (ana)         stands
+      notice of marriage (ana)  waiting until 2027-02-02, valid through 2028-01-04
+      notice of marriage (ben)  waiting until 2027-02-02, valid through 2028-01-04
+
+    To do for a ceremony on 2027-05-15, in this order:
+      1. Get and file birth certificate (ana) between 2027-01-25 and 2027-03-25
+         Why: out of date from 2027-04-15
+         Apply: by 2027-03-11, as it takes 2 weeks
+      2. Get and file translation (ana) between 2027-02-01 and 2027-05-14
+         Why: falls with birth certificate (ana)
+         After: birth certificate (ana)
+         Apply: by 2027-05-09, as it takes 5 days
+      3. Get and file apostille (ana) between 2027-02-15 and 2027-04-16
+         Why: falls with birth certificate (ana)
+         After: birth certificate (ana)
+         Apply: by 2027-03-26, as it takes 3 weeks
+      4. Give notice of marriage (ana) between 2027-02-15 and 2027-04-16
+         Why: falls with birth certificate (ana)
+         After: birth certificate (ana), apostille (ana)
+         Wait: 28 days from the day it's given
+    """
+
+  with_tool(() => {
+    expect run_command("weekday_office couple --today 2027-01-09 --on 2027-05-15")
+      == not_clear(expected)
+  })
+}
+
+test "a date that's put off for the time that papers take is said to suppose new papers"
+    with scenarios {
+  expected = """
+    Not clear to marry on 2027-05-15: with newly issued papers, the next date that can be reached is 2027-05-21.
+    Possible dates: 2027-03-19 through 2027-04-10 (Fri, Sat), except 2027-03-26
+
+    Steps on 2027-03-15:
+      passport (ana)            stands, valid through 2031-05-09
+      passport (ben)            stands, valid through 2029-07-31
+      birth certificate (ana)   stands, valid through 2027-04-14
+      birth certificate (ben)   stands, valid through 2027-06-19
+      apostille (ana)           stands
+      translation (ana)         stands
+      notice of marriage (ana)  stands, valid through 2028-01-04
+      notice of marriage (ben)  stands, valid through 2028-01-04
+
+    To do for a ceremony on 2027-05-21, in this order:
+      1. Get and file birth certificate (ana) between 2027-03-30 and 2027-04-02
+         Why: out of date from 2027-04-15
+         Apply: by 2027-03-19, as it takes 2 weeks
+      2. Get and file translation (ana) between 2027-04-05 and 2027-05-21
+         Why: falls with birth certificate (ana)
+         After: birth certificate (ana)
+         Apply: by 2027-05-16, as it takes 5 days
+      3. Get and file apostille (ana) between 2027-04-20 and 2027-04-23
+         Why: falls with birth certificate (ana)
+         After: birth certificate (ana)
+         Apply: by 2027-04-02, as it takes 3 weeks
+      4. Give notice of marriage (ana) between 2027-04-20 and 2027-04-23
+         Why: falls with birth certificate (ana)
+         After: birth certificate (ana), apostille (ana)
+         Wait: 28 days from the day it's given
+    """
+
+  with_tool(() => {
+    expect run_command("weekday_office couple --today 2027-03-15 --on 2027-05-15")
+      == not_clear(expected)
+  })
+}
+
+test "a closed date has no ceremony, even among the possible dates" with scenarios {
+  expected = """
+    Not clear to marry on 2027-03-26: no ceremonies are held that day.
+    Possible dates: 2027-02-05 through 2027-04-10 (Fri, Sat), except 2027-03-26
+
+    Steps on 2027-01-09:
+      passport (ana)            stands, valid through 2031-05-09
+      passport (ben)            stands, valid through 2029-07-31
+      birth certificate (ana)   stands, valid through 2027-04-14
+      birth certificate (ben)   stands, valid through 2027-06-19
+      apostille (ana)           stands
+      translation (ana)         stands
+      notice of marriage (ana)  waiting until 2027-02-02, valid through 2028-01-04
+      notice of marriage (ben)  waiting until 2027-02-02, valid through 2028-01-04
+    """
+
+  with_tool(() => {
+    expect run_command("weekday_office couple --today 2027-01-09 --on 2027-03-26")
+      == not_clear(expected)
+  })
+}
+
+test "in JSON, the dates have their weekdays and exceptions, and a task when to apply"
+    with scenarios {
+  office = `{"open": ["Mon", "Tue", "Wed", "Thu", "Fri"], "ceremonies": ["Sat", "Mon", "Sat"], `
+    + `"closed": ["2027-03-26", "2027-03-29", "2027-02-15", "2027-02-15"], "requirements": [`
+    + `{"type": "document", "name": "affidavit", "joint": true, "valid_for": "3 months", `
+    + `"takes": "1 month", "wait": "3 days"}, `
+    + `{"type": "notice", "name": "banns", "joint": true, "wait": "2 weeks", `
+    + `"relies_on": ["affidavit"]}]}`
+  events: List<Text> = [
+    `{"type": "filed", "date": "2027-01-02", "document": "affidavit", "id": "A1", "issued": "2027-01-02"}`,
+    `{"type": "notice_given", "date": "2027-01-09", "notice": "banns"}`,
+  ]
+  expected = `{"today":"2027-01-09","wanted":"2027-04-11","verdict":"no_ceremony",`
+    + `"dates":{"first":"2027-01-23","last":"2027-03-27",`
+    + `"weekdays":["Mon","Sat"],"except":["2027-02-15"]},"objections":[],`
+    + `"steps":[{"step":{"name":"affidavit"},"valid_through":"2027-04-01"},`
+    + `{"step":{"name":"banns"},"waits_until":"2027-01-23"}],"planned":"2027-04-12","to_do":[`
+    + `{"step":{"name":"affidavit"},"kind":"document","problem":{"expired":"2027-04-02"},`
+    + `"from":"2027-02-09","by":"2027-03-22","after":[],`
+    + `"takes":"1 month","apply_by":"2027-02-22","wait":"3 days"},`
+    + `{"step":{"name":"banns"},"kind":"notice","problem":{"depends_on":{"name":"affidavit"}},`
+    + `"from":"2027-02-12","by":"2027-03-25","after":[{"name":"affidavit"}],"wait":"2 weeks"}]}`
+  with_tool(() => {
+    expect run_at(office, events, "--today 2027-01-09 --on 2027-04-11 --json")
+      == not_clear(json.pretty(expected))
+  })
+}
+
+test "in JSON, the dates have no weekdays if they're all seven, and no empty exceptions"
+    with scenarios {
+  (fields, dates) = each(
+    (`"open": ["Mon"], "closed": ["2027-01-23"]`, `{"first":"2027-01-24"}`),
+    (`"closed": ["2027-01-25"]`, `{"first":"2027-01-24","except":["2027-01-25"]}`),
+    (
+      `"ceremonies": ["Sun"], "closed": ["2027-01-25"]`,
+      `{"first":"2027-01-24","weekdays":["Sun"]}`,
+    ),
+  )
+  with_tool(() => {
+    result = run_at(banns_with(fields), [banns_read], "--today 2027-01-09 --json")
+    expect json.parse(result.stdout).at("dates").json() == dates
+  })
+}
+
+const slow_seal_office = "\{{saturday_weddings}, "
+  + `"requirements": [`
+  + `{"type": "document", "name": "certificate", "joint": true, "valid_for": "3 months"}, `
+  + `{"type": "certification", "name": "seal", "of": "certificate", `
+  + `"takes": "1 week", "wait": "1 day"}, `
+  + `{"type": "notice", "name": "notice", "joint": true, "wait": "28 days"}]}`
+
+const joint_notice = `{"type": "notice_given", "date": "2027-01-04", "notice": "notice"}`
+
+test "a paper that runs out before the first ceremony day is redone" with scenarios {
+  events: List<Text> = [
+    `{"type": "filed", "date": "2027-01-04", "document": "certificate", "id": "C1", "issued": "2026-11-05"}`,
+    `{"type": "certified", "date": "2027-01-04", "certification": "seal", "of": "C1", "issued": "2026-12-01"}`,
+    joint_notice,
+  ]
+  expected = """
+    Not clear to marry: 2 steps to do.
+    Possible dates: none
+
+    Steps on 2027-01-09:
+      certificate  stands, valid through 2027-02-04
+      seal         stands
+      notice       waiting until 2027-02-01
+
+    To do for a ceremony on 2027-02-06, in this order:
+      1. Get and file certificate between 2027-01-11 and 2027-01-29
+         Why: out of date from 2027-02-05
+      2. Get and file seal between 2027-01-18 and 2027-02-05
+         Why: falls with certificate
+         After: certificate
+         Apply: by 2027-01-29, as it takes 1 week
+         Wait: 1 day from its issue. One issued earlier may have done its waiting, so file that first.
+    """
+
+  with_tool(() => {
+    expect run_at(slow_seal_office, events, "--today 2027-01-09") == not_clear(expected)
+  })
+}
+
+test "an objection outranks a date without ceremonies, and the list is for the next"
+    with scenarios {
+  events: List<Text> = [
+    `{"type": "filed", "date": "2027-01-04", "document": "certificate", "id": "C1", "issued": "2027-01-02"}`,
+    joint_notice,
+    `{"type": "objected", "date": "2027-01-06", "id": "O1"}`,
+  ]
+  expected = """
+    Not clear to marry on 2027-02-07: an objection is unresolved.
+    Possible dates: none
+
+    Objections:
+      O1 of 2027-01-06, not decided
+
+    Steps on 2027-01-09:
+      certificate  stands, valid through 2027-04-01
+      seal         not on file
+      notice       waiting until 2027-02-01
+
+    To do for a ceremony on 2027-02-13, in this order:
+      1. Get and file seal between 2027-01-18 and 2027-02-12
+         Why: not on file
+         Apply: by 2027-02-05, as it takes 1 week
+         Wait: 1 day from its issue. One issued earlier may have done its waiting, so file that first.
+    """
+
+  with_tool(() => {
+    expect run_at(slow_seal_office, events, "--today 2027-01-09 --on 2027-02-07")
+      == not_clear(expected)
+  })
+}
+
+test "a notice that's said to take time is refused" with scenarios {
+  office = `{"requirements": [`
+    + `{"type": "notice", "name": "banns", "joint": true, "wait": "28 days", "takes": "1 week"}]}`
+  with_tool(() => {
+    expect run_at(office, [], "--today 2027-01-09")
+      == refused("policy: \"requirements[0]\": only a document or a certification has `takes`")
   })
 }
