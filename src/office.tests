@@ -61,7 +61,8 @@ test "an office's days have to be weekdays and dates, and a refusal names the fi
   field = each("open", "ceremonies")
   expect refusal_of_field("\"{field}\": []") == "\"{field}\": needs at least one weekday"
   unknown = each("Sat ", "sat", "Saturday", "saturday", "")
-  expect refusal_of_field("\"{field}\": [\"Fri\", \"{unknown}\"]").starts_with("\"{field}[1]\": ")
+  expect refusal_of_field("\"{field}\": [\"Fri\", \"{unknown}\"]")
+    == "\"{field}[1]\": must be Mon, Tue, Wed, Thu, Fri, Sat or Sun"
   expect refusal_of_field(`"closed": ["2027-02-30"]`).starts_with(`"closed[0]": must be a date`)
   expect refusal_of_field(`"closed": []`) == "accepted"
 }

@@ -1,5 +1,4 @@
 // The days on which an office is open, and those on which it marries.
-import json { Json }
 import time { Date }
 import ./calendar { Day, End, end_of_calendar, first_day }
 
@@ -13,8 +12,16 @@ pub table Weekday | short_name: Str {
   sunday          | "Sun"
 }
 
-pub Weekday is Json {
-  fn written_as(self) -> Text { @short_name }
+pub Weekday is Shown {
+  fn text(self) -> Text { @short_name }
+}
+
+pub Weekday is FromText {
+  misfit = "must be Mon, Tue, Wed, Thu, Fri, Sat or Sun"
+
+  fn read(text: Str) -> Weekday? {
+    try Weekday.all.first_where(weekday => weekday.short_name == text)
+  }
 }
 
 pub type Weekdays = List<Weekday> where not it.is_empty(), "needs at least one weekday"
