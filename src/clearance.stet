@@ -18,7 +18,7 @@ import ./steps {
   Base, Fault, Kind, Paper, Step, Steps, are_distinct, are_faults, are_issued_by,
   faultless_step_stands, faults_on, is_made_on, is_sound, stands,
 }
-import ./timetable { Timetable }
+import ./timetable { Days, Timetable }
 import ./ways { Way, fallen_step_is_redone, has_same_terms }
 
 pub data Assessment {
@@ -83,70 +83,95 @@ pub PastDate is Shown {
   fn text(self) -> Text { "{@wanted} is in the past" }
 }
 
-spec fn may_marry(steps: [Step], couple: Couple, today: Date, day: Day) -> Bool {
-  time.epoch_day(today) <= day and is_in_order(steps, day) and not is_blocked(couple.history)
+spec fn may_marry(
+  steps: [Step],
+  timetable: Timetable,
+  couple: Couple,
+  today: Date,
+  day: Day,
+) -> Bool {
+  time.epoch_day(today) <= day
+    and timetable.ceremonies.has(day)
+    and is_in_order(steps, day)
+    and not is_blocked(couple.history)
 }
 
 spec fn Assessment.is_right(
   self,
   steps: [Step],
+  timetable: Timetable,
   couple: Couple,
   today: Date,
   wanted: Date?,
 ) -> Bool {
   (every day: Day {
-    (@dates is some(open) and open.has_day(day)) == may_marry(steps, couple, today, day)
+    (@dates is some(open) and open.has_day(day)) == may_marry(steps, timetable, couple, today, day)
   })
-    and (if @dates is some(open) { open.has_day(time.epoch_day(open.first)) } else { true })
+    and (if @dates is some(open) { open.has_its_ends() } else { true })
     and (@verdict is :blocked) == is_blocked(couple.history)
+    and (@verdict is :no_ceremony)
+      == (not is_blocked(couple.history)
+        and wanted is some(date)
+        and not timetable.ceremonies.has(date.day_number()))
     and (@verdict is :clear)
       == if wanted is some(date) {
-        may_marry(steps, couple, today, time.epoch_day(date))
+        may_marry(steps, timetable, couple, today, time.epoch_day(date))
       } else {
-        @dates is some(open) and may_marry(steps, couple, today, time.epoch_day(open.first))
+        @dates is some(open)
+          and may_marry(steps, timetable, couple, today, time.epoch_day(open.first))
       }
 }
 
-spec fn Assessment.has_right_lists(self, steps: [Step], today: Day, wanted: Day) -> Bool {
+spec fn Assessment.has_right_lists(
+  self,
+  steps: [Step],
+  timetable: Timetable,
+  today: Day,
+  wanted: Day,
+) -> Bool {
   @steps.size == steps.size
     and are_standings(@steps, steps, today)
-    and is_right_plan(@planned, @to_do, steps, today, wanted)
+    and is_right_plan(@planned, @to_do, steps, timetable, today, wanted)
 }
 
 spec fn is_right_plan(
   planned: Date?,
   to_do: [Task],
   steps: [Step],
+  timetable: Timetable,
   today: Day,
   wanted: Day,
 ) -> Bool {
   opaque
 
   if planned is some(date) {
-    is_right_list(to_do, steps, today, wanted, date.day_number())
+    is_right_list(to_do, steps, timetable, today, wanted, date.day_number())
   } else {
-    to_do.size == 0 and is_hopeless(steps, today, wanted)
+    to_do.size == 0 and is_hopeless(steps, timetable, today, wanted)
   }
 }
 
 spec fn is_right_list(
   to_do: [Task],
   steps: [Step],
+  timetable: Timetable,
   today: Day,
   wanted: Day,
   ceremony: Day,
 ) -> Bool {
   wanted <= ceremony
+    and timetable.ceremonies.has(ceremony)
     and has_just_the_fallen(to_do, steps, ceremony)
     and is_in_turn(to_do)
     and can_be_followed(to_do, steps, today)
+    and says_when_to_apply(to_do, today)
     and is_enough(to_do, steps, ceremony)
-    and is_needed(to_do, steps, today, wanted, ceremony)
-    and has_no_needless_wait(to_do, steps, today, ceremony)
+    and is_needed(to_do, steps, timetable, today, wanted, ceremony)
+    and has_no_needless_wait(to_do, steps, timetable, today, ceremony)
 }
 
-// True if a couple who are neither blocked nor clear are told to work just when that would do, and
-// a couple who are clear have nothing to do.
+// True if a couple whom only their papers hold back are told to work just when that would do, and a
+// couple who are clear have nothing to do.
 spec fn Assessment.has_right_advice(self, wanted: Date?) -> Bool {
   is_reachable = @planned is some(planned) and planned == (wanted else planned)
   match @verdict {
@@ -169,8 +194,13 @@ pub fn assess(office: Office, couple: Couple, today: Date, wanted: Date? = none)
   claim if succeeds {
     any steps: List<Step> {
       Facts(office, couple).are_steps(steps)
-        and result.is_right(steps, couple, today, wanted)
-        and result.has_right_lists(steps, today.day_number(), (wanted else today).day_number())
+        and result.is_right(steps, office.timetable, couple, today, wanted)
+        and result.has_right_lists(
+          steps,
+          office.timetable,
+          today.day_number(),
+          (wanted else today).day_number(),
+        )
     }
   }
 
@@ -180,6 +210,15 @@ pub fn assess(office: Office, couple: Couple, today: Date, wanted: Date? = none)
       is_harmless(Facts(office, couple), day)
     }
   }
+
+  // Nobody is given a day on which the office doesn't marry, or sent to it when it's shut.
+  claim every date: Date {
+    if succeeds and (result.dates is some(open) and open.has(date) or result.planned == date) {
+      office.timetable.ceremonies.has(date.day_number())
+    }
+  }
+
+  claim if succeeds { are_on_open_days(result.to_do, office.timetable.open) }
 
   // An objection that nobody has dismissed or withdrawn is never overlooked.
   claim every event in couple.history {
@@ -212,9 +251,16 @@ fn judge(
   proved require are_distinct(steps), are_issued_by(steps, time.epoch_day(today))
   proved require today.day_number() <= (wanted else today).day_number()
 
-  claim result.is_right(steps, couple, today, wanted)
-  claim result.has_right_lists(steps, today.day_number(), (wanted else today).day_number())
+  claim result.is_right(steps, timetable, couple, today, wanted)
+  claim result.has_right_lists(
+    steps,
+    timetable,
+    today.day_number(),
+    (wanted else today).day_number(),
+  )
   claim result.has_right_advice(wanted)
+  claim if result.planned is some(date) { timetable.ceremonies.has(date.day_number()) }
+  claim are_on_open_days(result.to_do, timetable.open)
 
   objections = open_objections(couple.history)
   dates = if objections.is_empty() {
@@ -254,30 +300,42 @@ fn judge(
 fn plan_for(steps: Steps, timetable: Timetable, today: Day, wanted: Day) -> (Date?, List<Task>) {
   proved require are_distinct(steps), are_issued_by(steps, today)
 
-  claim is_right_plan(result.0, result.1, steps, today, wanted)
+  claim is_right_plan(result.0, result.1, steps, timetable, today, wanted)
   claim if result.0 is some(date) {
-    wanted <= date.day_number() and (result.1.size > 0 or is_in_order(steps, date.day_number()))
+    wanted <= date.day_number()
+      and timetable.ceremonies.has(date.day_number())
+      and (result.1.size > 0 or is_in_order(steps, date.day_number()))
   }
 
+  claim are_on_open_days(result.1, timetable.open)
+
   claim every day: Day {
-    if wanted <= day and is_in_order(steps, day) {
+    if wanted <= day and timetable.ceremonies.has(day) and is_in_order(steps, day) {
       result.0 is some(date) and date.day_number() <= day and result.1.size == 0
     }
   }
 
   found = first_plan(steps, timetable, today, wanted)
   prove every day: Day {
-    if wanted <= day and is_in_order(steps, day) {
+    if wanted <= day and timetable.ceremonies.has(day) and is_in_order(steps, day) {
       found is some(plan) and plan.ceremony <= day and every fault in plan.faults { fault is none }
     }
   } by {
-    nothing_to_do_in_order(steps, today, wanted, day, found)
+    nothing_to_do_in_order(steps, timetable, today, wanted, day, found)
   }
 
   plan = found else return (none, [])
-  to_do = tasks(steps, plan)
-  proof list_is_right(to_do, steps, plan, today, wanted)
-  proof faultless_plan_is_in_order(steps, plan, today)
+  to_do = tasks(steps, proof_only(timetable), plan)
+  prove if to_do.size > 0 {
+    any at in 0..steps.size { is_task(to_do[0], steps, plan, at) }
+  }
+
+  prove if to_do.size > 0 {
+    any fault in plan.faults { fault is not none }
+  }
+
+  proof list_is_right(to_do, steps, timetable, plan, today, wanted)
+  proof faultless_plan_is_in_order(steps, timetable, plan, today)
   (Date.from_day_number(plan.ceremony), to_do)
 }
 
@@ -304,17 +362,18 @@ fn standings(steps: Steps, today: Day) -> List<Standing> {
   all
 }
 
-fn tasks(steps: Steps, plan: Plan) -> List<Task> {
+fn tasks(steps: Steps, timetable: ProofOnly<Timetable>, plan: Plan) -> List<Task> {
   proved require are_distinct(steps),
     plan.faults.size == steps.size,
     are_faults(steps, plan.ceremony, plan.faults)
-  proved require is_schedule(steps, plan.earliest, plan.ceremony), plan.latest.size == steps.size
+  proved require is_schedule(steps, plan.faults, timetable.open, plan.earliest, plan.ceremony),
+    plan.latest.size == steps.size
 
   claim is_list_of(result, steps, plan) and is_in_turn(result)
 
   order = redo_order(plan)
   all = order.map(at => task_of(steps, plan, at))
-  proof tasks_are_in_turn(all, steps, plan, order)
+  proof tasks_are_in_turn(all, steps, timetable, plan, order)
   all
 }
 

@@ -13,7 +13,7 @@ pub data Dates {
 }
 
 pub fn Dates.has(self, date: Date) -> Bool {
-  claim result == @has_day(time.epoch_day(date))
+  claim result == @has_day(date.day_number())
 
   day = date.day_number()
   @first.day_number() <= day
@@ -22,9 +22,15 @@ pub fn Dates.has(self, date: Date) -> Bool {
     and not (@except is some(closed) and closed.has(date))
 }
 
-pub spec fn Dates.has_day(self, day: Int) -> Bool {
+pub spec fn Dates.has_day(self, day: Day) -> Bool {
   time.epoch_day(@first) <= day
     and (if @last is some(last) { day <= time.epoch_day(last) } else { true })
+    and (if @weekdays is some(weekdays) { weekdays.has(weekday_of(day)) } else { true })
+    and not (@except is some(closed) and closed.has(Date.from_day_number(day)))
+}
+
+pub spec fn Dates.has_its_ends(self) -> Bool {
+  @has_day(@first.day_number()) and @has_day((@last else @first).day_number())
 }
 
 // True if every step's paper is valid on `day`, and every waiting period is complete.
@@ -39,10 +45,11 @@ pub spec fn has_waited(step: Step, day: Day) -> Bool {
 // Returns the ceremony days from today on that need nothing redone, or none if there are none.
 pub fn open_dates(steps: Steps, ceremonies: Days, today: Day) -> Dates? {
   claim every day: Day {
-    (result is some(dates) and dates.has_day(day)) == (today <= day and is_in_order(steps, day))
+    (result is some(dates) and dates.has_day(day))
+      == (today <= day and ceremonies.has(day) and is_in_order(steps, day))
   }
 
-  claim if result is some(dates) { dates.has_day(time.epoch_day(dates.first)) }
+  claim if result is some(dates) { dates.has_its_ends() }
 
   if not faults_on(steps, today).all(fault => fault is none) { return none }
 
@@ -64,6 +71,12 @@ pub fn open_dates(steps: Steps, ceremonies: Days, today: Day) -> Dates? {
 
 // Returns the ceremony days from `start` on that are before `end`.
 fn dates_within(ceremonies: Days, start: End, end: End) -> Dates? {
+  claim every day: Day {
+    (result is some(dates) and dates.has_day(day)) == (start <= day < end and ceremonies.has(day))
+  }
+
+  claim if result is some(dates) { dates.has_its_ends() }
+
   first = ceremonies.first_from(start)
   if first >= end { return none }
 

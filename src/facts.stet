@@ -273,6 +273,7 @@ pub spec fn Facts.is_step(self, slot: Slot, step: Step) -> Bool {
   @office.rules.get(slot.rule) is some(rule)
     and step.kind == rule.requirement.kind
     and step.valid_for == rule.requirement.valid_for
+    and step.takes == rule.requirement.takes
     and step.wait == rule.requirement.wait
     and if step.paper is some(paper) {
       @on_file(slot, @order.size) == paper.serial

@@ -138,6 +138,11 @@ pub fn Office.new(policy: Policy) -> Office fails PolicyError {
     identical(result.rules.map(rule => rule.requirement), policy.requirements)
   }
 
+  claim if succeeds {
+    result.timetable.open.are_just(policy.open, policy.closed)
+      and result.timetable.ceremonies.are_just(policy.ceremonies, policy.closed)
+  }
+
   timetable = Timetable {
     open: Days(policy.open, policy.closed),
     ceremonies: Days(policy.ceremonies, policy.closed),

@@ -4,9 +4,9 @@ part proofs/plan
 import ./calendar {
   Day, End, cycle, end_of_calendar, first_day, periods_repeat, starting_later_never_ends_sooner,
 }
-import ./steps { Base, Fault, Paper, Step, Steps, are_faults, are_issued_by, faults_on }
-import ./timetable { Days, Timetable }
-import ./ways { Way, fallen_step_is_redone, has_same_terms }
+import ./steps { Fault, Step, Steps, are_faults, are_issued_by, faults_on }
+import ./timetable { Days, Timetable, weekday_of }
+import ./ways { Way, fallen_step_is_redone }
 
 // It has one item for each step in each list.
 pub data Plan {
@@ -16,23 +16,31 @@ pub data Plan {
   latest: List<Day>,
 }
 
-// True if the days keep the steps in turn, and leave time for every wait before the ceremony.
-pub spec fn is_schedule(steps: [Step], days: [Day], ceremony: Day) -> Bool {
+// True if the steps that have a fault are redone in turn and on open days, and the days leave time
+// for every wait before the ceremony.
+pub spec fn is_schedule(
+  steps: [Step],
+  faults: [Fault?],
+  open: Days,
+  days: [Day],
+  ceremony: Day,
+) -> Bool {
   days.size == steps.size
-    and are_in_turn(steps, days)
+    and are_in_turn(steps, faults, open, days)
     and every at, step in steps { step.exact_ready(days[at]) <= ceremony }
 }
 
-pub spec fn are_in_turn(steps: [Step], days: [Day]) -> Bool {
-  days.size <= steps.size and every at, day in days {
-    every base in steps[at].bases {
-      base.step < at and steps[at].exact_opens(steps[base.step], days[base.step]) <= day
-    }
+pub spec fn are_in_turn(steps: [Step], faults: [Fault?], open: Days, days: [Day]) -> Bool {
+  days.size <= steps.size and days.size <= faults.size and every at, day in days {
+    faults[at] is none
+      or open.has(day) and every base in steps[at].bases {
+        base.step < at and steps[at].exact_reopens(steps[base.step], days[base.step]) <= day
+      }
   }
 }
 
-// True if each step that stands keeps its day, and each of the others is redone from today on, and
-// late enough to be valid at the ceremony.
+// True if no step that stands comes before its paper on file, and each of the others is applied for
+// from today on, and is redone late enough to be valid at the ceremony.
 pub spec fn are_in_reach(
   steps: [Step],
   faults: [Fault?],
@@ -42,30 +50,54 @@ pub spec fn are_in_reach(
 ) -> Bool {
   days.size <= steps.size and days.size <= faults.size and every at, day in days {
     if faults[at] is none {
-      steps[at].paper is some(paper) and day == paper.issued
+      steps[at].paper is some(paper) and paper.issued <= day
     } else {
-      today <= day and lasts(steps[at], day, ceremony)
+      steps[at].exact_arrives(today) <= day and lasts(steps[at], day, ceremony)
     }
   }
+}
+
+// A day for each step, and one for the ceremony. Every way of getting ready has one.
+spec data Attempt { days: List<Day>, ceremony: Day }
+
+// True if the days would do, were those with a fault the only steps that had to be redone.
+spec fn Attempt.fits(
+  self,
+  steps: [Step],
+  faults: [Fault?],
+  timetable: Timetable,
+  today: Day,
+) -> Bool {
+  timetable.ceremonies.has(@ceremony)
+    and is_schedule(steps, faults, timetable.open, @days, @ceremony)
+    and are_in_reach(steps, faults, @days, today, @ceremony)
 }
 
 pub spec fn lasts(step: Step, issued: Day, ceremony: Day) -> Bool {
   if step.valid_for is some(period) { ceremony < period.exact_end(issued) } else { true }
 }
 
-pub spec fn Plan.works(self, steps: [Step], today: Day) -> Bool {
+pub spec fn Plan.works(self, steps: [Step], timetable: Timetable, today: Day) -> Bool {
   @faults.size == steps.size
+    and timetable.ceremonies.has(@ceremony)
     and are_faults(steps, @ceremony, @faults)
     and are_in_reach(steps, @faults, @earliest, today, @ceremony)
-    and is_schedule(steps, @earliest, @ceremony)
-    and is_schedule(steps, @latest, @ceremony)
+    and is_schedule(steps, @faults, timetable.open, @earliest, @ceremony)
+    and is_schedule(steps, @faults, timetable.open, @latest, @ceremony)
     and every at in 0..steps.size { @earliest[at] <= @latest[at] }
 }
 
 // Whichever of its days a couple picks for a step, the new paper is valid at the ceremony and has
 // done its waiting.
-pub proof fn any_day_will_do(plan: Plan, steps: [Step], today: Day, at: Size, day: Day) {
-  require plan.works(steps, today), at < steps.size
+pub proof fn any_day_will_do(
+  plan: Plan,
+  steps: [Step],
+  timetable: Timetable,
+  today: Day,
+  at: Size,
+  day: Day,
+) {
+  require plan.works(steps, timetable, today), at < steps.size
   require plan.faults[at] is not none, plan.earliest[at] <= day <= plan.latest[at]
 
   claim lasts(steps[at], day, plan.ceremony) and steps[at].exact_ready(day) <= plan.ceremony
@@ -77,9 +109,15 @@ pub proof fn any_day_will_do(plan: Plan, steps: [Step], today: Day, at: Size, da
 
 // True if no way of getting ready beats the plan. None is for a sooner day from `wanted` on, and
 // one for the same day redoes all that the plan does, within the plan's days.
-pub spec fn Plan.is_best(self, steps: [Step], today: Day, wanted: Day) -> Bool {
+pub spec fn Plan.is_best(
+  self,
+  steps: [Step],
+  timetable: Timetable,
+  today: Day,
+  wanted: Day,
+) -> Bool {
   every way: Way {
-    if way.works(steps, today) and wanted <= way.ceremony {
+    if way.works(steps, timetable, today) and wanted <= way.ceremony {
       @ceremony < way.ceremony or @ceremony == way.ceremony and @covers(steps, way)
     }
   }
@@ -96,8 +134,10 @@ pub spec fn are_no_later(days: [Day], others: [Day]) -> Bool {
   days.size <= others.size and every at, day in days { day <= others[at] }
 }
 
-pub spec fn is_hopeless(steps: [Step], today: Day, wanted: Day) -> Bool {
-  every way: Way { not way.works(steps, today) or way.ceremony < wanted }
+pub spec fn is_hopeless(steps: [Step], timetable: Timetable, today: Day, wanted: Day) -> Bool {
+  every way: Way {
+    not way.works(steps, timetable, today) or way.ceremony < wanted
+  }
 }
 
 // Returns the plan for the first ceremony day, from `wanted` on, that leaves time for all that it
@@ -105,11 +145,14 @@ pub spec fn is_hopeless(steps: [Step], today: Day, wanted: Day) -> Bool {
 pub fn first_plan(steps: Steps, timetable: Timetable, today: Day, wanted: Day) -> Plan? {
   proved require are_issued_by(steps, today)
 
-  claim if result is some(plan) { plan.ceremony >= wanted and plan.works(steps, today) }
   claim if result is some(plan) {
-    plan.is_best(steps, today, wanted)
+    plan.ceremony >= wanted and plan.works(steps, timetable, today)
+  }
+
+  claim if result is some(plan) {
+    plan.is_best(steps, timetable, today, wanted)
   } else {
-    is_hopeless(steps, today, wanted)
+    is_hopeless(steps, timetable, today, wanted)
   }
 
   claim terminates
@@ -118,7 +161,9 @@ pub fn first_plan(steps: Steps, timetable: Timetable, today: Day, wanted: Day) -
   // worth looking for. That one may need a paper on file, which couldn't be had in the same way
   // now.
   horizon = last_lapse(steps, wanted)
-  is_open_ended = can_ever_redo(steps, faults_on(steps, horizon), timetable, today)
+  faults = faults_on(steps, horizon)
+  is_open_ended = can_ever_redo(steps, faults, timetable, today)
+  proof ways_fit(steps, faults, timetable, today, horizon)
   search(steps, timetable, today, wanted, if is_open_ended { end_of_calendar } else { horizon })
 }
 
@@ -139,9 +184,22 @@ fn last_lapse(steps: [Step], wanted: Day) -> Day {
 // for the same date 400 years later, which has the same weekday, unless a closed date is in the
 // way. So it's enough to search the calendar's last 400 years, with nothing closed.
 fn can_ever_redo(steps: Steps, faults: [Fault?], timetable: Timetable, today: Day) -> Bool {
+  proved require faults.size == steps.size, have_papers(steps, faults)
+
+  claim result or fits_none(steps, faults, timetable, today, first_day)
+
   weekly = timetable.never_closed()
+  proof last_cycle_is_enough(steps, faults, timetable, weekly, today)
   var ceremony: Day = end_of_calendar - cycle
   loop {
+    decreases end_of_calendar - ceremony
+    invariant every attempt: Attempt {
+      if attempt.fits(steps, faults, weekly, today)
+          and end_of_calendar - cycle <= attempt.ceremony {
+        ceremony <= attempt.ceremony
+      }
+    }
+
     earliest = earliest_days(steps, faults, weekly, today, ceremony) else return false
     ready = next_ceremony(steps, weekly, earliest, ceremony) else return false
     if ready == ceremony { return true }
@@ -154,9 +212,13 @@ fn search(steps: Steps, timetable: Timetable, today: Day, wanted: Day, end: End)
   proved require are_issued_by(steps, today)
 
   claim if result is some(plan) {
-    plan.ceremony >= wanted and plan.works(steps, today) and plan.is_best(steps, today, wanted)
+    plan.ceremony >= wanted
+      and plan.works(steps, timetable, today)
+      and plan.is_best(steps, timetable, today, wanted)
   } else {
-    is_hopeless(steps, today, wanted)
+    every way: Way {
+      not (way.works(steps, timetable, today) and wanted <= way.ceremony < end)
+    }
   }
 
   claim terminates
@@ -167,16 +229,17 @@ fn search(steps: Steps, timetable: Timetable, today: Day, wanted: Day, end: End)
 
     // No day that has been passed over would have done.
     invariant every way: Way {
-      if way.works(steps, today) and wanted <= way.ceremony { ceremony <= way.ceremony }
+      if way.works(steps, timetable, today) and wanted <= way.ceremony { ceremony <= way.ceremony }
     }
 
     faults = faults_on(steps, ceremony)
+    proof ways_fit(steps, faults, timetable, today, ceremony)
     earliest = try earliest_days(steps, faults, timetable, today, ceremony)
     ready = try next_ceremony(steps, timetable, earliest, ceremony)
     if ready == ceremony {
       latest = latest_days(steps, faults, timetable.open, earliest, ceremony)
       plan = Plan { ceremony, faults, earliest, latest }
-      proof every_way_is_covered(plan, steps, today)
+      proof every_way_is_covered(plan, steps, timetable, today)
       return plan
     }
 
@@ -196,27 +259,26 @@ fn earliest_days(
   today: Day,
   ceremony: Day,
 ) -> List<Day>? {
-  proved require faults.size == steps.size, are_faults(steps, ceremony, faults)
-  proved require are_issued_by(steps, today)
+  proved require faults.size == steps.size, have_papers(steps, faults)
 
   claim if result is some(days) {
-    are_soonest(steps, days, today, ceremony)
+    are_soonest(steps, faults, timetable, days, today, ceremony)
   } else {
-    is_hopeless(steps, today, ceremony)
+    fits_none(steps, faults, timetable, today, ceremony)
   }
 
   claim if result is some(days) {
     days.size == steps.size
-      and are_in_turn(steps, days)
+      and are_in_turn(steps, faults, timetable.open, days)
       and are_in_reach(steps, faults, days, today, ceremony)
   }
 
   var days = List<Day>()
   for at, step in steps {
-    invariant days.size == at and are_in_turn(steps, days)
+    invariant days.size == at and are_in_turn(steps, faults, timetable.open, days)
     invariant are_in_reach(steps, faults, days, today, ceremony)
 
-    invariant are_soonest(steps, days, today, ceremony)
+    invariant are_soonest(steps, faults, timetable, days, today, ceremony)
 
     day: End = if faults[at] is none and step.paper is some(paper) {
       paper.issued
@@ -224,10 +286,12 @@ fn earliest_days(
       timetable.open.first_from(earliest_redo(steps, step, days, today, ceremony))
     }
 
-    prove every way: Way {
-      if way.works(steps, today) and ceremony <= way.ceremony { day <= way.days()[at] }
+    prove every attempt: Attempt {
+      if attempt.fits(steps, faults, timetable, today) and ceremony <= attempt.ceremony {
+        day <= attempt.days[at]
+      }
     } by {
-      next_step_is_no_sooner(steps, faults, days, today, ceremony, way)
+      next_step_is_no_sooner(steps, faults, timetable, days, today, ceremony, attempt)
     }
 
     days.push(try Day.of(day))
@@ -236,10 +300,38 @@ fn earliest_days(
   days
 }
 
-// True if no way to marry, from `ceremony` on, does any of the first steps before these days.
-spec fn are_soonest(steps: [Step], days: [Day], today: Day, ceremony: Day) -> Bool {
-  every way: Way {
-    if way.works(steps, today) and ceremony <= way.ceremony { are_no_later(days, way.days()) }
+// True if each step that stands has a paper.
+spec fn have_papers(steps: [Step], faults: [Fault?]) -> Bool {
+  faults.size == steps.size
+    and every at, fault in faults { fault is not none or steps[at].paper is not none }
+}
+
+// True if no attempt that fits, from `ceremony` on, does any of the first steps before these days.
+spec fn are_soonest(
+  steps: [Step],
+  faults: [Fault?],
+  timetable: Timetable,
+  days: [Day],
+  today: Day,
+  ceremony: Day,
+) -> Bool {
+  every attempt: Attempt {
+    if attempt.fits(steps, faults, timetable, today) and ceremony <= attempt.ceremony {
+      are_no_later(days, attempt.days)
+    }
+  }
+}
+
+// True if no attempt fits for a ceremony from `start` on.
+spec fn fits_none(
+  steps: [Step],
+  faults: [Fault?],
+  timetable: Timetable,
+  today: Day,
+  start: Day,
+) -> Bool {
+  every attempt: Attempt {
+    not attempt.fits(steps, faults, timetable, today) or attempt.ceremony < start
   }
 }
 
@@ -252,23 +344,23 @@ spec fn can_redo(
   ceremony: Day,
   day: Day,
 ) -> Bool {
-  today <= day and lasts(step, day, ceremony) and every base in step.bases {
+  step.exact_arrives(today) <= day and lasts(step, day, ceremony) and every base in step.bases {
     base.step < days.size <= steps.size
-      and step.exact_opens(steps[base.step], days[base.step]) <= day
+      and step.exact_reopens(steps[base.step], days[base.step]) <= day
   }
 }
 
 fn earliest_redo(steps: [Step], step: Step, days: [Day], today: Day, ceremony: Day) -> End {
   proved require days.size <= steps.size, every base in step.bases { base.step < days.size }
 
-  claim result >= today
+  claim result >= step.exact_arrives(today)
   claim every day: Day {
     if can_redo(steps, step, days, today, ceremony, day) { result <= day }
   }
 
   claim if result < end_of_calendar { lasts(step, result, ceremony) }
   claim every base in step.bases {
-    step.exact_opens(steps[base.step], days[base.step]) <= result
+    step.exact_reopens(steps[base.step], days[base.step]) <= result
   }
 
   var day = step.arrives(today)
@@ -282,6 +374,23 @@ fn earliest_redo(steps: [Step], step: Step, days: [Day], today: Day, ceremony: D
 
 // Returns the first ceremony day, from `start` on, by which every wait is complete.
 fn next_ceremony(steps: [Step], timetable: Timetable, days: [Day], start: Day) -> Day? {
+  proved require days.size == steps.size
+
+  claim if result is some(day) {
+    start <= day
+      and timetable.ceremonies.has(day)
+      and every at, step in steps { step.exact_ready(days[at]) <= day }
+  }
+
+  claim every attempt: Attempt {
+    if start <= attempt.ceremony
+        and timetable.ceremonies.has(attempt.ceremony)
+        and are_no_later(days, attempt.days)
+        and every at, step in steps { step.exact_ready(attempt.days[at]) <= attempt.ceremony } {
+      result is some(day) and day <= attempt.ceremony
+    }
+  }
+
   Day.of(timetable.ceremonies.first_from(all_ready(steps, days, start)))
 }
 
@@ -306,26 +415,38 @@ fn latest_days(
   earliest: [Day],
   ceremony: Day,
 ) -> List<Day> {
-  proved require is_schedule(steps, earliest, ceremony)
+  proved require is_schedule(steps, faults, open, earliest, ceremony)
 
-  claim is_schedule(steps, result, ceremony)
+  claim is_schedule(steps, faults, open, result, ceremony)
   claim every at in 0..steps.size { earliest[at] <= result[at] }
-  claim are_latest(steps, result, ceremony)
+  claim are_latest(steps, faults, open, result, ceremony)
 
   var days = steps.map(step => last_issue(step, ceremony))
   for at, step in reverse steps {
-    invariant are_between(steps, earliest, days, ceremony) and are_settled(steps, days, at)
-    invariant are_latest(steps, days, ceremony)
+    invariant are_between(steps, earliest, days, ceremony)
+      and are_settled(steps, faults, open, days, at)
+    invariant are_latest(steps, faults, open, days, ceremony)
 
     // A step that stands was done when it was, whether or not the office was open.
     if faults[at] is none { continue }
 
-    days[at] = open.last_through(days[at])
+    last_open = open.last_through(days[at])
+    prove earliest[at] <= last_open <= days[at]
+    prove step.exact_ready(last_open) <= ceremony by {
+      if step.wait is some(period) {
+        starting_later_never_ends_sooner(period, last_open, days[at])
+      }
+    }
+
+    days[at] = last_open
+    prove are_between(steps, earliest, days, ceremony)
+    prove are_settled(steps, faults, open, days, at + 1)
     for index, base in step.bases {
-      invariant are_between(steps, earliest, days, ceremony) and are_settled(steps, days, at + 1)
-      invariant are_latest(steps, days, ceremony)
-      invariant every done in step.bases[..index] {
-        step.exact_opens(steps[done.step], days[done.step]) <= days[at]
+      invariant are_between(steps, earliest, days, ceremony)
+        and are_settled(steps, faults, open, days, at + 1)
+      invariant are_latest(steps, faults, open, days, ceremony)
+      invariant open.has(days[at]) and every done in step.bases[..index] {
+        step.exact_reopens(steps[done.step], days[done.step]) <= days[at]
       }
 
       limit = if step.kind is :notice {
@@ -334,6 +455,15 @@ fn latest_days(
         last_application(step, days[at])
       }
 
+      proof sooner_base_unsettles_nothing(
+        steps,
+        faults,
+        open,
+        days,
+        at + 1,
+        base.step,
+        min(days[base.step], limit),
+      )
       days[base.step] = min(days[base.step], limit)
     }
   }
@@ -342,9 +472,15 @@ fn latest_days(
 }
 
 // True if no schedule does any step after its day in `days`.
-spec fn are_latest(steps: [Step], days: [Day], ceremony: Day) -> Bool {
+spec fn are_latest(
+  steps: [Step],
+  faults: [Fault?],
+  open: Days,
+  days: [Day],
+  ceremony: Day,
+) -> Bool {
   every other: List<Day> {
-    if is_schedule(steps, other, ceremony) { are_no_later(other, days) }
+    if is_schedule(steps, faults, open, other, ceremony) { are_no_later(other, days) }
   }
 }
 
@@ -354,12 +490,13 @@ spec fn are_between(steps: [Step], earliest: [Day], days: [Day], ceremony: Day) 
   }
 }
 
-// True if each step from `first` on comes in turn after its bases.
-spec fn are_settled(steps: [Step], days: [Day], first: Size) -> Bool {
-  days.size == steps.size and every at in first..steps.size {
-    every base in steps[at].bases {
-      base.step < at and steps[at].exact_opens(steps[base.step], days[base.step]) <= days[at]
-    }
+// True if each step from `first` on that's redone comes on an open day, in turn after its bases.
+spec fn are_settled(steps: [Step], faults: [Fault?], open: Days, days: [Day], first: Size) -> Bool {
+  days.size == steps.size and faults.size >= steps.size and every at in first..steps.size {
+    faults[at] is none
+      or open.has(days[at]) and every base in steps[at].bases {
+        base.step < at and steps[at].exact_reopens(steps[base.step], days[base.step]) <= days[at]
+      }
   }
 }
 
@@ -372,5 +509,7 @@ fn last_issue(step: Step, deadline: Day) -> Day {
 
 // Returns the last day on which the step's paper can be applied for, and be had by `deadline`.
 fn last_application(step: Step, deadline: Day) -> Day {
+  claim every day: Day { (step.exact_arrives(day) <= deadline) == (day <= result) }
+
   if step.takes is some(period) { period.last_start(deadline) } else { deadline }
 }

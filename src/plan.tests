@@ -1,6 +1,6 @@
 import time { Date }
 import ./helpers { chain, date, day, period }
-import ./steps { Base }
+import ./steps { Base, Paper }
 import ./timetable { Weekday }
 
 // Describes the ceremony, and each step that's to be redone.

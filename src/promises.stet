@@ -33,11 +33,14 @@ spec fn Standing.has_dates(self, step: Step, paper: Paper, today: Day) -> Bool {
 }
 
 // True if the list has a task for just those steps that don't stand at the ceremony (rule 7), and
-// each shows its step's kind and wait (rule 8).
+// each shows its step's kind, `takes` and wait (rule 8).
 spec fn has_just_the_fallen(to_do: [Task], steps: [Step], ceremony: Day) -> Bool {
   (every task in to_do {
     any step in steps {
-      task.step.is_of(step) and task.kind == step.kind and task.wait == step.wait
+      task.step.is_of(step)
+        and task.kind == step.kind
+        and task.takes == step.takes
+        and task.wait == step.wait
     }
   })
     and every at, step in steps {
@@ -108,6 +111,38 @@ spec fn can_be_followed(to_do: [Task], steps: [Step], today: Day) -> Bool {
   }
 }
 
+spec fn are_on_open_days(to_do: [Task], open: Days) -> Bool {
+  every task in to_do {
+    open.has(task.from.day_number()) and open.has(task.by.day_number())
+  }
+}
+
+// True if each paper that takes time can be had by its task's first day, and by its last just if
+// it's applied for by `apply_by`. That day hasn't passed, and a certification's paper is due by
+// then.
+spec fn says_when_to_apply(to_do: [Task], today: Day) -> Bool {
+  every task in to_do {
+    task.has_its_apply_by()
+      and if (task.takes, task.apply_by) is (some(takes), some(last)) {
+        today <= time.epoch_day(last)
+          and takes.exact_end(today) <= time.epoch_day(task.from)
+          and every before in to_do {
+            if task.kind is not :notice and task.after.has(before.step) {
+              time.epoch_day(before.by) <= time.epoch_day(last)
+                and takes.exact_end(before.from.day_number()) <= time.epoch_day(task.from)
+            }
+          }
+      }
+  }
+}
+
+spec fn Task.has_its_apply_by(self) -> Bool {
+  takes = @takes else return @apply_by is none
+  @apply_by is some(last) and every day: Day {
+    (takes.exact_end(day) <= time.epoch_day(@by)) == (day <= time.epoch_day(last))
+  }
+}
+
 // True if `task` can follow `before`, both on their first days and on their last.
 spec fn leaves_room(steps: [Step], before: Task, task: Task) -> Bool {
   every step in steps {
@@ -122,9 +157,16 @@ spec fn leaves_room(steps: [Step], before: Task, task: Task) -> Bool {
 
 // True if there's no way to marry sooner, from `wanted` on, and any way to marry on that day does
 // every task, within its dates. So no date is later, and no deadline earlier, than it has to be.
-spec fn is_needed(to_do: [Task], steps: [Step], today: Day, wanted: Day, ceremony: Day) -> Bool {
+spec fn is_needed(
+  to_do: [Task],
+  steps: [Step],
+  timetable: Timetable,
+  today: Day,
+  wanted: Day,
+  ceremony: Day,
+) -> Bool {
   every way: Way {
-    if way.works(steps, today) and wanted <= way.ceremony {
+    if way.works(steps, timetable, today) and wanted <= way.ceremony {
       ceremony < way.ceremony or ceremony == way.ceremony and does_every_task(way, to_do, steps)
     }
   }
@@ -142,9 +184,17 @@ spec fn does_every_task(way: Way, to_do: [Task], steps: [Step]) -> Bool {
 }
 
 // True if there's no way to marry on that day that cuts short a wait which the list shows (rule 8).
-spec fn has_no_needless_wait(to_do: [Task], steps: [Step], today: Day, ceremony: Day) -> Bool {
+spec fn has_no_needless_wait(
+  to_do: [Task],
+  steps: [Step],
+  timetable: Timetable,
+  today: Day,
+  ceremony: Day,
+) -> Bool {
   every way: Way {
-    if way.works(steps, today) and way.ceremony == ceremony { leaves_every_wait(way, to_do, steps) }
+    if way.works(steps, timetable, today) and way.ceremony == ceremony {
+      leaves_every_wait(way, to_do, steps)
+    }
   }
 }
 

@@ -106,13 +106,25 @@ pub spec fn Step.exact_opens(self, base: Step, issued: Day) -> Int {
 
 // Returns the first day on which a new paper can be had, if it's applied for on `applied`.
 pub fn Step.arrives(self, applied: Day) -> End {
+  claim result == @exact_arrives(applied)
+
   if @takes is some(period) { period.end(applied) } else { applied }
+}
+
+pub spec fn Step.exact_arrives(self, applied: Day) -> Int {
+  if @takes is some(period) { period.exact_end(applied) } else { applied }
 }
 
 // Returns the first day on which this step can be redone, if its base is done on `done`. Unlike
 // `opens`, it allows for the time that a certification takes, so it's only for planning.
 pub fn Step.reopens(self, base: Step, done: Day) -> End {
+  claim result == @exact_reopens(base, done)
+
   if @kind is :notice { base.ready(done) } else { @arrives(done) }
+}
+
+pub spec fn Step.exact_reopens(self, base: Step, done: Day) -> Int {
+  if @kind is :notice { base.exact_ready(done) } else { @exact_arrives(done) }
 }
 
 // True if the step's paper is on file, is in date, shows no old detail, and was made in due time on

@@ -10,6 +10,8 @@ spec fn is_task(task: Task, steps: [Step], plan: Plan, at: Size) -> Bool {
     and plan.faults[at] is not none
     and task.step.is_of(steps[at])
     and task.kind == steps[at].kind
+    and task.takes == steps[at].takes
+    and task.has_its_apply_by()
     and task.wait == steps[at].wait
     and time.epoch_day(task.from) == plan.earliest[at]
     and time.epoch_day(task.by) == plan.latest[at]
@@ -58,8 +60,15 @@ spec fn starts_before(plan: Plan, a: Size, b: Size) -> Bool {
     and (plan.earliest[a] < plan.earliest[b] or plan.earliest[a] == plan.earliest[b] and a < b)
 }
 
-proof fn tasks_are_in_turn(to_do: [Task], steps: Steps, plan: Plan, order: [Size]) {
-  require are_distinct(steps), is_schedule(steps, plan.earliest, plan.ceremony)
+proof fn tasks_are_in_turn(
+  to_do: [Task],
+  steps: Steps,
+  timetable: Timetable,
+  plan: Plan,
+  order: [Size],
+) {
+  require are_distinct(steps),
+    is_schedule(steps, plan.faults, timetable.open, plan.earliest, plan.ceremony)
   require is_redo_order(order, plan), to_do.size == order.size
   require every index, task in to_do { is_task(task, steps, plan, order[index]) }
 
@@ -77,12 +86,18 @@ proof fn list_has_just_the_fallen(to_do: [Task], steps: Steps, plan: Plan) {
   }
 }
 
-spec fn is_list_for(to_do: [Task], steps: [Step], plan: Plan, today: Day) -> Bool {
-  are_distinct(steps) and plan.works(steps, today) and is_list_of(to_do, steps, plan)
+spec fn is_list_for(
+  to_do: [Task],
+  steps: [Step],
+  timetable: Timetable,
+  plan: Plan,
+  today: Day,
+) -> Bool {
+  are_distinct(steps) and plan.works(steps, timetable, today) and is_list_of(to_do, steps, plan)
 }
 
-proof fn list_is_enough(to_do: [Task], steps: Steps, plan: Plan, today: Day) {
-  require is_list_for(to_do, steps, plan, today)
+proof fn list_is_enough(to_do: [Task], steps: Steps, timetable: Timetable, plan: Plan, today: Day) {
+  require is_list_for(to_do, steps, timetable, plan, today)
 
   claim is_enough(to_do, steps, plan.ceremony)
 
@@ -94,7 +109,7 @@ proof fn list_is_enough(to_do: [Task], steps: Steps, plan: Plan, today: Day) {
     prove every at, step in way.steps {
       is_sound(way.steps, step, plan.ceremony) and has_waited(step, plan.ceremony)
     } by {
-      followed_step_is_in_order(steps, plan, today, way, at)
+      followed_step_is_in_order(steps, timetable, plan, today, way, at)
     }
   }
 }
@@ -111,8 +126,15 @@ spec fn follows_plan(way: Way, steps: [Step], plan: Plan) -> Bool {
   }
 }
 
-proof fn followed_step_is_in_order(steps: Steps, plan: Plan, today: Day, way: Way, at: Size) {
-  require plan.works(steps, today),
+proof fn followed_step_is_in_order(
+  steps: Steps,
+  timetable: Timetable,
+  plan: Plan,
+  today: Day,
+  way: Way,
+  at: Size,
+) {
+  require plan.works(steps, timetable, today),
     way.ceremony == plan.ceremony,
     follows_plan(way, steps, plan),
     at < steps.size
@@ -120,40 +142,81 @@ proof fn followed_step_is_in_order(steps: Steps, plan: Plan, today: Day, way: Wa
   claim is_sound(way.steps, way.steps[at], plan.ceremony)
     and has_waited(way.steps[at], plan.ceremony)
 
-  if plan.faults[at] is not none { any_day_will_do(plan, steps, today, at, way.days()[at]) }
+  if plan.faults[at] is not none {
+    any_day_will_do(plan, steps, timetable, today, at, way.days()[at])
+  }
 }
 
-proof fn list_can_be_followed(to_do: [Task], steps: Steps, plan: Plan, today: Day) {
-  require is_list_for(to_do, steps, plan, today)
+proof fn list_can_be_followed(
+  to_do: [Task],
+  steps: Steps,
+  timetable: Timetable,
+  plan: Plan,
+  today: Day,
+) {
+  require is_list_for(to_do, steps, timetable, plan, today)
 
   claim can_be_followed(to_do, steps, today)
 }
 
-proof fn list_has_no_needless_wait(to_do: [Task], steps: Steps, plan: Plan, today: Day) {
-  require is_list_for(to_do, steps, plan, today)
+proof fn list_says_when_to_apply(
+  to_do: [Task],
+  steps: Steps,
+  timetable: Timetable,
+  plan: Plan,
+  today: Day,
+) {
+  require is_list_for(to_do, steps, timetable, plan, today)
 
-  claim has_no_needless_wait(to_do, steps, today, plan.ceremony)
+  claim says_when_to_apply(to_do, today)
 }
 
-proof fn list_is_right(to_do: [Task], steps: Steps, plan: Plan, today: Day, wanted: Day) {
-  require is_list_for(to_do, steps, plan, today), is_in_turn(to_do)
-  require wanted <= plan.ceremony, plan.is_best(steps, today, wanted)
+proof fn list_has_no_needless_wait(
+  to_do: [Task],
+  steps: Steps,
+  timetable: Timetable,
+  plan: Plan,
+  today: Day,
+) {
+  require is_list_for(to_do, steps, timetable, plan, today)
 
-  claim is_right_list(to_do, steps, today, wanted, plan.ceremony)
+  claim has_no_needless_wait(to_do, steps, timetable, today, plan.ceremony)
+}
+
+proof fn list_is_right(
+  to_do: [Task],
+  steps: Steps,
+  timetable: Timetable,
+  plan: Plan,
+  today: Day,
+  wanted: Day,
+) {
+  require is_list_for(to_do, steps, timetable, plan, today), is_in_turn(to_do)
+  require wanted <= plan.ceremony, plan.is_best(steps, timetable, today, wanted)
+
+  claim is_right_list(to_do, steps, timetable, today, wanted, plan.ceremony)
 
   list_has_just_the_fallen(to_do, steps, plan)
-  list_can_be_followed(to_do, steps, plan, today)
-  list_is_enough(to_do, steps, plan, today)
-  list_has_no_needless_wait(to_do, steps, plan, today)
+  list_can_be_followed(to_do, steps, timetable, plan, today)
+  list_says_when_to_apply(to_do, steps, timetable, plan, today)
+  list_is_enough(to_do, steps, timetable, plan, today)
+  list_has_no_needless_wait(to_do, steps, timetable, plan, today)
 }
 
 // Doing nothing is one way to marry on a day that's already in order, so no plan asks for more.
-proof fn nothing_to_do_in_order(steps: Steps, today: Day, wanted: Day, day: Day, plan: Plan?) {
-  require wanted <= day, is_in_order(steps, day)
+proof fn nothing_to_do_in_order(
+  steps: Steps,
+  timetable: Timetable,
+  today: Day,
+  wanted: Day,
+  day: Day,
+  plan: Plan?,
+) {
+  require wanted <= day, timetable.ceremonies.has(day), is_in_order(steps, day)
   require if plan is some(found) {
-    found.works(steps, today) and found.is_best(steps, today, wanted)
+    found.works(steps, timetable, today) and found.is_best(steps, timetable, today, wanted)
   } else {
-    is_hopeless(steps, today, wanted)
+    is_hopeless(steps, timetable, today, wanted)
   }
 
   claim plan is some(found)
@@ -163,13 +226,13 @@ proof fn nothing_to_do_in_order(steps: Steps, today: Day, wanted: Day, day: Day,
   way = Way { steps, ceremony: day }
   if plan is some(found) {
     prove every at, fault in found.faults { fault is none } by {
-      fallen_step_is_redone(steps, found.faults, today, found.ceremony, way, at)
+      fallen_step_is_redone(steps, found.faults, timetable, today, found.ceremony, way, at)
     }
   }
 }
 
-proof fn faultless_plan_is_in_order(steps: Steps, plan: Plan, today: Day) {
-  require plan.works(steps, today)
+proof fn faultless_plan_is_in_order(steps: Steps, timetable: Timetable, plan: Plan, today: Day) {
+  require plan.works(steps, timetable, today)
 
   claim if every fault in plan.faults { fault is none } { is_in_order(steps, plan.ceremony) }
 }
