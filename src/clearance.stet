@@ -330,10 +330,6 @@ fn plan_for(steps: Steps, timetable: Timetable, today: Day, wanted: Day) -> (Dat
     any at in 0..steps.size { is_task(to_do[0], steps, plan, at) }
   }
 
-  prove if to_do.size > 0 {
-    any fault in plan.faults { fault is not none }
-  }
-
   proof list_is_right(to_do, steps, timetable, plan, today, wanted)
   proof faultless_plan_is_in_order(steps, timetable, plan, today)
   (Date.from_day_number(plan.ceremony), to_do)

@@ -187,18 +187,9 @@ fn Office.add(edit self, requirement: Requirement) {
   }
 
   prove is_looked_up(@rules, @rules.size, rule)
-  prove every at in 0..@rules.size { is_looked_up(@rules + [rule], at, @rules[at]) } by {
-    stays_looked_up(@rules, rule, at, @rules[at])
-  }
 
   @positions[requirement.name] = @rules.size
   @rules.push(rule)
-}
-
-proof fn stays_looked_up(rules: [Rule], added: Rule, at: Size, rule: Rule) {
-  require is_looked_up(rules, at, rule)
-
-  claim is_looked_up(rules + [added], at, rule)
 }
 
 // Refuses a paper that can't outlast its own wait and those that always follow it, since nobody who

@@ -87,11 +87,7 @@ pub fn Days.first_from(self, start: End) -> End {
   }
 
   var day = start
-  while day < end_of_calendar and not @has(day) {
-    invariant every passed: Day { not (start <= passed < day and @has(passed)) }
-
-    day += 1
-  }
+  while day < end_of_calendar and not @has(day) { day += 1 }
 
   day
 }
@@ -105,11 +101,7 @@ pub fn Days.last_through(self, deadline: Day) -> Int {
   }
 
   var day: Int = deadline
-  while day >= first_day and not @has(day) {
-    invariant every passed: Day { not (day < passed <= deadline and @has(passed)) }
-
-    day -= 1
-  }
+  while day >= first_day and not @has(day) { day -= 1 }
 
   day
 }

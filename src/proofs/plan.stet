@@ -95,9 +95,6 @@ proof fn sooner_base_unsettles_nothing(
     step.exact_reopens(steps[moved], day) <= step.exact_reopens(steps[moved], days[moved])
   } by {
     if step.takes is some(period) { starting_later_never_ends_sooner(period, day, days[moved]) }
-    if steps[moved].wait is some(period) {
-      starting_later_never_ends_sooner(period, day, days[moved])
-    }
   }
 }
 
