@@ -69,9 +69,10 @@ import office/clear_to_marry { Couple, Office, Policy, assess }
 pub fn print_postponement(policy: Str, couple: Str, today: Date, wanted: Date) {
   office = Office(json.decode_strict<Policy>(policy))
   assessment = assess(office, json.decode_strict<Couple>(couple), today, wanted)
-  Console.print("{assessment.verdict}")  // clear, blocked, work_needed or too_soon
+  Console.print("{assessment.verdict}")  // clear, blocked, no_ceremony, work_needed or too_soon
   for task in assessment.to_do {
     Console.print("{task.step.name}: {task.from} to {task.by}")
+    if task.apply_by is some(last) { Console.print("  apply by {last}") }
     if task.wait is some(wait) { Console.print("  then wait {wait}") }
   }
 }

@@ -6,17 +6,24 @@ project=$(cd "$(dirname "$0")/.." && pwd)
 stet new . tool empty > /dev/null
 rm -f src/*.tests
 stet add "$project" office/clear_to_marry
-cp "$project/examples/office.json" "$project/examples/couple.json" src/
+cp "$project"/examples/*.json src/
 
 sed -n '/^```stet$/,/^```$/p' "$project/README.md" | grep -v '^```' > src/main.stet
 cat >> src/main.stet <<'END'
 
 const office_json: Str = embed "office.json"
+const weekday_office_json: Str = embed "weekday_office.json"
 const couple_json: Str = embed "couple.json"
 
 fn main() {
   today = Date { year: 2027, month: 1, day: 9 }
-  print_postponement(office_json, couple_json, today, Date { year: 2027, month: 5, day: 15 })
+  wanted = Date { year: 2027, month: 5, day: 15 }
+  print_postponement(office_json, couple_json, today, wanted)
+  print_postponement(weekday_office_json, couple_json, today, wanted)
+
+  sundays: clear_to_marry.Weekdays = [clear_to_marry.Weekday.sunday]
+  policy = Policy { requirements: [], open: sundays, ceremonies: sundays, closed: [wanted] }
+  print_postponement(json.encode(policy), `{"partners": [{"id": "a"}, {"id": "b"}], "history": []}`, today, wanted)
 }
 END
 
@@ -28,4 +35,14 @@ apostille: 2027-01-09 to 2027-04-17
 translation: 2027-01-09 to 2027-05-15
 notice of marriage: 2027-01-09 to 2027-04-17
   then wait 28 days
+work_needed
+birth certificate: 2027-01-25 to 2027-03-25
+  apply by 2027-03-11
+translation: 2027-02-01 to 2027-05-14
+  apply by 2027-05-09
+apostille: 2027-02-15 to 2027-04-16
+  apply by 2027-03-26
+notice of marriage: 2027-02-15 to 2027-04-16
+  then wait 28 days
+no_ceremony
 END

@@ -36,3 +36,23 @@ expect_report() {
 expect_report 1 'To do for a ceremony on 2032-06-30, in this order:' --today 2027-01-09
 expect_report 1 'Not clear to marry on 2037-01-01: 4,000 steps to do.' --today 2027-01-09 --on 2037-01-01
 expect_report 2 "clear-to-marry: couple.json: history[0]: it's dated after today" --today 2026-12-31
+
+# The same office now opens and marries on different days, its paper takes a month, and it's closed
+# on two days of every month until the calendar ends, which is 191,352 dates.
+awk '
+  NR == 1 {
+    printf "{\"open\": [\"Mon\", \"Tue\", \"Wed\", \"Thu\", \"Fri\"], \"ceremonies\": [\"Sat\"], \"closed\": ["
+    for (month = 9999 * 12 + 11; month >= 2027 * 12; month--) {
+      prefix = sprintf("%d-%02d", month / 12, month % 12 + 1)
+      printf "\"%s-01\", \"%s-02\"%s\n", prefix, prefix, (month > 2027 * 12 ? "," : "],")
+    }
+    sub(/^\{/, "")
+    sub(/"valid_for"/, "\"takes\": \"1 month\", &")
+  }
+  { print }
+' office.json > calendar.json
+mv calendar.json office.json
+
+expect_report 1 'To do for a ceremony on 2035-03-24, in this order:' --today 2027-01-09
+expect_report 1 'Not clear to marry on 2037-01-01: no ceremonies are held that day.' --today 2027-01-09 --on 2037-01-01
+expect_report 1 'Not clear to marry on 2037-01-03: 4,000 steps to do.' --today 2027-01-09 --on 2037-01-03
