@@ -455,16 +455,9 @@ fn latest_days(
         last_application(step, days[at])
       }
 
-      proof sooner_base_unsettles_nothing(
-        steps,
-        faults,
-        open,
-        days,
-        at + 1,
-        base.step,
-        min(days[base.step], limit),
-      )
-      days[base.step] = min(days[base.step], limit)
+      sooner = min(days[base.step], limit)
+      proof sooner_base_unsettles_nothing(steps, faults, open, days, at + 1, base.step, sooner)
+      days[base.step] = sooner
     }
   }
 
