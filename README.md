@@ -27,9 +27,44 @@ The first run finds the couple clear to marry. The second asks about a later dat
          After: birth certificate (ana), apostille (ana)
          Wait: 28 days from the day it's given
 
-The list is for the first date that can be reached, from `--on` or from today. To follow it:
-- Do each task between its two days. A new paper has to be both issued and filed between them.
-- Do it after the tasks under `After` (`after` in JSON). The same day will do, in that order.
+An office can also give its days, and how long its papers take.
+[examples/weekday_office.json](examples/weekday_office.json) is the same office with these fields:
+
+    "open": ["Mon", "Tue", "Wed", "Thu", "Fri"],
+    "ceremonies": ["Sat", "Fri"],
+    "closed": ["2027-03-29", "2027-03-26", "2027-05-03", "2027-12-25"]
+
+and with a `takes` on most papers, as in:
+
+    {"type": "document", "name": "birth certificate", "valid_for": "6 months", "takes": "2 weeks"}
+
+There, the same couple have to start five weeks sooner:
+
+    tmp/main examples/weekday_office.json examples/couple.json --today 2027-01-09 --on 2027-05-15
+
+    Not clear to marry on 2027-05-15: 4 steps to do.
+    Possible dates: 2027-02-05 through 2027-04-10 (Fri, Sat), except 2027-03-26
+    ...
+      1. Get and file birth certificate (ana) between 2027-01-25 and 2027-03-25
+         Why: out of date from 2027-04-15
+         Apply: by 2027-03-11, as it takes 2 weeks
+    ...
+      3. Get and file apostille (ana) between 2027-02-15 and 2027-04-16
+         Why: falls with birth certificate (ana)
+         After: birth certificate (ana)
+         Apply: by 2027-03-26, as it takes 3 weeks
+
+Only ceremony days are offered or planned. The possible dates give their weekdays, unless that's all
+seven, and any closed dates that fall on them (`weekdays` and `except` in JSON). If `--on` isn't a
+ceremony day, the verdict is `no_ceremony`, unless an objection blocks.
+
+The list is for the first ceremony day that can be reached, from `--on` or from today. To follow it:
+- Do each task on an open day between its two days, which are both open. A new paper has to be both
+  issued and filed between them.
+- If it has an `Apply` line (`takes` and `apply_by` in JSON), apply for its paper by that day, whether
+  or not the office is open. A certification can't be applied for until the task under `After` is done.
+- Do it after the tasks under `After` (`after` in JSON). The same day will do, in that order,
+  unless it has an `Apply` line.
 - **Give a notice only once the waits in its `After` line are over.** Its first day supposes that
   those tasks are done on theirs. With `After: decree plus 14 days` and a decree that's issued on 10
   February, the notice doesn't count before the 24th, even though its dates may begin in January.
@@ -41,9 +76,16 @@ for that. In JSON, `after` has only names, so a notice waits for the `wait` of e
 Whichever of those days is picked for one task, there's a day left for each of the others. Running
 the command again after each task brings the dates up to date.
 
+**The list supposes that nothing has been applied for yet.** A history has no applications, so each run
+counts every `takes` from today at the soonest. With a paper on its way, a couple may be told that a
+date is too soon when the earlier list still holds.
+
+**It also supposes that a new paper is issued on the day it's filed.** One that's issued sooner, as when
+it's applied for early or is in the post, runs out sooner too, and may not last until the ceremony.
+
 **The input can't tell what a couple hold at home.** So the list, and a verdict that the wanted date
 is too soon, suppose that each paper to be filed is newly issued. Where such a paper has a wait,
-its `Wait` line says so, and so does that verdict's headline:
+its `Wait` line says so. If it has a wait or takes time, so does that verdict's headline:
 
     Not clear to marry on 2027-03-06: with newly issued papers, the next date that can be reached is 2027-12-03.
 
@@ -82,7 +124,15 @@ pub fn print_postponement(policy: Str, couple: Str, today: Date, wanted: Date) {
 
 See [examples/office.json](examples/office.json). `details` names what the office asks of each
 partner, with the possible answers, or `[]` for any. `requirements` lists each requirement after
-those that it depends on.
+those that it depends on. The office's days are optional, and their order and repeats don't matter.
+
+| Field | Meaning |
+|-|-|
+| `open` | The weekdays on which papers are filed and notices given, from `Mon` to `Sun`. It can't be empty, and is all seven if it's left out. |
+| `ceremonies` | The weekdays on which it marries, whether or not they're in `open`. It's written in the same way. |
+| `closed` | The dates that are neither open days nor ceremony days. |
+
+A requirement has these fields.
 
 | Field | Meaning |
 |-|-|
@@ -90,6 +140,7 @@ those that it depends on.
 | `joint` | If true, the couple needs one between them, and not one each. A certification follows its paper. |
 | `valid_for` | How long it's valid from its issue, as in `28 days`, `2 weeks`, `6 months` or `1 year`. |
 | `has_expiry` | If true, a filing has to give the expiry date that's printed on it. |
+| `takes` | For a document or a certification, how long it is from applying for it to having it, counted as a wait is. |
 | `wait` | How long after its issue the ceremony has to wait. A notice is issued on the day it's given. |
 | `shows` | The details whose change voids it. |
 | `when`, `unless` | It's needed if every detail in `when` has a listed value, and none in `unless` does. |
@@ -125,26 +176,34 @@ numbers are those of the rules in NOTES.md.
   other (1). Each has the paper that the history leaves on file, with its dates and the copies that
   it was made on (3). It's behind on the details just if one that it shows has since changed (5).
 - A step is shown as standing just if its paper is on file, in date, up with the details and made in
-  turn on the current copies, and all that it depends on stands (5). Its own last valid day and the
-  end of its wait are right, where they fall within the calendar.
+  turn on the current copies, and all that it depends on stands (5). The office's days and `takes`
+  play no part in that (11). Its own last valid day and the end of its wait are right, where they fall
+  within the calendar.
 
 **The dates**
+- An office's open days and ceremony days are just those that fall on the policy's weekdays, and
+  aren't closed.
 - The verdict is `blocked` just while an objection is undecided or was last upheld, and then no date
   is offered (4). A decision from before an objection was made never lifts it.
-- With no such objection, a date is offered if and only if it's today or later, and on that day every
-  step stands and is done waiting (1, 2). A wanted date is `clear` just when it's offered.
+- With no such objection, a date is offered if and only if it's a ceremony day, from today on, on
+  which every step stands and is done waiting (1, 2). The first and last dates are offered ones. A
+  wanted date is `clear` just when it's offered, and `no_ceremony` just when it isn't a ceremony day.
 - Said again of the events themselves: if a date is offered, the history has a filing or a notice
   that's good on that day for every document and notice that applies (1), and for each required
   certification of a document, one that names the copy that was filed last (3). No detail that a
   required paper shows has changed since it was filed, or after the day of its issue (5).
 
 **The list**
-- The planned date is the first, from the wanted date or today on, for which the steps can be put in
-  order with papers that are on file or are issued from today on. There's none only if that can't be
-  done before the year 10000.
+- The planned date is the first ceremony day, from the wanted date or today on, for which the steps
+  can be put in order (2, 10). That's with papers that are on file, or are applied for from today on,
+  take as long as the office says and are issued on open days. There's none only if that can't be done
+  before the year 10000.
 - The list has one task for each step that doesn't stand on that date, and no other (7). Every such
   way to marry on that date has each task's paper issued within its dates, so no deadline for issuing
-  one is sooner than it has to be.
+  one is sooner than it has to be. Its first and last days are open days (10).
+- Each task has just the `takes` that the office gave for it, and then `apply_by` is the very last day
+  to apply that brings the paper by the task's last day (10). It isn't before today, or before the last
+  day of the task that it certifies. Applying as soon as may be brings it by the task's first day (6).
 - Following the list as it's described above, on any of the days that it allows, leaves every step
   standing and done waiting on that date (6). Each task has days from today on, comes after those
   that it names, and can follow them on its first day and on its last.
@@ -156,30 +215,33 @@ numbers are those of the rules in NOTES.md.
 
 **Where the proofs stop**
 - They hold the code to the definitions in their `spec fn`s, chiefly in src/facts.stet,
-  src/steps.stet, src/ways.stet, src/promises.stet and src/harms.stet. That those say what an office
-  means is for a reader to judge.
+  src/steps.stet, src/timetable.stet, src/ways.stet, src/promises.stet and src/harms.stet. That those
+  say what an office means is for a reader to judge.
 - They say nothing of a call that's refused or panics. That a good office and a good history are
   accepted is only tested.
 - The list's proofs are about steps. They suppose that the same steps stay required, and that a new
   paper has the current details and no printed expiry before the ceremony. That recording those papers
   as events and assessing again gives `clear` is only tested.
-- A couple may be able to marry sooner than planned, with a paper that they hold but haven't filed, or
-  a copy in a language that needs no translation. A paper can also be filed after its task's last day,
-  if it was issued by then and nothing has to follow it.
+- A couple may be able to marry sooner than planned, with a paper that they hold or have applied for,
+  one that comes early, or a copy in a language that needs no translation. A paper can also be filed
+  after its task's last day, if it was issued by then and nothing has to follow it.
 - They begin at a `Policy` and a `Couple`, and end at an `Assessment`. That the report prints the
-  list's waits, and says when it supposes a new paper (9), is only tested.
+  list's waits and days to apply, and says when it supposes a new paper (9), is only tested.
 
 **Only tested**
-- Against a day-by-day model, on generated offices of up to six requirements and generated histories:
-  that good input is accepted; that a couple who go by the printed list alone are then `clear`; that
-  each printed wait is just as long as it has to be; that the report says when it supposes the wait of
-  a paper on the list; that the reason for each problem is true; that `after` names only what a task
-  depends on; and that if an office is refused for a paper's waits, no couple who need that paper could
+- Against a day-by-day model, on generated offices of up to six requirements, with and without their
+  own days and `takes`, and on generated histories: that good input is accepted; that a couple who go
+  by the printed list alone are then `clear`; that each printed wait is just as long as it has to be;
+  that the report says when it supposes the wait of a paper on the list; that the reason for each
+  problem is true; that `after` names only what a task depends on; that `weekdays` and `except` are in
+  order and have nothing needless; that an office's days and `takes` never change whether it's refused
+  (11); and that if an office is refused for a paper's waits, no couple who need that paper could
   marry. The model also checks the steps, the dates and the list, without using the proofs'
   definitions.
 - On examples: reading JSON, the refusal of other bad input (such as a paper's id that's used twice),
-  which objections are listed, the report's wording, the exit codes, that another project can use the library,
-  and that it takes only seconds to find that no date will do.
+  which objections are listed, the report's wording, the exit codes, that another project can use the
+  library, and that it takes only seconds to find that no date will do.
 
-**Checked at run time:** the rules on a requirement's fields and the partners' ids, that each step
-comes after those that it depends on, and any index or sum that the compiler couldn't prove safe.
+**Checked at run time:** the rules on a requirement's fields, an office's weekdays and the partners'
+ids, that each step comes after those that it depends on, and any index or sum that the compiler
+couldn't prove safe.
