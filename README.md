@@ -200,7 +200,7 @@ numbers are those of the rules in NOTES.md.
   before the year 10000.
 - The list has one task for each step that doesn't stand on that date, and no other (7). Every such
   way to marry on that date has each task's paper issued within its dates, so no deadline for issuing
-  one is sooner than it has to be. Its first and last days are open days (10).
+  one is sooner than it has to be. A task's first and last days are open days (10).
 - Each task has just the `takes` that the office gave for it, and then `apply_by` is the very last day
   to apply that brings the paper by the task's last day (10). It isn't before today, or before the last
   day of the task that it certifies. Applying as soon as may be brings it by the task's first day (6).
