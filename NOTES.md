@@ -1,20 +1,26 @@
 # Notes
 
 ## Open questions
-There are none.
+- Should the list say to apply again for a paper that's due too soon to last until the ceremony? Say a
+  certificate is good for 3 months, and is due on 14 January for a wedding on 15 May. For now it stays on
+  order, as the ticket says, so its task has `Applied` and no day to apply by. The task still begins on
+  16 February, the first day of issue that would last, since the list supposes that a paper is issued on
+  the day it's filed. If the one that comes was issued sooner, the couple need another.
 
 ## Rules that must always hold
 1. We're never offered a date on which a required paper is missing or out of date, or a waiting
    period is still running.
 2. We're offered every ceremony day, from today on, that nothing stands in the way of. A day without
    ceremonies is never offered or planned.
-3. A certification of an old copy never counts for the copy that replaced it.
+3. A certification of an old copy never counts for the copy that replaced it, and nor does an
+   application for one.
 4. No date is offered while an objection is unresolved.
 5. A step falls with any paper that it depends on, and with any detail that it shows.
 6. Going by what the list shows alone, even on its last days, we can marry on the planned day, if
-   papers take as long as the office says. It says to apply for each paper in time, to do each task
-   within its dates and after the tasks that it names, and to give a notice only once their waits are
-   over. Whichever open day we pick for one task, there's one left for each of the others.
+   papers take as long as the office says. It says to apply in time for each paper that isn't on
+   order, to do each task within its dates and after the tasks that it names, and to give a notice only
+   once their waits are over. Whichever open day we pick for one task, there's one left for each of the
+   others.
 7. We're never told to redo something that would still stand on that day.
 8. The list shows every wait that we must leave between its tasks, and none that we needn't.
 9. Whenever the list supposes the wait of a paper that we've yet to file, the report tells us so.
@@ -22,6 +28,8 @@ There are none.
     last days are open days.
 11. The office's days, and how long papers take, never change whether a step stands, or whether an
     office is refused for its waits.
+12. An application never changes whether a step stands, or the possible dates.
+13. Our planned day is never later with our applications than it would be with none.
 
 ## Other rules
 - A period counts its first day. A paper issued on 1 March and valid for 28 days is good through
@@ -33,7 +41,7 @@ There are none.
 - An upheld objection keeps blocking, until it's dismissed on appeal or withdrawn.
 - A task's dates are the widest that can work, so a notice also waits for the tasks that it's after
   (rule 6).
-- A history records only what has been filed, and not what a couple hold at home.
+- A history records only what has been filed or applied for, and not what a couple hold at home.
 - Events of the same day count in the order they're listed. A notice that's listed before a paper
   that it relies on doesn't count, even if they have the same date.
 - A history with an event after today is refused, and so is a wanted date before today.
@@ -53,7 +61,8 @@ There are none.
   its waits, for use once the objection is lifted.
 - A headline that gives the next date that can be reached says "with newly issued papers" just if the
   list has a document or a certification with a wait or with `takes`, even if that isn't what sets
-  the date. A notice's wait doesn't count, and nor does a paper that isn't on the list.
+  the date. A paper on order counts. A notice's wait doesn't, and nor does a paper that isn't on the
+  list.
 - A wait or a `takes` is shown in the unit that the office gave, as in `1 day`, `2 weeks` or `1 month`.
 - The list assumes that a paper without `takes` can be had at once, that a new copy is in the old
   one's language, and that no expiry date printed on it comes before the ceremony.
@@ -61,6 +70,15 @@ There are none.
   papers on file may allow a date that no list could have led to.
 - A paper can be applied for on any day from today, open or not. A certification can be applied for
   on the day that its paper's task is done, or today if its paper has no task.
+- A paper is on order from its latest application until it's next filed, even if the copy that's filed
+  was issued before that application. A changed detail doesn't end an order.
+- A paper on order is due `takes` after its application, open day or not. Its task begins on the first
+  open day on which it's due, but never before today, or so soon that it would run out by the ceremony.
+- A certification is on order for the one copy that its application names. Applying for or filing a
+  certification of another copy neither replaces that order nor ends it.
+- If the list has a task for a certification's paper, the certification has to be applied for again, on
+  the new copy. So its task has `Apply`, even if one is on order for the copy on file (rules 3 and 6).
+- An application is refused if it gives a document an `of`, or a certification a `partner` or no `of`.
 - A task may be done on the day of the ceremony, if the office is open then.
 - A wanted date without ceremonies gets `no_ceremony` unless an objection blocks, even if no other
   date can be reached.
