@@ -33,6 +33,7 @@ pub type PolicyProblem = office.PolicyProblem
 pub type Couple = history.Couple
 pub type Partner = history.Partner
 pub type Event = history.Event
+pub type Application = history.Application
 pub type Filing = history.Filing
 pub type Certifying = history.Certifying
 pub type Notice = history.Notice

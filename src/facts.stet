@@ -37,6 +37,7 @@ pub spec fn comes_before(history: [Event], a: Size, b: Size) -> Bool {
 
 pub spec fn day_of(event: Event) -> Int {
   time.epoch_day(match event {
+    :applied(application) => application.date
     :filed(filing) => filing.date
     :certified(certifying) => certifying.date
     :notice_given(notice) => notice.date
@@ -112,7 +113,7 @@ pub spec fn Facts.slot_of(self, serial: Serial) -> Slot? {
       base = try @slot_of(try @certified_copy(serial))
       Slot { rule: try @office.positions.get(certifying.certification), partner: base.partner }
     }
-    :changed(_) | :objected(_) | :decided(_) => none
+    :applied(_) | :changed(_) | :objected(_) | :decided(_) => none
   }
 }
 
@@ -146,7 +147,7 @@ pub spec fn Facts.has_dates(self, paper: Paper) -> Bool {
     :filed(filing) => is_dated(paper, filing.issued, filing.expires)
     :certified(certifying) => is_dated(paper, certifying.issued, certifying.expires)
     :notice_given(notice) => is_dated(paper, notice.date, none)
-    :changed(_) | :objected(_) | :decided(_) => false
+    :applied(_) | :changed(_) | :objected(_) | :decided(_) => false
   }
 }
 
@@ -174,7 +175,7 @@ pub spec fn Facts.language(self, serial: Serial) -> Name? {
   match try @event(serial) {
     :filed(filing) => filing.language
     :certified(certifying) => certifying.language
-    :notice_given(_) | :changed(_) | :objected(_) | :decided(_) => none
+    :applied(_) | :notice_given(_) | :changed(_) | :objected(_) | :decided(_) => none
   }
 }
 

@@ -16,6 +16,7 @@ pub data Partner {
 }
 
 pub type Event =
+  | applied(Application)
   | filed(Filing)
   | certified(Certifying)
   | notice_given(Notice)
@@ -24,6 +25,20 @@ pub type Event =
   | decided(Decision)
 
 pub Event is Json { tag = :member("type") }
+
+// A paper is applied for, and is on order until it's next handed in. This names a document as a
+// Filing does, or a certification as a Certifying does.
+pub data Application {
+  date: Date,
+  document: Name? = none,
+  partner: Name? = none,
+  certification: Name? = none,
+  of: Name? = none,
+}
+  where (document is none) != (certification is none),
+    "an application needs `document` or `certification`, and not both",
+    (certification is none) == (of is none), "a certification, and nothing else, needs `of`",
+    certification is none or partner is none, "only a document has `partner`"
 
 // A copy of a document is handed in, and replaces any earlier one.
 pub data Filing {
@@ -66,6 +81,7 @@ pub table Outcome | lifts: Bool {
 
 pub fn Event.date(self) -> Date {
   match self {
+    :applied(application) => application.date
     :filed(filing) => filing.date
     :certified(certifying) => certifying.date
     :notice_given(notice) => notice.date

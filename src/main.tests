@@ -737,3 +737,39 @@ test "a notice that's said to take time is refused" with scenarios {
       == refused("policy: \"requirements[0]\": only a document or a certification has `takes`")
   })
 }
+
+const slow_certificate_office = "\{{saturday_weddings}, "
+  + `"requirements": [`
+  + `{"type": "document", "name": "certificate", "joint": true, "valid_for": "3 months", `
+  + `"takes": "10 days"}, `
+  + `{"type": "certification", "name": "seal", "of": "certificate"}, `
+  + `{"type": "notice", "name": "notice", "joint": true, "wait": "28 days", "relies_on": ["seal"]}]}`
+
+fn applied(on: Str, fields: Str = `"document": "certificate"`) -> Text {
+  "\{\"type\": \"applied\", \"date\": \"{on}\", {fields}}"
+}
+
+test "an application is refused unless its fields name one paper" with scenarios {
+  one_paper = "an application needs `document` or `certification`, and not both"
+  needs_of = "a certification, and nothing else, needs `of`"
+  (fields, message) = each(
+    (`"document": "certificate", "certification": "seal", "of": "C1"`, one_paper),
+    (`"document": "certificate", "certification": "seal"`, one_paper),
+    (`"partner": "ana"`, one_paper),
+    (`"certification": "seal"`, needs_of),
+    (`"document": "certificate", "of": "C1"`, needs_of),
+    (`"certification": "seal", "of": "C1", "partner": "ana"`, "only a document has `partner`"),
+  )
+  with_tool(() => {
+    expect run_at(slow_certificate_office, [applied("2027-01-05", fields)], "--today 2027-01-09")
+      == refused("-: \"history[0]\": {message}")
+  })
+}
+
+test "an application to certify a copy that was never filed is refused" with scenarios {
+  events = [applied("2027-01-05", `"certification": "seal", "of": "C9"`)]
+  with_tool(() => {
+    expect run_at(slow_certificate_office, events, "--today 2027-01-09")
+      == refused(`-: history[0]: no paper "C9" had been filed by then`)
+  })
+}

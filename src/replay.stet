@@ -4,7 +4,9 @@ part proofs/replay
 import time { Date }
 import ./calendar { Day }
 import ./facts { Facts, Holder, Slot, day_of, is_dated }
-import ./history { CaseError, CaseProblem, Certifying, Change, Couple, Event, Filing, Notice }
+import ./history {
+  Application, CaseError, CaseProblem, Certifying, Change, Couple, Event, Filing, Notice,
+}
 import ./office { Name, Office, Requirement }
 import ./steps { Base, Kind, Paper, Serial, Step, Steps, are_issued_by }
 
@@ -89,6 +91,7 @@ fn CaseFile.apply(edit self, event: Event, serial: Serial) {
   claim if succeeds { @is_after(serial + 1) }
 
   match event {
+    :applied(application) => @check_application(application)
     :filed(filing) => @file_document(filing, serial)
     :certified(certifying) => @file_certification(certifying, serial)
     :notice_given(notice) => @file_notice(notice, serial)
@@ -100,6 +103,14 @@ fn CaseFile.apply(edit self, event: Event, serial: Serial) {
     :decided(decision) => if not @objections.has(decision.objection) {
       fail CaseProblem.unknown_objection(decision.objection)
     }
+  }
+}
+
+fn CaseFile.check_application(self, application: Application) {
+  match (application.document, application.certification, application.of) {
+    (some(name), _, _) => _ = @slot_of(@rule_of(:document, name), application.partner)
+    (none, some(name), some(id)) => _ = @copy_to_certify(@rule_of(:certification, name), id)
+    else => panic("an application names a document, or a certification and its copy")
   }
 }
 
@@ -120,12 +131,7 @@ fn CaseFile.file_certification(edit self, certifying: Certifying, serial: Serial
   claim if succeeds { @is_after(serial + 1) }
 
   rule = @rule_of(:certification, certifying.certification)
-  (base, base_serial) =
-    @papers.get(certifying.of) else fail CaseProblem.unknown_paper(certifying.of)
-  if not @facts.office.rules[rule].bases.has(base.rule) {
-    fail CaseProblem.wrong_paper(certifying.of)
-  }
-
+  (base, base_serial) = @copy_to_certify(rule, certifying.of)
   slot = Slot { rule, partner: base.partner }
   paper = @paper_of(slot, serial, certifying.date, certifying.issued, certifying.expires)
   if certifying.id is some(id) { @register(id, slot, serial) }
@@ -192,6 +198,13 @@ fn CaseFile.rule_of(self, kind: Kind, name: Str) -> Size {
   }
 
   fail CaseProblem.not_listed(kind, name)
+}
+
+// Returns the paper with this id, which has to be of the sort that the rule certifies.
+fn CaseFile.copy_to_certify(self, rule: Size, id: Str) -> (Slot, Serial) {
+  (slot, serial) = @papers.get(id) else fail CaseProblem.unknown_paper(id)
+  if not @facts.office.rules[rule].bases.has(slot.rule) { fail CaseProblem.wrong_paper(id) }
+  (slot, serial)
 }
 
 fn CaseFile.partner_of(self, id: Str) -> Holder {

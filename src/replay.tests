@@ -19,6 +19,14 @@ const policy = """
   ]}
   """
 
+fn applied(on: Str, document: Str = "birth", partner: Name? = "ana") -> Event {
+  :applied(Application { date: date(on), document, partner })
+}
+
+fn applied_to_certify(on: Str, certification: Str, of: Str) -> Event {
+  :applied(Application { date: date(on), certification, of })
+}
+
 fn birth(on: Str, id: Str, language: Str = "fr", partner: Str = "ana") -> Event {
   :filed(Filing { date: date(on), document: "birth", partner, id, issued: date(on), language })
 }
@@ -140,6 +148,31 @@ test "an event that can't be right is refused, by its place in the list" {
     == `history[1]: no paper "B1" had been filed by then`
   expect refusal([first, certified("2027-01-02", "seal", "B1")])
     == `history[1]: "B1" isn't the sort of paper that this certifies`
+}
+
+test "an application for a document is refused as its filing would be" {
+  expect refusal([applied("2027-06-01"), applied("2027-01-01", "permit", none)]) == "accepted"
+  expect refusal([applied("2027-06-02")]) == "history[0]: it's dated after today"
+  expect refusal([applied("2027-01-01", partner: "cy")])
+    == `history[0]: "cy" isn't one of the partners`
+  expect refusal([applied("2027-01-01", partner: none)]) == `history[0]: "birth" needs a partner`
+  expect refusal([applied("2027-01-01", "permit")])
+    == `history[0]: "permit" is joint, so it has no partner`
+
+  name = each("brith", "translation", "notice")
+  expect refusal([applied("2027-01-01", name)])
+    == "history[0]: the office has no document called \"{name}\""
+}
+
+test "an application for a certification needs the right sort of copy to have been filed" {
+  first = birth("2027-01-01", "B1")
+  application = applied_to_certify("2027-01-01", "translation", "B1")
+  expect refusal([first, application]) == "accepted"
+  expect refusal([application, first]) == `history[0]: no paper "B1" had been filed by then`
+  expect refusal([first, applied_to_certify("2027-01-02", "seal", "B1")])
+    == `history[1]: "B1" isn't the sort of paper that this certifies`
+  expect refusal([first, applied_to_certify("2027-01-02", "birth", "B1")])
+    == `history[1]: the office has no certification called "birth"`
 }
 
 test "a paper's dates have to make sense" {
