@@ -11,6 +11,9 @@ pub type Holder = Int where 0 <= it <= 1
 // Where a paper goes: the position of its rule, and of its partner unless it's joint.
 pub data Slot { rule: Size, partner: Holder? }
 
+// What an application asks for. A certification of one copy isn't the same paper as one of another.
+pub data Request { slot: Slot, of: Serial? = none }
+
 // An event's serial is its place in `order`, and a paper has that of the event that handed it in.
 pub type Facts {
   pub readonly office: read Office,

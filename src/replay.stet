@@ -3,7 +3,7 @@ part proofs/replay
 
 import time { Date }
 import ./calendar { Day }
-import ./facts { Facts, Holder, Slot, day_of, is_dated }
+import ./facts { Facts, Holder, Request, Slot, day_of, is_dated }
 import ./history {
   Application, CaseError, CaseProblem, Certifying, Change, Couple, Event, Filing, Notice,
 }
@@ -20,6 +20,7 @@ type CaseFile {
   people: List<Person> = [],
   entries: Map<Slot, Entry> = Map(),
   papers: Map<Text, (Slot, Serial)> = Map(),  // Each paper that has an id, even if it's replaced.
+  on_order: Map<Request, Day> = Map(),        // With the day of the latest application.
   objections: Set<Text> = Set(),
 }
 
@@ -91,7 +92,7 @@ fn CaseFile.apply(edit self, event: Event, serial: Serial) {
   claim if succeeds { @is_after(serial + 1) }
 
   match event {
-    :applied(application) => @check_application(application)
+    :applied(application) => @put_on_order(application)
     :filed(filing) => @file_document(filing, serial)
     :certified(certifying) => @file_certification(certifying, serial)
     :notice_given(notice) => @file_notice(notice, serial)
@@ -106,12 +107,18 @@ fn CaseFile.apply(edit self, event: Event, serial: Serial) {
   }
 }
 
-fn CaseFile.check_application(self, application: Application) {
-  match (application.document, application.certification, application.of) {
-    (some(name), _, _) => _ = @slot_of(@rule_of(:document, name), application.partner)
-    (none, some(name), some(id)) => _ = @copy_to_certify(@rule_of(:certification, name), id)
+fn CaseFile.put_on_order(edit self, application: Application) {
+  request = match (application.document, application.certification, application.of) {
+    (some(name), _, _) => Request { slot: @slot_of(@rule_of(:document, name), application.partner) }
+    (none, some(name), some(id)) => {
+      rule = @rule_of(:certification, name)
+      (base, of) = @copy_to_certify(rule, id)
+      Request { slot: Slot { rule, partner: base.partner }, of }
+    }
     else => panic("an application names a document, or a certification and its copy")
   }
+
+  @on_order[request] = application.date.day_number()
 }
 
 fn CaseFile.file_document(edit self, filing: Filing, serial: Serial) {
@@ -122,6 +129,7 @@ fn CaseFile.file_document(edit self, filing: Filing, serial: Serial) {
   slot = @slot_of(@rule_of(:document, filing.document), filing.partner)
   paper = @paper_of(slot, serial, filing.date, filing.issued, filing.expires)
   @register(filing.id, slot, serial)
+  _ = @on_order.swap_remove(Request { slot })
   @entries[slot] = Entry { paper, language: filing.language }
 }
 
@@ -135,6 +143,7 @@ fn CaseFile.file_certification(edit self, certifying: Certifying, serial: Serial
   slot = Slot { rule, partner: base.partner }
   paper = @paper_of(slot, serial, certifying.date, certifying.issued, certifying.expires)
   if certifying.id is some(id) { @register(id, slot, serial) }
+  _ = @on_order.swap_remove(Request { slot, of: base_serial })
 
   // One that comes late, for a copy that's been replaced, mustn't push out a good one.
   if @serial_in(base) == some(base_serial) or not @entries.has(slot) {
@@ -395,7 +404,20 @@ fn CaseFile.step_of(self, slot: Slot, take bases: List<Base>) -> Step {
     paper: @entries.get(slot).map(entry => {
       Paper { ..entry.paper, changed_detail: @changed_detail(slot, entry.paper) }
     }),
+    applied: @applied(slot),
   }
+}
+
+// A certification that's on order for a copy that has been replaced is of no use.
+fn CaseFile.applied(self, slot: Slot) -> Day? {
+  rule = @facts.office.rules[slot.rule]
+  of: Serial? = if rule.requirement.kind is :certification {
+    try @serial_in(Slot { ..slot, rule: rule.bases[0] })
+  } else {
+    none
+  }
+
+  try @on_order.get(Request { slot, of })
 }
 
 fn CaseFile.placed_bases(

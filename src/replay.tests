@@ -115,6 +115,48 @@ test "a joint step rests on both partners' papers" {
   expect status("licence", [licence] + ana + ben) == "stands"
 }
 
+// Says since when Ana's paper with this name has been on order.
+fn on_order(name: Str, events: [Event]) -> Text {
+  steps = steps_after(events)
+  step = steps.first_where(step => step.name == name and step.partner == "ana")
+    else panic("the test's step is needed")
+  if step.applied is some(day) { "{Date.from_day_number(day)}" } else { "no" }
+}
+
+test "a document is on order from its latest application until it's next filed" {
+  first = applied("2027-01-04")
+  expect on_order("birth", [first]) == "2027-01-04"
+  expect on_order("birth", [applied("2027-01-31"), first]) == "2027-01-31"
+  expect on_order("birth", [first, birth("2027-01-04", "B1")]) == "no"
+  expect on_order("birth", [birth("2027-01-04", "B1"), first]) == "2027-01-04"
+  expect on_order("birth", [first, changed("2027-02-01", "name", "Ana Roy")]) == "2027-01-04"
+}
+
+test "one partner's order has nothing to do with the other's" {
+  expect on_order("birth", [applied("2027-01-04", partner: "ben")]) == "no"
+  expect on_order("birth", [applied("2027-01-04"), birth("2027-01-05", "B1", partner: "ben")])
+    == "2027-01-04"
+}
+
+test "a certification is on order only for the copy that it names" {
+  var events: List<Event> = [
+    birth("2027-01-01", "B1"),
+    applied_to_certify("2027-01-02", "translation", "B1"),
+  ]
+  expect on_order("translation", events) == "2027-01-02"
+
+  events.push(birth("2027-01-03", "B2"))
+  expect on_order("translation", events) == "no"
+
+  events.push(applied_to_certify("2027-01-04", "translation", "B2"))
+  events.push(applied_to_certify("2027-01-05", "translation", "B1"))
+  events.push(certified("2027-01-06", "translation", "B1"))
+  expect on_order("translation", events) == "2027-01-04"
+
+  events.push(certified("2027-01-07", "translation", "B2"))
+  expect on_order("translation", events) == "no"
+}
+
 fn refusal(events: [Event]) -> Text {
   _ = steps_after(events) catch e { return "{e}" }
   "accepted"

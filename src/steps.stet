@@ -14,6 +14,8 @@ pub data Step {
   wait: Period? = none,
   bases: List<Base> = [],
   paper: Paper? = none,  // What's on file for it.
+  // When the paper that's on order was applied for. A certification's is of the copy on file.
+  applied: Day? = none,
 }
 
 // Tells a paper from every other in the couple's history.
