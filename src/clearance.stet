@@ -64,8 +64,11 @@ pub data Task {
   by: Date,
   after: List<StepName>,
   takes: Period? = none,  // From applying for its paper to having it.
-  // If it has `takes`, the last day to apply that brings the paper by `by`.
+  // If it has `takes` and isn't on order, the last day to apply that brings the paper by `by`.
   apply_by: Date? = none,
+  // If it has `takes` and is on order, when it was applied for, and `takes` after that.
+  applied: Date? = none,
+  due: Date? = none,
   wait: Period? = none,  // From the day on which its paper is issued, or its notice is given.
 }
 
@@ -403,7 +406,7 @@ fn task_of(steps: Steps, plan: Plan, at: Size) -> Task {
   step = steps[at]
   fault = plan.faults[at] else panic("only a step with a fault is redone")
   redone_bases = step.bases.filter(base => plan.faults[base.step] is not none)
-  Task {
+  var task = Task {
     step: name_of(step),
     kind: step.kind,
     problem: problem_of(steps, fault),
@@ -411,9 +414,20 @@ fn task_of(steps: Steps, plan: Plan, at: Size) -> Task {
     by: Date.from_day_number(plan.latest[at]),
     after: redone_bases.map(base => name_of(steps[base.step])),
     takes: step.takes,
-    apply_by: step.takes.map(period => Date.from_day_number(period.last_start(plan.latest[at]))),
     wait: step.wait,
   }
+
+  takes = step.takes else return task
+
+  // A certification that's on order is of the copy on file, so it won't do if that's redone.
+  if step.applied is some(day) and redone_bases.is_empty() {
+    task.applied = Date.from_day_number(day)
+    task.due = Date.from_day_number(takes.end(day))
+  } else {
+    task.apply_by = Date.from_day_number(takes.last_start(plan.latest[at]))
+  }
+
+  task
 }
 
 fn name_of(step: Step) -> StepName { StepName { name: step.name, partner: step.partner } }

@@ -1,5 +1,6 @@
 // These tests run the real main on a simulated machine.
 import server/scenarios { CommandResult, run_command }
+import ./history { Event }
 
 const office_json: [u8] = embed "../examples/office.json"
 const weekday_office_json: [u8] = embed "../examples/weekday_office.json"
@@ -771,5 +772,233 @@ test "an application to certify a copy that was never filed is refused" with sce
   with_tool(() => {
     expect run_at(slow_certificate_office, events, "--today 2027-01-09")
       == refused(`-: history[0]: no paper "C9" had been filed by then`)
+  })
+}
+
+// Runs the command for the example couple at the weekday office, after some more events.
+fn run_example(events: [Text], options: Str) -> CommandResult {
+  var couple = json.decode_strict<Couple>(couple_json)
+  for event in events { couple.history.push(json.decode_strict<Event>(event)) }
+  run_command("weekday_office - {options}", input: json.encode(couple))
+}
+
+const anas_certificate = `"document": "birth certificate", "partner": "ana"`
+
+test "a paper's time is counted from the day it was applied for" with scenarios {
+  expected = """
+    Not clear to marry on 2027-05-15: 4 steps to do.
+    Possible dates: 2027-03-12 through 2027-04-10 (Fri, Sat), except 2027-03-26
+
+    Steps on 2027-03-12:
+      passport (ana)            stands, valid through 2031-05-09
+      passport (ben)            stands, valid through 2029-07-31
+      birth certificate (ana)   stands, valid through 2027-04-14
+      birth certificate (ben)   stands, valid through 2027-06-19
+      apostille (ana)           stands
+      translation (ana)         stands
+      notice of marriage (ana)  stands, valid through 2028-01-04
+      notice of marriage (ben)  stands, valid through 2028-01-04
+
+    To do for a ceremony on 2027-05-15, in this order:
+      1. Get and file birth certificate (ana) on 2027-03-25
+         Why: out of date from 2027-04-15
+         Applied: on 2027-03-11, due 2027-03-25
+      2. Get and file translation (ana) between 2027-03-30 and 2027-05-14
+         Why: falls with birth certificate (ana)
+         After: birth certificate (ana)
+         Apply: by 2027-05-09, as it takes 5 days
+      3. Get and file apostille (ana) between 2027-04-15 and 2027-04-16
+         Why: falls with birth certificate (ana)
+         After: birth certificate (ana)
+         Apply: by 2027-03-26, as it takes 3 weeks
+      4. Give notice of marriage (ana) between 2027-04-15 and 2027-04-16
+         Why: falls with birth certificate (ana)
+         After: birth certificate (ana), apostille (ana)
+         Wait: 28 days from the day it's given
+    """
+
+  with_tool(() => {
+    events = [applied("2027-03-11", anas_certificate)]
+    expect run_example(events, "--today 2027-03-12 --on 2027-05-15") == not_clear(expected)
+  })
+}
+
+test "so is a certification's, while another has yet to be applied for" with scenarios {
+  events: List<Text> = [
+    applied("2027-03-11", anas_certificate),
+    `{"type": "filed", "date": "2027-03-25", "document": "birth certificate", "partner": "ana", `
+      + `"id": "B3", "issued": "2027-03-25", "language": "pt"}`,
+    applied("2027-03-26", `"certification": "apostille", "of": "B3"`),
+  ]
+  expected = """
+    Not clear to marry on 2027-05-15: 3 steps to do.
+    Possible dates: none
+
+    Steps on 2027-04-06:
+      passport (ana)            stands, valid through 2031-05-09
+      passport (ben)            stands, valid through 2029-07-31
+      birth certificate (ana)   stands, valid through 2027-09-24
+      birth certificate (ben)   stands, valid through 2027-06-19
+      apostille (ana)           made on an old copy of birth certificate (ana)
+      translation (ana)         made on an old copy of birth certificate (ana)
+      notice of marriage (ana)  made on an old copy of birth certificate (ana)
+      notice of marriage (ben)  stands, valid through 2028-01-04
+
+    To do for a ceremony on 2027-05-15, in this order:
+      1. Get and file translation (ana) between 2027-04-12 and 2027-05-14
+         Why: made on an old copy of birth certificate (ana)
+         Apply: by 2027-05-09, as it takes 5 days
+      2. Get and file apostille (ana) on 2027-04-16
+         Why: made on an old copy of birth certificate (ana)
+         Applied: on 2027-03-26, due 2027-04-16
+      3. Give notice of marriage (ana) on 2027-04-16
+         Why: made on an old copy of birth certificate (ana)
+         After: apostille (ana)
+         Wait: 28 days from the day it's given
+    """
+
+  with_tool(() => {
+    expect run_example(events, "--today 2027-04-06 --on 2027-05-15") == not_clear(expected)
+  })
+}
+
+test "a certification that's on order is applied for again if its paper has to be redone"
+    with scenarios {
+  options = "--today 2027-03-12 --on 2027-05-15"
+  events: List<Text> = if each(false, true) {
+    [applied("2027-03-11", anas_certificate)]
+  } else {
+    []
+  }
+
+  apostille = applied("2027-03-01", `"certification": "apostille", "of": "B1"`)
+  with_tool(() => {
+    expect run_example(events + [apostille], options) == run_example(events, options)
+  })
+}
+
+test "an overdue paper is supposed to come today, and is filed on the next open day"
+    with scenarios {
+  expected = """
+    Not clear to marry: 3 steps to do.
+    Possible dates: none
+
+    Steps on 2027-01-23:
+      certificate  not on file
+      seal         not on file
+      notice       not on file
+
+    To do for a ceremony on 2027-02-27, in this order:
+      1. Get and file certificate between 2027-01-25 and 2027-01-29
+         Why: not on file
+         Applied: on 2027-01-04, due 2027-01-14
+      2. Get and file seal between 2027-01-25 and 2027-01-29
+         Why: not on file
+         After: certificate
+      3. Give notice between 2027-01-25 and 2027-01-29
+         Why: not on file
+         After: certificate, seal
+         Wait: 28 days from the day it's given
+    """
+
+  with_tool(() => {
+    expect run_at(slow_certificate_office, [applied("2027-01-04")], "--today 2027-01-23")
+      == not_clear(expected)
+  })
+}
+
+test "a paper on order still has to be issued late enough to last" with scenarios {
+  with_tool(() => {
+    result =
+      run_at(slow_certificate_office, [applied("2027-01-04")], "--today 2027-01-09 --on 2027-05-15")
+    expect result.stdout.lines()[9..12] == [
+      "  1. Get and file certificate between 2027-02-16 and 2027-04-16",
+      "     Why: not on file",
+      "     Applied: on 2027-01-04, due 2027-01-14",
+    ]
+  })
+}
+
+test "in JSON, a task has its latest application and when that's due" with scenarios {
+  office = "\{{saturday_weddings}, "
+    + `"requirements": [{"type": "document", "name": "certificate", "joint": true, `
+    + `"valid_for": "3 months", "takes": "1 month", "wait": "3 days"}]}`
+  events = [applied("2027-01-31"), applied("2027-01-04")]
+  expected = `{"today":"2027-02-10","wanted":"2027-02-20","verdict":"too_soon","objections":[],`
+    + `"steps":[{"step":{"name":"certificate"},"problem":"missing"}],"planned":"2027-03-06",`
+    + `"to_do":[{"step":{"name":"certificate"},"kind":"document","problem":"missing",`
+    + `"from":"2027-03-01","by":"2027-03-03","after":[],`
+    + `"takes":"1 month","applied":"2027-01-31","due":"2027-02-28","wait":"3 days"}]}`
+  options = "--today 2027-02-10 --on 2027-02-20"
+  with_tool(() => {
+    expect run_at(office, events, "{options} --json") == not_clear(json.pretty(expected))
+    expect run_at(office, events, options).stdout.lines()[0]
+      == "Not clear to marry on 2027-02-20: with newly issued papers, "
+        + "the next date that can be reached is 2027-03-06."
+  })
+}
+
+fn certificate_filed(on: Str) -> Text {
+  `{"type": "filed", "document": "certificate", "id": "C1", `
+    + "\"date\": \"{on}\", \"issued\": \"{on}\"}"
+}
+
+test "a paper that has been filed is no longer on order" with scenarios {
+  events = [applied("2027-01-04"), certificate_filed("2027-01-14")]
+  expected = """
+    Not clear to marry on 2027-05-15: 3 steps to do.
+    Possible dates: none
+
+    Steps on 2027-01-15:
+      certificate  stands, valid through 2027-04-13
+      seal         not on file
+      notice       not on file
+
+    To do for a ceremony on 2027-05-15, in this order:
+      1. Get and file certificate between 2027-02-16 and 2027-04-16
+         Why: out of date from 2027-04-14
+         Apply: by 2027-04-06, as it takes 10 days
+      2. Get and file seal between 2027-02-16 and 2027-04-16
+         Why: not on file
+         After: certificate
+      3. Give notice between 2027-02-16 and 2027-04-16
+         Why: not on file
+         After: certificate, seal
+         Wait: 28 days from the day it's given
+    """
+
+  with_tool(() => {
+    expect run_at(slow_certificate_office, events, "--today 2027-01-15 --on 2027-05-15")
+      == not_clear(expected)
+  })
+}
+
+test "an application changes nothing if its paper takes no time, or isn't on the list"
+    with scenarios {
+  events = [
+    certificate_filed("2027-01-04"),
+    applied("2027-01-05", `"certification": "seal", "of": "C1"`),
+    applied("2027-01-06"),
+  ]
+  expected = """
+    Not clear to marry: 2 steps to do.
+    Possible dates: none
+
+    Steps on 2027-01-09:
+      certificate  stands, valid through 2027-04-03
+      seal         not on file
+      notice       not on file
+
+    To do for a ceremony on 2027-02-13, in this order:
+      1. Get and file seal between 2027-01-11 and 2027-01-15
+         Why: not on file
+      2. Give notice between 2027-01-11 and 2027-01-15
+         Why: not on file
+         After: seal
+         Wait: 28 days from the day it's given
+    """
+
+  with_tool(() => {
+    expect run_at(slow_certificate_office, events, "--today 2027-01-09") == not_clear(expected)
   })
 }

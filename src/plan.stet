@@ -39,8 +39,8 @@ pub spec fn are_in_turn(steps: [Step], faults: [Fault?], open: Days, days: [Day]
   }
 }
 
-// True if no step that stands comes before its paper on file, and each of the others is applied for
-// from today on, and is redone late enough to be valid at the ceremony.
+// True if no step that stands comes before its paper on file, and each of the others is redone once
+// its paper can be had, and late enough to be valid at the ceremony.
 pub spec fn are_in_reach(
   steps: [Step],
   faults: [Fault?],
@@ -52,7 +52,7 @@ pub spec fn are_in_reach(
     if faults[at] is none {
       steps[at].paper is some(paper) and paper.issued <= day
     } else {
-      steps[at].exact_arrives(today) <= day and lasts(steps[at], day, ceremony)
+      steps[at].exact_soonest(today) <= day and lasts(steps[at], day, ceremony)
     }
   }
 }
@@ -344,7 +344,7 @@ spec fn can_redo(
   ceremony: Day,
   day: Day,
 ) -> Bool {
-  step.exact_arrives(today) <= day and lasts(step, day, ceremony) and every base in step.bases {
+  step.exact_soonest(today) <= day and lasts(step, day, ceremony) and every base in step.bases {
     base.step < days.size <= steps.size
       and step.exact_reopens(steps[base.step], days[base.step]) <= day
   }
@@ -353,7 +353,7 @@ spec fn can_redo(
 fn earliest_redo(steps: [Step], step: Step, days: [Day], today: Day, ceremony: Day) -> End {
   proved require days.size <= steps.size, every base in step.bases { base.step < days.size }
 
-  claim result >= step.exact_arrives(today)
+  claim result >= step.exact_soonest(today)
   claim every day: Day {
     if can_redo(steps, step, days, today, ceremony, day) { result <= day }
   }
@@ -363,7 +363,8 @@ fn earliest_redo(steps: [Step], step: Step, days: [Day], today: Day, ceremony: D
     step.exact_reopens(steps[base.step], days[base.step]) <= result
   }
 
-  var day = step.arrives(today)
+  // If a base is redone, the time from its new day is longer than is left of any order.
+  var day = step.soonest(today)
   if step.valid_for is some(period) { day = max(day, period.last_start(ceremony) + 1) }
   for base in step.bases {
     day = max(day, step.reopens(steps[base.step], days[base.step]))

@@ -195,3 +195,29 @@ test "there's no plan if a paper can't be had in time, or runs out while it's be
   steps[1].takes = period("6 months")
   expect planned(steps, "2027-03-01", "2027-07-10") == []
 }
+
+test "a certification on order saves time only while its paper stands" {
+  var steps = chain()
+  steps[1].takes = period("4 months")
+  steps[1].paper = none
+  expect planned(steps, "2027-05-01", "2027-05-01")[0] == "2027-09-29"
+
+  steps[1].applied = day("2027-01-25")
+  expect planned(steps, "2027-05-01", "2027-05-01")[..2]
+    == ["2027-06-22", "translation 2027-05-25 2027-05-25"]
+
+  // Once the certificate has run out, its new copy needs a translation of its own.
+  expect planned(steps, "2027-05-01", "2027-07-10")[..3] == [
+    "2027-09-29",
+    "birth certificate 2027-05-01 2027-05-01",
+    "translation 2027-09-01 2027-09-01",
+  ]
+}
+
+test "there's no plan if a paper on order is due after the calendar ends" {
+  var steps = chain()
+  steps[0].takes = period("9000 years")
+  steps[0].applied = day("2027-02-01")
+  expect planned(steps, "2027-03-01", "2027-07-10") == []
+  expect planned(steps, "2027-03-01", "2027-07-09") == ["2027-07-09"]
+}

@@ -31,6 +31,10 @@ pub fn report(assessment: Assessment) -> Text {
         lines.push("     Apply: by {last}, as it takes {takes}")
       }
 
+      if (task.applied, task.due) is (some(applied), some(due)) {
+        lines.push("     Applied: on {applied}, due {due}")
+      }
+
       if task.wait is some(wait) {
         lines.push("     Wait: {wait_text(task.kind, wait)}")
         waits[task.step] = wait

@@ -117,6 +117,18 @@ pub spec fn Step.exact_arrives(self, applied: Day) -> Int {
   if @takes is some(period) { period.exact_end(applied) } else { applied }
 }
 
+// Returns the first day, from today on, on which a new paper can be had. One that isn't on order is
+// applied for today, and one that's overdue is supposed to come today.
+pub fn Step.soonest(self, today: Day) -> End {
+  claim result == @exact_soonest(today)
+
+  max(today, @arrives(@applied else today))
+}
+
+pub spec fn Step.exact_soonest(self, today: Day) -> Int {
+  if @applied is some(day) { max(today, @exact_arrives(day)) } else { @exact_arrives(today) }
+}
+
 // Returns the first day on which this step can be redone, if its base is done on `done`. Unlike
 // `opens`, it allows for the time that a certification takes, so it's only for planning.
 pub fn Step.reopens(self, base: Step, done: Day) -> End {
