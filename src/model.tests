@@ -4,7 +4,9 @@ import time { Date }
 import ./calendar { Period }
 import ./clearance { Assessment, Problem, StepName, Task, Verdict, assess }
 import ./helpers { date, period }
-import ./history { Certifying, Change, Couple, Decision, Event, Filing, Notice, Objection, Partner }
+import ./history {
+  Application, Certifying, Change, Couple, Decision, Event, Filing, Notice, Objection, Partner,
+}
 import ./office { Name, Office, Policy, Requirement }
 import ./report { report }
 import ./sample_offices { Habits, Pick, Terms }
@@ -47,6 +49,7 @@ data World {
   today: Date = Date { year: 2027, month: 1, day: 20 },
   sheets: List<Sheet> = [],
   on_file: Map<Need, Size> = Map(),
+  on_order: Map<(Need, Size?), Date> = Map(),  // A certification has the sheet that it's of.
   details: Map<(Who, Text), Text> = Map(),
   changed: Map<(Who, Text), Date> = Map(),
   blocking: List<Bool> = [],
@@ -191,6 +194,29 @@ fn World.may_marry(self, day: Date) -> Bool {
   day >= @today and @marries_on(day) and not @blocking.has(true) and @is_in_order(day)
 }
 
+// Applies for a document, or for a certification of any copy that was ever filed.
+fn World.apply_for(edit self, need: Need, of: Size?) {
+  name = copy @requirement(need).name
+  @history.push(
+    :applied(
+      if of is some(sheet) {
+        Application { date: @today, certification: name, of: "{sheet}" }
+      } else {
+        Application { date: @today, document: name, partner: need.partner() }
+      }
+    )
+  )
+
+  @on_order[(need, of)] = @today
+}
+
+// Returns the day of the application that would bring this step's paper, going by what's on file.
+fn World.applied(self, need: Need) -> Date? {
+  if @requirement(need).kind is not :certification { return try @on_order.get((need, none)) }
+  of: Size = try @on_file.get(@bases[need][0])
+  try @on_order.get((need, of))
+}
+
 // Hands in a paper of any kind. A certification may be of any copy that was ever filed.
 fn World.hand_in(edit self, take sheet: Sheet) {
   need = sheet.need
@@ -226,6 +252,9 @@ fn World.hand_in(edit self, take sheet: Sheet) {
       :notice_given(Notice { date: @today, notice: requirement.name, partner: need.partner() })
   })
 
+  of: Size? = if requirement.kind is :certification { sheet.made_on[0] } else { none }
+  _ = @on_order.swap_remove((need, of))
+
   is_late = requirement.kind is :certification and @on_file[@bases[need][0]] != sheet.made_on[0]
   if not (is_late and @on_file.has(need)) { @on_file[need] = @sheets.size }
   @sheets.push(sheet)
@@ -259,9 +288,9 @@ fn World.change(edit self, named: Who?, detail: Name, to: Text) {
 // Holds back the doing of a step, or the application for its paper, until a day.
 type Delay = doing(Need, Date) | applying(Need, Date)
 
-// Goes through the days up to the ceremony. It applies for each paper as soon as it may, and does
-// each step on the first open day from which it would stand then. Returns the steps in the order
-// they were done.
+// Goes through the days up to the ceremony. It applies for each paper that isn't on order as soon
+// as it may, and does each step on the first open day from which it would stand then. Returns the
+// steps in the order they were done.
 fn World.prepare(edit self, ceremony: Date, put_off: Delay? = none) -> List<(Need, Date)> {
   var done = List<(Need, Date)>()
   var applied = Map<Need, Date>()
@@ -273,7 +302,7 @@ fn World.prepare(edit self, ceremony: Date, put_off: Delay? = none) -> List<(Nee
         continue
       }
 
-      since = applied.get_or_insert(need, day)
+      since = applied.get_or_insert(need, @applied(need) else day)
       if @requirement(need).takes is some(takes) and not is_over(takes, since, day) { continue }
       if put_off is some(:doing(late, until)) and need == late and day < until { continue }
       if not @is_open(day) or @has_run_out(need, day, ceremony) { continue }
@@ -301,6 +330,7 @@ type Action =
   | pass(Days)
   | prepare(Days)
   | complete(Pick)
+  | apply_for(pick: Pick, count: Pick, then_pass: Days)
   | file_any(pick: Pick, is_english: Bool, age: Days, life: Days?)
   | certify_any(pick: Pick, is_english: Bool, age: Days, life: Days?)
   | rename(who: Who?, is_back: Bool)
@@ -313,6 +343,14 @@ fn World.act(edit self, action: Action) {
     :pass(days) => @today = later(@today, days)
     :prepare(days) => _ = @prepare(later(@today, days))
     :complete(pick) => if picked(@bases.keys(), pick) is some(need) { @complete(need) }
+    :apply_for(pick, count, then_pass) => {
+      papers = @orderable()
+      for next in 0..=count % 12 {
+        if picked(papers, (pick + next) % 60) is some((need, of)) { @apply_for(need, of) }
+      }
+
+      @today = later(@today, then_pass / 2)
+    }
     :file_any(pick, is_english, age, life) => {
       documents = @bases.keys().filter(need => @requirement(need).kind is :document)
       need = picked(documents, pick) else return
@@ -355,6 +393,17 @@ fn World.certifiable(self) -> List<(Need, Size)> {
       }
     }
   }
+
+  all
+}
+
+fn World.orderable(self) -> List<(Need, Size?)> {
+  var all = List<(Need, Size?)>()
+  for need, _ in @bases {
+    if @requirement(need).kind is :document { all.push((need, none)) }
+  }
+
+  for (need, of) in @certifiable() { all.push((need, of)) }
 
   all
 }
@@ -579,17 +628,41 @@ test "a task can be put off until its last day and no longer, and comes after wh
     expect not world.can_be_ready(planned, :doing(need, later(task.by, 1)))
 
     expect task.takes == world.requirement(need).takes
-    expect (task.apply_by is none) == (task.takes is none)
+    redone = world.needed_bases(need).filter(base => not world.stands(base, planned))
+    applied = if task.takes is none or not redone.is_empty() { none } else { world.applied(need) }
+    expect task.applied == applied and task.due == applied.map(day => day_after(task.takes, day))
+    expect (task.apply_by is none) == (task.takes is none or applied is not none)
     if task.apply_by is some(last) {
       expect last >= world.today and world.can_be_ready(planned, :applying(need, last))
       expect not world.can_be_ready(planned, :applying(need, later(last, 1)))
     }
 
-    redone = world.needed_bases(need).filter(base => not world.stands(base, planned))
     expect task.after == redone.map(base => world.name(base))
     expect task.kind == world.requirement(need).kind
     expect task.wait == world.requirement(need).wait
   }
+}
+
+test "applications change no step and no possible date, and never put off the planned day" (
+  terms: Terms,
+  habits: Habits,
+  starts_ready: Bool,
+  actions: Actions,
+  pick: Pick,
+  count: Pick,
+  since: Days,
+  ahead: Days,
+) {
+  var world = world_after(terms, habits, starts_ready, actions)
+  world.act(:apply_for(pick, count, since))
+  wanted = later(world.today, ahead * 2)
+  assessment = world.assessed(wanted) else return
+
+  world.history.retain(event => event is not :applied(_))
+  without = world.assessed(wanted) else panic("it's the same office")
+  expect assessment.steps == without.steps and assessment.dates == without.dates
+  if without.planned is some(last) { expect assessment.planned is some(day) and day <= last }
+  if assessment.to_do.all(task => task.applied is none) { expect assessment == without }
 }
 
 type Pace = first_days | last_days | mixed([Days; 12])
@@ -610,6 +683,7 @@ data Printed {
   by: Date,
   after: List<(Need, Period?)> = [],    // Each comes with the wait to leave after it.
   application: (Date, Period)? = none,  // Its last day, and how long the paper then takes.
+  order: (Date, Date)? = none,          // When its paper was applied for, and when that's due.
   wait: Period? = none,
   mentions_earlier_issue: Bool = false,
 }
@@ -644,6 +718,9 @@ fn World.printed_list(self, assessment: Assessment) -> List<Printed> {
     } else if line.strip_prefix("     Apply: by ") is some(application) {
       (last, some(takes)) = application.cut_text(", as it takes ") else panic("it gives a reason")
       tasks[tasks.size - 1].application = (date(last), period(takes))
+    } else if line.strip_prefix("     Applied: on ") is some(order) {
+      (applied, some(due)) = order.cut_text(", due ") else panic("it says when the paper is due")
+      tasks[tasks.size - 1].order = (date(applied), date(due))
     } else if line.strip_prefix("     Wait: ") is some(wait) {
       edit task = tasks[tasks.size - 1]
       task.wait = period(wait.cut_text(" from ").0)
@@ -670,7 +747,11 @@ fn World.follow(edit self, tasks: [Printed], pace: Pace) {
       first = max(first, day_after(wait, done))
     }
 
-    if task.application is some((last, takes)) {
+    if task.order is some((applied, due)) {
+      expect task.application is none and task.after.is_empty() and @applied(task.need) == applied
+      expect due == day_after(@requirement(task.need).takes, applied)
+      first = max(first, due)
+    } else if task.application is some((last, takes)) {
       expect first <= last
       applied = pace.day(at, first.through(last))
       first = day_after(takes, applied)
