@@ -3,7 +3,7 @@ part promises, proofs/clearance
 
 import json { Json }
 import time { Date }
-import ./calendar { Day, Period, end_of_calendar }
+import ./calendar { Day, Period, end_of_calendar, starting_later_never_ends_sooner }
 import ./dates { Dates, has_waited, is_in_order, last_date_before, open_dates }
 import ./facts { Facts }
 import ./harms {
@@ -15,7 +15,7 @@ import ./office { Office }
 import ./plan { Plan, any_day_will_do, first_plan, is_hopeless, is_schedule }
 import ./replay { replay }
 import ./steps {
-  Base, Fault, Kind, Paper, Step, Steps, are_distinct, are_faults, are_issued_by,
+  Base, Fault, Kind, Paper, Step, Steps, are_applied_by, are_distinct, are_faults, are_issued_by,
   faultless_step_stands, faults_on, is_made_on, is_sound, stands,
 }
 import ./timetable { Days, Timetable }
@@ -168,6 +168,7 @@ spec fn is_right_list(
     and is_in_turn(to_do)
     and can_be_followed(to_do, steps, today)
     and says_when_to_apply(to_do, today)
+    and says_what_is_on_order(to_do, steps, ceremony)
     and is_enough(to_do, steps, ceremony)
     and is_needed(to_do, steps, timetable, today, wanted, ceremony)
     and has_no_needless_wait(to_do, steps, timetable, today, ceremony)
@@ -252,6 +253,7 @@ fn judge(
   wanted: Date?,
 ) -> Assessment {
   proved require are_distinct(steps), are_issued_by(steps, time.epoch_day(today))
+  proved require are_applied_by(steps, time.epoch_day(today))
   proved require today.day_number() <= (wanted else today).day_number()
 
   claim result.is_right(steps, timetable, couple, today, wanted)
@@ -301,7 +303,7 @@ fn judge(
 
 // Returns the planned date and its list.
 fn plan_for(steps: Steps, timetable: Timetable, today: Day, wanted: Day) -> (Date?, List<Task>) {
-  proved require are_distinct(steps), are_issued_by(steps, today)
+  proved require are_distinct(steps), are_issued_by(steps, today), are_applied_by(steps, today)
 
   claim is_right_plan(result.0, result.1, steps, timetable, today, wanted)
   claim if result.0 is some(date) {

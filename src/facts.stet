@@ -1,6 +1,7 @@
 // What a couple's history says. The replay is proved against these definitions, which read the
 // events themselves and keep no state.
 import time { Date }
+import ./calendar { Day }
 import ./history { Couple, Event }
 import ./office { Name, Office, Requirement }
 import ./steps { Base, Paper, Serial, Step, are_distinct }
@@ -144,6 +145,60 @@ pub spec fn Facts.made_on(self, serial: Serial, base: Slot) -> Serial? {
   if @slot_of(of) == base { of } else { none }
 }
 
+// Returns the paper that this event applies for, or none if it isn't an application.
+pub spec fn Facts.applied_for(self, serial: Serial) -> Request? {
+  claim if result?.of is some(of) { of < serial }
+
+  some(:applied(application)) = @event(serial) else return none
+  if application.document is some(name) {
+    return Request { slot: try @slot_named(name, application.partner) }
+  }
+
+  of = try @paper_named(try application.of, serial)
+  base = try @slot_of(of)
+  rule = try @office.positions.get(try application.certification)
+  Request { slot: Slot { rule, partner: base.partner }, of }
+}
+
+// True if this event hands in the paper that was asked for.
+pub spec fn Facts.fills(self, serial: Serial, request: Request) -> Bool {
+  @event(serial) is some(:filed(_) | :certified(_))
+    and @slot_of(serial) == request.slot
+    and @certified_copy(serial) == request.of
+}
+
+// Returns the latest application for the paper, among the first `count` events, unless the paper
+// has been handed in since.
+pub spec fn Facts.on_order(self, request: Request, count: Size) -> Serial? {
+  decreases count
+  claim if result is some(serial) { serial < count and @applied_for(serial) == request }
+
+  if count == 0 { return none }
+  last = count - 1
+  if @applied_for(last) == request { return last }
+  if @fills(last, request) { none } else { @on_order(request, last) }
+}
+
+// Returns the application that would bring the slot's paper. A certification's has to name the copy
+// that's on file.
+pub spec fn Facts.application(self, slot: Slot) -> Serial? {
+  rule = try @office.rules.get(slot.rule)
+  match rule.requirement.kind {
+    :document => @on_order(Request { slot }, @order.size)
+    :certification => {
+      of = try @on_file(Slot { ..slot, rule: rule.bases[0] }, @order.size)
+      @on_order(Request { slot, of }, @order.size)
+    }
+    :notice => none
+  }
+}
+
+// True if `day` is that of this event, or if there's neither.
+pub spec fn Facts.is_day_of(self, serial: Serial?, day: Day?) -> Bool {
+  at = serial else return day is none
+  @event(at) is some(event) and day is some(number) and number == day_of(event)
+}
+
 // True if the paper has the dates that its event gives it.
 pub spec fn Facts.has_dates(self, paper: Paper) -> Bool {
   @event(paper.serial) is some(event) and paper.issued <= day_of(event) and match event {
@@ -272,13 +327,14 @@ pub spec fn Facts.are_steps(self, steps: [Step]) -> Bool {
     and are_distinct(steps)
 }
 
-// True if the step has its requirement's terms, and the paper that's on file.
+// True if the step has its requirement's terms, the paper that's on file, and the day of any order.
 pub spec fn Facts.is_step(self, slot: Slot, step: Step) -> Bool {
   @office.rules.get(slot.rule) is some(rule)
     and step.kind == rule.requirement.kind
     and step.valid_for == rule.requirement.valid_for
     and step.takes == rule.requirement.takes
     and step.wait == rule.requirement.wait
+    and @is_day_of(@application(slot), step.applied)
     and if step.paper is some(paper) {
       @on_file(slot, @order.size) == paper.serial
         and @has_dates(paper)

@@ -4,7 +4,7 @@ part proofs/plan
 import ./calendar {
   Day, End, cycle, end_of_calendar, first_day, periods_repeat, starting_later_never_ends_sooner,
 }
-import ./steps { Fault, Step, Steps, are_faults, are_issued_by, faults_on }
+import ./steps { Fault, Step, Steps, are_applied_by, are_faults, are_issued_by, faults_on }
 import ./timetable { Days, Timetable, weekday_of }
 import ./ways { Way, fallen_step_is_redone }
 
@@ -143,7 +143,7 @@ pub spec fn is_hopeless(steps: [Step], timetable: Timetable, today: Day, wanted:
 // Returns the plan for the first ceremony day, from `wanted` on, that leaves time for all that it
 // needs, or none if the calendar has no such day.
 pub fn first_plan(steps: Steps, timetable: Timetable, today: Day, wanted: Day) -> Plan? {
-  proved require are_issued_by(steps, today)
+  proved require are_issued_by(steps, today), are_applied_by(steps, today)
 
   claim if result is some(plan) {
     plan.ceremony >= wanted and plan.works(steps, timetable, today)
@@ -209,7 +209,7 @@ fn can_ever_redo(steps: Steps, faults: [Fault?], timetable: Timetable, today: Da
 
 // Looks for a ceremony before `end`. It may go all the way there, a day at a time.
 fn search(steps: Steps, timetable: Timetable, today: Day, wanted: Day, end: End) -> Plan? {
-  proved require are_issued_by(steps, today)
+  proved require are_issued_by(steps, today), are_applied_by(steps, today)
 
   claim if result is some(plan) {
     plan.ceremony >= wanted

@@ -117,9 +117,9 @@ spec fn are_on_open_days(to_do: [Task], open: Days) -> Bool {
   }
 }
 
-// True if each paper that takes time can be had by its task's first day, and by its last just if
-// it's applied for by `apply_by`. That day hasn't passed, and a certification's paper is due by
-// then.
+// True if each paper that takes time, and isn't on order, can be had by its task's first day,
+// and by its last just if it's applied for by `apply_by`. That day hasn't passed, and a
+// certification's paper is due by then.
 spec fn says_when_to_apply(to_do: [Task], today: Day) -> Bool {
   every task in to_do {
     task.has_its_apply_by()
@@ -137,9 +137,32 @@ spec fn says_when_to_apply(to_do: [Task], today: Day) -> Bool {
 }
 
 spec fn Task.has_its_apply_by(self) -> Bool {
-  takes = @takes else return @apply_by is none
+  (some(takes), none) = (@takes, @applied) else return @apply_by is none
   @apply_by is some(last) and every day: Day {
     (takes.exact_end(day) <= time.epoch_day(@by)) == (day <= time.epoch_day(last))
+  }
+}
+
+// True if a task shows an application just when its paper takes time and is on order, and isn't a
+// certification of a copy that has to be replaced (rule 3). It doesn't begin before that's due.
+spec fn says_what_is_on_order(to_do: [Task], steps: [Step], ceremony: Day) -> Bool {
+  every task in to_do {
+    (if task.due is some(due) { time.epoch_day(due) <= time.epoch_day(task.from) } else { true })
+      and every step in steps {
+        if task.step.is_of(step) {
+          task.shows_order(step, every base in step.bases { stands(steps, base.step, ceremony) })
+        }
+      }
+  }
+}
+
+spec fn Task.shows_order(self, step: Step, keeps_bases: Bool) -> Bool {
+  if keeps_bases and (step.takes, step.applied) is (some(takes), some(day)) {
+    (@applied, @due) is (some(applied), some(due))
+      and time.epoch_day(applied) == day
+      and time.epoch_day(due) == takes.exact_end(day)
+  } else {
+    @applied is none and @due is none
   }
 }
 

@@ -8,7 +8,7 @@ import ./history {
   Application, CaseError, CaseProblem, Certifying, Change, Couple, Event, Filing, Notice,
 }
 import ./office { Name, Office, Requirement }
-import ./steps { Base, Kind, Paper, Serial, Step, Steps, are_issued_by }
+import ./steps { Base, Kind, Paper, Serial, Step, Steps, are_applied_by, are_issued_by }
 
 data Entry { paper: Paper, language: Name? = none, made_on: Map<Slot, Serial> = Map() }
 
@@ -33,8 +33,11 @@ pub fn replay(office: Office, couple: Couple, today: Date) -> Steps {
   }
 
   claim if succeeds { are_issued_by(result, time.epoch_day(today)) }
+  claim if succeeds { are_applied_by(result, time.epoch_day(today)) }
 
-  case_file(Facts(office, couple), today).steps()
+  steps = case_file(Facts(office, couple), today).steps()
+  proof applications_are_in_turn(Facts(office, couple), steps, time.epoch_day(today))
+  steps
 }
 
 fn case_file(take facts: Facts, today: Date) -> CaseFile {
@@ -92,7 +95,7 @@ fn CaseFile.apply(edit self, event: Event, serial: Serial) {
   claim if succeeds { @is_after(serial + 1) }
 
   match event {
-    :applied(application) => @put_on_order(application)
+    :applied(application) => @put_on_order(application, proof_only(serial))
     :filed(filing) => @file_document(filing, serial)
     :certified(certifying) => @file_certification(certifying, serial)
     :notice_given(notice) => @file_notice(notice, serial)
@@ -107,7 +110,11 @@ fn CaseFile.apply(edit self, event: Event, serial: Serial) {
   }
 }
 
-fn CaseFile.put_on_order(edit self, application: Application) {
+fn CaseFile.put_on_order(edit self, application: Application, serial: ProofOnly<Serial>) {
+  proved require @facts.event(serial) == some(:applied(application)), @is_after(serial)
+
+  claim if succeeds { @is_after(serial + 1) }
+
   request = match (application.document, application.certification, application.of) {
     (some(name), _, _) => Request { slot: @slot_of(@rule_of(:document, name), application.partner) }
     (none, some(name), some(id)) => {
@@ -410,11 +417,15 @@ fn CaseFile.step_of(self, slot: Slot, take bases: List<Base>) -> Step {
 
 // A certification that's on order for a copy that has been replaced is of no use.
 fn CaseFile.applied(self, slot: Slot) -> Day? {
+  proved require @is_after(@facts.order.size), @facts.has_slot(slot)
+
+  claim @facts.is_day_of(@facts.application(slot), result)
+
   rule = @facts.office.rules[slot.rule]
-  of: Serial? = if rule.requirement.kind is :certification {
-    try @serial_in(Slot { ..slot, rule: rule.bases[0] })
-  } else {
-    none
+  of: Serial? = match rule.requirement.kind {
+    :document => none
+    :certification => try @serial_in(Slot { ..slot, rule: rule.bases[0] })
+    :notice => return none
   }
 
   try @on_order.get(Request { slot, of })

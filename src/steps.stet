@@ -61,6 +61,18 @@ pub spec fn are_issued_by(steps: [Step], today: Int) -> Bool {
   }
 }
 
+// True if no notice is on order, and each paper that is was applied for by today, and not before
+// the copy that it's of.
+pub spec fn are_applied_by(steps: [Step], today: Int) -> Bool {
+  every step in steps {
+    if step.applied is some(day) {
+      step.kind is not :notice and day <= today and every base in step.bases {
+        steps.get(base.step)?.paper is some(paper) and paper.issued <= day
+      }
+    }
+  }
+}
+
 // Why a step doesn't stand. The last three hold the position of the base that's at fault.
 pub type Fault =
   | missing

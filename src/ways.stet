@@ -25,16 +25,24 @@ pub spec fn Way.keeps(self, steps: [Step], at: Size) -> Bool {
 }
 
 // True if the step is done on an open day, and there's a day on which to apply for its paper in
-// time. That's from today on, and not before the new paper that it's made on.
+// time. That's from today on, and not before the new paper that it's made on. An application that
+// has been made will do too, but not for a certification of a copy that's then replaced.
 pub spec fn Way.can_get(self, steps: [Step], at: Size, open: Days, today: Day) -> Bool {
   steps.get(at) is some(step)
     and @days().get(at) is some(done)
     and open.has(done)
-    and any applied: Day {
+    and (@has_come(steps, step, done) or any applied: Day {
       today <= applied and step.exact_arrives(applied) <= done and every base in step.bases {
         @keeps(steps, base.step) or @days().get(base.step) is some(before) and before <= applied
       }
-    }
+    })
+}
+
+// True if the step's paper is on order, is due by `done`, and is of no copy that's replaced.
+pub spec fn Way.has_come(self, steps: [Step], step: Step, done: Day) -> Bool {
+  step.applied is some(applied)
+    and step.exact_arrives(applied) <= done
+    and every base in step.bases { @keeps(steps, base.step) }
 }
 
 // Returns the day on which each step's paper is issued.

@@ -12,6 +12,7 @@ spec fn is_task(task: Task, steps: [Step], plan: Plan, at: Size) -> Bool {
     and task.kind == steps[at].kind
     and task.takes == steps[at].takes
     and task.has_its_apply_by()
+    and task.shows_order(steps[at], task.after.size == 0)
     and task.wait == steps[at].wait
     and time.epoch_day(task.from) == plan.earliest[at]
     and time.epoch_day(task.by) == plan.latest[at]
@@ -93,7 +94,10 @@ spec fn is_list_for(
   plan: Plan,
   today: Day,
 ) -> Bool {
-  are_distinct(steps) and plan.works(steps, timetable, today) and is_list_of(to_do, steps, plan)
+  are_distinct(steps)
+    and are_applied_by(steps, today)
+    and plan.works(steps, timetable, today)
+    and is_list_of(to_do, steps, plan)
 }
 
 proof fn list_is_enough(to_do: [Task], steps: Steps, timetable: Timetable, plan: Plan, today: Day) {
@@ -169,6 +173,58 @@ proof fn list_says_when_to_apply(
   require is_list_for(to_do, steps, timetable, plan, today)
 
   claim says_when_to_apply(to_do, today)
+
+  prove every task in to_do {
+    every at in 0..steps.size {
+      if is_task(task, steps, plan, at) and task.takes is some(takes) and task.applied is none {
+        takes.exact_end(today) <= plan.earliest[at]
+      }
+    }
+  } by {
+    if steps[at].applied is not none {
+      new_copy_starts_afresh(steps, timetable, plan, today, task, at)
+    }
+  }
+}
+
+// A certification whose paper is redone has time for a new application, whatever is on order.
+proof fn new_copy_starts_afresh(
+  steps: Steps,
+  timetable: Timetable,
+  plan: Plan,
+  today: Day,
+  task: Task,
+  at: Size,
+) {
+  require plan.works(steps, timetable, today), is_task(task, steps, plan, at)
+  require task.kind is not :notice, task.after.size > 0
+
+  claim steps[at].exact_arrives(today) <= plan.earliest[at]
+
+  prove task.after.has(task.after[0])
+  prove every base in steps[at].bases {
+    if plan.faults[base.step] is not none { steps[at].exact_arrives(today) <= plan.earliest[at] }
+  } by {
+    if task.takes is some(takes) {
+      starting_later_never_ends_sooner(takes, today, plan.earliest[base.step])
+    }
+  }
+}
+
+proof fn list_says_what_is_on_order(
+  to_do: [Task],
+  steps: Steps,
+  timetable: Timetable,
+  plan: Plan,
+  today: Day,
+) {
+  require is_list_for(to_do, steps, timetable, plan, today)
+
+  claim says_what_is_on_order(to_do, steps, plan.ceremony)
+
+  prove every at in 0..steps.size {
+    (plan.faults[at] is none) == stands(steps, at, plan.ceremony)
+  }
 }
 
 proof fn list_has_no_needless_wait(
@@ -199,6 +255,7 @@ proof fn list_is_right(
   list_has_just_the_fallen(to_do, steps, plan)
   list_can_be_followed(to_do, steps, timetable, plan, today)
   list_says_when_to_apply(to_do, steps, timetable, plan, today)
+  list_says_what_is_on_order(to_do, steps, timetable, plan, today)
   list_is_enough(to_do, steps, timetable, plan, today)
   list_has_no_needless_wait(to_do, steps, timetable, plan, today)
 }

@@ -11,7 +11,10 @@ proof fn way_fits(
   day: Day,
   way: Way,
 ) {
-  require faults.size == steps.size, are_faults(steps, day, faults), are_issued_by(steps, today)
+  require faults.size == steps.size,
+    are_faults(steps, day, faults),
+    are_issued_by(steps, today),
+    are_applied_by(steps, today)
   require way.works(steps, timetable, today), day <= way.ceremony
 
   claim attempt_of(way).fits(steps, faults, timetable, today)
@@ -34,7 +37,9 @@ proof fn redone_step_is_in_reach(
   way: Way,
   at: Size,
 ) {
-  require are_issued_by(steps, today), way.works(steps, timetable, today)
+  require are_issued_by(steps, today),
+    are_applied_by(steps, today),
+    way.works(steps, timetable, today)
   require at < steps.size, not way.keeps(steps, at)
 
   claim timetable.open.has(way.days()[at])
@@ -42,7 +47,10 @@ proof fn redone_step_is_in_reach(
 }
 
 proof fn ways_fit(steps: Steps, faults: [Fault?], timetable: Timetable, today: Day, day: Day) {
-  require faults.size == steps.size, are_faults(steps, day, faults), are_issued_by(steps, today)
+  require faults.size == steps.size,
+    are_faults(steps, day, faults),
+    are_issued_by(steps, today),
+    are_applied_by(steps, today)
 
   claim every way: Way {
     if way.works(steps, timetable, today) and day <= way.ceremony {
@@ -100,7 +108,7 @@ proof fn sooner_base_unsettles_nothing(
 
 proof fn every_way_is_covered(plan: Plan, steps: Steps, timetable: Timetable, today: Day) {
   require plan.faults.size == steps.size, are_faults(steps, plan.ceremony, plan.faults)
-  require are_issued_by(steps, today)
+  require are_issued_by(steps, today), are_applied_by(steps, today)
   require are_soonest(steps, plan.faults, timetable, plan.earliest, today, plan.ceremony)
   require are_latest(steps, plan.faults, timetable.open, plan.latest, plan.ceremony)
 

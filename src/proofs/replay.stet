@@ -6,6 +6,7 @@ spec fn CaseFile.is_after(self, count: Size) -> Bool {
   are_people(@facts, count, @people)
     and are_papers(@facts, count, @papers)
     and are_entries(@facts, count, @entries)
+    and are_on_order(@facts, count, @on_order)
 }
 
 spec fn are_people(facts: Facts, count: Size, people: [Person]) -> Bool {
@@ -65,6 +66,40 @@ spec fn is_entry(facts: Facts, slot: Slot, entry: Entry) -> Bool {
         entry.made_on.get(base) == facts.made_on(entry.paper.serial, base)
       }
     }
+}
+
+spec fn are_on_order(facts: Facts, count: Size, days: Map<Request, Day>) -> Bool {
+  every request: Request {
+    facts.is_day_of(facts.on_order(request, count), days.get(request))
+  }
+}
+
+// A copy is filed before an application names it, and it was issued by then.
+proof fn application_follows_its_copy(facts: Facts, steps: [Step], step: Step, base: Base) {
+  require facts.are_steps(steps), steps.has(step), step.bases.has(base)
+
+  claim if step.applied is some(day) {
+    steps.get(base.step)?.paper is some(paper) and paper.issued <= day
+  }
+}
+
+proof fn applications_are_in_turn(facts: Facts, steps: [Step], today: Int) {
+  require facts.are_steps(steps)
+  require every serial in 0..facts.order.size {
+    facts.event(serial) is some(event) and day_of(event) <= today
+  }
+
+  claim are_applied_by(steps, today)
+
+  prove every step in steps {
+    every base in step.bases {
+      if step.applied is some(day) {
+        steps.get(base.step)?.paper is some(paper) and paper.issued <= day
+      }
+    }
+  } by {
+    application_follows_its_copy(facts, steps, step, base)
+  }
 }
 
 spec fn are_positions(slots: [Slot], positions: Map<Slot, Size>) -> Bool {
