@@ -140,6 +140,19 @@ pub spec fn is_hopeless(steps: [Step], timetable: Timetable, today: Day, wanted:
   }
 }
 
+// True if no plan works for a ceremony from `wanted` on that's before `end`.
+pub spec fn has_no_plan(
+  steps: [Step],
+  timetable: Timetable,
+  today: Day,
+  wanted: Day,
+  end: End,
+) -> Bool {
+  every other: Plan {
+    not (other.works(steps, timetable, today) and wanted <= other.ceremony < end)
+  }
+}
+
 // Returns the plan for the first ceremony day, from `wanted` on, that leaves time for all that it
 // needs, or none if the calendar has no such day.
 pub fn first_plan(steps: Steps, timetable: Timetable, today: Day, wanted: Day) -> Plan? {
@@ -155,6 +168,7 @@ pub fn first_plan(steps: Steps, timetable: Timetable, today: Day, wanted: Day) -
     is_hopeless(steps, timetable, today, wanted)
   }
 
+  claim has_no_plan(steps, timetable, today, wanted, result?.ceremony else end_of_calendar)
   claim terminates
 
   // Steps that have fallen stay fallen. If they can never be redone in time, only a sooner day is
@@ -164,6 +178,7 @@ pub fn first_plan(steps: Steps, timetable: Timetable, today: Day, wanted: Day) -
   faults = faults_on(steps, horizon)
   is_open_ended = can_ever_redo(steps, faults, timetable, today)
   proof ways_fit(steps, faults, timetable, today, horizon)
+  proof plans_fit(steps, faults, timetable, today, horizon)
   search(steps, timetable, today, wanted, if is_open_ended { end_of_calendar } else { horizon })
 }
 
@@ -221,6 +236,7 @@ fn search(steps: Steps, timetable: Timetable, today: Day, wanted: Day, end: End)
     }
   }
 
+  claim has_no_plan(steps, timetable, today, wanted, result?.ceremony else end)
   claim terminates
 
   var ceremony = wanted
@@ -232,8 +248,11 @@ fn search(steps: Steps, timetable: Timetable, today: Day, wanted: Day, end: End)
       if way.works(steps, timetable, today) and wanted <= way.ceremony { ceremony <= way.ceremony }
     }
 
+    invariant has_no_plan(steps, timetable, today, wanted, ceremony)
+
     faults = faults_on(steps, ceremony)
     proof ways_fit(steps, faults, timetable, today, ceremony)
+    proof plans_fit(steps, faults, timetable, today, ceremony)
     earliest = try earliest_days(steps, faults, timetable, today, ceremony)
     ready = try next_ceremony(steps, timetable, earliest, ceremony)
     if ready == ceremony {

@@ -61,6 +61,35 @@ proof fn ways_fit(steps: Steps, faults: [Fault?], timetable: Timetable, today: D
   }
 }
 
+proof fn fallen_step_stays_fallen(steps: Steps, faults: [Fault?], day: Day, plan: Plan, at: Size) {
+  require faults.size == steps.size, are_faults(steps, day, faults), at < steps.size
+  require plan.faults.size == steps.size, are_faults(steps, plan.ceremony, plan.faults)
+  require day <= plan.ceremony
+  decreases at
+
+  claim if plan.faults[at] is none { faults[at] is none }
+
+  if plan.faults[at] is none {
+    prove every base in steps[at].bases { faults[base.step] is none } by {
+      fallen_step_stays_fallen(steps, faults, day, plan, base.step)
+    }
+  }
+}
+
+proof fn plans_fit(steps: Steps, faults: [Fault?], timetable: Timetable, today: Day, day: Day) {
+  require faults.size == steps.size, are_faults(steps, day, faults), are_issued_by(steps, today)
+
+  claim every plan: Plan {
+    if plan.works(steps, timetable, today) and day <= plan.ceremony {
+      Attempt { days: plan.earliest, ceremony: plan.ceremony }.fits(steps, faults, timetable, today)
+    }
+  } by {
+    prove every at, fault in plan.faults { fault is not none or faults[at] is none } by {
+      fallen_step_stays_fallen(steps, faults, day, plan, at)
+    }
+  }
+}
+
 // The step is the one after those that `days` has.
 proof fn next_step_is_no_sooner(
   steps: Steps,
