@@ -19,7 +19,6 @@ pub proof fn orders_fell_no_step(steps: Steps, bare: Steps, at: Size, day: Day) 
 
   claim stands(steps, at, day) == stands(bare, at, day)
 
-  orders_keep_steps_sound(steps, bare, day)
   prove every base in steps[at].bases {
     stands(steps, base.step, day) == stands(bare, base.step, day)
   } by {
@@ -32,8 +31,6 @@ pub proof fn orders_change_no_date(steps: Steps, bare: Steps, day: Day) {
   require are_without_orders(bare, steps)
 
   claim is_in_order(steps, day) == is_in_order(bare, day)
-
-  orders_keep_steps_sound(steps, bare, day)
 }
 
 // Rule 13.

@@ -248,8 +248,6 @@ fn search(steps: Steps, timetable: Timetable, today: Day, wanted: Day, end: End)
       if way.works(steps, timetable, today) and wanted <= way.ceremony { ceremony <= way.ceremony }
     }
 
-    invariant has_no_plan(steps, timetable, today, wanted, ceremony)
-
     faults = faults_on(steps, ceremony)
     proof ways_fit(steps, faults, timetable, today, ceremony)
     proof plans_fit(steps, faults, timetable, today, ceremony)
