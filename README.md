@@ -115,6 +115,7 @@ pub fn print_postponement(policy: Str, couple: Str, today: Date, wanted: Date) {
   for task in assessment.to_do {
     Console.print("{task.step.name}: {task.from} to {task.by}")
     if task.apply_by is some(last) { Console.print("  apply by {last}") }
+    if task.due is some(due) { Console.print("  due {due}") }
     if task.wait is some(wait) { Console.print("  then wait {wait}") }
   }
 }

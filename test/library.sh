@@ -24,6 +24,11 @@ fn main() {
   sundays: clear_to_marry.Weekdays = [clear_to_marry.Weekday.sunday]
   policy = Policy { requirements: [], open: sundays, ceremonies: sundays, closed: [wanted] }
   print_postponement(json.encode(policy), `{"partners": [{"id": "a"}, {"id": "b"}], "history": []}`, today, wanted)
+
+  var couple = json.decode_strict<Couple>(couple_json)
+  application = clear_to_marry.Application { date: today, document: "birth certificate", partner: "ana" }
+  couple.history.push(:applied(application))
+  print_postponement(weekday_office_json, json.encode(couple), Date { ..today, month: 2 }, wanted)
 }
 END
 
@@ -45,4 +50,13 @@ apostille: 2027-02-15 to 2027-04-16
 notice of marriage: 2027-02-15 to 2027-04-16
   then wait 28 days
 no_ceremony
+work_needed
+birth certificate: 2027-02-09 to 2027-03-25
+  due 2027-01-23
+translation: 2027-02-15 to 2027-05-14
+  apply by 2027-05-09
+apostille: 2027-03-02 to 2027-04-16
+  apply by 2027-03-26
+notice of marriage: 2027-03-02 to 2027-04-16
+  then wait 28 days
 END

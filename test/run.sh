@@ -56,3 +56,15 @@ mv calendar.json office.json
 expect_report 1 'To do for a ceremony on 2035-03-24, in this order:' --today 2027-01-09
 expect_report 1 'Not clear to marry on 2037-01-01: no ceremonies are held that day.' --today 2027-01-09 --on 2037-01-01
 expect_report 1 'Not clear to marry on 2037-01-03: 4,000 steps to do.' --today 2027-01-09 --on 2037-01-03
+
+# A couple who have applied 200,000 times, and filed nothing, are planned for from the latest time.
+awk 'BEGIN {
+  print "{\"partners\": [{\"id\": \"ana\"}, {\"id\": \"ben\"}], \"history\": ["
+  for (i = 0; i < 200000; i++) {
+    printf "%s{\"type\": \"applied\", \"date\": \"%d-01-01\", ", i ? "," : "", 2027 - int(i / 200)
+    printf "\"partner\": \"%s\", \"document\": \"r0\"}\n", i % 2 ? "ana" : "ben"
+  }
+  print "]}"
+}' > couple.json
+
+expect_report 1 '     Applied: on 2027-01-01, due 2027-02-01' --today 2027-01-09
