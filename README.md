@@ -1,8 +1,8 @@
 # Clear to Marry
 
-Replays a couple's filings, notices, objections and changed details against a marriage office's
-requirements. It says which steps still stand, on which dates the marriage may be registered, and
-what a postponement would require, in order and with the days on which to do it.
+Replays a couple's applications, filings, notices, objections and changed details against a marriage
+office's requirements. It says which steps still stand, on which dates the marriage may be registered,
+and what a postponement would require, in order and with the days on which to do it.
 
 ## The command
 
@@ -54,6 +54,16 @@ There, the same couple have to start five weeks sooner:
          After: birth certificate (ana)
          Apply: by 2027-03-26, as it takes 3 weeks
 
+Once they've applied, they add that to their history:
+
+    {"type": "applied", "date": "2027-03-11", "document": "birth certificate", "partner": "ana"}
+
+The paper's time is then counted from that day, so with `--today 2027-03-12` the date still holds:
+
+      1. Get and file birth certificate (ana) on 2027-03-25
+         Why: out of date from 2027-04-15
+         Applied: on 2027-03-11, due 2027-03-25
+
 Only ceremony days are offered or planned. The possible dates give their weekdays, unless that's all
 seven, and any closed dates that fall on them (`weekdays` and `except` in JSON). If `--on` isn't a
 ceremony day, the verdict is `no_ceremony`, unless an objection blocks.
@@ -63,6 +73,7 @@ The list is for the first ceremony day that can be reached, from `--on` or from 
   issued and filed between them.
 - If it has an `Apply` line (`takes` and `apply_by` in JSON), apply for its paper by that day, whether
   or not the office is open. A certification can't be applied for until the task under `After` is done.
+- If it has an `Applied` line instead (`takes`, `applied` and `due` in JSON), its paper is on order.
 - Do it after the tasks under `After` (`after` in JSON). The same day will do, in that order,
   unless it has an `Apply` line.
 - **Give a notice only once the waits in its `After` line are over.** Its first day supposes that
@@ -76,12 +87,15 @@ for that. In JSON, `after` has only names, so a notice waits for the `wait` of e
 Whichever of those days is picked for one task, there's a day left for each of the others. Running
 the command again after each task brings the dates up to date.
 
-**The list supposes that nothing has been applied for yet.** A history has no applications, so each run
-counts every `takes` from today at the soonest. With a paper on its way, a couple may be told that a
-date is too soon when the earlier list still holds.
+**The list supposes that a paper on order comes when it's due, and that an overdue paper comes today.**
+It's due `takes` after its application, whether or not the office is open then. So while a paper is
+overdue, each day's run may plan a later date. For any other paper, `takes` is counted from today at the
+soonest.
 
 **It also supposes that a new paper is issued on the day it's filed.** One that's issued sooner, as when
-it's applied for early or is in the post, runs out sooner too, and may not last until the ceremony.
+it's applied for early or is in the post, runs out sooner too, and may not last until the ceremony. So
+if a paper on order comes with a day of issue before its task's first day, it may have to be applied for
+again, though the list doesn't say so.
 
 **The input can't tell what a couple hold at home.** So the list, and a verdict that the wanted date
 is too soon, suppose that each paper to be filed is newly issued. Where such a paper has a wait,
@@ -156,12 +170,18 @@ See [examples/couple.json](examples/couple.json). It has two `partners`, each wi
 
 | `type` | Fields | Optional fields |
 |-|-|-|
+| `applied` | `document`, and `partner` unless it's joint. Or else `certification`, and `of` (the `id` of the copy) | |
 | `filed` | `document`, `partner` unless it's joint, `id` for this copy, `issued` | `expires` (its last valid day), `language` |
 | `certified` | `certification`, `of` (the `id` of the copy), `issued` | `expires`, `id`, `language` |
 | `notice_given` | `notice`, `partner` unless it's joint | |
 | `changed` | `detail`, `to` | `partner`, without which it changes for both |
 | `objected` | `id` | `grounds` |
 | `decided` | `objection` (its `id`), `outcome` (`dismissed`, `withdrawn` or `upheld`) | |
+
+A paper that's `applied` for is on order until it's next filed. Applying again, as when one is lost in the
+post, replaces the earlier application. A certification is on order for the copy that it names, so it has
+to be applied for again if that copy is replaced, or is on the list to be. An application for a paper that
+has no `takes`, or isn't on the list, changes nothing.
 
 [NOTES.md](NOTES.md) has the finer rules.
 
@@ -176,10 +196,12 @@ numbers are those of the rules in NOTES.md.
 - A couple has one step for each paper that's required by their latest details and copies, and no
   other (1). Each has the paper that the history leaves on file, with its dates and the copies that
   it was made on (3). It's behind on the details just if one that it shows has since changed (5).
+- A step is on order just if its paper has been applied for and not handed in since, and then from the
+  latest application. For a certification, only those that name the copy on file count (3).
 - A step is shown as standing just if its paper is on file, in date, up with the details and made in
-  turn on the current copies, and all that it depends on stands (5). The office's days and `takes`
-  play no part in that (11). Its own last valid day and the end of its wait are right, where they fall
-  within the calendar.
+  turn on the current copies, and all that it depends on stands (5). The office's days, `takes` and
+  applications play no part in that (11, 12). Its own last valid day and the end of its wait are right,
+  where they fall within the calendar.
 
 **The dates**
 - An office's open days and ceremony days are just those that fall on the policy's weekdays, and
@@ -196,15 +218,20 @@ numbers are those of the rules in NOTES.md.
 
 **The list**
 - The planned date is the first ceremony day, from the wanted date or today on, for which the steps
-  can be put in order (2, 10). That's with papers that are on file, or are applied for from today on,
-  take as long as the office says and are issued on open days. There's none only if that can't be done
-  before the year 10000.
+  can be put in order (2, 10). That's with papers that are on file, or else are on order or applied for
+  from today on, take as long as the office says and are issued on open days from today on. There's none
+  only if that can't be done before the year 10000.
+- The same steps with nothing on order stand on the same days, allow the same dates (12), and are never
+  planned for a sooner day (13).
 - The list has one task for each step that doesn't stand on that date, and no other (7). Every such
   way to marry on that date has each task's paper issued within its dates, so no deadline for issuing
   one is sooner than it has to be. A task's first and last days are open days (10).
-- Each task has just the `takes` that the office gave for it, and then `apply_by` is the very last day
-  to apply that brings the paper by the task's last day (10). It isn't before today, or before the last
-  day of the task that it certifies. Applying as soon as may be brings it by the task's first day (6).
+- Each task has just the `takes` that the office gave for it. It has `applied` and `due` just if it has
+  `takes`, is on order, and certifies no paper that's on the list (3). Then they're the day of its
+  application and `takes` after that, and the task doesn't begin before it's due (6).
+- Any other task with `takes` has `apply_by`, the very last day to apply that brings the paper by the
+  task's last day (10). It isn't before today, or before the last day of the task that it certifies.
+  Applying as soon as may be brings it by the task's first day (6).
 - Following the list as it's described above, on any of the days that it allows, leaves every step
   standing and done waiting on that date (6). Each task has days from today on, comes after those
   that it names, and can follow them on its first day and on its last.
@@ -216,18 +243,20 @@ numbers are those of the rules in NOTES.md.
 
 **Where the proofs stop**
 - They hold the code to the definitions in their `spec fn`s, chiefly in src/facts.stet,
-  src/steps.stet, src/timetable.stet, src/ways.stet, src/promises.stet and src/harms.stet. That those
-  say what an office means is for a reader to judge.
+  src/steps.stet, src/timetable.stet, src/ways.stet, src/promises.stet, src/orders.stet and
+  src/harms.stet. That those say what an office means is for a reader to judge.
 - They say nothing of a call that's refused or panics. That a good office and a good history are
   accepted is only tested.
 - The list's proofs are about steps. They suppose that the same steps stay required, and that a new
   paper has the current details and no printed expiry before the ceremony. That recording those papers
   as events and assessing again gives `clear` is only tested.
-- A couple may be able to marry sooner than planned, with a paper that they hold or have applied for,
-  one that comes early, or a copy in a language that needs no translation. A paper can also be filed
-  after its task's last day, if it was issued by then and nothing has to follow it.
+- Rules 12 and 13 are proved by comparing steps. That taking the applications out of a history leaves
+  the same steps, with nothing on order, is only tested.
+- A couple may be able to marry sooner than planned, with a paper that they hold or have applied for
+  without recording it, one that comes early, or a copy in a language that needs no translation. A paper
+  can also be filed after its task's last day, if it was issued by then and nothing has to follow it.
 - They begin at a `Policy` and a `Couple`, and end at an `Assessment`. That the report prints the
-  list's waits and days to apply, and says when it supposes a new paper (9), is only tested.
+  list's waits, days to apply and due days, and says when it supposes a new paper (9), is only tested.
 
 **Only tested**
 - Against a day-by-day model, on generated offices of up to six requirements, with and without their
@@ -236,13 +265,14 @@ numbers are those of the rules in NOTES.md.
   that the report says when it supposes the wait of a paper on the list; that the reason for each
   problem is true; that `after` names only what a task depends on; that `weekdays` and `except` are in
   order and have nothing needless; that an office's days and `takes` never change whether it's refused
-  (11); and that if an office is refused for a paper's waits, no couple who need that paper could
-  marry. The model also checks the steps, the dates and the list, without using the proofs'
+  (11); that a history without its applications has the same steps and dates, and no sooner planned
+  day (12, 13); and that if an office is refused for a paper's waits, no couple who need that paper
+  could marry. The model also checks the steps, the dates and the list, without using the proofs'
   definitions.
 - On examples: reading JSON, the refusal of other bad input (such as a paper's id that's used twice),
   which objections are listed, the report's wording, the exit codes, that another project can use the
   library, and that it takes only seconds to find that no date will do.
 
-**Checked at run time:** the rules on a requirement's fields, an office's weekdays and the partners'
-ids, that each step comes after those that it depends on, and any index or sum that the compiler
-couldn't prove safe.
+**Checked at run time:** the rules on a requirement's and an application's fields, an office's weekdays
+and the partners' ids, that each step comes after those that it depends on, and any index or sum that
+the compiler couldn't prove safe.

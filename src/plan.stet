@@ -380,7 +380,7 @@ fn earliest_redo(steps: [Step], step: Step, days: [Day], today: Day, ceremony: D
     step.exact_reopens(steps[base.step], days[base.step]) <= result
   }
 
-  // If a base is redone, the time from its new day is longer than is left of any order.
+  // An order saves no time if a base is redone, since `takes` is then counted from that base's day.
   var day = step.soonest(today)
   if step.valid_for is some(period) { day = max(day, period.last_start(ceremony) + 1) }
   for base in step.bases {
