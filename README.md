@@ -187,21 +187,23 @@ has no `takes`, or isn't on the list, changes nothing.
 
 ## What's proved, and what's only tested
 
-These are proved of every assessment that `assess` returns, for any office and any history. The
-numbers are those of the rules in NOTES.md.
+These are proved of every assessment that `assess` returns, for any office and any history, within the
+limits under "Where the proofs stop". The numbers are those of the rules in NOTES.md. A step is one
+requirement, for one partner or for the couple, and a task is a step on the list to do.
 
 **The steps**
-- An office has every requirement of its policy, and each depends on just what it names, with the
-  papers behind any certification that a notice names.
+- An office has every requirement of its policy. Each depends on just what it names, and a notice that
+  names a certification depends on its paper too.
 - A couple has one step for each paper that's required by their latest details and copies, and no
   other (1). Each has the paper that the history leaves on file, with its dates and the copies that
-  it was made on (3). It's behind on the details just if one that it shows has since changed (5).
+  it was made on (3). It counts as showing an old detail just if one that it shows has since changed (5).
 - A step is on order just if its paper has been applied for and not handed in since, and then from the
   latest application. For a certification, only those that name the copy on file count (3).
-- A step is shown as standing just if its paper is on file, in date, up with the details and made in
-  turn on the current copies, and all that it depends on stands (5). The office's days, `takes` and
-  applications play no part in that (11, 12). Its own last valid day and the end of its wait are right,
-  where they fall within the calendar.
+- A step is shown as standing just if its paper is on file, is in date, shows no old detail, and was made
+  on the current copies once they were ready, and all that it depends on stands (5). The office's days,
+  `takes` and applications play no part in that (11, 12).
+- A standing step's last valid day and the end of its wait are right, up to the year 9999. That day is
+  its own paper's, so it may fall sooner with one that it depends on.
 
 **The dates**
 - An office's open days and ceremony days are just those that fall on the policy's weekdays, and
@@ -209,65 +211,74 @@ numbers are those of the rules in NOTES.md.
 - The verdict is `blocked` just while an objection is undecided or was last upheld, and then no date
   is offered (4). A decision from before an objection was made never lifts it.
 - With no such objection, a date is offered if and only if it's a ceremony day, from today on, on
-  which every step stands and is done waiting (1, 2). The first and last dates are offered ones. A
-  wanted date is `clear` just when it's offered, and `no_ceremony` just when it isn't a ceremony day.
-- Said again of the events themselves: if a date is offered, the history has a filing or a notice
-  that's good on that day for every document and notice that applies (1), and for each required
-  certification of a document, one that names the copy that was filed last (3). No detail that a
-  required paper shows has changed since it was filed, or after the day of its issue (5).
+  which every step stands and is done waiting (1, 2). The first and last dates are offered ones.
+- A wanted date is `clear` just when it's offered. Unless an objection blocks, it's `no_ceremony` just
+  when it isn't a ceremony day. With no wanted date, `clear` means that some date is offered, which
+  needn't be today.
+- A second proof goes by the events themselves. If a date is offered:
+  - each document and notice that applies has a filing or a notice that's good on that day (1);
+  - each required certification of a document has been made of the copy that was filed last (3);
+  - no detail that a required paper shows has changed since it was filed, or after its day of issue (5).
 
 **The list**
-- The planned date is the first ceremony day, from the wanted date or today on, for which the steps
-  can be put in order (2, 10). That's with papers that are on file, or else are on order or applied for
-  from today on, take as long as the office says and are issued on open days from today on. There's none
-  only if that can't be done before the year 10000.
+- The planned date is the first ceremony day, from the wanted date or today on, by which every step can
+  be made to stand and be done waiting (2, 10). There's none only if no day before the year 10000 will do.
+- The list has one task for each step that doesn't stand on that date, and no other (7).
+- If each task's paper is issued within its dates, after the tasks that it names (and for a notice, after
+  their waits), every step stands and is done waiting on that date (6).
+- That can be done (6). Each task has days from today on, and is listed after the tasks that it names. It
+  can follow them if all are done on their first days, or all on their last.
+- No task's dates could be wider: every way to marry on that date has its paper issued within them. Its
+  first and last days are open days (10).
+- Each task has just the `takes` and the `wait` that the office gave for it. No wait is needless: every
+  way to marry on that date keeps the order and the waits that the list shows (8).
+- A task has `applied` and `due` just if it has `takes`, is on order, and certifies no paper that's on the
+  list (3). They're the day of its application and `takes` after that. The task doesn't begin before
+  its paper is due (6).
+- Any other task with `takes` has `apply_by`, the very last day to apply that brings the paper by the
+  task's last day (10). That isn't before today, or before the last day of the task that it certifies.
+  There's also time to get the paper by the task's first day (6).
 - The same steps with nothing on order stand on the same days, allow the same dates (12), and are never
   planned for a sooner day (13).
-- The list has one task for each step that doesn't stand on that date, and no other (7). Every such
-  way to marry on that date has each task's paper issued within its dates, so no deadline for issuing
-  one is sooner than it has to be. A task's first and last days are open days (10).
-- Each task has just the `takes` that the office gave for it. It has `applied` and `due` just if it has
-  `takes`, is on order, and certifies no paper that's on the list (3). Then they're the day of its
-  application and `takes` after that, and the task doesn't begin before it's due (6).
-- Any other task with `takes` has `apply_by`, the very last day to apply that brings the paper by the
-  task's last day (10). It isn't before today, or before the last day of the task that it certifies.
-  Applying as soon as may be brings it by the task's first day (6).
-- Following the list as it's described above, on any of the days that it allows, leaves every step
-  standing and done waiting on that date (6). Each task has days from today on, comes after those
-  that it names, and can follow them on its first day and on its last.
-- Each task has just the `wait` that the office gave for it, so the list has every wait that following
-  it calls for. None is needless (8): in every such way to marry on that date, each task's wait is
-  over by then, and each task comes after those that it names, and a notice after their waits too.
 - A couple who are `clear` have nothing to do, and `work_needed` means that there's a list and that
   it's for the wanted date, if there is one.
 
 **Where the proofs stop**
-- They hold the code to the definitions in their `spec fn`s, chiefly in src/facts.stet,
-  src/steps.stet, src/timetable.stet, src/ways.stet, src/promises.stet, src/orders.stet and
-  src/harms.stet. That those say what an office means is for a reader to judge.
-- They say nothing of a call that's refused or panics. That a good office and a good history are
-  accepted is only tested.
-- The list's proofs are about steps. They suppose that the same steps stay required, and that a new
-  paper has the current details and no printed expiry before the ceremony. That recording those papers
-  as events and assessing again gives `clear` is only tested.
+- **It isn't proved that the paper which a couple have applied for will do (6).** The list's proofs suppose
+  that a paper can be issued on any open day, from today on, once its `takes` is over. So one that's on
+  order, or is applied for early, may come too soon to last until the ceremony, and the list doesn't say
+  so. They also suppose that a new paper shows the current details, even if it was due before one changed,
+  and has no printed expiry before the ceremony.
+- The list's proofs are about steps, and suppose that the same steps stay required. A new copy in another
+  language may need a translation that isn't listed. That recording the list's papers as events and
+  assessing again gives `clear` is only tested.
 - Rules 12 and 13 are proved by comparing steps. That taking the applications out of a history leaves
   the same steps, with nothing on order, is only tested.
 - A couple may be able to marry sooner than planned, with a paper that they hold or have applied for
   without recording it, one that comes early, or a copy in a language that needs no translation. A paper
   can also be filed after its task's last day, if it was issued by then and nothing has to follow it.
-- They begin at a `Policy` and a `Couple`, and end at an `Assessment`. That the report prints the
+- The proofs begin at a `Policy` and a `Couple`, and end at an `Assessment`. That the report prints the
   list's waits, days to apply and due days, and says when it supposes a new paper (9), is only tested.
+- They say nothing of a call that's refused or panics. That a good office and a good history are
+  accepted is only tested.
+- They hold the code to the definitions in their `spec fn`s, chiefly in src/facts.stet,
+  src/steps.stet, src/timetable.stet, src/ways.stet, src/promises.stet, src/orders.stet and
+  src/harms.stet. That those say what an office means is for a reader to judge.
 
 **Only tested**
-- Against a day-by-day model, on generated offices of up to six requirements, with and without their
-  own days and `takes`, and on generated histories: that good input is accepted; that a couple who go
-  by the printed list alone are then `clear`; that each printed wait is just as long as it has to be;
-  that the report says when it supposes the wait of a paper on the list; that the reason for each
-  problem is true; that `after` names only what a task depends on; that `weekdays` and `except` are in
-  order and have nothing needless; that an office's days and `takes` never change whether it's refused
-  (11); that a history without its applications has the same steps and dates, and no sooner planned
-  day (12, 13); and that if an office is refused for a paper's waits, no couple who need that paper
-  could marry. The model also checks the steps, the dates and the list, without using the proofs'
+- Against a day-by-day model, on generated histories and offices of up to six requirements, with and
+  without their own days and `takes`:
+  - good input is accepted, and the reason for each problem is true;
+  - a couple who go by the printed list alone, and have each paper issued within its task's dates, are
+    then `clear`;
+  - each printed wait is just as long as it has to be, and the report says when it supposes the wait of a
+    paper on the list;
+  - `weekdays` and `except` are in order and have nothing needless;
+  - an office's days and `takes` never change whether it's refused (11), and if it's refused for a paper's
+    waits, no couple who need that paper could marry;
+  - a history without its applications has the same steps and dates, and no sooner planned day (12, 13).
+
+  The model also checks the steps, the dates and the list, `after` included, without using the proofs'
   definitions.
 - On examples: reading JSON, the refusal of other bad input (such as a paper's id that's used twice),
   which objections are listed, the report's wording, the exit codes, that another project can use the
