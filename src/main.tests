@@ -1002,3 +1002,44 @@ test "an application changes nothing if its paper takes no time, or isn't on the
     expect run_at(slow_certificate_office, events, "--today 2027-01-09") == not_clear(expected)
   })
 }
+
+const bens_certificate = `"document": "birth certificate", "partner": "ben"`
+
+test "an order is set aside if its paper would be out of date at the ceremony" with scenarios {
+  with_tool(() => {
+    events = [applied("2027-03-11", anas_certificate)]
+    line = run_example(events, "--today 2027-03-12 --on 2027-10-16").stdout.lines()[16]
+    expect line.starts_with("     Apply again: ")
+    expect line.ends_with(" 2027-08-13, as it takes 2 weeks")
+  })
+}
+
+test "so is an overdue one, while one that's due a day later just lasts" with scenarios {
+  events = [applied("2027-04-02", bens_certificate), applied("2027-04-03", anas_certificate)]
+  anas = `{"name":"birth certificate","partner":"ana"}`
+  bens = `{"name":"birth certificate","partner":"ben"}`
+  expected = `[{"step":ANAS,"kind":"document","problem":{"expired":"2027-04-15"},`
+    + `"from":"2027-05-04","by":"2027-08-27","after":[],`
+    + `"takes":"2 weeks","applied":"2027-04-03","due":"2027-04-17"},`
+    + `{"step":{"name":"translation","partner":"ana"},"kind":"certification",`
+    + `"problem":{"depends_on":ANAS},"from":"2027-05-10","by":"2027-10-15","after":[ANAS],`
+    + `"takes":"5 days","apply_by":"2027-10-10"},`
+    + `{"step":BENS,"kind":"document","problem":{"expired":"2027-06-20"},`
+    + `"from":"2027-05-18","by":"2027-09-17","after":[],`
+    + `"takes":"2 weeks","apply_by":"2027-09-03","set_aside":"2027-04-02"},`
+    + `{"step":{"name":"notice of marriage","partner":"ben"},"kind":"notice",`
+    + `"problem":{"depends_on":BENS},"from":"2027-05-18","by":"2027-09-17","after":[BENS],`
+    + `"wait":"28 days"},`
+    + `{"step":{"name":"apostille","partner":"ana"},"kind":"certification",`
+    + `"problem":{"depends_on":ANAS},"from":"2027-05-25","by":"2027-09-17","after":[ANAS],`
+    + `"takes":"3 weeks","apply_by":"2027-08-27"},`
+    + `{"step":{"name":"notice of marriage","partner":"ana"},"kind":"notice",`
+    + `"problem":{"depends_on":ANAS},"from":"2027-05-25","by":"2027-09-17",`
+    + `"after":[ANAS,{"name":"apostille","partner":"ana"}],"wait":"28 days"}]`
+  with_tool(() => {
+    result = run_example(events, "--today 2027-05-04 --on 2027-10-16 --json")
+    expect result.exit_code == 1
+    expect json.parse(result.stdout).at("to_do").json()
+      == expected.replace("ANAS", anas).replace("BENS", bens)
+  })
+}
