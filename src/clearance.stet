@@ -3,7 +3,7 @@ part promises, proofs/clearance
 
 import json { Json }
 import time { Date }
-import ./calendar { Day, Period, end_of_calendar, starting_later_never_ends_sooner }
+import ./calendar { Day, Period, end_of_calendar, first_day, starting_later_never_ends_sooner }
 import ./dates { Dates, has_waited, is_in_order, last_date_before, open_dates }
 import ./facts { Facts }
 import ./harms {
@@ -12,7 +12,7 @@ import ./harms {
 import ./history { Couple, Event }
 import ./objections { OpenObjection, is_blocked, open_objections }
 import ./office { Office }
-import ./plan { Plan, any_day_will_do, first_plan, is_hopeless, is_schedule }
+import ./plan { Plan, any_day_will_do, first_plan, is_hopeless, is_schedule, lasts }
 import ./replay { replay }
 import ./steps {
   Base, Fault, Kind, Paper, Step, Steps, are_applied_by, are_distinct, are_faults, are_issued_by,
@@ -169,6 +169,7 @@ spec fn is_right_list(
     and can_be_followed(to_do, steps, today)
     and says_when_to_apply(to_do, today)
     and says_what_is_on_order(to_do, steps, ceremony)
+    and will_all_do(to_do, steps, ceremony)
     and is_enough(to_do, steps, ceremony)
     and is_needed(to_do, steps, timetable, today, wanted, ceremony)
     and has_no_needless_wait(to_do, steps, timetable, today, ceremony)

@@ -262,7 +262,7 @@ fn World.hand_in(edit self, take sheet: Sheet) {
 
 // Does a step today, on the papers that are on file, with a paper that's `age` days old. A new copy
 // is in the old one's language.
-fn World.complete(edit self, need: Need, age: Days = 0) {
+fn World.complete(edit self, need: Need, age: Size = 0) {
   made_on = @bases[need].filter_map(base => @on_file.get(base).map(at => at))
   if @requirement(need).kind is :certification and made_on.is_empty() { return }
   is_english = @sheet(need)?.is_english else false
@@ -737,9 +737,12 @@ fn day_after(wait: Period?, start: Date) -> Date {
   day
 }
 
+// When a paper that takes time is issued.
+type Issue = when_filed | when_due
+
 // Does the tasks, going by nothing but what's printed of them and whether the office is open.
-fn World.follow(edit self, tasks: [Printed], pace: Pace) {
-  var days = Map<Need, Date>()
+fn World.follow(edit self, tasks: [Printed], pace: Pace, issue: Issue) {
+  var days = Map<Need, Date>(), dues = Map<Need, Date>()
   for at, task in tasks {
     var first = @today
     for (base, wait) in task.after {
@@ -751,6 +754,7 @@ fn World.follow(edit self, tasks: [Printed], pace: Pace) {
       expect task.application is none and task.after.is_empty() and @applied(task.need) == applied
       expect due == day_after(@requirement(task.need).takes, applied)
       first = max(first, due)
+      dues[task.need] = due
     } else if task.application is some((last, takes)) {
       expect first <= last
       applied = pace.day(at, first.through(last))
@@ -767,7 +771,8 @@ fn World.follow(edit self, tasks: [Printed], pace: Pace) {
 
   for task in tasks.sorted_by(task => days[task.need]) {
     @today = days[task.need]
-    @complete(task.need)
+    issued = if issue is :when_due and dues.get(task.need) is some(due) { due } else { @today }
+    @complete(task.need, age: time.days_between(issued, @today))
   }
 }
 
@@ -783,7 +788,29 @@ test "a couple who follow the list, on any days that it allows, are clear on the
   assessment = world.assessed(later(world.today, ahead * 2)) else return
   planned = world.planned(assessment) else return
 
-  world.follow(world.printed_list(assessment), pace)
+  world.follow(world.printed_list(assessment), pace, :when_filed)
+  expect world.is_in_order(planned)
+  expect world.assessed(planned)?.verdict
+    == if world.blocking.has(true) { :blocked } else { :clear }
+}
+
+test "so are a couple with papers on order, if each paper is issued when it's due" (
+  terms: Terms,
+  habits: Habits,
+  starts_ready: Bool,
+  actions: Actions,
+  pick: Pick,
+  count: Pick,
+  since: Days,
+  ahead: Days,
+  pace: Pace,
+) {
+  var world = world_after(terms, habits, starts_ready, actions)
+  world.act(:apply_for(pick, count, since))
+  assessment = world.assessed(later(world.today, ahead * 2)) else return
+  planned = world.planned(assessment) else return
+
+  world.follow(world.printed_list(assessment), pace, :when_due)
   expect world.is_in_order(planned)
   expect world.assessed(planned)?.verdict
     == if world.blocking.has(true) { :blocked } else { :clear }

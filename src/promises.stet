@@ -166,6 +166,24 @@ spec fn Task.shows_order(self, step: Step, keeps_bases: Bool) -> Bool {
   }
 }
 
+// True if each paper that the list counts on will do, if it's issued when it's due (rule 14).
+spec fn will_all_do(to_do: [Task], steps: [Step], ceremony: Day) -> Bool {
+  every task in to_do {
+    every step in steps {
+      if task.step.is_of(step) and task.due is some(due) {
+        will_do(step, time.epoch_day(due), ceremony)
+      }
+    }
+  }
+}
+
+// True if a paper that's issued on this day is done waiting at the ceremony, and still in date.
+spec fn will_do(step: Step, issued: Int, ceremony: Day) -> Bool {
+  first_day <= issued <= ceremony
+    and step.exact_ready(issued) <= ceremony
+    and lasts(step, issued, ceremony)
+}
+
 // True if `task` can follow `before`, both on their first days and on their last.
 spec fn leaves_room(steps: [Step], before: Task, task: Task) -> Bool {
   every step in steps {
