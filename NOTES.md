@@ -1,11 +1,7 @@
 # Notes
 
 ## Open questions
-- Should the list say to apply again for a paper that's due too soon to last until the ceremony? Say a
-  certificate is good for 3 months, and is due on 14 January for a wedding on 15 May. For now it stays on
-  order, as the ticket says, so its task has `Applied` and no day to apply by. The task still begins on
-  16 February, the first day of issue that would last, since the list supposes that a paper is issued on
-  the day it's filed. If the one that comes was issued sooner, the couple need another.
+None.
 
 ## Rules that must always hold
 1. We're never offered a date on which a required paper is missing or out of date, or a waiting
@@ -17,10 +13,10 @@
 4. No date is offered while an objection is unresolved.
 5. A step falls with any paper that it depends on, and with any detail that it shows.
 6. Going by what the list shows alone, even on its last days, we can marry on the planned day, if
-   papers take as long as the office says. It says to apply in time for each paper that isn't on
-   order, to do each task within its dates and after the tasks that it names, and to give a notice only
-   once their waits are over. Whichever open day we pick for one task, there's one left for each of the
-   others.
+   papers take as long as the office says. It says to apply in time for each paper that has no order
+   to count on, to do each task within its dates and after the tasks that it names, and to give a notice
+   only once their waits are over. Whichever open day we pick for one task, there's one left for each of
+   the others.
 7. We're never told to redo something that would still stand on that day.
 8. The list shows every wait that we must leave between its tasks, and none that we needn't.
 9. Whenever the list supposes the wait of a paper that we've yet to file, the report tells us so.
@@ -30,6 +26,7 @@
     office is refused for its waits.
 12. An application never changes whether a step stands, or the possible dates.
 13. Our planned day is never later with our applications than it would be with none.
+14. A paper that the list counts on will do at the ceremony, if it's issued when it's due.
 
 ## Other rules
 - A period counts its first day. A paper issued on 1 March and valid for 28 days is good through
@@ -73,11 +70,14 @@
 - A paper is on order from its latest application until it's next filed, even if the copy that's filed
   was issued before that application. A changed detail doesn't end an order.
 - A paper on order is due `takes` after its application, open day or not. Its task begins on the first
-  open day on which it's due, but never before today, or so soon that it would run out by the ceremony.
+  open day on which it's due, but never before today.
+- An order is set aside for the planned day, which may be later than the wanted one. It's still on order,
+  so a list for a sooner day may count on it.
 - A certification is on order for the one copy that its application names. Applying for or filing a
   certification of another copy neither replaces that order nor ends it.
 - If the list has a task for a certification's paper, the certification has to be applied for again, on
-  the new copy. So its task has `Apply`, even if one is on order for the copy on file (rules 3 and 6).
+  the new copy. So its task has `Apply`, and never `Apply again`, even if one is on order for the copy
+  on file (rules 3 and 6).
 - An application is refused if it gives a document an `of`, or a certification a `partner` or no `of`.
 - A task may be done on the day of the ceremony, if the office is open then.
 - A wanted date without ceremonies gets `no_ceremony` unless an objection blocks, even if no other

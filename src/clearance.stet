@@ -64,9 +64,11 @@ pub data Task {
   by: Date,
   after: List<StepName>,
   takes: Period? = none,  // From applying for its paper to having it.
-  // If it has `takes` and isn't on order, the last day to apply that brings the paper by `by`.
+  // If it has `takes` and no order to count on, the last day to apply that brings the paper by
+  // `by`.
   apply_by: Date? = none,
-  // If it has `takes` and is on order, when it was applied for, and `takes` after that.
+  set_aside: Date? = none,  // The day of an application whose paper wouldn't do at the ceremony.
+  // If it has `takes` and an order to count on, when that was applied for, and `takes` after that.
   applied: Date? = none,
   due: Date? = none,
   wait: Period? = none,  // From the day on which its paper is issued, or its notice is given.
@@ -424,12 +426,16 @@ fn task_of(steps: Steps, plan: Plan, at: Size) -> Task {
 
   // A certification that's on order is of the copy on file, so it won't do if that's redone.
   if step.applied is some(day) and redone_bases.is_empty() {
-    task.applied = Date.from_day_number(day)
-    task.due = Date.from_day_number(takes.end(day))
-  } else {
-    task.apply_by = Date.from_day_number(takes.last_start(plan.latest[at]))
+    if step.counted_on(plan.ceremony) is not none {
+      task.applied = Date.from_day_number(day)
+      task.due = Date.from_day_number(takes.end(day))
+      return task
+    }
+
+    task.set_aside = Date.from_day_number(day)
   }
 
+  task.apply_by = Date.from_day_number(takes.last_start(plan.latest[at]))
   task
 }
 

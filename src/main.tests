@@ -907,14 +907,14 @@ test "an overdue paper is supposed to come today, and is filed on the next open 
   })
 }
 
-test "a paper on order still has to be issued late enough to last" with scenarios {
+test "a paper that's due too soon to last has to be applied for again" with scenarios {
   with_tool(() => {
     result =
       run_at(slow_certificate_office, [applied("2027-01-04")], "--today 2027-01-09 --on 2027-05-15")
     expect result.stdout.lines()[9..12] == [
       "  1. Get and file certificate between 2027-02-16 and 2027-04-16",
       "     Why: not on file",
-      "     Applied: on 2027-01-04, due 2027-01-14",
+      "     Apply again: by 2027-04-06, as it takes 10 days",
     ]
   })
 }

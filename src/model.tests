@@ -217,6 +217,13 @@ fn World.applied(self, need: Need) -> Date? {
   try @on_order.get((need, of))
 }
 
+// The same, but none if that paper would be out of date at the ceremony, were it issued when due.
+fn World.counted_on(self, need: Need, ceremony: Date) -> Date? {
+  applied = try @applied(need)
+  due = day_after(@requirement(need).takes, applied)
+  if @has_run_out(need, due, ceremony) { none } else { applied }
+}
+
 // Hands in a paper of any kind. A certification may be of any copy that was ever filed.
 fn World.hand_in(edit self, take sheet: Sheet) {
   need = sheet.need
@@ -288,9 +295,9 @@ fn World.change(edit self, named: Who?, detail: Name, to: Text) {
 // Holds back the doing of a step, or the application for its paper, until a day.
 type Delay = doing(Need, Date) | applying(Need, Date)
 
-// Goes through the days up to the ceremony. It applies for each paper that isn't on order as soon
-// as it may, and does each step on the first open day from which it would stand then. Returns the
-// steps in the order they were done.
+// Goes through the days up to the ceremony. It applies for each paper that has no order to count on
+// as soon as it may, and does each step on the first open day from which it would stand then.
+// Returns the steps in the order they were done.
 fn World.prepare(edit self, ceremony: Date, put_off: Delay? = none) -> List<(Need, Date)> {
   var done = List<(Need, Date)>()
   var applied = Map<Need, Date>()
@@ -302,7 +309,7 @@ fn World.prepare(edit self, ceremony: Date, put_off: Delay? = none) -> List<(Nee
         continue
       }
 
-      since = applied.get_or_insert(need, @applied(need) else day)
+      since = applied.get_or_insert_by(need, () => @counted_on(need, ceremony) else day)
       if @requirement(need).takes is some(takes) and not is_over(takes, since, day) { continue }
       if put_off is some(:doing(late, until)) and need == late and day < until { continue }
       if not @is_open(day) or @has_run_out(need, day, ceremony) { continue }
@@ -629,7 +636,9 @@ test "a task can be put off until its last day and no longer, and comes after wh
 
     expect task.takes == world.requirement(need).takes
     redone = world.needed_bases(need).filter(base => not world.stands(base, planned))
-    applied = if task.takes is none or not redone.is_empty() { none } else { world.applied(need) }
+    ordered = if task.takes is none or not redone.is_empty() { none } else { world.applied(need) }
+    applied = if ordered is none { none } else { world.counted_on(need, planned) }
+    expect task.set_aside == if applied is none { ordered } else { none }
     expect task.applied == applied and task.due == applied.map(day => day_after(task.takes, day))
     expect (task.apply_by is none) == (task.takes is none or applied is not none)
     if task.apply_by is some(last) {
@@ -656,7 +665,8 @@ test "applications change no step and no possible date, and never put off the pl
   var world = world_after(terms, habits, starts_ready, actions)
   world.act(:apply_for(pick, count, since))
   wanted = later(world.today, ahead * 2)
-  assessment = world.assessed(wanted) else return
+  var assessment = world.assessed(wanted) else return
+  for edit task in assessment.to_do { task.set_aside = none }
 
   world.history.retain(event => event is not :applied(_))
   without = world.assessed(wanted) else panic("it's the same office")
@@ -715,7 +725,7 @@ fn World.printed_list(self, assessment: Assessment) -> List<Printed> {
         (name, wait) = item.cut_text(" plus ")
         tasks[tasks.size - 1].after.push((@need_printed_as(name), wait.map(text => period(text))))
       }
-    } else if line.strip_prefix("     Apply: by ") is some(application) {
+    } else if line.replace(" again:", ":").strip_prefix("     Apply: by ") is some(application) {
       (last, some(takes)) = application.cut_text(", as it takes ") else panic("it gives a reason")
       tasks[tasks.size - 1].application = (date(last), period(takes))
     } else if line.strip_prefix("     Applied: on ") is some(order) {

@@ -74,7 +74,9 @@ proof fn plan_works_with_orders(
   claim plan.works(steps, timetable, today)
 
   orders_keep_steps_sound(steps, bare, plan.ceremony)
-  prove every at, step in steps { step.exact_soonest(today) <= bare[at].exact_soonest(today) } by {
+  prove every at, step in steps {
+    step.exact_soonest(today, plan.ceremony) <= bare[at].exact_soonest(today, plan.ceremony)
+  } by {
     if (step.takes, step.applied) is (some(takes), some(day)) {
       starting_later_never_ends_sooner(takes, day, today)
     }

@@ -52,7 +52,7 @@ pub spec fn are_in_reach(
     if faults[at] is none {
       steps[at].paper is some(paper) and paper.issued <= day
     } else {
-      steps[at].exact_soonest(today) <= day and lasts(steps[at], day, ceremony)
+      steps[at].exact_soonest(today, ceremony) <= day and lasts(steps[at], day, ceremony)
     }
   }
 }
@@ -176,7 +176,7 @@ pub fn first_plan(steps: Steps, timetable: Timetable, today: Day, wanted: Day) -
   // now.
   horizon = last_lapse(steps, wanted)
   faults = faults_on(steps, horizon)
-  is_open_ended = can_ever_redo(steps, faults, timetable, today)
+  is_open_ended = can_ever_redo(steps, faults, timetable, proof_only(today))
   proof ways_fit(steps, faults, timetable, today, horizon)
   proof plans_fit(steps, faults, timetable, today, horizon)
   search(steps, timetable, today, wanted, if is_open_ended { end_of_calendar } else { horizon })
@@ -197,8 +197,14 @@ fn last_lapse(steps: [Step], wanted: Day) -> Day {
 
 // False if the steps that have a fault can't be redone for any date. If they can for one, they can
 // for the same date 400 years later, which has the same weekday, unless a closed date is in the
-// way. So it's enough to search the calendar's last 400 years, with nothing closed.
-fn can_ever_redo(steps: Steps, faults: [Fault?], timetable: Timetable, today: Day) -> Bool {
+// way. So it's enough to search the calendar's last 400 years, with nothing closed. An order may be
+// set aside by then, so it supposes that any paper can be applied for on the calendar's first day.
+fn can_ever_redo(
+  steps: Steps,
+  faults: [Fault?],
+  timetable: Timetable,
+  today: ProofOnly<Day>,
+) -> Bool {
   proved require faults.size == steps.size, have_papers(steps, faults)
 
   claim result or fits_none(steps, faults, timetable, today, first_day)
@@ -209,13 +215,13 @@ fn can_ever_redo(steps: Steps, faults: [Fault?], timetable: Timetable, today: Da
   loop {
     decreases end_of_calendar - ceremony
     invariant every attempt: Attempt {
-      if attempt.fits(steps, faults, weekly, today)
+      if attempt.fits(steps, faults, weekly, first_day)
           and end_of_calendar - cycle <= attempt.ceremony {
         ceremony <= attempt.ceremony
       }
     }
 
-    earliest = earliest_days(steps, faults, weekly, today, ceremony) else return false
+    earliest = earliest_days(steps, faults, weekly, first_day, ceremony) else return false
     ready = next_ceremony(steps, weekly, earliest, ceremony) else return false
     if ready == ceremony { return true }
     ceremony = ready
@@ -261,7 +267,7 @@ fn search(steps: Steps, timetable: Timetable, today: Day, wanted: Day, end: End)
     }
 
     // A later ceremony needs as much redone, and no sooner, so none of the days between would do.
-    // But more may have expired by then.
+    // But more may have expired by then, and more orders may be set aside.
     ceremony = ready
   }
 
@@ -361,16 +367,18 @@ spec fn can_redo(
   ceremony: Day,
   day: Day,
 ) -> Bool {
-  step.exact_soonest(today) <= day and lasts(step, day, ceremony) and every base in step.bases {
-    base.step < days.size <= steps.size
-      and step.exact_reopens(steps[base.step], days[base.step]) <= day
-  }
+  step.exact_soonest(today, ceremony) <= day
+    and lasts(step, day, ceremony)
+    and every base in step.bases {
+      base.step < days.size <= steps.size
+        and step.exact_reopens(steps[base.step], days[base.step]) <= day
+    }
 }
 
 fn earliest_redo(steps: [Step], step: Step, days: [Day], today: Day, ceremony: Day) -> End {
   proved require days.size <= steps.size, every base in step.bases { base.step < days.size }
 
-  claim result >= step.exact_soonest(today)
+  claim result >= step.exact_soonest(today, ceremony)
   claim every day: Day {
     if can_redo(steps, step, days, today, ceremony, day) { result <= day }
   }
@@ -381,7 +389,7 @@ fn earliest_redo(steps: [Step], step: Step, days: [Day], today: Day, ceremony: D
   }
 
   // An order saves no time if a base is redone, since `takes` is then counted from that base's day.
-  var day = step.soonest(today)
+  var day = step.soonest(today, ceremony)
   if step.valid_for is some(period) { day = max(day, period.last_start(ceremony) + 1) }
   for base in step.bases {
     day = max(day, step.reopens(steps[base.step], days[base.step]))

@@ -221,3 +221,20 @@ test "there's no plan if a paper on order is due after the calendar ends" {
   expect planned(steps, "2027-03-01", "2027-07-10") == []
   expect planned(steps, "2027-03-01", "2027-07-09") == ["2027-07-09"]
 }
+
+test "an order is set aside for the planned day, even if it would have lasted until the wanted one" {
+  var steps = paper_and_notice("30 days", "28 days")
+  steps[0].takes = period("10 days")
+  steps[0].applied = day("2027-01-01")
+  expect planned(steps, "2027-01-12", "2027-01-12")[..2]
+    == ["2027-02-09", "paper 0 2027-01-12 2027-01-12"]
+  expect planned(steps, "2027-01-13", "2027-01-13")[..2]
+    == ["2027-02-20", "paper 0 2027-01-23 2027-01-23"]
+}
+
+test "an order is counted on even if the calendar has no time for another" {
+  var steps = paper_and_notice("1 year", "28 days")
+  steps[0].takes = period("5000 years")
+  steps[0].applied = day("0027-01-01")
+  expect planned(steps, "5027-01-01", "5027-01-01")[0] == "5027-01-29"
+}

@@ -117,8 +117,8 @@ spec fn are_on_open_days(to_do: [Task], open: Days) -> Bool {
   }
 }
 
-// True if each paper that takes time, and isn't on order, can be had by its task's first day,
-// and by its last just if it's applied for by `apply_by`. That day hasn't passed, and a
+// True if each paper that takes time, and has no order to count on, can be had by its task's first
+// day, and by its last just if it's applied for by `apply_by`. That day hasn't passed, and a
 // certification's paper is due by then.
 spec fn says_when_to_apply(to_do: [Task], today: Day) -> Bool {
   every task in to_do {
@@ -144,25 +144,29 @@ spec fn Task.has_its_apply_by(self) -> Bool {
 }
 
 // True if a task shows an application just when its paper takes time and is on order, and isn't a
-// certification of a copy that has to be replaced (rule 3). It doesn't begin before that's due.
+// certification of a copy that has to be replaced (rule 3). It's set aside just if it can't be
+// counted on, and otherwise the task doesn't begin before it's due.
 spec fn says_what_is_on_order(to_do: [Task], steps: [Step], ceremony: Day) -> Bool {
   every task in to_do {
     (if task.due is some(due) { time.epoch_day(due) <= time.epoch_day(task.from) } else { true })
       and every step in steps {
         if task.step.is_of(step) {
-          task.shows_order(step, every base in step.bases { stands(steps, base.step, ceremony) })
+          keeps_bases = every base in step.bases { stands(steps, base.step, ceremony) }
+          task.shows_order(step, keeps_bases, ceremony)
         }
       }
   }
 }
 
-spec fn Task.shows_order(self, step: Step, keeps_bases: Bool) -> Bool {
-  if keeps_bases and (step.takes, step.applied) is (some(takes), some(day)) {
-    (@applied, @due) is (some(applied), some(due))
+spec fn Task.shows_order(self, step: Step, keeps_bases: Bool, ceremony: Day) -> Bool {
+  (true, some(takes), some(day)) = (keeps_bases, step.takes, step.applied)
+    else return (@applied, @due, @set_aside) is (none, none, none)
+  if step.exact_counted_on(ceremony) is none {
+    (@applied, @due, @set_aside) is (none, none, some(applied)) and time.epoch_day(applied) == day
+  } else {
+    (@applied, @due, @set_aside) is (some(applied), some(due), none)
       and time.epoch_day(applied) == day
       and time.epoch_day(due) == takes.exact_end(day)
-  } else {
-    @applied is none and @due is none
   }
 }
 

@@ -28,7 +28,8 @@ pub fn report(assessment: Assessment) -> Text {
       lines.push("     Why: {problem_text(task.problem)}")
       if not task.after.is_empty() { lines.push("     After: {after_text(task, waits)}") }
       if (task.apply_by, task.takes) is (some(last), some(takes)) {
-        lines.push("     Apply: by {last}, as it takes {takes}")
+        again = if task.set_aside is none { "" } else { " again" }
+        lines.push("     Apply{again}: by {last}, as it takes {takes}")
       }
 
       if (task.applied, task.due) is (some(applied), some(due)) {

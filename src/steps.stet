@@ -129,16 +129,47 @@ pub spec fn Step.exact_arrives(self, applied: Day) -> Int {
   if @takes is some(period) { period.exact_end(applied) } else { applied }
 }
 
-// Returns the first day, from today on, on which a new paper can be had. One that isn't on order is
-// applied for today, and one that's overdue is supposed to come today.
-pub fn Step.soonest(self, today: Day) -> End {
-  claim result == @exact_soonest(today)
+// True if a paper that's applied for on this day, and issued when it's due, would be out of date at
+// the ceremony.
+pub fn Step.is_too_soon(self, applied: Day, ceremony: Day) -> Bool {
+  claim result == @runs_out(applied, ceremony)
 
-  max(today, @arrives(@applied else today))
+  due = @arrives(applied)
+  due < ceremony and @valid_for is some(period) and period.end(due) <= ceremony
 }
 
-pub spec fn Step.exact_soonest(self, today: Day) -> Int {
-  if @applied is some(day) { max(today, @exact_arrives(day)) } else { @exact_arrives(today) }
+pub spec fn Step.runs_out(self, applied: Day, ceremony: Day) -> Bool {
+  due = @exact_arrives(applied)
+  due < end_of_calendar and @valid_for is some(period) and period.exact_end(due) <= ceremony
+}
+
+// Returns the day of the application that can be counted on for this ceremony, or none if there's
+// no order or it has to be set aside.
+pub fn Step.counted_on(self, ceremony: Day) -> Day? {
+  claim result == @exact_counted_on(ceremony)
+
+  applied = try @applied
+  if @is_too_soon(applied, ceremony) { none } else { applied }
+}
+
+pub spec fn Step.exact_counted_on(self, ceremony: Day) -> Day? {
+  if @applied is some(day) and not @runs_out(day, ceremony) { day } else { none }
+}
+
+// Returns the first day, from today on, on which a new paper can be had. With no order to count on,
+// it's applied for today, and one that's overdue is supposed to come today.
+pub fn Step.soonest(self, today: Day, ceremony: Day) -> End {
+  claim result == @exact_soonest(today, ceremony)
+
+  max(today, @arrives(@counted_on(ceremony) else today))
+}
+
+pub spec fn Step.exact_soonest(self, today: Day, ceremony: Day) -> Int {
+  if @exact_counted_on(ceremony) is some(day) {
+    max(today, @exact_arrives(day))
+  } else {
+    @exact_arrives(today)
+  }
 }
 
 // Returns the first day on which this step can be redone, if its base is done on `done`. Unlike

@@ -38,9 +38,10 @@ pub spec fn Way.can_get(self, steps: [Step], at: Size, open: Days, today: Day) -
     })
 }
 
-// True if the step's paper is on order, is due by `done`, and is of no copy that's replaced.
+// True if the step has an order to count on, which is due by `done`, and is of no copy that's
+// replaced.
 pub spec fn Way.has_come(self, steps: [Step], step: Step, done: Day) -> Bool {
-  step.applied is some(applied)
+  step.exact_counted_on(@ceremony) is some(applied)
     and step.exact_arrives(applied) <= done
     and every base in step.bases { @keeps(steps, base.step) }
 }

@@ -12,7 +12,7 @@ spec fn is_task(task: Task, steps: [Step], plan: Plan, at: Size) -> Bool {
     and task.kind == steps[at].kind
     and task.takes == steps[at].takes
     and task.has_its_apply_by()
-    and task.shows_order(steps[at], task.after.size == 0)
+    and task.shows_order(steps[at], task.after.size == 0, plan.ceremony)
     and task.wait == steps[at].wait
     and time.epoch_day(task.from) == plan.earliest[at]
     and time.epoch_day(task.by) == plan.latest[at]

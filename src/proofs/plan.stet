@@ -191,7 +191,7 @@ proof fn attempt_can_be_put_off(
   require attempt.fits(steps, faults, timetable, today), identical(weekly, timetable.never_closed())
   require attempt.ceremony + shift < end_of_calendar, shift % cycle == 0
 
-  claim put_off(attempt, shift).fits(steps, faults, weekly, today)
+  claim put_off(attempt, shift).fits(steps, faults, weekly, first_day)
 
   spec later = put_off(attempt, shift)
   prove every at in 0..steps.size { later.days[at] == attempt.days[at] + shift }
@@ -223,7 +223,7 @@ proof fn last_cycle_is_enough(
 ) {
   require identical(weekly, timetable.never_closed())
 
-  claim if fits_none(steps, faults, weekly, today, end_of_calendar - cycle) {
+  claim if fits_none(steps, faults, weekly, first_day, end_of_calendar - cycle) {
     every attempt: Attempt { not attempt.fits(steps, faults, timetable, today) }
   } by {
     prove every attempt: Attempt { not attempt.fits(steps, faults, timetable, today) } by {
