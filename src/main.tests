@@ -1043,3 +1043,100 @@ test "so is an overdue one, while one that's due a day later just lasts" with sc
       == expected.replace("ANAS", anas).replace("BENS", bens)
   })
 }
+
+fn changed(on: Str, fields: Str) -> Text {
+  "\{\"type\": \"changed\", \"date\": \"{on}\", {fields}}"
+}
+
+fn renamed(on: Str, partner: Str, to: Str) -> Text {
+  changed(on, "\"partner\": \"{partner}\", \"detail\": \"name\", \"to\": \"{to}\"")
+}
+
+fn passport_of(partner: Str) -> Text { "\"document\": \"passport\", \"partner\": \"{partner}\"" }
+
+test "an order is set aside if its paper would show an old detail" with scenarios {
+  events = [applied("2027-01-09", passport_of("ana")), renamed("2027-03-01", "ana", "Ana Cole")]
+  expected = """
+    Not clear to marry on 2027-04-03: with newly issued papers, the next date that can be reached is 2027-05-14.
+    Possible dates: none
+
+    Steps on 2027-03-01:
+      passport (ana)            shows the old name
+      passport (ben)            stands, valid through 2029-07-31
+      birth certificate (ana)   stands, valid through 2027-04-14
+      birth certificate (ben)   stands, valid through 2027-06-19
+      apostille (ana)           stands
+      translation (ana)         stands
+      notice of marriage (ana)  shows the old name
+      notice of marriage (ben)  stands, valid through 2028-01-04
+
+    To do for a ceremony on 2027-05-14, in this order:
+      1. Get and file birth certificate (ana) between 2027-03-15 and 2027-03-25
+         Why: out of date from 2027-04-15
+         Apply: by 2027-03-11, as it takes 2 weeks
+      2. Get and file translation (ana) between 2027-03-22 and 2027-05-14
+         Why: falls with birth certificate (ana)
+         After: birth certificate (ana)
+         Apply: by 2027-05-09, as it takes 5 days
+      3. Get and file apostille (ana) between 2027-04-05 and 2027-04-16
+         Why: falls with birth certificate (ana)
+         After: birth certificate (ana)
+         Apply: by 2027-03-26, as it takes 3 weeks
+      4. Get and file passport (ana) between 2027-04-12 and 2027-04-16
+         Why: shows the old name
+         Apply again: by 2027-03-05, as it takes 6 weeks
+      5. Give notice of marriage (ana) between 2027-04-12 and 2027-04-16
+         Why: shows the old name
+         After: passport (ana), birth certificate (ana), apostille (ana)
+         Wait: 28 days from the day it's given
+    """
+
+  with_tool(() => {
+    expect run_example(events, "--today 2027-03-01 --on 2027-04-03") == not_clear(expected)
+  })
+}
+
+test "only a real change that's listed after the application sets it aside" with scenarios {
+  events = [
+    applied("2027-01-11", passport_of("ben")),
+    renamed("2027-01-11", "ben", "Ben Reis"),
+    renamed("2027-01-11", "ana", "Ana Cole"),
+    applied("2027-01-11", passport_of("ana")),
+    renamed("2027-01-14", "ana", "Ana Cole"),
+    changed("2027-01-15", `"detail": "venue", "to": "Old Library"`),
+  ]
+  expected = """
+    Not clear to marry on 2027-04-10: 4 steps to do.
+    Possible dates: none
+
+    Steps on 2027-01-18:
+      passport (ana)            shows the old name
+      passport (ben)            shows the old name
+      birth certificate (ana)   stands, valid through 2027-04-14
+      birth certificate (ben)   stands, valid through 2027-06-19
+      apostille (ana)           stands
+      translation (ana)         stands
+      notice of marriage (ana)  shows the old name
+      notice of marriage (ben)  shows the old name
+
+    To do for a ceremony on 2027-04-10, in this order:
+      1. Get and file passport (ana) between 2027-02-22 and 2027-03-12
+         Why: shows the old name
+         Applied: on 2027-01-11, due 2027-02-22
+      2. Give notice of marriage (ana) between 2027-02-22 and 2027-03-12
+         Why: shows the old name
+         After: passport (ana)
+         Wait: 28 days from the day it's given
+      3. Get and file passport (ben) between 2027-03-01 and 2027-03-12
+         Why: shows the old name
+         Apply again: by 2027-01-29, as it takes 6 weeks
+      4. Give notice of marriage (ben) between 2027-03-01 and 2027-03-12
+         Why: shows the old name
+         After: passport (ben)
+         Wait: 28 days from the day it's given
+    """
+
+  with_tool(() => {
+    expect run_example(events, "--today 2027-01-18 --on 2027-04-10") == not_clear(expected)
+  })
+}
