@@ -7,7 +7,8 @@ import ./calendar { Day, Period, end_of_calendar, first_day, starting_later_neve
 import ./dates { Dates, has_waited, is_in_order, last_date_before, open_dates }
 import ./facts { Facts }
 import ./harms {
-  days_in_order_are_harmless, has_unanswered_objection, is_harmless, unanswered_objection_blocks,
+  are_current, days_in_order_are_harmless, has_unanswered_objection, is_harmless,
+  unanswered_objection_blocks,
 }
 import ./history { Couple, Event }
 import ./objections { OpenObjection, is_blocked, open_objections }
@@ -226,6 +227,9 @@ pub fn assess(office: Office, couple: Couple, today: Date, wanted: Date? = none)
   }
 
   claim if succeeds { are_on_open_days(result.to_do, office.timetable.open) }
+
+  // Nobody is told to wait for a paper that would be void.
+  claim if succeeds { counts_on_no_old_detail(result.to_do, Facts(office, couple)) }
 
   // An objection that nobody has dismissed or withdrawn is never overlooked.
   claim every event in couple.history {

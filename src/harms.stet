@@ -100,12 +100,16 @@ pub spec fn is_certified(history: [Event], certification: Text, id: Text) -> Boo
 pub spec fn shows_no_old_detail(facts: Facts) -> Bool {
   every slot: Slot {
     if facts.is_required(slot) {
-      facts.on_file(slot, facts.order.size) is some(serial)
-        and every name in facts.office.rules[slot.rule].requirement.shows {
-          every holder in 0..2 {
-            not slot.belongs_to(holder) or is_current(facts, holder, name, serial)
-          }
-        }
+      facts.on_file(slot, facts.order.size) is some(serial) and are_current(facts, slot, serial)
+    }
+  }
+}
+
+// True if that's so of the paper that this event hands in, or applies for.
+pub spec fn are_current(facts: Facts, slot: Slot, paper: Serial) -> Bool {
+  facts.office.rules.get(slot.rule) is some(rule) and every name in rule.requirement.shows {
+    every holder in 0..2 {
+      not slot.belongs_to(holder) or is_current(facts, holder, name, paper)
     }
   }
 }

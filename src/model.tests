@@ -42,6 +42,9 @@ data Sheet {
   old_details: List<Text> = [],  // What it shows that has changed since.
 }
 
+// Its paper shows the details of the day it was applied for.
+data Order { applied: Date, old_details: List<Text> = [] }
+
 // The model, which also writes down each event for the library to replay.
 data World {
   policy: Policy,
@@ -49,7 +52,7 @@ data World {
   today: Date = Date { year: 2027, month: 1, day: 20 },
   sheets: List<Sheet> = [],
   on_file: Map<Need, Size> = Map(),
-  on_order: Map<(Need, Size?), Date> = Map(),  // A certification has the sheet that it's of.
+  on_order: Map<(Need, Size?), Order> = Map(),  // A certification has the sheet that it's of.
   details: Map<(Who, Text), Text> = Map(),
   changed: Map<(Who, Text), Date> = Map(),
   blocking: List<Bool> = [],
@@ -207,19 +210,20 @@ fn World.apply_for(edit self, need: Need, of: Size?) {
     )
   )
 
-  @on_order[(need, of)] = @today
+  @on_order[(need, of)] = Order { applied: @today }
 }
 
-// Returns the day of the application that would bring this step's paper, going by what's on file.
-fn World.applied(self, need: Need) -> Date? {
+// Returns the order that would bring this step's paper, going by what's on file.
+fn World.order(self, need: Need) -> Order? {
   if @requirement(need).kind is not :certification { return try @on_order.get((need, none)) }
   of: Size = try @on_file.get(@bases[need][0])
   try @on_order.get((need, of))
 }
 
-// The same, but none if that paper would be out of date at the ceremony, were it issued when due.
+// Returns the day of that order, unless its paper would be out of date at the ceremony, were it
+// issued when it's due.
 fn World.counted_on(self, need: Need, ceremony: Date) -> Date? {
-  applied = try @applied(need)
+  applied = try @order(need)?.applied
   due = day_after(@requirement(need).takes, applied)
   if @has_run_out(need, due, ceremony) { none } else { applied }
 }
@@ -269,11 +273,11 @@ fn World.hand_in(edit self, take sheet: Sheet) {
 
 // Does a step today, on the papers that are on file, with a paper that's `age` days old. A new copy
 // is in the old one's language.
-fn World.complete(edit self, need: Need, age: Size = 0) {
+fn World.complete(edit self, need: Need, age: Size = 0, old_details: [Text] = []) {
   made_on = @bases[need].filter_map(base => @on_file.get(base).map(at => at))
   if @requirement(need).kind is :certification and made_on.is_empty() { return }
   is_english = @sheet(need)?.is_english else false
-  @hand_in(Sheet { need, issued: later(@today, -age), is_english, made_on })
+  @hand_in(Sheet { need, issued: later(@today, -age), is_english, made_on, old_details })
 }
 
 // With nobody named, the detail changes for both.
@@ -287,6 +291,12 @@ fn World.change(edit self, named: Who?, detail: Name, to: Text) {
     for edit sheet in @sheets {
       if sheet.need.holders().has(who) and @policy.requirements[sheet.need.rule].shows.has(detail) {
         sheet.old_details.push(detail)
+      }
+    }
+
+    for (need, _), edit order in @on_order {
+      if need.holders().has(who) and @policy.requirements[need.rule].shows.has(detail) {
+        order.old_details.push(detail)
       }
     }
   }
@@ -636,7 +646,12 @@ test "a task can be put off until its last day and no longer, and comes after wh
 
     expect task.takes == world.requirement(need).takes
     redone = world.needed_bases(need).filter(base => not world.stands(base, planned))
-    ordered = if task.takes is none or not redone.is_empty() { none } else { world.applied(need) }
+    ordered = if task.takes is not none and redone.is_empty() {
+      world.order(need)?.applied
+    } else {
+      none
+    }
+
     applied = if ordered is none { none } else { world.counted_on(need, planned) }
     expect task.set_aside == if applied is none { ordered } else { none }
     expect task.applied == applied and task.due == applied.map(day => day_after(task.takes, day))
@@ -761,7 +776,8 @@ fn World.follow(edit self, tasks: [Printed], pace: Pace, issue: Issue) {
     }
 
     if task.order is some((applied, due)) {
-      expect task.application is none and task.after.is_empty() and @applied(task.need) == applied
+      expect task.application is none and task.after.is_empty()
+      expect @order(task.need)?.applied == applied
       expect due == day_after(@requirement(task.need).takes, applied)
       first = max(first, due)
       dues[task.need] = due
@@ -782,7 +798,8 @@ fn World.follow(edit self, tasks: [Printed], pace: Pace, issue: Issue) {
   for task in tasks.sorted_by(task => days[task.need]) {
     @today = days[task.need]
     issued = if issue is :when_due and dues.get(task.need) is some(due) { due } else { @today }
-    @complete(task.need, age: time.days_between(issued, @today))
+    order = if task.order is none { none } else { @order(task.need) }
+    @complete(task.need, time.days_between(issued, @today), order?.old_details else [])
   }
 }
 
@@ -812,11 +829,13 @@ test "so are a couple with papers on order, if each paper is issued when it's du
   pick: Pick,
   count: Pick,
   since: Days,
+  renamed: Who?,
   ahead: Days,
   pace: Pace,
 ) {
   var world = world_after(terms, habits, starts_ready, actions)
   world.act(:apply_for(pick, count, since))
+  if renamed is some(who) { world.act(:rename(who, false)) }
   assessment = world.assessed(later(world.today, ahead * 2)) else return
   planned = world.planned(assessment) else return
 

@@ -188,6 +188,18 @@ spec fn will_do(step: Step, issued: Int, ceremony: Day) -> Bool {
     and lasts(step, issued, ceremony)
 }
 
+// True if each paper that the list counts on was applied for with its owners' details as they are
+// now, and have been ever since (rule 14). It goes by the events, and not by the steps.
+spec fn counts_on_no_old_detail(to_do: [Task], facts: Facts) -> Bool {
+  every task in to_do {
+    if task.applied is not none {
+      facts.slot_named(task.step.name, task.step.partner) is some(slot)
+        and facts.application(slot) is some(serial)
+        and are_current(facts, slot, serial)
+    }
+  }
+}
+
 // True if `task` can follow `before`, both on their first days and on their last.
 spec fn leaves_room(steps: [Step], before: Task, task: Task) -> Bool {
   every step in steps {

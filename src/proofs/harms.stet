@@ -149,12 +149,7 @@ proof fn no_old_detail_is_shown(facts: Facts, steps: [Step], day: Day) {
 
   prove every slot: Slot {
     if facts.is_required(slot) {
-      facts.on_file(slot, facts.order.size) is some(serial)
-        and every name in facts.office.rules[slot.rule].requirement.shows {
-          every holder in 0..2 {
-            not slot.belongs_to(holder) or is_current(facts, holder, name, serial)
-          }
-        }
+      facts.on_file(slot, facts.order.size) is some(serial) and are_current(facts, slot, serial)
     }
   } by {
     if step_for(facts, steps, slot)?.paper is some(paper) {
