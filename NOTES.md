@@ -68,11 +68,11 @@ None.
 - A paper can be applied for on any day from today, open or not. A certification can be applied for
   on the day that its paper's task is done, or today if its paper has no task.
 - A paper is on order from its latest application until it's next filed, even if the copy that's filed
-  was issued before that application. A changed detail doesn't end an order.
+  was issued before that application.
 - A paper on order is due `takes` after its application, open day or not. Its task begins on the first
   open day on which it's due, but never before today.
 - An order is set aside for the planned day, which may be later than the wanted one. It's still on order,
-  so a list for a sooner day may count on it.
+  so a list for a sooner day may count on it, unless a detail has changed.
 - A certification is on order for the one copy that its application names. Applying for or filing a
   certification of another copy neither replaces that order nor ends it.
 - If the list has a task for a certification's paper, the certification has to be applied for again, on

@@ -429,7 +429,7 @@ fn task_of(steps: Steps, plan: Plan, at: Size) -> Task {
   takes = step.takes else return task
 
   // A certification that's on order is of the copy on file, so it won't do if that's redone.
-  if step.applied is some(day) and redone_bases.is_empty() {
+  if step.order?.applied is some(day) and redone_bases.is_empty() {
     if step.counted_on(plan.ceremony) is not none {
       task.applied = Date.from_day_number(day)
       task.due = Date.from_day_number(takes.end(day))

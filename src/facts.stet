@@ -1,10 +1,9 @@
 // What a couple's history says. The replay is proved against these definitions, which read the
 // events themselves and keep no state.
 import time { Date }
-import ./calendar { Day }
 import ./history { Couple, Event }
 import ./office { Name, Office, Requirement }
-import ./steps { Base, Paper, Serial, Step, are_distinct }
+import ./steps { Base, Order, Paper, Serial, Step, are_distinct }
 
 // The position of one of the two partners.
 pub type Holder = Int where 0 <= it <= 1
@@ -193,10 +192,23 @@ pub spec fn Facts.application(self, slot: Slot) -> Serial? {
   }
 }
 
-// True if `day` is that of this event, or if there's neither.
-pub spec fn Facts.is_day_of(self, serial: Serial?, day: Day?) -> Bool {
-  at = serial else return day is none
-  @event(at) is some(event) and day is some(number) and number == day_of(event)
+// True if the order is as that application and the changes after it leave it, or there's neither.
+pub spec fn Facts.is_order(self, slot: Slot, order: Order?) -> Bool {
+  serial = @application(slot) else return order is none
+  @event(serial) is some(event)
+    and order is some(placed)
+    and placed.applied == day_of(event)
+    and placed.is_outdated == @changes_after(slot, serial)
+}
+
+// True if a later event changes a detail that the slot's paper shows, for anyone whose paper it is.
+pub spec fn Facts.changes_after(self, slot: Slot, serial: Serial) -> Bool {
+  @office.rules.get(slot.rule) is some(rule) and any name in rule.requirement.shows {
+    any holder in 0..2 {
+      slot.belongs_to(holder)
+        and any later in serial + 1..@order.size { @is_change(holder, name, later) }
+    }
+  }
 }
 
 // True if the paper has the dates that its event gives it.
@@ -327,14 +339,14 @@ pub spec fn Facts.are_steps(self, steps: [Step]) -> Bool {
     and are_distinct(steps)
 }
 
-// True if the step has its requirement's terms, the paper that's on file, and the day of any order.
+// True if the step has its requirement's terms, the paper that's on file, and any order.
 pub spec fn Facts.is_step(self, slot: Slot, step: Step) -> Bool {
   @office.rules.get(slot.rule) is some(rule)
     and step.kind == rule.requirement.kind
     and step.valid_for == rule.requirement.valid_for
     and step.takes == rule.requirement.takes
     and step.wait == rule.requirement.wait
-    and @is_day_of(@application(slot), step.applied)
+    and @is_order(slot, step.order)
     and if step.paper is some(paper) {
       @on_file(slot, @order.size) == paper.serial
         and @has_dates(paper)

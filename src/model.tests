@@ -220,12 +220,16 @@ fn World.order(self, need: Need) -> Order? {
   try @on_order.get((need, of))
 }
 
-// Returns the day of that order, unless its paper would be out of date at the ceremony, were it
-// issued when it's due.
+// Returns the day of that order, unless its paper would show an old detail, or be out of date at
+// the ceremony were it issued when it's due.
 fn World.counted_on(self, need: Need, ceremony: Date) -> Date? {
-  applied = try @order(need)?.applied
-  due = day_after(@requirement(need).takes, applied)
-  if @has_run_out(need, due, ceremony) { none } else { applied }
+  order = try @order(need)
+  due = day_after(@requirement(need).takes, order.applied)
+  if order.old_details.is_empty() and not @has_run_out(need, due, ceremony) {
+    order.applied
+  } else {
+    none
+  }
 }
 
 // Hands in a paper of any kind. A certification may be of any copy that was ever filed.

@@ -9,7 +9,7 @@ import ./timetable { Timetable }
 // True if `bare` is `steps`, but with nothing on order.
 pub spec fn are_without_orders(bare: [Step], steps: [Step]) -> Bool {
   bare.size == steps.size
-    and every at, step in steps { identical(bare[at], Step { ..step, applied: none }) }
+    and every at, step in steps { identical(bare[at], Step { ..step, order: none }) }
 }
 
 // Rule 12, for one step.
@@ -77,7 +77,7 @@ proof fn plan_works_with_orders(
   prove every at, step in steps {
     step.exact_soonest(today, plan.ceremony) <= bare[at].exact_soonest(today, plan.ceremony)
   } by {
-    if (step.takes, step.applied) is (some(takes), some(day)) {
+    if (step.takes, step.order?.applied) is (some(takes), some(day)) {
       starting_later_never_ends_sooner(takes, day, today)
     }
   }

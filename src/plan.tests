@@ -1,6 +1,6 @@
 import time { Date }
 import ./helpers { chain, date, day, period }
-import ./steps { Base, Paper }
+import ./steps { Base, Order, Paper }
 import ./timetable { Weekday }
 
 // Describes the ceremony, and each step that's to be redone.
@@ -202,7 +202,7 @@ test "a certification on order saves time only while its paper stands" {
   steps[1].paper = none
   expect planned(steps, "2027-05-01", "2027-05-01")[0] == "2027-09-29"
 
-  steps[1].applied = day("2027-01-25")
+  steps[1].order = Order { applied: day("2027-01-25") }
   expect planned(steps, "2027-05-01", "2027-05-01")[..2]
     == ["2027-06-22", "translation 2027-05-25 2027-05-25"]
 
@@ -217,7 +217,7 @@ test "a certification on order saves time only while its paper stands" {
 test "there's no plan if a paper on order is due after the calendar ends" {
   var steps = chain()
   steps[0].takes = period("9000 years")
-  steps[0].applied = day("2027-02-01")
+  steps[0].order = Order { applied: day("2027-02-01") }
   expect planned(steps, "2027-03-01", "2027-07-10") == []
   expect planned(steps, "2027-03-01", "2027-07-09") == ["2027-07-09"]
 }
@@ -225,7 +225,7 @@ test "there's no plan if a paper on order is due after the calendar ends" {
 test "an order is set aside for the planned day, even if it would have lasted until the wanted one" {
   var steps = paper_and_notice("30 days", "28 days")
   steps[0].takes = period("10 days")
-  steps[0].applied = day("2027-01-01")
+  steps[0].order = Order { applied: day("2027-01-01") }
   expect planned(steps, "2027-01-12", "2027-01-12")[..2]
     == ["2027-02-09", "paper 0 2027-01-12 2027-01-12"]
   expect planned(steps, "2027-01-13", "2027-01-13")[..2]
@@ -235,6 +235,6 @@ test "an order is set aside for the planned day, even if it would have lasted un
 test "an order is counted on even if the calendar has no time for another" {
   var steps = paper_and_notice("1 year", "28 days")
   steps[0].takes = period("5000 years")
-  steps[0].applied = day("0027-01-01")
+  steps[0].order = Order { applied: day("0027-01-01") }
   expect planned(steps, "5027-01-01", "5027-01-01")[0] == "5027-01-29"
 }

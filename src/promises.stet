@@ -159,7 +159,7 @@ spec fn says_what_is_on_order(to_do: [Task], steps: [Step], ceremony: Day) -> Bo
 }
 
 spec fn Task.shows_order(self, step: Step, keeps_bases: Bool, ceremony: Day) -> Bool {
-  (true, some(takes), some(day)) = (keeps_bases, step.takes, step.applied)
+  (true, some(takes), some(day)) = (keeps_bases, step.takes, step.order?.applied)
     else return (@applied, @due, @set_aside) is (none, none, none)
   if step.exact_counted_on(ceremony) is none {
     (@applied, @due, @set_aside) is (none, none, some(applied)) and time.epoch_day(applied) == day

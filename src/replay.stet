@@ -8,7 +8,7 @@ import ./history {
   Application, CaseError, CaseProblem, Certifying, Change, Couple, Event, Filing, Notice,
 }
 import ./office { Name, Office, Requirement }
-import ./steps { Base, Kind, Paper, Serial, Step, Steps, are_applied_by, are_issued_by }
+import ./steps { Base, Kind, Order, Paper, Serial, Step, Steps, are_applied_by, are_issued_by }
 
 data Entry { paper: Paper, language: Name? = none, made_on: Map<Slot, Serial> = Map() }
 
@@ -20,7 +20,7 @@ type CaseFile {
   people: List<Person> = [],
   entries: Map<Slot, Entry> = Map(),
   papers: Map<Text, (Slot, Serial)> = Map(),  // Each paper that has an id, even if it's replaced.
-  on_order: Map<Request, Day> = Map(),        // With the day of the latest application.
+  on_order: Map<Request, (Serial, Day)> = Map(),  // With the latest application.
   objections: Set<Text> = Set(),
 }
 
@@ -95,7 +95,7 @@ fn CaseFile.apply(edit self, event: Event, serial: Serial) {
   claim if succeeds { @is_after(serial + 1) }
 
   match event {
-    :applied(application) => @put_on_order(application, proof_only(serial))
+    :applied(application) => @put_on_order(application, serial)
     :filed(filing) => @file_document(filing, serial)
     :certified(certifying) => @file_certification(certifying, serial)
     :notice_given(notice) => @file_notice(notice, serial)
@@ -110,7 +110,7 @@ fn CaseFile.apply(edit self, event: Event, serial: Serial) {
   }
 }
 
-fn CaseFile.put_on_order(edit self, application: Application, serial: ProofOnly<Serial>) {
+fn CaseFile.put_on_order(edit self, application: Application, serial: Serial) {
   proved require @facts.event(serial) == some(:applied(application)), @is_after(serial)
 
   claim if succeeds { @is_after(serial + 1) }
@@ -125,7 +125,7 @@ fn CaseFile.put_on_order(edit self, application: Application, serial: ProofOnly<
     else => panic("an application names a document, or a certification and its copy")
   }
 
-  @on_order[request] = application.date.day_number()
+  @on_order[request] = (serial, application.date.day_number())
 }
 
 fn CaseFile.file_document(edit self, filing: Filing, serial: Serial) {
@@ -411,15 +411,15 @@ fn CaseFile.step_of(self, slot: Slot, take bases: List<Base>) -> Step {
     paper: @entries.get(slot).map(entry => {
       Paper { ..entry.paper, changed_detail: @changed_detail(slot, entry.paper) }
     }),
-    applied: @applied(slot),
+    order: @order_for(slot),
   }
 }
 
 // A certification that's on order for a copy that has been replaced is of no use.
-fn CaseFile.applied(self, slot: Slot) -> Day? {
+fn CaseFile.order_for(self, slot: Slot) -> Order? {
   proved require @is_after(@facts.order.size), @facts.has_slot(slot)
 
-  claim @facts.is_day_of(@facts.application(slot), result)
+  claim @facts.is_order(slot, result)
 
   rule = @facts.office.rules[slot.rule]
   of: Serial? = match rule.requirement.kind {
@@ -428,7 +428,22 @@ fn CaseFile.applied(self, slot: Slot) -> Day? {
     :notice => return none
   }
 
-  try @on_order.get(Request { slot, of })
+  (serial, applied) = try @on_order.get(Request { slot, of })
+  Order { applied, is_outdated: @changes_after(slot, serial) }
+}
+
+fn CaseFile.changes_after(self, slot: Slot, serial: Serial) -> Bool {
+  proved require are_people(@facts, @facts.order.size, @people)
+
+  claim result == @facts.changes_after(slot, serial)
+
+  for name in @facts.office.rules[slot.rule].requirement.shows {
+    for holder in holders(slot.partner) {
+      if @people[holder].changes.get(name) is some((last, _)) and serial < last { return true }
+    }
+  }
+
+  false
 }
 
 fn CaseFile.placed_bases(

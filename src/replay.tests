@@ -115,12 +115,13 @@ test "a joint step rests on both partners' papers" {
   expect status("licence", [licence] + ana + ben) == "stands"
 }
 
-// Says since when Ana's paper with this name has been on order.
+// Says since when Ana's paper with this name, or the couple's, has been on order.
 fn on_order(name: Str, events: [Event]) -> Text {
   steps = steps_after(events)
-  step = steps.first_where(step => step.name == name and step.partner == "ana")
+  step = steps.first_where(step => step.name == name and step.partner != "ben")
     else panic("the test's step is needed")
-  if step.applied is some(day) { "{Date.from_day_number(day)}" } else { "no" }
+  order = step.order else return "no"
+  "{Date.from_day_number(order.applied)}{if order.is_outdated { ", outdated" } else { "" }}"
 }
 
 test "a document is on order from its latest application until it's next filed" {
@@ -129,7 +130,24 @@ test "a document is on order from its latest application until it's next filed" 
   expect on_order("birth", [applied("2027-01-31"), first]) == "2027-01-31"
   expect on_order("birth", [first, birth("2027-01-04", "B1")]) == "no"
   expect on_order("birth", [birth("2027-01-04", "B1"), first]) == "2027-01-04"
-  expect on_order("birth", [first, changed("2027-02-01", "name", "Ana Roy")]) == "2027-01-04"
+}
+
+test "an order is outdated by a later change to a detail that it shows, until the next application" {
+  first = applied("2027-01-04")
+  renamed = changed("2027-02-01", "name", "Ana Roy")
+  expect on_order("birth", [first, renamed]) == "2027-01-04, outdated"
+  expect on_order("birth", [first, renamed, changed("2027-02-02", "name", "ana")])
+    == "2027-01-04, outdated"
+  expect on_order("birth", [first, renamed, applied("2027-02-01")]) == "2027-02-01"
+  expect on_order("birth", [applied("2027-02-01"), renamed]) == "2027-02-01, outdated"
+  expect on_order("birth", [first, changed("2027-02-01", "name", "Bo", "ben")]) == "2027-01-04"
+  expect on_order("birth", [first, changed("2027-02-01", "venue", "barn")]) == "2027-01-04"
+}
+
+test "a joint paper's order is outdated by either partner's change" {
+  moved = changed("2027-02-01", "venue", "barn", each(some("ana"), some("ben"), none))
+  expect on_order("permit", [applied("2027-01-04", "permit", none), moved])
+    == "2027-01-04, outdated"
 }
 
 test "one partner's order has nothing to do with the other's" {

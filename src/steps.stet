@@ -14,8 +14,7 @@ pub data Step {
   wait: Period? = none,
   bases: List<Base> = [],
   paper: Paper? = none,  // What's on file for it.
-  // When the paper that's on order was applied for. A certification's is of the copy on file.
-  applied: Day? = none,
+  order: Order? = none,  // A certification's is of the copy on file.
 }
 
 // Tells a paper from every other in the couple's history.
@@ -26,6 +25,12 @@ pub data Paper {
   issued: Day,
   expires: Day? = none,          // The last valid day, if one is printed on it.
   changed_detail: Text? = none,  // A detail that it shows, and that has changed since.
+}
+
+// A paper that has been applied for, and not yet handed in.
+pub data Order {
+  applied: Day,
+  is_outdated: Bool = false,  // A detail that it shows has changed since.
 }
 
 // A step that another depends on. `made_on` is the copy that the dependent paper was made on, and
@@ -65,7 +70,7 @@ pub spec fn are_issued_by(steps: [Step], today: Int) -> Bool {
 // the copy that it's of.
 pub spec fn are_applied_by(steps: [Step], today: Int) -> Bool {
   every step in steps {
-    if step.applied is some(day) {
+    if step.order?.applied is some(day) {
       step.kind is not :notice and day <= today and every base in step.bases {
         steps.get(base.step)?.paper is some(paper) and paper.issued <= day
       }
@@ -148,12 +153,17 @@ pub spec fn Step.runs_out(self, applied: Day, ceremony: Day) -> Bool {
 pub fn Step.counted_on(self, ceremony: Day) -> Day? {
   claim result == @exact_counted_on(ceremony)
 
-  applied = try @applied
-  if @is_too_soon(applied, ceremony) { none } else { applied }
+  order = try @order
+  if order.is_outdated or @is_too_soon(order.applied, ceremony) { none } else { order.applied }
 }
 
 pub spec fn Step.exact_counted_on(self, ceremony: Day) -> Day? {
-  if @applied is some(day) and not @runs_out(day, ceremony) { day } else { none }
+  order = try @order
+  if not order.is_outdated and not @runs_out(order.applied, ceremony) {
+    order.applied
+  } else {
+    none
+  }
 }
 
 // Returns the first day, from today on, on which a new paper can be had. With no order to count on,

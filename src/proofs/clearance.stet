@@ -181,7 +181,7 @@ proof fn list_says_when_to_apply(
       }
     }
   } by {
-    if steps[at].applied is not none {
+    if steps[at].order is not none {
       new_copy_starts_afresh(steps, timetable, plan, today, task, at)
     }
   }

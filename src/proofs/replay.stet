@@ -68,9 +68,15 @@ spec fn is_entry(facts: Facts, slot: Slot, entry: Entry) -> Bool {
     }
 }
 
-spec fn are_on_order(facts: Facts, count: Size, days: Map<Request, Day>) -> Bool {
+spec fn are_on_order(facts: Facts, count: Size, orders: Map<Request, (Serial, Day)>) -> Bool {
   every request: Request {
-    facts.is_day_of(facts.on_order(request, count), days.get(request))
+    if orders.get(request) is some((serial, day)) {
+      facts.on_order(request, count) == serial
+        and facts.event(serial) is some(event)
+        and day == day_of(event)
+    } else {
+      facts.on_order(request, count) is none
+    }
   }
 }
 
@@ -78,7 +84,7 @@ spec fn are_on_order(facts: Facts, count: Size, days: Map<Request, Day>) -> Bool
 proof fn application_follows_its_copy(facts: Facts, steps: [Step], step: Step, base: Base) {
   require facts.are_steps(steps), steps.has(step), step.bases.has(base)
 
-  claim if step.applied is some(day) {
+  claim if step.order?.applied is some(day) {
     steps.get(base.step)?.paper is some(paper) and paper.issued <= day
   }
 }
@@ -93,7 +99,7 @@ proof fn applications_are_in_turn(facts: Facts, steps: [Step], today: Int) {
 
   prove every step in steps {
     every base in step.bases {
-      if step.applied is some(day) {
+      if step.order?.applied is some(day) {
         steps.get(base.step)?.paper is some(paper) and paper.issued <= day
       }
     }
