@@ -914,7 +914,7 @@ test "a paper that's due too soon to last has to be applied for again" with scen
     expect result.stdout.lines()[9..12] == [
       "  1. Get and file certificate between 2027-02-16 and 2027-04-16",
       "     Why: not on file",
-      "     Apply again: by 2027-04-06, as it takes 10 days",
+      "     Apply again: between 2027-02-06 and 2027-04-06, as it takes 10 days",
     ]
   })
 }
@@ -957,7 +957,7 @@ test "a paper that has been filed is no longer on order" with scenarios {
     To do for a ceremony on 2027-05-15, in this order:
       1. Get and file certificate between 2027-02-16 and 2027-04-16
          Why: out of date from 2027-04-14
-         Apply: by 2027-04-06, as it takes 10 days
+         Apply: between 2027-02-06 and 2027-04-06, as it takes 10 days
       2. Get and file seal between 2027-02-16 and 2027-04-16
          Why: not on file
          After: certificate
@@ -1006,11 +1006,48 @@ test "an application changes nothing if its paper takes no time, or isn't on the
 const bens_certificate = `"document": "birth certificate", "partner": "ben"`
 
 test "an order is set aside if its paper would be out of date at the ceremony" with scenarios {
+  expected = """
+    Not clear to marry on 2027-10-16: 6 steps to do.
+    Possible dates: 2027-03-12 through 2027-04-10 (Fri, Sat), except 2027-03-26
+
+    Steps on 2027-03-12:
+      passport (ana)            stands, valid through 2031-05-09
+      passport (ben)            stands, valid through 2029-07-31
+      birth certificate (ana)   stands, valid through 2027-04-14
+      birth certificate (ben)   stands, valid through 2027-06-19
+      apostille (ana)           stands
+      translation (ana)         stands
+      notice of marriage (ana)  stands, valid through 2028-01-04
+      notice of marriage (ben)  stands, valid through 2028-01-04
+
+    To do for a ceremony on 2027-10-16, in this order:
+      1. Get and file birth certificate (ana) between 2027-04-19 and 2027-08-27
+         Why: out of date from 2027-04-15
+         Apply again: between 2027-04-03 and 2027-08-13, as it takes 2 weeks
+      2. Get and file birth certificate (ben) between 2027-04-19 and 2027-09-17
+         Why: out of date from 2027-06-20
+         Apply: between 2027-04-03 and 2027-09-03, as it takes 2 weeks
+      3. Give notice of marriage (ben) between 2027-04-19 and 2027-09-17
+         Why: falls with birth certificate (ben)
+         After: birth certificate (ben)
+         Wait: 28 days from the day it's given
+      4. Get and file translation (ana) between 2027-04-26 and 2027-10-15
+         Why: falls with birth certificate (ana)
+         After: birth certificate (ana)
+         Apply: by 2027-10-10, as it takes 5 days
+      5. Get and file apostille (ana) between 2027-05-10 and 2027-09-17
+         Why: falls with birth certificate (ana)
+         After: birth certificate (ana)
+         Apply: by 2027-08-27, as it takes 3 weeks
+      6. Give notice of marriage (ana) between 2027-05-10 and 2027-09-17
+         Why: falls with birth certificate (ana)
+         After: birth certificate (ana), apostille (ana)
+         Wait: 28 days from the day it's given
+    """
+
   with_tool(() => {
     events = [applied("2027-03-11", anas_certificate)]
-    line = run_example(events, "--today 2027-03-12 --on 2027-10-16").stdout.lines()[16]
-    expect line.starts_with("     Apply again: ")
-    expect line.ends_with(" 2027-08-13, as it takes 2 weeks")
+    expect run_example(events, "--today 2027-03-12 --on 2027-10-16") == not_clear(expected)
   })
 }
 
@@ -1138,5 +1175,85 @@ test "only a real change that's listed after the application sets it aside" with
 
   with_tool(() => {
     expect run_example(events, "--today 2027-01-18 --on 2027-04-10") == not_clear(expected)
+  })
+}
+
+test "a paper has a first day to apply just if today would be too soon" with scenarios {
+  office = `{"requirements": [`
+    + `{"type": "document", "name": "health check", "joint": true, "valid_for": "1 week", `
+    + `"wait": "6 days", "takes": "10 days"}, `
+    + `{"type": "document", "name": "permit", "joint": true, "valid_for": "42 days", `
+    + `"takes": "10 days"}, `
+    + `{"type": "document", "name": "licence", "joint": true, "valid_for": "41 days", `
+    + `"takes": "10 days"}]}`
+  expected = """
+    Not clear to marry on 2027-03-01: 3 steps to do.
+    Possible dates: none
+
+    Steps on 2027-01-09:
+      health check  not on file
+      permit        not on file
+      licence       not on file
+
+    To do for a ceremony on 2027-03-01, in this order:
+      1. Get and file permit between 2027-01-19 and 2027-03-01
+         Why: not on file
+         Apply: by 2027-02-19, as it takes 10 days
+      2. Get and file licence between 2027-01-20 and 2027-03-01
+         Why: not on file
+         Apply: between 2027-01-10 and 2027-02-19, as it takes 10 days
+      3. Get and file health check on 2027-02-23
+         Why: not on file
+         Apply: on 2027-02-13, as it takes 10 days
+         Wait: 6 days from its issue. One issued earlier may have done its waiting, so file that first.
+    """
+
+  with_tool(() => {
+    expect run_at(office, [], "--today 2027-01-09 --on 2027-03-01") == not_clear(expected)
+  })
+}
+
+test "in JSON, the first day to apply comes before the last, and then what's set aside"
+    with scenarios {
+  options = "--today 2027-01-09 --on 2027-05-15 --json"
+  expected = `"takes":"10 days",`
+    + `"apply_from":"2027-02-06","apply_by":"2027-04-06","set_aside":"2027-01-04"}`
+  with_tool(() => {
+    result = run_at(slow_certificate_office, [applied("2027-01-04")], options)
+    expect json.parse(result.stdout).at("to_do").json().contains(expected)
+  })
+}
+
+test "a certification whose paper is on the list has a first day to apply, but is never set aside"
+    with scenarios {
+  office = `{"requirements": [`
+    + `{"type": "document", "name": "certificate", "joint": true, "valid_for": "3 months"}, `
+    + `{"type": "certification", "name": "seal", "of": "certificate", "valid_for": "1 month", `
+    + `"takes": "1 week"}]}`
+  events = [
+    certificate_filed("2027-01-04"),
+    applied("2027-01-05", `"certification": "seal", "of": "C1"`),
+  ]
+  with_tool(() => {
+    expect run_at(office, events, "--today 2027-01-09 --on 2027-05-15").stdout.lines()[10..] == [
+      "  2. Get and file seal between 2027-04-16 and 2027-05-15",
+      "     Why: falls with certificate",
+      "     After: certificate",
+      "     Apply: between 2027-04-09 and 2027-05-08, as it takes 1 week",
+    ]
+  })
+}
+
+// A month from 28 February is too soon, and a month from 1 March is too late.
+test "if months leave no day to apply, the last day is given for both" with scenarios {
+  office = `{"requirements": [{"type": "document", "name": "permit", "joint": true, `
+    + `"valid_for": "2 days", "takes": "1 month"}]}`
+  options = "--today {each("2027-01-09", "2027-02-28")} --on 2027-03-30"
+  with_tool(() => {
+    expect run_at(office, [], options).stdout.lines()[7..] == [
+      "  1. Get and file permit between 2027-03-29 and 2027-03-30",
+      "     Why: not on file",
+      "     Apply: on 2027-02-28, as it takes 1 month",
+    ]
   })
 }
