@@ -64,7 +64,8 @@ pub data Task {
   from: Date,
   by: Date,
   after: List<StepName>,
-  takes: Period? = none,  // From applying for its paper to having it.
+  takes: Period? = none,     // From applying for its paper to having it.
+  apply_from: Date? = none,  // The first day to apply, if a paper applied for today wouldn't last.
   // If it has `takes` and no order to count on, the last day to apply that brings the paper by
   // `by`.
   apply_by: Date? = none,
@@ -172,7 +173,7 @@ spec fn is_right_list(
     and can_be_followed(to_do, steps, today)
     and says_when_to_apply(to_do, today)
     and says_what_is_on_order(to_do, steps, ceremony)
-    and will_all_do(to_do, steps, ceremony)
+    and will_all_do(to_do, steps, today, ceremony)
     and is_enough(to_do, steps, ceremony)
     and is_needed(to_do, steps, timetable, today, wanted, ceremony)
     and has_no_needless_wait(to_do, steps, timetable, today, ceremony)

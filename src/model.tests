@@ -710,11 +710,26 @@ data Printed {
   need: Need,
   from: Date,
   by: Date,
-  after: List<(Need, Period?)> = [],    // Each comes with the wait to leave after it.
-  application: (Date, Period)? = none,  // Its last day, and how long the paper then takes.
-  order: (Date, Date)? = none,          // When its paper was applied for, and when that's due.
+  after: List<(Need, Period?)> = [],  // Each comes with the wait to leave after it.
+  application: Applying? = none,
+  order: (Date, Date)? = none,  // When its paper was applied for, and when that's due.
   wait: Period? = none,
   mentions_earlier_issue: Bool = false,
+}
+
+// The days on which to apply for a paper, and how long it then takes.
+data Applying { first: Date?, last: Date, takes: Period }
+
+fn printed_application(line: Str) -> Applying {
+  (days, some(takes)) = line.cut_text(", as it takes ") else panic("it gives a reason")
+  (first, last): (Str?, Str) = match days.words().list() {
+    ["by", day] => (none, day)
+    ["on", day] => (day, day)
+    ["between", from, "and", by] if from != by => (from, by)
+    else => panic("\"{days}\" aren't days to apply")
+  }
+
+  Applying { first: first.map(day => date(day)), last: date(last), takes: period(takes) }
 }
 
 fn World.need_printed_as(self, text: Str) -> Need {
@@ -744,9 +759,8 @@ fn World.printed_list(self, assessment: Assessment) -> List<Printed> {
         (name, wait) = item.cut_text(" plus ")
         tasks[tasks.size - 1].after.push((@need_printed_as(name), wait.map(text => period(text))))
       }
-    } else if line.replace(" again:", ":").strip_prefix("     Apply: by ") is some(application) {
-      (last, some(takes)) = application.cut_text(", as it takes ") else panic("it gives a reason")
-      tasks[tasks.size - 1].application = (date(last), period(takes))
+    } else if line.replace(" again:", ":").strip_prefix("     Apply: ") is some(application) {
+      tasks[tasks.size - 1].application = printed_application(application)
     } else if line.strip_prefix("     Applied: on ") is some(order) {
       (applied, some(due)) = order.cut_text(", due ") else panic("it says when the paper is due")
       tasks[tasks.size - 1].order = (date(applied), date(due))
@@ -766,11 +780,20 @@ fn day_after(wait: Period?, start: Date) -> Date {
   day
 }
 
+// True if the paper takes months, and whenever it's applied for, is due too soon or too late.
+fn World.has_no_day_to_apply(self, task: Printed, ceremony: Date) -> Bool {
+  takes = @requirement(task.need).takes
+  takes?.unit == :month and @today.through(task.by).all(day => {
+    due = day_after(takes, day)
+    due > task.by or @has_run_out(task.need, due, ceremony)
+  })
+}
+
 // When a paper that takes time is issued.
 type Issue = when_filed | when_due
 
 // Does the tasks, going by nothing but what's printed of them and whether the office is open.
-fn World.follow(edit self, tasks: [Printed], pace: Pace, issue: Issue) {
+fn World.follow(edit self, tasks: [Printed], ceremony: Date, pace: Pace, issue: Issue) {
   var days = Map<Need, Date>(), dues = Map<Need, Date>()
   for at, task in tasks {
     var first = @today
@@ -785,11 +808,13 @@ fn World.follow(edit self, tasks: [Printed], pace: Pace, issue: Issue) {
       expect due == day_after(@requirement(task.need).takes, applied)
       first = max(first, due)
       dues[task.need] = due
-    } else if task.application is some((last, takes)) {
-      expect first <= last
-      applied = pace.day(at, first.through(last))
-      first = day_after(takes, applied)
+    } else if task.application is some(application) {
+      first = max(first, application.first else first)
+      expect first <= application.last
+      applied = pace.day(at, first.through(application.last))
+      first = day_after(application.takes, applied)
       expect first == day_after(@requirement(task.need).takes, applied)
+      if not @has_no_day_to_apply(task, ceremony) { dues[task.need] = first }
     } else {
       expect @requirement(task.need).takes is none
     }
@@ -819,13 +844,13 @@ test "a couple who follow the list, on any days that it allows, are clear on the
   assessment = world.assessed(later(world.today, ahead * 2)) else return
   planned = world.planned(assessment) else return
 
-  world.follow(world.printed_list(assessment), pace, :when_filed)
+  world.follow(world.printed_list(assessment), planned, pace, :when_filed)
   expect world.is_in_order(planned)
   expect world.assessed(planned)?.verdict
     == if world.blocking.has(true) { :blocked } else { :clear }
 }
 
-test "so are a couple with papers on order, if each paper is issued when it's due" (
+test "so are a couple whose papers are issued when they're due, whether on order or yet to be" (
   terms: Terms,
   habits: Habits,
   starts_ready: Bool,
@@ -843,7 +868,7 @@ test "so are a couple with papers on order, if each paper is issued when it's du
   assessment = world.assessed(later(world.today, ahead * 2)) else return
   planned = world.planned(assessment) else return
 
-  world.follow(world.printed_list(assessment), pace, :when_due)
+  world.follow(world.printed_list(assessment), planned, pace, :when_due)
   expect world.is_in_order(planned)
   expect world.assessed(planned)?.verdict
     == if world.blocking.has(true) { :blocked } else { :clear }

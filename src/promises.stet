@@ -170,15 +170,31 @@ spec fn Task.shows_order(self, step: Step, keeps_bases: Bool, ceremony: Day) -> 
   }
 }
 
-// True if each paper that the list counts on will do, if it's issued when it's due (rule 14).
-spec fn will_all_do(to_do: [Task], steps: [Step], ceremony: Day) -> Bool {
+// True if each paper that the list counts on, or that's applied for on a day that it gives, will do
+// if it's issued when it's due (rule 14).
+spec fn will_all_do(to_do: [Task], steps: [Step], today: Day, ceremony: Day) -> Bool {
   every task in to_do {
     every step in steps {
-      if task.step.is_of(step) and task.due is some(due) {
-        will_do(step, time.epoch_day(due), ceremony)
+      if task.step.is_of(step) {
+        (if task.due is some(due) { will_do(step, time.epoch_day(due), ceremony) } else { true })
+          and task.gives_good_days(step, today, ceremony)
       }
     }
   }
+}
+
+// True if each of the task's days to apply will do, unless it takes months and no day would.
+spec fn Task.gives_good_days(self, step: Step, today: Day, ceremony: Day) -> Bool {
+  (some(takes), some(last)) = (@takes, @apply_by) else return true
+  first = if @apply_from is some(date) { time.epoch_day(date) } else { today }
+  today <= first <= time.epoch_day(last)
+    and ((every day: Day {
+      if first <= day <= time.epoch_day(last) { will_do(step, takes.exact_end(day), ceremony) }
+    })
+      or takes.unit is :month | :year and every day: Day {
+        due = takes.exact_end(day)
+        due > time.epoch_day(@by) or not will_do(step, due, ceremony)
+      })
 }
 
 // True if a paper that's issued on this day is done waiting at the ceremony, and still in date.
