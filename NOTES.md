@@ -1,7 +1,9 @@
 # Notes
 
 ## Open questions
-None.
+- The ticket says that a certification whose paper is on the list "keeps its plain `Apply`". That's taken
+  to mean that it never says `Apply again`. If it has a `valid_for` of its own, it still gets a first day,
+  as in `Apply: between`, since rule 14 would fail without one. Is that what was meant?
 
 ## Rules that must always hold
 1. We're never offered a date on which a required paper is missing or out of date, or a waiting
@@ -26,7 +28,8 @@ None.
     office is refused for its waits.
 12. An application never changes whether a step stands, or the possible dates.
 13. Our planned day is never later with our applications than it would be with none.
-14. A paper that the list counts on will do at the ceremony, if it's issued when it's due.
+14. A paper that the list counts on, or that we apply for on a day that it gives, will do at the ceremony
+    if it's issued when it's due. The one exception is where a `takes` in months leaves no such day.
 
 ## Other rules
 - A period counts its first day. A paper issued on 1 March and valid for 28 days is good through

@@ -172,6 +172,7 @@ spec fn is_right_list(
     and is_in_turn(to_do)
     and can_be_followed(to_do, steps, today)
     and says_when_to_apply(to_do, today)
+    and says_how_soon_to_apply(to_do, steps, today, ceremony)
     and says_what_is_on_order(to_do, steps, ceremony)
     and will_all_do(to_do, steps, today, ceremony)
     and is_enough(to_do, steps, ceremony)
@@ -338,7 +339,7 @@ fn plan_for(steps: Steps, timetable: Timetable, today: Day, wanted: Day) -> (Dat
   }
 
   plan = found else return (none, [])
-  to_do = tasks(steps, proof_only(timetable), plan)
+  to_do = tasks(steps, proof_only(timetable), plan, today)
   prove if to_do.size > 0 {
     any at in 0..steps.size { is_task(to_do[0], steps, plan, at) }
   }
@@ -371,7 +372,7 @@ fn standings(steps: Steps, today: Day) -> List<Standing> {
   all
 }
 
-fn tasks(steps: Steps, timetable: ProofOnly<Timetable>, plan: Plan) -> List<Task> {
+fn tasks(steps: Steps, timetable: ProofOnly<Timetable>, plan: Plan, today: Day) -> List<Task> {
   proved require are_distinct(steps),
     plan.faults.size == steps.size,
     are_faults(steps, plan.ceremony, plan.faults)
@@ -381,7 +382,7 @@ fn tasks(steps: Steps, timetable: ProofOnly<Timetable>, plan: Plan) -> List<Task
   claim is_list_of(result, steps, plan) and is_in_turn(result)
 
   order = redo_order(plan)
-  all = order.map(at => task_of(steps, plan, at))
+  all = order.map(at => task_of(steps, plan, today, at))
   proof tasks_are_in_turn(all, steps, timetable, plan, order)
   all
 }
@@ -406,7 +407,7 @@ fn redo_order(plan: Plan) -> List<Size> {
   order
 }
 
-fn task_of(steps: Steps, plan: Plan, at: Size) -> Task {
+fn task_of(steps: Steps, plan: Plan, today: Day, at: Size) -> Task {
   proved require plan.faults.size == steps.size,
     plan.earliest.size == steps.size,
     plan.latest.size == steps.size
@@ -440,7 +441,11 @@ fn task_of(steps: Steps, plan: Plan, at: Size) -> Task {
     task.set_aside = Date.from_day_number(day)
   }
 
-  task.apply_by = Date.from_day_number(takes.last_start(plan.latest[at]))
+  // Months skip some days, so the last day to apply may itself be too soon.
+  first = step.first_application(plan.ceremony)
+  last = takes.last_start(plan.latest[at])
+  if today < first { task.apply_from = Date.from_day_number(min(first, last)) }
+  task.apply_by = Date.from_day_number(last)
   task
 }
 

@@ -1237,7 +1237,7 @@ test "a certification whose paper is on the list has a first day to apply, but i
   with_tool(() => {
     expect run_at(office, events, "--today 2027-01-09 --on 2027-05-15").stdout.lines()[10..] == [
       "  2. Get and file seal between 2027-04-16 and 2027-05-15",
-      "     Why: falls with certificate",
+      "     Why: not on file",
       "     After: certificate",
       "     Apply: between 2027-04-09 and 2027-05-08, as it takes 1 week",
     ]

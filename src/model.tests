@@ -663,6 +663,12 @@ test "a task can be put off until its last day and no longer, and comes after wh
     if task.apply_by is some(last) {
       expect last >= world.today and world.can_be_ready(planned, :applying(need, last))
       expect not world.can_be_ready(planned, :applying(need, later(last, 1)))
+
+      days = world.today.through(last)
+      too_soon = days.filter(day => world.has_run_out(need, day_after(task.takes, day), planned))
+      expect task.apply_from == too_soon.last().map(day => min(later(day, 1), last))
+    } else {
+      expect task.apply_from is none
     }
 
     expect task.after == redone.map(base => world.name(base))

@@ -143,6 +143,27 @@ spec fn Task.has_its_apply_by(self) -> Bool {
   }
 }
 
+// True if a task has `apply_from` just when it has `apply_by` and today is too soon to apply. It's
+// the first day that isn't too soon, or `apply_by` if that comes first.
+spec fn says_how_soon_to_apply(to_do: [Task], steps: [Step], today: Day, ceremony: Day) -> Bool {
+  every task in to_do {
+    every step in steps {
+      if task.step.is_of(step) { task.has_its_apply_from(step, today, ceremony) }
+    }
+  }
+}
+
+spec fn Task.has_its_apply_from(self, step: Step, today: Day, ceremony: Day) -> Bool {
+  last = @apply_by else return @apply_from is none
+  first = @apply_from else return not step.runs_out(today, ceremony)
+  step.runs_out(today, ceremony)
+    and time.epoch_day(first) <= time.epoch_day(last)
+    and (first == last or not step.runs_out(first.day_number(), ceremony))
+    and every day: Day {
+      if day < time.epoch_day(first) { step.runs_out(day, ceremony) }
+    }
+}
+
 // True if a task shows an application just when its paper takes time and is on order, and isn't a
 // certification of a copy that has to be replaced (rule 3). It's set aside just if it can't be
 // counted on, and otherwise the task doesn't begin before it's due.

@@ -1,5 +1,6 @@
 // Puts an assessment into words.
 import printf
+import time { Date }
 import unicode
 import ./calendar { Period }
 import ./clearance { Assessment, Problem, Standing, StepName, Task }
@@ -29,7 +30,8 @@ pub fn report(assessment: Assessment) -> Text {
       if not task.after.is_empty() { lines.push("     After: {after_text(task, waits)}") }
       if (task.apply_by, task.takes) is (some(last), some(takes)) {
         again = if task.set_aside is none { "" } else { " again" }
-        lines.push("     Apply{again}: by {last}, as it takes {takes}")
+        days = if task.apply_from is some(first) { days_text(first, last) } else { "by {last}" }
+        lines.push("     Apply{again}: {days}, as it takes {takes}")
       }
 
       if (task.applied, task.due) is (some(applied), some(due)) {
@@ -104,8 +106,11 @@ fn task_text(task: Task) -> Text {
     :notice => "Give"
   }
 
-  days = if task.from == task.by { "on {task.from}" } else { "between {task.from} and {task.by}" }
-  "{verb} {name_text(task.step)} {days}"
+  "{verb} {name_text(task.step)} {days_text(task.from, task.by)}"
+}
+
+fn days_text(first: Date, last: Date) -> Text {
+  if first == last { "on {first}" } else { "between {first} and {last}" }
 }
 
 // A certification needn't wait for its paper, so only a notice has to let these waits run.

@@ -1,5 +1,5 @@
 // The steps that a couple has to complete, and whether each one stands on a given day.
-import ./calendar { Day, End, Period, end_of_calendar }
+import ./calendar { Day, End, Period, end_of_calendar, first_day }
 
 // A translation is one kind of certification.
 pub type Kind = document | certification | notice
@@ -146,6 +146,15 @@ pub fn Step.is_too_soon(self, applied: Day, ceremony: Day) -> Bool {
 pub spec fn Step.runs_out(self, applied: Day, ceremony: Day) -> Bool {
   due = @exact_arrives(applied)
   due < end_of_calendar and @valid_for is some(period) and period.exact_end(due) <= ceremony
+}
+
+// Returns the first day to apply that isn't too soon for this ceremony.
+pub fn Step.first_application(self, ceremony: Day) -> Day {
+  claim every day: Day { @runs_out(day, ceremony) == (day < result) }
+
+  period = @valid_for else return first_day
+  last_stale = Day.of(period.last_start(ceremony)) else return first_day
+  if @takes is some(takes) { takes.last_start(last_stale) + 1 } else { last_stale + 1 }
 }
 
 // Returns the day of the application that can be counted on for this ceremony, or none if there's
