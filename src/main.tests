@@ -1257,3 +1257,15 @@ test "if months leave no day to apply, the last day is given for both" with scen
     ]
   })
 }
+
+test "a change without a partner is refused if their values differ" with scenarios {
+  var couple = json.decode_strict<Couple>(couple_json)
+  couple.partners[1].details["status"] = "divorced"
+  change = changed("2027-01-09", `"detail": "status", "to": "single"`)
+  couple.history.push(json.decode_strict<Event>(change))
+  with_tool(() => {
+    expect run_command("office - --today 2027-01-09", input: json.encode(couple)) == refused(
+      `-: history[10]: the partners differ in "status", so give an event for each partner who changes`
+    )
+  })
+}
