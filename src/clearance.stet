@@ -7,7 +7,7 @@ import ./calendar { Day, Period, end_of_calendar, first_day, starting_later_neve
 import ./dates { Dates, has_waited, is_in_order, last_date_before, open_dates }
 import ./facts { Facts }
 import ./harms {
-  are_current, days_in_order_are_harmless, has_unanswered_objection, is_harmless,
+  are_current, days_in_order_are_harmless, has_unanswered_objection, is_harmless, loses_no_detail,
   unanswered_objection_blocks,
 }
 import ./history { Couple, Event }
@@ -232,6 +232,9 @@ pub fn assess(office: Office, couple: Couple, today: Date, wanted: Date? = none)
 
   // Nobody is told to wait for a paper that would be void.
   claim if succeeds { counts_on_no_old_detail(result.to_do, Facts(office, couple)) }
+
+  // A change that was meant for one partner never wipes out what's different about the other.
+  claim if succeeds { loses_no_detail(Facts(office, couple), couple.history.size) }
 
   // An objection that nobody has dismissed or withdrawn is never overlooked.
   claim every event in couple.history {

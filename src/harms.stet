@@ -131,6 +131,16 @@ pub spec fn is_after_issue(facts: Facts, serial: Serial, paper: Serial) -> Bool 
   }
 }
 
+// Rule 15. True if none of the first `count` events overwrites a value that's one partner's alone,
+// without naming a partner.
+pub spec fn loses_no_detail(facts: Facts, count: Size) -> Bool {
+  every serial in 0..count {
+    if facts.event(serial) is some(:changed(change)) and change.partner is none {
+      facts.detail(0, change.detail, serial) == facts.detail(1, change.detail, serial)
+    }
+  }
+}
+
 // Rule 4. True if some objection hasn't been dismissed or withdrawn since it was made. A decision
 // from before then doesn't count, whatever id it has.
 pub spec fn has_unanswered_objection(history: [Event]) -> Bool {

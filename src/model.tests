@@ -284,8 +284,18 @@ fn World.complete(edit self, need: Need, age: Size = 0, old_details: [Text] = []
   @hand_in(Sheet { need, issued: later(@today, -age), is_english, made_on, old_details })
 }
 
-// With nobody named, the detail changes for both.
+fn World.differ_in(self, detail: Text) -> Bool {
+  @details[(:ana, detail)] != @details[(:ben, detail)]
+}
+
+// With nobody named, the detail changes for both. That takes an event for each if they differ in
+// it.
 fn World.change(edit self, named: Who?, detail: Name, to: Text) {
+  if named is none and @differ_in(detail) {
+    for who in Who.all { @change(who, detail, to) }
+    return
+  }
+
   partner = named.map(who => Name(who.name))
   @history.push(:changed(Change { date: @today, partner, detail, to }))
   for who in Who.all {
@@ -507,6 +517,25 @@ test "the steps and the dates are the model's" (
   closed.sort()
   closed.dedup()
   expect dates.except == if closed.is_empty() { none } else { some(closed) }
+}
+
+test "a change without a partner is refused just if their values differ by then" (
+  terms: Terms,
+  actions: Actions,
+  is_name: Bool,
+  is_first_value: Bool,
+) {
+  var world = world_after(terms, none, false, actions)
+  if world.assessed(none) is none { return }
+
+  (detail, other): (Name, Text) = if is_name { ("name", "new") } else { ("status", "divorced") }
+  to = if is_first_value { first_details[detail] } else { other }
+  world.history.push(:changed(Change { date: world.today, detail, to }))
+  if world.differ_in(detail) {
+    expect world.assessed(none) fails history.CaseError { .. }
+  } else {
+    expect world.assessed(none) is not none
+  }
 }
 
 test "a step that stands says when its wait is over, and its last valid day" (
