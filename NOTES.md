@@ -30,6 +30,7 @@
 13. Our planned day is never later with our applications than it would be with none.
 14. A paper that the list counts on, or that we apply for on a day that it gives, will do at the ceremony
     if it's issued when it's due. The one exception is where a `takes` in months leaves no such day.
+15. A change that names no partner is never applied to values that differ.
 
 ## Other rules
 - A period counts its first day. A paper issued on 1 March and valid for 28 days is good through

@@ -65,7 +65,8 @@ pub data Certifying {
 
 pub data Notice { date: Date, notice: Name, partner: Name? = none }
 
-// With no partner, the detail changes for both, as a venue would.
+// With no partner, the detail changes for both, as a venue would. They must have had the same
+// value.
 pub data Change { date: Date, partner: Name? = none, detail: Name, to: Text }
 
 pub data Objection { date: Date, id: Name, grounds: Text? = none }
@@ -112,6 +113,7 @@ pub type CaseProblem =
   | needs_expiry(Text)
   | missing_detail(Text)
   | unknown_value(Text, Text)
+  | values_differ(Text)
 
 pub CaseError is Shown {
   fn text(self) -> Text {
@@ -130,6 +132,8 @@ pub CaseError is Shown {
       :needs_expiry(name) => "\"{name}\" needs an expiry date"
       :missing_detail(name) => "the partner has no detail called \"{name}\""
       :unknown_value(name, value) => "\"{value}\" isn't a possible value of \"{name}\""
+      :values_differ(name) =>
+        "the partners differ in \"{name}\", so give an event for each partner who changes"
     }
 
     match @place {

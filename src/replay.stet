@@ -182,6 +182,11 @@ fn CaseFile.change_detail(edit self, change: Change, serial: Serial) {
     fail CaseProblem.unknown_value(change.detail, change.to)
   }
 
+  if partner is none
+      and @people[0].details.get(change.detail) != @people[1].details.get(change.detail) {
+    fail CaseProblem.values_differ(change.detail)
+  }
+
   for holder in 0..2 {
     invariant @people.size == 2
     invariant every other in 0..2 {

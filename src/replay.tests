@@ -297,6 +297,15 @@ test "a detail that's missing or misspelled is refused" {
   }
 }
 
+test "a change is only for both while their values agree" {
+  anas = changed("2027-02-01", "venue", "barn")
+  both = changed("2027-02-01", "venue", each("hall", "barn", "park"), none)
+  expect refusal([both, anas]) == "accepted"
+  expect refusal([anas, both])
+    == `history[1]: the partners differ in "venue", so give an event for each partner who changes`
+  expect refusal([anas, changed("2027-02-01", "venue", "barn", "ben"), both]) == "accepted"
+}
+
 test "a decision needs an objection, and an old one can't be passed off as deciding a new one" {
   expect refusal([objected("2027-02-02", "O1"), decided("2027-02-01", "O1", :dismissed)])
     == `history[1]: no objection "O1" had been made by then`
