@@ -197,7 +197,8 @@ test "a wait that no date leaves time for is reported, and not planned" with sce
     scenarios.write_file("tight", office)
     result = run_command("tight - --today 9990-01-01", input: couple)
     expect result.exit_code == 1 and not result.stdout.contains("To do")
-    expect result.stdout.lines()[0] == "Not clear to marry: no date leaves time for the waiting."
+    expect result.stdout.lines()[0]
+      == "Not clear to marry: with newly issued papers, no date leaves time for the waiting."
   })
 }
 
@@ -501,7 +502,7 @@ test "an office isn't refused for its days, even if they leave no date" with sce
     + `{"type": "notice", "name": "notice", "joint": true, "wait": "28 days", `
     + `"relies_on": ["certificate"]}]}`
   expected = """
-    Not clear to marry: no date leaves time for the waiting.
+    Not clear to marry: with newly issued papers, no date leaves time for the waiting.
     Possible dates: none
 
     Steps on 2027-01-09:
@@ -1267,5 +1268,33 @@ test "a change without a partner is refused if their values differ" with scenari
     expect run_command("office - --today 2027-01-09", input: json.encode(couple)) == refused(
       `-: history[10]: the partners differ in "status", so give an event for each partner who changes`
     )
+  })
+}
+
+test "that no date will do is said to suppose new papers, as those at home may do" with scenarios {
+  office = `{"requirements": [`
+    + `{"type": "document", "name": "certificate", "joint": true, "valid_for": "6 weeks"}, `
+    + `{"type": "certification", "name": "apostille", "of": "certificate", "takes": "3 weeks"}, `
+    + `{"type": "notice", "name": "notice", "joint": true, "wait": "28 days", `
+    + `"relies_on": ["apostille"]}]}`
+  expected = """
+    Not clear to marry on 2027-02-10: with newly issued papers, no date leaves time for the waiting.
+    Possible dates: none
+
+    Steps on 2027-01-09:
+      certificate  not on file
+      apostille    not on file
+      notice       not on file
+    """
+
+  from_home: List<Text> = [
+    certificate_filed("2027-01-04"),
+    `{"type": "certified", "date": "2027-01-09", "certification": "apostille", "of": "C1", "issued": "2027-01-08"}`,
+    `{"type": "notice_given", "date": "2027-01-09", "notice": "notice"}`,
+  ]
+  options = "--today 2027-01-09 --on 2027-02-10"
+  with_tool(() => {
+    expect run_at(office, [], options) == not_clear(expected)
+    expect run_at(office, from_home, options).exit_code == 0
   })
 }

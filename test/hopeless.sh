@@ -13,7 +13,7 @@ awk 'BEGIN {
 echo '{"partners": [{"id": "ana"}, {"id": "ben"}], "history": []}' > couple.json
 
 expect_no_date() {
-  expected='Not clear to marry: no date leaves time for the waiting.'
+  expected='Not clear to marry: with newly issued papers, no date leaves time for the waiting.'
   code=0
   timeout 30 "$PROGRAM" office.json couple.json --today 2027-01-09 > out 2>&1 || code=$?
   if [ "$code" != 1 ] || ! grep -qxF -- "$expected" out; then
