@@ -963,3 +963,22 @@ test "no paper that a couple hold for a task can beat the plan, unless the repor
     expect not world.can_be_ready(later(planned, -1))
   }
 }
+
+test "nor can papers that they hold lead to a date, when the report says flatly that none will do" (
+  terms: Terms,
+  habits: Habits,
+  actions: Actions,
+  age: Days,
+) {
+  var world = world_after(terms, habits, false, actions)
+  assessment = world.assessed(none) else return
+  if assessment.verdict is not :too_soon { return }
+
+  for need in world.needs() {
+    if world.requirement(need).kind is not :notice { world.complete(need, age: age % 8) }
+  }
+
+  if world.today.through(later(world.today, 45)).any(day => world.can_be_ready(day)) {
+    expect report(assessment).lines()[0].contains("with newly issued papers")
+  }
+}
