@@ -21,7 +21,8 @@
    the others.
 7. We're never told to redo something that would still stand on that day.
 8. The list shows every wait that we must leave between its tasks, and none that we needn't.
-9. Whenever the list supposes the wait of a paper that we've yet to file, the report tells us so.
+9. Whenever the list supposes the wait of a paper that we've yet to file, the report tells us so. So it
+   does whenever it says that no date leaves time.
 10. No sooner day would do than the planned one, and no deadline could be later. A task's first and
     last days are open days.
 11. The office's days, and how long papers take, never change whether a step stands, or whether an

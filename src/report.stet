@@ -61,7 +61,8 @@ fn headline(assessment: Assessment) -> Text {
       caveat = if supposes_new_papers(assessment.to_do) { "with newly issued papers, " } else { "" }
       "Not clear to marry{on}: {caveat}the next date that can be reached is {planned}."
     }
-    (:too_soon, none) => "Not clear to marry{on}: no date leaves time for the waiting."
+    (:too_soon, none) =>
+      "Not clear to marry{on}: with newly issued papers, no date leaves time for the waiting."
   }
 }
 
