@@ -8,7 +8,7 @@ import ./dates { Dates, has_waited, is_in_order, last_date_before, open_dates }
 import ./facts { Facts }
 import ./harms {
   are_current, days_in_order_are_harmless, has_unanswered_objection, is_harmless, loses_no_detail,
-  unanswered_objection_blocks,
+  order_is_current, unanswered_objection_blocks,
 }
 import ./history { Couple, Event }
 import ./objections { OpenObjection, is_blocked, open_objections }
@@ -254,7 +254,9 @@ pub fn assess(office: Office, couple: Couple, today: Date, wanted: Date? = none)
   steps = replay(office, couple, today)
   proof days_in_order_are_harmless(Facts(office, couple), steps)
   proof unanswered_objection_blocks(Facts(office, couple))
-  judge(steps, office.timetable, couple, today, wanted)
+  assessment = judge(steps, office.timetable, couple, today, wanted)
+  proof counted_orders_are_current(assessment.to_do, steps, Facts(office, couple))
+  assessment
 }
 
 fn judge(
@@ -278,6 +280,7 @@ fn judge(
   claim result.has_right_advice(wanted)
   claim if result.planned is some(date) { timetable.ceremonies.has(date.day_number()) }
   claim are_on_open_days(result.to_do, timetable.open)
+  claim counts_on_no_outdated_order(result.to_do, steps)
 
   objections = open_objections(couple.history)
   dates = if objections.is_empty() {
@@ -325,6 +328,7 @@ fn plan_for(steps: Steps, timetable: Timetable, today: Day, wanted: Day) -> (Dat
   }
 
   claim are_on_open_days(result.1, timetable.open)
+  claim counts_on_no_outdated_order(result.1, steps)
 
   claim every day: Day {
     if wanted <= day and timetable.ceremonies.has(day) and is_in_order(steps, day) {
@@ -383,6 +387,7 @@ fn tasks(steps: Steps, timetable: ProofOnly<Timetable>, plan: Plan, today: Day) 
     plan.latest.size == steps.size
 
   claim is_list_of(result, steps, plan) and is_in_turn(result)
+  claim says_how_soon_to_apply(result, steps, today, plan.ceremony)
 
   order = redo_order(plan)
   all = order.map(at => task_of(steps, plan, today, at))
@@ -416,6 +421,7 @@ fn task_of(steps: Steps, plan: Plan, today: Day, at: Size) -> Task {
     plan.latest.size == steps.size
 
   claim is_task(result, steps, plan, at)
+  claim result.has_its_apply_from(steps[at], today, plan.ceremony)
 
   step = steps[at]
   fault = plan.faults[at] else panic("only a step with a fault is redone")

@@ -9,7 +9,7 @@ import ./facts { Facts, Holder, Slot, comes_before, day_of }
 import ./history { Event, Filing }
 import ./objections { is_blocked }
 import ./office { Requirement }
-import ./steps { Paper, Serial, Step, is_sound }
+import ./steps { Order, Paper, Serial, Step, is_sound }
 
 pub spec fn is_harmless(facts: Facts, day: Day) -> Bool {
   lacks_no_paper(facts, day) and certifies_no_old_copy(facts) and shows_no_old_detail(facts)
@@ -187,5 +187,27 @@ pub proof fn days_in_order_are_harmless(facts: Facts, steps: [Step]) {
     no_paper_is_lacking(facts, steps, day)
     no_old_copy_is_certified(facts, steps, day)
     no_old_detail_is_shown(facts, steps, day)
+  }
+}
+
+pub proof fn order_is_current(facts: Facts, slot: Slot, order: Order) {
+  require facts.is_order(slot, order)
+
+  claim facts.application(slot) is some(serial)
+    and (order.is_outdated or are_current(facts, slot, serial))
+
+  if not order.is_outdated and facts.application(slot) is some(applied) {
+    prove facts.event(applied) is some(:applied(_))
+    prove every name in facts.office.rules[slot.rule].requirement.shows {
+      every holder in 0..2 {
+        every serial in applied + 1..facts.order.size {
+          if slot.belongs_to(holder) {
+            facts.detail(holder, name, serial) == facts.detail(holder, name, facts.order.size)
+          }
+        }
+      }
+    } by {
+      if slot.belongs_to(holder) { detail_stays(facts, holder, name, serial, facts.order.size) }
+    }
   }
 }

@@ -4,6 +4,7 @@ part proofs/replay
 import time { Date }
 import ./calendar { Day }
 import ./facts { Facts, Holder, Request, Slot, day_of, is_dated }
+import ./harms { loses_no_detail }
 import ./history {
   Application, CaseError, CaseProblem, Certifying, Change, Couple, Event, Filing, Notice,
 }
@@ -32,6 +33,7 @@ pub fn replay(office: Office, couple: Couple, today: Date) -> Steps {
     Facts(office, couple).has_objections_in_turn(couple.history.size)
   }
 
+  claim if succeeds { loses_no_detail(Facts(office, couple), couple.history.size) }
   claim if succeeds { are_issued_by(result, time.epoch_day(today)) }
   claim if succeeds { are_applied_by(result, time.epoch_day(today)) }
 
@@ -46,6 +48,7 @@ fn case_file(take facts: Facts, today: Date) -> CaseFile {
   }
 
   claim if succeeds { facts.has_objections_in_turn(facts.order.size) }
+  claim if succeeds { loses_no_detail(facts, facts.order.size) }
   claim if succeeds {
     every serial in 0..facts.order.size {
       facts.event(serial) is some(event) and day_of(event) <= time.epoch_day(today)
@@ -64,6 +67,7 @@ fn case_file(take facts: Facts, today: Date) -> CaseFile {
   for serial, position in facts.order {
     // The file always has just what the events so far say.
     invariant identical(file.facts, facts) and file.is_after(serial)
+    invariant loses_no_detail(facts, serial)
 
     event = facts.couple.history[position]
     if event.date() > today {
@@ -89,8 +93,9 @@ fn CaseFile.add_person(edit self, details: Map<Text, Text>) {
 
 fn CaseFile.apply(edit self, event: Event, serial: Serial) {
   proved require @facts.event(serial) == event, @is_after(serial)
-  proved require are_objections(@facts, serial, @objections)
+  proved require are_objections(@facts, serial, @objections), loses_no_detail(@facts, serial)
 
+  claim if succeeds { loses_no_detail(@facts, serial + 1) }
   claim if succeeds { are_objections(@facts, serial + 1, @objections) }
   claim if succeeds { @is_after(serial + 1) }
 
@@ -176,6 +181,9 @@ fn CaseFile.change_detail(edit self, change: Change, serial: Serial) {
   proved require @facts.event(serial) == some(:changed(change)), @is_after(serial)
 
   claim if succeeds { @is_after(serial + 1) }
+  claim if succeeds and change.partner is none {
+    @facts.detail(0, change.detail, serial) == @facts.detail(1, change.detail, serial)
+  }
 
   partner: Holder? = if change.partner is some(id) { @partner_of(id) } else { none }
   if not @facts.office.allows(change.detail, change.to) {

@@ -161,6 +161,55 @@ proof fn list_can_be_followed(
   require is_list_for(to_do, steps, timetable, plan, today)
 
   claim can_be_followed(to_do, steps, today)
+
+  prove every task in to_do {
+    every at, step in steps {
+      if task.step.is_of(step) { is_task(task, steps, plan, at) }
+    }
+  }
+
+  prove every task in to_do {
+    every before in to_do {
+      if task.after.has(before.step) { leaves_room(steps, before, task) }
+    }
+  } by {
+    prove every at in 0..steps.size {
+      every base_at in 0..steps.size {
+        if task.after.has(before.step)
+            and task.step.is_of(steps[at])
+            and before.step.is_of(steps[base_at]) {
+          steps[at].exact_opens(steps[base_at], before.from.day_number())
+              <= time.epoch_day(task.from)
+            and steps[at].exact_opens(steps[base_at], before.by.day_number())
+              <= time.epoch_day(task.by)
+        }
+      }
+    } by {
+      task_follows_its_base(steps, timetable.open, plan, before, base_at, task, at)
+    }
+  }
+}
+
+proof fn task_follows_its_base(
+  steps: Steps,
+  open: Days,
+  plan: Plan,
+  before: Task,
+  base_at: Size,
+  task: Task,
+  at: Size,
+) {
+  require are_distinct(steps), task.after.has(before.step)
+  require is_task(before, steps, plan, base_at), is_task(task, steps, plan, at)
+  require is_schedule(steps, plan.faults, open, plan.earliest, plan.ceremony)
+  require is_schedule(steps, plan.faults, open, plan.latest, plan.ceremony)
+
+  claim steps[at].exact_opens(steps[base_at], before.from.day_number()) <= time.epoch_day(task.from)
+  claim steps[at].exact_opens(steps[base_at], before.by.day_number()) <= time.epoch_day(task.by)
+
+  prove any base in steps[at].bases { base.step == base_at }
+  prove before.from.day_number() == plan.earliest[base_at]
+  prove before.by.day_number() == plan.latest[base_at]
 }
 
 proof fn list_says_when_to_apply(
@@ -227,6 +276,119 @@ proof fn list_says_what_is_on_order(
   }
 }
 
+proof fn listed_papers_will_do(
+  to_do: [Task],
+  steps: Steps,
+  timetable: Timetable,
+  plan: Plan,
+  today: Day,
+) {
+  require is_list_for(to_do, steps, timetable, plan, today), says_when_to_apply(to_do, today)
+  require says_how_soon_to_apply(to_do, steps, today, plan.ceremony)
+
+  claim will_all_do(to_do, steps, today, plan.ceremony)
+
+  prove every task in to_do {
+    every at, step in steps {
+      if task.step.is_of(step) {
+        (if task.due is some(due) {
+          will_do(step, time.epoch_day(due), plan.ceremony)
+        } else {
+          true
+        }) and task.gives_good_days(step, today, plan.ceremony)
+      }
+    }
+  } by {
+    if task.step.is_of(step) {
+      prove is_task(task, steps, plan, at)
+      prove task.by.day_number() == plan.latest[at]
+      any_day_will_do(plan, steps, timetable, today, at, plan.latest[at])
+      if step.order is some(order) {
+        due_paper_will_do(step, order.applied, plan.latest[at], plan.ceremony)
+      }
+
+      days_to_apply_are_good(task, step, today, plan.ceremony)
+    }
+  }
+}
+
+proof fn due_paper_will_do(step: Step, applied: Day, last: Day, ceremony: Day) {
+  require step.exact_ready(last) <= ceremony
+
+  spec due = step.exact_arrives(applied)
+  claim if due <= last {
+    will_do(step, due, ceremony) == not step.runs_out(applied, ceremony)
+  }
+
+  if due <= last and step.wait is some(wait) { starting_later_never_ends_sooner(wait, due, last) }
+}
+
+// A paper that takes days or weeks can be due on any day, so it always has a good day to apply.
+proof fn days_to_apply_are_good(task: Task, step: Step, today: Day, ceremony: Day) {
+  spec deadline = task.by.day_number()
+
+  require task.takes == step.takes,
+    step.exact_ready(deadline) <= ceremony,
+    lasts(step, deadline, ceremony)
+  require task.has_its_apply_by(), task.has_its_apply_from(step, today, ceremony)
+  require if task.apply_by is some(last) { today <= time.epoch_day(last) }
+
+  claim task.gives_good_days(step, today, ceremony)
+
+  prove every day: Day {
+    if step.exact_arrives(day) <= deadline {
+      will_do(step, step.exact_arrives(day), ceremony) == not step.runs_out(day, ceremony)
+    }
+  } by {
+    due_paper_will_do(step, day, deadline, ceremony)
+  }
+
+  prove every day: Day {
+    every later: Day {
+      if day <= later and step.runs_out(later, ceremony) { step.runs_out(day, ceremony) }
+    }
+  } by {
+    if day <= later { sooner_runs_out_too(step, day, later, ceremony) }
+  }
+}
+
+proof fn sooner_runs_out_too(step: Step, sooner: Day, later: Day, ceremony: Day) {
+  require sooner <= later
+
+  claim if step.runs_out(later, ceremony) { step.runs_out(sooner, ceremony) }
+
+  if step.takes is some(takes) { starting_later_never_ends_sooner(takes, sooner, later) }
+  if step.runs_out(later, ceremony) and step.valid_for is some(period) {
+    starting_later_never_ends_sooner(period, step.exact_arrives(sooner), step.exact_arrives(later))
+  }
+}
+
+spec fn counts_on_no_outdated_order(to_do: [Task], steps: [Step]) -> Bool {
+  every task in to_do {
+    task.applied is none or any step in steps {
+      task.step.is_of(step) and step.order is some(order) and not order.is_outdated
+    }
+  }
+}
+
+proof fn counted_orders_are_current(to_do: [Task], steps: [Step], facts: Facts) {
+  require facts.are_steps(steps), counts_on_no_outdated_order(to_do, steps)
+
+  claim counts_on_no_old_detail(to_do, facts)
+
+  prove every step in steps {
+    if step.order is some(order) and not order.is_outdated {
+      facts.slot_for(step) is some(slot)
+        and facts.application(slot) is some(serial)
+        and are_current(facts, slot, serial)
+    }
+  } by {
+    if (facts.slot_for(step), step.order) is (some(slot), some(order)) {
+      order_is_current(facts, slot, order)
+    }
+  }
+}
+
 proof fn list_has_no_needless_wait(
   to_do: [Task],
   steps: Steps,
@@ -249,6 +411,7 @@ proof fn list_is_right(
 ) {
   require is_list_for(to_do, steps, timetable, plan, today), is_in_turn(to_do)
   require wanted <= plan.ceremony, plan.is_best(steps, timetable, today, wanted)
+  require says_how_soon_to_apply(to_do, steps, today, plan.ceremony)
 
   claim is_right_list(to_do, steps, timetable, today, wanted, plan.ceremony)
 
@@ -256,6 +419,7 @@ proof fn list_is_right(
   list_can_be_followed(to_do, steps, timetable, plan, today)
   list_says_when_to_apply(to_do, steps, timetable, plan, today)
   list_says_what_is_on_order(to_do, steps, timetable, plan, today)
+  listed_papers_will_do(to_do, steps, timetable, plan, today)
   list_is_enough(to_do, steps, timetable, plan, today)
   list_has_no_needless_wait(to_do, steps, timetable, plan, today)
 }
