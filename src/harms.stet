@@ -197,7 +197,6 @@ pub proof fn order_is_current(facts: Facts, slot: Slot, order: Order) {
     and (order.is_outdated or are_current(facts, slot, serial))
 
   if not order.is_outdated and facts.application(slot) is some(applied) {
-    prove facts.event(applied) is some(:applied(_))
     prove every name in facts.office.rules[slot.rule].requirement.shows {
       every holder in 0..2 {
         every serial in applied + 1..facts.order.size {

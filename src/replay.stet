@@ -67,7 +67,6 @@ fn case_file(take facts: Facts, today: Date) -> CaseFile {
   for serial, position in facts.order {
     // The file always has just what the events so far say.
     invariant identical(file.facts, facts) and file.is_after(serial)
-    invariant loses_no_detail(facts, serial)
 
     event = facts.couple.history[position]
     if event.date() > today {

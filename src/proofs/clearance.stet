@@ -206,10 +206,6 @@ proof fn task_follows_its_base(
 
   claim steps[at].exact_opens(steps[base_at], before.from.day_number()) <= time.epoch_day(task.from)
   claim steps[at].exact_opens(steps[base_at], before.by.day_number()) <= time.epoch_day(task.by)
-
-  prove any base in steps[at].bases { base.step == base_at }
-  prove before.from.day_number() == plan.earliest[base_at]
-  prove before.by.day_number() == plan.latest[base_at]
 }
 
 proof fn list_says_when_to_apply(
@@ -301,7 +297,6 @@ proof fn listed_papers_will_do(
   } by {
     if task.step.is_of(step) {
       prove is_task(task, steps, plan, at)
-      prove task.by.day_number() == plan.latest[at]
       any_day_will_do(plan, steps, timetable, today, at, plan.latest[at])
       if step.order is some(order) {
         due_paper_will_do(step, order.applied, plan.latest[at], plan.ceremony)
@@ -319,8 +314,6 @@ proof fn due_paper_will_do(step: Step, applied: Day, last: Day, ceremony: Day) {
   claim if due <= last {
     will_do(step, due, ceremony) == not step.runs_out(applied, ceremony)
   }
-
-  if due <= last and step.wait is some(wait) { starting_later_never_ends_sooner(wait, due, last) }
 }
 
 // A paper that takes days or weeks can be due on any day, so it always has a good day to apply.
@@ -357,7 +350,6 @@ proof fn sooner_runs_out_too(step: Step, sooner: Day, later: Day, ceremony: Day)
 
   claim if step.runs_out(later, ceremony) { step.runs_out(sooner, ceremony) }
 
-  if step.takes is some(takes) { starting_later_never_ends_sooner(takes, sooner, later) }
   if step.runs_out(later, ceremony) and step.valid_for is some(period) {
     starting_later_never_ends_sooner(period, step.exact_arrives(sooner), step.exact_arrives(later))
   }
