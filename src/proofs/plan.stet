@@ -110,6 +110,17 @@ proof fn next_step_is_no_sooner(
     timetable.open.has(attempt.days[at])
       and can_redo(steps, steps[at], days, today, ceremony, attempt.days[at])
   }
+
+  if faults[at] is not none {
+    later_ceremony_saves_no_time(steps[at], today, ceremony, attempt.ceremony, attempt.days[at])
+  }
+}
+
+// An order that's set aside only for the later ceremony was due before any paper that lasts.
+proof fn later_ceremony_saves_no_time(step: Step, today: Day, ceremony: Day, later: Day, day: Day) {
+  require ceremony <= later, step.exact_soonest(today, later) <= day, lasts(step, day, later)
+
+  claim step.exact_soonest(today, ceremony) <= day
 }
 
 proof fn sooner_base_unsettles_nothing(
