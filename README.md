@@ -128,6 +128,8 @@ pub fn print_postponement(policy: Str, couple: Str, today: Date, wanted: Date) {
   Console.print("{assessment.verdict}")  // clear, blocked, no_ceremony, work_needed or too_soon
   for task in assessment.to_do {
     Console.print("{task.step.name}: {task.from} to {task.by}")
+    if task.set_aside is some(applied) { Console.print("  set aside the order of {applied}") }
+    if task.apply_from is some(first) { Console.print("  apply from {first}") }
     if task.apply_by is some(last) { Console.print("  apply by {last}") }
     if task.due is some(due) { Console.print("  due {due}") }
     if task.wait is some(wait) { Console.print("  then wait {wait}") }

@@ -29,6 +29,13 @@ fn main() {
   application = clear_to_marry.Application { date: today, document: "birth certificate", partner: "ana" }
   couple.history.push(:applied(application))
   print_postponement(weekday_office_json, json.encode(couple), Date { ..today, month: 2 }, wanted)
+
+  print_postponement(
+    `{"requirements": [{"type": "document", "name": "permit", "joint": true, "valid_for": "1 month", "takes": "1 week"}]}`,
+    `{"partners": [{"id": "a"}, {"id": "b"}], "history": [{"type": "applied", "date": "2027-01-04", "document": "permit"}]}`,
+    today,
+    wanted,
+  )
 }
 END
 
@@ -59,4 +66,9 @@ apostille: 2027-03-02 to 2027-04-16
   apply by 2027-03-26
 notice of marriage: 2027-03-02 to 2027-04-16
   then wait 28 days
+work_needed
+permit: 2027-04-16 to 2027-05-15
+  set aside the order of 2027-01-04
+  apply from 2027-04-09
+  apply by 2027-05-08
 END

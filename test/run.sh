@@ -68,3 +68,22 @@ awk 'BEGIN {
 }' > couple.json
 
 expect_report 1 '     Applied: on 2027-01-01, due 2027-02-01' --today 2027-01-09
+
+# If they also change the name that it shows 200,000 times, that order is set aside. They put the
+# wedding off until a paper that's applied for today wouldn't last.
+sed -e '1s/^{/{"details": {"name": []}, /' -e 's/"takes"/"shows": ["name"], &/' office.json > named.json
+mv named.json office.json
+awk '
+  NR == 1 {
+    gsub(/"id"/, "\"details\": {\"name\": \"given\"}, &")
+  }
+  $0 == "]}" {
+    for (i = 0; i < 200000; i++)
+      printf ",{\"type\": \"changed\", \"date\": \"2027-01-05\", \"detail\": \"name\", \"to\": \"n%d\"}\n", i
+  }
+  { print }
+' couple.json > renamed.json
+mv renamed.json couple.json
+
+expect_report 1 '     Apply again: by 2027-01-09, as it takes 1 month' --today 2027-01-09
+expect_report 1 '     Apply again: between 2029-12-08 and 2031-09-23, as it takes 1 month' --today 2027-01-09 --on 2040-01-07
