@@ -4,6 +4,9 @@
 - The ticket says that a certification whose paper is on the list "keeps its plain `Apply`". That's taken
   to mean that it never says `Apply again`. If it has a `valid_for` of its own, it still gets a first day,
   as in `Apply: between`, since rule 14 would fail without one. Is that what was meant?
+- It also says that an application "never makes our planned day later". That's taken as rule 13, which
+  compares with no applications at all. Applying again still replaces an earlier application, as an older
+  ticket asks, so it can give a later day than the first alone did. Should the earlier one still count?
 
 ## Rules that must always hold
 1. We're never offered a date on which a required paper is missing or out of date, or a waiting

@@ -64,15 +64,27 @@ The paper's time is then counted from that day, so with `--today 2027-03-12` the
          Why: out of date from 2027-04-15
          Applied: on 2027-03-11, due 2027-03-25
 
+If they then postpone to 2027-10-16, that certificate would be out of date, and so would one that they
+applied for at once:
+
+      1. Get and file birth certificate (ana) between 2027-04-19 and 2027-08-27
+         Why: out of date from 2027-04-15
+         Apply again: between 2027-04-03 and 2027-08-13, as it takes 2 weeks
+
 Only ceremony days are offered or planned. The possible dates give their weekdays, unless that's all
 seven, and any closed dates that fall on them (`weekdays` and `except` in JSON). If `--on` isn't a
 ceremony day, the verdict is `no_ceremony`, unless an objection blocks.
 
 The list is for the first ceremony day that can be reached, from `--on` or from today. To follow it:
 - Do each task on an open day between its two days, which are both open. A new paper has to be both
-  issued and filed between them.
+  issued and filed between them, except that one with `takes` may be issued sooner, if that's when it's due.
 - If it has an `Apply` line (`takes` and `apply_by` in JSON), apply for its paper by that day, whether
   or not the office is open. A certification can't be applied for until the task under `After` is done.
+  Where a paper that's applied for today would be out of date at the ceremony, the line also has a first
+  day to apply (`apply_from` in JSON), and says `between` or `on`.
+- If the line says `Apply again` (`set_aside` in JSON, with the day of the earlier application), the paper
+  that's on order won't do, and the plan is made without it. Either it would be out of date at the ceremony
+  if it were issued when it's due, or a detail that it shows has changed since the application.
 - If it has an `Applied` line instead (`takes`, `applied` and `due` in JSON), its paper is on order.
 - Do it after the tasks under `After` (`after` in JSON). The same day will do, in that order,
   unless it has an `Apply` line.
@@ -92,16 +104,23 @@ It's due `takes` after its application, whether or not the office is open then. 
 overdue, each day's run may plan a later date. For any other paper, `takes` is counted from today at the
 soonest.
 
-**It also supposes that a new paper is issued on the day it's filed.** One that's issued sooner, as when
-it's applied for early or is in the post, runs out sooner too, and may not last until the ceremony. So
-if a paper on order comes with a day of issue before its task's first day, it may have to be applied for
-again, though the list doesn't say so.
+**It also supposes that no paper is issued before it's due,** and that one without `takes` is issued within
+its task's dates. One that's issued sooner runs out sooner too, and may not last until the ceremony.
+
+**A `takes` in months or years may leave no good day to apply.** A month from 28 February is 28 March, and a
+month from 1 March is 1 April. If a paper has to be issued on 29 or 30 March, the line gives the last day to
+apply as its first too, as in `Apply: on 2027-02-28`. That paper is due a few days too soon to last, so it
+has to be issued within its task's dates instead. Once that application is recorded, it's set aside.
 
 **The input can't tell what a couple hold at home.** So the list, and a verdict that the wanted date
 is too soon, suppose that each paper to be filed is newly issued. Where such a paper has a wait,
 its `Wait` line says so. If it has a wait or takes time, so does that verdict's headline:
 
     Not clear to marry on 2027-03-06: with newly issued papers, the next date that can be reached is 2027-12-03.
+
+If no date can be reached, the headline always says so:
+
+    Not clear to marry on 2027-02-10: with newly issued papers, no date leaves time for the waiting.
 
 One that was issued earlier may have done its waiting. File it first, and then run the command again,
 since it may also run out sooner or show an old detail. A paper that isn't on the list waits from the
@@ -185,6 +204,12 @@ post, replaces the earlier application. A certification is on order for the copy
 to be applied for again if that copy is replaced, or is on the list to be. An application for a paper that
 has no `takes`, or isn't on the list, changes nothing.
 
+A change sets an order aside if it comes after the application, even before the paper is due, and for a
+joint paper it may be either partner's. Changing back revives nothing, but a new application counts.
+
+A change without `partner` is refused if the partners' values for that detail differ at that point in the
+history. Give an event for each partner who changes.
+
 [NOTES.md](NOTES.md) has the finer rules.
 
 ## What's proved, and what's only tested
@@ -200,7 +225,9 @@ requirement, for one partner or for the couple, and a task is a step on the list
   other (1). Each has the paper that the history leaves on file, with its dates and the copies that
   it was made on (3). It counts as showing an old detail just if one that it shows has since changed (5).
 - A step is on order just if its paper has been applied for and not handed in since, and then from the
-  latest application. For a certification, only those that name the copy on file count (3).
+  latest application. For a certification, only those that name the copy on file count (3). The order is
+  outdated just if a later event changes a detail that its paper shows.
+- In a history that's accepted, each change without `partner` finds both partners with the same value (15).
 - A step is shown as standing just if its paper is on file, is in date, shows no old detail, and was made
   on the current copies once they were ready, and all that it depends on stands (5). The office's days,
   `takes` and applications play no part in that (11, 12).
@@ -234,31 +261,40 @@ requirement, for one partner or for the couple, and a task is a step on the list
   first and last days are open days (10).
 - Each task has just the `takes` and the `wait` that the office gave for it. No wait is needless: every
   way to marry on that date keeps the order and the waits that the list shows (8).
-- A task has `applied` and `due` just if it has `takes`, is on order, and certifies no paper that's on the
-  list (3). They're the day of its application and `takes` after that. The task doesn't begin before
-  its paper is due (6).
+- A task shows an application just if it has `takes`, is on order, and certifies no paper that's on the
+  list (3). That day is in `set_aside` just if the order is outdated, or its paper would be out of date on
+  the planned date if it were issued when it's due. Otherwise it's in `applied`, `due` is `takes` after
+  that, and the task doesn't begin before then (6).
 - Any other task with `takes` has `apply_by`, the very last day to apply that brings the paper by the
   task's last day (10). That isn't before today, or before the last day of the task that it certifies.
   There's also time to get the paper by the task's first day (6).
+- It has `apply_from` too just if a paper that's applied for today, and issued when it's due, would be out
+  of date. That's the first day on which it wouldn't, or `apply_by` if that comes first.
+- A paper that the list counts on, or that's applied for on any day that it gives, is in date and done
+  waiting on the planned date if it's issued when it's due (14). The one exception is a `takes` in months or
+  years, where no day at all would bring such a paper by the task's last day.
+- Going by the events themselves, no detail that a paper shows has changed since an application that the
+  list counts on (14).
 - The same steps with nothing on order stand on the same days, allow the same dates (12), and are never
   planned for a sooner day (13).
 - A couple who are `clear` have nothing to do, and `work_needed` means that there's a list and that
   it's for the wanted date, if there is one.
 
 **Where the proofs stop**
-- **It isn't proved that the paper which a couple have applied for will do (6).** The list's proofs suppose
-  that a paper can be issued on any open day, from today on, once its `takes` is over. So one that's on
-  order, or is applied for early, may come too soon to last until the ceremony, and the list doesn't say
-  so. They also suppose that a new paper shows the current details, even if it was due before one changed,
-  and has no printed expiry before the ceremony.
+- The list's proofs suppose that a paper can be issued on any open day, from today on, once its `takes` is
+  over, and that it has no printed expiry before the ceremony. They also suppose that a paper shows the
+  details of the day of its application, and that none changes after today.
+- Rule 14 is proved of each paper by itself. That the whole list works when its papers are issued on their
+  due days is only tested.
 - The list's proofs are about steps, and suppose that the same steps stay required. A new copy in another
   language may need a translation that isn't listed. That recording the list's papers as events and
   assessing again gives `clear` is only tested.
 - Rules 12 and 13 are proved by comparing steps. That taking the applications out of a history leaves
   the same steps, with nothing on order, is only tested.
 - A couple may be able to marry sooner than planned, with a paper that they hold or have applied for
-  without recording it, one that comes early, or a copy in a language that needs no translation. A paper
-  can also be filed after its task's last day, if it was issued by then and nothing has to follow it.
+  without recording it, one that comes early, one that's set aside but turns out to do, or a copy in a
+  language that needs no translation. A paper can also be filed after its task's last day, if it was issued
+  by then and nothing has to follow it.
 - The proofs begin at a `Policy` and a `Couple`, and end at an `Assessment`. That the report prints the
   list's waits, days to apply and due days, and says when it supposes a new paper (9), is only tested.
 - They say nothing of a call that's refused or panics. That a good office and a good history are
@@ -271,10 +307,11 @@ requirement, for one partner or for the couple, and a task is a step on the list
 - Against a day-by-day model, on generated histories and offices of up to six requirements, with and
   without their own days and `takes`:
   - good input is accepted, and the reason for each problem is true;
-  - a couple who go by the printed list alone, and have each paper issued within its task's dates, are
-    then `clear`;
+  - a couple who go by the printed list alone, and have each paper issued within its task's dates or
+    when it's due, are then `clear`;
+  - a change without `partner` is refused just if the partners' values differ;
   - each printed wait is just as long as it has to be, and the report says when it supposes the wait of a
-    paper on the list;
+    paper on the list, or when papers from home would give a date where it finds none;
   - `weekdays` and `except` are in order and have nothing needless;
   - an office's days and `takes` never change whether it's refused (11), and if it's refused for a paper's
     waits, no couple who need that paper could marry;

@@ -1,5 +1,8 @@
 # Reviews
 
+The owner has settled the ten gaps below. Numbers 1, 2, 3, 6 and 8 are mended, and the others stay as they
+are.
+
 ## 2027-01-09, of 72b1926
 
 I found no bug outside the gaps that README.md and NOTES.md name. Some of those can cost a couple their
