@@ -18,14 +18,14 @@
 4. No date is offered while an objection is unresolved.
 5. A step falls with any paper that it depends on, and with any detail that it shows.
 6. Going by what the list shows alone, even on its last days, we can marry on the planned day, if
-   papers take as long as the office says. It says to apply in time for each paper that has no order
-   to count on, to do each task within its dates and after the tasks that it names, and to give a notice
-   only once their waits are over. Whichever open day we pick for one task, there's one left for each of
-   the others.
+   papers take as long as the office says, but for the exception in rule 14. It says to apply in time for
+   each paper that has no order to count on, to do each task within its dates and after the tasks that it
+   names, and to give a notice only once their waits are over. Whichever open day we pick for one task,
+   there's one left for each of the others.
 7. We're never told to redo something that would still stand on that day.
 8. The list shows every wait that we must leave between its tasks, and none that we needn't.
-9. Whenever the list supposes the wait of a paper that we've yet to file, the report tells us so. So it
-   does whenever it says that no date leaves time.
+9. Whenever the list supposes the wait of a paper that we've yet to file, the report tells us so. When it
+   says that no date leaves time, it always says that it supposes new papers.
 10. No sooner day would do than the planned one, and no deadline could be later. A task's first and
     last days are open days.
 11. The office's days, and how long papers take, never change whether a step stands, or whether an

@@ -66,11 +66,10 @@ pub data Task {
   after: List<StepName>,
   takes: Period? = none,     // From applying for its paper to having it.
   apply_from: Date? = none,  // The first day to apply, if a paper applied for today wouldn't last.
-  // If it has `takes` and no order to count on, the last day to apply that brings the paper by
-  // `by`.
+  // With `takes` and no order to count on, the last day to apply that brings the paper by `by`.
   apply_by: Date? = none,
   set_aside: Date? = none,  // The day of an application whose paper wouldn't do at the ceremony.
-  // If it has `takes` and an order to count on, when that was applied for, and `takes` after that.
+  // With `takes` and an order to count on, when that was applied for, and `takes` after that.
   applied: Date? = none,
   due: Date? = none,
   wait: Period? = none,  // From the day on which its paper is issued, or its notice is given.

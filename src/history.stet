@@ -65,8 +65,7 @@ pub data Certifying {
 
 pub data Notice { date: Date, notice: Name, partner: Name? = none }
 
-// With no partner, the detail changes for both, as a venue would. They must have had the same
-// value.
+// With no partner, the detail changes for both, as a venue would. Their values have to agree.
 pub data Change { date: Date, partner: Name? = none, detail: Name, to: Text }
 
 pub data Objection { date: Date, id: Name, grounds: Text? = none }
