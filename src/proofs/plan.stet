@@ -113,7 +113,23 @@ proof fn next_step_is_no_sooner(
 
   if faults[at] is not none {
     later_ceremony_saves_no_time(steps[at], today, ceremony, attempt.ceremony, attempt.days[at])
+    prove every base in steps[at].bases {
+      steps[at].exact_reopens(steps[base.step], days[base.step]) <= attempt.days[at]
+    } by {
+      sooner_base_reopens_no_later(
+        steps[at],
+        steps[base.step],
+        days[base.step],
+        attempt.days[base.step],
+      )
+    }
   }
+}
+
+proof fn sooner_base_reopens_no_later(step: Step, base: Step, sooner: Day, later: Day) {
+  require sooner <= later
+
+  claim step.exact_reopens(base, sooner) <= step.exact_reopens(base, later)
 }
 
 // An order that's set aside only for the later ceremony was due before any paper that lasts.
