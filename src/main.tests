@@ -594,6 +594,15 @@ test "a date that's put off for the time that papers take is said to suppose new
   })
 }
 
+test "nothing is supposed of a paper that only waits for the office to open" with scenarios {
+  office =
+    `{"open": ["Thu"], "requirements": [{"type": "document", "name": "deed", "joint": true}]}`
+  with_tool(() => {
+    expect run_at(office, [], "--today 2027-01-20 --on 2027-01-20").stdout.lines()[0]
+      == "Not clear to marry on 2027-01-20: the next date that can be reached is 2027-01-21."
+  })
+}
+
 test "a closed date has no ceremony, even among the possible dates" with scenarios {
   expected = """
     Not clear to marry on 2027-03-26: no ceremonies are held that day.

@@ -946,6 +946,9 @@ test "no paper that a couple hold for a task can beat the plan, unless the repor
   planned = world.planned(assessment) else return
   headline = report(assessment).lines()[0]
 
+  // A paper from home can't be handed in until the office opens.
+  while not world.is_open(world.today) { world.act(:pass(1)) }
+
   var supposes_new_papers = false
   for task in world.printed_list(assessment) {
     requirement = copy world.requirement(task.need)
@@ -960,7 +963,7 @@ test "no paper that a couple hold for a task can beat the plan, unless the repor
   is_qualified = headline.contains("with newly issued papers")
   expect is_qualified == (assessment.verdict is :too_soon and supposes_new_papers)
   if assessment.verdict is :too_soon and not is_qualified {
-    expect not world.can_be_ready(later(planned, -1))
+    expect planned <= world.today or not world.can_be_ready(later(planned, -1))
   }
 }
 
