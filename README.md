@@ -223,14 +223,14 @@ requirement, for one partner or for the couple, and a task is a step on the list
   names a certification depends on its paper too.
 - A couple has one step for each paper that's required by their latest details and copies, and no
   other (1). Each has the paper that the history leaves on file, with its dates and the copies that
-  it was made on (3). It counts as showing an old detail just if one that it shows has since changed (5).
+  it was made on (2). It counts as showing an old detail just if one that it shows has since changed (2).
 - A step is on order just if its paper has been applied for and not handed in since, and then from the
-  latest application. For a certification, only those that name the copy on file count (3). The order is
+  latest application. For a certification, only those that name the copy on file count (2). The order is
   outdated just if a later event changes a detail that its paper shows.
-- In a history that's accepted, each change without `partner` finds both partners with the same value (15).
+- In a history that's accepted, each change without `partner` finds both partners with the same value (9).
 - A step is shown as standing just if its paper is on file, is in date, shows no old detail, and was made
-  on the current copies once they were ready, and all that it depends on stands (5). The office's days,
-  `takes` and applications play no part in that (11, 12).
+  on the current copies once they were ready, and all that it depends on stands (2). The office's days,
+  `takes` and applications play no part in that (7, 8).
 - A standing step's last valid day and the end of its wait are right, up to the year 9999. That day is
   its own paper's, so it may fall sooner with one that it depends on.
 
@@ -238,45 +238,45 @@ requirement, for one partner or for the couple, and a task is a step on the list
 - An office's open days and ceremony days are just those that fall on the policy's weekdays, and
   aren't closed.
 - The verdict is `blocked` just while an objection is undecided or was last upheld, and then no date
-  is offered (4). A decision from before an objection was made never lifts it.
+  is offered (3). A decision from before an objection was made never lifts it.
 - With no such objection, a date is offered if and only if it's a ceremony day, from today on, on
-  which every step stands and is done waiting (1, 2). The first and last dates are offered ones.
+  which every step stands and is done waiting (1). The first and last dates are offered ones.
 - A wanted date is `clear` just when it's offered. Unless an objection blocks, it's `no_ceremony` just
   when it isn't a ceremony day. With no wanted date, `clear` means that some date is offered, which
   needn't be today.
 - A second proof goes by the events themselves. If a date is offered:
   - each document and notice that applies has a filing or a notice that's good on that day (1);
-  - each required certification of a document has been made of the copy that was filed last (3);
-  - no detail that a required paper shows has changed since it was filed, or after its day of issue (5).
+  - each required certification of a document has been made of the copy that was filed last (2);
+  - no detail that a required paper shows has changed since it was filed, or after its day of issue (2).
 
 **The list**
 - The planned date is the first ceremony day, from the wanted date or today on, by which every step can
-  be made to stand and be done waiting (2, 10). There's none only if no day before the year 10000 will do.
-- The list has one task for each step that doesn't stand on that date, and no other (7).
+  be made to stand and be done waiting (1, 5). There's none only if no day before the year 10000 will do.
+- The list has one task for each step that doesn't stand on that date, and no other (5).
 - If each task's paper is issued within its dates, after the tasks that it names (and for a notice, after
-  their waits), every step stands and is done waiting on that date (6).
-- That can be done (6). Each task has days from today on, and is listed after the tasks that it names. It
+  their waits), every step stands and is done waiting on that date (4).
+- That can be done (4). Each task has days from today on, and is listed after the tasks that it names. It
   can follow them if all are done on their first days, or all on their last.
 - No task's dates could be wider: every way to marry on that date has its paper issued within them. Its
-  first and last days are open days (10).
+  first and last days are open days (4, 5).
 - Each task has just the `takes` and the `wait` that the office gave for it. No wait is needless: every
-  way to marry on that date keeps the order and the waits that the list shows (8).
+  way to marry on that date keeps the order and the waits that the list shows (5).
 - A task shows an application just if it has `takes`, is on order, and certifies no paper that's on the
-  list (3). That day is in `set_aside` just if the order is outdated, or its paper would be out of date on
+  list (2). That day is in `set_aside` just if the order is outdated, or its paper would be out of date on
   the planned date if it were issued when it's due. Otherwise it's in `applied`, `due` is `takes` after
-  that, and the task doesn't begin before then (6).
+  that, and the task doesn't begin before then (4).
 - Any other task with `takes` has `apply_by`, the very last day to apply that brings the paper by the
-  task's last day (10). That isn't before today, or before the last day of the task that it certifies.
-  There's also time to get the paper by the task's first day (6).
+  task's last day (5). That isn't before today, or before the last day of the task that it certifies.
+  There's also time to get the paper by the task's first day (4).
 - It has `apply_from` too just if a paper that's applied for today, and issued when it's due, would be out
   of date. That's the first day on which it wouldn't, or `apply_by` if that comes first.
 - A paper that the list counts on, or that's applied for on any day that it gives, is in date and done
-  waiting on the planned date if it's issued when it's due (14). The one exception is a `takes` in months or
+  waiting on the planned date if it's issued when it's due (4). The one exception is a `takes` in months or
   years, where no day at all would bring such a paper by the task's last day.
 - Going by the events themselves, no detail that a paper shows has changed since an application that the
-  list counts on (14).
-- The same steps with nothing on order stand on the same days, allow the same dates (12), and are never
-  planned for a sooner day (13).
+  list counts on (4).
+- The same steps with nothing on order stand on the same days, allow the same dates (8), and are never
+  planned for a sooner day (8).
 - A couple who are `clear` have nothing to do, and `work_needed` means that there's a list and that
   it's for the wanted date, if there is one.
 
@@ -284,19 +284,19 @@ requirement, for one partner or for the couple, and a task is a step on the list
 - The list's proofs suppose that a paper can be issued on any open day, from today on, once its `takes` is
   over, and that it has no printed expiry before the ceremony. They also suppose that a paper shows the
   details of the day of its application, and that none changes after today.
-- Rule 14 is proved of each paper by itself. That the whole list works when its papers are issued on their
+- What rule 4 says of due days is proved of each paper by itself. That the whole list works when its papers are issued on their
   due days is only tested.
 - The list's proofs are about steps, and suppose that the same steps stay required. A new copy in another
   language may need a translation that isn't listed. That recording the list's papers as events and
   assessing again gives `clear` is only tested.
-- Rules 12 and 13 are proved by comparing steps. That taking the applications out of a history leaves
+- Rule 8 is proved by comparing steps. That taking the applications out of a history leaves
   the same steps, with nothing on order, is only tested.
 - A couple may be able to marry sooner than planned, with a paper that they hold or have applied for
   without recording it, one that comes early, one that's set aside but turns out to do, or a copy in a
   language that needs no translation. A paper can also be filed after its task's last day, if it was issued
   by then and nothing has to follow it.
 - The proofs begin at a `Policy` and a `Couple`, and end at an `Assessment`. That the report prints the
-  list's waits, days to apply and due days, and says when it supposes a new paper (9), is only tested.
+  list's waits, days to apply and due days, and says when it supposes a new paper (6), is only tested.
 - They say nothing of a call that's refused or panics. That a good office and a good history are
   accepted is only tested.
 - They hold the code to the definitions in their `spec fn`s, chiefly in src/facts.stet,
@@ -313,9 +313,9 @@ requirement, for one partner or for the couple, and a task is a step on the list
   - each printed wait is just as long as it has to be, and the report says when it supposes the wait of a
     paper on the list, or when papers from home would give a date where it finds none;
   - `weekdays` and `except` are in order and have nothing needless;
-  - an office's days and `takes` never change whether it's refused (11), and if it's refused for a paper's
+  - an office's days and `takes` never change whether it's refused (7), and if it's refused for a paper's
     waits, no couple who need that paper could marry;
-  - a history without its applications has the same steps and dates, and no sooner planned day (12, 13).
+  - a history without its applications has the same steps and dates, and no sooner planned day (8).
 
   The model also checks the steps, the dates and the list, `after` included, without using the proofs'
   definitions.

@@ -53,7 +53,7 @@ pub spec fn is_in_time(requirement: Requirement, issued: Date, day: Day) -> Bool
     and (if requirement.valid_for is some(period) { day < period.exact_end(start) } else { true })
 }
 
-// Rule 3. Where a document has to be certified, a certification names the copy that was filed last.
+// Rule 2. Where a document has to be certified, a certification names the copy that was filed last.
 pub spec fn certifies_no_old_copy(facts: Facts) -> Bool {
   every slot: Slot {
     every at, event in facts.couple.history {
@@ -96,7 +96,7 @@ pub spec fn is_certified(history: [Event], certification: Text, id: Text) -> Boo
   }
 }
 
-// Rule 5. Each required paper shows its owners' details as they are now.
+// Rule 2. Each required paper shows its owners' details as they are now.
 pub spec fn shows_no_old_detail(facts: Facts) -> Bool {
   every slot: Slot {
     if facts.is_required(slot) {
@@ -131,7 +131,7 @@ pub spec fn is_after_issue(facts: Facts, serial: Serial, paper: Serial) -> Bool 
   }
 }
 
-// Rule 15. True if none of the first `count` events overwrites a value that's one partner's alone,
+// Rule 9. True if none of the first `count` events overwrites a value that's one partner's alone,
 // without naming a partner.
 pub spec fn loses_no_detail(facts: Facts, count: Size) -> Bool {
   every serial in 0..count {
@@ -141,7 +141,7 @@ pub spec fn loses_no_detail(facts: Facts, count: Size) -> Bool {
   }
 }
 
-// Rule 4. True if some objection hasn't been dismissed or withdrawn since it was made. A decision
+// Rule 3. True if some objection hasn't been dismissed or withdrawn since it was made. A decision
 // from before then doesn't count, whatever id it has.
 pub spec fn has_unanswered_objection(history: [Event]) -> Bool {
   any at, event in history {

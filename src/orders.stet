@@ -12,7 +12,7 @@ pub spec fn are_without_orders(bare: [Step], steps: [Step]) -> Bool {
     and every at, step in steps { identical(bare[at], Step { ..step, order: none }) }
 }
 
-// Rule 12, for one step.
+// Rule 8, for one step.
 pub proof fn orders_fell_no_step(steps: Steps, bare: Steps, at: Size, day: Day) {
   require are_without_orders(bare, steps), at < steps.size
   decreases at
@@ -26,14 +26,14 @@ pub proof fn orders_fell_no_step(steps: Steps, bare: Steps, at: Size, day: Day) 
   }
 }
 
-// Rule 12, for the possible dates.
+// Rule 8, for the possible dates.
 pub proof fn orders_change_no_date(steps: Steps, bare: Steps, day: Day) {
   require are_without_orders(bare, steps)
 
   claim is_in_order(steps, day) == is_in_order(bare, day)
 }
 
-// Rule 13.
+// Rule 8, for the planned day.
 pub proof fn orders_never_delay(
   steps: Steps,
   bare: Steps,

@@ -32,8 +32,8 @@ spec fn Standing.has_dates(self, step: Step, paper: Paper, today: Day) -> Bool {
     }
 }
 
-// True if the list has a task for just those steps that don't stand at the ceremony (rule 7), and
-// each shows its step's kind, `takes` and wait (rule 8).
+// True if the list has a task for just those steps that don't stand at the ceremony (rule 5), and
+// each shows its step's kind, `takes` and wait (rule 4).
 spec fn has_just_the_fallen(to_do: [Task], steps: [Step], ceremony: Day) -> Bool {
   (every task in to_do {
     any step in steps {
@@ -95,7 +95,7 @@ spec fn is_done(task: Task, way: Way, steps: [Step], at: Size) -> Bool {
     }
 }
 
-// True if following the list puts everything in order for the ceremony (rule 6).
+// True if following the list puts everything in order for the ceremony (rule 4).
 spec fn is_enough(to_do: [Task], steps: [Step], ceremony: Day) -> Bool {
   every way: Way {
     if way.ceremony == ceremony and follows(way, to_do, steps) { is_in_order(way.steps, ceremony) }
@@ -165,7 +165,7 @@ spec fn Task.has_its_apply_from(self, step: Step, today: Day, ceremony: Day) -> 
 }
 
 // True if a task shows an application just when its paper takes time and is on order, and isn't a
-// certification of a copy that has to be replaced (rule 3). It's set aside just if it can't be
+// certification of a copy that has to be replaced (rule 2). It's set aside just if it can't be
 // counted on, and otherwise the task doesn't begin before it's due.
 spec fn says_what_is_on_order(to_do: [Task], steps: [Step], ceremony: Day) -> Bool {
   every task in to_do {
@@ -192,7 +192,7 @@ spec fn Task.shows_order(self, step: Step, keeps_bases: Bool, ceremony: Day) -> 
 }
 
 // True if each paper that the list counts on, or that's applied for on a day that it gives, will do
-// if it's issued when it's due (rule 14).
+// if it's issued when it's due (rule 4).
 spec fn will_all_do(to_do: [Task], steps: [Step], today: Day, ceremony: Day) -> Bool {
   every task in to_do {
     every step in steps {
@@ -226,7 +226,7 @@ spec fn will_do(step: Step, issued: Int, ceremony: Day) -> Bool {
 }
 
 // True if each paper that the list counts on was applied for with its owners' details as they are
-// now, and have been ever since (rule 14). It goes by the events, and not by the steps.
+// now, and have been ever since (rule 4). It goes by the events, and not by the steps.
 spec fn counts_on_no_old_detail(to_do: [Task], facts: Facts) -> Bool {
   every task in to_do {
     if task.applied is not none {
@@ -277,7 +277,7 @@ spec fn does_every_task(way: Way, to_do: [Task], steps: [Step]) -> Bool {
   }
 }
 
-// True if there's no way to marry on that day that cuts short a wait which the list shows (rule 8).
+// True if there's no way to marry on that day that cuts short a wait which the list shows (rule 5).
 spec fn has_no_needless_wait(
   to_do: [Task],
   steps: [Step],
