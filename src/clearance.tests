@@ -1,15 +1,13 @@
-import ./helpers { date, decided, objected, period }
-import ./history { Change, Filing, Notice, Partner }
+import ./events { ana_and_ben, changed, decided, filed, notice_given, objected }
+import ./examples { example_couple, example_office }
+import ./helpers { date, period }
+import ./history { Partner }
 import ./office { Policy, Requirement }
-
-const office_json: [u8] = embed "../examples/office.json"
-const couple_json: [u8] = embed "../examples/couple.json"
 
 // Assesses the example couple on 9 January 2027, after some more events.
 fn assessed(wanted: Date? = none, more: [Event] = []) -> Assessment {
-  var couple = json.decode_strict<Couple>(couple_json)
-  couple.history.extend(more)
-  assess(Office(json.decode_strict<Policy>(office_json)), couple, date("2027-01-09"), wanted)
+  office = Office(json.decode_strict<Policy>(example_office))
+  assess(office, example_couple(more), date("2027-01-09"), wanted)
 }
 
 fn anas(name: Str) -> StepName { StepName { name, partner: "ana" } }
@@ -54,8 +52,7 @@ test "a postponement lists what to redo, in order" {
 }
 
 test "a new venue means new notices, and a later first date" {
-  assessment =
-    assessed(more: [:changed(Change { date: date("2027-01-09"), detail: "venue", to: "Barn" })])
+  assessment = assessed(more: [changed("2027-01-09", "venue", "Barn")])
   expect assessment.verdict == :work_needed and assessment.dates is none
   expect assessment.planned == date("2027-02-06")
   expect assessment.to_do.map(task => task.problem)
@@ -81,8 +78,7 @@ fn assessed_with_decree(today: Str, history: [Event]) -> Assessment {
       relies_on: ["decree"],
     },
   ]
-  couple = Couple { partners: [Partner { id: "ana" }, Partner { id: "ben" }], history }
-  assess(Office(Policy { requirements }), couple, date(today), date("2027-04-01"))
+  assess(Office(Policy { requirements }), ana_and_ben(history), date(today), date("2027-04-01"))
 }
 
 test "a notice that's within its dates still has to let the wait of what it's after run" {
@@ -93,14 +89,12 @@ test "a notice that's within its dates still has to let the wait of what it's af
       (date("2027-01-23"), date("2027-03-04"), [decree]),
     ]
 
-  issued = date("2027-02-10")
-  filed: Event = :filed(Filing { date: issued, document: "decree", id: "D", issued })
-  expect assessed_with_decree("2027-02-10", [filed]).to_do[0].from == date("2027-02-24")
+  filing = filed("2027-02-10", "decree", "D")
+  expect assessed_with_decree("2027-02-10", [filing]).to_do[0].from == date("2027-02-24")
 
   (on, counts) =
     each(("2027-02-11", false), ("2027-02-23", false), ("2027-02-24", true), ("2027-03-04", true))
-  assessment =
-    assessed_with_decree(on, [filed, :notice_given(Notice { date: date(on), notice: "notice" })])
+  assessment = assessed_with_decree(on, [filing, notice_given(on, "notice")])
   expect assessment.verdict == if counts { :clear } else { :work_needed }
   expect assessment.steps[1].problem == if counts { none } else { some(:done_before(decree)) }
 }

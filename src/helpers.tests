@@ -1,7 +1,6 @@
 // Shorthand that the tests share.
 import time { Date }
 import ./calendar { Day, Period }
-import ./history { Decision, Event, Objection, Outcome }
 import ./steps { Base, Paper, Step }
 
 pub fn date(text: Str) -> Date { Date.read(text) else panic("a test's date is well formed") }
@@ -34,10 +33,4 @@ pub fn chain() -> List<Step> {
       paper: Paper { serial: 2, issued: day("2027-03-01") },
     },
   ]
-}
-
-pub fn objected(on: Str, id: Str) -> Event { :objected(Objection { date: date(on), id }) }
-
-pub fn decided(on: Str, objection: Str, outcome: Outcome) -> Event {
-  :decided(Decision { date: date(on), objection, outcome })
 }

@@ -1,4 +1,5 @@
-import ./helpers { date, decided, objected }
+import ./events { decided, objected }
+import ./helpers { date }
 
 fn open_ids(history: [Event]) -> List<Text> { open_objections(history).map(open => open.id) }
 

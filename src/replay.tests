@@ -1,5 +1,8 @@
 import json
-import ./helpers { date, decided, objected }
+import ./events {
+  applied, applied_to_certify, certified, changed, decided, filed, notice_given, objected,
+}
+import ./helpers { date }
 import ./history { Partner }
 import ./office { Policy }
 import ./steps { Fault, faults_on }
@@ -19,32 +22,19 @@ const policy = """
   ]}
   """
 
-fn applied(on: Str, document: Str = "birth", partner: Name? = "ana") -> Event {
-  :applied(Application { date: date(on), document, partner })
-}
-
-fn applied_to_certify(on: Str, certification: Str, of: Str) -> Event {
-  :applied(Application { date: date(on), certification, of })
-}
-
 fn birth(on: Str, id: Str, language: Str = "fr", partner: Str = "ana") -> Event {
-  :filed(Filing { date: date(on), document: "birth", partner, id, issued: date(on), language })
+  filed(on, "birth", id, partner, language: language)
 }
 
-fn certified(on: Str, certification: Str, of: Str, id: Name? = none) -> Event {
-  :certified(Certifying { date: date(on), certification, of, id, issued: date(on) })
-}
-
-fn notice(on: Str, name: Str = "notice", partner: Name? = "ana") -> Event {
-  :notice_given(Notice { date: date(on), notice: name, partner })
-}
-
-fn changed(on: Str, detail: Str, to: Str, partner: Name? = "ana") -> Event {
-  :changed(Change { date: date(on), partner, detail, to })
+fn passport(issued: Str, expires: Str?) -> Event {
+  filed("2027-01-05", "passport", "P", "ana", issued, expires)
 }
 
 fn partner(id: Str) -> Partner {
-  Partner { id, details: Map.of_pairs([("name", "{id}"), ("venue", "hall"), ("status", "single")]) }
+  Partner {
+    id,
+    details: Map.of_pairs([("name", "given"), ("venue", "hall"), ("status", "single")]),
+  }
 }
 
 fn steps_after(events: [Event]) -> Steps {
@@ -100,17 +90,18 @@ test "a copy in the office's language needs no translation, and so no seal on on
 }
 
 test "a notice rests on the copies that were on file when it was given" {
-  given = translated() + [notice("2027-01-02")]
+  given = translated() + [notice_given("2027-01-02", "notice", "ana")]
   expect status("notice", given) == "stands"
   expect status("notice", given + [birth("2027-02-01", "B2", "en")]) == "birth replaced"
   expect status("notice", given + [birth("2027-02-01", "B2", partner: "ben")]) == "stands"
-  expect status("notice", [notice("2027-01-02")] + translated()) == "before translation"
+  expect status("notice", [notice_given("2027-01-02", "notice", "ana")] + translated())
+    == "before translation"
 }
 
 test "a joint step rests on both partners' papers" {
-  ana = translated() + [notice("2027-01-03")]
-  ben = [birth("2027-01-01", "B2", "en", "ben"), notice("2027-01-03", partner: "ben")]
-  licence = notice("2027-01-04", "licence", none)
+  ana = translated() + [notice_given("2027-01-03", "notice", "ana")]
+  ben = [birth("2027-01-01", "B2", "en", "ben"), notice_given("2027-01-03", "notice", "ben")]
+  licence = notice_given("2027-01-04", "licence")
   expect status("licence", ana + [licence]) == "before notice"
   expect status("licence", [licence] + ana + ben) == "stands"
 }
@@ -125,35 +116,37 @@ fn on_order(name: Str, events: [Event]) -> Text {
 }
 
 test "a document is on order from its latest application until it's next filed" {
-  first = applied("2027-01-04")
+  first = applied("2027-01-04", "birth", "ana")
   expect on_order("birth", [first]) == "2027-01-04"
-  expect on_order("birth", [applied("2027-01-31"), first]) == "2027-01-31"
+  expect on_order("birth", [applied("2027-01-31", "birth", "ana"), first]) == "2027-01-31"
   expect on_order("birth", [first, birth("2027-01-04", "B1")]) == "no"
   expect on_order("birth", [birth("2027-01-04", "B1"), first]) == "2027-01-04"
 }
 
 test "an order is outdated by a later change to a detail that it shows, until the next application" {
-  first = applied("2027-01-04")
-  renamed = changed("2027-02-01", "name", "Ana Roy")
+  first = applied("2027-01-04", "birth", "ana")
+  renamed = changed("2027-02-01", "name", "Ana Roy", "ana")
   expect on_order("birth", [first, renamed]) == "2027-01-04, outdated"
-  expect on_order("birth", [first, renamed, changed("2027-02-02", "name", "ana")])
+  expect on_order("birth", [first, renamed, changed("2027-02-02", "name", "given", "ana")])
     == "2027-01-04, outdated"
-  expect on_order("birth", [first, renamed, applied("2027-02-01")]) == "2027-02-01"
-  expect on_order("birth", [applied("2027-02-01"), renamed]) == "2027-02-01, outdated"
+  expect on_order("birth", [first, renamed, applied("2027-02-01", "birth", "ana")]) == "2027-02-01"
+  expect on_order("birth", [applied("2027-02-01", "birth", "ana"), renamed])
+    == "2027-02-01, outdated"
   expect on_order("birth", [first, changed("2027-02-01", "name", "Bo", "ben")]) == "2027-01-04"
-  expect on_order("birth", [first, changed("2027-02-01", "venue", "barn")]) == "2027-01-04"
+  expect on_order("birth", [first, changed("2027-02-01", "venue", "barn", "ana")]) == "2027-01-04"
 }
 
 test "a joint paper's order is outdated by either partner's change" {
   moved = changed("2027-02-01", "venue", "barn", each(some("ana"), some("ben"), none))
-  expect on_order("permit", [applied("2027-01-04", "permit", none), moved])
-    == "2027-01-04, outdated"
+  expect on_order("permit", [applied("2027-01-04", "permit"), moved]) == "2027-01-04, outdated"
 }
 
 test "one partner's order has nothing to do with the other's" {
-  expect on_order("birth", [applied("2027-01-04", partner: "ben")]) == "no"
-  expect on_order("birth", [applied("2027-01-04"), birth("2027-01-05", "B1", partner: "ben")])
-    == "2027-01-04"
+  expect on_order("birth", [applied("2027-01-04", "birth", "ben")]) == "no"
+  expect on_order("birth", [
+    applied("2027-01-04", "birth", "ana"),
+    birth("2027-01-05", "B1", partner: "ben"),
+  ]) == "2027-01-04"
 }
 
 test "a certification is on order only for the copy that it names" {
@@ -180,29 +173,18 @@ fn refusal(events: [Event]) -> Text {
   "accepted"
 }
 
-fn passport(issued: Str, expires: Date?) -> Event {
-  on = date("2027-01-05")
-  :filed(Filing {
-    date: on,
-    document: "passport",
-    partner: "ana",
-    id: "P",
-    issued: date(issued),
-    expires,
-  })
-}
-
 test "an event that can't be right is refused, by its place in the list" {
   first = birth("2027-01-01", "B1")
-  expect refusal([notice("2027-06-02"), first]) == "history[0]: it's dated after today"
-  expect refusal([notice("2027-06-01"), first]) == "accepted"
+  expect refusal([notice_given("2027-06-02", "notice", "ana"), first])
+    == "history[0]: it's dated after today"
+  expect refusal([notice_given("2027-06-01", "notice", "ana"), first]) == "accepted"
   expect refusal([first, first]) == `history[1]: the id "B1" is already in use`
-  expect refusal([notice("2027-01-01", "birth")])
+  expect refusal([notice_given("2027-01-01", "birth", "ana")])
     == `history[0]: the office has no notice called "birth"`
-  expect refusal([notice("2027-01-01", partner: "cy")])
+  expect refusal([notice_given("2027-01-01", "notice", "cy")])
     == `history[0]: "cy" isn't one of the partners`
-  expect refusal([notice("2027-01-01", partner: none)]) == `history[0]: "notice" needs a partner`
-  expect refusal([notice("2027-01-01", "licence")])
+  expect refusal([notice_given("2027-01-01", "notice")]) == `history[0]: "notice" needs a partner`
+  expect refusal([notice_given("2027-01-01", "licence", "ana")])
     == `history[0]: "licence" is joint, so it has no partner`
   expect refusal([first, certified("2026-12-31", "translation", "B1")])
     == `history[1]: no paper "B1" had been filed by then`
@@ -211,16 +193,17 @@ test "an event that can't be right is refused, by its place in the list" {
 }
 
 test "an application for a document is refused as its filing would be" {
-  expect refusal([applied("2027-06-01"), applied("2027-01-01", "permit", none)]) == "accepted"
-  expect refusal([applied("2027-06-02")]) == "history[0]: it's dated after today"
-  expect refusal([applied("2027-01-01", partner: "cy")])
+  expect refusal([applied("2027-06-01", "birth", "ana"), applied("2027-01-01", "permit")])
+    == "accepted"
+  expect refusal([applied("2027-06-02", "birth", "ana")]) == "history[0]: it's dated after today"
+  expect refusal([applied("2027-01-01", "birth", "cy")])
     == `history[0]: "cy" isn't one of the partners`
-  expect refusal([applied("2027-01-01", partner: none)]) == `history[0]: "birth" needs a partner`
-  expect refusal([applied("2027-01-01", "permit")])
+  expect refusal([applied("2027-01-01", "birth")]) == `history[0]: "birth" needs a partner`
+  expect refusal([applied("2027-01-01", "permit", "ana")])
     == `history[0]: "permit" is joint, so it has no partner`
 
   name = each("brith", "translation", "notice")
-  expect refusal([applied("2027-01-01", name)])
+  expect refusal([applied("2027-01-01", name, "ana")])
     == "history[0]: the office has no document called \"{name}\""
 }
 
@@ -236,51 +219,46 @@ test "an application for a certification needs the right sort of copy to have be
 }
 
 test "a paper's dates have to make sense" {
-  expect refusal([passport("2027-01-05", date("2027-01-05"))]) == "accepted"
-  expect refusal([passport("2027-01-06", date("2030-01-01"))])
+  expect refusal([passport("2027-01-05", "2027-01-05")]) == "accepted"
+  expect refusal([passport("2027-01-06", "2030-01-01")])
     == "history[0]: the paper was issued after it was filed"
-  expect refusal([passport("2027-01-05", date("2027-01-04"))])
+  expect refusal([passport("2027-01-05", "2027-01-04")])
     == "history[0]: the paper expires before it was issued"
   expect refusal([passport("2027-01-05", none)]) == `history[0]: "passport" needs an expiry date`
 }
 
 test "a changed detail voids the papers that show it, and what depends on them" {
-  renamed = changed("2027-02-01", "name", "Ana Roy")
+  renamed = changed("2027-02-01", "name", "Ana Roy", "ana")
   expect status("birth", translated() + [renamed]) == `detail_changed("name")`
   expect status("translation", translated() + [renamed]) == "birth fallen"
-  expect status("birth", translated() + [renamed, changed("2027-02-02", "name", "ana")]) != "stands"
-  expect status("birth", translated() + [changed("2027-02-01", "name", "ana")]) == "stands"
+  expect status("birth", translated() + [renamed, changed("2027-02-02", "name", "given", "ana")])
+    != "stands"
+  expect status("birth", translated() + [changed("2027-02-01", "name", "given", "ana")]) == "stands"
   expect status("birth", translated() + [changed("2027-02-01", "name", "Bo", "ben")]) == "stands"
-  expect status("birth", translated() + [changed("2027-02-01", "venue", "barn")]) == "stands"
+  expect status("birth", translated() + [changed("2027-02-01", "venue", "barn", "ana")]) == "stands"
 }
 
 test "a paper shows the details of the day it was issued" {
-  renamed = changed("2027-02-01", "name", "Ana Roy")
+  renamed = changed("2027-02-01", "name", "Ana Roy", "ana")
   expect status("birth", [renamed, birth("2027-02-01", "B1")]) == "stands"
   expect status("birth", [birth("2027-02-01", "B1"), renamed]) == `detail_changed("name")`
 
-  old_copy = Filing {
-    date: date("2027-03-01"),
-    document: "birth",
-    partner: "ana",
-    id: "B1",
-    issued: date("2027-01-31"),
-  }
-
-  expect status("birth", [renamed, :filed(old_copy)]) == `detail_changed("name")`
+  old_copy = filed("2027-03-01", "birth", "B1", "ana", issued: "2027-01-31")
+  expect status("birth", [renamed, old_copy]) == `detail_changed("name")`
 }
 
 test "what's needed follows the latest details" {
   expect status(each("decree", "stamp", "permit"), []) == "not needed"
-  expect status(each("decree", "stamp"), [changed("2027-02-01", "status", "divorced")]) == "missing"
+  expect status(each("decree", "stamp"), [changed("2027-02-01", "status", "divorced", "ana")])
+    == "missing"
   expect status("permit", [changed("2027-02-01", "venue", "barn", each(some("ben"), none))])
     == "missing"
 }
 
 test "a detail that's missing or misspelled is refused" {
-  expect refusal([changed("2027-02-01", "nmae", "Bo")])
+  expect refusal([changed("2027-02-01", "nmae", "Bo", "ana")])
     == `history[0]: the partner has no detail called "nmae"`
-  expect refusal([changed("2027-02-01", "status", "Divorced")])
+  expect refusal([changed("2027-02-01", "status", "Divorced", "ana")])
     == `history[0]: "Divorced" isn't a possible value of "status"`
 
   office = Office(json.decode_strict<Policy>(policy))
@@ -298,8 +276,8 @@ test "a detail that's missing or misspelled is refused" {
 }
 
 test "a change is only for both while their values agree" {
-  anas = changed("2027-02-01", "venue", "barn")
-  both = changed("2027-02-01", "venue", each("hall", "barn", "park"), none)
+  anas = changed("2027-02-01", "venue", "barn", "ana")
+  both = changed("2027-02-01", "venue", each("hall", "barn", "park"))
   expect refusal([both, anas]) == "accepted"
   expect refusal([anas, both])
     == `history[1]: the partners differ in "venue", so give an event for each partner who changes`
