@@ -1,36 +1,45 @@
-// These tests run the real main on a simulated machine.
+// Runs the real main on a simulated machine.
 import server/scenarios { CommandResult, run_command }
+import ./events {
+  ana_and_ben, applied, applied_to_certify, certified, changed, decided, filed, notice_given,
+  objected,
+}
+import ./examples { example_couple, example_couple_json, example_office, weekday_office }
 import ./history { Event }
 
-const office_json: [u8] = embed "../examples/office.json"
-const weekday_office_json: [u8] = embed "../examples/weekday_office.json"
-const couple_json: [u8] = embed "../examples/couple.json"
+with scenarios
 
-const banns =
+// Runs the command for this office and this couple, whom it reads from standard input.
+pub fn run_for(office: Str, couple: Couple, options: Str) -> CommandResult {
+  run_on_text(office, json.encode(couple), "office - {options}")
+}
+
+// This is for input that no Couple could stand for. The texts are in the files `office` and
+// `couple`, and the couple's is on standard input too.
+fn run_on_text(office: Str, couple: Str, arguments: Str) -> CommandResult {
+  files: [(Str, [u8]); 2] = [("office", office.bytes), ("couple", couple.bytes)]
+  var result: CommandResult? = none
+  scenarios.run(main, autostart: false, files: files, () => {
+    result = run_command(arguments, input: couple)
+  })
+
+  result else panic("the scene runs the command")
+}
+
+pub fn not_clear(output: Str) -> CommandResult {
+  CommandResult { exit_code: 1, stdout: output + "\n" }
+}
+
+fn refused(message: Str) -> CommandResult {
+  CommandResult { exit_code: 2, stderr: "clear-to-marry: {message}\n" }
+}
+
+const banns_office =
   `{"requirements": [{"type": "notice", "name": "banns", "joint": true, "wait": "3 weeks"}]}`
 
-const banns_read = `{"type": "notice_given", "date": "2027-01-03", "notice": "banns"}`
+fn banns_read() -> Event { notice_given("2027-01-03", "banns") }
 
-fn with_tool(scene: fn()) {
-  files: [(Str, [u8]); 4] = [
-    ("office", office_json),
-    ("weekday_office", weekday_office_json),
-    ("couple", couple_json),
-    ("banns", banns.bytes),
-  ]
-  scenarios.run(main, autostart: false, files: files, scene)
-}
-
-// Runs the command for an office that only asks for banns.
-fn run_banns(events: Str, options: Str = "") -> CommandResult {
-  partners = `"partners": [{"id": "ana"}, {"id": "ben"}]`
-  run_command(
-    "banns - --today 2027-01-09 {options}",
-    input: "\{{partners}, \"history\": [{events}]}",
-  )
-}
-
-test "a postponement is reported in full" with scenarios {
+test "a postponement is reported in full" {
   expected = """
     Not clear to marry on 2027-05-15: 4 steps to do.
     Possible dates: 2027-02-02 through 2027-04-14
@@ -60,113 +69,109 @@ test "a postponement is reported in full" with scenarios {
          Wait: 28 days from the day it's given
     """
 
-  with_tool(() => {
-    expect run_command("office couple --today 2027-01-09 --on 2027-05-15")
-      == CommandResult { exit_code: 1, stdout: expected + "\n" }
-  })
+  arguments = "office couple --today 2027-01-09 --on 2027-05-15"
+  expect run_on_text(example_office, example_couple_json, arguments) == not_clear(expected)
 }
 
-test "only a couple who are clear get the exit code 0" with scenarios {
-  with_tool(() => {
-    clear = run_banns(banns_read)
-    expect clear.exit_code == 0
-    expect clear.stdout.starts_with("Clear to marry.\nPossible dates: from 2027-01-24 on\n")
+test "only a couple who are clear get the exit code 0" {
+  clear = run_for(banns_office, ana_and_ben([banns_read()]), "--today 2027-01-09")
+  expect clear.exit_code == 0
+  expect clear.stdout.starts_with("Clear to marry.\nPossible dates: from 2027-01-24 on\n")
 
-    early = run_banns(banns_read, "--on 2027-01-23")
-    expect early.exit_code == 1
-    expect early.stdout.lines()[0]
-      == "Not clear to marry on 2027-01-23: the next date that can be reached is 2027-01-24."
+  early = run_for(banns_office, ana_and_ben([banns_read()]), "--today 2027-01-09 --on 2027-01-23")
+  expect early.exit_code == 1
+  expect early.stdout.lines()[0]
+    == "Not clear to marry on 2027-01-23: the next date that can be reached is 2027-01-24."
 
-    unread = run_banns("")
-    expect unread.exit_code == 1
-    expect unread.stdout.starts_with("Not clear to marry: 1 step to do.\nPossible dates: none\n")
-    expect unread.stdout.ends_with(
-      "  1. Give banns on 2027-01-09\n     Why: not on file\n"
-        + "     Wait: 3 weeks from the day it's given\n"
-    )
-  })
+  unread = run_for(banns_office, ana_and_ben(), "--today 2027-01-09")
+  expect unread.exit_code == 1
+  expect unread.stdout.starts_with("Not clear to marry: 1 step to do.\nPossible dates: none\n")
+  expect unread.stdout.ends_with(
+    "  1. Give banns on 2027-01-09\n     Why: not on file\n"
+      + "     Wait: 3 weeks from the day it's given\n"
+  )
 }
 
-test "an objection is shown, and its grounds can't forge a line" with scenarios {
-  objection =
-    `{"type": "objected", "date": "2027-01-04", "id": "O1", "grounds": "x\nClear to marry."}`
-  with_tool(() => {
-    blocked = run_banns("{banns_read}, {objection}")
-    expect blocked.exit_code == 1
-    expect blocked.stdout.lines()[..5] == [
-      "Not clear to marry: an objection is unresolved.",
-      "Possible dates: none",
-      "",
-      "Objections:",
-      "  O1 of 2027-01-04, not decided: x\u{FFFD}Clear to marry.",
-    ]
-  })
-}
-
-test "every kind of problem is put into words" with scenarios {
-  events = [
-    `{"type": "changed", "date": "2027-01-09", "partner": "ben", "detail": "name", "to": "Ben Reis"}`,
-    `{"type": "filed", "date": "2027-01-09", "partner": "ana", "document": "birth certificate", "id": "B3", "issued": "2027-01-08"}`,
-    `{"type": "certified", "date": "2027-01-09", "certification": "translation", "of": "B3", "issued": "2027-01-07"}`,
-    `{"type": "objected", "date": "2027-01-09", "id": "O2"}`,
-    `{"type": "decided", "date": "2027-01-09", "objection": "O2", "outcome": "upheld"}`,
+test "an objection is shown, and its grounds can't forge a line" {
+  objection = objected("2027-01-04", "O1", grounds: "x\nClear to marry.")
+  blocked = run_for(banns_office, ana_and_ben([banns_read(), objection]), "--today 2027-01-09")
+  expect blocked.exit_code == 1
+  expect blocked.stdout.lines()[..5] == [
+    "Not clear to marry: an objection is unresolved.",
+    "Possible dates: none",
+    "",
+    "Objections:",
+    "  O1 of 2027-01-04, not decided: x\u{FFFD}Clear to marry.",
   ]
-  couple = couple_json.utf8_lossy().replace(`"history": [`, "\"history\": [{events.join(", ")},")
-  with_tool(() => {
-    result = run_command("office - --today 2027-01-09", input: couple)
-    expect result.exit_code == 1
-    expect result.stdout.lines()[..15] == [
-      "Not clear to marry: an objection is unresolved.",
-      "Possible dates: none",
-      "",
-      "Objections:",
-      "  O2 of 2027-01-09, upheld",
-      "",
-      "Steps on 2027-01-09:",
-      "  passport (ana)            stands, valid through 2031-05-09",
-      "  passport (ben)            shows the old name",
-      "  birth certificate (ana)   stands, valid through 2027-07-07",
-      "  birth certificate (ben)   stands, valid through 2027-06-19",
-      "  apostille (ana)           made on an old copy of birth certificate (ana)",
-      "  translation (ana)         done before birth certificate (ana) was ready",
-      "  notice of marriage (ana)  made on an old copy of birth certificate (ana)",
-      "  notice of marriage (ben)  shows the old name",
-    ]
-  })
 }
 
-test "the assessment can be had as JSON" with scenarios {
+test "every kind of problem is put into words" {
+  events = [
+    changed("2027-01-09", "name", "Ben Reis", "ben"),
+    filed("2027-01-09", "birth certificate", "B3", "ana", issued: "2027-01-08"),
+    certified("2027-01-09", "translation", "B3", issued: "2027-01-07"),
+    objected("2027-01-09", "O2"),
+    decided("2027-01-09", "O2", :upheld),
+  ]
+  var couple = example_couple()
+  couple.history = events + couple.history  // They count by their dates, wherever they're listed.
+  result = run_for(example_office, couple, "--today 2027-01-09")
+  expect result.exit_code == 1
+  expect result.stdout.lines()[..15] == [
+    "Not clear to marry: an objection is unresolved.",
+    "Possible dates: none",
+    "",
+    "Objections:",
+    "  O2 of 2027-01-09, upheld",
+    "",
+    "Steps on 2027-01-09:",
+    "  passport (ana)            stands, valid through 2031-05-09",
+    "  passport (ben)            shows the old name",
+    "  birth certificate (ana)   stands, valid through 2027-07-07",
+    "  birth certificate (ben)   stands, valid through 2027-06-19",
+    "  apostille (ana)           made on an old copy of birth certificate (ana)",
+    "  translation (ana)         done before birth certificate (ana) was ready",
+    "  notice of marriage (ana)  made on an old copy of birth certificate (ana)",
+    "  notice of marriage (ben)  shows the old name",
+  ]
+}
+
+test "the assessment can be had as JSON" {
   expected = `{"today":"2027-01-09","verdict":"work_needed","objections":[],`
     + `"steps":[{"step":{"name":"banns"},"problem":"missing"}],"planned":"2027-01-30",`
     + `"to_do":[{"step":{"name":"banns"},"kind":"notice","problem":"missing",`
     + `"from":"2027-01-09","by":"2027-01-09","after":[],"wait":"3 weeks"}]}`
-  with_tool(() => {
-    expect run_banns("", "--json")
-      == CommandResult { exit_code: 1, stdout: json.pretty(expected) + "\n" }
-  })
+  expect run_for(banns_office, ana_and_ben(), "--today 2027-01-09 --json")
+    == not_clear(json.pretty(expected))
 }
 
-fn refused(message: Str) -> CommandResult {
-  CommandResult { exit_code: 2, stderr: "clear-to-marry: {message}\n" }
+test "a command line that can't be carried out gets a message and no verdict" {
+  (arguments, message) = each(
+    ("office couple", "--today is needed (see --help)"),
+    ("x couple --today 2027-01-09", `"x": no such file or folder`),
+    ("office x --today 2027-01-09", `"x": no such file or folder`),
+    ("office couple --today 2027-01-07", "couple: history[9]: it's dated after today"),
+    ("couple couple --today 2027-01-09", "couple: line 2: the name at column 3 isn't allowed here"),
+  )
+  expect run_on_text(example_office, example_couple_json, arguments) == refused(message)
 }
 
-test "bad input gets a message and no verdict" with scenarios {
-  with_tool(() => {
-    expect run_command("office couple") == refused("--today is needed (see --help)")
-    expect run_command("x couple --today 2027-01-09") == refused(`"x": no such file or folder`)
-    expect run_command("office x --today 2027-01-09") == refused(`"x": no such file or folder`)
-    expect run_command(
-      "office - --today 2027-01-09",
-      input: `{"partners": [{"id": "ana"}, {"id": "ben"}], "history": []}`,
-    ) == refused(`-: partners[0]: the partner has no detail called "name"`)
-    expect run_command("office couple --today 2027-01-07")
-      == refused("couple: history[9]: it's dated after today")
-    expect run_command("couple couple --today 2027-01-09")
-      == refused("couple: line 2: the name at column 3 isn't allowed here")
-    expect run_banns("", "--on 2027-01-08") == refused("--on: 2027-01-08 is in the past")
-    expect run_banns(banns_read.replace("01-03", "02-30"))
-      == refused(`-: "history[0].date": must be a date, such as 2026-01-02`)
-  })
+test "a couple without the office's details, a past date and an impossible one are refused" {
+  expect run_for(example_office, ana_and_ben(), "--today 2027-01-09")
+    == refused(`-: partners[0]: the partner has no detail called "name"`)
+  expect run_for(banns_office, ana_and_ben(), "--today 2027-01-09 --on 2027-01-08")
+    == refused("--on: 2027-01-08 is in the past")
+
+  misdated = json.encode(ana_and_ben([banns_read()])).replace("01-03", "02-30")
+  expect run_on_text(banns_office, misdated, "office - --today 2027-01-09")
+    == refused(`-: "history[0].date": must be a date, such as 2026-01-02`)
+}
+
+test "a detail that the office doesn't ask for changes nothing" {
+  var couple = ana_and_ben([banns_read()])
+  plain = run_for(banns_office, couple, "--today 2027-01-09")
+  couple.partners[1].details["status"] = "divorced"
+  expect run_for(banns_office, couple, "--today 2027-01-09") == plain
 }
 
 // Changes one byte of the example, or cuts it there.
@@ -177,8 +182,8 @@ test "damaged input is refused or assessed, and never panics" (
   new_byte: u8?,
 ) {
   var inputs = [
-    copy (if has_calendar { weekday_office_json } else { office_json }),
-    copy couple_json,
+    copy (if has_calendar { weekday_office } else { example_office }).bytes,
+    copy example_couple_json.bytes,
   ]
   edit input = inputs[if in_office { 0 } else { 1 }]
   index = Int(position) % input.size
@@ -190,16 +195,12 @@ test "damaged input is refused or assessed, and never panics" (
   expect report(assessment).contains("lear to marry")
 }
 
-test "a wait that no date leaves time for is reported, and not planned" with scenarios {
+test "a wait that no date leaves time for is reported, and not planned" {
   office = `{"requirements": [{"type": "notice", "name": "banns", "valid_for": "1 month", "wait": "1 month"}]}`
-  couple = `{"partners": [{"id": "ana"}, {"id": "ben"}], "history": []}`
-  with_tool(() => {
-    scenarios.write_file("tight", office)
-    result = run_command("tight - --today 9990-01-01", input: couple)
-    expect result.exit_code == 1 and not result.stdout.contains("To do")
-    expect result.stdout.lines()[0]
-      == "Not clear to marry: with newly issued papers, no date leaves time for the waiting."
-  })
+  result = run_for(office, ana_and_ben(), "--today 9990-01-01")
+  expect result.exit_code == 1 and not result.stdout.contains("To do")
+  expect result.stdout.lines()[0]
+    == "Not clear to marry: with newly issued papers, no date leaves time for the waiting."
 }
 
 const decree_office = `{"details": {"status": ["single", "divorced"]}, "requirements": [`
@@ -208,38 +209,31 @@ const decree_office = `{"details": {"status": ["single", "divorced"]}, "requirem
   + `{"type": "notice", "name": "notice", "wait": "28 days", "valid_for": "1 year", `
   + `"relies_on": ["passport", "decree"]}]}`
 
-const anas_passport = `{"type": "filed", "date": "2027-01-04", "partner": "ana", "document": "passport", "id": "P1", "issued": "2021-05-10"}`
-
-const bens_passport = `{"type": "filed", "date": "2027-01-04", "partner": "ben", "document": "passport", "id": "P2", "issued": "2019-08-01"}`
-
-fn bens_decree(filed: Str, issued: Str) -> Text {
-  `{"type": "filed", "partner": "ben", "document": "decree", "id": "D1", `
-    + "\"date\": \"{filed}\", \"issued\": \"{issued}\"}"
+fn with_ben_divorced(history: [Event]) -> Couple {
+  var couple = ana_and_ben(history)
+  couple.partners[0].details["status"] = "single"
+  couple.partners[1].details["status"] = "divorced"
+  couple
 }
 
-fn notice_given(partner: Str, on: Str) -> Text {
-  `{"type": "notice_given", "notice": "notice", `
-    + "\"partner\": \"{partner}\", \"date\": \"{on}\"}"
+fn anas_passport() -> Event {
+  filed("2027-01-04", "passport", "P1", "ana", issued: "2021-05-10")
 }
 
-// Runs the command for Ana, who is single, and Ben, who is divorced.
-fn run_at(office: Str, events: [Text], options: Str) -> CommandResult {
-  partners = `"partners": [{"id": "ana", "details": {"status": "single"}}, `
-    + `{"id": "ben", "details": {"status": "divorced"}}]`
-  scenarios.write_file("policy", office)
-  run_command("policy - {options}", input: "\{{partners}, \"history\": [{events.join(", ")}]}")
+fn bens_passport() -> Event {
+  filed("2027-01-04", "passport", "P2", "ben", issued: "2019-08-01")
 }
 
-fn not_clear(output: Str) -> CommandResult { CommandResult { exit_code: 1, stdout: output + "\n" } }
+fn bens_decree(on: Str, issued: Str) -> Event { filed(on, "decree", "D1", "ben", issued) }
 
-test "a notice that's given again replaces the first, and its wait starts over" with scenarios {
-  events: List<Text> = [
-    anas_passport,
-    bens_passport,
+test "a notice that's given again replaces the first, and its wait starts over" {
+  events = [
+    anas_passport(),
+    bens_passport(),
     bens_decree("2027-01-04", issued: "2019-06-03"),
-    notice_given("ana", "2027-01-05"),
-    notice_given("ben", "2027-01-05"),
-    notice_given("ana", "2027-03-01"),
+    notice_given("2027-01-05", "notice", "ana"),
+    notice_given("2027-01-05", "notice", "ben"),
+    notice_given("2027-03-01", "notice", "ana"),
   ]
   expected = """
     Not clear to marry on 2027-03-06: the next date that can be reached is 2027-03-29.
@@ -253,14 +247,12 @@ test "a notice that's given again replaces the first, and its wait starts over" 
       notice (ben)    stands, valid through 2028-01-04
     """
 
-  with_tool(() => {
-    expect run_at(decree_office, events, "--today 2027-03-01 --on 2027-03-06")
-      == not_clear(expected)
-  })
+  expect run_for(decree_office, with_ben_divorced(events), "--today 2027-03-01 --on 2027-03-06")
+    == not_clear(expected)
 }
 
-test "a date that's put off for a paper's wait is said to suppose a new paper" with scenarios {
-  events: List<Text> = [anas_passport, bens_passport]
+test "a date that's put off for a paper's wait is said to suppose a new paper" {
+  events = [anas_passport(), bens_passport()]
   expected = """
     Not clear to marry on 2027-03-06: with newly issued papers, the next date that can be reached is 2027-12-03.
     Possible dates: none
@@ -285,18 +277,12 @@ test "a date that's put off for a paper's wait is said to suppose a new paper" w
          Wait: 28 days from the day it's given
     """
 
-  with_tool(() => {
-    expect run_at(decree_office, events, "--today 2027-01-09 --on 2027-03-06")
-      == not_clear(expected)
-  })
+  expect run_for(decree_office, with_ben_divorced(events), "--today 2027-01-09 --on 2027-03-06")
+    == not_clear(expected)
 }
 
-test "filing an old paper that has done its waiting keeps the date" with scenarios {
-  events: List<Text> = [
-    anas_passport,
-    bens_passport,
-    bens_decree("2027-01-09", issued: "2019-06-03"),
-  ]
+test "filing an old paper that has done its waiting keeps the date" {
+  events = [anas_passport(), bens_passport(), bens_decree("2027-01-09", issued: "2019-06-03")]
   expected = """
     Not clear to marry on 2027-03-06: 2 steps to do.
     Possible dates: none
@@ -317,15 +303,12 @@ test "filing an old paper that has done its waiting keeps the date" with scenari
          Wait: 28 days from the day it's given
     """
 
-  with_tool(() => {
-    expect run_at(decree_office, events, "--today 2027-01-09 --on 2027-03-06")
-      == not_clear(expected)
-  })
+  expect run_for(decree_office, with_ben_divorced(events), "--today 2027-01-09 --on 2027-03-06")
+    == not_clear(expected)
 }
 
-test "nothing is supposed of a notice's wait, or of the wait of a paper that's on file"
-    with scenarios {
-  events: List<Text> = [anas_passport, bens_decree("2027-01-04", issued: "2026-05-01")]
+test "nothing is supposed of a notice's wait, or of the wait of a paper that's on file" {
+  events = [anas_passport(), bens_decree("2027-01-04", issued: "2026-05-01")]
   expected = """
     Not clear to marry on 2027-03-06: the next date that can be reached is 2027-03-25.
     Possible dates: none
@@ -349,10 +332,8 @@ test "nothing is supposed of a notice's wait, or of the wait of a paper that's o
          Wait: 28 days from the day it's given
     """
 
-  with_tool(() => {
-    expect run_at(decree_office, events, "--today 2027-01-09 --on 2027-03-06")
-      == not_clear(expected)
-  })
+  expect run_for(decree_office, with_ben_divorced(events), "--today 2027-01-09 --on 2027-03-06")
+    == not_clear(expected)
 }
 
 const seal_office = `{"details": {}, "requirements": [`
@@ -361,8 +342,7 @@ const seal_office = `{"details": {}, "requirements": [`
   + `{"type": "notice", "name": "banns", "joint": true, "wait": "1 month", "relies_on": ["seal"]}, `
   + `{"type": "notice", "name": "declaration", "joint": true, "relies_on": ["banns"]}]}`
 
-test "each wait is shown in the office's unit, and only a notice waits for what it's after"
-    with scenarios {
+test "each wait is shown in the office's unit, and only a notice waits for what it's after" {
   expected = """
     Not clear to marry on 2027-04-10: 4 steps to do.
     Possible dates: none
@@ -390,15 +370,12 @@ test "each wait is shown in the office's unit, and only a notice waits for what 
          After: banns plus 1 month
     """
 
-  with_tool(() => {
-    expect run_at(seal_office, [], "--today 2027-01-09 --on 2027-04-10") == not_clear(expected)
-  })
+  expect run_for(seal_office, ana_and_ben(), "--today 2027-01-09 --on 2027-04-10")
+    == not_clear(expected)
 }
 
-test "a certification's wait supposes a new paper too" with scenarios {
-  events: List<Text> = [
-    `{"type": "filed", "date": "2027-01-04", "document": "affidavit", "id": "A1", "issued": "2026-11-02"}`,
-  ]
+test "a certification's wait supposes a new paper too" {
+  events = [filed("2027-01-04", "affidavit", "A1", issued: "2026-11-02")]
   expected = """
     Not clear to marry on 2027-02-01: with newly issued papers, the next date that can be reached is 2027-02-10.
     Possible dates: none
@@ -422,25 +399,21 @@ test "a certification's wait supposes a new paper too" with scenarios {
          After: banns plus 1 month
     """
 
-  with_tool(() => {
-    expect run_at(seal_office, events, "--today 2027-01-09 --on 2027-02-01") == not_clear(expected)
-  })
+  expect run_for(seal_office, ana_and_ben(events), "--today 2027-01-09 --on 2027-02-01")
+    == not_clear(expected)
 }
 
-test "the list under an objection shows the same waits, and the headline is the objection's"
-    with scenarios {
-  objection = `{"type": "objected", "date": "2027-01-04", "id": "O1"}`
+test "the list under an objection shows the same waits, and the headline is the objection's" {
+  objection = objected("2027-01-04", "O1")
   options = "--today 2027-01-09 --on 2027-02-01"
-  with_tool(() => {
-    blocked = run_at(seal_office, [objection], options).stdout
-    expect blocked.lines()[0] == "Not clear to marry on 2027-02-01: an objection is unresolved."
-    expect blocked.contains("After: affidavit plus 2 weeks, seal plus 1 day\n")
-    expect blocked.cut_text("To do").1
-      == run_at(seal_office, [], options).stdout.cut_text("To do").1
-  })
+  blocked = run_for(seal_office, ana_and_ben([objection]), options).stdout
+  expect blocked.lines()[0] == "Not clear to marry on 2027-02-01: an objection is unresolved."
+  expect blocked.contains("After: affidavit plus 2 weeks, seal plus 1 day\n")
+  expect blocked.cut_text("To do").1
+    == run_for(seal_office, ana_and_ben(), options).stdout.cut_text("To do").1
 }
 
-test "in JSON, a task has its wait last, and only if it has one" with scenarios {
+test "in JSON, a task has its wait last, and only if it has one" {
   expected =
     `{"today":"2027-01-09","wanted":"2027-03-06","verdict":"too_soon","objections":[],"steps":[`
       + `{"step":{"name":"passport","partner":"ana"}},`
@@ -458,16 +431,16 @@ test "in JSON, a task has its wait last, and only if it has one" with scenarios 
       + `{"step":{"name":"notice","partner":"ben"},"kind":"notice","problem":"missing",`
       + `"from":"2027-11-05","by":"2027-11-05",`
       + `"after":[{"name":"passport","partner":"ben"},{"name":"decree","partner":"ben"}],"wait":"28 days"}]}`
-  with_tool(() => {
-    expect run_at(decree_office, [anas_passport], "--today 2027-01-09 --on 2027-03-06 --json")
-      == not_clear(json.pretty(expected))
-  })
+  expect run_for(
+    decree_office,
+    with_ben_divorced([anas_passport()]),
+    "--today 2027-01-09 --on 2027-03-06 --json",
+  ) == not_clear(json.pretty(expected))
 }
 
-fn banns_with(fields: Str) -> Text { "{banns.trim_suffix("}")}, {fields}}" }
+fn banns_with(fields: Str) -> Text { "{banns_office.trim_suffix("}")}, {fields}}" }
 
-test "the possible dates give the weekdays unless they're all seven, and then any closed dates"
-    with scenarios {
+test "the possible dates give the weekdays unless they're all seven, and then any closed dates" {
   closed = `"closed": ["2027-12-25", "2027-01-24", "2027-03-26"]`
   (fields, dates) = each(
     (`"ceremonies": ["Sun", "Sat", "Fri", "Thu", "Wed", "Tue", "Mon"]`, "2027-01-24 on"),
@@ -475,27 +448,22 @@ test "the possible dates give the weekdays unless they're all seven, and then an
     (closed, "2027-01-25 on, except 2027-03-26, 2027-12-25"),
     (`"ceremonies": ["Sat"], ` + closed, "2027-01-30 on (Sat), except 2027-12-25"),
   )
-  with_tool(() => {
-    result = run_at(banns_with(fields), [banns_read], "--today 2027-01-09")
-    expect result.exit_code == 0
-    expect result.stdout.lines()[..2] == ["Clear to marry.", "Possible dates: from {dates}"]
-  })
+  result = run_for(banns_with(fields), ana_and_ben([banns_read()]), "--today 2027-01-09")
+  expect result.exit_code == 0
+  expect result.stdout.lines()[..2] == ["Clear to marry.", "Possible dates: from {dates}"]
 }
 
-test "a date without ceremonies is said to be one, even if no other can be reached" with scenarios {
+test "a date without ceremonies is said to be one, even if no other can be reached" {
   on = each("2027-01-10", "2027-03-27", "9999-12-31")
   office = banns_with(`"ceremonies": ["Sat"], "closed": ["2027-03-27"]`)
-  with_tool(() => {
-    result = run_at(office, [banns_read], "--today 2027-01-09 --on {on}")
-    expect result.exit_code == 1
-    expect result.stdout.lines()[0]
-      == "Not clear to marry on {on}: no ceremonies are held that day."
-  })
+  result = run_for(office, ana_and_ben([banns_read()]), "--today 2027-01-09 --on {on}")
+  expect result.exit_code == 1
+  expect result.stdout.lines()[0] == "Not clear to marry on {on}: no ceremonies are held that day."
 }
 
 const saturday_weddings = `"open": ["Mon", "Tue", "Wed", "Thu", "Fri"], "ceremonies": ["Sat"]`
 
-test "an office isn't refused for its days, even if they leave no date" with scenarios {
+test "an office isn't refused for its days, even if they leave no date" {
   office = "\{{saturday_weddings}, "
     + `"requirements": [`
     + `{"type": "document", "name": "certificate", "joint": true, "valid_for": "29 days"}, `
@@ -510,12 +478,10 @@ test "an office isn't refused for its days, even if they leave no date" with sce
       notice       not on file
     """
 
-  with_tool(() => {
-    expect run_at(office, [], "--today 2027-01-09") == not_clear(expected)
-  })
+  expect run_for(office, ana_and_ben(), "--today 2027-01-09") == not_clear(expected)
 }
 
-test "deadlines move back through the whole chain, and onto open days" with scenarios {
+test "deadlines move back through the whole chain, and onto open days" {
   expected = """
     Not clear to marry on 2027-05-15: 4 steps to do.
     Possible dates: 2027-02-05 through 2027-04-10 (Fri, Sat), except 2027-03-26
@@ -548,14 +514,11 @@ test "deadlines move back through the whole chain, and onto open days" with scen
          Wait: 28 days from the day it's given
     """
 
-  with_tool(() => {
-    expect run_command("weekday_office couple --today 2027-01-09 --on 2027-05-15")
-      == not_clear(expected)
-  })
+  expect run_for(weekday_office, example_couple(), "--today 2027-01-09 --on 2027-05-15")
+    == not_clear(expected)
 }
 
-test "a date that's put off for the time that papers take is said to suppose new papers"
-    with scenarios {
+test "a date that's put off for the time that papers take is said to suppose new papers" {
   expected = """
     Not clear to marry on 2027-05-15: with newly issued papers, the next date that can be reached is 2027-05-21.
     Possible dates: 2027-03-19 through 2027-04-10 (Fri, Sat), except 2027-03-26
@@ -588,22 +551,18 @@ test "a date that's put off for the time that papers take is said to suppose new
          Wait: 28 days from the day it's given
     """
 
-  with_tool(() => {
-    expect run_command("weekday_office couple --today 2027-03-15 --on 2027-05-15")
-      == not_clear(expected)
-  })
+  expect run_for(weekday_office, example_couple(), "--today 2027-03-15 --on 2027-05-15")
+    == not_clear(expected)
 }
 
-test "nothing is supposed of a paper that only waits for the office to open" with scenarios {
+test "nothing is supposed of a paper that only waits for the office to open" {
   office =
     `{"open": ["Thu"], "requirements": [{"type": "document", "name": "deed", "joint": true}]}`
-  with_tool(() => {
-    expect run_at(office, [], "--today 2027-01-20 --on 2027-01-20").stdout.lines()[0]
-      == "Not clear to marry on 2027-01-20: the next date that can be reached is 2027-01-21."
-  })
+  expect run_for(office, ana_and_ben(), "--today 2027-01-20 --on 2027-01-20").stdout.lines()[0]
+    == "Not clear to marry on 2027-01-20: the next date that can be reached is 2027-01-21."
 }
 
-test "a closed date has no ceremony, even among the possible dates" with scenarios {
+test "a closed date has no ceremony, even among the possible dates" {
   expected = """
     Not clear to marry on 2027-03-26: no ceremonies are held that day.
     Possible dates: 2027-02-05 through 2027-04-10 (Fri, Sat), except 2027-03-26
@@ -619,24 +578,18 @@ test "a closed date has no ceremony, even among the possible dates" with scenari
       notice of marriage (ben)  waiting until 2027-02-02, valid through 2028-01-04
     """
 
-  with_tool(() => {
-    expect run_command("weekday_office couple --today 2027-01-09 --on 2027-03-26")
-      == not_clear(expected)
-  })
+  expect run_for(weekday_office, example_couple(), "--today 2027-01-09 --on 2027-03-26")
+    == not_clear(expected)
 }
 
-test "in JSON, the dates have their weekdays and exceptions, and a task when to apply"
-    with scenarios {
+test "in JSON, the dates have their weekdays and exceptions, and a task when to apply" {
   office = `{"open": ["Mon", "Tue", "Wed", "Thu", "Fri"], "ceremonies": ["Sat", "Mon", "Sat"], `
     + `"closed": ["2027-03-26", "2027-03-29", "2027-02-15", "2027-02-15"], "requirements": [`
     + `{"type": "document", "name": "affidavit", "joint": true, "valid_for": "3 months", `
     + `"takes": "1 month", "wait": "3 days"}, `
     + `{"type": "notice", "name": "banns", "joint": true, "wait": "2 weeks", `
     + `"relies_on": ["affidavit"]}]}`
-  events: List<Text> = [
-    `{"type": "filed", "date": "2027-01-02", "document": "affidavit", "id": "A1", "issued": "2027-01-02"}`,
-    `{"type": "notice_given", "date": "2027-01-09", "notice": "banns"}`,
-  ]
+  events = [filed("2027-01-02", "affidavit", "A1"), notice_given("2027-01-09", "banns")]
   expected = `{"today":"2027-01-09","wanted":"2027-04-11","verdict":"no_ceremony",`
     + `"dates":{"first":"2027-01-23","last":"2027-03-27",`
     + `"weekdays":["Mon","Sat"],"except":["2027-02-15"]},"objections":[],`
@@ -647,14 +600,11 @@ test "in JSON, the dates have their weekdays and exceptions, and a task when to 
     + `"takes":"1 month","apply_by":"2027-02-22","wait":"3 days"},`
     + `{"step":{"name":"banns"},"kind":"notice","problem":{"depends_on":{"name":"affidavit"}},`
     + `"from":"2027-02-12","by":"2027-03-25","after":[{"name":"affidavit"}],"wait":"2 weeks"}]}`
-  with_tool(() => {
-    expect run_at(office, events, "--today 2027-01-09 --on 2027-04-11 --json")
-      == not_clear(json.pretty(expected))
-  })
+  expect run_for(office, ana_and_ben(events), "--today 2027-01-09 --on 2027-04-11 --json")
+    == not_clear(json.pretty(expected))
 }
 
-test "in JSON, the dates have no weekdays if they're all seven, and no empty exceptions"
-    with scenarios {
+test "in JSON, the dates have no weekdays if they're all seven, and no empty exceptions" {
   (fields, dates) = each(
     (`"open": ["Mon"], "closed": ["2027-01-23"]`, `{"first":"2027-01-24"}`),
     (`"closed": ["2027-01-25"]`, `{"first":"2027-01-24","except":["2027-01-25"]}`),
@@ -663,10 +613,8 @@ test "in JSON, the dates have no weekdays if they're all seven, and no empty exc
       `{"first":"2027-01-24","weekdays":["Sun"]}`,
     ),
   )
-  with_tool(() => {
-    result = run_at(banns_with(fields), [banns_read], "--today 2027-01-09 --json")
-    expect json.parse(result.stdout).at("dates").json() == dates
-  })
+  result = run_for(banns_with(fields), ana_and_ben([banns_read()]), "--today 2027-01-09 --json")
+  expect json.parse(result.stdout).at("dates").json() == dates
 }
 
 const slow_seal_office = "\{{saturday_weddings}, "
@@ -676,13 +624,11 @@ const slow_seal_office = "\{{saturday_weddings}, "
   + `"takes": "1 week", "wait": "1 day"}, `
   + `{"type": "notice", "name": "notice", "joint": true, "wait": "28 days"}]}`
 
-const joint_notice = `{"type": "notice_given", "date": "2027-01-04", "notice": "notice"}`
-
-test "a paper that runs out before the first ceremony day is redone" with scenarios {
-  events: List<Text> = [
-    `{"type": "filed", "date": "2027-01-04", "document": "certificate", "id": "C1", "issued": "2026-11-05"}`,
-    `{"type": "certified", "date": "2027-01-04", "certification": "seal", "of": "C1", "issued": "2026-12-01"}`,
-    joint_notice,
+test "a paper that runs out before the first ceremony day is redone" {
+  events = [
+    filed("2027-01-04", "certificate", "C1", issued: "2026-11-05"),
+    certified("2027-01-04", "seal", "C1", issued: "2026-12-01"),
+    notice_given("2027-01-04", "notice"),
   ]
   expected = """
     Not clear to marry: 2 steps to do.
@@ -703,17 +649,14 @@ test "a paper that runs out before the first ceremony day is redone" with scenar
          Wait: 1 day from its issue. One issued earlier may have done its waiting, so file that first.
     """
 
-  with_tool(() => {
-    expect run_at(slow_seal_office, events, "--today 2027-01-09") == not_clear(expected)
-  })
+  expect run_for(slow_seal_office, ana_and_ben(events), "--today 2027-01-09") == not_clear(expected)
 }
 
-test "an objection outranks a date without ceremonies, and the list is for the next"
-    with scenarios {
-  events: List<Text> = [
-    `{"type": "filed", "date": "2027-01-04", "document": "certificate", "id": "C1", "issued": "2027-01-02"}`,
-    joint_notice,
-    `{"type": "objected", "date": "2027-01-06", "id": "O1"}`,
+test "an objection outranks a date without ceremonies, and the list is for the next" {
+  events = [
+    filed("2027-01-04", "certificate", "C1", issued: "2027-01-02"),
+    notice_given("2027-01-04", "notice"),
+    objected("2027-01-06", "O1"),
   ]
   expected = """
     Not clear to marry on 2027-02-07: an objection is unresolved.
@@ -734,19 +677,15 @@ test "an objection outranks a date without ceremonies, and the list is for the n
          Wait: 1 day from its issue. One issued earlier may have done its waiting, so file that first.
     """
 
-  with_tool(() => {
-    expect run_at(slow_seal_office, events, "--today 2027-01-09 --on 2027-02-07")
-      == not_clear(expected)
-  })
+  expect run_for(slow_seal_office, ana_and_ben(events), "--today 2027-01-09 --on 2027-02-07")
+    == not_clear(expected)
 }
 
-test "a notice that's said to take time is refused" with scenarios {
+test "a notice that's said to take time is refused" {
   office = `{"requirements": [`
     + `{"type": "notice", "name": "banns", "joint": true, "wait": "28 days", "takes": "1 week"}]}`
-  with_tool(() => {
-    expect run_at(office, [], "--today 2027-01-09")
-      == refused("policy: \"requirements[0]\": only a document or a certification has `takes`")
-  })
+  expect run_for(office, ana_and_ben(), "--today 2027-01-09")
+    == refused("office: \"requirements[0]\": only a document or a certification has `takes`")
 }
 
 const slow_certificate_office = "\{{saturday_weddings}, "
@@ -756,11 +695,7 @@ const slow_certificate_office = "\{{saturday_weddings}, "
   + `{"type": "certification", "name": "seal", "of": "certificate"}, `
   + `{"type": "notice", "name": "notice", "joint": true, "wait": "28 days", "relies_on": ["seal"]}]}`
 
-fn applied(on: Str, fields: Str = `"document": "certificate"`) -> Text {
-  "\{\"type\": \"applied\", \"date\": \"{on}\", {fields}}"
-}
-
-test "an application is refused unless its fields name one paper" with scenarios {
+test "an application is refused unless its fields name one paper" {
   one_paper = "an application needs `document` or `certification`, and not both"
   needs_of = "a certification, and nothing else, needs `of`"
   (fields, message) = each(
@@ -771,30 +706,19 @@ test "an application is refused unless its fields name one paper" with scenarios
     (`"document": "certificate", "of": "C1"`, needs_of),
     (`"certification": "seal", "of": "C1", "partner": "ana"`, "only a document has `partner`"),
   )
-  with_tool(() => {
-    expect run_at(slow_certificate_office, [applied("2027-01-05", fields)], "--today 2027-01-09")
-      == refused("-: \"history[0]\": {message}")
-  })
+  couple = `{"partners": [{"id": "ana"}, {"id": "ben"}], "history": [`
+    + "\{\"type\": \"applied\", \"date\": \"2027-01-05\", {fields}}]}"
+  expect run_on_text(slow_certificate_office, couple, "office - --today 2027-01-09")
+    == refused("-: \"history[0]\": {message}")
 }
 
-test "an application to certify a copy that was never filed is refused" with scenarios {
-  events = [applied("2027-01-05", `"certification": "seal", "of": "C9"`)]
-  with_tool(() => {
-    expect run_at(slow_certificate_office, events, "--today 2027-01-09")
-      == refused(`-: history[0]: no paper "C9" had been filed by then`)
-  })
+test "an application to certify a copy that was never filed is refused" {
+  events = [applied_to_certify("2027-01-05", "seal", "C9")]
+  expect run_for(slow_certificate_office, ana_and_ben(events), "--today 2027-01-09")
+    == refused(`-: history[0]: no paper "C9" had been filed by then`)
 }
 
-// Runs the command for the example couple at the weekday office, after some more events.
-fn run_example(events: [Text], options: Str) -> CommandResult {
-  var couple = json.decode_strict<Couple>(couple_json)
-  for event in events { couple.history.push(json.decode_strict<Event>(event)) }
-  run_command("weekday_office - {options}", input: json.encode(couple))
-}
-
-const anas_certificate = `"document": "birth certificate", "partner": "ana"`
-
-test "a paper's time is counted from the day it was applied for" with scenarios {
+test "a paper's time is counted from the day it was applied for" {
   expected = """
     Not clear to marry on 2027-05-15: 4 steps to do.
     Possible dates: 2027-03-12 through 2027-04-10 (Fri, Sat), except 2027-03-26
@@ -827,18 +751,16 @@ test "a paper's time is counted from the day it was applied for" with scenarios 
          Wait: 28 days from the day it's given
     """
 
-  with_tool(() => {
-    events = [applied("2027-03-11", anas_certificate)]
-    expect run_example(events, "--today 2027-03-12 --on 2027-05-15") == not_clear(expected)
-  })
+  events = [applied("2027-03-11", "birth certificate", "ana")]
+  expect run_for(weekday_office, example_couple(events), "--today 2027-03-12 --on 2027-05-15")
+    == not_clear(expected)
 }
 
-test "so is a certification's, while another has yet to be applied for" with scenarios {
-  events: List<Text> = [
-    applied("2027-03-11", anas_certificate),
-    `{"type": "filed", "date": "2027-03-25", "document": "birth certificate", "partner": "ana", `
-      + `"id": "B3", "issued": "2027-03-25", "language": "pt"}`,
-    applied("2027-03-26", `"certification": "apostille", "of": "B3"`),
+test "so is a certification's, while another has yet to be applied for" {
+  events = [
+    applied("2027-03-11", "birth certificate", "ana"),
+    filed("2027-03-25", "birth certificate", "B3", "ana", language: "pt"),
+    applied_to_certify("2027-03-26", "apostille", "B3"),
   ]
   expected = """
     Not clear to marry on 2027-05-15: 3 steps to do.
@@ -867,28 +789,24 @@ test "so is a certification's, while another has yet to be applied for" with sce
          Wait: 28 days from the day it's given
     """
 
-  with_tool(() => {
-    expect run_example(events, "--today 2027-04-06 --on 2027-05-15") == not_clear(expected)
-  })
+  expect run_for(weekday_office, example_couple(events), "--today 2027-04-06 --on 2027-05-15")
+    == not_clear(expected)
 }
 
-test "a certification that's on order is applied for again if its paper has to be redone"
-    with scenarios {
+test "a certification that's on order is applied for again if its paper has to be redone" {
   options = "--today 2027-03-12 --on 2027-05-15"
-  events: List<Text> = if each(false, true) {
-    [applied("2027-03-11", anas_certificate)]
+  events: List<Event> = if each(false, true) {
+    [applied("2027-03-11", "birth certificate", "ana")]
   } else {
     []
   }
 
-  apostille = applied("2027-03-01", `"certification": "apostille", "of": "B1"`)
-  with_tool(() => {
-    expect run_example(events + [apostille], options) == run_example(events, options)
-  })
+  apostille = applied_to_certify("2027-03-01", "apostille", "B1")
+  expect run_for(weekday_office, example_couple(events + [apostille]), options)
+    == run_for(weekday_office, example_couple(events), options)
 }
 
-test "an overdue paper is supposed to come today, and is filed on the next open day"
-    with scenarios {
+test "an overdue paper is supposed to come today, and is filed on the next open day" {
   expected = """
     Not clear to marry: 3 steps to do.
     Possible dates: none
@@ -911,50 +829,46 @@ test "an overdue paper is supposed to come today, and is filed on the next open 
          Wait: 28 days from the day it's given
     """
 
-  with_tool(() => {
-    expect run_at(slow_certificate_office, [applied("2027-01-04")], "--today 2027-01-23")
-      == not_clear(expected)
-  })
+  expect run_for(
+    slow_certificate_office,
+    ana_and_ben([applied("2027-01-04", "certificate")]),
+    "--today 2027-01-23",
+  ) == not_clear(expected)
 }
 
-test "a paper that's due too soon to last has to be applied for again" with scenarios {
-  with_tool(() => {
-    result =
-      run_at(slow_certificate_office, [applied("2027-01-04")], "--today 2027-01-09 --on 2027-05-15")
-    expect result.stdout.lines()[9..12] == [
-      "  1. Get and file certificate between 2027-02-16 and 2027-04-16",
-      "     Why: not on file",
-      "     Apply again: between 2027-02-06 and 2027-04-06, as it takes 10 days",
-    ]
-  })
+test "a paper that's due too soon to last has to be applied for again" {
+  result = run_for(
+    slow_certificate_office,
+    ana_and_ben([applied("2027-01-04", "certificate")]),
+    "--today 2027-01-09 --on 2027-05-15",
+  )
+  expect result.stdout.lines()[9..12] == [
+    "  1. Get and file certificate between 2027-02-16 and 2027-04-16",
+    "     Why: not on file",
+    "     Apply again: between 2027-02-06 and 2027-04-06, as it takes 10 days",
+  ]
 }
 
-test "in JSON, a task has its latest application and when that's due" with scenarios {
+test "in JSON, a task has its latest application and when that's due" {
   office = "\{{saturday_weddings}, "
     + `"requirements": [{"type": "document", "name": "certificate", "joint": true, `
     + `"valid_for": "3 months", "takes": "1 month", "wait": "3 days"}]}`
-  events = [applied("2027-01-31"), applied("2027-01-04")]
+  events = [applied("2027-01-31", "certificate"), applied("2027-01-04", "certificate")]
   expected = `{"today":"2027-02-10","wanted":"2027-02-20","verdict":"too_soon","objections":[],`
     + `"steps":[{"step":{"name":"certificate"},"problem":"missing"}],"planned":"2027-03-06",`
     + `"to_do":[{"step":{"name":"certificate"},"kind":"document","problem":"missing",`
     + `"from":"2027-03-01","by":"2027-03-03","after":[],`
     + `"takes":"1 month","applied":"2027-01-31","due":"2027-02-28","wait":"3 days"}]}`
   options = "--today 2027-02-10 --on 2027-02-20"
-  with_tool(() => {
-    expect run_at(office, events, "{options} --json") == not_clear(json.pretty(expected))
-    expect run_at(office, events, options).stdout.lines()[0]
-      == "Not clear to marry on 2027-02-20: with newly issued papers, "
-        + "the next date that can be reached is 2027-03-06."
-  })
+  expect run_for(office, ana_and_ben(events), "{options} --json")
+    == not_clear(json.pretty(expected))
+  expect run_for(office, ana_and_ben(events), options).stdout.lines()[0]
+    == "Not clear to marry on 2027-02-20: with newly issued papers, "
+      + "the next date that can be reached is 2027-03-06."
 }
 
-fn certificate_filed(on: Str) -> Text {
-  `{"type": "filed", "document": "certificate", "id": "C1", `
-    + "\"date\": \"{on}\", \"issued\": \"{on}\"}"
-}
-
-test "a paper that has been filed is no longer on order" with scenarios {
-  events = [applied("2027-01-04"), certificate_filed("2027-01-14")]
+test "a paper that has been filed is no longer on order" {
+  events = [applied("2027-01-04", "certificate"), filed("2027-01-14", "certificate", "C1")]
   expected = """
     Not clear to marry on 2027-05-15: 3 steps to do.
     Possible dates: none
@@ -977,18 +891,15 @@ test "a paper that has been filed is no longer on order" with scenarios {
          Wait: 28 days from the day it's given
     """
 
-  with_tool(() => {
-    expect run_at(slow_certificate_office, events, "--today 2027-01-15 --on 2027-05-15")
-      == not_clear(expected)
-  })
+  expect run_for(slow_certificate_office, ana_and_ben(events), "--today 2027-01-15 --on 2027-05-15")
+    == not_clear(expected)
 }
 
-test "an application changes nothing if its paper takes no time, or isn't on the list"
-    with scenarios {
+test "an application changes nothing if its paper takes no time, or isn't on the list" {
   events = [
-    certificate_filed("2027-01-04"),
-    applied("2027-01-05", `"certification": "seal", "of": "C1"`),
-    applied("2027-01-06"),
+    filed("2027-01-04", "certificate", "C1"),
+    applied_to_certify("2027-01-05", "seal", "C1"),
+    applied("2027-01-06", "certificate"),
   ]
   expected = """
     Not clear to marry: 2 steps to do.
@@ -1008,14 +919,11 @@ test "an application changes nothing if its paper takes no time, or isn't on the
          Wait: 28 days from the day it's given
     """
 
-  with_tool(() => {
-    expect run_at(slow_certificate_office, events, "--today 2027-01-09") == not_clear(expected)
-  })
+  expect run_for(slow_certificate_office, ana_and_ben(events), "--today 2027-01-09")
+    == not_clear(expected)
 }
 
-const bens_certificate = `"document": "birth certificate", "partner": "ben"`
-
-test "an order is set aside if its paper would be out of date at the ceremony" with scenarios {
+test "an order is set aside if its paper would be out of date at the ceremony" {
   expected = """
     Not clear to marry on 2027-10-16: 6 steps to do.
     Possible dates: 2027-03-12 through 2027-04-10 (Fri, Sat), except 2027-03-26
@@ -1055,14 +963,16 @@ test "an order is set aside if its paper would be out of date at the ceremony" w
          Wait: 28 days from the day it's given
     """
 
-  with_tool(() => {
-    events = [applied("2027-03-11", anas_certificate)]
-    expect run_example(events, "--today 2027-03-12 --on 2027-10-16") == not_clear(expected)
-  })
+  events = [applied("2027-03-11", "birth certificate", "ana")]
+  expect run_for(weekday_office, example_couple(events), "--today 2027-03-12 --on 2027-10-16")
+    == not_clear(expected)
 }
 
-test "so is an overdue one, while one that's due a day later just lasts" with scenarios {
-  events = [applied("2027-04-02", bens_certificate), applied("2027-04-03", anas_certificate)]
+test "so is an overdue one, while one that's due a day later just lasts" {
+  events = [
+    applied("2027-04-02", "birth certificate", "ben"),
+    applied("2027-04-03", "birth certificate", "ana"),
+  ]
   anas = `{"name":"birth certificate","partner":"ana"}`
   bens = `{"name":"birth certificate","partner":"ben"}`
   expected = `[{"step":ANAS,"kind":"document","problem":{"expired":"2027-04-15"},`
@@ -1083,26 +993,18 @@ test "so is an overdue one, while one that's due a day later just lasts" with sc
     + `{"step":{"name":"notice of marriage","partner":"ana"},"kind":"notice",`
     + `"problem":{"depends_on":ANAS},"from":"2027-05-25","by":"2027-09-17",`
     + `"after":[ANAS,{"name":"apostille","partner":"ana"}],"wait":"28 days"}]`
-  with_tool(() => {
-    result = run_example(events, "--today 2027-05-04 --on 2027-10-16 --json")
-    expect result.exit_code == 1
-    expect json.parse(result.stdout).at("to_do").json()
-      == expected.replace("ANAS", anas).replace("BENS", bens)
-  })
+  result =
+    run_for(weekday_office, example_couple(events), "--today 2027-05-04 --on 2027-10-16 --json")
+  expect result.exit_code == 1
+  expect json.parse(result.stdout).at("to_do").json()
+    == expected.replace("ANAS", anas).replace("BENS", bens)
 }
 
-fn changed(on: Str, fields: Str) -> Text {
-  "\{\"type\": \"changed\", \"date\": \"{on}\", {fields}}"
-}
-
-fn renamed(on: Str, partner: Str, to: Str) -> Text {
-  changed(on, "\"partner\": \"{partner}\", \"detail\": \"name\", \"to\": \"{to}\"")
-}
-
-fn passport_of(partner: Str) -> Text { "\"document\": \"passport\", \"partner\": \"{partner}\"" }
-
-test "an order is set aside if its paper would show an old detail" with scenarios {
-  events = [applied("2027-01-09", passport_of("ana")), renamed("2027-03-01", "ana", "Ana Cole")]
+test "an order is set aside if its paper would show an old detail" {
+  events = [
+    applied("2027-01-09", "passport", "ana"),
+    changed("2027-03-01", "name", "Ana Cole", "ana"),
+  ]
   expected = """
     Not clear to marry on 2027-04-03: with newly issued papers, the next date that can be reached is 2027-05-14.
     Possible dates: none
@@ -1138,19 +1040,18 @@ test "an order is set aside if its paper would show an old detail" with scenario
          Wait: 28 days from the day it's given
     """
 
-  with_tool(() => {
-    expect run_example(events, "--today 2027-03-01 --on 2027-04-03") == not_clear(expected)
-  })
+  expect run_for(weekday_office, example_couple(events), "--today 2027-03-01 --on 2027-04-03")
+    == not_clear(expected)
 }
 
-test "only a real change that's listed after the application sets it aside" with scenarios {
+test "only a real change that's listed after the application sets it aside" {
   events = [
-    applied("2027-01-11", passport_of("ben")),
-    renamed("2027-01-11", "ben", "Ben Reis"),
-    renamed("2027-01-11", "ana", "Ana Cole"),
-    applied("2027-01-11", passport_of("ana")),
-    renamed("2027-01-14", "ana", "Ana Cole"),
-    changed("2027-01-15", `"detail": "venue", "to": "Old Library"`),
+    applied("2027-01-11", "passport", "ben"),
+    changed("2027-01-11", "name", "Ben Reis", "ben"),
+    changed("2027-01-11", "name", "Ana Cole", "ana"),
+    applied("2027-01-11", "passport", "ana"),
+    changed("2027-01-14", "name", "Ana Cole", "ana"),
+    changed("2027-01-15", "venue", "Old Library"),
   ]
   expected = """
     Not clear to marry on 2027-04-10: 4 steps to do.
@@ -1183,12 +1084,11 @@ test "only a real change that's listed after the application sets it aside" with
          Wait: 28 days from the day it's given
     """
 
-  with_tool(() => {
-    expect run_example(events, "--today 2027-01-18 --on 2027-04-10") == not_clear(expected)
-  })
+  expect run_for(weekday_office, example_couple(events), "--today 2027-01-18 --on 2027-04-10")
+    == not_clear(expected)
 }
 
-test "a paper has a first day to apply just if today would be too soon" with scenarios {
+test "a paper has a first day to apply just if today would be too soon" {
   office = `{"requirements": [`
     + `{"type": "document", "name": "health check", "joint": true, "valid_for": "1 week", `
     + `"wait": "6 days", "takes": "10 days"}, `
@@ -1218,69 +1118,58 @@ test "a paper has a first day to apply just if today would be too soon" with sce
          Wait: 6 days from its issue. One issued earlier may have done its waiting, so file that first.
     """
 
-  with_tool(() => {
-    expect run_at(office, [], "--today 2027-01-09 --on 2027-03-01") == not_clear(expected)
-  })
+  expect run_for(office, ana_and_ben(), "--today 2027-01-09 --on 2027-03-01") == not_clear(expected)
 }
 
-test "in JSON, the first day to apply comes before the last, and then what's set aside"
-    with scenarios {
+test "in JSON, the first day to apply comes before the last, and then what's set aside" {
   options = "--today 2027-01-09 --on 2027-05-15 --json"
   expected = `"takes":"10 days",`
     + `"apply_from":"2027-02-06","apply_by":"2027-04-06","set_aside":"2027-01-04"}`
-  with_tool(() => {
-    result = run_at(slow_certificate_office, [applied("2027-01-04")], options)
-    expect json.parse(result.stdout).at("to_do").json().contains(expected)
-  })
+  result =
+    run_for(slow_certificate_office, ana_and_ben([applied("2027-01-04", "certificate")]), options)
+  expect json.parse(result.stdout).at("to_do").json().contains(expected)
 }
 
-test "a certification whose paper is on the list has a first day to apply, but is never set aside"
-    with scenarios {
+test "a certification whose paper is on the list has a first day to apply, but is never set aside" {
   office = `{"requirements": [`
     + `{"type": "document", "name": "certificate", "joint": true, "valid_for": "3 months"}, `
     + `{"type": "certification", "name": "seal", "of": "certificate", "valid_for": "1 month", `
     + `"takes": "1 week"}]}`
   events = [
-    certificate_filed("2027-01-04"),
-    applied("2027-01-05", `"certification": "seal", "of": "C1"`),
+    filed("2027-01-04", "certificate", "C1"),
+    applied_to_certify("2027-01-05", "seal", "C1"),
   ]
-  with_tool(() => {
-    expect run_at(office, events, "--today 2027-01-09 --on 2027-05-15").stdout.lines()[10..] == [
+  expect run_for(office, ana_and_ben(events), "--today 2027-01-09 --on 2027-05-15").stdout
+      .lines()[10..]
+    == [
       "  2. Get and file seal between 2027-04-16 and 2027-05-15",
       "     Why: not on file",
       "     After: certificate",
       "     Apply: between 2027-04-09 and 2027-05-08, as it takes 1 week",
     ]
-  })
 }
 
 // A month from 28 February is too soon, and a month from 1 March is too late.
-test "if months leave no day to apply, the last day is given for both" with scenarios {
+test "if months leave no day to apply, the last day is given for both" {
   office = `{"requirements": [{"type": "document", "name": "permit", "joint": true, `
     + `"valid_for": "2 days", "takes": "1 month"}]}`
   options = "--today {each("2027-01-09", "2027-02-28")} --on 2027-03-30"
-  with_tool(() => {
-    expect run_at(office, [], options).stdout.lines()[7..] == [
-      "  1. Get and file permit between 2027-03-29 and 2027-03-30",
-      "     Why: not on file",
-      "     Apply: on 2027-02-28, as it takes 1 month",
-    ]
-  })
+  expect run_for(office, ana_and_ben(), options).stdout.lines()[7..] == [
+    "  1. Get and file permit between 2027-03-29 and 2027-03-30",
+    "     Why: not on file",
+    "     Apply: on 2027-02-28, as it takes 1 month",
+  ]
 }
 
-test "a change without a partner is refused if their values differ" with scenarios {
-  var couple = json.decode_strict<Couple>(couple_json)
+test "a change without a partner is refused if their values differ" {
+  var couple = example_couple([changed("2027-01-09", "status", "single")])
   couple.partners[1].details["status"] = "divorced"
-  change = changed("2027-01-09", `"detail": "status", "to": "single"`)
-  couple.history.push(json.decode_strict<Event>(change))
-  with_tool(() => {
-    expect run_command("office - --today 2027-01-09", input: json.encode(couple)) == refused(
-      `-: history[10]: the partners differ in "status", so give an event for each partner who changes`
-    )
-  })
+  expect run_for(example_office, couple, "--today 2027-01-09") == refused(
+    `-: history[10]: the partners differ in "status", so give an event for each partner who changes`
+  )
 }
 
-test "that no date will do is said to suppose new papers, as those at home may do" with scenarios {
+test "that no date will do is said to suppose new papers, as those at home may do" {
   office = `{"requirements": [`
     + `{"type": "document", "name": "certificate", "joint": true, "valid_for": "6 weeks"}, `
     + `{"type": "certification", "name": "apostille", "of": "certificate", "takes": "3 weeks"}, `
@@ -1296,14 +1185,12 @@ test "that no date will do is said to suppose new papers, as those at home may d
       notice       not on file
     """
 
-  from_home: List<Text> = [
-    certificate_filed("2027-01-04"),
-    `{"type": "certified", "date": "2027-01-09", "certification": "apostille", "of": "C1", "issued": "2027-01-08"}`,
-    `{"type": "notice_given", "date": "2027-01-09", "notice": "notice"}`,
+  from_home = [
+    filed("2027-01-04", "certificate", "C1"),
+    certified("2027-01-09", "apostille", "C1", issued: "2027-01-08"),
+    notice_given("2027-01-09", "notice"),
   ]
   options = "--today 2027-01-09 --on 2027-02-10"
-  with_tool(() => {
-    expect run_at(office, [], options) == not_clear(expected)
-    expect run_at(office, from_home, options).exit_code == 0
-  })
+  expect run_for(office, ana_and_ben(), options) == not_clear(expected)
+  expect run_for(office, ana_and_ben(from_home), options).exit_code == 0
 }
