@@ -1,11 +1,12 @@
 // Runs the real main on a simulated machine.
 import server/scenarios { CommandResult, run_command }
+import ./command/offices { banns_office, banns_read, saturday_weddings, slow_certificate_office }
 import ./events {
   ana_and_ben, applied, applied_to_certify, certified, changed, decided, filed, notice_given,
   objected,
 }
 import ./examples { example_couple, example_couple_json, example_office, weekday_office }
-import ./history { Event }
+import ./history { Couple, Event }
 
 with scenarios
 
@@ -16,7 +17,7 @@ pub fn run_for(office: Str, couple: Couple, options: Str) -> CommandResult {
 
 // This is for input that no Couple could stand for. The texts are in the files `office` and
 // `couple`, and the couple's is on standard input too.
-fn run_on_text(office: Str, couple: Str, arguments: Str) -> CommandResult {
+pub fn run_on_text(office: Str, couple: Str, arguments: Str) -> CommandResult {
   files: [(Str, [u8]); 2] = [("office", office.bytes), ("couple", couple.bytes)]
   var result: CommandResult? = none
   scenarios.run(main, autostart: false, files: files, () => {
@@ -30,14 +31,9 @@ pub fn not_clear(output: Str) -> CommandResult {
   CommandResult { exit_code: 1, stdout: output + "\n" }
 }
 
-fn refused(message: Str) -> CommandResult {
+pub fn refused(message: Str) -> CommandResult {
   CommandResult { exit_code: 2, stderr: "clear-to-marry: {message}\n" }
 }
-
-const banns_office =
-  `{"requirements": [{"type": "notice", "name": "banns", "joint": true, "wait": "3 weeks"}]}`
-
-fn banns_read() -> Event { notice_given("2027-01-03", "banns") }
 
 test "a postponement is reported in full" {
   expected = """
@@ -145,28 +141,6 @@ test "the assessment can be had as JSON" {
     == not_clear(json.pretty(expected))
 }
 
-test "a command line that can't be carried out gets a message and no verdict" {
-  (arguments, message) = each(
-    ("office couple", "--today is needed (see --help)"),
-    ("x couple --today 2027-01-09", `"x": no such file or folder`),
-    ("office x --today 2027-01-09", `"x": no such file or folder`),
-    ("office couple --today 2027-01-07", "couple: history[9]: it's dated after today"),
-    ("couple couple --today 2027-01-09", "couple: line 2: the name at column 3 isn't allowed here"),
-  )
-  expect run_on_text(example_office, example_couple_json, arguments) == refused(message)
-}
-
-test "a couple without the office's details, a past date and an impossible one are refused" {
-  expect run_for(example_office, ana_and_ben(), "--today 2027-01-09")
-    == refused(`-: partners[0]: the partner has no detail called "name"`)
-  expect run_for(banns_office, ana_and_ben(), "--today 2027-01-09 --on 2027-01-08")
-    == refused("--on: 2027-01-08 is in the past")
-
-  misdated = json.encode(ana_and_ben([banns_read()])).replace("01-03", "02-30")
-  expect run_on_text(banns_office, misdated, "office - --today 2027-01-09")
-    == refused(`-: "history[0].date": must be a date, such as 2026-01-02`)
-}
-
 test "a detail that the office doesn't ask for changes nothing" {
   var couple = ana_and_ben([banns_read()])
   plain = run_for(banns_office, couple, "--today 2027-01-09")
@@ -195,249 +169,6 @@ test "damaged input is refused or assessed, and never panics" (
   expect report(assessment).contains("lear to marry")
 }
 
-test "a wait that no date leaves time for is reported, and not planned" {
-  office = `{"requirements": [{"type": "notice", "name": "banns", "valid_for": "1 month", "wait": "1 month"}]}`
-  result = run_for(office, ana_and_ben(), "--today 9990-01-01")
-  expect result.exit_code == 1 and not result.stdout.contains("To do")
-  expect result.stdout.lines()[0]
-    == "Not clear to marry: with newly issued papers, no date leaves time for the waiting."
-}
-
-const decree_office = `{"details": {"status": ["single", "divorced"]}, "requirements": [`
-  + `{"type": "document", "name": "passport"}, `
-  + `{"type": "document", "name": "decree", "when": {"status": ["divorced"]}, "wait": "300 days"}, `
-  + `{"type": "notice", "name": "notice", "wait": "28 days", "valid_for": "1 year", `
-  + `"relies_on": ["passport", "decree"]}]}`
-
-fn with_ben_divorced(history: [Event]) -> Couple {
-  var couple = ana_and_ben(history)
-  couple.partners[0].details["status"] = "single"
-  couple.partners[1].details["status"] = "divorced"
-  couple
-}
-
-fn anas_passport() -> Event {
-  filed("2027-01-04", "passport", "P1", "ana", issued: "2021-05-10")
-}
-
-fn bens_passport() -> Event {
-  filed("2027-01-04", "passport", "P2", "ben", issued: "2019-08-01")
-}
-
-fn bens_decree(on: Str, issued: Str) -> Event { filed(on, "decree", "D1", "ben", issued) }
-
-test "a notice that's given again replaces the first, and its wait starts over" {
-  events = [
-    anas_passport(),
-    bens_passport(),
-    bens_decree("2027-01-04", issued: "2019-06-03"),
-    notice_given("2027-01-05", "notice", "ana"),
-    notice_given("2027-01-05", "notice", "ben"),
-    notice_given("2027-03-01", "notice", "ana"),
-  ]
-  expected = """
-    Not clear to marry on 2027-03-06: the next date that can be reached is 2027-03-29.
-    Possible dates: 2027-03-29 through 2028-01-04
-
-    Steps on 2027-03-01:
-      passport (ana)  stands
-      passport (ben)  stands
-      decree (ben)    stands
-      notice (ana)    waiting until 2027-03-29, valid through 2028-02-29
-      notice (ben)    stands, valid through 2028-01-04
-    """
-
-  expect run_for(decree_office, with_ben_divorced(events), "--today 2027-03-01 --on 2027-03-06")
-    == not_clear(expected)
-}
-
-test "a date that's put off for a paper's wait is said to suppose a new paper" {
-  events = [anas_passport(), bens_passport()]
-  expected = """
-    Not clear to marry on 2027-03-06: with newly issued papers, the next date that can be reached is 2027-12-03.
-    Possible dates: none
-
-    Steps on 2027-01-09:
-      passport (ana)  stands
-      passport (ben)  stands
-      decree (ben)    not on file
-      notice (ana)    not on file
-      notice (ben)    not on file
-
-    To do for a ceremony on 2027-12-03, in this order:
-      1. Get and file decree (ben) on 2027-01-09
-         Why: not on file
-         Wait: 300 days from its issue. One issued earlier may have done its waiting, so file that first.
-      2. Give notice (ana) between 2027-01-09 and 2027-11-05
-         Why: not on file
-         Wait: 28 days from the day it's given
-      3. Give notice (ben) on 2027-11-05
-         Why: not on file
-         After: decree (ben) plus 300 days
-         Wait: 28 days from the day it's given
-    """
-
-  expect run_for(decree_office, with_ben_divorced(events), "--today 2027-01-09 --on 2027-03-06")
-    == not_clear(expected)
-}
-
-test "filing an old paper that has done its waiting keeps the date" {
-  events = [anas_passport(), bens_passport(), bens_decree("2027-01-09", issued: "2019-06-03")]
-  expected = """
-    Not clear to marry on 2027-03-06: 2 steps to do.
-    Possible dates: none
-
-    Steps on 2027-01-09:
-      passport (ana)  stands
-      passport (ben)  stands
-      decree (ben)    stands
-      notice (ana)    not on file
-      notice (ben)    not on file
-
-    To do for a ceremony on 2027-03-06, in this order:
-      1. Give notice (ana) between 2027-01-09 and 2027-02-06
-         Why: not on file
-         Wait: 28 days from the day it's given
-      2. Give notice (ben) between 2027-01-09 and 2027-02-06
-         Why: not on file
-         Wait: 28 days from the day it's given
-    """
-
-  expect run_for(decree_office, with_ben_divorced(events), "--today 2027-01-09 --on 2027-03-06")
-    == not_clear(expected)
-}
-
-test "nothing is supposed of a notice's wait, or of the wait of a paper that's on file" {
-  events = [anas_passport(), bens_decree("2027-01-04", issued: "2026-05-01")]
-  expected = """
-    Not clear to marry on 2027-03-06: the next date that can be reached is 2027-03-25.
-    Possible dates: none
-
-    Steps on 2027-01-09:
-      passport (ana)  stands
-      passport (ben)  not on file
-      decree (ben)    waiting until 2027-02-25
-      notice (ana)    not on file
-      notice (ben)    not on file
-
-    To do for a ceremony on 2027-03-25, in this order:
-      1. Get and file passport (ben) between 2027-01-09 and 2027-02-25
-         Why: not on file
-      2. Give notice (ana) between 2027-01-09 and 2027-02-25
-         Why: not on file
-         Wait: 28 days from the day it's given
-      3. Give notice (ben) on 2027-02-25
-         Why: not on file
-         After: passport (ben)
-         Wait: 28 days from the day it's given
-    """
-
-  expect run_for(decree_office, with_ben_divorced(events), "--today 2027-01-09 --on 2027-03-06")
-    == not_clear(expected)
-}
-
-const seal_office = `{"details": {}, "requirements": [`
-  + `{"type": "document", "name": "affidavit", "joint": true, "wait": "2 weeks"}, `
-  + `{"type": "certification", "name": "seal", "of": "affidavit", "wait": "1 day"}, `
-  + `{"type": "notice", "name": "banns", "joint": true, "wait": "1 month", "relies_on": ["seal"]}, `
-  + `{"type": "notice", "name": "declaration", "joint": true, "relies_on": ["banns"]}]}`
-
-test "each wait is shown in the office's unit, and only a notice waits for what it's after" {
-  expected = """
-    Not clear to marry on 2027-04-10: 4 steps to do.
-    Possible dates: none
-
-    Steps on 2027-01-09:
-      affidavit    not on file
-      seal         not on file
-      banns        not on file
-      declaration  not on file
-
-    To do for a ceremony on 2027-04-10, in this order:
-      1. Get and file affidavit between 2027-01-09 and 2027-02-24
-         Why: not on file
-         Wait: 2 weeks from its issue. One issued earlier may have done its waiting, so file that first.
-      2. Get and file seal between 2027-01-09 and 2027-03-09
-         Why: not on file
-         After: affidavit
-         Wait: 1 day from its issue. One issued earlier may have done its waiting, so file that first.
-      3. Give banns between 2027-01-23 and 2027-03-10
-         Why: not on file
-         After: affidavit plus 2 weeks, seal plus 1 day
-         Wait: 1 month from the day it's given
-      4. Give declaration between 2027-02-23 and 2027-04-10
-         Why: not on file
-         After: banns plus 1 month
-    """
-
-  expect run_for(seal_office, ana_and_ben(), "--today 2027-01-09 --on 2027-04-10")
-    == not_clear(expected)
-}
-
-test "a certification's wait supposes a new paper too" {
-  events = [filed("2027-01-04", "affidavit", "A1", issued: "2026-11-02")]
-  expected = """
-    Not clear to marry on 2027-02-01: with newly issued papers, the next date that can be reached is 2027-02-10.
-    Possible dates: none
-
-    Steps on 2027-01-09:
-      affidavit    stands
-      seal         not on file
-      banns        not on file
-      declaration  not on file
-
-    To do for a ceremony on 2027-02-10, in this order:
-      1. Get and file seal on 2027-01-09
-         Why: not on file
-         Wait: 1 day from its issue. One issued earlier may have done its waiting, so file that first.
-      2. Give banns on 2027-01-10
-         Why: not on file
-         After: seal plus 1 day
-         Wait: 1 month from the day it's given
-      3. Give declaration on 2027-02-10
-         Why: not on file
-         After: banns plus 1 month
-    """
-
-  expect run_for(seal_office, ana_and_ben(events), "--today 2027-01-09 --on 2027-02-01")
-    == not_clear(expected)
-}
-
-test "the list under an objection shows the same waits, and the headline is the objection's" {
-  objection = objected("2027-01-04", "O1")
-  options = "--today 2027-01-09 --on 2027-02-01"
-  blocked = run_for(seal_office, ana_and_ben([objection]), options).stdout
-  expect blocked.lines()[0] == "Not clear to marry on 2027-02-01: an objection is unresolved."
-  expect blocked.contains("After: affidavit plus 2 weeks, seal plus 1 day\n")
-  expect blocked.cut_text("To do").1
-    == run_for(seal_office, ana_and_ben(), options).stdout.cut_text("To do").1
-}
-
-test "in JSON, a task has its wait last, and only if it has one" {
-  expected =
-    `{"today":"2027-01-09","wanted":"2027-03-06","verdict":"too_soon","objections":[],"steps":[`
-      + `{"step":{"name":"passport","partner":"ana"}},`
-      + `{"step":{"name":"passport","partner":"ben"},"problem":"missing"},`
-      + `{"step":{"name":"decree","partner":"ben"},"problem":"missing"},`
-      + `{"step":{"name":"notice","partner":"ana"},"problem":"missing"},`
-      + `{"step":{"name":"notice","partner":"ben"},"problem":"missing"}],`
-      + `"planned":"2027-12-03","to_do":[`
-      + `{"step":{"name":"passport","partner":"ben"},"kind":"document","problem":"missing",`
-      + `"from":"2027-01-09","by":"2027-11-05","after":[]},`
-      + `{"step":{"name":"decree","partner":"ben"},"kind":"document","problem":"missing",`
-      + `"from":"2027-01-09","by":"2027-01-09","after":[],"wait":"300 days"},`
-      + `{"step":{"name":"notice","partner":"ana"},"kind":"notice","problem":"missing",`
-      + `"from":"2027-01-09","by":"2027-11-05","after":[],"wait":"28 days"},`
-      + `{"step":{"name":"notice","partner":"ben"},"kind":"notice","problem":"missing",`
-      + `"from":"2027-11-05","by":"2027-11-05",`
-      + `"after":[{"name":"passport","partner":"ben"},{"name":"decree","partner":"ben"}],"wait":"28 days"}]}`
-  expect run_for(
-    decree_office,
-    with_ben_divorced([anas_passport()]),
-    "--today 2027-01-09 --on 2027-03-06 --json",
-  ) == not_clear(json.pretty(expected))
-}
-
 fn banns_with(fields: Str) -> Text { "{banns_office.trim_suffix("}")}, {fields}}" }
 
 test "the possible dates give the weekdays unless they're all seven, and then any closed dates" {
@@ -460,8 +191,6 @@ test "a date without ceremonies is said to be one, even if no other can be reach
   expect result.exit_code == 1
   expect result.stdout.lines()[0] == "Not clear to marry on {on}: no ceremonies are held that day."
 }
-
-const saturday_weddings = `"open": ["Mon", "Tue", "Wed", "Thu", "Fri"], "ceremonies": ["Sat"]`
 
 test "an office isn't refused for its days, even if they leave no date" {
   office = "\{{saturday_weddings}, "
@@ -679,43 +408,6 @@ test "an objection outranks a date without ceremonies, and the list is for the n
 
   expect run_for(slow_seal_office, ana_and_ben(events), "--today 2027-01-09 --on 2027-02-07")
     == not_clear(expected)
-}
-
-test "a notice that's said to take time is refused" {
-  office = `{"requirements": [`
-    + `{"type": "notice", "name": "banns", "joint": true, "wait": "28 days", "takes": "1 week"}]}`
-  expect run_for(office, ana_and_ben(), "--today 2027-01-09")
-    == refused("office: \"requirements[0]\": only a document or a certification has `takes`")
-}
-
-const slow_certificate_office = "\{{saturday_weddings}, "
-  + `"requirements": [`
-  + `{"type": "document", "name": "certificate", "joint": true, "valid_for": "3 months", `
-  + `"takes": "10 days"}, `
-  + `{"type": "certification", "name": "seal", "of": "certificate"}, `
-  + `{"type": "notice", "name": "notice", "joint": true, "wait": "28 days", "relies_on": ["seal"]}]}`
-
-test "an application is refused unless its fields name one paper" {
-  one_paper = "an application needs `document` or `certification`, and not both"
-  needs_of = "a certification, and nothing else, needs `of`"
-  (fields, message) = each(
-    (`"document": "certificate", "certification": "seal", "of": "C1"`, one_paper),
-    (`"document": "certificate", "certification": "seal"`, one_paper),
-    (`"partner": "ana"`, one_paper),
-    (`"certification": "seal"`, needs_of),
-    (`"document": "certificate", "of": "C1"`, needs_of),
-    (`"certification": "seal", "of": "C1", "partner": "ana"`, "only a document has `partner`"),
-  )
-  couple = `{"partners": [{"id": "ana"}, {"id": "ben"}], "history": [`
-    + "\{\"type\": \"applied\", \"date\": \"2027-01-05\", {fields}}]}"
-  expect run_on_text(slow_certificate_office, couple, "office - --today 2027-01-09")
-    == refused("-: \"history[0]\": {message}")
-}
-
-test "an application to certify a copy that was never filed is refused" {
-  events = [applied_to_certify("2027-01-05", "seal", "C9")]
-  expect run_for(slow_certificate_office, ana_and_ben(events), "--today 2027-01-09")
-    == refused(`-: history[0]: no paper "C9" had been filed by then`)
 }
 
 test "a paper's time is counted from the day it was applied for" {
@@ -1159,38 +851,4 @@ test "if months leave no day to apply, the last day is given for both" {
     "     Why: not on file",
     "     Apply: on 2027-02-28, as it takes 1 month",
   ]
-}
-
-test "a change without a partner is refused if their values differ" {
-  var couple = example_couple([changed("2027-01-09", "status", "single")])
-  couple.partners[1].details["status"] = "divorced"
-  expect run_for(example_office, couple, "--today 2027-01-09") == refused(
-    `-: history[10]: the partners differ in "status", so give an event for each partner who changes`
-  )
-}
-
-test "that no date will do is said to suppose new papers, as those at home may do" {
-  office = `{"requirements": [`
-    + `{"type": "document", "name": "certificate", "joint": true, "valid_for": "6 weeks"}, `
-    + `{"type": "certification", "name": "apostille", "of": "certificate", "takes": "3 weeks"}, `
-    + `{"type": "notice", "name": "notice", "joint": true, "wait": "28 days", `
-    + `"relies_on": ["apostille"]}]}`
-  expected = """
-    Not clear to marry on 2027-02-10: with newly issued papers, no date leaves time for the waiting.
-    Possible dates: none
-
-    Steps on 2027-01-09:
-      certificate  not on file
-      apostille    not on file
-      notice       not on file
-    """
-
-  from_home = [
-    filed("2027-01-04", "certificate", "C1"),
-    certified("2027-01-09", "apostille", "C1", issued: "2027-01-08"),
-    notice_given("2027-01-09", "notice"),
-  ]
-  options = "--today 2027-01-09 --on 2027-02-10"
-  expect run_for(office, ana_and_ben(), options) == not_clear(expected)
-  expect run_for(office, ana_and_ben(from_home), options).exit_code == 0
 }
