@@ -100,7 +100,7 @@ test "waits that no date leaves time for are soon given up on, whatever their un
   expect planned_among_others(paper_and_notice(valid_for, wait)) == []
 }
 
-test "so are two waits that can each be met, but never in the same month" {
+test "two waits that can each be met, but never in the same month, are soon given up on" {
   spanning_february = paper_and_notice("29 days", "1 month")
   spanning_long_months = paper_and_notice("2 months", "61 days", at: 2)
   expect planned_among_others(spanning_february + spanning_long_months) == []
