@@ -86,6 +86,27 @@ test "only a couple who are clear get the exit code 0" {
   )
 }
 
+test "with no wanted date, a couple are clear if some date is offered, which needn't be today" {
+  events = [decided("2027-01-11", "O1", :upheld), decided("2027-01-13", "O1", :withdrawn)]
+  expected = """
+    Clear to marry.
+    Possible dates: 2027-02-02 through 2027-04-14
+
+    Steps on 2027-01-14:
+      passport (ana)            stands, valid through 2031-05-09
+      passport (ben)            stands, valid through 2029-07-31
+      birth certificate (ana)   stands, valid through 2027-04-14
+      birth certificate (ben)   stands, valid through 2027-06-19
+      apostille (ana)           stands
+      translation (ana)         stands
+      notice of marriage (ana)  waiting until 2027-02-02, valid through 2028-01-04
+      notice of marriage (ben)  waiting until 2027-02-02, valid through 2028-01-04
+    """
+
+  expect run_for(example_office, example_couple(events), "--today 2027-01-14")
+    == CommandResult { exit_code: 0, stdout: expected + "\n" }
+}
+
 test "an objection is shown, and its grounds can't forge a line" {
   objection = objected("2027-01-04", "O1", grounds: "x\nClear to marry.")
   blocked = run_for(banns_office, ana_and_ben([banns_read(), objection]), "--today 2027-01-09")
@@ -130,12 +151,65 @@ test "every kind of problem is put into words" {
   ]
 }
 
+test "filing a new copy replaces the old one, and can end the possible dates" {
+  events = [filed("2027-01-25", "birth certificate", "B3", "ana", language: "pt")]
+  expected = """
+    Not clear to marry on 2027-02-06: with newly issued papers, the next date that can be reached is 2027-03-19.
+    Possible dates: none
+
+    Steps on 2027-01-25:
+      passport (ana)            stands, valid through 2031-05-09
+      passport (ben)            stands, valid through 2029-07-31
+      birth certificate (ana)   stands, valid through 2027-07-24
+      birth certificate (ben)   stands, valid through 2027-06-19
+      apostille (ana)           made on an old copy of birth certificate (ana)
+      translation (ana)         made on an old copy of birth certificate (ana)
+      notice of marriage (ana)  made on an old copy of birth certificate (ana)
+      notice of marriage (ben)  waiting until 2027-02-02, valid through 2028-01-04
+
+    To do for a ceremony on 2027-03-19, in this order:
+      1. Get and file translation (ana) between 2027-02-01 and 2027-03-19
+         Why: made on an old copy of birth certificate (ana)
+         Apply: by 2027-03-14, as it takes 5 days
+      2. Get and file apostille (ana) between 2027-02-15 and 2027-02-19
+         Why: made on an old copy of birth certificate (ana)
+         Apply: by 2027-01-29, as it takes 3 weeks
+      3. Give notice of marriage (ana) between 2027-02-15 and 2027-02-19
+         Why: made on an old copy of birth certificate (ana)
+         After: apostille (ana)
+         Wait: 28 days from the day it's given
+    """
+
+  expect run_for(weekday_office, example_couple(events), "--today 2027-01-25 --on 2027-02-06")
+    == not_clear(expected)
+}
+
 test "the assessment can be had as JSON" {
   expected = `{"today":"2027-01-09","verdict":"work_needed","objections":[],`
     + `"steps":[{"step":{"name":"banns"},"problem":"missing"}],"planned":"2027-01-30",`
     + `"to_do":[{"step":{"name":"banns"},"kind":"notice","problem":"missing",`
     + `"from":"2027-01-09","by":"2027-01-09","after":[],"wait":"3 weeks"}]}`
   expect run_for(banns_office, ana_and_ben(), "--today 2027-01-09 --json")
+    == not_clear(json.pretty(expected))
+}
+
+test "in JSON, an objection that's upheld after a dismissal blocks, but a date is still planned" {
+  couple = example_couple([decided("2027-01-11", "O1", :upheld)])
+  expected = `{"today":"2027-01-14","wanted":"2027-03-06","verdict":"blocked",`
+    + `"objections":[{"id":"O1","date":"2027-01-06","grounds":"an earlier marriage","is_upheld":true}],`
+    + `"steps":[`
+    + `{"step":{"name":"passport","partner":"ana"},"valid_through":"2031-05-09"},`
+    + `{"step":{"name":"passport","partner":"ben"},"valid_through":"2029-07-31"},`
+    + `{"step":{"name":"birth certificate","partner":"ana"},"valid_through":"2027-04-14"},`
+    + `{"step":{"name":"birth certificate","partner":"ben"},"valid_through":"2027-06-19"},`
+    + `{"step":{"name":"apostille","partner":"ana"}},`
+    + `{"step":{"name":"translation","partner":"ana"}},`
+    + `{"step":{"name":"notice of marriage","partner":"ana"},`
+    + `"waits_until":"2027-02-02","valid_through":"2028-01-04"},`
+    + `{"step":{"name":"notice of marriage","partner":"ben"},`
+    + `"waits_until":"2027-02-02","valid_through":"2028-01-04"}],`
+    + `"planned":"2027-03-06","to_do":[]}`
+  expect run_for(example_office, couple, "--today 2027-01-14 --on 2027-03-06 --json")
     == not_clear(json.pretty(expected))
 }
 

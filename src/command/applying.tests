@@ -146,6 +146,25 @@ test "if months leave no day to apply, the last day is given for both" {
   ]
 }
 
+test "a paper that has to be issued on a day that no month leads to is still planned for" {
+  office = `{"requirements": [{"type": "document", "name": "permit", "joint": true, `
+    + `"valid_for": "1 day", "takes": "1 month"}]}`
+  expected = """
+    Not clear to marry on 2027-03-30: 1 step to do.
+    Possible dates: none
+
+    Steps on 2027-01-09:
+      permit  not on file
+
+    To do for a ceremony on 2027-03-30, in this order:
+      1. Get and file permit on 2027-03-30
+         Why: not on file
+         Apply: on 2027-02-28, as it takes 1 month
+    """
+
+  expect run_for(office, ana_and_ben(), "--today 2027-01-09 --on 2027-03-30") == not_clear(expected)
+}
+
 test "in JSON, the first day to apply comes before the last, and then what's set aside" {
   options = "--today 2027-01-09 --on 2027-05-15 --json"
   expected = `"takes":"10 days",`

@@ -3,11 +3,23 @@ import json
 import server/scenarios
 import ../events { ana_and_ben, applied, applied_to_certify, changed, filed }
 import ../examples { example_couple, weekday_office }
-import ../history { Event }
+import ../history { Couple, Event }
 import ../main { not_clear, run_for }
 import ./offices { saturday_weddings, slow_certificate_office }
 
 with scenarios
+
+const deed_office = `{"details": {"name": []}, "requirements": [`
+  + `{"type": "document", "name": "deed", "joint": true, "shows": ["name"], "takes": "3 weeks"}, `
+  + `{"type": "certification", "name": "seal", "of": "deed", "valid_for": "1 month", `
+  + `"takes": "1 week"}]}`
+
+fn with_names(history: [Event]) -> Couple {
+  var couple = ana_and_ben(history)
+  couple.partners[0].details["name"] = "Ana Reis"
+  couple.partners[1].details["name"] = "Ben Cole"
+  couple
+}
 
 test "a paper's time is counted from the day it was applied for" {
   expected = """
@@ -376,5 +388,53 @@ test "only a real change that's listed after the application sets it aside" {
     """
 
   expect run_for(weekday_office, example_couple(events), "--today 2027-01-18 --on 2027-04-10")
+    == not_clear(expected)
+}
+
+test "a joint paper's order is set aside by one partner's change, even if that's changed back" {
+  events = [
+    applied("2027-01-04", "deed"),
+    changed("2027-01-05", "name", "Ben Reis", "ben"),
+    changed("2027-01-06", "name", "Ben Cole", "ben"),
+  ]
+  expected = """
+    Not clear to marry on 2027-04-10: 2 steps to do.
+    Possible dates: none
+
+    Steps on 2027-01-09:
+      deed  not on file
+      seal  not on file
+
+    To do for a ceremony on 2027-04-10, in this order:
+      1. Get and file deed between 2027-01-30 and 2027-04-03
+         Why: not on file
+         Apply again: by 2027-03-13, as it takes 3 weeks
+      2. Get and file seal between 2027-03-11 and 2027-04-10
+         Why: not on file
+         After: deed
+         Apply: between 2027-03-04 and 2027-04-03, as it takes 1 week
+    """
+
+  expect run_for(deed_office, with_names(events), "--today 2027-01-09 --on 2027-04-10")
+    == not_clear(expected)
+}
+
+test "a certification's order is set aside if it wouldn't last, though its paper stands" {
+  events = [filed("2027-01-04", "deed", "D1"), applied_to_certify("2027-01-05", "seal", "D1")]
+  expected = """
+    Not clear to marry on 2027-02-12: 1 step to do.
+    Possible dates: none
+
+    Steps on 2027-01-09:
+      deed  stands
+      seal  not on file
+
+    To do for a ceremony on 2027-02-12, in this order:
+      1. Get and file seal between 2027-01-16 and 2027-02-12
+         Why: not on file
+         Apply again: by 2027-02-05, as it takes 1 week
+    """
+
+  expect run_for(deed_office, with_names(events), "--today 2027-01-09 --on 2027-02-12")
     == not_clear(expected)
 }

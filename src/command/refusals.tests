@@ -37,6 +37,14 @@ test "a notice that's said to take time is refused" {
     == refused("office: \"requirements[0]\": only a document or a certification has `takes`")
 }
 
+test "an office is refused if a paper can't outlast the wait that follows it" {
+  office = `{"requirements": [{"type": "document", "name": "medical", "valid_for": "4 weeks"}, `
+    + `{"type": "notice", "name": "notice", "wait": "28 days", "relies_on": ["medical"]}]}`
+  expect run_for(office, ana_and_ben(), "--today 2027-01-09") == refused(
+    `office: requirement "medical": it always expires in the 28 days of waiting that follow`
+  )
+}
+
 test "an application is refused unless its fields name one paper" {
   one_paper = "an application needs `document` or `certification`, and not both"
   needs_of = "a certification, and nothing else, needs `of`"

@@ -19,6 +19,13 @@ const seal_office = `{"details": {}, "requirements": [`
   + `{"type": "notice", "name": "banns", "joint": true, "wait": "1 month", "relies_on": ["seal"]}, `
   + `{"type": "notice", "name": "declaration", "joint": true, "relies_on": ["banns"]}]}`
 
+// A new certificate would run out before its apostille had come and the notice had waited.
+const slow_apostille_office = `{"requirements": [`
+  + `{"type": "document", "name": "certificate", "joint": true, "valid_for": "6 weeks"}, `
+  + `{"type": "certification", "name": "apostille", "of": "certificate", "takes": "3 weeks"}, `
+  + `{"type": "notice", "name": "notice", "joint": true, "wait": "28 days", `
+  + `"relies_on": ["apostille"]}]}`
+
 fn with_ben_divorced(history: [Event]) -> Couple {
   var couple = ana_and_ben(history)
   couple.partners[0].details["status"] = "single"
@@ -251,11 +258,6 @@ test "a wait that no date leaves time for is reported, and not planned" {
 }
 
 test "a report of no date says that it supposes new papers, as those at home may do" {
-  office = `{"requirements": [`
-    + `{"type": "document", "name": "certificate", "joint": true, "valid_for": "6 weeks"}, `
-    + `{"type": "certification", "name": "apostille", "of": "certificate", "takes": "3 weeks"}, `
-    + `{"type": "notice", "name": "notice", "joint": true, "wait": "28 days", `
-    + `"relies_on": ["apostille"]}]}`
   expected = """
     Not clear to marry on 2027-02-10: with newly issued papers, no date leaves time for the waiting.
     Possible dates: none
@@ -272,6 +274,26 @@ test "a report of no date says that it supposes new papers, as those at home may
     notice_given("2027-01-09", "notice"),
   ]
   options = "--today 2027-01-09 --on 2027-02-10"
-  expect run_for(office, ana_and_ben(), options) == not_clear(expected)
-  expect run_for(office, ana_and_ben(from_home), options).exit_code == 0
+  expect run_for(slow_apostille_office, ana_and_ben(), options) == not_clear(expected)
+  expect run_for(slow_apostille_office, ana_and_ben(from_home), options).exit_code == 0
+}
+
+test "a report of no date is about the wanted date and later ones, and sooner ones may do" {
+  events = [
+    filed("2027-01-04", "certificate", "C1"),
+    certified("2027-01-05", "apostille", "C1"),
+    notice_given("2027-01-05", "notice"),
+  ]
+  expected = """
+    Not clear to marry on 2027-03-01: with newly issued papers, no date leaves time for the waiting.
+    Possible dates: 2027-02-02 through 2027-02-14
+
+    Steps on 2027-01-09:
+      certificate  stands, valid through 2027-02-14
+      apostille    stands
+      notice       waiting until 2027-02-02
+    """
+
+  expect run_for(slow_apostille_office, ana_and_ben(events), "--today 2027-01-09 --on 2027-03-01")
+    == not_clear(expected)
 }
