@@ -1,8 +1,8 @@
 // The offices that the model is tried on.
 import time { Date }
-import ./calendar { Period }
-import ./office { Policy, Requirement }
-import ./timetable { Weekday, Weekdays }
+import ../calendar { Period }
+import ../office { Policy, Requirement }
+import ../timetable { Weekday, Weekdays }
 
 // Chooses an item of a list, counting round and round.
 pub type Pick = Int where 0 <= it < 60
