@@ -1,114 +1,16 @@
 // Compares the library with the slow model in model/, on generated offices and histories.
 import time { Date }
 import ./calendar { Period }
-import ./clearance { Assessment, StepName, assess }
-import ./helpers { date, period }
-import ./history { Change, Couple, Decision, Objection, Partner }
+import ./clearance { Assessment, assess }
+import ./history { Change, Couple, Partner }
+import ./model/following { Pace, follow }
+import ./model/histories { Actions, Span, act, world_after }
 import ./model/offices { Habits, Pick, Terms }
-import ./model/world { Need, Sheet, Who, World, day_after, first_details, later }
+import ./model/printed { printed_list }
+import ./model/world { Who, World, day_after, first_details, later }
 import ./office { Name, Office }
 import ./report { report }
 import ./timetable { Weekday }
-
-fn picked<T: Copy>(items: [T], pick: Pick) -> T? {
-  if items.is_empty() { none } else { items[pick % items.size] }
-}
-
-type Days = Int where 0 <= it <= 70
-
-type Action =
-  | pass(Days)
-  | prepare(Days)
-  | complete(Pick)
-  | apply_for(pick: Pick, count: Pick, then_pass: Days)
-  | file_any(pick: Pick, is_english: Bool, age: Days, life: Days?)
-  | certify_any(pick: Pick, is_english: Bool, age: Days, life: Days?)
-  | rename(who: Who?, is_back: Bool)
-  | set_status(who: Who?, is_divorced: Bool)
-  | object
-  | decide(u8, history.Outcome)
-
-fn World.act(edit self, action: Action) {
-  match action {
-    :pass(days) => @today = later(@today, days)
-    :prepare(days) => _ = @prepare(later(@today, days))
-    :complete(pick) => if picked(@bases.keys(), pick) is some(need) { @complete(need) }
-    :apply_for(pick, count, then_pass) => {
-      papers = @orderable()
-      for next in 0..=count % 12 {
-        if picked(papers, (pick + next) % 60) is some((need, of)) { @apply_for(need, of) }
-      }
-
-      @today = later(@today, then_pass / 2)
-    }
-    :file_any(pick, is_english, age, life) => {
-      documents = @bases.keys().filter(need => @requirement(need).kind is :document)
-      need = picked(documents, pick) else return
-      issued = later(@today, -age)
-      @hand_in(Sheet { need, issued, is_english, expires: life.map(days => later(issued, days)) })
-    }
-    :certify_any(pick, is_english, age, life) => {
-      (need, of) = picked(@certifiable(), pick) else return
-      issued = later(@today, -age)
-      @hand_in(Sheet {
-        need,
-        issued,
-        is_english,
-        made_on: [of],
-        expires: life.map(days => later(issued, days)),
-      })
-    }
-    :rename(who, is_back) => @change(who, "name", if is_back { "given" } else { "{@history.size}" })
-    :set_status(who, is_divorced) =>
-      @change(who, "status", if is_divorced { "divorced" } else { "single" })
-    :object => {
-      @history.push(:objected(Objection { date: @today, id: "{@blocking.size}" }))
-      @blocking.push(true)
-    }
-    :decide(pick, outcome) => if not @blocking.is_empty() {
-      objection = Int(pick) % @blocking.size
-      @history.push(:decided(Decision { date: @today, objection: "{objection}", outcome }))
-      @blocking[objection] = outcome is :upheld
-    }
-  }
-}
-
-// Returns each certification that could be made, with the sheet that it would be of.
-fn World.certifiable(self) -> List<(Need, Size)> {
-  var all = List<(Need, Size)>()
-  for of, sheet in @sheets {
-    for need, bases in @bases {
-      if @requirement(need).kind is :certification and bases.has(sheet.need) {
-        all.push((need, of))
-      }
-    }
-  }
-
-  all
-}
-
-fn World.orderable(self) -> List<(Need, Size?)> {
-  var all = List<(Need, Size?)>()
-  for need, _ in @bases {
-    if @requirement(need).kind is :document { all.push((need, none)) }
-  }
-
-  for (need, of) in @certifiable() { all.push((need, of)) }
-
-  all
-}
-
-type Actions = List<Action> where it.size <= 12
-
-// Many histories begin with everything in order, since few would get there by chance. The habits
-// come last, so the history may have done what no list could ask for.
-fn world_after(terms: Terms, habits: Habits?, starts_ready: Bool, actions: Actions) -> World {
-  var world = World(terms.policy())
-  if starts_ready { world.act(:prepare(35)) }
-  for action in actions { world.act(action) }
-  if habits is some(kept) { kept.apply(edit world.policy, world.today) }
-  world
-}
 
 // Returns none if the office is refused, for a paper that can't outlast its waits.
 fn World.assessed(self, wanted: Date?) -> Assessment? {
@@ -218,7 +120,7 @@ test "each reason that's given is true" (
   habits: Habits?,
   starts_ready: Bool,
   actions: Actions,
-  ahead: Days,
+  ahead: Span,
 ) {
   world = world_after(terms, habits, starts_ready, actions)
   assessment = world.assessed(later(world.today, ahead * 2)) else return
@@ -236,7 +138,7 @@ test "each reason that's given is true" (
 // The other tests pass over an office that's refused, so this one keeps refusals honest.
 test "an office is only refused if a couple who need all its papers could never marry" (
   terms: Terms,
-  ahead: Days,
+  ahead: Span,
 ) {
   var policy = terms.policy()
   if World(policy).assessed(none) is not none { return }
@@ -264,14 +166,14 @@ test "an office's days, and how long its papers take, never change whether it's 
 test "an office is only refused for a paper if no couple who need that paper could marry" (
   terms: Terms,
   actions: Actions,
-  ahead: Days,
+  ahead: Span,
 ) {
   for short in 0..terms.policy().requirements.size {
     var policy = terms.policy()
     policy.requirements[short].valid_for = Period { count: 10, unit: :day }
     _ = Office(policy) catch refusal {
       var world = World(policy)
-      for action in actions { world.act(action) }
+      for action in actions { act(edit world, action) }
       if world.needs().any(need => world.requirement(need).name == refusal.requirement) {
         expect not world.can_be_ready(later(world.today, ahead * 6))
       }
@@ -284,7 +186,7 @@ test "the list has just what has to be redone, for the first date that can be re
   habits: Habits?,
   starts_ready: Bool,
   actions: Actions,
-  ahead: Days,
+  ahead: Span,
 ) {
   world = world_after(terms, habits, starts_ready, actions)
   wanted = later(world.today, ahead * 2)
@@ -319,7 +221,7 @@ test "a task can be put off until its last day and no longer, and comes after wh
   habits: Habits?,
   starts_ready: Bool,
   actions: Actions,
-  ahead: Days,
+  ahead: Span,
 ) {
   world = world_after(terms, habits, starts_ready, actions)
   assessment = world.assessed(later(world.today, ahead * 2)) else return
@@ -366,11 +268,11 @@ test "applications change no step and no possible date, and never put off the pl
   actions: Actions,
   pick: Pick,
   count: Pick,
-  since: Days,
-  ahead: Days,
+  since: Span,
+  ahead: Span,
 ) {
   var world = world_after(terms, habits, starts_ready, actions)
-  world.act(:apply_for(pick, count, since))
+  act(edit world, :apply_for(pick, count, since))
   wanted = later(world.today, ahead * 2)
   var assessment = world.assessed(wanted) else return
   for edit task in assessment.to_do { task.set_aside = none }
@@ -382,151 +284,19 @@ test "applications change no step and no possible date, and never put off the pl
   if assessment.to_do.all(task => task.applied is none) { expect assessment == without }
 }
 
-type Pace = first_days | last_days | mixed([Days; 12])
-
-// Chooses one of the days for the task at this position.
-fn Pace.day(self, at: Size, days: [Date]) -> Date {
-  match self {
-    :first_days => days[0]
-    :last_days => days[days.size - 1]
-    :mixed(parts) => days[(days.size - 1) * parts[at] / 70]
-  }
-}
-
-// A task as the couple read it in the report.
-data Printed {
-  need: Need,
-  from: Date,
-  by: Date,
-  after: List<(Need, Period?)> = [],  // Each comes with the wait to leave after it.
-  application: Applying? = none,
-  order: (Date, Date)? = none,  // When its paper was applied for, and when that's due.
-  wait: Period? = none,
-  mentions_earlier_issue: Bool = false,
-}
-
-// The days on which to apply for a paper, and how long it then takes.
-data Applying { first: Date?, last: Date, takes: Period }
-
-fn printed_application(line: Str) -> Applying {
-  (days, some(takes)) = line.cut_text(", as it takes ") else panic("it gives a reason")
-  (first, last): (Str?, Str) = match days.words().list() {
-    ["by", day] => (none, day)
-    ["on", day] => (day, day)
-    ["between", from, "and", by] if from != by => (from, by)
-    else => panic("\"{days}\" aren't days to apply")
-  }
-
-  Applying { first: first.map(day => date(day)), last: date(last), takes: period(takes) }
-}
-
-fn World.need_printed_as(self, text: Str) -> Need {
-  name = match text.cut_text(" (") {
-    (step, some(partner)) => StepName { name: step, partner: partner.trim_suffix(")") }
-    (step, none) => StepName { name: step, partner: none }
-  }
-
-  @needs().first_where(need => @name(need) == name) else panic("\"{text}\" isn't a step")
-}
-
-// Reads a line such as "Give banns on 2027-01-09", from after its number.
-fn World.printed_task(self, line: Str) -> Printed {
-  task = line.trim_prefix("Get and file ").trim_prefix("Give ").replace(" between ", " on ")
-  (name, some(days)) = task.cut_text(" on ") else panic("a task has its days")
-  (from, by) = days.cut_text(" and ")
-  Printed { need: @need_printed_as(name), from: date(from), by: date(by else from) }
-}
-
-fn World.printed_list(self, assessment: Assessment) -> List<Printed> {
-  var tasks = List<Printed>()
-  for line in report(assessment).lines() {
-    if line.strip_prefix("  {tasks.size + 1}. ") is some(task) {
-      tasks.push(@printed_task(task))
-    } else if line.strip_prefix("     After: ") is some(after) {
-      for item in after.split_text(", ") {
-        (name, wait) = item.cut_text(" plus ")
-        tasks[tasks.size - 1].after.push((@need_printed_as(name), wait.map(text => period(text))))
-      }
-    } else if line.replace(" again:", ":").strip_prefix("     Apply: ") is some(application) {
-      tasks[tasks.size - 1].application = printed_application(application)
-    } else if line.strip_prefix("     Applied: on ") is some(order) {
-      (applied, some(due)) = order.cut_text(", due ") else panic("it says when the paper is due")
-      tasks[tasks.size - 1].order = (date(applied), date(due))
-    } else if line.strip_prefix("     Wait: ") is some(wait) {
-      edit task = tasks[tasks.size - 1]
-      task.wait = period(wait.cut_text(" from ").0)
-      task.mentions_earlier_issue = wait.contains("One issued earlier")
-    }
-  }
-
-  tasks
-}
-
-// True if the paper takes months, and whenever it's applied for, is due too soon or too late.
-fn World.has_no_day_to_apply(self, task: Printed, ceremony: Date) -> Bool {
-  takes = @requirement(task.need).takes
-  takes?.unit == :month and @today.through(task.by).all(day => {
-    due = day_after(takes, day)
-    due > task.by or @has_run_out(task.need, due, ceremony)
-  })
-}
-
-// When a paper that takes time is issued.
-type Issue = when_filed | when_due
-
-// Does the tasks, going by nothing but what's printed of them and whether the office is open.
-fn World.follow(edit self, tasks: [Printed], ceremony: Date, pace: Pace, issue: Issue) {
-  var days = Map<Need, Date>(), dues = Map<Need, Date>()
-  for at, task in tasks {
-    var first = @today
-    for (base, wait) in task.after {
-      done = days.get(base) else panic("a task is listed after those that it waits for")
-      first = max(first, day_after(wait, done))
-    }
-
-    if task.order is some((applied, due)) {
-      expect task.application is none and task.after.is_empty()
-      expect @order(task.need)?.applied == applied
-      expect due == day_after(@requirement(task.need).takes, applied)
-      first = max(first, due)
-      dues[task.need] = due
-    } else if task.application is some(application) {
-      first = max(first, application.first else first)
-      expect first <= application.last
-      applied = pace.day(at, first.through(application.last))
-      first = day_after(application.takes, applied)
-      expect first == day_after(@requirement(task.need).takes, applied)
-      if not @has_no_day_to_apply(task, ceremony) { dues[task.need] = first }
-    } else {
-      expect @requirement(task.need).takes is none
-    }
-
-    first = max(first, task.from)
-    expect first <= task.by
-    days[task.need] = pace.day(at, first.through(task.by).filter(day => @is_open(day)))
-  }
-
-  for task in tasks.sorted_by(task => days[task.need]) {
-    @today = days[task.need]
-    issued = if issue is :when_due and dues.get(task.need) is some(due) { due } else { @today }
-    order = if task.order is none { none } else { @order(task.need) }
-    @complete(task.need, time.days_between(issued, @today), order?.old_details else [])
-  }
-}
-
 test "a couple who follow the list, on any days that it allows, are clear on the planned date" (
   terms: Terms,
   habits: Habits?,
   starts_ready: Bool,
   actions: Actions,
-  ahead: Days,
+  ahead: Span,
   pace: Pace,
 ) {
   var world = world_after(terms, habits, starts_ready, actions)
   assessment = world.assessed(later(world.today, ahead * 2)) else return
   planned = world.planned(assessment) else return
 
-  world.follow(world.printed_list(assessment), planned, pace, :when_filed)
+  follow(edit world, printed_list(world, report(assessment)), planned, pace, :when_filed)
   expect world.is_in_order(planned)
   expect world.assessed(planned)?.verdict
     == if world.blocking.has(true) { :blocked } else { :clear }
@@ -539,18 +309,18 @@ test "so are a couple whose papers are issued when they're due, whether on order
   actions: Actions,
   pick: Pick,
   count: Pick,
-  since: Days,
+  since: Span,
   renamed: Who?,
-  ahead: Days,
+  ahead: Span,
   pace: Pace,
 ) {
   var world = world_after(terms, habits, starts_ready, actions)
-  world.act(:apply_for(pick, count, since))
-  if renamed is some(who) { world.act(:rename(who, false)) }
+  act(edit world, :apply_for(pick, count, since))
+  if renamed is some(who) { act(edit world, :rename(who, false)) }
   assessment = world.assessed(later(world.today, ahead * 2)) else return
   planned = world.planned(assessment) else return
 
-  world.follow(world.printed_list(assessment), planned, pace, :when_due)
+  follow(edit world, printed_list(world, report(assessment)), planned, pace, :when_due)
   expect world.is_in_order(planned)
   expect world.assessed(planned)?.verdict
     == if world.blocking.has(true) { :blocked } else { :clear }
@@ -561,11 +331,11 @@ test "each wait that the list shows is just as long as the couple have to leave"
   habits: Habits?,
   starts_ready: Bool,
   actions: Actions,
-  ahead: Days,
+  ahead: Span,
 ) {
   var world = world_after(terms, habits, starts_ready, actions)
   assessment = world.assessed(later(world.today, ahead * 2)) else return
-  tasks = world.printed_list(assessment)
+  tasks = printed_list(world, report(assessment))
 
   start = world.today
   for task in tasks { world.complete(task.need) }
@@ -586,7 +356,7 @@ test "no paper that a couple hold for a task can beat the plan, unless the repor
   habits: Habits?,
   starts_ready: Bool,
   actions: Actions,
-  ahead: Days,
+  ahead: Span,
 ) {
   var world = world_after(terms, habits, starts_ready, actions)
   assessment = world.assessed(later(world.today, ahead / 2)) else return
@@ -594,10 +364,10 @@ test "no paper that a couple hold for a task can beat the plan, unless the repor
   headline = report(assessment).lines()[0]
 
   // A paper from home can't be handed in until the office opens.
-  while not world.is_open(world.today) { world.act(:pass(1)) }
+  while not world.is_open(world.today) { act(edit world, :pass(1)) }
 
   var supposes_new_papers = false
-  for task in world.printed_list(assessment) {
+  for task in printed_list(world, report(assessment)) {
     requirement = copy world.requirement(task.need)
     if requirement.kind is :notice { continue }
     expect task.mentions_earlier_issue == (requirement.wait is not none)
@@ -618,7 +388,7 @@ test "nor can papers that they hold lead to a date, when the report says flatly 
   terms: Terms,
   habits: Habits,
   actions: Actions,
-  age: Days,
+  age: Span,
 ) {
   var world = world_after(terms, habits, false, actions)
   assessment = world.assessed(none) else return

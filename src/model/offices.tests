@@ -4,8 +4,15 @@ import ../calendar { Period }
 import ../office { Policy, Requirement }
 import ../timetable { Weekday, Weekdays }
 
+const max_requirements = 6
+pub const max_steps = 2 * max_requirements  // Each partner may need them all.
+
+// Every count up to `max_requirements` divides this, and so does `max_steps`, so a Pick reaches the
+// items of such a list equally often.
+pub const pick_count = 60
+
 // Chooses an item of a list, counting round and round.
-pub type Pick = Int where 0 <= it < 60
+pub type Pick = Int where 0 <= it < pick_count
 
 pub type Validity = forever | ten_days | forty_five_days | four_months
 pub type Wait = no_wait | two_days | one_week | one_month
@@ -28,7 +35,7 @@ pub data Draft {
 // Few drawn offices have a long chain, so one that does is written out, and only its periods drawn.
 pub type Terms =
   | chain(validities: [Validity; 4], waits: [Wait; 4])
-  | drawn(drafts: [Draft; 6], count: Pick)
+  | drawn(drafts: [Draft; max_requirements], count: Pick)
 
 pub fn Terms.policy(self) -> Policy {
   var details = Map<Text, List<Text>>()
@@ -45,17 +52,25 @@ pub fn Terms.policy(self) -> Policy {
 // An office's weekdays.
 pub type Week = every_day | only(Weekday) | several(Weekday, others: [Bool; 7])
 
+// It divides `pick_count`, and lets a closure take in a whole week and both its weekends.
+const closure_lengths = 12
+
 // Some days in a row on which an office is shut, which start so many days from today.
 pub data Closure { start: Pick, length: Pick }
 
 // The days that an office keeps, and how long its papers take.
-pub data Habits { open: Week, ceremonies: Week, closures: [Closure; 4], takes: [Wait; 6] }
+pub data Habits {
+  open: Week,
+  ceremonies: Week,
+  closures: [Closure; 4],
+  takes: [Wait; max_requirements],
+}
 
 pub fn Habits.apply(self, edit policy: Policy, today: Date) {
   policy.open = @open.weekdays()
   policy.ceremonies = @ceremonies.weekdays()
   for at, closure in @closures {
-    for day in 0..closure.length % 12 {
+    for day in 0..closure.length % closure_lengths {
       date = today.plus_days(closure.start * (at + 1) + day) else panic("the tests stay in range")
       policy.closed.push(date)
     }
