@@ -1,20 +1,21 @@
-// Compares the library with the slow model in model/, on generated offices and histories.
+// Compares the library with the slow model in model/, on generated offices and histories. All the
+// calls of the library are in this file.
 import time { Date }
 import ./calendar { Period }
 import ./clearance { Assessment, assess }
 import ./history { Change, Couple, Partner }
-import ./model/following { Pace, follow }
-import ./model/histories { Actions, Span, act, world_after }
-import ./model/offices { Habits, Pick, Terms }
+import ./model/following { Issue, Pace, follow }
+import ./model/histories { Actions, Case, CaseWithOrders, Span, act }
+import ./model/offices { Habits, Terms }
 import ./model/printed { printed_list }
 import ./model/world { Who, World, day_after, first_details, later }
-import ./office { Name, Office }
+import ./office { Name, Office, PolicyError }
 import ./report { report }
 import ./timetable { Weekday }
 
 // Returns none if the office is refused, for a paper that can't outlast its waits.
-fn World.assessed(self, wanted: Date?) -> Assessment? {
-  office = Office(@policy) catch office.PolicyError { problem: :expires_while_waiting(_), .. } {
+fn assessed(world: World, wanted: Date? = none) -> Assessment? {
+  office = Office(world.policy) catch PolicyError { problem: :expires_while_waiting(_), .. } {
     return none
   }
 
@@ -24,35 +25,42 @@ fn World.assessed(self, wanted: Date?) -> Assessment? {
   ]
 
   // The days are listed backwards, to show that only the order within a day matters.
-  events = @history.sorted_by(event => -event.date().day_number())
-  assess(office, Couple { partners, history: events }, @today, wanted)
+  events = world.history.sorted_by(event => -event.date().day_number())
+  assess(office, Couple { partners, history: events }, world.today, wanted)
+}
+
+// Returns the case's world and its assessment, for a wanted date that's so many days from today.
+fn Case.assessed(self, days_ahead: Int? = none) -> (World, Assessment)? {
+  world = @world()
+  assessment = try assessed(world, days_ahead.map(days => later(world.today, days)))
+  (world, assessment)
 }
 
 // If there's no planned date, the model mustn't be able to get ready either, on any day of the
 // week. Half a year is longer than all the waits of these offices, and a year allows for their
 // papers too.
-fn World.planned(self, assessment: Assessment) -> Date? {
-  if assessment.planned is none {
-    for days in [183, 365] {
-      start = later(assessment.wanted else @today, days)
-      for day in start.through(later(start, 6)) { expect not @can_be_ready(day) }
-    }
-
-    expect assessment.to_do == []
-    expect assessment.verdict == (@obstacle(assessment.wanted) else :too_soon)
+fn expect_no_date(world: World, assessment: Assessment) {
+  for days in [183, 365] {
+    start = later(assessment.wanted else world.today, days)
+    for day in start.through(later(start, 6)) { expect not world.can_be_ready(day) }
   }
 
-  assessment.planned
+  expect assessment.to_do == []
+  expect assessment.verdict == (world.obstacle(assessment.wanted) else :too_soon)
 }
 
-test "the steps and the dates are the model's" (
-  terms: Terms,
-  habits: Habits?,
-  starts_ready: Bool,
-  actions: Actions,
-) {
-  world = world_after(terms, habits, starts_ready, actions)
-  assessment = world.assessed(none) else return
+fn expect_clear_after_following(take world: World, ahead: Span, pace: Pace, issue: Issue) {
+  assessment = assessed(world, later(world.today, ahead * 2)) else return
+  planned = assessment.planned else return expect_no_date(world, assessment)
+
+  follow(edit world, printed_list(world, report(assessment)), planned, pace, issue)
+  expect world.is_in_order(planned)
+  expect assessed(world, planned)?.verdict
+    == if world.blocking.has(true) { :blocked } else { :clear }
+}
+
+test "the steps and the dates are the model's" (case: Case) {
+  (world, assessment) = case.assessed() else return
   expect assessment.steps.map(standing => (standing.step, standing.problem is none))
     == world.needs().map(need => (world.name(need), world.stands(need, world.today)))
   for day in later(world.today, -1).through(later(world.today, 125)) {
@@ -80,27 +88,21 @@ test "a change without a partner is refused just if their values differ by then"
   is_name: Bool,
   is_first_value: Bool,
 ) {
-  var world = world_after(terms, none, false, actions)
-  if world.assessed(none) is none { return }
+  var world = Case { terms, actions }.world()
+  if assessed(world) is none { return }
 
   (detail, other): (Name, Text) = if is_name { ("name", "new") } else { ("status", "divorced") }
   to = if is_first_value { first_details[detail] } else { other }
   world.history.push(:changed(Change { date: world.today, detail, to }))
   if world.differ_in(detail) {
-    expect world.assessed(none) fails history.CaseError { .. }
+    expect assessed(world) fails history.CaseError { .. }
   } else {
-    expect world.assessed(none) is not none
+    expect assessed(world) is not none
   }
 }
 
-test "a step that stands says when its wait is over, and its last valid day" (
-  terms: Terms,
-  habits: Habits?,
-  starts_ready: Bool,
-  actions: Actions,
-) {
-  world = world_after(terms, habits, starts_ready, actions)
-  assessment = world.assessed(none) else return
+test "a step that stands says when its wait is over, and its last valid day" (case: Case) {
+  (world, assessment) = case.assessed() else return
   for standing in assessment.steps {
     need = world.need_named(standing.step)
     if standing.problem is not none {
@@ -115,21 +117,14 @@ test "a step that stands says when its wait is over, and its last valid day" (
   }
 }
 
-test "each reason that's given is true" (
-  terms: Terms,
-  habits: Habits?,
-  starts_ready: Bool,
-  actions: Actions,
-  ahead: Span,
-) {
-  world = world_after(terms, habits, starts_ready, actions)
-  assessment = world.assessed(later(world.today, ahead * 2)) else return
+test "each reason that's given is true" (case: Case, ahead: Span) {
+  (world, assessment) = case.assessed(ahead * 2) else return
   for standing in assessment.steps {
     problem = standing.problem else continue
     expect world.has_problem(world.need_named(standing.step), problem, world.today)
   }
 
-  planned = world.planned(assessment) else return
+  planned = assessment.planned else return expect_no_date(world, assessment)
   for task in assessment.to_do {
     expect world.has_problem(world.need_named(task.step), task.problem, planned)
   }
@@ -141,7 +136,7 @@ test "an office is only refused if a couple who need all its papers could never 
   ahead: Span,
 ) {
   var policy = terms.policy()
-  if World(policy).assessed(none) is not none { return }
+  if assessed(World(policy)) is not none { return }
 
   for edit requirement in policy.requirements {
     requirement.when.clear()
@@ -157,9 +152,9 @@ test "an office's days, and how long its papers take, never change whether it's 
   habits: Habits,
 ) {
   var world = World(terms.policy())
-  is_refused = world.assessed(none) is none
+  is_refused = assessed(world) is none
   habits.apply(edit world.policy, world.today)
-  expect (world.assessed(none) is none) == is_refused
+  expect (assessed(world) is none) == is_refused
 }
 
 // Few drawn offices are refused, so each paper in turn is made to last just ten days.
@@ -182,16 +177,12 @@ test "an office is only refused for a paper if no couple who need that paper cou
 }
 
 test "the list has just what has to be redone, for the first date that can be reached" (
-  terms: Terms,
-  habits: Habits?,
-  starts_ready: Bool,
-  actions: Actions,
+  case: Case,
   ahead: Span,
 ) {
-  world = world_after(terms, habits, starts_ready, actions)
+  (world, assessment) = case.assessed(ahead * 2) else return
   wanted = later(world.today, ahead * 2)
-  assessment = world.assessed(wanted) else return
-  planned = world.planned(assessment) else return
+  planned = assessment.planned else return expect_no_date(world, assessment)
 
   var prepared = copy world
   done = prepared.prepare(planned)
@@ -217,15 +208,11 @@ test "the list has just what has to be redone, for the first date that can be re
 }
 
 test "a task can be put off until its last day and no longer, and comes after what's redone for it" (
-  terms: Terms,
-  habits: Habits?,
-  starts_ready: Bool,
-  actions: Actions,
+  case: Case,
   ahead: Span,
 ) {
-  world = world_after(terms, habits, starts_ready, actions)
-  assessment = world.assessed(later(world.today, ahead * 2)) else return
-  planned = world.planned(assessment) else return
+  (world, assessment) = case.assessed(ahead * 2) else return
+  planned = assessment.planned else return expect_no_date(world, assessment)
   for task in assessment.to_do {
     need = world.need_named(task.step)
     expect world.is_open(task.from) and world.is_open(task.by)
@@ -262,79 +249,45 @@ test "a task can be put off until its last day and no longer, and comes after wh
 }
 
 test "applications change no step and no possible date, and never put off the planned day" (
-  terms: Terms,
-  habits: Habits,
-  starts_ready: Bool,
-  actions: Actions,
-  pick: Pick,
-  count: Pick,
-  since: Span,
+  case: CaseWithOrders,
   ahead: Span,
 ) {
-  var world = world_after(terms, habits, starts_ready, actions)
-  act(edit world, :apply_for(pick, count, since))
+  var world = case.world()
   wanted = later(world.today, ahead * 2)
-  var assessment = world.assessed(wanted) else return
+  var assessment = assessed(world, wanted) else return
   for edit task in assessment.to_do { task.set_aside = none }
 
   world.history.retain(event => event is not :applied(_))
-  without = world.assessed(wanted) else panic("it's the same office")
+  without = assessed(world, wanted) else panic("it's the same office")
   expect assessment.steps == without.steps and assessment.dates == without.dates
   if without.planned is some(last) { expect assessment.planned is some(day) and day <= last }
   if assessment.to_do.all(task => task.applied is none) { expect assessment == without }
 }
 
 test "a couple who follow the list, on any days that it allows, are clear on the planned date" (
-  terms: Terms,
-  habits: Habits?,
-  starts_ready: Bool,
-  actions: Actions,
+  case: Case,
   ahead: Span,
   pace: Pace,
 ) {
-  var world = world_after(terms, habits, starts_ready, actions)
-  assessment = world.assessed(later(world.today, ahead * 2)) else return
-  planned = world.planned(assessment) else return
-
-  follow(edit world, printed_list(world, report(assessment)), planned, pace, :when_filed)
-  expect world.is_in_order(planned)
-  expect world.assessed(planned)?.verdict
-    == if world.blocking.has(true) { :blocked } else { :clear }
+  expect_clear_after_following(case.world(), ahead, pace, :when_filed)
 }
 
-test "so are a couple whose papers are issued when they're due, whether on order or yet to be" (
-  terms: Terms,
-  habits: Habits,
-  starts_ready: Bool,
-  actions: Actions,
-  pick: Pick,
-  count: Pick,
-  since: Span,
+test "a couple who follow the list are clear if each paper is issued when it's due" (
+  case: CaseWithOrders,
   renamed: Who?,
   ahead: Span,
   pace: Pace,
 ) {
-  var world = world_after(terms, habits, starts_ready, actions)
-  act(edit world, :apply_for(pick, count, since))
+  var world = case.world()
   if renamed is some(who) { act(edit world, :rename(who, false)) }
-  assessment = world.assessed(later(world.today, ahead * 2)) else return
-  planned = world.planned(assessment) else return
-
-  follow(edit world, printed_list(world, report(assessment)), planned, pace, :when_due)
-  expect world.is_in_order(planned)
-  expect world.assessed(planned)?.verdict
-    == if world.blocking.has(true) { :blocked } else { :clear }
+  expect_clear_after_following(world, ahead, pace, :when_due)
 }
 
 test "each wait that the list shows is just as long as the couple have to leave" (
-  terms: Terms,
-  habits: Habits?,
-  starts_ready: Bool,
-  actions: Actions,
+  case: Case,
   ahead: Span,
 ) {
-  var world = world_after(terms, habits, starts_ready, actions)
-  assessment = world.assessed(later(world.today, ahead * 2)) else return
+  var (world, assessment) = case.assessed(ahead * 2) else return
   tasks = printed_list(world, report(assessment))
 
   start = world.today
@@ -352,15 +305,11 @@ test "each wait that the list shows is just as long as the couple have to leave"
 }
 
 test "no paper that a couple hold for a task can beat the plan, unless the report says so" (
-  terms: Terms,
-  habits: Habits?,
-  starts_ready: Bool,
-  actions: Actions,
+  case: Case,
   ahead: Span,
 ) {
-  var world = world_after(terms, habits, starts_ready, actions)
-  assessment = world.assessed(later(world.today, ahead / 2)) else return
-  planned = world.planned(assessment) else return
+  var (world, assessment) = case.assessed(ahead / 2) else return
+  planned = assessment.planned else return expect_no_date(world, assessment)
   headline = report(assessment).lines()[0]
 
   // A paper from home can't be handed in until the office opens.
@@ -384,14 +333,14 @@ test "no paper that a couple hold for a task can beat the plan, unless the repor
   }
 }
 
-test "nor can papers that they hold lead to a date, when the report says flatly that none will do" (
+test "a report of no date says that it supposes new papers, if papers from home would give one" (
   terms: Terms,
   habits: Habits,
   actions: Actions,
   age: Span,
 ) {
-  var world = world_after(terms, habits, false, actions)
-  assessment = world.assessed(none) else return
+  var world = Case { terms, habits, actions }.world()
+  assessment = assessed(world) else return
   if assessment.verdict is not :too_soon { return }
 
   for need in world.needs() {

@@ -112,12 +112,33 @@ fn orderable(world: World) -> List<(Need, Size?)> {
 
 pub type Actions = List<Action> where it.size <= 12
 
-// Many histories begin with everything in order, since few would get there by chance. The habits
-// come last, so the history may have done what no list could ask for.
-pub fn world_after(terms: Terms, habits: Habits?, starts_ready: Bool, actions: Actions) -> World {
-  var world = World(terms.policy())
-  if starts_ready { act(edit world, :prepare(35)) }
-  for action in actions { act(edit world, action) }
-  if habits is some(kept) { kept.apply(edit world.policy, world.today) }
+// An office, and a history at that office. Many begin with everything in order, since few would get
+// there by chance.
+pub data Case { terms: Terms, habits: Habits? = none, starts_ready: Bool = false, actions: Actions }
+
+// The habits come last, so the history may have done what no list could ask for.
+pub fn Case.world(self) -> World {
+  var world = World(@terms.policy())
+  if @starts_ready { act(edit world, :prepare(35)) }
+  for action in @actions { act(edit world, action) }
+  if @habits is some(kept) { kept.apply(edit world.policy, world.today) }
+  world
+}
+
+// Few cases have an order that matters, so this one always has habits, and ends with applications.
+pub data CaseWithOrders {
+  terms: Terms,
+  habits: Habits,
+  starts_ready: Bool,
+  actions: Actions,
+  pick: Pick,
+  count: Pick,
+  since: Span,
+}
+
+pub fn CaseWithOrders.world(self) -> World {
+  var world =
+    Case { terms: @terms, habits: @habits, starts_ready: @starts_ready, actions: @actions }.world()
+  act(edit world, :apply_for(@pick, @count, @since))
   world
 }
