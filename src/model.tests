@@ -5,7 +5,7 @@ import ./calendar { Period }
 import ./clearance { Assessment, assess }
 import ./history { Change, Couple, Partner }
 import ./model/following { Issue, Pace, follow }
-import ./model/histories { Actions, Case, CaseWithOrders, Span, act }
+import ./model/histories { Actions, Setup, SetupWithOrders, Span, act }
 import ./model/offices { Habits, Terms }
 import ./model/printed { printed_list }
 import ./model/world { Who, World, day_after, first_details, later }
@@ -29,9 +29,9 @@ fn assessed(world: World, wanted: Date? = none) -> Assessment? {
   assess(office, Couple { partners, history: events }, world.today, wanted)
 }
 
-// Returns the case's world and its assessment, for a wanted date that's so many days from today.
-fn Case.assessed(self, days_ahead: Int? = none) -> (World, Assessment)? {
-  world = @world()
+// Returns the world after the actions, and its assessment for a wanted date so many days ahead.
+fn Setup.assessed(self, actions: Actions, days_ahead: Int? = none) -> (World, Assessment)? {
+  world = @after(actions)
   assessment = try assessed(world, days_ahead.map(days => later(world.today, days)))
   (world, assessment)
 }
@@ -59,8 +59,8 @@ fn expect_clear_after_following(take world: World, ahead: Span, pace: Pace, issu
     == if world.blocking.has(true) { :blocked } else { :clear }
 }
 
-test "the steps and the dates are the model's" (case: Case) {
-  (world, assessment) = case.assessed() else return
+test "the steps and the dates are the model's" (setup: Setup, actions: Actions) {
+  (world, assessment) = setup.assessed(actions) else return
   expect assessment.steps.map(standing => (standing.step, standing.problem is none))
     == world.needs().map(need => (world.name(need), world.stands(need, world.today)))
   for day in later(world.today, -1).through(later(world.today, 125)) {
@@ -88,7 +88,7 @@ test "a change without a partner is refused just if their values differ by then"
   is_name: Bool,
   is_first_value: Bool,
 ) {
-  var world = Case { terms, actions }.world()
+  var world = Setup { terms }.after(actions)
   if assessed(world) is none { return }
 
   (detail, other): (Name, Text) = if is_name { ("name", "new") } else { ("status", "divorced") }
@@ -101,8 +101,11 @@ test "a change without a partner is refused just if their values differ by then"
   }
 }
 
-test "a step that stands says when its wait is over, and its last valid day" (case: Case) {
-  (world, assessment) = case.assessed() else return
+test "a step that stands says when its wait is over, and its last valid day" (
+  setup: Setup,
+  actions: Actions,
+) {
+  (world, assessment) = setup.assessed(actions) else return
   for standing in assessment.steps {
     need = world.need_named(standing.step)
     if standing.problem is not none {
@@ -117,8 +120,8 @@ test "a step that stands says when its wait is over, and its last valid day" (ca
   }
 }
 
-test "each reason that's given is true" (case: Case, ahead: Span) {
-  (world, assessment) = case.assessed(ahead * 2) else return
+test "each reason that's given is true" (setup: Setup, actions: Actions, ahead: Span) {
+  (world, assessment) = setup.assessed(actions, ahead * 2) else return
   for standing in assessment.steps {
     problem = standing.problem else continue
     expect world.has_problem(world.need_named(standing.step), problem, world.today)
@@ -177,10 +180,11 @@ test "an office is only refused for a paper if no couple who need that paper cou
 }
 
 test "the list has just what has to be redone, for the first date that can be reached" (
-  case: Case,
+  setup: Setup,
+  actions: Actions,
   ahead: Span,
 ) {
-  (world, assessment) = case.assessed(ahead * 2) else return
+  (world, assessment) = setup.assessed(actions, ahead * 2) else return
   wanted = later(world.today, ahead * 2)
   planned = assessment.planned else return expect_no_date(world, assessment)
 
@@ -208,10 +212,11 @@ test "the list has just what has to be redone, for the first date that can be re
 }
 
 test "a task can be put off until its last day and no longer, and comes after what's redone for it" (
-  case: Case,
+  setup: Setup,
+  actions: Actions,
   ahead: Span,
 ) {
-  (world, assessment) = case.assessed(ahead * 2) else return
+  (world, assessment) = setup.assessed(actions, ahead * 2) else return
   planned = assessment.planned else return expect_no_date(world, assessment)
   for task in assessment.to_do {
     need = world.need_named(task.step)
@@ -249,10 +254,11 @@ test "a task can be put off until its last day and no longer, and comes after wh
 }
 
 test "applications change no step and no possible date, and never put off the planned day" (
-  case: CaseWithOrders,
+  setup: SetupWithOrders,
+  actions: Actions,
   ahead: Span,
 ) {
-  var world = case.world()
+  var world = setup.after(actions)
   wanted = later(world.today, ahead * 2)
   var assessment = assessed(world, wanted) else return
   for edit task in assessment.to_do { task.set_aside = none }
@@ -265,29 +271,32 @@ test "applications change no step and no possible date, and never put off the pl
 }
 
 test "a couple who follow the list, on any days that it allows, are clear on the planned date" (
-  case: Case,
+  setup: Setup,
+  actions: Actions,
   ahead: Span,
   pace: Pace,
 ) {
-  expect_clear_after_following(case.world(), ahead, pace, :when_filed)
+  expect_clear_after_following(setup.after(actions), ahead, pace, :when_filed)
 }
 
 test "a couple who follow the list are clear if each paper is issued when it's due" (
-  case: CaseWithOrders,
+  setup: SetupWithOrders,
+  actions: Actions,
   renamed: Who?,
   ahead: Span,
   pace: Pace,
 ) {
-  var world = case.world()
+  var world = setup.after(actions)
   if renamed is some(who) { act(edit world, :rename(who, false)) }
   expect_clear_after_following(world, ahead, pace, :when_due)
 }
 
 test "each wait that the list shows is just as long as the couple have to leave" (
-  case: Case,
+  setup: Setup,
+  actions: Actions,
   ahead: Span,
 ) {
-  var (world, assessment) = case.assessed(ahead * 2) else return
+  var (world, assessment) = setup.assessed(actions, ahead * 2) else return
   tasks = printed_list(world, report(assessment))
 
   start = world.today
@@ -305,10 +314,11 @@ test "each wait that the list shows is just as long as the couple have to leave"
 }
 
 test "no paper that a couple hold for a task can beat the plan, unless the report says so" (
-  case: Case,
+  setup: Setup,
+  actions: Actions,
   ahead: Span,
 ) {
-  var (world, assessment) = case.assessed(ahead / 2) else return
+  var (world, assessment) = setup.assessed(actions, ahead / 2) else return
   planned = assessment.planned else return expect_no_date(world, assessment)
   headline = report(assessment).lines()[0]
 
@@ -339,7 +349,7 @@ test "a report of no date says that it supposes new papers, if papers from home 
   actions: Actions,
   age: Span,
 ) {
-  var world = Case { terms, habits, actions }.world()
+  var world = Setup { terms, habits }.after(actions)
   assessment = assessed(world) else return
   if assessment.verdict is not :too_soon { return }
 

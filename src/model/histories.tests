@@ -112,33 +112,32 @@ fn orderable(world: World) -> List<(Need, Size?)> {
 
 pub type Actions = List<Action> where it.size <= 12
 
-// An office, and a history at that office. Many begin with everything in order, since few would get
-// there by chance.
-pub data Case { terms: Terms, habits: Habits? = none, starts_ready: Bool = false, actions: Actions }
+// An office, and how a history there begins. Many begin with everything in order, since few would
+// get there by chance. The actions aren't a field, since a list that's drawn inside a record is
+// about a third as long as one that's a test's own parameter.
+pub data Setup { terms: Terms, habits: Habits? = none, starts_ready: Bool = false }
 
 // The habits come last, so the history may have done what no list could ask for.
-pub fn Case.world(self) -> World {
+pub fn Setup.after(self, actions: Actions) -> World {
   var world = World(@terms.policy())
   if @starts_ready { act(edit world, :prepare(35)) }
-  for action in @actions { act(edit world, action) }
+  for action in actions { act(edit world, action) }
   if @habits is some(kept) { kept.apply(edit world.policy, world.today) }
   world
 }
 
-// Few cases have an order that matters, so this one always has habits, and ends with applications.
-pub data CaseWithOrders {
+// Few histories have an order that matters, so this always has habits, and ends with applications.
+pub data SetupWithOrders {
   terms: Terms,
   habits: Habits,
   starts_ready: Bool,
-  actions: Actions,
   pick: Pick,
   count: Pick,
   since: Span,
 }
 
-pub fn CaseWithOrders.world(self) -> World {
-  var world =
-    Case { terms: @terms, habits: @habits, starts_ready: @starts_ready, actions: @actions }.world()
+pub fn SetupWithOrders.after(self, actions: Actions) -> World {
+  var world = Setup { terms: @terms, habits: @habits, starts_ready: @starts_ready }.after(actions)
   act(edit world, :apply_for(@pick, @count, @since))
   world
 }
