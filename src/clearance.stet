@@ -388,30 +388,30 @@ fn tasks(steps: Steps, timetable: ProofOnly<Timetable>, plan: Plan, today: Day) 
   claim is_list_of(result, steps, plan) and is_in_turn(result)
   claim says_how_soon_to_apply(result, steps, today, plan.ceremony)
 
-  order = redo_order(plan)
-  all = order.map(at => task_of(steps, plan, today, at))
-  proof tasks_are_in_turn(all, steps, timetable, plan, order)
+  sequence = redo_sequence(plan)
+  all = sequence.map(at => task_of(steps, plan, today, at))
+  proof tasks_are_in_turn(all, steps, timetable, plan, sequence)
   all
 }
 
 // The tasks are in the order in which they can be started. A step can't be started before its
 // bases, which come first among the steps, so a stable sort keeps it after them.
-fn redo_order(plan: Plan) -> List<Size> {
+fn redo_sequence(plan: Plan) -> List<Size> {
   proved require plan.earliest.size == plan.faults.size
 
-  claim is_redo_order(result, plan)
+  claim is_redo_sequence(result, plan)
 
-  var order = List<Size>()
+  var sequence = List<Size>()
   for at, fault in plan.faults {
-    invariant every later in 0..order.size {
-      every earlier in 0..later { order[earlier] < order[later] }
+    invariant every later in 0..sequence.size {
+      every earlier in 0..later { sequence[earlier] < sequence[later] }
     }
 
-    if fault is not none { order.push(at) }
+    if fault is not none { sequence.push(at) }
   }
 
-  order.sort_by_int(at => plan.earliest[at])
-  order
+  sequence.sort_by_int(at => plan.earliest[at])
+  sequence
 }
 
 fn task_of(steps: Steps, plan: Plan, today: Day, at: Size) -> Task {

@@ -14,21 +14,22 @@ pub data Slot { rule: Size, partner: Holder? }
 // What an application asks for. A certification of one copy isn't the same paper as one of another.
 pub data Request { slot: Slot, of: Serial? = none }
 
-// An event's serial is its place in `order`, and a paper has that of the event that handed it in.
+// An event's serial is its place in `sequence`, and a paper has that of the event that handed it
+// in.
 pub type Facts {
   pub readonly office: read Office,
   pub readonly couple: read Couple,
-  pub readonly order: List<Size>,  // The positions in the history, in the order that they count.
+  pub readonly sequence: List<Size>,  // The positions in the history, from first to last.
 }
-  claim is_chronological(@couple.history, @order)
+  claim is_chronological(@couple.history, @sequence)
 
-// True if `order` has each position once, by date, and within a day as they're listed.
-pub spec fn is_chronological(history: [Event], order: [Size]) -> Bool {
-  order.size == history.size
-    and (every position in order { position < history.size })
-    and (every position in 0..history.size { order.has(position) })
-    and every later in 0..order.size {
-      every earlier in 0..later { comes_before(history, order[earlier], order[later]) }
+// True if `sequence` has each position once, by date, and within a day as they're listed.
+pub spec fn is_chronological(history: [Event], sequence: [Size]) -> Bool {
+  sequence.size == history.size
+    and (every position in sequence { position < history.size })
+    and (every position in 0..history.size { sequence.has(position) })
+    and every later in 0..sequence.size {
+      every earlier in 0..later { comes_before(history, sequence[earlier], sequence[later]) }
     }
 }
 
@@ -53,13 +54,13 @@ pub spec fn day_of(event: Event) -> Int {
 pub fn Facts.new(office: Office, couple: Couple) -> Facts {
   claim identical(result.office, office) and identical(result.couple, couple)
 
-  var order: List<Size> = List.filled_by(couple.history.size, position => position)
-  order.sort_by_int(position => couple.history[position].date().day_number())
-  Facts { office, couple, order }
+  var sequence: List<Size> = List.filled_by(couple.history.size, position => position)
+  sequence.sort_by_int(position => couple.history[position].date().day_number())
+  Facts { office, couple, sequence }
 }
 
 pub spec fn Facts.event(self, serial: Serial) -> Event? {
-  try @couple.history.get(try @order.get(serial))
+  try @couple.history.get(try @sequence.get(serial))
 }
 
 // Returns the slot of the requirement with this name, for this partner or for the couple.
@@ -183,10 +184,10 @@ pub spec fn Facts.on_order(self, request: Request, count: Size) -> Serial? {
 pub spec fn Facts.application(self, slot: Slot) -> Serial? {
   rule = try @office.rules.get(slot.rule)
   match rule.requirement.kind {
-    :document => @on_order(Request { slot }, @order.size)
+    :document => @on_order(Request { slot }, @sequence.size)
     :certification => {
-      of = try @on_file(Slot { ..slot, rule: rule.bases[0] }, @order.size)
-      @on_order(Request { slot, of }, @order.size)
+      of = try @on_file(Slot { ..slot, rule: rule.bases[0] }, @sequence.size)
+      @on_order(Request { slot, of }, @sequence.size)
     }
     :notice => none
   }
@@ -206,7 +207,7 @@ pub spec fn Facts.changes_after(self, slot: Slot, serial: Serial) -> Bool {
   @office.rules.get(slot.rule) is some(rule) and any name in rule.requirement.shows {
     any holder in 0..2 {
       slot.belongs_to(holder)
-        and any later in serial + 1..@order.size { @is_change(holder, name, later) }
+        and any later in serial + 1..@sequence.size { @is_change(holder, name, later) }
     }
   }
 }
@@ -271,7 +272,7 @@ pub spec fn Slot.belongs_to(self, holder: Holder) -> Bool { @partner is none or 
 
 // True if the detail changed after the paper was filed, or on a later day than it was issued.
 pub spec fn Facts.has_changed(self, holder: Holder, name: Text, paper: Paper) -> Bool {
-  any serial in 0..@order.size {
+  any serial in 0..@sequence.size {
     @is_change(holder, name, serial)
       and @event(serial) is some(event)
       and (paper.serial < serial or paper.issued < day_of(event))
@@ -288,7 +289,7 @@ pub spec fn Facts.is_outdated(self, slot: Slot, paper: Paper) -> Bool {
 }
 
 pub spec fn Facts.is_one_of(self, holder: Holder, name: Text, values: [Text]) -> Bool {
-  @detail(holder, name, @order.size) is some(value) and values.has(value)
+  @detail(holder, name, @sequence.size) is some(value) and values.has(value)
 }
 
 // True if the requirement is for this partner, by their latest details.
@@ -299,7 +300,7 @@ pub spec fn Facts.applies(self, requirement: Requirement, holder: Holder) -> Boo
 
 // True if the copy that's on file is known to be in one of these languages.
 pub spec fn Facts.is_in(self, slot: Slot, languages: [Name]) -> Bool {
-  @on_file(slot, @order.size) is some(serial)
+  @on_file(slot, @sequence.size) is some(serial)
     and @language(serial) is some(language)
     and languages.has(language)
 }
@@ -348,12 +349,12 @@ pub spec fn Facts.is_step(self, slot: Slot, step: Step) -> Bool {
     and step.wait == rule.requirement.wait
     and @is_order(slot, step.order)
     and if step.paper is some(paper) {
-      @on_file(slot, @order.size) == paper.serial
+      @on_file(slot, @sequence.size) == paper.serial
         and @has_dates(paper)
         and @fits(slot, paper)
         and (paper.changed_detail is not none) == @is_outdated(slot, paper)
     } else {
-      @on_file(slot, @order.size) is none
+      @on_file(slot, @sequence.size) is none
     }
 }
 
@@ -373,7 +374,7 @@ pub spec fn Facts.are_bases(self, steps: [Step], slot: Slot, bases: [Base]) -> B
 
 pub spec fn Facts.is_base(self, slot: Slot, other: Slot, base: Base) -> Bool {
   @depends_on(slot, other)
-    and if @on_file(slot, @order.size) is some(serial) {
+    and if @on_file(slot, @sequence.size) is some(serial) {
       base.made_on == @made_on(serial, other)
     } else {
       base.made_on is none

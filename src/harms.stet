@@ -100,7 +100,7 @@ pub spec fn is_certified(history: [Event], certification: Text, id: Text) -> Boo
 pub spec fn shows_no_old_detail(facts: Facts) -> Bool {
   every slot: Slot {
     if facts.is_required(slot) {
-      facts.on_file(slot, facts.order.size) is some(serial) and are_current(facts, slot, serial)
+      facts.on_file(slot, facts.sequence.size) is some(serial) and are_current(facts, slot, serial)
     }
   }
 }
@@ -116,9 +116,9 @@ pub spec fn are_current(facts: Facts, slot: Slot, paper: Serial) -> Bool {
 
 // True if the detail had today's value before each event that follows the paper's issue or filing.
 pub spec fn is_current(facts: Facts, holder: Holder, name: Text, paper: Serial) -> Bool {
-  every serial in 0..facts.order.size {
+  every serial in 0..facts.sequence.size {
     if serial > paper or is_after_issue(facts, serial, paper) {
-      facts.detail(holder, name, serial) == facts.detail(holder, name, facts.order.size)
+      facts.detail(holder, name, serial) == facts.detail(holder, name, facts.sequence.size)
     }
   }
 }
@@ -160,7 +160,7 @@ pub spec fn is_unanswered(history: [Event], at: Size, id: Text) -> Bool {
 }
 
 pub proof fn unanswered_objection_blocks(facts: Facts) {
-  require facts.has_objections_in_turn(facts.order.size)
+  require facts.has_objections_in_turn(facts.sequence.size)
 
   spec history = facts.couple.history
   claim if has_unanswered_objection(history) { is_blocked(history) }
@@ -199,14 +199,16 @@ pub proof fn order_is_current(facts: Facts, slot: Slot, order: Order) {
   if not order.is_outdated and facts.application(slot) is some(applied) {
     prove every name in facts.office.rules[slot.rule].requirement.shows {
       every holder in 0..2 {
-        every serial in applied + 1..facts.order.size {
+        every serial in applied + 1..facts.sequence.size {
           if slot.belongs_to(holder) {
-            facts.detail(holder, name, serial) == facts.detail(holder, name, facts.order.size)
+            facts.detail(holder, name, serial) == facts.detail(holder, name, facts.sequence.size)
           }
         }
       }
     } by {
-      if slot.belongs_to(holder) { detail_stays(facts, holder, name, serial, facts.order.size) }
+      if slot.belongs_to(holder) {
+        detail_stays(facts, holder, name, serial, facts.sequence.size)
+      }
     }
   }
 }

@@ -44,13 +44,13 @@ pub fn replay(office: Office, couple: Couple, today: Date) -> Steps {
 
 fn case_file(take facts: Facts, today: Date) -> CaseFile {
   claim if succeeds {
-    identical(result.facts, facts) and result.is_after(facts.order.size)
+    identical(result.facts, facts) and result.is_after(facts.sequence.size)
   }
 
-  claim if succeeds { facts.has_objections_in_turn(facts.order.size) }
-  claim if succeeds { loses_no_detail(facts, facts.order.size) }
+  claim if succeeds { facts.has_objections_in_turn(facts.sequence.size) }
+  claim if succeeds { loses_no_detail(facts, facts.sequence.size) }
   claim if succeeds {
-    every serial in 0..facts.order.size {
+    every serial in 0..facts.sequence.size {
       facts.event(serial) is some(event) and day_of(event) <= time.epoch_day(today)
     }
   }
@@ -64,7 +64,7 @@ fn case_file(take facts: Facts, today: Date) -> CaseFile {
     }
   }
 
-  for serial, position in facts.order {
+  for serial, position in facts.sequence {
     // The file always has just what the events so far say.
     invariant identical(file.facts, facts) and file.is_after(serial)
 
@@ -316,7 +316,7 @@ fn CaseFile.bases_of(self, slot: Slot) -> List<Slot> {
 }
 
 fn CaseFile.steps(self) -> Steps {
-  proved require @is_after(@facts.order.size)
+  proved require @is_after(@facts.sequence.size)
 
   claim @facts.are_steps(result)
 
@@ -340,7 +340,7 @@ fn CaseFile.steps(self) -> Steps {
 
 // Returns them in the office's order.
 fn CaseFile.needed_slots(self) -> List<Slot> {
-  proved require @is_after(@facts.order.size)
+  proved require @is_after(@facts.sequence.size)
 
   claim every slot: Slot { result.has(slot) == @facts.is_required(slot) }
   claim result.all_distinct(slot => slot)
@@ -379,7 +379,7 @@ fn positions_of(slots: [Slot]) -> Map<Slot, Size> {
 // `needed` has the earlier slots that are needed. A translation is needed until a copy is on file
 // that's known to be in one of the office's languages.
 fn CaseFile.is_needed(self, slot: Slot, needed: Set<Slot>) -> Bool {
-  proved require @is_after(@facts.order.size), @facts.has_slot(slot)
+  proved require @is_after(@facts.sequence.size), @facts.has_slot(slot)
   proved require every other: Slot {
     if other.rule < slot.rule { needed.has(other) == @facts.is_required(other) }
   }
@@ -398,7 +398,7 @@ fn CaseFile.is_needed(self, slot: Slot, needed: Set<Slot>) -> Bool {
 }
 
 fn CaseFile.applies(self, requirement: Requirement, holder: Holder) -> Bool {
-  proved require are_people(@facts, @facts.order.size, @people)
+  proved require are_people(@facts, @facts.sequence.size, @people)
 
   claim result == @facts.applies(requirement, holder)
 
@@ -406,7 +406,7 @@ fn CaseFile.applies(self, requirement: Requirement, holder: Holder) -> Bool {
 }
 
 fn CaseFile.step_of(self, slot: Slot, take bases: List<Base>) -> Step {
-  proved require @is_after(@facts.order.size), @facts.has_slot(slot)
+  proved require @is_after(@facts.sequence.size), @facts.has_slot(slot)
 
   claim @facts.slot_for(result) == slot and @facts.is_step(slot, result)
   claim identical(result.bases, bases)
@@ -429,7 +429,7 @@ fn CaseFile.step_of(self, slot: Slot, take bases: List<Base>) -> Step {
 
 // A certification that's on order for a copy that has been replaced is of no use.
 fn CaseFile.order_for(self, slot: Slot) -> Order? {
-  proved require @is_after(@facts.order.size), @facts.has_slot(slot)
+  proved require @is_after(@facts.sequence.size), @facts.has_slot(slot)
 
   claim @facts.is_order(slot, result)
 
@@ -445,7 +445,7 @@ fn CaseFile.order_for(self, slot: Slot) -> Order? {
 }
 
 fn CaseFile.changes_after(self, slot: Slot, serial: Serial) -> Bool {
-  proved require are_people(@facts, @facts.order.size, @people)
+  proved require are_people(@facts, @facts.sequence.size, @people)
 
   claim result == @facts.changes_after(slot, serial)
 
@@ -464,7 +464,7 @@ fn CaseFile.placed_bases(
   positions: Map<Slot, Size>,
   slots: ProofOnly<List<Slot>>,
 ) -> List<Base> {
-  proved require @is_after(@facts.order.size), are_positions(slots, positions)
+  proved require @is_after(@facts.sequence.size), are_positions(slots, positions)
 
   claim are_placed(@facts, slots, slot, result)
 
@@ -490,7 +490,7 @@ fn CaseFile.placed_bases(
 
 // A paper that was issued before a change shows the old detail, however late it was filed.
 fn CaseFile.changed_detail(self, slot: Slot, paper: Paper) -> Text? {
-  proved require are_people(@facts, @facts.order.size, @people)
+  proved require are_people(@facts, @facts.sequence.size, @people)
 
   claim (result is not none) == @facts.is_outdated(slot, paper)
 
@@ -503,7 +503,7 @@ fn CaseFile.changed_detail(self, slot: Slot, paper: Paper) -> Text? {
 
 // The latest change is the only one to look at, since it's the last both by serial and by day.
 fn CaseFile.has_changed(self, holder: Holder, name: Text, paper: Paper) -> Bool {
-  proved require are_people(@facts, @facts.order.size, @people)
+  proved require are_people(@facts, @facts.sequence.size, @people)
 
   claim result == @facts.has_changed(holder, name, paper)
 

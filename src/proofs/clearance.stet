@@ -45,13 +45,14 @@ spec fn is_list_of(to_do: [Task], steps: [Step], plan: Plan) -> Bool {
     }
 }
 
-// True if `order` has the steps that are to be redone, by their first days and then as they come.
-spec fn is_redo_order(order: [Size], plan: Plan) -> Bool {
+// True if `sequence` has the steps that are to be redone, by their first days and then as they
+// come.
+spec fn is_redo_sequence(sequence: [Size], plan: Plan) -> Bool {
   plan.earliest.size == plan.faults.size
-    and (every at in order { at < plan.faults.size and plan.faults[at] is not none })
-    and (every at, fault in plan.faults { fault is none or order.has(at) })
-    and every later in 0..order.size {
-      every earlier in 0..later { starts_before(plan, order[earlier], order[later]) }
+    and (every at in sequence { at < plan.faults.size and plan.faults[at] is not none })
+    and (every at, fault in plan.faults { fault is none or sequence.has(at) })
+    and every later in 0..sequence.size {
+      every earlier in 0..later { starts_before(plan, sequence[earlier], sequence[later]) }
     }
 }
 
@@ -66,12 +67,12 @@ proof fn tasks_are_in_turn(
   steps: Steps,
   timetable: Timetable,
   plan: Plan,
-  order: [Size],
+  sequence: [Size],
 ) {
   require are_distinct(steps),
     is_schedule(steps, plan.faults, timetable.open, plan.earliest, plan.ceremony)
-  require is_redo_order(order, plan), to_do.size == order.size
-  require every index, task in to_do { is_task(task, steps, plan, order[index]) }
+  require is_redo_sequence(sequence, plan), to_do.size == sequence.size
+  require every index, task in to_do { is_task(task, steps, plan, sequence[index]) }
 
   claim is_in_turn(to_do)
 }

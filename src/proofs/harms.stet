@@ -46,9 +46,9 @@ proof fn requirement_is_met(facts: Facts, steps: [Step], day: Day, at: Size, hol
 
   slot = Slot { rule: at, partner: if rule.is_joint { none } else { holder } }
   required_slot_has_a_paper(facts, steps, day, slot)
-  prove facts.on_file(slot, facts.order.size) is some(serial)
+  prove facts.on_file(slot, facts.sequence.size) is some(serial)
     and meets(
-      facts.couple.history[facts.order[serial]],
+      facts.couple.history[facts.sequence[serial]],
       rule.requirement,
       facts.couple.partners[holder].id,
       day,
@@ -100,7 +100,7 @@ proof fn last_copy_is_certified(
   required_slot_has_a_paper(facts, steps, day, slot)
   required_slot_has_a_paper(facts, steps, day, base)
   paper_is_made_on_what_is_on_file(facts, steps, day, slot, base)
-  if facts.on_file(base, facts.order.size) is some(current) {
+  if facts.on_file(base, facts.sequence.size) is some(current) {
     last_copy_is_on_file(facts, base, current, at, filing)
   }
 }
@@ -115,22 +115,25 @@ proof fn paper_is_made_on_what_is_on_file(
   require facts.are_steps(steps), is_in_order(steps, day)
   require facts.is_required(slot), facts.is_required(base), facts.depends_on(slot, base)
 
-  claim facts.on_file(slot, facts.order.size) is some(serial)
-    and facts.made_on(serial, base) == facts.on_file(base, facts.order.size)
+  claim facts.on_file(slot, facts.sequence.size) is some(serial)
+    and facts.made_on(serial, base) == facts.on_file(base, facts.sequence.size)
 
   required_slot_has_a_paper(facts, steps, day, slot)
   required_slot_has_a_paper(facts, steps, day, base)
 }
 
 proof fn last_copy_is_on_file(facts: Facts, slot: Slot, current: Serial, at: Size, filing: Filing) {
-  require facts.on_file(slot, facts.order.size) == current, facts.event(current) is some(:filed(_))
+  require facts.on_file(slot, facts.sequence.size) == current,
+    facts.event(current) is some(:filed(_))
   require facts.couple.history.get(at) == some(:filed(filing)),
     is_last_copy(facts.couple.history, at, filing)
   require facts.slot_named(filing.document, filing.partner) == slot
 
-  claim facts.order[current] == at
+  claim facts.sequence[current] == at
 
-  if facts.order.find(at) is some(serial) { filing_replaces(facts, slot, serial, facts.order.size) }
+  if facts.sequence.find(at) is some(serial) {
+    filing_replaces(facts, slot, serial, facts.sequence.size)
+  }
 }
 
 proof fn filing_replaces(facts: Facts, slot: Slot, serial: Serial, count: Size) {
@@ -149,7 +152,7 @@ proof fn no_old_detail_is_shown(facts: Facts, steps: [Step], day: Day) {
 
   prove every slot: Slot {
     if facts.is_required(slot) {
-      facts.on_file(slot, facts.order.size) is some(serial) and are_current(facts, slot, serial)
+      facts.on_file(slot, facts.sequence.size) is some(serial) and are_current(facts, slot, serial)
     }
   } by {
     if step_for(facts, steps, slot)?.paper is some(paper) {
@@ -169,12 +172,12 @@ proof fn unchanged_detail_is_current(facts: Facts, holder: Holder, name: Text, p
 
   claim is_current(facts, holder, name, paper.serial)
 
-  prove every serial in 0..facts.order.size {
+  prove every serial in 0..facts.sequence.size {
     if serial > paper.serial or is_after_issue(facts, serial, paper.serial) {
-      facts.detail(holder, name, serial) == facts.detail(holder, name, facts.order.size)
+      facts.detail(holder, name, serial) == facts.detail(holder, name, facts.sequence.size)
     }
   } by {
-    detail_stays(facts, holder, name, serial, facts.order.size)
+    detail_stays(facts, holder, name, serial, facts.sequence.size)
   }
 }
 
@@ -188,7 +191,7 @@ proof fn detail_stays(facts: Facts, holder: Holder, name: Text, from: Size, coun
 }
 
 proof fn decision_follows_its_objection(facts: Facts, at: Size, other: Size) {
-  require facts.has_objections_in_turn(facts.order.size)
+  require facts.has_objections_in_turn(facts.sequence.size)
 
   spec history = facts.couple.history
   claim if history.get(at) is some(:objected(objection))

@@ -91,7 +91,7 @@ proof fn application_follows_its_copy(facts: Facts, steps: [Step], step: Step, b
 
 proof fn applications_are_in_turn(facts: Facts, steps: [Step], today: Int) {
   require facts.are_steps(steps)
-  require every serial in 0..facts.order.size {
+  require every serial in 0..facts.sequence.size {
     facts.event(serial) is some(event) and day_of(event) <= today
   }
 
