@@ -52,7 +52,8 @@ fn Period.days_with(self, year: Count, month: Count) -> Int {
   @count * @unit.days + months / 12 * year + months % 12 * month
 }
 
-// Months end on the same day of the month, or on the last day of a month that's too short for that.
+// The definition that `end` is proved to agree with. Months end on the same day of the month, or on
+// the last day of a month that's too short for that.
 pub spec fn Period.exact_end(self, start: Day) -> Int {
   claim start < result <= end_of_calendar
 

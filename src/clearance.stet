@@ -13,7 +13,7 @@ import ./harms {
 import ./history { Couple, Event }
 import ./objections { OpenObjection, is_blocked, open_objections }
 import ./office { Office }
-import ./plan { Plan, any_day_will_do, first_plan, is_hopeless, is_schedule, lasts }
+import ./plan { Plan, any_day_will_do, first_plan, is_hopeless, is_schedule }
 import ./replay { replay }
 import ./steps {
   Base, Fault, Kind, Paper, Step, Steps, are_applied_by, are_distinct, are_faults, are_issued_by,
@@ -451,7 +451,7 @@ fn task_of(steps: Steps, plan: Plan, today: Day, at: Size) -> Task {
 
   // Months skip some days, so the last day to apply may itself be too soon.
   first = step.first_application(plan.ceremony)
-  last = takes.last_start(plan.latest[at])
+  last = step.last_application(plan.latest[at])
   if today < first { task.apply_from = Date.from_day_number(min(first, last)) }
   task.apply_by = Date.from_day_number(last)
   task

@@ -52,7 +52,7 @@ pub spec fn are_in_reach(
     if faults[at] is none {
       steps[at].paper is some(paper) and paper.issued <= day
     } else {
-      steps[at].exact_soonest(today, ceremony) <= day and lasts(steps[at], day, ceremony)
+      steps[at].exact_soonest(today, ceremony) <= day and steps[at].lasts(day, ceremony)
     }
   }
 }
@@ -71,10 +71,6 @@ spec fn Attempt.fits(
   timetable.ceremonies.has(@ceremony)
     and is_schedule(steps, faults, timetable.open, @days, @ceremony)
     and are_in_reach(steps, faults, @days, today, @ceremony)
-}
-
-pub spec fn lasts(step: Step, issued: Day, ceremony: Day) -> Bool {
-  if step.valid_for is some(period) { ceremony < period.exact_end(issued) } else { true }
 }
 
 pub spec fn Plan.works(self, steps: [Step], timetable: Timetable, today: Day) -> Bool {
@@ -100,7 +96,7 @@ pub proof fn any_day_will_do(
   require plan.works(steps, timetable, today), at < steps.size
   require plan.faults[at] is not none, plan.earliest[at] <= day <= plan.latest[at]
 
-  claim lasts(steps[at], day, plan.ceremony) and steps[at].exact_ready(day) <= plan.ceremony
+  claim steps[at].lasts(day, plan.ceremony) and steps[at].exact_ready(day) <= plan.ceremony
 
   if steps[at].wait is some(period) {
     starting_later_never_ends_sooner(period, day, plan.latest[at])
@@ -183,7 +179,10 @@ pub fn first_plan(steps: Steps, timetable: Timetable, today: Day, wanted: Day) -
 }
 
 // Returns the last day on which a paper on file runs out, in the 400 years from `wanted`, or
-// `wanted` if there's none. Any day would lead to the same plan, and this one leads to it soon.
+// `wanted` if there's none. `first_plan` gives up on this day, if what has fallen by then can never
+// be redone. That's right whichever day it is, so the choice only matters for speed. By a later day
+// more has fallen, so a hopeless case is likelier to be seen. But the search may have to go there a
+// day at a time, which is why an expiry that's further off is passed over.
 fn last_lapse(steps: [Step], wanted: Day) -> Day {
   var last = wanted
   for step in steps {
@@ -368,7 +367,7 @@ spec fn can_redo(
   day: Day,
 ) -> Bool {
   step.exact_soonest(today, ceremony) <= day
-    and lasts(step, day, ceremony)
+    and step.lasts(day, ceremony)
     and every base in step.bases {
       base.step < days.size <= steps.size
         and step.exact_reopens(steps[base.step], days[base.step]) <= day
@@ -383,14 +382,13 @@ fn earliest_redo(steps: [Step], step: Step, days: [Day], today: Day, ceremony: D
     if can_redo(steps, step, days, today, ceremony, day) { result <= day }
   }
 
-  claim if result < end_of_calendar { lasts(step, result, ceremony) }
+  claim if result < end_of_calendar { step.lasts(result, ceremony) }
   claim every base in step.bases {
     step.exact_reopens(steps[base.step], days[base.step]) <= result
   }
 
   // An order saves no time if a base is redone, since `takes` is then counted from that base's day.
-  var day = step.soonest(today, ceremony)
-  if step.valid_for is some(period) { day = max(day, period.last_start(ceremony) + 1) }
+  var day: End = max(step.soonest(today, ceremony), step.first_issue(ceremony))
   for base in step.bases {
     day = max(day, step.reopens(steps[base.step], days[base.step]))
   }
@@ -447,7 +445,7 @@ fn latest_days(
   claim every at in 0..steps.size { earliest[at] <= result[at] }
   claim are_latest(steps, faults, open, result, ceremony)
 
-  var days = steps.map(step => last_issue(step, ceremony))
+  var days = steps.map(step => step.last_issue(ceremony))
   for at, step in reverse steps {
     invariant are_between(steps, earliest, days, ceremony)
       and are_settled(steps, faults, open, days, at)
@@ -476,9 +474,9 @@ fn latest_days(
       }
 
       limit = if step.kind is :notice {
-        last_issue(steps[base.step], days[at])
+        steps[base.step].last_issue(days[at])
       } else {
-        last_application(step, days[at])
+        step.last_application(days[at])
       }
 
       sooner = min(days[base.step], limit)
@@ -517,18 +515,4 @@ spec fn are_settled(steps: [Step], faults: [Fault?], open: Days, days: [Day], fi
         base.step < at and steps[at].exact_reopens(steps[base.step], days[base.step]) <= days[at]
       }
   }
-}
-
-// Returns the last day on which the step's paper can be issued and be done waiting by `deadline`.
-fn last_issue(step: Step, deadline: Day) -> Day {
-  claim every day: Day { (step.exact_ready(day) <= deadline) == (day <= result) }
-
-  if step.wait is some(period) { period.last_start(deadline) } else { deadline }
-}
-
-// Returns the last day on which the step's paper can be applied for, and be had by `deadline`.
-fn last_application(step: Step, deadline: Day) -> Day {
-  claim every day: Day { (step.exact_arrives(day) <= deadline) == (day <= result) }
-
-  if step.takes is some(period) { period.last_start(deadline) } else { deadline }
 }

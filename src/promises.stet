@@ -155,12 +155,12 @@ spec fn says_how_soon_to_apply(to_do: [Task], steps: [Step], today: Day, ceremon
 
 spec fn Task.has_its_apply_from(self, step: Step, today: Day, ceremony: Day) -> Bool {
   last = @apply_by else return @apply_from is none
-  first = @apply_from else return not step.runs_out(today, ceremony)
-  step.runs_out(today, ceremony)
+  first = @apply_from else return not step.exact_runs_out(today, ceremony)
+  step.exact_runs_out(today, ceremony)
     and time.epoch_day(first) <= time.epoch_day(last)
-    and (first == last or not step.runs_out(first.day_number(), ceremony))
+    and (first == last or not step.exact_runs_out(first.day_number(), ceremony))
     and every day: Day {
-      if day < time.epoch_day(first) { step.runs_out(day, ceremony) }
+      if day < time.epoch_day(first) { step.exact_runs_out(day, ceremony) }
     }
 }
 
@@ -222,7 +222,7 @@ spec fn Task.gives_good_days(self, step: Step, today: Day, ceremony: Day) -> Boo
 spec fn will_do(step: Step, issued: Int, ceremony: Day) -> Bool {
   first_day <= issued <= ceremony
     and step.exact_ready(issued) <= ceremony
-    and lasts(step, issued, ceremony)
+    and step.lasts(issued, ceremony)
 }
 
 // True if each paper that the list counts on was applied for with its owners' details as they are

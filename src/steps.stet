@@ -1,4 +1,8 @@
 // The steps that a couple has to complete, and whether each one stands on a given day.
+//
+// A method `exact_x` is the definition that `x` is proved to agree with. It's a spec function, so
+// it never runs, and claims are written with it. The two may look alike, but they're kept apart, so
+// that one slip can't change both.
 import ./calendar { Day, End, Period, end_of_calendar, first_day }
 
 // A translation is one kind of certification.
@@ -123,6 +127,25 @@ pub spec fn Step.exact_opens(self, base: Step, issued: Day) -> Int {
   if @kind is :notice { base.exact_ready(issued) } else { issued }
 }
 
+// True if a new paper that's issued on this day is still in date at the ceremony.
+pub spec fn Step.lasts(self, issued: Day, ceremony: Day) -> Bool {
+  if @valid_for is some(period) { ceremony < period.exact_end(issued) } else { true }
+}
+
+// Returns the first day on which a new paper can be issued, and last until the ceremony.
+pub fn Step.first_issue(self, ceremony: Day) -> Day {
+  claim every day: Day { @lasts(day, ceremony) == (result <= day) }
+
+  if @valid_for is some(period) { period.last_start(ceremony) + 1 } else { first_day }
+}
+
+// Returns the last day on which a new paper can be issued, and be done waiting by `deadline`.
+pub fn Step.last_issue(self, deadline: Day) -> Day {
+  claim every day: Day { (@exact_ready(day) <= deadline) == (day <= result) }
+
+  if @wait is some(period) { period.last_start(deadline) } else { deadline }
+}
+
 // Returns the first day on which a new paper can be had, if it's applied for on `applied`.
 pub fn Step.arrives(self, applied: Day) -> End {
   claim result == @exact_arrives(applied)
@@ -136,25 +159,33 @@ pub spec fn Step.exact_arrives(self, applied: Day) -> Int {
 
 // True if a paper that's applied for on this day, and issued when it's due, would be out of date at
 // the ceremony.
-pub fn Step.is_too_soon(self, applied: Day, ceremony: Day) -> Bool {
-  claim result == @runs_out(applied, ceremony)
+pub fn Step.runs_out(self, applied: Day, ceremony: Day) -> Bool {
+  claim result == @exact_runs_out(applied, ceremony)
 
   due = @arrives(applied)
   due < ceremony and @valid_for is some(period) and period.end(due) <= ceremony
 }
 
-pub spec fn Step.runs_out(self, applied: Day, ceremony: Day) -> Bool {
+pub spec fn Step.exact_runs_out(self, applied: Day, ceremony: Day) -> Bool {
   due = @exact_arrives(applied)
   due < end_of_calendar and @valid_for is some(period) and period.exact_end(due) <= ceremony
 }
 
-// Returns the first day to apply that isn't too soon for this ceremony.
+// Returns the first day on which a new paper can be applied for, and not run out by the ceremony.
 pub fn Step.first_application(self, ceremony: Day) -> Day {
-  claim every day: Day { @runs_out(day, ceremony) == (day < result) }
+  claim every day: Day { @exact_runs_out(day, ceremony) == (day < result) }
 
-  period = @valid_for else return first_day
-  last_stale = Day.of(period.last_start(ceremony)) else return first_day
-  if @takes is some(takes) { takes.last_start(last_stale) + 1 } else { last_stale + 1 }
+  last_stale = Day.of(@first_issue(ceremony) - 1) else return first_day
+  @last_application(last_stale) + 1
+}
+
+// Returns the last day on which a new paper can be applied for, and be had by `deadline`, or the
+// day before the calendar if there's none.
+pub fn Step.last_application(self, deadline: Day) -> Int {
+  claim first_day - 1 <= result <= deadline
+  claim every day: Day { (@exact_arrives(day) <= deadline) == (day <= result) }
+
+  if @takes is some(period) { period.last_start(deadline) } else { deadline }
 }
 
 // Returns the day of the application that can be counted on for this ceremony, or none if there's
@@ -163,12 +194,12 @@ pub fn Step.counted_on(self, ceremony: Day) -> Day? {
   claim result == @exact_counted_on(ceremony)
 
   order = try @order
-  if order.is_outdated or @is_too_soon(order.applied, ceremony) { none } else { order.applied }
+  if order.is_outdated or @runs_out(order.applied, ceremony) { none } else { order.applied }
 }
 
 pub spec fn Step.exact_counted_on(self, ceremony: Day) -> Day? {
   order = try @order
-  if not order.is_outdated and not @runs_out(order.applied, ceremony) {
+  if not order.is_outdated and not @exact_runs_out(order.applied, ceremony) {
     order.applied
   } else {
     none

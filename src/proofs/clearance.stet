@@ -313,7 +313,7 @@ proof fn due_paper_will_do(step: Step, applied: Day, last: Day, ceremony: Day) {
 
   spec due = step.exact_arrives(applied)
   claim if due <= last {
-    will_do(step, due, ceremony) == not step.runs_out(applied, ceremony)
+    will_do(step, due, ceremony) == not step.exact_runs_out(applied, ceremony)
   }
 }
 
@@ -323,7 +323,7 @@ proof fn days_to_apply_are_good(task: Task, step: Step, today: Day, ceremony: Da
 
   require task.takes == step.takes,
     step.exact_ready(deadline) <= ceremony,
-    lasts(step, deadline, ceremony)
+    step.lasts(deadline, ceremony)
   require task.has_its_apply_by(), task.has_its_apply_from(step, today, ceremony)
   require if task.apply_by is some(last) { today <= time.epoch_day(last) }
 
@@ -331,7 +331,7 @@ proof fn days_to_apply_are_good(task: Task, step: Step, today: Day, ceremony: Da
 
   prove every day: Day {
     if step.exact_arrives(day) <= deadline {
-      will_do(step, step.exact_arrives(day), ceremony) == not step.runs_out(day, ceremony)
+      will_do(step, step.exact_arrives(day), ceremony) == not step.exact_runs_out(day, ceremony)
     }
   } by {
     due_paper_will_do(step, day, deadline, ceremony)
@@ -339,7 +339,9 @@ proof fn days_to_apply_are_good(task: Task, step: Step, today: Day, ceremony: Da
 
   prove every day: Day {
     every later: Day {
-      if day <= later and step.runs_out(later, ceremony) { step.runs_out(day, ceremony) }
+      if day <= later and step.exact_runs_out(later, ceremony) {
+        step.exact_runs_out(day, ceremony)
+      }
     }
   } by {
     if day <= later { sooner_runs_out_too(step, day, later, ceremony) }
@@ -349,9 +351,9 @@ proof fn days_to_apply_are_good(task: Task, step: Step, today: Day, ceremony: Da
 proof fn sooner_runs_out_too(step: Step, sooner: Day, later: Day, ceremony: Day) {
   require sooner <= later
 
-  claim if step.runs_out(later, ceremony) { step.runs_out(sooner, ceremony) }
+  claim if step.exact_runs_out(later, ceremony) { step.exact_runs_out(sooner, ceremony) }
 
-  if step.runs_out(later, ceremony) and step.valid_for is some(period) {
+  if step.exact_runs_out(later, ceremony) and step.valid_for is some(period) {
     starting_later_never_ends_sooner(period, step.exact_arrives(sooner), step.exact_arrives(later))
   }
 }

@@ -134,7 +134,7 @@ proof fn sooner_base_reopens_no_later(step: Step, base: Step, sooner: Day, later
 
 // An order that's set aside only for the later ceremony was due before any paper that lasts.
 proof fn later_ceremony_saves_no_time(step: Step, today: Day, ceremony: Day, later: Day, day: Day) {
-  require ceremony <= later, step.exact_soonest(today, later) <= day, lasts(step, day, later)
+  require ceremony <= later, step.exact_soonest(today, later) <= day, step.lasts(day, later)
 
   claim step.exact_soonest(today, ceremony) <= day
 }
@@ -194,8 +194,8 @@ proof fn step_repeats(step: Step, day: Day, later: Day) {
   claim step.exact_ready(later) == min(step.exact_ready(day) + shift, end_of_calendar)
   claim step.exact_arrives(later) == min(step.exact_arrives(day) + shift, end_of_calendar)
   claim every ceremony: Day {
-    if ceremony + shift < end_of_calendar and lasts(step, day, ceremony) {
-      lasts(step, later, ceremony + shift)
+    if ceremony + shift < end_of_calendar and step.lasts(day, ceremony) {
+      step.lasts(later, ceremony + shift)
     }
   }
 
@@ -225,7 +225,7 @@ proof fn attempt_can_be_put_off(
   prove every at, step in steps {
     step.exact_ready(later.days[at]) <= later.ceremony
       and (faults[at] is none
-        or weekly.open.has(later.days[at]) and lasts(step, later.days[at], later.ceremony))
+        or weekly.open.has(later.days[at]) and step.lasts(later.days[at], later.ceremony))
   } by {
     step_repeats(step, attempt.days[at], later.days[at])
   }
