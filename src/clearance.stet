@@ -1,5 +1,11 @@
-// The library's main call, which says when a couple may marry and what they have to redo.
-part promises, proofs/clearance
+// The library's main call, which says when a couple may marry and what they have to redo. The
+// claims of `assess` are all that it promises, and the rest of the module is in four parts:
+// - assessment.stet has the types of the answer.
+// - to_do.stet turns a plan into tasks.
+// - promises.stet defines the terms that those claims use about an answer, and has nothing else.
+// - proofs/clearance.stet has the lemmas, and the terms that only they and the helpers' claims use.
+//   Nothing there has to be read to learn what's promised.
+part assessment, to_do, promises, proofs/clearance
 
 import json { Json }
 import time { Date }
@@ -21,175 +27,6 @@ import ./steps {
 }
 import ./timetable { Days, Timetable }
 import ./ways { Way, fallen_step_is_redone, has_same_terms }
-
-pub data Assessment {
-  today: Date,
-  wanted: Date?,
-  verdict: Verdict,
-  dates: Dates?,  // The possible ceremony dates, as things stand.
-  objections: List<OpenObjection>,
-  steps: List<Standing>,
-  planned: Date?,  // The first date, from `wanted` or today on, that `to_do` can be done for.
-  to_do: List<Task>,
-}
-
-pub Assessment is Json
-
-// Whether the couple may marry on the wanted date, or on any if they didn't name one.
-pub type Verdict =
-  | clear
-  | blocked      // An objection is unresolved.
-  | no_ceremony  // The office doesn't marry on the wanted date.
-  | work_needed  // They may once `to_do` is done.
-  | too_soon     // There isn't time to get the papers and do the waiting.
-
-pub data StepName { name: Text, partner: Text? }
-
-// How a step stands today. It only has the dates if it has no problem.
-pub data Standing {
-  step: StepName,
-  problem: Problem? = none,
-  waits_until: Date? = none,  // The day on which its wait is complete, if that's still to come.
-  valid_through: Date? = none,
-}
-
-// A step to do, or to do again, on a day from `from` through `by`, and after those in `after`. A
-// notice also has to let their waiting periods run, so it may not be possible as soon as `from`
-// if they're done late. Nor may a certification that takes time, which can't be applied for until
-// they're done. If they're done by their own last days, it's always possible on `by`.
-pub data Task {
-  step: StepName,
-  kind: Kind,
-  problem: Problem,
-  from: Date,
-  by: Date,
-  after: List<StepName>,
-  takes: Period? = none,     // From applying for its paper to having it.
-  apply_from: Date? = none,  // The first day to apply, if a paper applied for today wouldn't last.
-  // With `takes` and no order to count on, the last day to apply that brings the paper by `by`.
-  apply_by: Date? = none,
-  set_aside: Date? = none,  // The day of an application whose paper wouldn't do at the ceremony.
-  // With `takes` and an order to count on, when that was applied for, and `takes` after that.
-  applied: Date? = none,
-  due: Date? = none,
-  wait: Period? = none,  // From the day on which its paper is issued, or its notice is given.
-}
-
-pub type Problem =
-  | missing
-  | expired(Date)  // It holds the first day on which the paper is out of date.
-  | detail_changed(Text)
-  | replaced(StepName)     // It was made on a copy of this that has since been replaced.
-  | done_before(StepName)  // This wasn't on file yet, or was still waiting.
-  | depends_on(StepName)   // This doesn't stand.
-
-pub data PastDate { wanted: Date }
-
-pub PastDate is Shown {
-  fn text(self) -> Text { "{@wanted} is in the past" }
-}
-
-spec fn may_marry(
-  steps: [Step],
-  timetable: Timetable,
-  couple: Couple,
-  today: Date,
-  day: Day,
-) -> Bool {
-  time.epoch_day(today) <= day
-    and timetable.ceremonies.has(day)
-    and is_in_order(steps, day)
-    and not is_blocked(couple.history)
-}
-
-spec fn Assessment.is_right(
-  self,
-  steps: [Step],
-  timetable: Timetable,
-  couple: Couple,
-  today: Date,
-  wanted: Date?,
-) -> Bool {
-  (every day: Day {
-    (@dates is some(open) and open.has_day(day)) == may_marry(steps, timetable, couple, today, day)
-  })
-    and (if @dates is some(open) { open.has_its_ends() } else { true })
-    and (@verdict is :blocked) == is_blocked(couple.history)
-    and (@verdict is :no_ceremony)
-      == (not is_blocked(couple.history)
-        and wanted is some(date)
-        and not timetable.ceremonies.has(date.day_number()))
-    and (@verdict is :clear)
-      == if wanted is some(date) {
-        may_marry(steps, timetable, couple, today, time.epoch_day(date))
-      } else {
-        @dates is some(open)
-          and may_marry(steps, timetable, couple, today, time.epoch_day(open.first))
-      }
-}
-
-spec fn Assessment.has_right_lists(
-  self,
-  steps: [Step],
-  timetable: Timetable,
-  today: Day,
-  wanted: Day,
-) -> Bool {
-  @steps.size == steps.size
-    and are_standings(@steps, steps, today)
-    and is_right_plan(@planned, @to_do, steps, timetable, today, wanted)
-}
-
-spec fn is_right_plan(
-  planned: Date?,
-  to_do: [Task],
-  steps: [Step],
-  timetable: Timetable,
-  today: Day,
-  wanted: Day,
-) -> Bool {
-  opaque
-
-  if planned is some(date) {
-    is_right_list(to_do, steps, timetable, today, wanted, date.day_number())
-  } else {
-    to_do.size == 0 and is_hopeless(steps, timetable, today, wanted)
-  }
-}
-
-spec fn is_right_list(
-  to_do: [Task],
-  steps: [Step],
-  timetable: Timetable,
-  today: Day,
-  wanted: Day,
-  ceremony: Day,
-) -> Bool {
-  wanted <= ceremony
-    and timetable.ceremonies.has(ceremony)
-    and has_just_the_fallen(to_do, steps, ceremony)
-    and is_in_turn(to_do)
-    and can_be_followed(to_do, steps, today)
-    and says_when_to_apply(to_do, today)
-    and says_how_soon_to_apply(to_do, steps, today, ceremony)
-    and says_what_is_on_order(to_do, steps, ceremony)
-    and will_all_do(to_do, steps, today, ceremony)
-    and is_enough(to_do, steps, ceremony)
-    and is_needed(to_do, steps, timetable, today, wanted, ceremony)
-    and has_no_needless_wait(to_do, steps, timetable, today, ceremony)
-}
-
-// True if a couple whom only their papers hold back are told to work just when that would do, and a
-// couple who are clear have nothing to do.
-spec fn Assessment.has_right_advice(self, wanted: Date?) -> Bool {
-  is_reachable = @planned is some(planned) and planned == (wanted else planned)
-  match @verdict {
-    :blocked | :no_ceremony => true
-    :clear => is_reachable and @to_do.size == 0
-    :work_needed => is_reachable and @to_do.size > 0
-    :too_soon => not is_reachable
-  }
-}
 
 spec fn is_never_lifted(history: [Event], id: Text) -> Bool {
   every event in history {
@@ -376,85 +213,6 @@ fn standings(steps: Steps, today: Day) -> List<Standing> {
   }
 
   all
-}
-
-fn tasks(steps: Steps, timetable: ProofOnly<Timetable>, plan: Plan, today: Day) -> List<Task> {
-  proved require are_distinct(steps),
-    plan.faults.size == steps.size,
-    are_faults(steps, plan.ceremony, plan.faults)
-  proved require is_schedule(steps, plan.faults, timetable.open, plan.earliest, plan.ceremony),
-    plan.latest.size == steps.size
-
-  claim is_list_of(result, steps, plan) and is_in_turn(result)
-  claim says_how_soon_to_apply(result, steps, today, plan.ceremony)
-
-  sequence = redo_sequence(plan)
-  all = sequence.map(at => task_of(steps, plan, today, at))
-  proof tasks_are_in_turn(all, steps, timetable, plan, sequence)
-  all
-}
-
-// The tasks are in the order in which they can be started. A step can't be started before its
-// bases, which come first among the steps, so a stable sort keeps it after them.
-fn redo_sequence(plan: Plan) -> List<Size> {
-  proved require plan.earliest.size == plan.faults.size
-
-  claim is_redo_sequence(result, plan)
-
-  var sequence = List<Size>()
-  for at, fault in plan.faults {
-    invariant every later in 0..sequence.size {
-      every earlier in 0..later { sequence[earlier] < sequence[later] }
-    }
-
-    if fault is not none { sequence.push(at) }
-  }
-
-  sequence.sort_by_int(at => plan.earliest[at])
-  sequence
-}
-
-fn task_of(steps: Steps, plan: Plan, today: Day, at: Size) -> Task {
-  proved require plan.faults.size == steps.size,
-    plan.earliest.size == steps.size,
-    plan.latest.size == steps.size
-
-  claim is_task(result, steps, plan, at)
-  claim result.has_its_apply_from(steps[at], today, plan.ceremony)
-
-  step = steps[at]
-  fault = plan.faults[at] else panic("only a step with a fault is redone")
-  redone_bases = step.bases.filter(base => plan.faults[base.step] is not none)
-  var task = Task {
-    step: name_of(step),
-    kind: step.kind,
-    problem: problem_of(steps, fault),
-    from: Date.from_day_number(plan.earliest[at]),
-    by: Date.from_day_number(plan.latest[at]),
-    after: redone_bases.map(base => name_of(steps[base.step])),
-    takes: step.takes,
-    wait: step.wait,
-  }
-
-  takes = step.takes else return task
-
-  // A certification that's on order is of the copy on file, so it won't do if that's redone.
-  if step.order?.applied is some(day) and redone_bases.is_empty() {
-    if step.counted_on(plan.ceremony) is not none {
-      task.applied = Date.from_day_number(day)
-      task.due = Date.from_day_number(takes.end(day))
-      return task
-    }
-
-    task.set_aside = Date.from_day_number(day)
-  }
-
-  // Months skip some days, so the last day to apply may itself be too soon.
-  first = step.first_application(plan.ceremony)
-  last = step.last_application(plan.latest[at])
-  if today < first { task.apply_from = Date.from_day_number(min(first, last)) }
-  task.apply_by = Date.from_day_number(last)
-  task
 }
 
 fn name_of(step: Step) -> StepName { StepName { name: step.name, partner: step.partner } }

@@ -1,5 +1,111 @@
-// What an assessment promises about a couple's steps and their list. None of it runs.
+// What an assessment promises about a couple's dates, their steps and their list. The claims of
+// `assess` are written in these terms, which never mention a Plan. None of it runs.
 part of clearance
+
+spec fn may_marry(
+  steps: [Step],
+  timetable: Timetable,
+  couple: Couple,
+  today: Date,
+  day: Day,
+) -> Bool {
+  time.epoch_day(today) <= day
+    and timetable.ceremonies.has(day)
+    and is_in_order(steps, day)
+    and not is_blocked(couple.history)
+}
+
+// True if the dates are just those on which the couple may marry (rules 1 and 3), and the verdict
+// agrees with them.
+spec fn Assessment.is_right(
+  self,
+  steps: [Step],
+  timetable: Timetable,
+  couple: Couple,
+  today: Date,
+  wanted: Date?,
+) -> Bool {
+  (every day: Day {
+    (@dates is some(open) and open.has_day(day)) == may_marry(steps, timetable, couple, today, day)
+  })
+    and (if @dates is some(open) { open.has_its_ends() } else { true })
+    and (@verdict is :blocked) == is_blocked(couple.history)
+    and (@verdict is :no_ceremony)
+      == (not is_blocked(couple.history)
+        and wanted is some(date)
+        and not timetable.ceremonies.has(date.day_number()))
+    and (@verdict is :clear)
+      == if wanted is some(date) {
+        may_marry(steps, timetable, couple, today, time.epoch_day(date))
+      } else {
+        @dates is some(open)
+          and may_marry(steps, timetable, couple, today, time.epoch_day(open.first))
+      }
+}
+
+spec fn Assessment.has_right_lists(
+  self,
+  steps: [Step],
+  timetable: Timetable,
+  today: Day,
+  wanted: Day,
+) -> Bool {
+  @steps.size == steps.size
+    and are_standings(@steps, steps, today)
+    and is_right_plan(@planned, @to_do, steps, timetable, today, wanted)
+}
+
+spec fn is_right_plan(
+  planned: Date?,
+  to_do: [Task],
+  steps: [Step],
+  timetable: Timetable,
+  today: Day,
+  wanted: Day,
+) -> Bool {
+  opaque
+
+  if planned is some(date) {
+    is_right_list(to_do, steps, timetable, today, wanted, date.day_number())
+  } else {
+    to_do.size == 0 and is_hopeless(steps, timetable, today, wanted)
+  }
+}
+
+// All that's promised of a list for this ceremony. Each part is defined below.
+spec fn is_right_list(
+  to_do: [Task],
+  steps: [Step],
+  timetable: Timetable,
+  today: Day,
+  wanted: Day,
+  ceremony: Day,
+) -> Bool {
+  wanted <= ceremony
+    and timetable.ceremonies.has(ceremony)
+    and has_just_the_fallen(to_do, steps, ceremony)
+    and is_in_turn(to_do)
+    and can_be_followed(to_do, steps, today)
+    and says_when_to_apply(to_do, today)
+    and says_how_soon_to_apply(to_do, steps, today, ceremony)
+    and says_what_is_on_order(to_do, steps, ceremony)
+    and will_all_do(to_do, steps, today, ceremony)
+    and is_enough(to_do, steps, ceremony)
+    and is_needed(to_do, steps, timetable, today, wanted, ceremony)
+    and has_no_needless_wait(to_do, steps, timetable, today, ceremony)
+}
+
+// True if a couple whom only their papers hold back are told to work just when that would do, and a
+// couple who are clear have nothing to do.
+spec fn Assessment.has_right_advice(self, wanted: Date?) -> Bool {
+  is_reachable = @planned is some(planned) and planned == (wanted else planned)
+  match @verdict {
+    :blocked | :no_ceremony => true
+    :clear => is_reachable and @to_do.size == 0
+    :work_needed => is_reachable and @to_do.size > 0
+    :too_soon => not is_reachable
+  }
+}
 
 spec fn StepName.is_of(self, step: Step) -> Bool { @name == step.name and @partner == step.partner }
 
