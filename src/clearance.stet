@@ -16,7 +16,7 @@ import ./harms {
   are_current, days_in_order_are_harmless, has_unanswered_objection, is_harmless, loses_no_detail,
   order_is_current, unanswered_objection_blocks,
 }
-import ./history { Couple, Event }
+import ./history { Couple }
 import ./objections { OpenObjection, is_blocked, open_objections }
 import ./office { Office }
 import ./plan { Plan, any_day_will_do, first_plan, is_hopeless, is_schedule }
@@ -27,12 +27,6 @@ import ./steps {
 }
 import ./timetable { Days, Timetable }
 import ./ways { Way, fallen_step_is_redone, has_same_terms }
-
-spec fn is_never_lifted(history: [Event], id: Text) -> Bool {
-  every event in history {
-    if event is :decided(decision) and decision.objection == id { decision.outcome is :upheld }
-  }
-}
 
 // Fails with a CaseError if the couple's case can't be right.
 pub fn assess(office: Office, couple: Couple, today: Date, wanted: Date? = none) -> Assessment {
@@ -72,16 +66,7 @@ pub fn assess(office: Office, couple: Couple, today: Date, wanted: Date? = none)
   // A change that was meant for one partner never wipes out what's different about the other.
   claim if succeeds { loses_no_detail(Facts(office, couple), couple.history.size) }
 
-  // An objection that nobody has dismissed or withdrawn is never overlooked.
-  claim every event in couple.history {
-    if succeeds
-        and event is :objected(objection)
-        and is_never_lifted(couple.history, objection.id) {
-      result.dates is none and result.verdict is :blocked
-    }
-  }
-
-  // Nor is one that comes after a decision with its id.
+  // An objection that nobody has dismissed or withdrawn since it was made is never overlooked.
   claim if succeeds and has_unanswered_objection(couple.history) {
     result.dates is none and result.verdict is :blocked
   }

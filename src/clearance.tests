@@ -1,7 +1,7 @@
 import ./events { ana_and_ben, changed, decided, filed, notice_given, objected }
 import ./examples { example_couple, example_office }
 import ./helpers { date, period }
-import ./history { Partner }
+import ./history { Event, Partner }
 import ./office { Policy, Requirement }
 
 // Assesses the example couple on 9 January 2027, after some more events.
