@@ -43,14 +43,18 @@ pub data Task {
   from: Date,
   by: Date,
   after: List<StepName>,
-  takes: Period? = none,     // From applying for its paper to having it.
+  // From applying for its paper to having it. Without this, the next five fields are all none.
+  takes: Period? = none,
+
+  // A paper that has to be applied for has `apply_by`, and may have either of the other two.
   apply_from: Date? = none,  // The first day to apply, if a paper applied for today wouldn't last.
-  // With `takes` and no order to count on, the last day to apply that brings the paper by `by`.
-  apply_by: Date? = none,
-  set_aside: Date? = none,  // The day of an application whose paper wouldn't do at the ceremony.
-  // With `takes` and an order to count on, when that was applied for, and `takes` after that.
+  apply_by: Date? = none,    // The last day to apply that brings the paper by `by`.
+  set_aside: Date? = none,   // The day of an application whose paper wouldn't do at the ceremony.
+
+  // A paper with an order to count on has both of these instead.
   applied: Date? = none,
-  due: Date? = none,
+  due: Date? = none,  // It's `takes` after `applied`.
+
   wait: Period? = none,  // From the day on which its paper is issued, or its notice is given.
 }
 

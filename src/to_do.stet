@@ -1,6 +1,12 @@
 // Turns a plan into the list of tasks that a couple are given.
 part of clearance
 
+// How a task's paper is to be had. Each case fills in its own fields of the Task, and no others.
+type Supply =
+  | at_once
+  | on_order(applied: Day, due: Day)
+  | to_apply(apply_from: Day?, apply_by: Day, set_aside: Day?)
+
 fn tasks(steps: Steps, timetable: ProofOnly<Timetable>, plan: Plan, today: Day) -> List<Task> {
   proved require are_distinct(steps),
     plan.faults.size == steps.size,
@@ -59,23 +65,35 @@ fn task_of(steps: Steps, plan: Plan, today: Day, at: Size) -> Task {
     wait: step.wait,
   }
 
-  takes = step.takes else return task
-
-  // A certification that's on order is of the copy on file, so it won't do if that's redone.
-  if step.order?.applied is some(day) and redone_bases.is_empty() {
-    if step.counted_on(plan.ceremony) is not none {
-      task.applied = Date.from_day_number(day)
-      task.due = Date.from_day_number(takes.end(day))
-      return task
+  match supply_of(step, redone_bases.is_empty(), today, plan.latest[at], plan.ceremony) {
+    :at_once => {}
+    :on_order(applied, due) => {
+      task.applied = Date.from_day_number(applied)
+      task.due = Date.from_day_number(due)
     }
+    :to_apply(apply_from, apply_by, set_aside) => {
+      task.apply_from = apply_from.map(day => Date.from_day_number(day))
+      task.apply_by = Date.from_day_number(apply_by)
+      task.set_aside = set_aside.map(day => Date.from_day_number(day))
+    }
+  }
 
-    task.set_aside = Date.from_day_number(day)
+  task
+}
+
+// `deadline` is the task's last day.
+fn supply_of(step: Step, keeps_bases: Bool, today: Day, deadline: Day, ceremony: Day) -> Supply {
+  if step.takes is none { return :at_once }
+
+  // A certification that's on order is of the copy on file. If that's redone, the order is neither
+  // counted on nor set aside.
+  ordered = if keeps_bases { step.order?.applied } else { none }
+  if ordered is some(applied) and step.counted_on(ceremony) is not none {
+    return :on_order(applied, step.arrives(applied))
   }
 
   // Months skip some days, so the last day to apply may itself be too soon.
-  first = step.first_application(plan.ceremony)
-  last = step.last_application(plan.latest[at])
-  if today < first { task.apply_from = Date.from_day_number(min(first, last)) }
-  task.apply_by = Date.from_day_number(last)
-  task
+  first = step.first_application(ceremony)
+  last = step.last_application(deadline)
+  :to_apply(if today < first { min(first, last) } else { none }, last, ordered)
 }
