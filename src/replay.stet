@@ -13,15 +13,18 @@ import ./steps { Base, Kind, Order, Paper, Serial, Step, Steps, are_applied_by, 
 
 data Entry { paper: Paper, language: Name? = none, made_on: Map<Slot, Serial> = Map() }
 
+// A point in the history, both by the sequence of events and by the calendar.
+data Stamp { serial: Serial, day: Day }
+
 // A partner's details as they are now, and the latest change to each.
-data Person { details: Map<Text, Text>, changes: Map<Text, (Serial, Day)> = Map() }
+data Person { details: Map<Text, Text>, last_changes: Map<Text, Stamp> = Map() }
 
 type CaseFile {
   facts: Facts,
   people: List<Person> = [],
   entries: Map<Slot, Entry> = Map(),
   papers: Map<Text, (Slot, Serial)> = Map(),  // Each paper that has an id, even if it's replaced.
-  on_order: Map<Request, (Serial, Day)> = Map(),  // With the latest application.
+  on_order: Map<Request, Stamp> = Map(),      // With the latest application.
   objections: Set<Text> = Set(),
 }
 
@@ -129,7 +132,7 @@ fn CaseFile.put_on_order(edit self, application: Application, serial: Serial) {
     else => panic("an application names a document, or a certification and its copy")
   }
 
-  @on_order[request] = (serial, application.date.day_number())
+  @on_order[request] = Stamp { serial, day: application.date.day_number() }
 }
 
 fn CaseFile.file_document(edit self, filing: Filing, serial: Serial) {
@@ -194,25 +197,34 @@ fn CaseFile.change_detail(edit self, change: Change, serial: Serial) {
     fail CaseProblem.values_differ(change.detail)
   }
 
-  for holder in 0..2 {
+  changing = holders(partner)
+  for at, holder in changing {
     invariant @people.size == 2
     invariant every other in 0..2 {
-      is_person(@facts, if other < holder { serial + 1 } else { serial }, other, @people[other])
+      is_person(
+        @facts,
+        if changing[..at].has(other) { serial + 1 } else { serial },
+        other,
+        @people[other],
+      )
     }
 
-    if holder == (partner else holder) { @people[holder].change(change, serial) }
+    @people[holder].change(change, serial)
   }
 }
 
 fn Person.change(edit self, change: Change, serial: Serial) {
-  before = @details.get(change.detail) else fail CaseProblem.missing_detail(change.detail)
-  if before == change.to { return }
-  @details[change.detail] = change.to
-  @changes[change.detail] = (serial, change.date.day_number())
+  edit value = @details.get(change.detail) else fail CaseProblem.missing_detail(change.detail)
+  if value == change.to { return }
+  value = change.to
+  @last_changes[change.detail] = Stamp { serial, day: change.date.day_number() }
 }
 
-fn holders(partner: Holder?) -> List<Holder> {
-  if partner is some(one) { [one] } else { [0, 1] }
+const both: [Holder; 2] = [0, 1]
+
+// It returns a slice, so that a history of many changes doesn't make a list for each.
+fn holders(partner: Holder?) -> [Holder] {
+  if partner is some(one) { both[one..one + 1] } else { both[..] }
 }
 
 fn CaseFile.register(edit self, id: Str, slot: Slot, serial: Serial) {
@@ -420,11 +432,19 @@ fn CaseFile.step_of(self, slot: Slot, take bases: List<Base>) -> Step {
     takes: requirement.takes,
     wait: requirement.wait,
     bases,
-    paper: @entries.get(slot).map(entry => {
-      Paper { ..entry.paper, changed_detail: @changed_detail(slot, entry.paper) }
-    }),
+    paper: @paper_for(slot),
     order: @order_for(slot),
   }
+}
+
+// A paper can be filed long after its issue, so it has the serial of the one and the day of the
+// other. If it was issued before a change, it shows the old detail however late it was filed.
+fn CaseFile.paper_for(self, slot: Slot) -> Paper? {
+  proved require are_people(@facts, @facts.sequence.size, @people)
+
+  entry = try @entries.get(slot)
+  since = Stamp { serial: entry.paper.serial, day: entry.paper.issued }
+  Paper { ..entry.paper, changed_detail: @changed_detail(slot, since) }
 }
 
 // A certification that's on order for a copy that has been replaced is of no use.
@@ -440,22 +460,37 @@ fn CaseFile.order_for(self, slot: Slot) -> Order? {
     :notice => return none
   }
 
-  (serial, applied) = try @on_order.get(Request { slot, of })
-  Order { applied, is_outdated: @changes_after(slot, serial) }
+  // Its paper will show the details as they were at the application. Unlike a filing, that has no
+  // earlier day of its own, so only a later event can outdate it.
+  application = try @on_order.get(Request { slot, of })
+  Order { applied: application.day, is_outdated: @changed_detail(slot, application) is not none }
 }
 
-fn CaseFile.changes_after(self, slot: Slot, serial: Serial) -> Bool {
+// Returns a detail that the slot's paper shows, and that has changed for one of its holders in a
+// later event than `since`, or on a later day.
+fn CaseFile.changed_detail(self, slot: Slot, since: Stamp) -> Text? {
   proved require are_people(@facts, @facts.sequence.size, @people)
 
-  claim result == @facts.changes_after(slot, serial)
-
-  for name in @facts.office.rules[slot.rule].requirement.shows {
-    for holder in holders(slot.partner) {
-      if @people[holder].changes.get(name) is some((last, _)) and serial < last { return true }
-    }
+  claim (result is not none) == @facts.is_outdated(slot, paper_at(since))
+  claim if is_stamp(@facts, since) {
+    (result is not none) == @facts.changes_after(slot, since.serial)
   }
 
-  false
+  for name in @facts.office.rules[slot.rule].requirement.shows {
+    if holders(slot.partner).any(holder => @has_changed(holder, name, since)) { return name }
+  }
+
+  none
+}
+
+// The latest change is the only one to look at, since it's the last both by serial and by day.
+fn CaseFile.has_changed(self, holder: Holder, name: Text, since: Stamp) -> Bool {
+  proved require are_people(@facts, @facts.sequence.size, @people)
+
+  claim result == @facts.has_changed(holder, name, paper_at(since))
+
+  change = @people[holder].last_changes.get(name) else return false
+  since.serial < change.serial or since.day < change.day
 }
 
 fn CaseFile.placed_bases(
@@ -486,29 +521,6 @@ fn CaseFile.placed_bases(
   }
 
   bases
-}
-
-// A paper that was issued before a change shows the old detail, however late it was filed.
-fn CaseFile.changed_detail(self, slot: Slot, paper: Paper) -> Text? {
-  proved require are_people(@facts, @facts.sequence.size, @people)
-
-  claim (result is not none) == @facts.is_outdated(slot, paper)
-
-  for name in @facts.office.rules[slot.rule].requirement.shows {
-    if holders(slot.partner).any(holder => @has_changed(holder, name, paper)) { return name }
-  }
-
-  none
-}
-
-// The latest change is the only one to look at, since it's the last both by serial and by day.
-fn CaseFile.has_changed(self, holder: Holder, name: Text, paper: Paper) -> Bool {
-  proved require are_people(@facts, @facts.sequence.size, @people)
-
-  claim result == @facts.has_changed(holder, name, paper)
-
-  (serial, day) = @people[holder].changes.get(name) else return false
-  paper.serial < serial or paper.issued < day
 }
 
 fn CaseFile.made_on(self, slot: Slot, base: Slot) -> Serial? {

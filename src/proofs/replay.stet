@@ -9,6 +9,14 @@ spec fn CaseFile.is_after(self, count: Size) -> Bool {
     and are_on_order(@facts, count, @on_order)
 }
 
+// True if the stamp's day is that of its own event.
+spec fn is_stamp(facts: Facts, stamp: Stamp) -> Bool {
+  facts.event(stamp.serial) is some(event) and stamp.day == day_of(event)
+}
+
+// A paper that's filed with this serial, and issued on this day.
+spec fn paper_at(stamp: Stamp) -> Paper { Paper { serial: stamp.serial, issued: stamp.day } }
+
 spec fn are_people(facts: Facts, count: Size, people: [Person]) -> Bool {
   people.size == 2 and every holder in 0..2 { is_person(facts, count, holder, people[holder]) }
 }
@@ -16,10 +24,8 @@ spec fn are_people(facts: Facts, count: Size, people: [Person]) -> Bool {
 spec fn is_person(facts: Facts, count: Size, holder: Holder, person: Person) -> Bool {
   every name: Text {
     person.details.get(name) == facts.detail(holder, name, count)
-      and if person.changes.get(name) is some((serial, day)) {
-        last_change(facts, holder, name, count) == serial
-          and facts.event(serial) is some(event)
-          and day == day_of(event)
+      and if person.last_changes.get(name) is some(change) {
+        last_change(facts, holder, name, count) == change.serial and is_stamp(facts, change)
       } else {
         last_change(facts, holder, name, count) is none
       }
@@ -68,12 +74,10 @@ spec fn is_entry(facts: Facts, slot: Slot, entry: Entry) -> Bool {
     }
 }
 
-spec fn are_on_order(facts: Facts, count: Size, orders: Map<Request, (Serial, Day)>) -> Bool {
+spec fn are_on_order(facts: Facts, count: Size, orders: Map<Request, Stamp>) -> Bool {
   every request: Request {
-    if orders.get(request) is some((serial, day)) {
-      facts.on_order(request, count) == serial
-        and facts.event(serial) is some(event)
-        and day == day_of(event)
+    if orders.get(request) is some(application) {
+      facts.on_order(request, count) == application.serial and is_stamp(facts, application)
     } else {
       facts.on_order(request, count) is none
     }
