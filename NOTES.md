@@ -43,7 +43,7 @@
   office's days, or the time that papers take, leave no date.
 - What's required follows the latest details. A joint requirement applies if it applies to either
   partner, and a certification only if its paper is required.
-- A translation is listed as missing until a copy is on file with a language that needs none.
+- A copy that's filed with no `language` needs its translation.
 - Names, values and languages are compared exactly.
 
 ### The history
@@ -61,22 +61,33 @@
   given, with its waits, for use once the objection is lifted.
 
 ### Orders
-- An order ends when its paper is next filed, even if that copy was issued before the application.
-  Applying for or filing a certification of another copy neither replaces an order nor ends it.
-- A task whose paper is on order begins on the first open day on which that's due, but never before today.
-- An order is set aside for the planned day, which may be later than the wanted one. It's still on order,
-  so a list for a sooner day may count on it, unless a detail has changed.
+- An order ends when its paper is next filed, even if that copy was issued before the application. A
+  certification is on order for the one copy that it names, so applying for or filing a certification of
+  another copy neither replaces that order nor ends it.
+- An application changes nothing if its paper has no `takes`, or isn't on the list.
+- A paper on order is due `takes` after its application, whether or not the office is open then. Its task
+  begins on the first open day on which it's due, but never before today. For any other paper, `takes` is
+  counted from today at the soonest.
+- An order is set aside if its paper, issued when it's due, would be out of date on the planned day, which
+  may be later than the wanted one. It's still on order, so a list for a sooner day may count on it.
+- A change to a detail that its paper shows sets an order aside for good, if it comes after the application,
+  even before the paper is due. For a joint paper it may be either partner's. A new application counts.
 - A certification can be applied for on the day that its paper's task is done, or today if its paper has
   no task. If its paper has one, the certification never has `Apply again`, even if one is on order for
   the copy on file. It has `Apply`, with a first day if its own `valid_for` calls for one.
 
 ### The report
-- A task may be done on the day of the ceremony, if the office is open then.
+- The tasks are listed by their first days, and each first day supposes that the tasks that it's after are
+  done on theirs. A task may be done on the same day as those, in that order, unless it has an `Apply` line
+  or a wait to leave. It may be done on the day of the ceremony, if the office is open then.
+- A paper can be filed after its task's last day, if it was issued by then and nothing has to follow it.
+- The first day to apply is the first that isn't too soon, or the last day to apply if that comes first.
 - A wanted date without ceremonies gets `no_ceremony` even if no other date can be reached.
 - A headline that gives the next date that can be reached says "with newly issued papers" just if the
   list has a document or a certification with a wait or with `takes`, even if that isn't what sets
   the date. A paper on order counts. A notice's wait doesn't, and nor does a paper that isn't on the
-  list.
+  list. That one waits from the issue of the copy on file, and the report doesn't say that an older copy
+  might do better.
 - A wait or a `takes` is shown in the unit that the office gave, as in `1 day`, `2 weeks` or `1 month`.
-- `except` leaves out a closed date that's outside the possible dates, or on a weekday without
-  ceremonies.
+- The possible dates give their weekdays, unless that's all seven, and then the closed dates among them that
+  fall on those weekdays. In JSON, these are `weekdays` and `except`.

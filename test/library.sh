@@ -8,7 +8,17 @@ rm -f src/*.tests
 stet add "$project" office/clear_to_marry
 cp "$project"/examples/*.json src/
 
-sed -n '/^```stet$/,/^```$/p' "$project/README.md" | grep -v '^```' > src/main.stet
+sed -n '/^```stet$/,/^```$/p' "$project/README.md" | grep -v '^```' > example
+cp example src/main.stet
+stet run src/main.stet > out
+diff - out <<'END'
+work_needed
+banns: 2027-01-09 to 2027-04-24
+  then wait 3 weeks
+END
+
+# Another main tries the rest of what the example prints.
+sed '/^fn main/,$d' example > src/main.stet
 cat >> src/main.stet <<'END'
 
 const office_json: Str = embed "office.json"
